@@ -1,0 +1,32 @@
+// caption-broker --listen HOST:PORT
+//
+// Shares a captioner's words with students. CAPTIONERS lists who may publish, as `name:token` pairs
+// with commas between them.
+import cli
+import net
+import tasks
+import server/config
+import server/listener
+import ./lectures { Campus }
+import ./talk
+
+data Options is cli.Cli {
+  listen: net.Address,  // where captioners and students connect
+}
+
+// The exit code is 2 for a bad setting, and 1 for any other failure.
+fn main() {
+  address = cli.read<Options>("caption-broker").listen
+  tokens = config.tokens_from_env("CAPTIONERS")
+  with Campus = lectures.new() {
+    has_listened = listener.serve(
+      address.host,
+      address.port,
+      talk.options,
+      port => Console.line("listening on {address.line_with_port(port)}"),
+      connection => talk.handle_connection(edit connection, tokens),
+      talk.send_goodbye,
+    )
+    if not has_listened { tasks.quit(1) }
+  }
+}

@@ -1,0 +1,91 @@
+// These tests run the real main on a simulated network and clock.
+import tasks
+import server/scenarios { checkpoint, send_sigterm, write_bytes, write_bytes_until }
+
+with scenarios
+
+const cora = "coras-token-0123456789"
+const dev = "devs-token-9876543210"
+
+fn with_server(scenario: fn()) {
+  scenarios.run(
+    main,
+    settings: ["--listen", "127.0.0.1:8090", "CAPTIONERS=cora:{cora},dev:{dev}"],
+    scenario,
+  )
+}
+
+// Sends lines on the named connection, which stays open, and returns what arrives until a pause.
+fn send(connection: Str, lines: Str) -> Text {
+  write_bytes(connection, "{lines}\n", 1s).bytes().utf8_lossy().trim_end()
+}
+
+// Like `send`, for lines after which the server has to close the connection.
+fn send_last(connection: Str, lines: Str) -> Text {
+  reply = write_bytes(connection, "{lines}\n", 1s)
+  expect reply.is_closed()
+  reply.bytes().utf8_lossy().trim_end()
+}
+
+// Returns the lines that have arrived, and those that do in the given time.
+fn receive(connection: Str, time: Duration) -> List<Text> {
+  text = write_bytes_until(connection, "", time, _ => false).bytes().utf8_lossy()
+  text.lines().map(line => copy line)
+}
+
+// ## Captioners
+
+test "a captioner's words are numbered within her lecture" {
+  with_server(() => {
+    expect send("cora", "CAPTION bio {cora}\nSPEAKER Ann\nSAY the cell") == "OK 1\nOK\nOK 1-2"
+    expect send("dev", "CAPTION law {dev}\nSPEAKER Bob\nSAY torts") == "OK 1\nOK\nOK 1-1"
+    expect send("cora", "SAY divides") == "OK 3-3"
+  })
+}
+
+test "only a lecture's own captioner can publish in it" {
+  with_server(() => {
+    expect send("cora", "CAPTION bio {cora}") == "OK 1"
+    expect send_last("guest", "CAPTION bio guess\nSPEAKER Ann\nSAY no exam") == "ERR bad_token"
+    expect send_last("blank", "CAPTION bio\nSPEAKER Ann\nSAY no exam") == "ERR bad_token"
+    expect send_last("dev", "CAPTION bio {dev}\nSPEAKER Ann\nSAY no exam") == "ERR name_taken"
+    expect send_last("rude", "SAY no exam") == "ERR unknown_command"
+    expect send("cora", "SPEAKER Ann\nSAY hello") == "OK\nOK 1-1"
+  })
+}
+
+test "when two captioners ask for one name at once, one of them gets it" {
+  with_server(() => {
+    replies =
+      simulate(only: [], () => tasks.map([cora, dev], token => send(token, "CAPTION bio {token}")))
+    expect replies.sorted() == ["ERR name_taken", "OK 1"]
+  })
+}
+
+test "words that follow a failed change of speaker aren't given to the last speaker" {
+  with_server(() => {
+    expect send("cora", "CAPTION bio {cora}\nSAY hello") == "OK 1\nERR no_speaker"
+    expect send("cora", "SPEAKER Ann\nSPEAKER\nSAY why") == "OK\nERR bad_speaker\nERR no_speaker"
+    expect send_last("cora", "SPEAKER Ann\nSPEKER Bob\nSAY why") == "OK\nERR unknown_command"
+    expect send("again", "CAPTION bio {cora}\nSAY why") == "OK 1\nERR no_speaker"
+  })
+}
+
+test "a line that's too long ends the connection" {
+  with_server(() => {
+    expect send("cora", "CAPTION bio {cora}\nSPEAKER Ann") == "OK 1\nOK"
+    expect send("cora", "SAY {"a".repeat(4_092)}") == "OK 1-1"
+    expect send_last("cora", "SAY {"a".repeat(4_093)}") == "BYE too_long"
+  })
+}
+
+test "a shutdown says goodbye, and doesn't wait for idle clients" {
+  with_server(() => {
+    expect send("cora", "CAPTION bio {cora}") == "OK 1"
+    since = checkpoint()
+    send_sigterm()
+    expect since.exit_codes() == [0]
+    expect checkpoint().at - since.at < 1000
+    expect receive("cora", 1s) == ["BYE shutdown"]
+  })
+}

@@ -1,0 +1,23 @@
+test "a lecture's name ignores case, and is limited to a few characters" {
+  expect parse_greeting("CAPTION Bio-101 secret") == :caption("bio-101", "secret")
+  expect parse_greeting("CAPTION {"a".repeat(64)} secret") is :caption(_, _)
+  expect parse_greeting("CAPTION {"a".repeat(65)} secret") fails :bad_lecture
+  expect parse_greeting(each("CAPTION", "CAPTION bio/101 secret")) fails :bad_lecture
+}
+
+test "words are split at any kind of space" {
+  expect parse_captioner_command("SAY  the\tcell\u{a0}wall ") == :say(["the", "cell", "wall"])
+  expect parse_captioner_command("SPEAKER  Dr.  Okafor") == :speaker("Dr. Okafor")
+}
+
+test "text that a display can't safely show is refused" {
+  text = each("", "a\u{1b}[2J", "a\u{202e}b", "a\u{0}")
+  expect parse_captioner_command("SAY {text}") fails :bad_text
+  expect parse_captioner_command("SPEAKER {text}") fails :bad_speaker
+}
+
+test "bytes that aren't UTF-8 are refused" {
+  stray: List<u8> = [0xff]
+  expect parse_captioner_command(concat(["SAY a", stray])) fails :bad_text
+  expect parse_captioner_command(concat(["SPEAKER a", stray])) fails :bad_speaker
+}

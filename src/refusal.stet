@@ -1,0 +1,13 @@
+// Why a command wasn't carried out. README.md explains each reason.
+pub type Refusal =
+  | unknown_command
+  | bad_lecture
+  | bad_token
+  | try_later
+  | name_taken
+  | bad_speaker
+  | no_speaker
+  | bad_text
+  | full
+
+pub fn Refusal.reply(self) -> Text { "ERR {@name}\n" }

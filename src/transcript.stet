@@ -1,0 +1,27 @@
+// What has been said in one lecture, and by whom. All of its readers share this one copy.
+import shared_state { Queue, Visitor }
+import ./refusal { Refusal }
+
+pub const max_words = 200_000  // About twenty hours of speech.
+
+pub type Speaker = Text where 1 <= it.size <= 100
+
+pub data Word { speaker: Speaker, text: Text }
+
+// Words are numbered from 1, and a word's number never changes.
+pub type Transcript { words: Queue<Word> = Queue() }
+
+pub fn Transcript.new() -> Transcript { Transcript {} }
+
+pub fn Transcript.visit_tables(edit self, edit visitor: Visitor) { @words.visit(edit visitor) }
+
+pub fn Transcript.next_number(self) -> Int { @words.size() + 1 }
+
+// Returns the number of the first new word.
+pub fn Transcript.say(edit self, speaker: Speaker, texts: [Text]) -> Int {
+  if @words.size() + texts.size > max_words { fail Refusal.full }
+  first = @next_number()
+  for text in texts { @words.push_back(Word { speaker, text }) }
+
+  first
+}
