@@ -1,0 +1,83 @@
+// Lays out one reader's text in rows. A page holds only the rows that haven't scrolled away.
+import ./transcript { Speaker, Word }
+import ./wrap { Width }
+
+pub type NoteKind = correction | gap | status
+
+// Whose text a row is. A row never mixes two voices.
+pub type Voice = label(Speaker) | speech(Speaker) | note(NoteKind)
+
+// Text that's never split between rows. `number` is the word that it's part of, or in a label or a
+// note, the word that it follows.
+pub data Piece { number: Int, voice: Voice, text: Text }
+
+pub data Line { voice: Voice, text: Text }
+pub data Row { line: Line, pieces: List<Piece> }
+
+pub type Page {
+  pub readonly width: Width,
+  pub readonly rows: List<Row> = [],
+  pub readonly above: Voice? = none,  // The voice of the last row that scrolled away.
+}
+
+pub fn Page.new(width: Width) -> Page { Page { width } }
+
+pub fn Page.add_word(edit self, number: Int, word: Word) {
+  for text in wrap.parts(word.text, @width) {
+    @place(Piece { number, voice: :speech(word.speaker), text })
+  }
+}
+
+pub fn Page.add_note(edit self, after_word: Int, kind: NoteKind, text: Str) {
+  @add_rows(after_word, :note(kind), text)
+}
+
+// Returns whether `add_word` would need no new row.
+pub fn Page.has_room_for(self, word: Word) -> Bool {
+  @last_row_with(word.speaker, word.text) is not none
+}
+
+pub fn Page.scroll(edit self) {
+  require not @rows.is_empty()
+
+  row = @rows.remove(0)
+  @above = row.line.voice
+}
+
+fn Page.place(edit self, piece: Piece) {
+  if piece.voice is :speech(speaker) {
+    if @last_row_with(speaker, piece.text) is some(text) {
+      edit row = @rows[@rows.size - 1]
+      row.line.text = text
+      row.pieces.push(piece)
+      return
+    }
+
+    // The label is repeated after a note, which may have named someone else.
+    voice = @last_voice()
+    if voice != Voice.speech(speaker) and voice != Voice.label(speaker) {
+      @add_rows(piece.number - 1, :label(speaker), ">> {speaker}:")
+    }
+  }
+
+  @add_row(piece)
+}
+
+// Returns the last row's text with `text` added to it, if that's where it can go.
+fn Page.last_row_with(self, speaker: Speaker, text: Str) -> Text? {
+  last = (try @rows.last()).line
+  joined = last.text + " " + text
+  if last.voice == :speech(speaker) and wrap.fits(joined, @width) { joined } else { none }
+}
+
+fn Page.last_voice(self) -> Voice? {
+  if @rows.last() is some(row) { row.line.voice } else { @above }
+}
+
+fn Page.add_rows(edit self, number: Int, voice: Voice, text: Str) {
+  for line in wrap.lines(text, @width) { @add_row(Piece { number, voice, text: line }) }
+}
+
+fn Page.add_row(edit self, piece: Piece) {
+  @rows.push(Row { line: Line { voice: piece.voice, text: piece.text }, pieces: [piece] })
+}

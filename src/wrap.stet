@@ -1,0 +1,53 @@
+// Fits text to a display's width, which is measured in terminal columns.
+import unicode
+
+pub type Width = Int where 8 <= it <= 500
+
+pub fn fits(text: Str, width: Width) -> Bool { unicode.display_width(text) <= width }
+
+// Returns the words of `text`, with any that's wider than the display cut into parts. No hyphen is
+// added, since it would change a formula or an address.
+pub fn parts(text: Str, width: Width) -> List<Text> {
+  var found = List<Text>()
+  for word in text.words() { found.append(cut(word, width)) }
+
+  found
+}
+
+// Returns `text` as lines that are each as full as they can be.
+pub fn lines(text: Str, width: Width) -> List<Text> { pack(parts(text, width), " ", width) }
+
+fn cut(word: Str, width: Width) -> List<Text> {
+  if fits(word, width) { return [word] }
+
+  var units = List<Text>()
+  for grapheme in unicode.graphemes(word) {
+    if fits(grapheme, width) {
+      units.push(grapheme)
+    } else {
+      // Combining characters can make one grapheme as wide as they like.
+      for char in grapheme.chars { units.push("{char}") }
+    }
+  }
+
+  pack(units, "", width)
+}
+
+fn pack(units: [Text], separator: Str, width: Width) -> List<Text> {
+  require units.all(unit => fits(unit, width))
+
+  var packed = List<Text>()
+  for unit in units {
+    if packed.last() is some(last) {
+      joined = last + separator + unit
+      if fits(joined, width) {
+        packed[packed.size - 1] = joined
+        continue
+      }
+    }
+
+    packed.push(unit)
+  }
+
+  packed
+}
