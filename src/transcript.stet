@@ -17,6 +17,10 @@ pub fn Transcript.visit_tables(edit self, edit visitor: Visitor) { @words.visit(
 
 pub fn Transcript.next_number(self) -> Int { @words.size() + 1 }
 
+pub fn Transcript.word(self, number: Int) -> read Word {
+  @words.get(number - 1) else panic("no word has that number")
+}
+
 // Returns the number of the first new word.
 pub fn Transcript.say(edit self, speaker: Speaker, texts: [Text]) -> Int {
   if @words.size() + texts.size > max_words { fail Refusal.full }

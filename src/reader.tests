@@ -1,0 +1,66 @@
+import ./display { Display }
+
+// A lecture with one reader, on a clock that the test moves.
+type Hall {
+  transcript: Transcript = Transcript(),
+  now: MonotonicTime,
+  reader: Reader,
+  display: Display,
+}
+
+fn Hall.new(profile: Profile) -> Hall {
+  now = Clock.monotonic()
+  Hall { now, reader: Reader(profile, now), display: Display(profile.width, profile.rows) }
+}
+
+// At this pace, a word takes a second and a label takes two.
+fn live(rows: Rows, width: Width) -> Hall { Hall(Profile { rows, width, pace: 60 }) }
+
+fn words_of(text: Str) -> List<Text> { text.words().map(word => copy word) }
+
+fn Hall.say(edit self, speaker: Str, text: Str) { _ = @transcript.say(speaker, words_of(text)) }
+
+// Lets time pass, waking the reader only when it asks to be. Returns all of the display's lines.
+fn Hall.after(edit self, time: Duration) -> Text {
+  end = @now + time
+  loop {
+    for update in @reader.advance(@transcript, @now) { @display.apply(update) }
+
+    idle = @reader.idle_time(@now)
+    if idle > end - @now { break }
+    @now += idle
+  }
+
+  @now = end
+  @display.lines.map(line => line.text).join("|")
+}
+
+// ## Pacing
+
+test "each line waits until the one before it has been read" {
+  var hall = live(3, 12)
+  hall.say("Ann", "a cell is the unit of life")
+  expect hall.after(1999ms) == ">> Ann:"
+  expect hall.after(1ms) == ">> Ann:|a cell is"
+  expect hall.after(2999ms) == ">> Ann:|a cell is"
+  expect hall.after(1ms) == ">> Ann:|a cell is|the unit of"
+  expect hall.after(3s) == ">> Ann:|a cell is|the unit of|life"
+}
+
+test "a live line grows at once, and its new words get time to be read" {
+  var hall = live(3, 12)
+  hall.say("Ann", "a")
+  expect hall.after(2s) == ">> Ann:|a"
+  hall.say("Ann", "cell is the")
+  expect hall.after(0s) == ">> Ann:|a cell is"
+  expect hall.after(2999ms) == ">> Ann:|a cell is"
+  expect hall.after(1ms) == ">> Ann:|a cell is|the"
+}
+
+test "a silence doesn't save up time for a burst of lines" {
+  var hall = live(1, 8)
+  hall.say("Ann", "listen")
+  expect hall.after(1h) == ">> Ann:|listen"
+  hall.say("Ann", "cells divide often")
+  expect hall.after(999ms) == ">> Ann:|listen|cells"
+}

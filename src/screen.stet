@@ -1,0 +1,48 @@
+// Keeps track of which rows of a page a reader's display has been sent.
+import ./page { Line, Page }
+import ./wrap { Width }
+
+// How many of its latest lines a display can still edit.
+pub type EditableRows = Int where 0 <= it <= 50
+
+// What a display is told to do. Its lines are numbered from 1.
+pub type Update = line(number: Int, line: Line) | change(number: Int, line: Line)
+
+pub type Screen {
+  pub page: Page,
+  editable_rows: EditableRows,
+  sent: List<Line> = [],  // What the display has for the page's first rows.
+  scrolled_count: Int = 0,
+}
+
+pub fn Screen.new(width: Width, editable_rows: EditableRows) -> Screen {
+  Screen { page: Page(width), editable_rows }
+}
+
+// The number of rows that are laid out but haven't been sent.
+pub fn Screen.waiting_rows(self) -> Int { @page.rows.size - @sent.size }
+
+pub fn Screen.send_next_row(edit self, edit updates: List<Update>) -> Line {
+  require @waiting_rows() > 0
+
+  line = @page.rows[@sent.size].line
+  @sent.push(line)
+  updates.push(:line(@scrolled_count + @sent.size, line))
+  if @sent.size > @editable_rows {
+    @page.scroll()
+    _ = @sent.remove(0)
+    @scrolled_count += 1
+  }
+
+  line
+}
+
+// Brings the lines that have been sent up to date with the page. It never scrolls.
+pub fn Screen.redraw(edit self, edit updates: List<Update>) {
+  for index in 0..@sent.size {
+    line = @page.rows[index].line
+    if line == @sent[index] { continue }
+    @sent[index] = line
+    updates.push(:change(@scrolled_count + index + 1, line))
+  }
+}
