@@ -67,5 +67,5 @@ fn publish<T: Owned>(
   change: pure fn(edit Transcript) -> T fails Refusal uses nothing,
 ) -> T {
   if not config.has_memory_for_growth() { fail Refusal.full }
-  shared_state.change(Campus, (campus, _) => change(edit campus.transcript_to_edit(seat)))
+  shared_state.change(Campus, (campus, tx) => change(edit campus.transcript_to_edit(edit tx, seat)))
 }

@@ -1,9 +1,11 @@
 // The state that all connections share: each lecture, and who may publish in it.
-import shared_state { SharedState, Table, Visitor }
+import shared_state { SharedState, Table, Tx, Visitor }
+import tasks
 import ./refusal { Refusal }
 import ./transcript { Transcript }
 
 const max_lectures_per_captioner = 100
+const lecture_changed = tasks.Notify.new()
 
 pub shared port Campus = SharedState<Lectures>
 
@@ -12,7 +14,11 @@ pub type LectureName = Text
 
 pub type LectureId = distinct Int
 
-pub type Lecture { captioner: Text, pub readonly transcript: Transcript = Transcript() }
+type Lecture {
+  captioner: Text,
+  transcript: Transcript = Transcript(),
+  version: Int = 0,  // This goes up whenever the transcript changes.
+}
 
 pub type Lectures {
   by_id: Table<LectureId, Lecture> = Table(),
@@ -35,9 +41,11 @@ fn Lectures.visit_tables(edit self, edit visitor: Visitor) {
 
 fn Lecture.visit_tables(edit self, edit visitor: Visitor) { @transcript.visit_tables(edit visitor) }
 
+// ## Publishing
+
 // Starts a lecture, or resumes the one of that name if it's this captioner's.
 pub fn Lectures.open(edit self, name: LectureName, captioner: Str) -> Seat {
-  id = copy @ids.get(name) else @create(name, captioner)
+  id = @find(name) else @create(name, captioner)
   lecture = @by_id.at(id)
   if lecture.captioner != captioner { fail Refusal.name_taken }
   Seat { lecture: id, first_number: lecture.transcript.next_number() }
@@ -54,7 +62,21 @@ fn Lectures.create(edit self, name: LectureName, captioner: Str) -> LectureId {
   id
 }
 
-pub fn Lectures.transcript_to_edit(edit self, seat: Seat) -> edit Transcript {
+// Readers are woken once the edit has been committed.
+pub fn Lectures.transcript_to_edit(edit self, edit tx: Tx, seat: Seat) -> edit Transcript {
   edit lecture = @by_id.at_to_edit(seat.lecture)
+  lecture.version += 1
+  tx.wake_all(news(seat.lecture))
   lecture.transcript
 }
+
+// ## Reading
+
+// This is woken when the lecture's version changes.
+pub fn news(id: LectureId) -> tasks.Notify { lecture_changed.derive(Int(id)) }
+
+pub fn Lectures.find(self, name: LectureName) -> LectureId? { @ids.get(name) }
+
+pub fn Lectures.transcript(self, id: LectureId) -> read Transcript { @by_id.at(id).transcript }
+
+pub fn Lectures.version(self, id: LectureId) -> Int { @by_id.at(id).version }

@@ -89,3 +89,56 @@ test "a shutdown says goodbye, and doesn't wait for idle clients" {
     expect receive("cora", 1s) == ["BYE shutdown"]
   })
 }
+
+// ## Students
+
+// Cora is captioning `bio`, where Ann is the speaker.
+fn with_lecture(scenario: fn()) {
+  with_server(() => {
+    expect send("cora", "CAPTION bio {cora}\nSPEAKER Ann") == "OK 1\nOK"
+    scenario()
+  })
+}
+
+test "each student gets the words at their own width and pace" {
+  with_lecture(() => {
+    expect send("laptop", "READ bio live width=80 pace=600") == "OK"
+    expect send("phone", "READ bio live width=12 pace=60") == "OK"
+    expect send("cora", "SAY a cell is the unit") == "OK 1-5"
+    expect receive("laptop", 1s) == ["LINE 1 speaker >> Ann:", "LINE 2 speech a cell is the unit"]
+    expect receive("phone", 2s) == ["LINE 1 speaker >> Ann:", "LINE 2 speech a cell is"]
+
+    expect send("cora", "SAY of life") == "OK 6-7"
+    expect receive("laptop", 100ms) == ["EDIT 2 speech a cell is the unit of life"]
+    expect receive("phone", 3s) == ["LINE 3 speech the unit of"]
+  })
+}
+
+test "a student gets only the lecture that they asked for, and can't publish in it" {
+  with_lecture(() => {
+    expect send_last("lost", "READ law live") == "ERR no_lecture"
+    expect send("sam", "READ bio live") == "OK"
+    expect send("dev", "CAPTION law {dev}\nSPEAKER Bob\nSAY torts") == "OK 1\nOK\nOK 1-1"
+    expect send("sam", "SAY no exam") == "ERR unknown_command"
+    expect receive("sam", 5s) == []
+  })
+}
+
+test "a student can change pace, and captions go on while the command is half typed" {
+  with_lecture(() => {
+    expect send("sam", "READ bio live width=8 pace=30") == "OK"
+    _ = write_bytes("sam", "PACE 10", 100ms)
+    expect send("cora", "SAY cells divide often enough") == "OK 1-4"
+    expect receive("sam", 5s) == ["LINE 1 speaker >> Ann:", "LINE 2 speech cells"]
+    expect send("sam", "00") == "OK"
+    expect receive("sam", 2s).size == 3
+    expect send("sam", "PACE 0") == "ERR bad_option"
+  })
+}
+
+test "a student's endless line ends the connection" {
+  with_lecture(() => {
+    expect send("sam", "READ bio live") == "OK"
+    expect write_bytes("sam", "a".repeat(4_098), 1s).bytes() == "BYE too_long\n"
+  })
+}

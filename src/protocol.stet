@@ -1,21 +1,34 @@
-// Parses the lines that clients send. README.md describes the protocol.
+// Parses what clients send, and formats what students are sent. README.md describes the protocol.
 import unicode
 import ./lectures { LectureName }
+import ./pace { Pace }
+import ./page { Voice }
+import ./reader { Profile, Rows }
 import ./refusal { Refusal }
+import ./screen { Update }
 import ./transcript { Speaker }
+import ./wrap { Width }
 
 pub const max_line_size = 4_096
 
 // A connection's first line, which says who is calling.
-pub type Greeting = | caption(lecture: LectureName, token: Text)
+pub type Greeting =
+  | caption(lecture: LectureName, token: Text)
+  | read(lecture: LectureName, profile: Profile)
 
 pub type CaptionerCommand = speaker(Speaker) | say(List<Text>)
+
+pub type StudentCommand = pace(Pace)
 
 pub fn parse_greeting(line: [u8]) -> Greeting {
   (verb, rest) = first_field(line)
   (lecture, details) = first_field(rest)
   match verb.utf8_lossy() {
     "CAPTION" => :caption(parse_lecture(lecture), details.utf8() else fail Refusal.bad_token)
+    "READ" => :read(
+      parse_lecture(lecture),
+      parse_profile(details.utf8_lossy()) else fail Refusal.bad_option,
+    )
     else => fail Refusal.unknown_command
   }
 }
@@ -33,6 +46,31 @@ pub fn parse_captioner_command(line: [u8]) -> CaptionerCommand {
   }
 }
 
+pub fn parse_student_command(line: [u8]) -> StudentCommand {
+  (verb, rest) = first_field(line)
+  match verb.utf8_lossy() {
+    "PACE" => :pace(parse_pace(rest) else fail Refusal.bad_option)
+    else => fail Refusal.unknown_command
+  }
+}
+
+pub fn format_update(update: Update) -> Text {
+  match update {
+    :line(number, line) => "LINE {number} {kind(line.voice)} {line.text}\n"
+    :change(number, line) => "EDIT {number} {kind(line.voice)} {line.text}\n"
+  }
+}
+
+fn kind(voice: Voice) -> Text {
+  match voice {
+    :label(_) => "speaker"
+    :speech(_) => "speech"
+    :note(note) => note.name
+  }
+}
+
+// ## Fields
+
 fn first_field(line: [u8]) -> ([u8], [u8]) {
   (field, rest) = line.trim().cut(' ')
   (field, (rest else []).trim())
@@ -41,6 +79,25 @@ fn first_field(line: [u8]) -> ([u8], [u8]) {
 fn parse_lecture(field: [u8]) -> LectureName {
   LectureName.of(field.utf8_lossy().lower_ascii()) else fail Refusal.bad_lecture
 }
+
+fn parse_profile(text: Str) -> Profile? {
+  (mode, options) = text.cut(' ')
+  if mode != "live" { return none }
+
+  var profile = Profile {}
+  for option in (options else "").words() {
+    match option.cut('=') {
+      ("width", some(value)) => profile.width = try Width.of(try value.parse_digits(10))
+      ("pace", some(value)) => profile.pace = try parse_pace(value)
+      ("rows", some(value)) => profile.rows = try Rows.of(try value.parse_digits(10))
+      else => return none
+    }
+  }
+
+  profile
+}
+
+fn parse_pace(field: [u8]) -> Pace? { Pace.of(try field.parse_digits(10)) }
 
 fn parse_speaker(field: [u8]) -> Speaker {
   words = parse_words(field) else fail Refusal.bad_speaker

@@ -21,3 +21,13 @@ test "bytes that aren't UTF-8 are refused" {
   expect parse_captioner_command(concat(["SAY a", stray])) fails :bad_text
   expect parse_captioner_command(concat(["SPEAKER a", stray])) fails :bad_speaker
 }
+
+test "a student's options have defaults and ranges" {
+  expect parse_greeting("READ bio live") == :read("bio", Profile { rows: 3, width: 40, pace: 200 })
+  expect parse_greeting("READ bio live pace=30 rows=50 width=8")
+    == :read("bio", Profile { rows: 50, width: 8, pace: 30 })
+
+  option =
+    each("width=7", "width=501", "width", "pace=29", "pace=1001", "rows=0", "rows=51", "size=1")
+  expect parse_greeting("READ bio live {option}") fails :bad_option
+}

@@ -2,6 +2,8 @@
 pub type Refusal =
   | unknown_command
   | bad_lecture
+  | no_lecture
+  | bad_option
   | bad_token
   | try_later
   | name_taken

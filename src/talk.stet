@@ -5,6 +5,7 @@ import server/config
 import server/listener
 import ./captioner
 import ./protocol
+import ./student
 
 pub const options: listener.Options = listener.Options {
   read_timeout: 60s,
@@ -23,6 +24,7 @@ pub fn handle_connection(edit connection: listener.Connection, tokens: config.To
   connection.idle_timeout = forever
   match greeting {
     :caption(lecture, token) => captioner.serve(edit connection, lecture, token, tokens)
+    :read(lecture, profile) => student.serve(edit connection, lecture, profile)
   }
 }
 

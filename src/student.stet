@@ -1,0 +1,60 @@
+// A student's connection. It owns its Reader, so a slow or stalled student holds up nobody else.
+import shared_state
+import server/listener
+import ./lectures { Campus, LectureId, LectureName }
+import ./protocol
+import ./reader { Profile, Reader }
+import ./refusal { Refusal }
+import ./screen { Update }
+
+pub fn serve(edit connection: listener.Connection, lecture: LectureName, profile: Profile) {
+  id = shared_state.read(Campus, campus => campus.find(lecture))
+    else return connection.send(Refusal.no_lecture.reply())
+  var student = Reader(profile, Clock.monotonic())
+  connection.send("OK\n")
+  loop {
+    now = Clock.monotonic()
+    (updates, version) = advance(edit student, id, now)
+    connection.send(updates.map(update => protocol.format_update(update)).join(""))
+
+    connection.mark_idle()
+    line = wait_for_line(edit connection, id, version, student.idle_time(now)) else continue
+    connection.send(run_command(edit student, line) catch refusal { refusal.reply() })
+  }
+}
+
+// Returns what to send, and the version of the lecture that it's from. The copy of the transcript
+// shares its words, and mustn't be held across a wait, or the next change would copy them all.
+fn advance(edit student: Reader, id: LectureId, now: MonotonicTime) -> (List<Update>, Int) {
+  (transcript, version) =
+    shared_state.read(Campus, campus => (copy campus.transcript(id), campus.version(id)))
+  (student.advance(transcript, now), version)
+}
+
+// Returns none if the lecture changes or the time runs out before a whole line has arrived.
+fn wait_for_line(
+  edit connection: listener.Connection,
+  id: LectureId,
+  version: Int,
+  timeout: Duration,
+) -> List<u8>? {
+  event = connection.wait_for_more_input_or(
+    lectures.news(id),
+    timeout,
+    () => shared_state.read(Campus, campus => campus.version(id) != version),
+  )
+  if event is not :input { return none }
+
+  // read_line would wait for the rest of a partial line, and captions would stop meanwhile.
+  is_too_long = connection.buffered_size() > protocol.max_line_size + 1
+  if not connection.buffered().has('\n') and not is_too_long { return none }
+  connection.read_line(protocol.max_line_size)
+}
+
+fn run_command(edit student: Reader, line: [u8]) -> Text {
+  match protocol.parse_student_command(line) {
+    :pace(pace) => student.pace = pace
+  }
+
+  "OK\n"
+}
