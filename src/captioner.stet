@@ -50,11 +50,12 @@ fn sign_in(socket: net.Conn, lecture: LectureName, token: Str, tokens: config.To
 }
 
 fn Session.run(edit self, command: CaptionerCommand) -> Text {
+  now = Clock.monotonic()
   match command {
     :speaker(name) => @speaker = name
     :say(words) => {
       speaker = @speaker else fail Refusal.no_speaker
-      first = publish(@seat, transcript => transcript.say(speaker, words))
+      first = publish(@seat, transcript => transcript.say(speaker, words, now))
       return "OK {first}-{first + words.size - 1}\n"
     }
   }

@@ -142,3 +142,14 @@ test "a student's endless line ends the connection" {
     expect write_bytes("sam", "a".repeat(4_098), 1s).bytes() == "BYE too_long\n"
   })
 }
+
+test "a braille display gets whole lines, once they've settled" {
+  with_lecture(() => {
+    expect send("braille", "READ bio settled width=14 settle=5") == "OK"
+    expect send("cora", "SAY a cell") == "OK 1-2"
+    expect send("cora", "SAY is the unit") == "OK 3-5"
+    expect receive("braille", 4s) == []
+    expect receive("braille", 4s)
+      == ["LINE 1 speaker >> Ann:", "LINE 2 speech a cell is the", "LINE 3 speech unit"]
+  })
+}

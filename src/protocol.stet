@@ -11,6 +11,11 @@ import ./wrap { Width }
 
 pub const max_line_size = 4_096
 
+const default_rows = 3
+const default_settle_time = 3s
+
+type SettleSeconds = Int where 1 <= it <= 60
+
 // A connection's first line, which says who is calling.
 pub type Greeting =
   | caption(lecture: LectureName, token: Text)
@@ -82,14 +87,23 @@ fn parse_lecture(field: [u8]) -> LectureName {
 
 fn parse_profile(text: Str) -> Profile? {
   (mode, options) = text.cut(' ')
-  if mode != "live" { return none }
+  var profile = match mode {
+    "live" => Profile { mode: :live(default_rows) }
+    "settled" => Profile { mode: :settled(default_settle_time) }
+    else => return none
+  }
 
-  var profile = Profile {}
   for option in (options else "").words() {
     match option.cut('=') {
       ("width", some(value)) => profile.width = try Width.of(try value.parse_digits(10))
       ("pace", some(value)) => profile.pace = try parse_pace(value)
-      ("rows", some(value)) => profile.rows = try Rows.of(try value.parse_digits(10))
+      ("rows", some(value)) if mode == "live" => {
+        profile.mode = :live(try Rows.of(try value.parse_digits(10)))
+      }
+      ("settle", some(value)) if mode == "settled" => {
+        seconds = try SettleSeconds.of(try value.parse_digits(10))
+        profile.mode = :settled(Duration.from_seconds(seconds))
+      }
       else => return none
     }
   }

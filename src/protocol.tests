@@ -23,11 +23,22 @@ test "bytes that aren't UTF-8 are refused" {
 }
 
 test "a student's options have defaults and ranges" {
-  expect parse_greeting("READ bio live") == :read("bio", Profile { rows: 3, width: 40, pace: 200 })
+  expect parse_greeting("READ bio live")
+    == :read("bio", Profile { mode: :live(3), width: 40, pace: 200 })
   expect parse_greeting("READ bio live pace=30 rows=50 width=8")
-    == :read("bio", Profile { rows: 50, width: 8, pace: 30 })
+    == :read("bio", Profile { mode: :live(50), width: 8, pace: 30 })
 
   option =
     each("width=7", "width=501", "width", "pace=29", "pace=1001", "rows=0", "rows=51", "size=1")
   expect parse_greeting("READ bio live {option}") fails :bad_option
+}
+
+test "a student has to name a mode, and can't give it the other's option" {
+  expect parse_greeting("READ bio settled") == :read("bio", Profile { mode: :settled(3s) })
+  expect parse_greeting("READ bio settled settle=60")
+    == :read("bio", Profile { mode: :settled(1m) })
+
+  rest =
+    each("", "width=40", "live settle=3", "settled rows=3", "settled settle=0", "settled settle=61")
+  expect parse_greeting("READ bio {rest}") fails :bad_option
 }

@@ -7,19 +7,30 @@ import ./screen { Screen, Update }
 import ./transcript { Transcript }
 import ./wrap { Width }
 
+// How long a settled reader's line may wait for the words that would fill it.
+const max_hold = 5s
+
 pub type Rows = Int where 1 <= it <= 50
 
-pub data Profile { rows: Rows = 3, width: Width = 40, pace: Pace = 200 }
+// A live display can edit its last few lines. A settled one can't edit any, so it's only sent words
+// that have stood unchanged for a while.
+pub type Mode = live(rows: Rows) | settled(after: Duration)
+
+pub data Profile { mode: Mode, width: Width = 40, pace: Pace = 200 }
 
 pub type Reader {
   pub pace: Pace,
+  mode: Mode,
   screen: Screen,
   next_word: Int = 1,
   reading_until: MonotonicTime,  // No new line is sent before this.
+  hold_until: MonotonicTime,     // The last row isn't held for more words after this.
 }
 
 pub fn Reader.new(profile: Profile, now: MonotonicTime) -> Reader {
-  Reader { pace: profile.pace, screen: Screen(profile.width, profile.rows), reading_until: now }
+  Profile { mode, width, pace } = profile
+  editable_rows = if mode is :live(rows) { rows } else { 0 }
+  Reader { pace, mode, screen: Screen(width, editable_rows), reading_until: now, hold_until: now }
 }
 
 // Returns what the display should be sent now, which includes at most one new line.
@@ -27,14 +38,14 @@ pub fn Reader.advance(edit self, transcript: Transcript, now: MonotonicTime) -> 
   var updates = List<Update>()
   if @screen.waiting_rows() == 0 {
     // Words that join a line that's on display scroll nothing, so they needn't wait.
-    @allow_time_for(@fill_last_row(transcript), now)
+    @allow_time_for(@fill_last_row(transcript, now), now)
     @screen.redraw(edit updates)
   }
 
   if now < @reading_until { return updates }
-  if @screen.waiting_rows() == 0 { @start_row(transcript) }
-  if @screen.waiting_rows() == 1 { _ = @fill_last_row(transcript) }
-  if @screen.waiting_rows() > 0 {
+  if @screen.waiting_rows() == 0 { @start_row(transcript, now) }
+  if @screen.waiting_rows() == 1 { _ = @fill_last_row(transcript, now) }
+  if @screen.waiting_rows() > 0 and not @is_holding(transcript, now) {
     line = @screen.send_next_row(edit updates)
     @allow_time_for(line.text, now)
   }
@@ -43,27 +54,47 @@ pub fn Reader.advance(edit self, transcript: Transcript, now: MonotonicTime) -> 
 }
 
 // Returns how long `advance` needn't be called for, unless the transcript changes.
-pub fn Reader.idle_time(self, now: MonotonicTime) -> Duration {
-  if now < @reading_until { @reading_until - now } else { forever }
+pub fn Reader.idle_time(self, transcript: Transcript, now: MonotonicTime) -> Duration {
+  times = [@reading_until, @hold_until, @next_word_settles_at(transcript) else now]
+  (times.filter(time => time > now).min() else return forever) - now
 }
 
 fn Reader.allow_time_for(edit self, text: Str, now: MonotonicTime) {
   @reading_until = max(@reading_until, now) + reading_time(text, @pace)
 }
 
-fn Reader.start_row(edit self, transcript: Transcript) {
-  if @next_word < transcript.next_number() { @take_word(transcript) }
+fn Reader.start_row(edit self, transcript: Transcript, now: MonotonicTime) {
+  if @is_next_word_ready(transcript, now) {
+    @take_word(transcript)
+    if @mode is :settled(_) { @hold_until = now + max_hold }
+  }
+}
+
+// Without this, a settled reader who keeps up would get one word on each line.
+fn Reader.is_holding(self, transcript: Transcript, now: MonotonicTime) -> Bool {
+  @screen.waiting_rows() == 1 and now < @hold_until and @next_word_fits(transcript)
 }
 
 // Returns the text that it added.
-fn Reader.fill_last_row(edit self, transcript: Transcript) -> Text {
+fn Reader.fill_last_row(edit self, transcript: Transcript, now: MonotonicTime) -> Text {
   var added = ""
-  while @next_word_fits(transcript) {
+  while @is_next_word_ready(transcript, now) and @next_word_fits(transcript) {
     added.add(" {transcript.word(@next_word).text}")
     @take_word(transcript)
   }
 
   added
+}
+
+fn Reader.is_next_word_ready(self, transcript: Transcript, now: MonotonicTime) -> Bool {
+  @next_word_settles_at(transcript) is some(time) and time <= now
+}
+
+// Returns none if the next word hasn't been said yet.
+fn Reader.next_word_settles_at(self, transcript: Transcript) -> MonotonicTime? {
+  if @next_word >= transcript.next_number() { return none }
+  delay = if @mode is :settled(after) { after } else { 0s }
+  transcript.said_at(@next_word) + delay
 }
 
 fn Reader.next_word_fits(self, transcript: Transcript) -> Bool {

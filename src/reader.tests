@@ -10,15 +10,20 @@ type Hall {
 
 fn Hall.new(profile: Profile) -> Hall {
   now = Clock.monotonic()
-  Hall { now, reader: Reader(profile, now), display: Display(profile.width, profile.rows) }
+  rows = if profile.mode is :live(count) { count } else { 0 }
+  Hall { now, reader: Reader(profile, now), display: Display(profile.width, rows) }
 }
 
 // At this pace, a word takes a second and a label takes two.
-fn live(rows: Rows, width: Width) -> Hall { Hall(Profile { rows, width, pace: 60 }) }
+fn live(rows: Rows, width: Width) -> Hall { Hall(Profile { mode: :live(rows), width, pace: 60 }) }
+
+fn settled(width: Width) -> Hall { Hall(Profile { mode: :settled(3s), width, pace: 60 }) }
 
 fn words_of(text: Str) -> List<Text> { text.words().map(word => copy word) }
 
-fn Hall.say(edit self, speaker: Str, text: Str) { _ = @transcript.say(speaker, words_of(text)) }
+fn Hall.say(edit self, speaker: Str, text: Str) {
+  _ = @transcript.say(speaker, words_of(text), @now)
+}
 
 // Lets time pass, waking the reader only when it asks to be. Returns all of the display's lines.
 fn Hall.after(edit self, time: Duration) -> Text {
@@ -26,7 +31,7 @@ fn Hall.after(edit self, time: Duration) -> Text {
   loop {
     for update in @reader.advance(@transcript, @now) { @display.apply(update) }
 
-    idle = @reader.idle_time(@now)
+    idle = @reader.idle_time(@transcript, @now)
     if idle > end - @now { break }
     @now += idle
   }
@@ -63,4 +68,38 @@ test "a silence doesn't save up time for a burst of lines" {
   expect hall.after(1h) == ">> Ann:|listen"
   hall.say("Ann", "cells divide often")
   expect hall.after(999ms) == ">> Ann:|listen|cells"
+}
+
+// ## Settled text
+
+test "a settled reader waits for each word, and a line that it was sent never grows" {
+  var hall = settled(20)
+  hall.say("Ann", "a cell")
+  expect hall.after(2999ms) == ""
+  expect hall.after(1ms) == ">> Ann:"
+  expect hall.after(1m) == ">> Ann:|a cell"
+  hall.say("Ann", "is")
+  expect hall.after(2999ms) == ">> Ann:|a cell"
+  expect hall.after(1ms) == ">> Ann:|a cell|is"
+}
+
+// Ann says a word each second, and the display is returned a second after her last.
+fn Hall.dictate(edit self, text: Str) -> Text {
+  for word in text.words() {
+    @say("Ann", word)
+    _ = @after(1s)
+  }
+
+  @after(0s)
+}
+
+test "a settled line waits for the words that will fill it" {
+  var hall = settled(8)
+  expect hall.dictate("a b c d e f g h i j k") == ">> Ann:|a b c d|e f g h"
+}
+
+test "a wide settled line waits no more than five seconds to be filled" {
+  var hall = settled(80)
+  expect hall.dictate("a b c d e f g") == ">> Ann:"
+  expect hall.dictate("h") == ">> Ann:|a b c d e f"
 }

@@ -7,41 +7,40 @@ import ./reader { Profile, Reader }
 import ./refusal { Refusal }
 import ./screen { Update }
 
+// What to send, and when to look again: at `wake_at`, or once the lecture is past `version`.
+data Turn { updates: List<Update>, wake_at: MonotonicTime, version: Int }
+
 pub fn serve(edit connection: listener.Connection, lecture: LectureName, profile: Profile) {
   id = shared_state.read(Campus, campus => campus.find(lecture))
     else return connection.send(Refusal.no_lecture.reply())
   var student = Reader(profile, Clock.monotonic())
   connection.send("OK\n")
   loop {
-    now = Clock.monotonic()
-    (updates, version) = advance(edit student, id, now)
-    connection.send(updates.map(update => protocol.format_update(update)).join(""))
+    turn = advance(edit student, id)
+    connection.send(turn.updates.map(update => protocol.format_update(update)).join(""))
 
     connection.mark_idle()
-    line = wait_for_line(edit connection, id, version, student.idle_time(now)) else continue
+    line = wait_for_line(edit connection, id, turn) else continue
     connection.send(run_command(edit student, line) catch refusal { refusal.reply() })
   }
 }
 
-// Returns what to send, and the version of the lecture that it's from. The copy of the transcript
-// shares its words, and mustn't be held across a wait, or the next change would copy them all.
-fn advance(edit student: Reader, id: LectureId, now: MonotonicTime) -> (List<Update>, Int) {
+// The copy of the transcript shares its words. It mustn't be held across a wait, or the next change
+// would have to copy them all.
+fn advance(edit student: Reader, id: LectureId) -> Turn {
   (transcript, version) =
     shared_state.read(Campus, campus => (copy campus.transcript(id), campus.version(id)))
-  (student.advance(transcript, now), version)
+  now = Clock.monotonic()
+  updates = student.advance(transcript, now)
+  Turn { updates, wake_at: now + student.idle_time(transcript, now), version }
 }
 
-// Returns none if the lecture changes or the time runs out before a whole line has arrived.
-fn wait_for_line(
-  edit connection: listener.Connection,
-  id: LectureId,
-  version: Int,
-  timeout: Duration,
-) -> List<u8>? {
+// Returns none if it's time for another turn before a whole line has arrived.
+fn wait_for_line(edit connection: listener.Connection, id: LectureId, turn: Turn) -> List<u8>? {
   event = connection.wait_for_more_input_or(
     lectures.news(id),
-    timeout,
-    () => shared_state.read(Campus, campus => campus.version(id) != version),
+    max(turn.wake_at - Clock.monotonic(), 0s),
+    () => shared_state.read(Campus, campus => campus.version(id) != turn.version),
   )
   if event is not :input { return none }
 

@@ -8,8 +8,10 @@ pub type Speaker = Text where 1 <= it.size <= 100
 
 pub data Word { speaker: Speaker, text: Text }
 
+data Entry { word: Word, said_at: MonotonicTime }
+
 // Words are numbered from 1, and a word's number never changes.
-pub type Transcript { words: Queue<Word> = Queue() }
+pub type Transcript { words: Queue<Entry> = Queue() }
 
 pub fn Transcript.new() -> Transcript { Transcript {} }
 
@@ -17,15 +19,21 @@ pub fn Transcript.visit_tables(edit self, edit visitor: Visitor) { @words.visit(
 
 pub fn Transcript.next_number(self) -> Int { @words.size() + 1 }
 
-pub fn Transcript.word(self, number: Int) -> read Word {
+pub fn Transcript.word(self, number: Int) -> read Word { @entry(number).word }
+
+pub fn Transcript.said_at(self, number: Int) -> MonotonicTime { @entry(number).said_at }
+
+fn Transcript.entry(self, number: Int) -> read Entry {
   @words.get(number - 1) else panic("no word has that number")
 }
 
 // Returns the number of the first new word.
-pub fn Transcript.say(edit self, speaker: Speaker, texts: [Text]) -> Int {
+pub fn Transcript.say(edit self, speaker: Speaker, texts: [Text], now: MonotonicTime) -> Int {
   if @words.size() + texts.size > max_words { fail Refusal.full }
   first = @next_number()
-  for text in texts { @words.push_back(Word { speaker, text }) }
+  for text in texts {
+    @words.push_back(Entry { word: Word { speaker, text }, said_at: now })
+  }
 
   first
 }
