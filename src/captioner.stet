@@ -11,7 +11,8 @@ import ./transcript { Speaker, Transcript }
 
 // The speaker belongs to the connection, since someone else may be talking by the time that a
 // captioner has reconnected.
-type Session { seat: Seat, speaker: Speaker? = none }
+unique type Session { seat: Seat, speaker: Speaker? = none, is_over: Bool = false }
+  cleanup leave(seat)
 
 pub fn serve(
   edit connection: listener.Connection,
@@ -24,18 +25,10 @@ pub fn serve(
   }
 
   connection.send("OK {session.seat.first_number}\n")
-  loop {
+  while not session.is_over {
     connection.mark_idle()
     line = connection.read_line(protocol.max_line_size)
-    reply = session.run(protocol.parse_captioner_command(line)) catch refusal {
-      // Either line may have been meant to change the speaker, so the words that follow it mustn't
-      // go out under the last one's name.
-      if refusal is :unknown_command { return connection.send(refusal.reply()) }
-      if refusal is :bad_speaker { session.speaker = none }
-      refusal.reply()
-    }
-
-    connection.send(reply)
+    connection.send(session.respond(line))
   }
 }
 
@@ -46,10 +39,30 @@ fn sign_in(socket: net.Conn, lecture: LectureName, token: Str, tokens: config.To
     :try_later => fail Refusal.try_later
   }
 
-  Session { seat: shared_state.change(Campus, (campus, _) => campus.open(lecture, captioner)) }
+  Session {
+    seat: shared_state.change(Campus, (campus, tx) => campus.open(edit tx, lecture, captioner)),
+  }
+}
+
+fn leave(seat: Seat) {
+  now = Clock.monotonic()
+  shared_state.change(Campus, (campus, tx) => campus.leave(edit tx, seat, now))
+}
+
+fn Session.respond(edit self, line: [u8]) -> Text {
+  @run(protocol.parse_captioner_command(line)) catch refusal {
+    // A bad name or an unknown command may have been meant to change the speaker, so the words
+    // that follow it mustn't go out under the last one's name.
+    if refusal is :bad_speaker { @speaker = none }
+    if refusal is :unknown_command | :replaced { @is_over = true }
+    refusal.reply()
+  }
 }
 
 fn Session.run(edit self, command: CaptionerCommand) -> Text {
+  adds_data = command is not :speaker(_) | :end
+  if adds_data and not config.has_memory_for_growth() { fail Refusal.full }
+
   now = Clock.monotonic()
   match command {
     :speaker(name) => @speaker = name
@@ -57,6 +70,10 @@ fn Session.run(edit self, command: CaptionerCommand) -> Text {
       speaker = @speaker else fail Refusal.no_speaker
       first = publish(@seat, transcript => transcript.say(speaker, words, now))
       return "OK {first}-{first + words.size - 1}\n"
+    }
+    :end => {
+      publish(@seat, transcript => transcript.end())
+      @is_over = true
     }
   }
 
@@ -67,6 +84,5 @@ fn publish<T: Owned>(
   seat: Seat,
   change: pure fn(edit Transcript) -> T fails Refusal uses nothing,
 ) -> T {
-  if not config.has_memory_for_growth() { fail Refusal.full }
   shared_state.change(Campus, (campus, tx) => change(edit campus.transcript_to_edit(edit tx, seat)))
 }

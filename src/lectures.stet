@@ -12,10 +12,14 @@ pub shared port Campus = SharedState<Lectures>
 pub type LectureName = Text
   where 1 <= it.size <= 64 and it.bytes.all(byte => byte is 'a'..='z' | '0'..='9' | '-' | '_')
 
+// A name can be used again once its lecture has ended, while slow readers finish the old one.
 pub type LectureId = distinct Int
+
+type Status = captioned(seat: Int) | unattended(since: MonotonicTime)
 
 type Lecture {
   captioner: Text,
+  status: Status,
   transcript: Transcript = Transcript(),
   version: Int = 0,  // This goes up whenever the transcript changes.
 }
@@ -23,13 +27,14 @@ type Lecture {
 pub type Lectures {
   by_id: Table<LectureId, Lecture> = Table(),
   ids: Table<Text, LectureId> = Table(),
-  opened_count: Int = 0,
+  seat_count: Int = 0,
 }
 
 // One connection's right to publish in a lecture, which only `Lectures.open` gives out.
 pub type Seat {
   pub readonly lecture: LectureId,
   pub readonly first_number: Int,  // The number that this connection's first word gets.
+  number: Int,
 }
 
 pub fn new() -> SharedState<Lectures> { shared_state.new(Lectures {}, Lectures.visit_tables) }
@@ -43,31 +48,67 @@ fn Lecture.visit_tables(edit self, edit visitor: Visitor) { @transcript.visit_ta
 
 // ## Publishing
 
-// Starts a lecture, or resumes the one of that name if it's this captioner's.
-pub fn Lectures.open(edit self, name: LectureName, captioner: Str) -> Seat {
-  id = @find(name) else @create(name, captioner)
-  lecture = @by_id.at(id)
-  if lecture.captioner != captioner { fail Refusal.name_taken }
-  Seat { lecture: id, first_number: lecture.transcript.next_number() }
+// Starts a lecture, or resumes the one of that name if it's this captioner's. Her earlier
+// connection loses its seat, since it may be dead without our knowing.
+pub fn Lectures.open(edit self, edit tx: Tx, name: LectureName, captioner: Str) -> Seat {
+  @seat_count += 1
+  if @find(name) is some(id) and not @by_id.at(id).transcript.has_ended {
+    @resume(edit tx, id, captioner, @seat_count)
+  } else {
+    @start(name, captioner, @seat_count)
+  }
 }
 
-fn Lectures.create(edit self, name: LectureName, captioner: Str) -> LectureId {
+fn Lectures.start(edit self, name: LectureName, captioner: Str, seat_number: Int) -> Seat {
   held = @by_id.count((_, lecture) => lecture.captioner == captioner)
   if held >= max_lectures_per_captioner { fail Refusal.full }
 
-  @opened_count += 1
-  id = LectureId(@opened_count)
-  @by_id.put(id, Lecture { captioner })
+  id = LectureId(seat_number)
+  @by_id.put(id, Lecture { captioner, status: :captioned(seat_number) })
   @ids.put(name, id)
-  id
+  Seat { lecture: id, first_number: 1, number: seat_number }
+}
+
+fn Lectures.resume(
+  edit self,
+  edit tx: Tx,
+  id: LectureId,
+  captioner: Str,
+  seat_number: Int,
+) -> Seat {
+  edit lecture = @by_id.at_to_edit(id)
+  if lecture.captioner != captioner { fail Refusal.name_taken }
+  lecture.status = :captioned(seat_number)
+
+  seat = Seat { lecture: id, first_number: lecture.transcript.next_number(), number: seat_number }
+  @transcript_to_edit(edit tx, seat).interrupt()
+  seat
+}
+
+pub fn Lectures.leave(edit self, edit tx: Tx, seat: Seat, now: MonotonicTime) {
+  if not @is_current(seat) { return }
+  edit lecture = @lecture_to_edit(edit tx, seat.lecture)
+  lecture.status = :unattended(now)
+  if not lecture.transcript.has_ended { lecture.transcript.interrupt() }
+}
+
+pub fn Lectures.transcript_to_edit(edit self, edit tx: Tx, seat: Seat) -> edit Transcript
+    fails Refusal {
+  if not @is_current(seat) { fail Refusal.replaced }
+  edit lecture = @lecture_to_edit(edit tx, seat.lecture)
+  lecture.transcript
+}
+
+fn Lectures.is_current(self, seat: Seat) -> Bool {
+  @by_id.get(seat.lecture) is some(lecture) and lecture.status == :captioned(seat.number)
 }
 
 // Readers are woken once the edit has been committed.
-pub fn Lectures.transcript_to_edit(edit self, edit tx: Tx, seat: Seat) -> edit Transcript {
-  edit lecture = @by_id.at_to_edit(seat.lecture)
+fn Lectures.lecture_to_edit(edit self, edit tx: Tx, id: LectureId) -> edit Lecture {
+  tx.wake_all(news(id))
+  edit lecture = @by_id.at_to_edit(id)
   lecture.version += 1
-  tx.wake_all(news(seat.lecture))
-  lecture.transcript
+  lecture
 }
 
 // ## Reading

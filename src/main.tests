@@ -153,3 +153,38 @@ test "a braille display gets whole lines, once they've settled" {
       == ["LINE 1 speaker >> Ann:", "LINE 2 speech a cell is the", "LINE 3 speech unit"]
   })
 }
+
+// ## Interruptions and the end
+
+test "a captioner who reconnects carries on, and students see where she was away" {
+  with_lecture(() => {
+    expect send("sam", "READ bio live pace=1000") == "OK"
+    expect send("cora", "SAY before") == "OK 1-1"
+    was_closed = each(true, false)
+    if was_closed { scenarios.close("cora") }
+
+    expect send("again", "CAPTION bio {cora}\nSPEAKER Bob\nSAY after") == "OK 2\nOK\nOK 2-2"
+    if not was_closed { expect send_last("cora", "SAY stale") == "ERR replaced" }
+    expect receive("sam", 2s) == [
+      "LINE 1 speaker >> Ann:",
+      "LINE 2 speech before",
+      "LINE 3 gap [Gap: captioner disconnected]",
+      "LINE 4 speaker >> Bob:",
+      "LINE 5 speech after",
+    ]
+  })
+}
+
+test "a slow student finishes an ended lecture, though another has taken its name" {
+  with_lecture(() => {
+    expect send("sam", "READ bio live pace=30") == "OK"
+    expect send_last("cora", "SAY good night\nEND\nSAY more") == "OK 1-2\nOK"
+    expect send("dev", "CAPTION bio {dev}\nSPEAKER Bob\nSAY good morning all") == "OK 1\nOK\nOK 1-3"
+    expect receive("sam", 10s) == [
+      "LINE 1 speaker >> Ann:",
+      "LINE 2 speech good night",
+      "LINE 3 status [End of lecture]",
+      "BYE ended",
+    ]
+  })
+}

@@ -21,7 +21,7 @@ pub type Greeting =
   | caption(lecture: LectureName, token: Text)
   | read(lecture: LectureName, profile: Profile)
 
-pub type CaptionerCommand = speaker(Speaker) | say(List<Text>)
+pub type CaptionerCommand = speaker(Speaker) | say(List<Text>) | end
 
 pub type StudentCommand = pace(Pace)
 
@@ -47,6 +47,7 @@ pub fn parse_captioner_command(line: [u8]) -> CaptionerCommand {
       if words.is_empty() { fail Refusal.bad_text }
       :say(words)
     }
+    "END" if rest.is_empty() => :end
     else => fail Refusal.unknown_command
   }
 }

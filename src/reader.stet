@@ -3,6 +3,7 @@
 // A reader takes words from the shared transcript only as it needs them, so one who falls behind
 // builds up no backlog.
 import ./pace { Pace, reading_time }
+import ./page { NoteKind }
 import ./screen { Screen, Update }
 import ./transcript { Transcript }
 import ./wrap { Width }
@@ -23,6 +24,8 @@ pub type Reader {
   mode: Mode,
   screen: Screen,
   next_word: Int = 1,
+  told_interruption: Int? = none,  // The word that follows the last interruption marked.
+  was_told_of_end: Bool = false,
   reading_until: MonotonicTime,  // No new line is sent before this.
   hold_until: MonotonicTime,     // The last row isn't held for more words after this.
 }
@@ -59,15 +62,31 @@ pub fn Reader.idle_time(self, transcript: Transcript, now: MonotonicTime) -> Dur
   (times.filter(time => time > now).min() else return forever) - now
 }
 
+pub fn Reader.has_finished(self) -> Bool { @was_told_of_end and @screen.waiting_rows() == 0 }
+
 fn Reader.allow_time_for(edit self, text: Str, now: MonotonicTime) {
   @reading_until = max(@reading_until, now) + reading_time(text, @pace)
 }
 
 fn Reader.start_row(edit self, transcript: Transcript, now: MonotonicTime) {
-  if @is_next_word_ready(transcript, now) {
+  if @is_at_interruption(transcript) {
+    @add_note(:gap, "[Gap: captioner disconnected]")
+    @told_interruption = @next_word
+  } else if @is_next_word_ready(transcript, now) {
     @take_word(transcript)
     if @mode is :settled(_) { @hold_until = now + max_hold }
+  } else if transcript.has_ended and not @was_told_of_end {
+    @add_note(:status, "[End of lecture]")
+    @was_told_of_end = true
   }
+}
+
+fn Reader.add_note(edit self, kind: NoteKind, text: Str) {
+  @screen.page.add_note(@next_word - 1, kind, text)
+}
+
+fn Reader.is_at_interruption(self, transcript: Transcript) -> Bool {
+  transcript.is_interrupted_before(@next_word) and @told_interruption != @next_word
 }
 
 // Without this, a settled reader who keeps up would get one word on each line.
@@ -93,12 +112,14 @@ fn Reader.is_next_word_ready(self, transcript: Transcript, now: MonotonicTime) -
 // Returns none if the next word hasn't been said yet.
 fn Reader.next_word_settles_at(self, transcript: Transcript) -> MonotonicTime? {
   if @next_word >= transcript.next_number() { return none }
-  delay = if @mode is :settled(after) { after } else { 0s }
+  delay = if @mode is :settled(after) and not transcript.has_ended { after } else { 0s }
   transcript.said_at(@next_word) + delay
 }
 
 fn Reader.next_word_fits(self, transcript: Transcript) -> Bool {
-  @next_word < transcript.next_number() and @screen.page.has_room_for(transcript.word(@next_word))
+  @next_word < transcript.next_number()
+    and not @is_at_interruption(transcript)
+    and @screen.page.has_room_for(transcript.word(@next_word))
 }
 
 fn Reader.take_word(edit self, transcript: Transcript) {

@@ -103,3 +103,23 @@ test "a wide settled line waits no more than five seconds to be filled" {
   expect hall.dictate("a b c d e f g") == ">> Ann:"
   expect hall.dictate("h") == ">> Ann:|a b c d e f"
 }
+
+// ## Interruptions and the end
+
+test "an interruption is marked where it happened, even for a reader who gets there later" {
+  var hall = if each(true, false) { live(3, 40) } else { settled(40) }
+  hall.say("Ann", "you must")
+  hall.transcript.interrupt()
+  hall.say("Ann", "mix them")
+  expect hall.after(14s) == ">> Ann:|you must|[Gap: captioner disconnected]|>> Ann:|mix them"
+}
+
+test "the end settles every word, and comes after them" {
+  var hall = settled(12)
+  hall.say("Ann", "good night")
+  hall.transcript.end()
+  expect hall.after(4s) == ">> Ann:|good night|[End of"
+  expect not hall.reader.has_finished()
+  expect hall.after(1m) == ">> Ann:|good night|[End of|lecture]"
+  expect hall.reader.has_finished()
+}

@@ -7,6 +7,7 @@ pub type Refusal =
   | bad_token
   | try_later
   | name_taken
+  | replaced
   | bad_speaker
   | no_speaker
   | bad_text

@@ -18,6 +18,7 @@ pub fn serve(edit connection: listener.Connection, lecture: LectureName, profile
   loop {
     turn = advance(edit student, id)
     connection.send(turn.updates.map(update => protocol.format_update(update)).join(""))
+    if student.has_finished() { return connection.send("BYE ended\n") }
 
     connection.mark_idle()
     line = wait_for_line(edit connection, id, turn) else continue

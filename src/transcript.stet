@@ -1,5 +1,5 @@
 // What has been said in one lecture, and by whom. All of its readers share this one copy.
-import shared_state { Queue, Visitor }
+import shared_state { Queue, Table, Visitor }
 import ./refusal { Refusal }
 
 pub const max_words = 200_000  // About twenty hours of speech.
@@ -11,11 +11,20 @@ pub data Word { speaker: Speaker, text: Text }
 data Entry { word: Word, said_at: MonotonicTime }
 
 // Words are numbered from 1, and a word's number never changes.
-pub type Transcript { words: Queue<Entry> = Queue() }
+pub type Transcript {
+  words: Queue<Entry> = Queue(),
+  interruptions: Table<Int, ()> = Table(),  // The next word's number, each time the captioner left.
+  pub readonly has_ended: Bool = false,
+}
 
 pub fn Transcript.new() -> Transcript { Transcript {} }
 
-pub fn Transcript.visit_tables(edit self, edit visitor: Visitor) { @words.visit(edit visitor) }
+pub fn Transcript.visit_tables(edit self, edit visitor: Visitor) {
+  @words.visit(edit visitor)
+  @interruptions.visit(edit visitor)
+}
+
+// ## Reading
 
 pub fn Transcript.next_number(self) -> Int { @words.size() + 1 }
 
@@ -23,9 +32,13 @@ pub fn Transcript.word(self, number: Int) -> read Word { @entry(number).word }
 
 pub fn Transcript.said_at(self, number: Int) -> MonotonicTime { @entry(number).said_at }
 
+pub fn Transcript.is_interrupted_before(self, number: Int) -> Bool { @interruptions.has(number) }
+
 fn Transcript.entry(self, number: Int) -> read Entry {
   @words.get(number - 1) else panic("no word has that number")
 }
+
+// ## Writing
 
 // Returns the number of the first new word.
 pub fn Transcript.say(edit self, speaker: Speaker, texts: [Text], now: MonotonicTime) -> Int {
@@ -37,3 +50,8 @@ pub fn Transcript.say(edit self, speaker: Speaker, texts: [Text], now: Monotonic
 
   first
 }
+
+// Records that what's said from now on may go uncaptioned.
+pub fn Transcript.interrupt(edit self) { @interruptions.put(@next_number(), ()) }
+
+pub fn Transcript.end(edit self) { @has_ended = true }
