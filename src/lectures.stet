@@ -5,6 +5,7 @@ import ./refusal { Refusal }
 import ./transcript { Transcript }
 
 const max_lectures_per_captioner = 100
+const retention = 2h  // How long a lecture is kept after its captioner has left.
 const lecture_changed = tasks.Notify.new()
 
 pub shared port Campus = SharedState<Lectures>
@@ -118,6 +119,33 @@ pub fn news(id: LectureId) -> tasks.Notify { lecture_changed.derive(Int(id)) }
 
 pub fn Lectures.find(self, name: LectureName) -> LectureId? { @ids.get(name) }
 
-pub fn Lectures.transcript(self, id: LectureId) -> read Transcript { @by_id.at(id).transcript }
+// Returns the transcript and its version, or none if the lecture has expired. The copy shares its
+// words, and mustn't be held across a wait, or the next change would have to copy them all.
+pub fn Lectures.snapshot(self, id: LectureId) -> (Transcript, Int)? {
+  lecture = try @by_id.get(id)
+  (lecture.transcript, lecture.version)
+}
 
-pub fn Lectures.version(self, id: LectureId) -> Int { @by_id.at(id).version }
+pub fn Lectures.version(self, id: LectureId) -> Int? { @by_id.get(id)?.version }
+
+// ## Expiry
+
+pub fn expire_in_background() {
+  while tasks.sleep(1m) is :woke {
+    now = Clock.monotonic()
+    shared_state.change(Campus, (campus, tx) => campus.expire(edit tx, now))
+  }
+}
+
+fn Lectures.expire(edit self, edit tx: Tx, now: MonotonicTime) {
+  expired = @by_id.keys_where((_, lecture) => lecture.has_expired(now))
+  @ids.retain((_, id) => not expired.has(id))
+  for id in expired {
+    @by_id.remove(id)
+    tx.wake_all(news(id))
+  }
+}
+
+fn Lecture.has_expired(self, now: MonotonicTime) -> Bool {
+  @status is :unattended(since) and now - since >= retention
+}

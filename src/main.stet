@@ -26,6 +26,7 @@ fn main() {
       port => Console.line("listening on {address.line_with_port(port)}"),
       connection => talk.handle_connection(edit connection, tokens),
       talk.send_goodbye,
+      background: lectures.expire_in_background,
     )
     if not has_listened { tasks.quit(1) }
   }

@@ -1,6 +1,6 @@
 // These tests run the real main on a simulated network and clock.
 import tasks
-import server/scenarios { checkpoint, send_sigterm, write_bytes, write_bytes_until }
+import server/scenarios { checkpoint, send_sigterm, wait, write_bytes, write_bytes_until }
 
 with scenarios
 
@@ -186,5 +186,30 @@ test "a slow student finishes an ended lecture, though another has taken its nam
       "LINE 3 status [End of lecture]",
       "BYE ended",
     ]
+  })
+}
+
+test "a lecture is forgotten two hours after its captioner leaves, and not while she's there" {
+  with_lecture(() => {
+    expect send("sam", "READ bio live") == "OK"
+    wait(3h, jumps: 10)
+    scenarios.close("cora")
+    wait(119m, jumps: 10)
+    expect receive("sam", 1s) == ["LINE 1 gap [Gap: captioner disconnected]"]
+
+    expect receive("sam", 3m) == ["BYE expired"]
+    expect send_last("late", "READ bio live") == "ERR no_lecture"
+    expect send("dev", "CAPTION bio {dev}") == "OK 1"
+  })
+}
+
+test "one captioner can't hold more than a hundred lectures" {
+  with_server(() => {
+    for i in 0..100 {
+      expect send_last("cora-{i}", "CAPTION bio {cora}\nEND") == "OK 1\nOK"
+    }
+
+    expect send_last("cora", "CAPTION bio {cora}") == "ERR full"
+    expect send("dev", "CAPTION bio {dev}") == "OK 1"
   })
 }

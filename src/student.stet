@@ -16,7 +16,7 @@ pub fn serve(edit connection: listener.Connection, lecture: LectureName, profile
   var student = Reader(profile, Clock.monotonic())
   connection.send("OK\n")
   loop {
-    turn = advance(edit student, id)
+    turn = advance(edit student, id) else return connection.send("BYE expired\n")
     connection.send(turn.updates.map(update => protocol.format_update(update)).join(""))
     if student.has_finished() { return connection.send("BYE ended\n") }
 
@@ -26,11 +26,8 @@ pub fn serve(edit connection: listener.Connection, lecture: LectureName, profile
   }
 }
 
-// The copy of the transcript shares its words. It mustn't be held across a wait, or the next change
-// would have to copy them all.
-fn advance(edit student: Reader, id: LectureId) -> Turn {
-  (transcript, version) =
-    shared_state.read(Campus, campus => (copy campus.transcript(id), campus.version(id)))
+fn advance(edit student: Reader, id: LectureId) -> Turn? {
+  (transcript, version) = try shared_state.read(Campus, campus => campus.snapshot(id))
   now = Clock.monotonic()
   updates = student.advance(transcript, now)
   Turn { updates, wake_at: now + student.idle_time(transcript, now), version }
