@@ -154,6 +154,15 @@ test "a braille display gets whole lines, once they've settled" {
   })
 }
 
+test "a student who falls behind is told how far" {
+  with_lecture(() => {
+    expect send("sam", "READ bio live width=49 pace=60\nWHERE")
+      == "OK\nOK\nLINE 1 status [Up to date]"
+    expect send("cora", "SAY {"cell ".repeat(100)}") == "OK 1-100"
+    expect receive("sam", 26s).last() == "LINE 5 status [Behind: 24s, 80 words. JUMP to catch up]"
+  })
+}
+
 // ## Interruptions and the end
 
 test "a captioner who reconnects carries on, and students see where she was away" {

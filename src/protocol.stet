@@ -23,7 +23,7 @@ pub type Greeting =
 
 pub type CaptionerCommand = speaker(Speaker) | say(List<Text>) | end
 
-pub type StudentCommand = pace(Pace)
+pub type StudentCommand = pace(Pace) | position
 
 pub fn parse_greeting(line: [u8]) -> Greeting {
   (verb, rest) = first_field(line)
@@ -55,6 +55,7 @@ pub fn parse_captioner_command(line: [u8]) -> CaptionerCommand {
 pub fn parse_student_command(line: [u8]) -> StudentCommand {
   (verb, rest) = first_field(line)
   match verb.utf8_lossy() {
+    "WHERE" if rest.is_empty() => :position
     "PACE" => :pace(parse_pace(rest) else fail Refusal.bad_option)
     else => fail Refusal.unknown_command
   }

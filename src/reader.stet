@@ -2,6 +2,7 @@
 //
 // A reader takes words from the shared transcript only as it needs them, so one who falls behind
 // builds up no backlog.
+import ./notes
 import ./pace { Pace, reading_time }
 import ./page { NoteKind }
 import ./screen { Screen, Update }
@@ -10,6 +11,9 @@ import ./wrap { Width }
 
 // How long a settled reader's line may wait for the words that would fill it.
 const max_hold = 5s
+
+const first_warning_lag = 15s
+const max_warning_step = 2m
 
 pub type Rows = Int where 1 <= it <= 50
 
@@ -26,6 +30,8 @@ pub type Reader {
   next_word: Int = 1,
   told_interruption: Int? = none,  // The word that follows the last interruption marked.
   was_told_of_end: Bool = false,
+  warning_lag: Duration = first_warning_lag,
+  wants_position: Bool = false,
   reading_until: MonotonicTime,  // No new line is sent before this.
   hold_until: MonotonicTime,     // The last row isn't held for more words after this.
 }
@@ -35,6 +41,8 @@ pub fn Reader.new(profile: Profile, now: MonotonicTime) -> Reader {
   editable_rows = if mode is :live(rows) { rows } else { 0 }
   Reader { pace, mode, screen: Screen(width, editable_rows), reading_until: now, hold_until: now }
 }
+
+pub fn Reader.ask_position(edit self) { @wants_position = true }
 
 // Returns what the display should be sent now, which includes at most one new line.
 pub fn Reader.advance(edit self, transcript: Transcript, now: MonotonicTime) -> List<Update> {
@@ -69,14 +77,19 @@ fn Reader.allow_time_for(edit self, text: Str, now: MonotonicTime) {
 }
 
 fn Reader.start_row(edit self, transcript: Transcript, now: MonotonicTime) {
-  if @is_at_interruption(transcript) {
-    @add_note(:gap, "[Gap: captioner disconnected]")
+  lag = @lag(transcript, now)
+  @warning_lag = min(@warning_lag, next_warning_lag(lag))
+
+  if @wants_position or lag >= @warning_lag {
+    @report_position(transcript, now)
+  } else if @is_at_interruption(transcript) {
+    @add_note(:gap, notes.interrupted)
     @told_interruption = @next_word
   } else if @is_next_word_ready(transcript, now) {
     @take_word(transcript)
     if @mode is :settled(_) { @hold_until = now + max_hold }
   } else if transcript.has_ended and not @was_told_of_end {
-    @add_note(:status, "[End of lecture]")
+    @add_note(:status, notes.ended)
     @was_told_of_end = true
   }
 }
@@ -125,4 +138,32 @@ fn Reader.next_word_fits(self, transcript: Transcript) -> Bool {
 fn Reader.take_word(edit self, transcript: Transcript) {
   @screen.page.add_word(@next_word, transcript.word(@next_word))
   @next_word += 1
+}
+
+// ## Falling behind
+
+// How long the next word has been waiting for the reader. Its time to settle doesn't count.
+fn Reader.lag(self, transcript: Transcript, now: MonotonicTime) -> Duration {
+  max(now - (@next_word_settles_at(transcript) else now), 0s)
+}
+
+// A warning takes time to read too, so another is sent only once the lag has grown a good deal.
+fn next_warning_lag(lag: Duration) -> Duration {
+  max(first_warning_lag, lag + min(lag, max_warning_step))
+}
+
+fn Reader.report_position(edit self, transcript: Transcript, now: MonotonicTime) {
+  lag = @lag(transcript, now)
+  unread = transcript.count_words(@next_word, transcript.next_number())
+  note = if lag == 0s {
+    copy notes.up_to_date
+  } else {
+    notes.behind(now - transcript.said_at(@next_word), unread)
+  }
+
+  @add_note(:status, note)
+  @wants_position = false
+
+  // Reading this note mustn't be what brings on the next one.
+  @warning_lag = next_warning_lag(lag) + reading_time(note, @pace)
 }

@@ -123,3 +123,41 @@ test "the end settles every word, and comes after them" {
   expect hall.after(1m) == ">> Ann:|good night|[End of|lecture]"
   expect hall.reader.has_finished()
 }
+
+// ## Falling behind
+
+fn Hall.notes(self) -> List<Text> {
+  @display.lines.filter(line => line.voice is :note(_)).map(line => copy line.text)
+}
+
+test "a reader is told how far behind they are, and again as that grows" {
+  var hall = live(3, 49)  // A line holds ten of these words.
+  hall.say("Ann", "cell ".repeat(100))
+  _ = hall.after(10m)
+  expect hall.notes() == [
+    "[Behind: 22s, 80 words. JUMP to catch up]",
+    "[Behind: 52s, 60 words. JUMP to catch up]",
+    "[Behind: 1m 52s, 10 words. JUMP to catch up]",
+  ]
+
+  // Having caught up, they're warned as early as they were the first time.
+  hall.say("Ann", "cell ".repeat(30))
+  _ = hall.after(10m)
+  expect hall.notes()[3..] == ["[Behind: 20s, 10 words. JUMP to catch up]"]
+}
+
+test "warnings don't crowd out the words, even for the slowest reader on the narrowest display" {
+  var hall = Hall(Profile { mode: :live(1), width: 8, pace: 30 })
+  hall.say("Ann", "cell ".repeat(100))
+  expect hall.after(5m).count("cell") == 100
+}
+
+test "a reader can ask how far behind they are" {
+  var hall = settled(49)
+  hall.say("Ann", "cell ".repeat(30))
+  hall.reader.ask_position()
+  _ = hall.after(6s)
+  hall.reader.ask_position()
+  _ = hall.after(10s)
+  expect hall.notes() == ["[Up to date]", "[Behind: 15s, 20 words. JUMP to catch up]"]
+}

@@ -51,6 +51,7 @@ fn wait_for_line(edit connection: listener.Connection, id: LectureId, turn: Turn
 fn run_command(edit student: Reader, line: [u8]) -> Text {
   match protocol.parse_student_command(line) {
     :pace(pace) => student.pace = pace
+    :position => student.ask_position()
   }
 
   "OK\n"

@@ -32,6 +32,9 @@ pub fn Transcript.word(self, number: Int) -> read Word { @entry(number).word }
 
 pub fn Transcript.said_at(self, number: Int) -> MonotonicTime { @entry(number).said_at }
 
+// Counts from `first` up to, but not including, `end`.
+pub fn Transcript.count_words(self, first: Int, end: Int) -> Int { end - first }
+
 pub fn Transcript.is_interrupted_before(self, number: Int) -> Bool { @interruptions.has(number) }
 
 fn Transcript.entry(self, number: Int) -> read Entry {

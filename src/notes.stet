@@ -1,0 +1,16 @@
+// The wording of what the broker itself tells a reader. It's brief, since it has to be read at the
+// reader's pace, perhaps on a few braille cells.
+
+pub const interrupted = "[Gap: captioner disconnected]"
+pub const ended = "[End of lecture]"
+pub const up_to_date = "[Up to date]"
+
+pub fn behind(lag: Duration, word_count: Int) -> Text {
+  seconds = lag.seconds()
+  time = if seconds < 60 { "{seconds}s" } else { "{seconds / 60}m {seconds % 60}s" }
+  "[Behind: {time}, {words(word_count)}. JUMP to catch up]"
+}
+
+fn words(count: Int) -> Text { count.with_noun("word", "words") }
+
+expect behind(125.9s, 1_200) == "[Behind: 2m 5s, 1,200 words. JUMP to catch up]"
