@@ -163,6 +163,32 @@ test "a student who falls behind is told how far" {
   })
 }
 
+test "a student can jump to the present" {
+  with_lecture(() => {
+    expect send("sam", "READ bio live width=24 pace=60") == "OK"
+    expect send("cora", "SAY {"cell ".repeat(100)}") == "OK 1-100"
+    expect receive("sam", 3s).size == 2
+    expect send("sam", "JUMP") == "OK\nLINE 3 gap [Gap: 95 words skipped]"
+  })
+}
+
+test "a student who joins late is told what they missed, and can start further back" {
+  with_lecture(() => {
+    expect send("cora", "SAY one two") == "OK 1-2"
+    wait(5s)
+    expect send("cora", "SAY three") == "OK 3-3"
+
+    expect send("now", "READ bio live") == "OK\nLINE 1 gap [Gap: 3 words skipped]"
+    expect send("back", "READ bio live back=2") == "OK\nLINE 1 gap [Gap: 2 words skipped]"
+    back = each("all", "9223372036854775807")
+    expect send("all", "READ bio live back={back}") == "OK\nLINE 1 speaker >> Ann:"
+
+    expect receive("now", 3s) == []
+    expect receive("back", 1s) == ["LINE 2 speaker >> Ann:", "LINE 3 speech three"]
+    expect receive("all", 1s) == ["LINE 2 speech one two three"]
+  })
+}
+
 // ## Interruptions and the end
 
 test "a captioner who reconnects carries on, and students see where she was away" {

@@ -5,6 +5,8 @@ pub const interrupted = "[Gap: captioner disconnected]"
 pub const ended = "[End of lecture]"
 pub const up_to_date = "[Up to date]"
 
+pub fn skipped(word_count: Int) -> Text { "[Gap: {words(word_count)} skipped]" }
+
 pub fn behind(lag: Duration, word_count: Int) -> Text {
   seconds = lag.seconds()
   time = if seconds < 60 { "{seconds}s" } else { "{seconds / 60}m {seconds % 60}s" }
@@ -13,4 +15,5 @@ pub fn behind(lag: Duration, word_count: Int) -> Text {
 
 fn words(count: Int) -> Text { count.with_noun("word", "words") }
 
+expect skipped(1) == "[Gap: 1 word skipped]"
 expect behind(125.9s, 1_200) == "[Behind: 2m 5s, 1,200 words. JUMP to catch up]"

@@ -23,7 +23,7 @@ pub type Greeting =
 
 pub type CaptionerCommand = speaker(Speaker) | say(List<Text>) | end
 
-pub type StudentCommand = pace(Pace) | position
+pub type StudentCommand = pace(Pace) | position | jump
 
 pub fn parse_greeting(line: [u8]) -> Greeting {
   (verb, rest) = first_field(line)
@@ -56,6 +56,7 @@ pub fn parse_student_command(line: [u8]) -> StudentCommand {
   (verb, rest) = first_field(line)
   match verb.utf8_lossy() {
     "WHERE" if rest.is_empty() => :position
+    "JUMP" if rest.is_empty() => :jump
     "PACE" => :pace(parse_pace(rest) else fail Refusal.bad_option)
     else => fail Refusal.unknown_command
   }
@@ -99,6 +100,8 @@ fn parse_profile(text: Str) -> Profile? {
     match option.cut('=') {
       ("width", some(value)) => profile.width = try Width.of(try value.parse_digits(10))
       ("pace", some(value)) => profile.pace = try parse_pace(value)
+      ("back", some("all")) => profile.back = none
+      ("back", some(value)) => profile.back = Duration.from_seconds(try value.parse_digits(10))
       ("rows", some(value)) if mode == "live" => {
         profile.mode = :live(try Rows.of(try value.parse_digits(10)))
       }

@@ -42,3 +42,11 @@ test "a student has to name a mode, and can't give it the other's option" {
     each("", "width=40", "live settle=3", "settled rows=3", "settled settle=0", "settled settle=61")
   expect parse_greeting("READ bio {rest}") fails :bad_option
 }
+
+test "a student can start some seconds back, or at the beginning" {
+  expect parse_greeting("READ bio live back=90")
+    == :read("bio", Profile { mode: :live(3), back: 90s })
+  expect parse_greeting("READ bio live back=all")
+    == :read("bio", Profile { mode: :live(3), back: none })
+  expect parse_greeting("READ bio live back=-1") fails :bad_option
+}

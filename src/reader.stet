@@ -21,7 +21,12 @@ pub type Rows = Int where 1 <= it <= 50
 // that have stood unchanged for a while.
 pub type Mode = live(rows: Rows) | settled(after: Duration)
 
-pub data Profile { mode: Mode, width: Width = 40, pace: Pace = 200 }
+pub data Profile {
+  mode: Mode,
+  width: Width = 40,
+  pace: Pace = 200,
+  back: Duration? = 0s,  // How long before the present to start, or none for the first word.
+}
 
 pub type Reader {
   pub pace: Pace,
@@ -32,17 +37,35 @@ pub type Reader {
   was_told_of_end: Bool = false,
   warning_lag: Duration = first_warning_lag,
   wants_position: Bool = false,
+  wants_jump: Bool = false,
   reading_until: MonotonicTime,  // No new line is sent before this.
   hold_until: MonotonicTime,     // The last row isn't held for more words after this.
 }
 
-pub fn Reader.new(profile: Profile, now: MonotonicTime) -> Reader {
-  Profile { mode, width, pace } = profile
+pub fn Reader.new(profile: Profile, transcript: Transcript, now: MonotonicTime) -> Reader {
+  Profile { mode, width, pace, back } = profile
   editable_rows = if mode is :live(rows) { rows } else { 0 }
-  Reader { pace, mode, screen: Screen(width, editable_rows), reading_until: now, hold_until: now }
+  var reader = Reader {
+    pace,
+    mode,
+    screen: Screen(width, editable_rows),
+    reading_until: now,
+    hold_until: now,
+  }
+
+  if back is some(time) { _ = reader.skip_to(transcript, now - time) }
+
+  reader
 }
 
 pub fn Reader.ask_position(edit self) { @wants_position = true }
+
+// The jump is made once the rows that are already laid out have been sent.
+pub fn Reader.ask_to_jump(edit self, now: MonotonicTime) {
+  @wants_jump = true
+  @wants_position = true  // That's the answer if there's nothing to skip.
+  @reading_until = now
+}
 
 // Returns what the display should be sent now, which includes at most one new line.
 pub fn Reader.advance(edit self, transcript: Transcript, now: MonotonicTime) -> List<Update> {
@@ -77,6 +100,11 @@ fn Reader.allow_time_for(edit self, text: Str, now: MonotonicTime) {
 }
 
 fn Reader.start_row(edit self, transcript: Transcript, now: MonotonicTime) {
+  if replace(edit @wants_jump, false) and @skip_to(transcript, now) {
+    @wants_position = false
+    return
+  }
+
   lag = @lag(transcript, now)
   @warning_lag = min(@warning_lag, next_warning_lag(lag))
 
@@ -125,12 +153,16 @@ fn Reader.is_next_word_ready(self, transcript: Transcript, now: MonotonicTime) -
 // Returns none if the next word hasn't been said yet.
 fn Reader.next_word_settles_at(self, transcript: Transcript) -> MonotonicTime? {
   if @next_word >= transcript.next_number() { return none }
-  delay = if @mode is :settled(after) and not transcript.has_ended { after } else { 0s }
-  transcript.said_at(@next_word) + delay
+  transcript.said_at(@next_word) + if transcript.has_ended { 0s } else { @settle_time() }
+}
+
+fn Reader.settle_time(self) -> Duration {
+  if @mode is :settled(after) { after } else { 0s }
 }
 
 fn Reader.next_word_fits(self, transcript: Transcript) -> Bool {
   @next_word < transcript.next_number()
+    and not @wants_jump
     and not @is_at_interruption(transcript)
     and @screen.page.has_room_for(transcript.word(@next_word))
 }
@@ -166,4 +198,16 @@ fn Reader.report_position(edit self, transcript: Transcript, now: MonotonicTime)
 
   // Reading this note mustn't be what brings on the next one.
   @warning_lag = next_warning_lag(lag) + reading_time(note, @pace)
+}
+
+// Leaves a marker in place of the words that were due by `time`, or returns false if there are
+// none. This and `take_word` are the only ways for a reader to move on.
+fn Reader.skip_to(edit self, transcript: Transcript, time: MonotonicTime) -> Bool {
+  target = transcript.first_after(time - @settle_time())
+  count = transcript.count_words(@next_word, target)
+  if count <= 0 { return false }
+
+  @next_word = target
+  @add_note(:gap, notes.skipped(count))
+  true
 }

@@ -11,7 +11,7 @@ type Hall {
 fn Hall.new(profile: Profile) -> Hall {
   now = Clock.monotonic()
   rows = if profile.mode is :live(count) { count } else { 0 }
-  Hall { now, reader: Reader(profile, now), display: Display(profile.width, rows) }
+  Hall { now, reader: Reader(profile, Transcript(), now), display: Display(profile.width, rows) }
 }
 
 // At this pace, a word takes a second and a label takes two.
@@ -160,4 +160,41 @@ test "a reader can ask how far behind they are" {
   hall.reader.ask_position()
   _ = hall.after(10s)
   expect hall.notes() == ["[Up to date]", "[Behind: 15s, 20 words. JUMP to catch up]"]
+}
+
+// ## Gaps
+
+test "a jump marks the gap at once, and names the speaker again after it" {
+  var hall = live(3, 24)
+  hall.say("Ann", "cell ".repeat(30))
+  _ = hall.after(3s)
+  hall.reader.ask_to_jump(hall.now)
+  before = ">> Ann:|cell cell cell cell cell|[Gap: 25 words skipped]"
+  expect hall.after(0s) == before
+
+  hall.say("Ann", "next")
+  expect hall.after(1m) == "{before}|>> Ann:|next"
+}
+
+test "a jump finishes a word that's partly shown" {
+  var hall = live(1, 8)
+  hall.say("Ann", "mitochondrion is it")
+  expect hall.after(2s) == ">> Ann:|mitochon"
+  hall.reader.ask_to_jump(hall.now)
+  expect hall.after(1m) == ">> Ann:|mitochon|drion|[Gap: 2|words|skipped]"
+}
+
+test "a jump with nothing to skip says so" {
+  var hall = live(3, 24)
+  hall.reader.ask_to_jump(hall.now)
+  expect hall.after(1m) == "[Up to date]"
+}
+
+test "a settled reader's jump keeps the words that are still settling" {
+  var hall = settled(24)
+  hall.say("Ann", "cell ".repeat(30))
+  _ = hall.after(6s)
+  hall.say("Bob", "why")
+  hall.reader.ask_to_jump(hall.now)
+  expect hall.after(1m) == ">> Ann:|cell cell cell cell cell|[Gap: 25 words skipped]|>> Bob:|why"
 }

@@ -11,9 +11,8 @@ import ./screen { Update }
 data Turn { updates: List<Update>, wake_at: MonotonicTime, version: Int }
 
 pub fn serve(edit connection: listener.Connection, lecture: LectureName, profile: Profile) {
-  id = shared_state.read(Campus, campus => campus.find(lecture))
-    else return connection.send(Refusal.no_lecture.reply())
-  var student = Reader(profile, Clock.monotonic())
+  (id, joined) = join(lecture, profile) else return connection.send(Refusal.no_lecture.reply())
+  var student = joined
   connection.send("OK\n")
   loop {
     turn = advance(edit student, id) else return connection.send("BYE expired\n")
@@ -24,6 +23,12 @@ pub fn serve(edit connection: listener.Connection, lecture: LectureName, profile
     line = wait_for_line(edit connection, id, turn) else continue
     connection.send(run_command(edit student, line) catch refusal { refusal.reply() })
   }
+}
+
+fn join(lecture: LectureName, profile: Profile) -> (LectureId, Reader)? {
+  id = try shared_state.read(Campus, campus => campus.find(lecture))
+  (transcript, _) = try shared_state.read(Campus, campus => campus.snapshot(id))
+  (id, Reader(profile, transcript, Clock.monotonic()))
 }
 
 fn advance(edit student: Reader, id: LectureId) -> Turn? {
@@ -52,6 +57,7 @@ fn run_command(edit student: Reader, line: [u8]) -> Text {
   match protocol.parse_student_command(line) {
     :pace(pace) => student.pace = pace
     :position => student.ask_position()
+    :jump => student.ask_to_jump(Clock.monotonic())
   }
 
   "OK\n"

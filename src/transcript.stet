@@ -35,6 +35,17 @@ pub fn Transcript.said_at(self, number: Int) -> MonotonicTime { @entry(number).s
 // Counts from `first` up to, but not including, `end`.
 pub fn Transcript.count_words(self, first: Int, end: Int) -> Int { end - first }
 
+// Returns the number of the first word said after `time`, or else of the word to come.
+pub fn Transcript.first_after(self, time: MonotonicTime) -> Int {
+  var low = 1, high = @next_number()
+  while low < high {
+    middle = low + (high - low) / 2
+    if @said_at(middle) > time { high = middle } else { low = middle + 1 }
+  }
+
+  low
+}
+
 pub fn Transcript.is_interrupted_before(self, number: Int) -> Bool { @interruptions.has(number) }
 
 fn Transcript.entry(self, number: Int) -> read Entry {
