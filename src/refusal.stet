@@ -11,6 +11,8 @@ pub type Refusal =
   | bad_speaker
   | no_speaker
   | bad_text
+  | bad_range
+  | mixed_speakers
   | full
 
 pub fn Refusal.reply(self) -> Text { "ERR {@name}\n" }

@@ -2,17 +2,26 @@
 import shared_state { Queue, Table, Visitor }
 import ./refusal { Refusal }
 
-pub const max_words = 200_000  // About twenty hours of speech.
+const max_words = 200_000  // About twenty hours of speech.
+const max_revisions = 200_000
 
 pub type Speaker = Text where 1 <= it.size <= 100
 
+// A correction can leave a word's text empty, or put several words in it.
 pub data Word { speaker: Speaker, text: Text }
 
-data Entry { word: Word, said_at: MonotonicTime }
+// Both ends are included.
+pub data WordRange { first: Int, last: Int }
+
+// Records that a correction changed one word.
+pub data Revision { number: Int, was: Word }
+
+data Entry { word: Word, said_at: MonotonicTime, changed_at: MonotonicTime }
 
 // Words are numbered from 1, and a word's number never changes.
 pub type Transcript {
   words: Queue<Entry> = Queue(),
+  revisions: Queue<Revision> = Queue(),
   interruptions: Table<Int, ()> = Table(),  // The next word's number, each time the captioner left.
   pub readonly has_ended: Bool = false,
 }
@@ -21,6 +30,7 @@ pub fn Transcript.new() -> Transcript { Transcript {} }
 
 pub fn Transcript.visit_tables(edit self, edit visitor: Visitor) {
   @words.visit(edit visitor)
+  @revisions.visit(edit visitor)
   @interruptions.visit(edit visitor)
 }
 
@@ -32,8 +42,21 @@ pub fn Transcript.word(self, number: Int) -> read Word { @entry(number).word }
 
 pub fn Transcript.said_at(self, number: Int) -> MonotonicTime { @entry(number).said_at }
 
-// Counts from `first` up to, but not including, `end`.
-pub fn Transcript.count_words(self, first: Int, end: Int) -> Int { end - first }
+pub fn Transcript.changed_at(self, number: Int) -> MonotonicTime { @entry(number).changed_at }
+
+pub fn Transcript.revision_count(self) -> Int { @revisions.size() }
+
+pub fn Transcript.revision(self, index: Int) -> read Revision {
+  @revisions.get(index) else panic("no revision has that index")
+}
+
+// Counts the words that a reader would see, from number `first` up to but not including `end`.
+pub fn Transcript.count_words(self, first: Int, end: Int) -> Int {
+  var count = 0
+  for number in first..end { count += @word(number).text.words().count() }
+
+  count
+}
 
 // Returns the number of the first word said after `time`, or else of the word to come.
 pub fn Transcript.first_after(self, time: MonotonicTime) -> Int {
@@ -59,10 +82,48 @@ pub fn Transcript.say(edit self, speaker: Speaker, texts: [Text], now: Monotonic
   if @words.size() + texts.size > max_words { fail Refusal.full }
   first = @next_number()
   for text in texts {
-    @words.push_back(Entry { word: Word { speaker, text }, said_at: now })
+    @words.push_back(Entry { word: Word { speaker, text }, said_at: now, changed_at: now })
   }
 
   first
+}
+
+// Gives each number in the range one of the new words. The last takes any that are left over, and
+// if there are too few, the remaining numbers are emptied.
+pub fn Transcript.fix(edit self, range: WordRange, texts: [Text], now: MonotonicTime) {
+  @check_range(range)
+
+  // Across a change of speaker, we could only guess who said each new word.
+  speaker = copy @word(range.first).speaker
+  for number in range.first..=range.last {
+    if @word(number).speaker != speaker { fail Refusal.mixed_speakers }
+  }
+
+  for number in range.first..=range.last {
+    rest = texts[min(number - range.first, texts.size)..]
+    share = if number == range.last { rest } else { rest.first_items(1) }
+    @revise(number, Word { speaker, text: share.join(" ") }, now)
+  }
+}
+
+pub fn Transcript.assign(edit self, range: WordRange, speaker: Speaker, now: MonotonicTime) {
+  @check_range(range)
+  for number in range.first..=range.last {
+    @revise(number, Word { speaker, text: @word(number).text }, now)
+  }
+}
+
+fn Transcript.check_range(self, range: WordRange) {
+  if not (1 <= range.first <= range.last < @next_number()) { fail Refusal.bad_range }
+  size = range.last - range.first + 1
+  if @revisions.size() + size > max_revisions { fail Refusal.full }
+}
+
+fn Transcript.revise(edit self, number: Int, take word: Word, now: MonotonicTime) {
+  edit entry = @words.get_to_edit(number - 1) else panic("no word has that number")
+  if entry.word == word { return }
+  entry.changed_at = now
+  @revisions.push_back(Revision { number, was: replace(edit entry.word, word) })
 }
 
 // Records that what's said from now on may go uncaptioned.
