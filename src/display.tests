@@ -25,5 +25,9 @@ pub fn Display.apply(edit self, update: Update) {
       expect unicode.display_width(line.text) <= @width
       @lines[number - 1] = line
     }
+    :drop(number) => {
+      expect number == @lines.size and number > @scrolled_count
+      _ = @lines.pop()
+    }
   }
 }

@@ -9,6 +9,13 @@ pub type Pace = Int where 30 <= it <= 1_000  // Words a minute.
 pub fn reading_time(text: Str, pace: Pace) -> Duration {
   words =
     text.words().list().sum(word => max(unicode.display_width(word).ceil_div(columns_per_word), 1))
+  time_for(words, pace)
+}
+
+// How long it takes to notice that a line has been corrected, and to look back at it.
+pub fn rereading_time(pace: Pace) -> Duration { time_for(5, pace) }
+
+fn time_for(words: Int, pace: Pace) -> Duration {
   Duration.from_ms((words * 60_000).ceil_div(pace))
 }
 

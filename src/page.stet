@@ -17,15 +17,14 @@ pub data Row { line: Line, pieces: List<Piece> }
 pub type Page {
   pub readonly width: Width,
   pub readonly rows: List<Row> = [],
-  pub readonly above: Voice? = none,  // The voice of the last row that scrolled away.
+  pub readonly above: Voice? = none,     // The voice of the last row that scrolled away.
+  pub readonly first_editable: Int = 1,  // Words before this have scrolled away, at least in part.
 }
 
 pub fn Page.new(width: Width) -> Page { Page { width } }
 
 pub fn Page.add_word(edit self, number: Int, word: Word) {
-  for text in wrap.parts(word.text, @width) {
-    @place(Piece { number, voice: :speech(word.speaker), text })
-  }
+  for piece in pieces_of(number, word, @width) { @place(piece) }
 }
 
 pub fn Page.add_note(edit self, after_word: Int, kind: NoteKind, text: Str) {
@@ -34,7 +33,7 @@ pub fn Page.add_note(edit self, after_word: Int, kind: NoteKind, text: Str) {
 
 // Returns whether `add_word` would need no new row.
 pub fn Page.has_room_for(self, word: Word) -> Bool {
-  @last_row_with(word.speaker, word.text) is not none
+  word.text.is_empty() or @last_row_with(word.speaker, word.text) is not none
 }
 
 pub fn Page.scroll(edit self) {
@@ -42,6 +41,36 @@ pub fn Page.scroll(edit self) {
 
   row = @rows.remove(0)
   @above = row.line.voice
+  @first_editable = row.pieces[row.pieces.size - 1].number + 1
+}
+
+// Replaces words by their numbers, and wraps the page again. Notes keep their places.
+pub fn Page.revise(edit self, edits: Map<Int, Word>) {
+  var pieces = @pieces_to_keep(edits)
+  for number, word in edits { pieces.append(pieces_of(number, word, @width)) }
+
+  pieces.sort_by(piece => (piece.number, piece.voice is not :speech(_)))
+  @rows.clear()
+  for piece in pieces { @place(piece) }
+}
+
+// `place` makes labels afresh, so all that's kept of them is the rest of one that's scrolling away.
+fn Page.pieces_to_keep(self, edits: Map<Int, Word>) -> List<Piece> {
+  var kept = List<Piece>(), continues_above = true
+  for row in @rows {
+    continues_above = continues_above and row.line.voice == @above
+    kept.append(row.pieces.filter(piece => match piece.voice {
+      :label(_) => continues_above
+      :speech(_) => not edits.has(piece.number)
+      :note(_) => true
+    }))
+  }
+
+  kept
+}
+
+fn pieces_of(number: Int, word: Word, width: Width) -> List<Piece> {
+  wrap.parts(word.text, width).map(text => Piece { number, voice: :speech(word.speaker), text })
 }
 
 fn Page.place(edit self, piece: Piece) {

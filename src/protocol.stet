@@ -66,6 +66,7 @@ pub fn format_update(update: Update) -> Text {
   match update {
     :line(number, line) => "LINE {number} {kind(line.voice)} {line.text}\n"
     :change(number, line) => "EDIT {number} {kind(line.voice)} {line.text}\n"
+    :drop(number) => "DROP {number}\n"
   }
 }
 

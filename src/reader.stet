@@ -2,11 +2,12 @@
 //
 // A reader takes words from the shared transcript only as it needs them, so one who falls behind
 // builds up no backlog.
+import ./corrections { Corrections }
 import ./notes
-import ./pace { Pace, reading_time }
+import ./pace { Pace, reading_time, rereading_time }
 import ./page { NoteKind }
 import ./screen { Screen, Update }
-import ./transcript { Transcript }
+import ./transcript { Transcript, WordRange }
 import ./wrap { Width }
 
 // How long a settled reader's line may wait for the words that would fill it.
@@ -32,14 +33,16 @@ pub type Reader {
   pub pace: Pace,
   mode: Mode,
   screen: Screen,
+  corrections: Corrections,
   next_word: Int = 1,
   told_interruption: Int? = none,  // The word that follows the last interruption marked.
   was_told_of_end: Bool = false,
   warning_lag: Duration = first_warning_lag,
   wants_position: Bool = false,
   wants_jump: Bool = false,
-  reading_until: MonotonicTime,  // No new line is sent before this.
-  hold_until: MonotonicTime,     // The last row isn't held for more words after this.
+  reading_until: MonotonicTime,    // No new line is sent before this.
+  hold_until: MonotonicTime,       // The last row isn't held for more words after this.
+  page_settles_at: MonotonicTime,  // When the last correction to the page will have settled.
 }
 
 pub fn Reader.new(profile: Profile, transcript: Transcript, now: MonotonicTime) -> Reader {
@@ -49,8 +52,10 @@ pub fn Reader.new(profile: Profile, transcript: Transcript, now: MonotonicTime) 
     pace,
     mode,
     screen: Screen(width, editable_rows),
+    corrections: Corrections(transcript),
     reading_until: now,
     hold_until: now,
+    page_settles_at: now,
   }
 
   if back is some(time) { _ = reader.skip_to(transcript, now - time) }
@@ -70,13 +75,14 @@ pub fn Reader.ask_to_jump(edit self, now: MonotonicTime) {
 // Returns what the display should be sent now, which includes at most one new line.
 pub fn Reader.advance(edit self, transcript: Transcript, now: MonotonicTime) -> List<Update> {
   var updates = List<Update>()
+  @apply_revisions(transcript, now, edit updates)
   if @screen.waiting_rows() == 0 {
     // Words that join a line that's on display scroll nothing, so they needn't wait.
     @allow_time_for(@fill_last_row(transcript, now), now)
     @screen.redraw(edit updates)
   }
 
-  if now < @reading_until { return updates }
+  if now < max(@reading_until, @page_settles_at) { return updates }
   if @screen.waiting_rows() == 0 { @start_row(transcript, now) }
   if @screen.waiting_rows() == 1 { _ = @fill_last_row(transcript, now) }
   if @screen.waiting_rows() > 0 and not @is_holding(transcript, now) {
@@ -89,11 +95,33 @@ pub fn Reader.advance(edit self, transcript: Transcript, now: MonotonicTime) -> 
 
 // Returns how long `advance` needn't be called for, unless the transcript changes.
 pub fn Reader.idle_time(self, transcript: Transcript, now: MonotonicTime) -> Duration {
-  times = [@reading_until, @hold_until, @next_word_settles_at(transcript) else now]
+  times = [
+    @reading_until,
+    @hold_until,
+    @page_settles_at,
+    @next_word_settles_at(transcript) else now,
+  ]
   (times.filter(time => time > now).min() else return forever) - now
 }
 
 pub fn Reader.has_finished(self) -> Bool { @was_told_of_end and @screen.waiting_rows() == 0 }
+
+fn Reader.apply_revisions(
+  edit self,
+  transcript: Transcript,
+  now: MonotonicTime,
+  edit updates: List<Update>,
+) {
+  edits = @corrections.catch_up(transcript, @screen.page.first_editable, @next_word)
+  if edits.is_empty() { return }
+
+  @screen.page.revise(edits)
+  @screen.redraw(edit updates)
+  match @mode {
+    :live(_) => @reading_until = max(@reading_until, now + rereading_time(@pace))
+    :settled(after) => @page_settles_at = now + after
+  }
+}
 
 fn Reader.allow_time_for(edit self, text: Str, now: MonotonicTime) {
   @reading_until = max(@reading_until, now) + reading_time(text, @pace)
@@ -153,7 +181,7 @@ fn Reader.is_next_word_ready(self, transcript: Transcript, now: MonotonicTime) -
 // Returns none if the next word hasn't been said yet.
 fn Reader.next_word_settles_at(self, transcript: Transcript) -> MonotonicTime? {
   if @next_word >= transcript.next_number() { return none }
-  transcript.said_at(@next_word) + if transcript.has_ended { 0s } else { @settle_time() }
+  transcript.changed_at(@next_word) + if transcript.has_ended { 0s } else { @settle_time() }
 }
 
 fn Reader.settle_time(self) -> Duration {
@@ -176,7 +204,8 @@ fn Reader.take_word(edit self, transcript: Transcript) {
 
 // How long the next word has been waiting for the reader. Its time to settle doesn't count.
 fn Reader.lag(self, transcript: Transcript, now: MonotonicTime) -> Duration {
-  max(now - (@next_word_settles_at(transcript) else now), 0s)
+  if @next_word >= transcript.next_number() { return 0s }
+  max(now - transcript.said_at(@next_word) - @settle_time(), 0s)
 }
 
 // A warning takes time to read too, so another is sent only once the lag has grown a good deal.
@@ -205,8 +234,9 @@ fn Reader.report_position(edit self, transcript: Transcript, now: MonotonicTime)
 fn Reader.skip_to(edit self, transcript: Transcript, time: MonotonicTime) -> Bool {
   target = transcript.first_after(time - @settle_time())
   count = transcript.count_words(@next_word, target)
-  if count <= 0 { return false }
+  if count == 0 { return false }
 
+  @corrections.add_gap(WordRange { first: @next_word, last: target - 1 })
   @next_word = target
   @add_note(:gap, notes.skipped(count))
   true

@@ -198,3 +198,83 @@ test "a settled reader's jump keeps the words that are still settling" {
   hall.reader.ask_to_jump(hall.now)
   expect hall.after(1m) == ">> Ann:|cell cell cell cell cell|[Gap: 25 words skipped]|>> Bob:|why"
 }
+
+// ## Corrections in place
+
+fn Hall.fix(edit self, first: Int, last: Int, text: Str) {
+  @transcript.fix(WordRange { first, last }, words_of(text), @now)
+}
+
+fn Hall.assign(edit self, first: Int, last: Int, speaker: Str) {
+  @transcript.assign(WordRange { first, last }, speaker, @now)
+}
+
+test "a shorter correction wraps the lines again, and drops one that's left over" {
+  var hall = live(3, 16)
+  hall.say("Ann", "the might a chondria")
+  expect hall.after(10s) == ">> Ann:|the might a|chondria"
+  hall.fix(2, 4, "mitochondria")
+  expect hall.after(0s) == ">> Ann:|the mitochondria"
+}
+
+test "a longer correction doesn't scroll itself away before it can be read" {
+  var hall = live(1, 12)
+  hall.say("Ann", "the sell is")
+  expect hall.after(10s) == ">> Ann:|the sell is"
+  hall.fix(2, 2, "nucleus")
+  expect hall.after(4999ms) == ">> Ann:|the nucleus"
+  expect hall.after(1ms) == ">> Ann:|the nucleus|is"
+}
+
+test "labels come and go as words on display change speaker" {
+  var hall = live(9, 20)
+  hall.say("Ann", "so why well")
+  _ = hall.after(5s)
+  hall.assign(2, 2, "Bob")
+  expect hall.after(0s) == ">> Ann:|so"
+  expect hall.after(1m) == ">> Ann:|so|>> Bob:|why|>> Ann:|well"
+  hall.assign(2, 2, "Ann")
+  expect hall.after(0s) == ">> Ann:|so why well"
+}
+
+test "a deleted word can be put back, on its own side of a note" {
+  var hall = live(9, 40)
+  hall.say("Ann", "no")
+  hall.transcript.interrupt()
+  _ = hall.after(1m)
+  hall.fix(1, 1, "")
+  expect hall.after(0s) == "[Gap: captioner disconnected]"
+  hall.fix(1, 1, "yes")
+  expect hall.after(1m) == ">> Ann:|yes|[Gap: captioner disconnected]"
+}
+
+test "a label that has partly scrolled away is left whole" {
+  var hall = live(2, 8)
+  hall.say("Okafor", "why")
+  expect hall.after(10s) == ">>|Okafor:|why"
+  hall.assign(1, 1, "Bob")
+  expect hall.after(1m) == ">>|Okafor:|>> Bob:|why"
+}
+
+test "a correction starts a word's time to settle again" {
+  var hall = settled(20)
+  hall.say("Ann", "sell")
+  _ = hall.after(2s)
+  hall.fix(1, 1, "cell")
+  expect hall.after(2999ms) == ""
+  expect hall.after(1ms) == ">> Ann:"
+
+  // By now the word is laid out, and is waiting for the label to be read.
+  hall.fix(1, 1, "cells")
+  expect hall.after(2999ms) == ">> Ann:"
+  expect hall.after(1ms) == ">> Ann:|cells"
+}
+
+test "a correction doesn't bring back words that were skipped" {
+  var hall = live(9, 40)
+  hall.say("Ann", "the sell")
+  hall.reader.ask_to_jump(hall.now)
+  _ = hall.after(0s)
+  hall.fix(2, 2, "cell")
+  expect hall.after(1m) == "[Gap: 2 words skipped]"
+}

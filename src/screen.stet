@@ -6,7 +6,10 @@ import ./wrap { Width }
 pub type EditableRows = Int where 0 <= it <= 50
 
 // What a display is told to do. Its lines are numbered from 1.
-pub type Update = line(number: Int, line: Line) | change(number: Int, line: Line)
+pub type Update =
+  | line(number: Int, line: Line)
+  | change(number: Int, line: Line)
+  | drop(number: Int)
 
 pub type Screen {
   pub page: Page,
@@ -39,6 +42,11 @@ pub fn Screen.send_next_row(edit self, edit updates: List<Update>) -> Line {
 
 // Brings the lines that have been sent up to date with the page. It never scrolls.
 pub fn Screen.redraw(edit self, edit updates: List<Update>) {
+  while @sent.size > @page.rows.size {
+    updates.push(:drop(@scrolled_count + @sent.size))
+    _ = @sent.pop()
+  }
+
   for index in 0..@sent.size {
     line = @page.rows[index].line
     if line == @sent[index] { continue }
