@@ -1,5 +1,6 @@
 // The wording of what the broker itself tells a reader. It's brief, since it has to be read at the
 // reader's pace, perhaps on a few braille cells.
+import ./transcript { Word }
 
 pub const interrupted = "[Gap: captioner disconnected]"
 pub const ended = "[End of lecture]"
@@ -12,6 +13,22 @@ pub fn behind(lag: Duration, word_count: Int) -> Text {
   time = if seconds < 60 { "{seconds}s" } else { "{seconds / 60}m {seconds % 60}s" }
   "[Behind: {time}, {words(word_count)}. JUMP to catch up]"
 }
+
+pub fn correction(was: Word, now: Word) -> Text {
+  change = if now.text.is_empty() {
+    "{was.speaker} did not say {quoted(was)}"
+  } else if was.text.is_empty() {
+    "{now.speaker} also said {quoted(now)}"
+  } else {
+    wrong_speaker = if was.speaker == now.speaker { "" } else { ", not {was.speaker}," }
+    wrong_text = if was.text == now.text { "" } else { ", not {quoted(was)}" }
+    "{now.speaker}{wrong_speaker} said {quoted(now)}{wrong_text}"
+  }
+
+  "[Correction: {change}]"
+}
+
+fn quoted(word: Word) -> Text { "\"{word.text}\"" }
 
 fn words(count: Int) -> Text { count.with_noun("word", "words") }
 

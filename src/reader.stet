@@ -138,6 +138,8 @@ fn Reader.start_row(edit self, transcript: Transcript, now: MonotonicTime) {
 
   if @wants_position or lag >= @warning_lag {
     @report_position(transcript, now)
+  } else if @corrections.take_next(transcript, @screen.page.first_editable) is some(correction) {
+    @add_note(:correction, notes.correction(correction.was, correction.now))
   } else if @is_at_interruption(transcript) {
     @add_note(:gap, notes.interrupted)
     @told_interruption = @next_word

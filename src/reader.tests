@@ -278,3 +278,70 @@ test "a correction doesn't bring back words that were skipped" {
   hall.fix(2, 2, "cell")
   expect hall.after(1m) == "[Gap: 2 words skipped]"
 }
+
+// ## Labeled corrections
+
+// Words 1 to 5 are Ann's and word 6 is Bob's, and they have all scrolled away.
+fn after_scrolling() -> Hall {
+  var hall = if each(true, false) { live(1, 100) } else { settled(100) }
+  hall.say("Ann", "so the sell wall breaks")
+  hall.say("Bob", "why")
+  hall.say("Cy", "well")
+  expect hall.after(1m) == ">> Ann:|so the sell wall breaks|>> Bob:|why|>> Cy:|well"
+  hall
+}
+
+test "a correction to words that have scrolled away is labeled, and names their speaker" {
+  var hall = after_scrolling()
+  hall.fix(3, 3, "cell")
+  _ = hall.after(1m)
+  hall.say("Cy", "then")
+  expect hall.after(1m)
+    .ends_with(`|well|[Correction: Ann said "so the cell", not "so the sell"]|>> Cy:|then`)
+}
+
+test "a labeled correction shows where words were added or removed" {
+  var hall = after_scrolling()
+  hall.fix(1, 1, "")
+  hall.fix(5, 5, "never breaks")
+  hall.fix(6, 6, "")
+  _ = hall.after(1m)
+  hall.fix(6, 6, "how")
+  _ = hall.after(1m)
+  expect hall.notes() == [
+    `[Correction: Ann said "the sell", not "so the sell"]`,
+    `[Correction: Ann said "sell wall never breaks", not "sell wall breaks"]`,
+    `[Correction: Bob did not say "why"]`,
+    `[Correction: Bob also said "how"]`,
+  ]
+}
+
+test "a labeled correction says who really spoke" {
+  var hall = after_scrolling()
+  hall.assign(4, 6, "Di")
+  hall.fix(6, 6, "how")
+  _ = hall.after(1m)
+  expect hall.notes() == [
+    `[Correction: Di, not Ann, said "wall breaks"]`,
+    `[Correction: Di, not Bob, said "how", not "why"]`,
+  ]
+}
+
+test "corrections that a reader hasn't been sent yet are merged" {
+  var hall = after_scrolling()
+  for text in ["shell", "sell"] { hall.fix(3, 3, text) }
+  for text in ["who", "how"] { hall.fix(6, 6, text) }
+
+  _ = hall.after(1m)
+  expect hall.notes() == [`[Correction: Bob said "how", not "why"]`]
+}
+
+test "a word that has partly scrolled away is finished, and then corrected before the end" {
+  var hall = settled(12)
+  hall.say("Ann", "mitochondrion")
+  expect hall.after(5s) == ">> Ann:|mitochondrio"
+  hall.fix(1, 1, "cell")
+  hall.transcript.end()
+  expect hall.after(1m)
+    == `>> Ann:|mitochondrio|n|[Correction:|Ann said|"cell", not|"mitochondri|on"]|[End of|lecture]`
+}
