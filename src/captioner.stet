@@ -71,6 +71,8 @@ fn Session.run(edit self, command: CaptionerCommand) -> Text {
       first = publish(@seat, transcript => transcript.say(speaker, words, now))
       return "OK {first}-{first + words.size - 1}\n"
     }
+    :fix(range, words) => publish(@seat, transcript => transcript.fix(range, words, now))
+    :assign(range, name) => publish(@seat, transcript => transcript.assign(range, name, now))
     :end => {
       publish(@seat, transcript => transcript.end())
       @is_over = true

@@ -189,6 +189,57 @@ test "a student who joins late is told what they missed, and can start further b
   })
 }
 
+// ## Corrections
+
+test "one correction is an edit, a labeled correction or unseen, as each display needs" {
+  with_lecture(() => {
+    expect send("laptop", "READ bio live width=80") == "OK"
+    expect send("braille", "READ bio settled width=80 settle=1") == "OK"
+    expect send("patient", "READ bio settled width=80 settle=10") == "OK"
+    expect send("cora", "SAY the sell wall") == "OK 1-3"
+    for student in ["laptop", "braille"] {
+      expect receive(student, 2s) == ["LINE 1 speaker >> Ann:", "LINE 2 speech the sell wall"]
+    }
+
+    expect send("cora", "FIX 2 cell") == "OK"
+    expect receive("laptop", 1s) == ["EDIT 2 speech the cell wall"]
+    expect receive("braille", 1s)
+      == [`LINE 3 correction [Correction: Ann said "the cell", not "the sell"]`]
+    expect receive("patient", 10s) == ["LINE 1 speaker >> Ann:", "LINE 2 speech the cell wall"]
+  })
+}
+
+test "a captioner can reassign and delete words, and a refused correction changes nothing" {
+  with_lecture(() => {
+    expect send("sam", "READ bio live rows=9") == "OK"
+    expect send("cora", "SAY so\nSPEAKER Bob\nSAY why") == "OK 1-1\nOK\nOK 2-2"
+    expect receive("sam", 3s).size == 4
+    expect send("cora", "FIX 1-2 no\nFIX 3 no") == "ERR mixed_speakers\nERR bad_range"
+    expect receive("sam", 1s) == []
+
+    expect send("cora", "ASSIGN 2 Ann") == "OK"
+    expect receive("sam", 1s) == ["DROP 4", "DROP 3", "EDIT 2 speech so why"]
+    expect send("cora", "DELETE 1") == "OK"
+    expect receive("sam", 1s) == ["EDIT 2 speech why"]
+  })
+}
+
+test "students who join while words are said and corrected all end up with the correction" {
+  with_lecture(() => {
+    clients = [
+      ("cora", "SAY sell\nFIX 1 cell"),
+      ("sam", "READ bio live back=all"),
+      ("sue", "READ bio live back=all"),
+    ]
+    replies = simulate(only: [], () => tasks.map(clients, ((name, lines)) => send(name, lines)))
+    expect replies[0] == "OK 1-1\nOK"
+    for i in 1..3 {
+      expect "{replies[i]}\n{receive(clients[i].0, 5s).join("\n")}"
+        == "OK\nLINE 1 speaker >> Ann:\nLINE 2 speech cell"
+    }
+  })
+}
+
 // ## Interruptions and the end
 
 test "a captioner who reconnects carries on, and students see where she was away" {

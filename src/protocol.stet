@@ -6,7 +6,7 @@ import ./page { Voice }
 import ./reader { Profile, Rows }
 import ./refusal { Refusal }
 import ./screen { Update }
-import ./transcript { Speaker }
+import ./transcript { Speaker, WordRange }
 import ./wrap { Width }
 
 pub const max_line_size = 4_096
@@ -21,7 +21,12 @@ pub type Greeting =
   | caption(lecture: LectureName, token: Text)
   | read(lecture: LectureName, profile: Profile)
 
-pub type CaptionerCommand = speaker(Speaker) | say(List<Text>) | end
+pub type CaptionerCommand =
+  | speaker(Speaker)
+  | say(List<Text>)
+  | fix(WordRange, List<Text>)
+  | assign(WordRange, Speaker)
+  | end
 
 pub type StudentCommand = pace(Pace) | position | jump
 
@@ -40,13 +45,13 @@ pub fn parse_greeting(line: [u8]) -> Greeting {
 
 pub fn parse_captioner_command(line: [u8]) -> CaptionerCommand {
   (verb, rest) = first_field(line)
+  (range, replacement) = first_field(rest)
   match verb.utf8_lossy() {
     "SPEAKER" => :speaker(parse_speaker(rest))
-    "SAY" => {
-      words = parse_words(rest) else fail Refusal.bad_text
-      if words.is_empty() { fail Refusal.bad_text }
-      :say(words)
-    }
+    "SAY" => :say(parse_speech(rest))
+    "FIX" => :fix(parse_range(range), parse_speech(replacement))
+    "DELETE" => :fix(parse_range(rest), [])
+    "ASSIGN" => :assign(parse_range(range), parse_speaker(replacement))
     "END" if rest.is_empty() => :end
     else => fail Refusal.unknown_command
   }
@@ -118,6 +123,20 @@ fn parse_profile(text: Str) -> Profile? {
 }
 
 fn parse_pace(field: [u8]) -> Pace? { Pace.of(try field.parse_digits(10)) }
+
+fn parse_range(field: [u8]) -> WordRange {
+  (first, last) = field.cut('-')
+  WordRange {
+    first: first.parse_digits(10) else fail Refusal.bad_range,
+    last: (last else first).parse_digits(10) else fail Refusal.bad_range,
+  }
+}
+
+fn parse_speech(field: [u8]) -> List<Text> {
+  words = parse_words(field) else fail Refusal.bad_text
+  if words.is_empty() { fail Refusal.bad_text }
+  words
+}
 
 fn parse_speaker(field: [u8]) -> Speaker {
   words = parse_words(field) else fail Refusal.bad_speaker

@@ -50,3 +50,19 @@ test "a student can start some seconds back, or at the beginning" {
     == :read("bio", Profile { mode: :live(3), back: none })
   expect parse_greeting("READ bio live back=-1") fails :bad_option
 }
+
+test "a correction names one word or a range" {
+  expect parse_captioner_command("FIX 3 a b") == :fix(WordRange { first: 3, last: 3 }, ["a", "b"])
+  expect parse_captioner_command("DELETE 3-5") == :fix(WordRange { first: 3, last: 5 }, [])
+  expect parse_captioner_command("FIX 3") fails :bad_text
+
+  range = each("", "-3", "3-", "3-4-5", "3 4", "99999999999999999999")
+  expect parse_captioner_command("DELETE {range}") fails :bad_range
+}
+
+test "no line makes a parser panic" (rest: List<u8>) {
+  line = concat([each("", "READ bio live ", "CAPTION ", "FIX ", "ASSIGN 1 ", "PACE "), rest])
+  _ = parse_greeting(line) catch _ {}
+  _ = parse_captioner_command(line) catch _ {}
+  _ = parse_student_command(line) catch _ {}
+}
