@@ -31,9 +31,10 @@ pub fn Page.add_note(edit self, after_word: Int, kind: NoteKind, text: Str) {
   @add_rows(after_word, :note(kind), text)
 }
 
-// Returns whether `add_word` would need no new row.
+// Returns whether `add_word` would begin on the last row, or has nothing to add.
 pub fn Page.has_room_for(self, word: Word) -> Bool {
-  word.text.is_empty() or @last_row_with(word.speaker, word.text) is not none
+  parts = wrap.parts(word.text, @width)
+  parts.is_empty() or @last_row_with(word.speaker, parts[0]) is not none
 }
 
 pub fn Page.scroll(edit self) {

@@ -76,18 +76,14 @@ pub fn Reader.ask_to_jump(edit self, now: MonotonicTime) {
 pub fn Reader.advance(edit self, transcript: Transcript, now: MonotonicTime) -> List<Update> {
   var updates = List<Update>()
   @apply_revisions(transcript, now, edit updates)
-  if @screen.waiting_rows() == 0 {
-    // Words that join a line that's on display scroll nothing, so they needn't wait.
-    @allow_time_for(@fill_last_row(transcript, now), now)
-    @screen.redraw(edit updates)
-  }
+  if @screen.waiting_rows() == 0 { @grow_last_line(transcript, now, edit updates) }
 
   if now < max(@reading_until, @page_settles_at) { return updates }
   if @screen.waiting_rows() == 0 { @start_row(transcript, now) }
-  if @screen.waiting_rows() == 1 { _ = @fill_last_row(transcript, now) }
+  if @screen.waiting_rows() == 1 { @fill_last_row(transcript, now) }
   if @screen.waiting_rows() > 0 and not @is_holding(transcript, now) {
     line = @screen.send_next_row(edit updates)
-    @allow_time_for(line.text, now)
+    @reading_until = now + reading_time(line.text, @pace)
   }
 
   updates
@@ -123,8 +119,18 @@ fn Reader.apply_revisions(
   }
 }
 
-fn Reader.allow_time_for(edit self, text: Str, now: MonotonicTime) {
-  @reading_until = max(@reading_until, now) + reading_time(text, @pace)
+// Words that join a line that's on display scroll nothing, so they needn't wait.
+fn Reader.grow_last_line(
+  edit self,
+  transcript: Transcript,
+  now: MonotonicTime,
+  edit updates: List<Update>,
+) {
+  allowed = reading_time(@screen.last_editable_text(), @pace)
+  @fill_last_row(transcript, now)
+  @screen.redraw(edit updates)
+  needed = reading_time(@screen.last_editable_text(), @pace)
+  @reading_until = max(@reading_until, now) + (needed - allowed)
 }
 
 fn Reader.start_row(edit self, transcript: Transcript, now: MonotonicTime) {
@@ -165,15 +171,13 @@ fn Reader.is_holding(self, transcript: Transcript, now: MonotonicTime) -> Bool {
   @screen.waiting_rows() == 1 and now < @hold_until and @next_word_fits(transcript)
 }
 
-// Returns the text that it added.
-fn Reader.fill_last_row(edit self, transcript: Transcript, now: MonotonicTime) -> Text {
-  var added = ""
+// A correction's words are taken together, so the last that this takes may run on to a new row.
+fn Reader.fill_last_row(edit self, transcript: Transcript, now: MonotonicTime) {
+  waiting = @screen.waiting_rows()
   while @is_next_word_ready(transcript, now) and @next_word_fits(transcript) {
-    added.add(" {transcript.word(@next_word).text}")
     @take_word(transcript)
+    if @screen.waiting_rows() > waiting { break }
   }
-
-  added
 }
 
 fn Reader.is_next_word_ready(self, transcript: Transcript, now: MonotonicTime) -> Bool {

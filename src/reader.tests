@@ -279,6 +279,16 @@ test "a correction doesn't bring back words that were skipped" {
   expect hall.after(1m) == "[Gap: 2 words skipped]"
 }
 
+test "several words under one number can finish a line and run on to the next" {
+  var hall = live(1, 8)
+  hall.say("Ann", "so")
+  _ = hall.after(1m)
+  hall.say("Ann", "acell")
+  hall.fix(2, 2, "a cell")
+  expect hall.after(0s) == ">> Ann:|so a"
+  expect hall.after(1s) == ">> Ann:|so a|cell"
+}
+
 // ## Labeled corrections
 
 // Words 1 to 5 are Ann's and word 6 is Bob's, and they have all scrolled away.

@@ -25,9 +25,12 @@ pub fn Screen.new(width: Width, editable_rows: EditableRows) -> Screen {
 // The number of rows that are laid out but haven't been sent.
 pub fn Screen.waiting_rows(self) -> Int { @page.rows.size - @sent.size }
 
+pub fn Screen.last_editable_text(self) -> Str { @sent.last()?.text else "" }
+
 pub fn Screen.send_next_row(edit self, edit updates: List<Update>) -> Line {
   require @waiting_rows() > 0
 
+  @redraw(edit updates)  // A line can't be mended once it has scrolled away.
   line = @page.rows[@sent.size].line
   @sent.push(line)
   updates.push(:line(@scrolled_count + @sent.size, line))

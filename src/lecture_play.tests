@@ -1,0 +1,250 @@
+// Plays random lectures to a reader, and then reads the display as a student would. What the
+// student ends up believing has to match a plain list of what was said.
+//
+// Every word is unique, and looks like `12x40ww.`: its number in the transcript, a serial number,
+// padding and a full stop. So it can be recognized however it was wrapped or cut.
+import random
+import ./display { Display }
+import ./page { Line }
+import ./reader { Mode, Profile, Reader }
+import ./transcript { Transcript, WordRange }
+
+const names: List<Text> = ["Ann", "Bob", "Professor Okafor"]
+const paddings: List<Text> = ["", "ww", "細胞細胞細胞", "wwwwwwwwwwwwwwwwwwww"]
+const time_per_word = 500ms
+
+type Few = Int where 0 <= it <= 5
+
+// A correction starts `back` words from the latest, and covers `extra` more than one.
+type Step =
+  | say(speaker: Few, count: Few, padding: Few)
+  | fix(back: u8, extra: Few, count: Few, padding: Few)
+  | assign(back: u8, extra: Few, speaker: Few)
+  | wait(seconds: Few)
+  | jump
+  | ask_position
+  | interrupt
+
+data Said { speaker: Text, words: List<Text> }
+
+type Play {
+  said: List<Said> = [],
+  serial: Int = 0,
+  transcript: Transcript = Transcript(),
+  reader: Reader,
+  display: Display,
+  now: MonotonicTime,
+  next_line_at: MonotonicTime,  // The earliest time that the student's pace allows.
+}
+
+fn Play.new(mode: Mode, width: Int) -> Play {
+  now = Clock.monotonic()
+  Play {
+    reader: Reader(Profile { mode, width, pace: 120 }, Transcript(), now),
+    display: Display(width, if mode is :live(rows) { rows } else { 0 }),
+    now,
+    next_line_at: now,
+  }
+}
+
+fn Play.run(edit self, step: Step) {
+  match step {
+    :say(speaker, count, padding) => for _ in 0..=count {
+      said = Said { speaker: names[speaker % 3], words: [@new_word(@said.size + 1, padding)] }
+      _ = @transcript.say(said.speaker, said.words, @now)
+      @said.push(said)
+    }
+    :fix(back, extra, count, padding) => @fix(@range(back, extra) else return, count, padding)
+    :assign(back, extra, speaker) => {
+      range = @range(back, extra) else return
+      @transcript.assign(range, names[speaker % 3], @now)
+      for number in range.first..=range.last { @said[number - 1].speaker = names[speaker % 3] }
+    }
+    :wait(seconds) => @wait(Duration.from_seconds(seconds * seconds))
+    :jump => {
+      @reader.ask_to_jump(@now)
+      @next_line_at = @now
+    }
+    :ask_position => @reader.ask_position()
+    :interrupt => @transcript.interrupt()
+  }
+}
+
+fn Play.new_word(edit self, number: Int, padding: Few) -> Text {
+  @serial += 1
+  "{number}x{@serial}{paddings[padding % 4]}."
+}
+
+fn Play.range(self, back: u8, extra: Few) -> WordRange? {
+  if @said.is_empty() { return none }
+  first = @said.size - back % @said.size
+  WordRange { first, last: min(first + extra, @said.size) }
+}
+
+fn Play.fix(edit self, range: WordRange, count: Few, padding: Few) {
+  var words = List<Text>()
+  for i in 0..count {
+    words.push(@new_word(min(range.first + i, range.last), padding))
+  }
+
+  passage = copy @said[range.first - 1..range.last]
+  if passage.any(said => said.speaker != passage[0].speaker) {
+    expect @transcript.fix(range, words, @now) fails :mixed_speakers
+    return
+  }
+
+  @transcript.fix(range, words, @now)
+  for number in range.first..=range.last {
+    @said[number - 1].words = words.filter(word => place_of(word).0 == number)
+  }
+}
+
+fn Play.wait(edit self, time: Duration) {
+  end = @now + time
+  loop {
+    for update in @reader.advance(@transcript, @now) {
+      @display.apply(update)
+      if update is :line(_, line) {
+        expect @now >= @next_line_at
+        @next_line_at = @now + time_per_word * line.text.words().count()
+      }
+    }
+
+    idle = @reader.idle_time(@transcript, @now)
+    if idle > end - @now { break }
+    @now += idle
+  }
+
+  @now = end
+}
+
+// ## The student
+
+// Returns a word's number and its serial number.
+fn place_of(word: Str) -> (Int, Int) {
+  (number, rest) = word.cut('x')
+  serial = (rest else "").bytes.filter(byte => byte.is_digit())
+  (number.to_int() else panic("not a word"), serial.to_int() else panic("not a word"))
+}
+
+fn squeeze(text: Str) -> Text { text.replace(" ", "") }
+
+fn words_in(text: Str) -> List<Text> {
+  expect text.ends_with(".")
+  text.trim_suffix(".").split('.').map(word => "{word}.")
+}
+
+type Student {
+  speakers: Map<Text, Text> = Map(),  // Who said each word.
+  label: Text? = none,
+  last_place: (Int, Int) = (0, 0),
+  gaps: List<WordRange> = [],  // The numbers between the words on either side of each gap marker.
+  skipped_count: Int = 0,
+}
+
+fn Student.read(edit self, lines: [Line]) {
+  for block in lines.chunks_by(line => copy line.voice) {
+    text = squeeze(block.map(line => copy line.text).join(""))
+    if text.starts_with("[") {
+      @label = none
+      for note in text.trim_suffix("]").split(']') { @read_note(note) }
+    } else if text.starts_with(">>") {
+      @label = text.trim_prefix(">>").trim_suffix(":")
+    } else {
+      for word in words_in(text) { @read_word(word) }
+    }
+  }
+}
+
+fn Student.read_word(edit self, word: Str) {
+  place = place_of(word)
+  expect place > @last_place
+  @last_place = place
+  for edit gap in @gaps { gap.last = min(gap.last, place.0 - 1) }
+
+  @learn(@label else panic("a word has no label above it"), word)
+}
+
+fn Student.read_note(edit self, note: Str) {
+  if note.ends_with("skipped") {
+    @gaps.push(WordRange { first: @last_place.0 + 1, last: Int.max_value() })
+    @skipped_count += note.bytes.filter(byte => byte.is_digit()).to_int() else panic("no count")
+  }
+
+  parts = (note.strip_prefix("[Correction:") else return).split('"').list()
+  if parts[0].strip_suffix("didnotsay") is some(speaker) { return @forget(speaker, parts[1]) }
+  if parts[0].strip_suffix("alsosaid") is some(speaker) { return @learn(speaker, parts[1]) }
+
+  (speaker, wrong_speaker) = parts[0].trim_suffix("said").trim_suffix(",").cut_text(",not")
+  @forget(wrong_speaker else speaker, parts.get(3) else parts[1])
+  @learn(speaker, parts[1])
+}
+
+fn Student.learn(edit self, speaker: Str, text: Str) {
+  for word in words_in(text) {
+    expect not @speakers.has(word)
+    @speakers[word] = speaker
+  }
+}
+
+fn Student.forget(edit self, speaker: Str, text: Str) {
+  for word in words_in(text) { expect @speakers.swap_remove(word) == speaker }
+}
+
+// ## The rules
+
+fn check_lecture(steps: [Step], mode: Mode, width: Int) {
+  var play = Play(mode, width), student = Student {}
+  for step in steps { play.run(step) }
+
+  play.transcript.end()
+  play.wait(100h)
+  expect play.reader.has_finished()
+  student.read(play.display.lines)
+
+  // The student has each word under its speaker's name, or a marker in its place.
+  for index, said in play.said {
+    is_marked = student.gaps.any(gap => gap.first <= index + 1 <= gap.last)
+    if is_marked and not said.words.any(word => student.speakers.has(word)) {
+      student.skipped_count -= said.words.size
+    } else {
+      for word in said.words { student.forget(squeeze(said.speaker), word) }
+    }
+  }
+
+  // They believe nothing else. The markers' counts are right too, unless a fix has changed them.
+  expect student.speakers.is_empty()
+  expect student.skipped_count == 0 or steps.any(step => step is :fix(_, _, _, _))
+
+  // What a display can still edit is corrected in place.
+  if play.display.scrolled_count == 0 {
+    expect play.display.lines.all(line => line.voice != :note(:correction))
+  }
+}
+
+fn each_mode() -> Mode {
+  each(Mode.live(1), Mode.live(3), Mode.live(50), Mode.settled(3s))
+}
+
+test "a student ends up with what was said, and by whom" (steps: List<Step>) {
+  check_lecture(steps, each_mode(), each(8, 30))
+}
+
+// Generated lists are short, so few of them scroll far or correct a word several times.
+test "a student ends up with what was said in a long lecture" {
+  var rng = random.new(each(0..12)), steps = List<Step>()
+  for _ in 0..150 {
+    back = u8(rng.below(if rng.below(3) == 0 { 256 } else { 8 }))
+    steps.push(match rng.below(30) {
+      0..=5 => :say(rng.below(6), rng.below(6), rng.below(6))
+      6..=11 => :fix(back, rng.below(3), rng.below(4), rng.below(6))
+      12..=14 => :assign(back, rng.below(6), rng.below(6))
+      15 => :jump
+      16 => :ask_position
+      17 => :interrupt
+      else => :wait(rng.below(6))
+    })
+  }
+
+  check_lecture(steps, each_mode(), each(8, 30))
+}
