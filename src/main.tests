@@ -189,6 +189,21 @@ test "a student who joins late is told what they missed, and can start further b
   })
 }
 
+test "a student who stops reading holds up nobody, and has lost nothing when they go on" {
+  with_lecture(() => {
+    for student in ["stalled", "sam"] {
+      expect send(student, "READ bio live width=8 pace=1000") == "OK"
+    }
+
+    // Each word fills a line and takes 4 KB, so these are more than a socket can hold.
+    word = "cells" + "\u{301}".repeat(2_000)
+    expect send("cora", "SAY {word}\n".repeat(30).trim_end()).ends_with("OK 30-30")
+    lines = receive("sam", 5s)
+    expect lines[1..] == List.filled_by(30, i => "LINE {i + 2} speech {word}")
+    expect receive("stalled", 5s) == lines
+  })
+}
+
 // ## Corrections
 
 test "one correction is an edit, a labeled correction or unseen, as each display needs" {

@@ -1,0 +1,100 @@
+// Runs the built broker on real sockets, with a full lecture hall and the longest lecture allowed.
+// PROGRAM is the broker's path, and PORT is a free port.
+import exec
+import net
+import settings
+import server/listener
+
+const student_count = 300
+
+unique type Client { socket: net.Conn, connection: listener.Connection }
+
+fn Client.new(port: net.Port, greeting: Str) -> Client {
+  socket = net.connect("127.0.0.1", port)
+  connection = listener.wrap_outgoing(socket.id(), 60s)
+  var client = Client { socket, connection }
+  client.send(greeting)
+  client
+}
+
+fn Client.send(edit self, line: Str) {
+  @connection.send("{line}\n")
+  @connection.flush()
+}
+
+fn Client.receive(edit self) -> Text { @connection.read_line(10_000).utf8_lossy() }
+
+fn Client.must_receive(edit self, wanted: Str) {
+  line = @receive()
+  if line != wanted { panic("expected {wanted}, but got {line}") }
+}
+
+fn Client.ask(edit self, command: Str, reply: Str) {
+  @send(command)
+  @must_receive(reply)
+}
+
+fn open_lecture(port: net.Port, name: Str) -> Client {
+  var captioner = Client(port, "CAPTION {name} a-token-for-this-test")
+  captioner.must_receive("OK 1")
+  captioner.ask("SPEAKER Ann", "OK")
+  captioner
+}
+
+fn fill_a_hall(port: net.Port) {
+  var captioner = open_lecture(port, "hall"), students = List<Client>()
+  for _ in 0..student_count { students.push(Client(port, "READ hall live pace=1000")) }
+  for edit student in students { student.must_receive("OK") }
+
+  captioner.ask("SAY the sell", "OK 1-2")
+  for edit student in students {
+    student.must_receive("LINE 1 speaker >> Ann:")
+    student.must_receive("LINE 2 speech the sell")
+  }
+
+  captioner.ask("FIX 2 cell", "OK")
+  captioner.ask("END", "OK")
+  for edit student in students {
+    student.must_receive("EDIT 2 speech the cell")
+    student.must_receive("LINE 3 status [End of lecture]")
+    student.must_receive("BYE ended")
+  }
+}
+
+fn give_the_longest_lecture(port: net.Port) {
+  var captioner = open_lecture(port, "long")
+  for i in 0..100 {
+    captioner.ask("SAY{" a".repeat(2_000)}", "OK {i * 2_000 + 1}-{(i + 1) * 2_000}")
+  }
+
+  captioner.ask("SAY a", "ERR full")
+
+  var student = Client(port, "READ long live width=500 rows=50 pace=1000 back=all")
+  student.must_receive("OK")
+  student.must_receive("LINE 1 speaker >> Ann:")
+  student.must_receive("LINE 2 speech{" a".repeat(250)}")
+
+  captioner.ask("ASSIGN 1-200000 Bob", "OK")
+  student.must_receive("EDIT 1 speaker >> Bob:")
+  student.must_receive("EDIT 2 speech{" a".repeat(250)}")
+  student.ask("JUMP", "OK")
+  student.must_receive("LINE 3 gap [Gap: 199,750 words skipped]")
+}
+
+fn main() {
+  program = Env.get("PROGRAM") else panic("PROGRAM isn't set")
+  port = settings.port("PORT") else panic("PORT isn't set")
+  command = exec.any_program(program, ["--listen", "127.0.0.1:{port}"])
+  tokens = exec.EnvVar { name: "CAPTIONERS", value: "cora:a-token-for-this-test" }
+  :started(server) = exec.start(command, exec.Start {
+    output: :pipe,
+    error: :inherit,
+    settings: [tokens],
+  }) else panic("the broker didn't start")
+
+  if Exec.stream(server, :output)?.next() is none { panic("the broker didn't start") }
+
+  fill_a_hall(port)
+  give_the_longest_lecture(port)
+  if exec.stop(server, :term, 10s) is not :exited(0) { panic("the broker didn't stop cleanly") }
+}
