@@ -31,10 +31,10 @@ pub fn Page.add_note(edit self, after_word: Int, kind: NoteKind, text: Str) {
   @add_rows(after_word, :note(kind), text)
 }
 
-// Returns whether `add_word` would begin on the last row, or has nothing to add.
+// Returns whether a word fits on the last row. If it has become several, only the first has to.
 pub fn Page.has_room_for(self, word: Word) -> Bool {
-  parts = wrap.parts(word.text, @width)
-  parts.is_empty() or @last_row_with(word.speaker, parts[0]) is not none
+  (first, _) = word.text.cut(' ')
+  first.is_empty() or @last_row_with(word.speaker, first) is not none
 }
 
 pub fn Page.scroll(edit self) {

@@ -4,6 +4,7 @@ import ./refusal { Refusal }
 
 const max_words = 200_000  // About twenty hours of speech.
 const max_revisions = 200_000
+const block_size = 256
 
 pub type Speaker = Text where 1 <= it.size <= 100
 
@@ -21,6 +22,7 @@ data Entry { word: Word, said_at: MonotonicTime, changed_at: MonotonicTime }
 // Words are numbered from 1, and a word's number never changes.
 pub type Transcript {
   words: Queue<Entry> = Queue(),
+  block_counts: Table<Int, Int> = Table(),  // The words in each block of numbers, to count quickly.
   revisions: Queue<Revision> = Queue(),
   interruptions: Table<Int, ()> = Table(),  // The next word's number, each time the captioner left.
   pub readonly has_ended: Bool = false,
@@ -30,6 +32,7 @@ pub fn Transcript.new() -> Transcript { Transcript {} }
 
 pub fn Transcript.visit_tables(edit self, edit visitor: Visitor) {
   @words.visit(edit visitor)
+  @block_counts.visit(edit visitor)
   @revisions.visit(edit visitor)
   @interruptions.visit(edit visitor)
 }
@@ -52,11 +55,21 @@ pub fn Transcript.revision(self, index: Int) -> read Revision {
 
 // Counts the words that a reader would see, from number `first` up to but not including `end`.
 pub fn Transcript.count_words(self, first: Int, end: Int) -> Int {
-  var count = 0
-  for number in first..end { count += @word(number).text.words().count() }
+  var count = 0, number = first
+  while number < end {
+    if number % block_size == 0 and end - number >= block_size {
+      count += @block_counts.at(number / block_size)
+      number += block_size
+    } else {
+      count += words_in(@word(number).text)
+      number += 1
+    }
+  }
 
   count
 }
+
+fn words_in(text: Str) -> Int { text.words().count() }
 
 // Returns the number of the first word said after `time`, or else of the word to come.
 pub fn Transcript.first_after(self, time: MonotonicTime) -> Int {
@@ -82,6 +95,7 @@ pub fn Transcript.say(edit self, speaker: Speaker, texts: [Text], now: Monotonic
   if @words.size() + texts.size > max_words { fail Refusal.full }
   first = @next_number()
   for text in texts {
+    @block_counts.get_or_insert(@next_number() / block_size, 0) += words_in(text)
     @words.push_back(Entry { word: Word { speaker, text }, said_at: now, changed_at: now })
   }
 
@@ -122,6 +136,7 @@ fn Transcript.check_range(self, range: WordRange) {
 fn Transcript.revise(edit self, number: Int, take word: Word, now: MonotonicTime) {
   edit entry = @words.get_to_edit(number - 1) else panic("no word has that number")
   if entry.word == word { return }
+  @block_counts.at_to_edit(number / block_size) += words_in(word.text) - words_in(entry.word.text)
   entry.changed_at = now
   @revisions.push_back(Revision { number, was: replace(edit entry.word, word) })
 }

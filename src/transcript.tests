@@ -58,3 +58,17 @@ test "a transcript has room for 200,000 words, and as many revisions" {
   transcript.assign(span(1, 200_000), "Bob", now)
   expect transcript.fix(span(1, 1), ["b"], now) fails :full
 }
+
+test "counting by blocks agrees with counting every word" (fixes: List<(u16, u8)>, a: u16, b: u16) {
+  var transcript = Transcript()
+  now = Clock.monotonic()
+  _ = transcript.say("Ann", List<Text>.filled(800, "a"), now)
+  for (place, count) in fixes {
+    first = Int(place) % 798 + 1
+    transcript.fix(span(first, first + 2), List<Text>.filled(count % 6, "b"), now)
+  }
+
+  (first, end) = each((1, 801), (255, 768), (Int(a) % 400 + 1, Int(b) % 400 + 401))
+  texts = transcript.texts()
+  expect transcript.count_words(first, end) == texts[first - 1..end - 1].join(" ").words().count()
+}
