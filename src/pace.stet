@@ -7,6 +7,8 @@ const columns_per_word = 12
 pub type Pace = Int where 30 <= it <= 1_000  // Words a minute.
 
 pub fn reading_time(text: Str, pace: Pace) -> Duration {
+  claim result >= 0s
+
   words =
     text.words().list().sum(word => max(unicode.display_width(word).ceil_div(columns_per_word), 1))
   time_for(words, pace)

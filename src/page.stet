@@ -20,11 +20,41 @@ pub type Page {
   pub readonly above: Voice? = none,     // The voice of the last row that scrolled away.
   pub readonly first_editable: Int = 1,  // Words before this have scrolled away, at least in part.
 }
+  // No row is wider than the display.
+  claim every row in @rows { wrap.fits(row.line.text, @width) }
+
+  // Speech is always directly below its speaker's label, or below more of their speech.
+  claim every index, row in @rows {
+    may_follow(row.line.voice, if index == 0 { @above } else { @rows[index - 1].line.voice })
+  }
+
+  // Nobody's words are put in someone else's row.
+  claim every row in @rows {
+    every piece in row.pieces { piece.voice == row.line.voice }
+  }
+
+spec fn may_follow(voice: Voice, above: Voice?) -> Bool {
+  if voice is :speech(speaker) { above == Voice.label(speaker) or above == voice } else { true }
+}
+
+// The speech in these rows, in the order that it's read.
+spec fn speech_of(rows: [Row]) -> [Piece] {
+  last = rows.last() else return []
+  speech_of(rows[..rows.size - 1]) + if last.line.voice is :speech(_) { last.pieces } else { [] }
+}
 
 pub fn Page.new(width: Width) -> Page { Page { width } }
 
 pub fn Page.add_word(edit self, number: Int, word: Word) {
-  for piece in pieces_of(number, word, @width) { @place(piece) }
+  // Laying out a word loses nothing, repeats nothing and moves nothing.
+  claim speech_of(@rows) == speech_of(old @rows) + pieces_of(number, word, @width)
+
+  pieces = pieces_of(number, word, @width)
+  for index, piece in pieces {
+    invariant speech_of(@rows) == speech_of(old @rows) + pieces[..index]
+
+    @place(piece)
+  }
 }
 
 pub fn Page.add_note(edit self, after_word: Int, kind: NoteKind, text: Str) {
@@ -71,10 +101,17 @@ fn Page.pieces_to_keep(self, edits: Map<Int, Word>) -> List<Piece> {
 }
 
 fn pieces_of(number: Int, word: Word, width: Width) -> List<Piece> {
+  claim every piece in result {
+    piece.voice == :speech(word.speaker) and piece.number == number
+  }
+
   wrap.parts(word.text, width).map(text => Piece { number, voice: :speech(word.speaker), text })
 }
 
 fn Page.place(edit self, piece: Piece) {
+  require wrap.fits(piece.text, @width)
+  claim if piece.voice is :speech(_) { speech_of(@rows) == speech_of(old @rows) + [piece] }
+
   if piece.voice is :speech(speaker) {
     if @last_row_with(speaker, piece.text) is some(text) {
       edit row = @rows[@rows.size - 1]
@@ -105,9 +142,21 @@ fn Page.last_voice(self) -> Voice? {
 }
 
 fn Page.add_rows(edit self, number: Int, voice: Voice, text: Str) {
-  for line in wrap.lines(text, @width) { @add_row(Piece { number, voice, text: line }) }
+  proved require voice is not :speech(_)
+  claim @last_voice() == voice and speech_of(@rows) == speech_of(old @rows)
+
+  lines = wrap.lines(text, @width)
+  if lines.is_empty() { panic("a label or a note is never blank") }
+  for index, line in lines {
+    invariant index == 0 or @last_voice() == voice
+    invariant speech_of(@rows) == speech_of(old @rows)
+
+    @add_row(Piece { number, voice, text: line })
+  }
 }
 
 fn Page.add_row(edit self, piece: Piece) {
+  proved require wrap.fits(piece.text, @width) and may_follow(piece.voice, @last_voice())
+
   @rows.push(Row { line: Line { voice: piece.voice, text: piece.text }, pieces: [piece] })
 }

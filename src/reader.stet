@@ -46,6 +46,8 @@ pub type Reader {
 }
 
 pub fn Reader.new(profile: Profile, transcript: Transcript, now: MonotonicTime) -> Reader {
+  claim result.screen.page.width == profile.width
+
   Profile { mode, width, pace, back } = profile
   editable_rows = if mode is :live(rows) { rows } else { 0 }
   var reader = Reader {
@@ -74,6 +76,15 @@ pub fn Reader.ask_to_jump(edit self, now: MonotonicTime) {
 
 // Returns what the display should be sent now, which includes at most one new line.
 pub fn Reader.advance(edit self, transcript: Transcript, now: MonotonicTime) -> List<Update> {
+  claim screen.all_fit(result, @screen.page.width)
+  claim @screen.page.width == old @screen.page.width
+
+  // No new line is sent while the last one is still being read.
+  claim screen.new_lines(result).size <= if now < old @reading_until { 0 } else { 1 }
+  claim if screen.new_lines(result).last() is some(:line(_, sent)) {
+    @reading_until == now + reading_time(sent.text, @pace)
+  }
+
   var updates = List<Update>()
   @apply_revisions(transcript, now, edit updates)
   if @screen.waiting_rows() == 0 { @grow_last_line(transcript, now, edit updates) }
@@ -108,6 +119,9 @@ fn Reader.apply_revisions(
   now: MonotonicTime,
   edit updates: List<Update>,
 ) {
+  claim screen.new_lines(updates) == screen.new_lines(old updates)
+  claim @reading_until >= old @reading_until
+
   edits = @corrections.catch_up(transcript, @screen.page.first_editable, @next_word)
   if edits.is_empty() { return }
 
@@ -126,11 +140,17 @@ fn Reader.grow_last_line(
   now: MonotonicTime,
   edit updates: List<Update>,
 ) {
-  allowed = reading_time(@screen.last_editable_text(), @pace)
+  claim screen.new_lines(updates) == screen.new_lines(old updates)
+  claim @reading_until >= old @reading_until
+
+  if @screen.page.rows.is_empty() { return }
+  last = @screen.page.rows.size - 1
+  old_size = @screen.page.rows[last].line.text.size
   @fill_last_row(transcript, now)
   @screen.redraw(edit updates)
-  needed = reading_time(@screen.last_editable_text(), @pace)
-  @reading_until = max(@reading_until, now) + (needed - allowed)
+
+  added = @screen.page.rows[last].line.text[old_size..]
+  @reading_until = max(@reading_until, now) + reading_time(added, @pace)
 }
 
 fn Reader.start_row(edit self, transcript: Transcript, now: MonotonicTime) {

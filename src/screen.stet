@@ -11,6 +11,19 @@ pub type Update =
   | change(number: Int, line: Line)
   | drop(number: Int)
 
+pub spec fn all_fit(updates: [Update], width: Width) -> Bool {
+  every update in updates {
+    match update {
+      :line(_, line) | :change(_, line) => wrap.fits(line.text, width)
+      :drop(_) => true
+    }
+  }
+}
+
+pub spec fn new_lines(updates: [Update]) -> [Update] {
+  updates.filter(update => update is :line(_, _))
+}
+
 pub type Screen {
   pub page: Page,
   editable_rows: EditableRows,
@@ -25,10 +38,11 @@ pub fn Screen.new(width: Width, editable_rows: EditableRows) -> Screen {
 // The number of rows that are laid out but haven't been sent.
 pub fn Screen.waiting_rows(self) -> Int { @page.rows.size - @sent.size }
 
-pub fn Screen.last_editable_text(self) -> Str { @sent.last()?.text else "" }
-
 pub fn Screen.send_next_row(edit self, edit updates: List<Update>) -> Line {
   require @waiting_rows() > 0
+  claim new_lines(updates).size == new_lines(old updates).size + 1
+  claim new_lines(updates).last() is some(:line(_, sent)) and sent == result
+  claim if all_fit(old updates, @page.width) { all_fit(updates, @page.width) }
 
   @redraw(edit updates)  // A line can't be mended once it has scrolled away.
   line = @page.rows[@sent.size].line
@@ -45,6 +59,9 @@ pub fn Screen.send_next_row(edit self, edit updates: List<Update>) -> Line {
 
 // Brings the lines that have been sent up to date with the page. It never scrolls.
 pub fn Screen.redraw(edit self, edit updates: List<Update>) {
+  claim new_lines(updates) == new_lines(old updates)
+  claim if all_fit(old updates, @page.width) { all_fit(updates, @page.width) }
+
   while @sent.size > @page.rows.size {
     updates.push(:drop(@scrolled_count + @sent.size))
     _ = @sent.pop()

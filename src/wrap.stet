@@ -8,6 +8,8 @@ pub fn fits(text: Str, width: Width) -> Bool { unicode.display_width(text) <= wi
 // Returns the words of `text`, with any that's wider than the display cut into parts. No hyphen is
 // added, since it would change a formula or an address.
 pub fn parts(text: Str, width: Width) -> List<Text> {
+  claim every part in result { fits(part, width) }
+
   var found = List<Text>()
   for word in text.words() { found.append(cut(word, width)) }
 
@@ -15,9 +17,15 @@ pub fn parts(text: Str, width: Width) -> List<Text> {
 }
 
 // Returns `text` as lines that are each as full as they can be.
-pub fn lines(text: Str, width: Width) -> List<Text> { pack(parts(text, width), " ", width) }
+pub fn lines(text: Str, width: Width) -> List<Text> {
+  claim every line in result { fits(line, width) }
+
+  pack(parts(text, width), " ", width)
+}
 
 fn cut(word: Str, width: Width) -> List<Text> {
+  claim every part in result { fits(part, width) }
+
   if fits(word, width) { return [word] }
 
   var units = List<Text>()
@@ -35,6 +43,7 @@ fn cut(word: Str, width: Width) -> List<Text> {
 
 fn pack(units: [Text], separator: Str, width: Width) -> List<Text> {
   require units.all(unit => fits(unit, width))
+  claim every text in result { fits(text, width) }
 
   var packed = List<Text>()
   for unit in units {
