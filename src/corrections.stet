@@ -16,6 +16,7 @@ pub type Corrections {
   // was last told of it.
   owed: SortedMap<Int, Int> = SortedMap(),
 }
+  claim @owed.is_valid()
 
 pub fn Corrections.new(transcript: Transcript) -> Corrections {
   Corrections { seen_count: transcript.revision_count() }
@@ -32,6 +33,18 @@ pub fn Corrections.catch_up(
   first_editable: Int,
   next_word: Int,
 ) -> Map<Int, Word> {
+  // No revision of a word that the reader has is overlooked.
+  claim every index in old @seen_count..transcript.revision_count() {
+    number = transcript.revision(index).number
+    if number < next_word and not (old self).was_skipped(number) {
+      if number >= first_editable { result.has(number) } else { @owed.has(number) }
+    }
+  }
+
+  claim every number, word in result {
+    first_editable <= number < next_word and word == transcript.word(number)
+  }
+
   var edits = Map<Int, Word>()
   for index in @seen_count..transcript.revision_count() {
     number = transcript.revision(index).number

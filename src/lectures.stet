@@ -77,6 +77,10 @@ fn Lectures.resume(
   captioner: Str,
   seat_number: Int,
 ) -> Seat {
+  claim if succeeds {
+    (old @by_id).get(id) is some(lecture) and lecture.captioner == captioner
+  }
+
   edit lecture = @by_id.at_to_edit(id)
   if lecture.captioner != captioner { fail Refusal.name_taken }
   lecture.status = :captioned(seat_number)

@@ -33,6 +33,14 @@ pub type Page {
     every piece in row.pieces { piece.voice == row.line.voice }
   }
 
+  // What a row shows is its pieces, with spaces between them.
+  claim every row in @rows { spaced(row.pieces) == [' '] + row.line.text.bytes }
+
+spec fn spaced(pieces: [Piece]) -> [u8] {
+  last = pieces.last() else return []
+  spaced(pieces[..pieces.size - 1]) + [' '] + last.text.bytes
+}
+
 spec fn may_follow(voice: Voice, above: Voice?) -> Bool {
   if voice is :speech(speaker) { above == Voice.label(speaker) or above == voice } else { true }
 }
@@ -58,6 +66,8 @@ pub fn Page.add_word(edit self, number: Int, word: Word) {
 }
 
 pub fn Page.add_note(edit self, after_word: Int, kind: NoteKind, text: Str) {
+  claim @rows.size > old @rows.size and @rows[@rows.size - 1].line.voice == :note(kind)
+
   @add_rows(after_word, :note(kind), text)
 }
 
@@ -143,11 +153,13 @@ fn Page.last_voice(self) -> Voice? {
 
 fn Page.add_rows(edit self, number: Int, voice: Voice, text: Str) {
   proved require voice is not :speech(_)
-  claim @last_voice() == voice and speech_of(@rows) == speech_of(old @rows)
+  claim @rows.size > old @rows.size and @last_voice() == voice
+  claim speech_of(@rows) == speech_of(old @rows)
 
   lines = wrap.lines(text, @width)
   if lines.is_empty() { panic("a label or a note is never blank") }
   for index, line in lines {
+    invariant @rows.size == old @rows.size + index
     invariant index == 0 or @last_voice() == voice
     invariant speech_of(@rows) == speech_of(old @rows)
 

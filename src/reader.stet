@@ -5,7 +5,7 @@
 import ./corrections { Corrections }
 import ./notes
 import ./pace { Pace, reading_time, rereading_time }
-import ./page { NoteKind }
+import ./page { NoteKind, Voice }
 import ./screen { Screen, Update }
 import ./transcript { Transcript, WordRange }
 import ./wrap { Width }
@@ -258,6 +258,12 @@ fn Reader.report_position(edit self, transcript: Transcript, now: MonotonicTime)
 // Leaves a marker in place of the words that were due by `time`, or returns false if there are
 // none. This and `take_word` are the only ways for a reader to move on.
 fn Reader.skip_to(edit self, transcript: Transcript, time: MonotonicTime) -> Bool {
+  // Words are never skipped without a marker.
+  claim if @next_word != old @next_word {
+    @screen.page.rows.size > old @screen.page.rows.size
+      and @screen.page.rows.last()?.line.voice == Voice.note(:gap)
+  }
+
   target = transcript.first_after(time - @settle_time())
   count = transcript.count_words(@next_word, target)
   if count == 0 { return false }

@@ -59,6 +59,8 @@ pub fn Screen.send_next_row(edit self, edit updates: List<Update>) -> Line {
 
 // Brings the lines that have been sent up to date with the page. It never scrolls.
 pub fn Screen.redraw(edit self, edit updates: List<Update>) {
+  claim @sent.size <= @page.rows.size
+    and every index, line in @sent { line == @page.rows[index].line }
   claim new_lines(updates) == new_lines(old updates)
   claim if all_fit(old updates, @page.width) { all_fit(updates, @page.width) }
 

@@ -23,6 +23,12 @@ pub fn lines(text: Str, width: Width) -> List<Text> {
   pack(parts(text, width), " ", width)
 }
 
+// The texts one after another, with `separator` before each.
+spec fn strung(texts: [Text], separator: [u8]) -> [u8] {
+  last = texts.last() else return []
+  strung(texts[..texts.size - 1], separator) + separator + last.bytes
+}
+
 fn cut(word: Str, width: Width) -> List<Text> {
   claim every part in result { fits(part, width) }
 
@@ -44,9 +50,12 @@ fn cut(word: Str, width: Width) -> List<Text> {
 fn pack(units: [Text], separator: Str, width: Width) -> List<Text> {
   require units.all(unit => fits(unit, width))
   claim every text in result { fits(text, width) }
+  claim strung(result, separator) == strung(units, separator)
 
   var packed = List<Text>()
-  for unit in units {
+  for index, unit in units {
+    invariant strung(packed, separator) == strung(units[..index], separator)
+
     if packed.last() is some(last) {
       joined = last + separator + unit
       if fits(joined, width) {
