@@ -159,6 +159,7 @@ fn Reader.start_row(edit self, transcript: Transcript, now: MonotonicTime) {
     return
   }
 
+  @fill_last_row(transcript, now)  // This passes over deleted words, which can't start a row.
   lag = @lag(transcript, now)
   @warning_lag = min(@warning_lag, next_warning_lag(lag))
 
@@ -242,7 +243,7 @@ fn next_warning_lag(lag: Duration) -> Duration {
 fn Reader.report_position(edit self, transcript: Transcript, now: MonotonicTime) {
   lag = @lag(transcript, now)
   unread = transcript.count_words(@next_word, transcript.next_number())
-  note = if lag == 0s {
+  note = if lag == 0s or unread == 0 {
     copy notes.up_to_date
   } else {
     notes.behind(now - transcript.said_at(@next_word), unread)

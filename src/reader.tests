@@ -289,6 +289,13 @@ test "several words under one number can finish a line and run on to the next" {
   expect hall.after(1s) == ">> Ann:|so a|cell"
 }
 
+test "words that were deleted before a reader reached them cause no delay" {
+  var hall = if each(true, false) { live(3, 20) } else { settled(20) }
+  hall.say("Ann", "um er cells")
+  hall.fix(1, 2, "")
+  expect hall.after(5s) == ">> Ann:|cells"
+}
+
 // ## Labeled corrections
 
 // Words 1 to 5 are Ann's and word 6 is Bob's, and they have all scrolled away.
