@@ -66,6 +66,7 @@ pub fn Page.add_word(edit self, number: Int, word: Word) {
 }
 
 pub fn Page.add_note(edit self, after_word: Int, kind: NoteKind, text: Str) {
+  require not text.is_blank()
   claim @rows.size > old @rows.size and @rows[@rows.size - 1].line.voice == :note(kind)
 
   @add_rows(after_word, :note(kind), text)
