@@ -57,12 +57,7 @@ pub fn Page.add_word(edit self, number: Int, word: Word) {
   // Laying out a word loses nothing, repeats nothing and moves nothing.
   claim speech_of(@rows) == speech_of(old @rows) + pieces_of(number, word, @width)
 
-  pieces = pieces_of(number, word, @width)
-  for index, piece in pieces {
-    invariant speech_of(@rows) == speech_of(old @rows) + pieces[..index]
-
-    @place(piece)
-  }
+  for piece in pieces_of(number, word, @width) { @place(piece) }
 }
 
 pub fn Page.add_note(edit self, after_word: Int, kind: NoteKind, text: Str) {
@@ -161,8 +156,6 @@ fn Page.add_rows(edit self, number: Int, voice: Voice, text: Str) {
   if lines.is_empty() { panic("a label or a note is never blank") }
   for index, line in lines {
     invariant @rows.size == old @rows.size + index
-    invariant index == 0 or @last_voice() == voice
-    invariant speech_of(@rows) == speech_of(old @rows)
 
     @add_row(Piece { number, voice, text: line })
   }

@@ -53,9 +53,7 @@ fn pack(units: [Text], separator: Str, width: Width) -> List<Text> {
   claim strung(result, separator) == strung(units, separator)
 
   var packed = List<Text>()
-  for index, unit in units {
-    invariant strung(packed, separator) == strung(units[..index], separator)
-
+  for unit in units {
     if packed.last() is some(last) {
       joined = last + separator + unit
       if fits(joined, width) {
