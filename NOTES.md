@@ -17,3 +17,25 @@
 4. Words are never shown under the wrong speaker's name.
 5. Text doesn't scroll faster than my pace, and I'm told when that leaves me behind.
 6. Only my lecture's captioner can put words in it.
+
+## Other rules
+- A speaker's label has lines of its own, and is repeated when speech resumes after any note.
+- A refused `SPEAKER` leaves no speaker, so `SAY` is refused until another is accepted.
+- Words are what spaces separate, and are shown with one space between them, in any language. One
+  that's wider than the display is cut, with no hyphen. Lectures' names ignore case.
+- Labels and notes take reading time too. A word counts once for each 12 columns, or part of them.
+- On a live display, words join the bottom line as soon as they're said. After a correction in
+  place, nothing scrolls for the time that five words take to read.
+- A correction restarts a word's time to settle, and `END` settles the words that aren't laid out
+  yet. A settled line waits up to five seconds for words that would fill it.
+- A labeled correction goes ahead of the student's unread words, and doesn't wait to settle. It
+  quotes up to two neighboring words. Unsent corrections to one word are merged.
+- A word or a note that has partly scrolled away is finished before it's corrected.
+- Words that a student skipped aren't corrected for them, and nor is their marker's count.
+- A warning gives the age of the oldest unread word, and how many are unread. The next comes once
+  the lag has doubled, or has grown by two minutes, plus the time that the warning takes to read.
+- `JUMP` first finishes the rows that are laid out, such as the rest of a note or of a long word.
+  For a settled reader, it keeps the words that were said too recently to have settled.
+- If a captioner leaves without `END`, or replaces her connection, students get
+  `[Gap: captioner disconnected]` at that place in the lecture.
+- An ended lecture can still be joined, until it expires or its name is used again.
