@@ -80,6 +80,7 @@ pub fn Reader.advance(edit self, transcript: Transcript, now: MonotonicTime) -> 
   claim @screen.page.width == old @screen.page.width
 
   // No new line is sent while the last one is still being read.
+  claim @reading_until >= old @reading_until
   claim screen.new_lines(result).size <= if now < old @reading_until { 0 } else { 1 }
   claim if screen.new_lines(result).last() is some(:line(_, sent)) {
     @reading_until == now + reading_time(sent.text, @pace)
