@@ -25,14 +25,19 @@ type Step =
   | ask_position
   | interrupt
 
-data Said { speaker: Text, words: List<Text> }
+data Said { speaker: Text, words: List<Text>, said_at: MonotonicTime }
+
+// The lecture as it stood when a note first appeared. `present` is where a jump would lead.
+data Scene { said: List<Said>, present: MonotonicTime }
 
 type Play {
   said: List<Said> = [],
   serial: Int = 0,
   transcript: Transcript = Transcript(),
   reader: Reader,
+  settle_time: Duration,
   display: Display,
+  scenes: List<Scene> = [],  // One for each note.
   now: MonotonicTime,
   next_line_at: MonotonicTime,  // The earliest time that the student's pace allows.
 }
@@ -41,6 +46,7 @@ fn Play.new(mode: Mode, width: Int) -> Play {
   now = Clock.monotonic()
   Play {
     reader: Reader(Profile { mode, width, pace: 120 }, Transcript(), now),
+    settle_time: if mode is :settled(after) { after } else { 0s },
     display: Display(width, if mode is :live(rows) { rows } else { 0 }),
     now,
     next_line_at: now,
@@ -50,7 +56,8 @@ fn Play.new(mode: Mode, width: Int) -> Play {
 fn Play.run(edit self, step: Step) {
   match step {
     :say(speaker, count, padding) => for _ in 0..=count {
-      said = Said { speaker: names[speaker % 3], words: [@new_word(@said.size + 1, padding)] }
+      words: List<Text> = [@new_word(@said.size + 1, padding)]
+      said = Said { speaker: names[speaker % 3], words, said_at: @now }
       _ = @transcript.say(said.speaker, said.words, @now)
       @said.push(said)
     }
@@ -104,10 +111,7 @@ fn Play.wait(edit self, time: Duration) {
   loop {
     for update in @reader.advance(@transcript, @now) {
       @display.apply(update)
-      if update is :line(_, line) {
-        expect @now >= @next_line_at
-        @next_line_at = @now + time_per_word * line.text.words().count()
-      }
+      if update is :line(_, line) { @watch(line) }
     }
 
     idle = @reader.idle_time(@transcript, @now)
@@ -117,6 +121,18 @@ fn Play.wait(edit self, time: Duration) {
 
   @now = end
 }
+
+fn Play.watch(edit self, line: Line) {
+  expect @now >= @next_line_at
+  @next_line_at = @now + time_per_word * line.text.words().count()
+
+  // A correction in place can push a note off the display, and then it's sent a second time.
+  if starts_note(line) and @display.lines.count(starts_note) > @scenes.size {
+    @scenes.push(Scene { said: @said, present: @now - @settle_time })
+  }
+}
+
+fn starts_note(line: Line) -> Bool { line.text.starts_with("[") }
 
 // ## The student
 
@@ -134,12 +150,31 @@ fn words_in(text: Str) -> List<Text> {
   text.trim_suffix(".").split('.').map(word => "{word}.")
 }
 
+fn number_in(text: Str) -> Int {
+  text.bytes.filter(byte => byte.is_digit()).to_int() else panic("no number")
+}
+
+// Returns the numbers from which `said` has exactly `count` words left. There are several if the
+// first of those words comes after some that were deleted.
+fn starts_of(said: [Said], count: Int) -> WordRange {
+  var starts = List<Int>(), total = 0
+  for index, each in reverse said {
+    total += each.words.size
+    if total == count { starts.push(index + 1) }
+  }
+
+  expect count > 0 and not starts.is_empty()
+  WordRange { first: starts[starts.size - 1], last: starts[0] }
+}
+
 type Student {
+  scenes: List<Scene>,
+  note_count: Int = 0,
   speakers: Map<Text, Text> = Map(),  // Who said each word.
   label: Text? = none,
   last_place: (Int, Int) = (0, 0),
-  gaps: List<WordRange> = [],  // The numbers between the words on either side of each gap marker.
-  skipped_count: Int = 0,
+  skipped: Set<Int> = Set(),        // The numbers that a marker counted.
+  maybe_skipped: Set<Int> = Set(),  // Those just before them that had no words to count.
 }
 
 fn Student.read(edit self, lines: [Line]) {
@@ -160,18 +195,29 @@ fn Student.read_word(edit self, word: Str) {
   place = place_of(word)
   expect place > @last_place
   @last_place = place
-  for edit gap in @gaps { gap.last = min(gap.last, place.0 - 1) }
-
   @learn(@label else panic("a word has no label above it"), word)
 }
 
 fn Student.read_note(edit self, note: Str) {
-  if note.ends_with("skipped") {
-    @gaps.push(WordRange { first: @last_place.0 + 1, last: Int.max_value() })
-    @skipped_count += note.bytes.filter(byte => byte.is_digit()).to_int() else panic("no count")
-  }
+  scene = copy @scenes[@note_count]
+  @note_count += 1
+  if note.ends_with("skipped") { @read_marker(number_in(note), scene) }
+  if note.strip_prefix("[Correction:") is some(correction) { @read_correction(correction) }
+}
 
-  parts = (note.strip_prefix("[Correction:") else return).split('"').list()
+// A marker stands for the last `count` words before the present, and for no others.
+fn Student.read_marker(edit self, count: Int, scene: Scene) {
+  last = scene.said.count(said => said.said_at <= scene.present)
+  starts = starts_of(scene.said[..last], count)
+  expect starts.last > @last_place.0
+  for number in max(starts.first, @last_place.0 + 1)..starts.last { @maybe_skipped.add(number) }
+  for number in starts.last..=last { @skipped.add(number) }
+
+  @last_place = (last, Int.max_value())
+}
+
+fn Student.read_correction(edit self, correction: Str) {
+  parts = correction.split('"').list()
   if parts[0].strip_suffix("didnotsay") is some(speaker) { return @forget(speaker, parts[1]) }
   if parts[0].strip_suffix("alsosaid") is some(speaker) { return @learn(speaker, parts[1]) }
 
@@ -194,27 +240,27 @@ fn Student.forget(edit self, speaker: Str, text: Str) {
 // ## The rules
 
 fn check_lecture(steps: [Step], mode: Mode, width: Int) {
-  var play = Play(mode, width), student = Student {}
+  var play = Play(mode, width)
   for step in steps { play.run(step) }
 
   play.transcript.end()
   play.wait(100h)
   expect play.reader.has_finished()
+  var student = Student { scenes: play.scenes }
   student.read(play.display.lines)
 
   // The student has each word under its speaker's name, or a marker in its place.
   for index, said in play.said {
-    is_marked = student.gaps.any(gap => gap.first <= index + 1 <= gap.last)
-    if is_marked and not said.words.any(word => student.speakers.has(word)) {
-      student.skipped_count -= said.words.size
-    } else {
-      for word in said.words { student.forget(squeeze(said.speaker), word) }
+    has_any = said.words.any(word => student.speakers.has(word))
+    if student.skipped.has(index + 1) or student.maybe_skipped.has(index + 1) and not has_any {
+      continue
     }
+
+    for word in said.words { student.forget(squeeze(said.speaker), word) }
   }
 
-  // They believe nothing else. The markers' counts are right too, unless a fix has changed them.
+  // They believe nothing else.
   expect student.speakers.is_empty()
-  expect student.skipped_count == 0 or steps.any(step => step is :fix(_, _, _, _))
 
   // What a display can still edit is corrected in place.
   if play.display.scrolled_count == 0 {

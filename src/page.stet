@@ -73,6 +73,8 @@ pub fn Page.has_room_for(self, word: Word) -> Bool {
   first.is_empty() or @last_row_with(word.speaker, first) is not none
 }
 
+pub fn Page.ends_with_speech(self) -> Bool { @last_voice() is some(:speech(_)) }
+
 pub fn Page.scroll(edit self) {
   require not @rows.is_empty()
 

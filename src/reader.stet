@@ -190,7 +190,10 @@ fn Reader.is_at_interruption(self, transcript: Transcript) -> Bool {
 
 // Without this, a settled reader who keeps up would get one word on each line.
 fn Reader.is_holding(self, transcript: Transcript, now: MonotonicTime) -> Bool {
-  @screen.waiting_rows() == 1 and now < @hold_until and @next_word_fits(transcript)
+  @screen.waiting_rows() == 1
+    and @screen.page.ends_with_speech()
+    and now < @hold_until
+    and @next_word_fits(transcript)
 }
 
 // A correction's words are taken together, so the last that this takes may run on to a new row.

@@ -296,6 +296,16 @@ test "words that were deleted before a reader reached them cause no delay" {
   expect hall.after(5s) == ">> Ann:|cells"
 }
 
+test "a gap marker doesn't wait for a deleted word to settle" {
+  var hall = settled(24)
+  hall.say("Ann", "mitochondria photosynthesis")
+  _ = hall.after(4s)
+  hall.say("Ann", "um")
+  hall.fix(3, 3, "")
+  hall.reader.ask_to_jump(hall.now)
+  expect hall.after(1s) == ">> Ann:|mitochondria|[Gap: 1 word skipped]"
+}
+
 // ## Labeled corrections
 
 // Words 1 to 5 are Ann's and word 6 is Bob's, and they have all scrolled away.
