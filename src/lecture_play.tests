@@ -28,7 +28,7 @@ type Step =
 data Said { speaker: Text, words: List<Text>, said_at: MonotonicTime }
 
 // The lecture as it stood when a note first appeared. `present` is where a jump would lead.
-data Scene { said: List<Said>, present: MonotonicTime }
+data Scene { said: List<Said>, now: MonotonicTime, present: MonotonicTime }
 
 type Play {
   said: List<Said> = [],
@@ -128,7 +128,7 @@ fn Play.watch(edit self, line: Line) {
 
   // A correction in place can push a note off the display, and then it's sent a second time.
   if starts_note(line) and @display.lines.count(starts_note) > @scenes.size {
-    @scenes.push(Scene { said: @said, present: @now - @settle_time })
+    @scenes.push(Scene { said: @said, now: @now, present: @now - @settle_time })
   }
 }
 
@@ -202,6 +202,8 @@ fn Student.read_note(edit self, note: Str) {
   scene = copy @scenes[@note_count]
   @note_count += 1
   if note.ends_with("skipped") { @read_marker(number_in(note), scene) }
+  if note.strip_prefix("[Behind:") is some(figures) { @read_warning(figures, scene) }
+  if note == "[Uptodate" { @read_up_to_date(scene) }
   if note.strip_prefix("[Correction:") is some(correction) { @read_correction(correction) }
 }
 
@@ -214,6 +216,30 @@ fn Student.read_marker(edit self, count: Int, scene: Scene) {
   for number in starts.last..=last { @skipped.add(number) }
 
   @last_place = (last, Int.max_value())
+}
+
+// A warning counts all the words that come after it, and gives the age of the first of them.
+fn Student.read_warning(edit self, figures: Str, scene: Scene) {
+  (age, count) = figures.cut(',')
+  starts = starts_of(scene.said, number_in(count else ""))
+  expect starts.last > @last_place.0
+  @last_place = max(@last_place, (starts.first - 1, Int.max_value()))
+
+  seconds = match age.cut('m') {
+    (minutes, some(rest)) => 60 * number_in(minutes) + number_in(rest)
+    (_, none) => number_in(age)
+  }
+
+  expect seconds == (scene.now - scene.said[starts.last - 1].said_at).seconds()
+}
+
+// No word that was said before the present comes after this note.
+fn Student.read_up_to_date(edit self, scene: Scene) {
+  index = scene.said.find_last_where(said => {
+    said.said_at < scene.present and not said.words.is_empty()
+  })
+
+  @last_place = max(@last_place, ((index else return) + 1, Int.max_value()))
 }
 
 fn Student.read_correction(edit self, correction: Str) {
@@ -277,8 +303,8 @@ test "a student ends up with what was said, and by whom" (steps: List<Step>) {
 }
 
 // Generated lists are short, so few of them scroll far or correct a word several times.
-test "a student ends up with what was said in a long lecture" {
-  var rng = random.new(each(0..12)), steps = List<Step>()
+fn long_lecture(seed: u64) -> List<Step> {
+  var rng = random.new(seed), steps = List<Step>()
   for _ in 0..150 {
     back = u8(rng.below(if rng.below(3) == 0 { 256 } else { 8 }))
     steps.push(match rng.below(30) {
@@ -292,5 +318,13 @@ test "a student ends up with what was said in a long lecture" {
     })
   }
 
-  check_lecture(steps, each_mode(), each(8, 30))
+  steps
+}
+
+test "a student ends up with what was said in a long lecture" {
+  check_lecture(long_lecture(u64(each(0..12))), each_mode(), each(8, 30))
+}
+
+test "a student ends up with what was said in any long lecture" (seed: u64) {
+  check_lecture(long_lecture(seed), each_mode(), each(8, 30))
 }

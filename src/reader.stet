@@ -233,10 +233,10 @@ fn Reader.take_word(edit self, transcript: Transcript) {
 
 // ## Falling behind
 
-// How long the next word has been waiting for the reader. Its time to settle doesn't count.
+// How long the oldest unread word has been waiting. Its time to settle doesn't count.
 fn Reader.lag(self, transcript: Transcript, now: MonotonicTime) -> Duration {
-  if @next_word >= transcript.next_number() { return 0s }
-  max(now - transcript.said_at(@next_word) - @settle_time(), 0s)
+  oldest = transcript.first_undeleted(@next_word) else return 0s
+  max(now - transcript.said_at(oldest) - @settle_time(), 0s)
 }
 
 // A warning takes time to read too, so another is sent only once the lag has grown a good deal.
@@ -246,11 +246,10 @@ fn next_warning_lag(lag: Duration) -> Duration {
 
 fn Reader.report_position(edit self, transcript: Transcript, now: MonotonicTime) {
   lag = @lag(transcript, now)
-  unread = transcript.count_words(@next_word, transcript.next_number())
-  note = if lag == 0s or unread == 0 {
+  note = if lag == 0s {
     copy notes.up_to_date
   } else {
-    notes.behind(now - transcript.said_at(@next_word), unread)
+    notes.behind(lag + @settle_time(), transcript.count_words(@next_word, transcript.next_number()))
   }
 
   @add_note(:status, note)

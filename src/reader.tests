@@ -306,6 +306,20 @@ test "a gap marker doesn't wait for a deleted word to settle" {
   expect hall.after(1s) == ">> Ann:|mitochondria|[Gap: 1 word skipped]"
 }
 
+test "a deleted word doesn't make a reader seem further behind" {
+  var hall = live(3, 49)
+  hall.transcript.interrupt()
+  hall.say("Ann", "um")
+  hall.fix(1, 1, "")
+  hall.now += 1m
+  hall.say("Ann", "cells")
+  hall.now += 5s
+  asks = each(true, false)
+  if asks { hall.reader.ask_position() }
+
+  expect hall.after(0s).starts_with(if asks { "[Behind: 5s, 1 word." } else { "[Gap: captioner" })
+}
+
 // ## Labeled corrections
 
 // Words 1 to 5 are Ann's and word 6 is Bob's, and they have all scrolled away.

@@ -71,6 +71,18 @@ pub fn Transcript.count_words(self, first: Int, end: Int) -> Int {
 
 fn words_in(text: Str) -> Int { text.words().count() }
 
+// Returns the first number, from `first` on, that has any words.
+pub fn Transcript.first_undeleted(self, first: Int) -> Int? {
+  var number = first
+  while number < @next_number() {
+    if words_in(@word(number).text) > 0 { return number }
+    is_empty_block = number % block_size == 0 and @block_counts.at(number / block_size) == 0
+    number += if is_empty_block { block_size } else { 1 }
+  }
+
+  none
+}
+
 // Returns the number of the first word said after `time`, or else of the word to come.
 pub fn Transcript.first_after(self, time: MonotonicTime) -> Int {
   var low = 1, high = @next_number()

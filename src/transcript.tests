@@ -72,3 +72,13 @@ test "counting by blocks agrees with counting every word" (fixes: List<(u16, u8)
   texts = transcript.texts()
   expect transcript.count_words(first, end) == texts[first - 1..end - 1].join(" ").words().count()
 }
+
+test "the next word that wasn't deleted is found, even several blocks away" {
+  var transcript = Transcript()
+  now = Clock.monotonic()
+  _ = transcript.say("Ann", List<Text>.filled(800, "a"), now)
+  last = each(2, 254, 255, 256, 511, 512, 799, 800)
+  transcript.fix(span(2, last), [], now)
+  expect transcript.first_undeleted(1) == 1
+  expect transcript.first_undeleted(2) == if last < 800 { last + 1 } else { none }
+}
