@@ -25,19 +25,21 @@ type Step =
   | ask_position
   | interrupt
 
-data Said { speaker: Text, words: List<Text>, said_at: MonotonicTime }
+data Said { speaker: Text, words: List<Text>, said_at: MonotonicTime, changed_at: MonotonicTime }
 
 // The lecture as it stood when a note first appeared. `present` is where a jump would lead.
 data Scene { said: List<Said>, now: MonotonicTime, present: MonotonicTime }
 
 type Play {
   said: List<Said> = [],
+  has_ended: Bool = false,
   serial: Int = 0,
   transcript: Transcript = Transcript(),
   reader: Reader,
   settle_time: Duration,
   display: Display,
   scenes: List<Scene> = [],  // One for each note.
+  last_begun: Int = 0,       // The last number of which a settled display has been sent any part.
   now: MonotonicTime,
   next_line_at: MonotonicTime,  // The earliest time that the student's pace allows.
 }
@@ -57,7 +59,7 @@ fn Play.run(edit self, step: Step) {
   match step {
     :say(speaker, count, padding) => for _ in 0..=count {
       words: List<Text> = [@new_word(@said.size + 1, padding)]
-      said = Said { speaker: names[speaker % 3], words, said_at: @now }
+      said = Said { speaker: names[speaker % 3], words, said_at: @now, changed_at: @now }
       _ = @transcript.say(said.speaker, said.words, @now)
       @said.push(said)
     }
@@ -65,7 +67,9 @@ fn Play.run(edit self, step: Step) {
     :assign(back, extra, speaker) => {
       range = @range(back, extra) else return
       @transcript.assign(range, names[speaker % 3], @now)
-      for number in range.first..=range.last { @said[number - 1].speaker = names[speaker % 3] }
+      for number in range.first..=range.last {
+        @correct(number, Said { ..@said[number - 1], speaker: names[speaker % 3] })
+      }
     }
     :wait(seconds) => @wait(Duration.from_seconds(seconds * seconds))
     :jump => {
@@ -102,8 +106,13 @@ fn Play.fix(edit self, range: WordRange, count: Few, padding: Few) {
 
   @transcript.fix(range, words, @now)
   for number in range.first..=range.last {
-    @said[number - 1].words = words.filter(word => place_of(word).0 == number)
+    share = words.filter(word => place_of(word).0 == number)
+    @correct(number, Said { ..@said[number - 1], words: share })
   }
+}
+
+fn Play.correct(edit self, number: Int, take said: Said) {
+  if said != @said[number - 1] { @said[number - 1] = Said { ..said, changed_at: @now } }
 }
 
 fn Play.wait(edit self, time: Duration) {
@@ -126,9 +135,23 @@ fn Play.watch(edit self, line: Line) {
   expect @now >= @next_line_at
   @next_line_at = @now + time_per_word * line.text.words().count()
 
+  if @settle_time > 0s and line.voice is :speech(speaker) { @watch_settled(speaker, line.text) }
+
   // A correction in place can push a note off the display, and then it's sent a second time.
   if starts_note(line) and @display.lines.count(starts_note) > @scenes.size {
     @scenes.push(Scene { said: @said, now: @now, present: @now - @settle_time })
+  }
+}
+
+// A settled display is sent a word only as it now stands, and once it has stood for long enough.
+fn Play.watch_settled(edit self, speaker: Str, text: Str) {
+  for part in text.words() {
+    (digits, rest) = part.cut('x')
+    if rest is none or number_in(digits) == @last_begun { continue }
+    @last_begun = number_in(digits)
+    said = @said[@last_begun - 1]
+    expect said.speaker == speaker and said.words[0].starts_with(part)
+    expect @has_ended or @now - said.changed_at >= @settle_time
   }
 }
 
@@ -269,9 +292,20 @@ fn check_lecture(steps: [Step], mode: Mode, width: Int) {
   var play = Play(mode, width)
   for step in steps { play.run(step) }
 
+  // Everything arrives in a silence, and doesn't need the end of the lecture to bring it.
+  var silent = copy play
+  silent.wait(100h)
+  expect not silent.reader.has_finished()
+  check_student(silent)
+
   play.transcript.end()
+  play.has_ended = true
   play.wait(100h)
   expect play.reader.has_finished()
+  check_student(play)
+}
+
+fn check_student(play: Play) {
   var student = Student { scenes: play.scenes }
   student.read(play.display.lines)
 
