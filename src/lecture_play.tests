@@ -4,14 +4,16 @@
 // Every word is unique, and looks like `12x40ww.`: its number in the transcript, a serial number,
 // padding and a full stop. So it can be recognized however it was wrapped or cut.
 import random
+import unicode
 import ./display { Display }
+import ./pace { Pace }
 import ./page { Line }
 import ./reader { Mode, Profile, Reader }
 import ./transcript { Transcript, WordRange }
 
 const names: List<Text> = ["Ann", "Bob", "Professor Okafor"]
 const paddings: List<Text> = ["", "ww", "細胞細胞細胞", "wwwwwwwwwwwwwwwwwwww"]
-const time_per_word = 500ms
+const paces: List<Pace> = [30, 60, 120, 200, 700, 1_000]
 
 type Few = Int where 0 <= it <= 5
 
@@ -24,17 +26,25 @@ type Step =
   | jump
   | ask_position
   | interrupt
+  | change_pace(choice: Few)
+  | rejoin(back_seconds: Few?)
 
 data Said { speaker: Text, words: List<Text>, said_at: MonotonicTime, changed_at: MonotonicTime }
 
 // The lecture as it stood when a note first appeared. `present` is where a jump would lead.
-data Scene { said: List<Said>, now: MonotonicTime, present: MonotonicTime }
+data Scene {
+  said: List<Said>,
+  now: MonotonicTime,
+  present: MonotonicTime,
+  needs_marker: Bool = false,
+}
 
 type Play {
   said: List<Said> = [],
   has_ended: Bool = false,
   serial: Int = 0,
   transcript: Transcript = Transcript(),
+  profile: Profile,
   reader: Reader,
   settle_time: Duration,
   display: Display,
@@ -46,13 +56,19 @@ type Play {
 
 fn Play.new(mode: Mode, width: Int) -> Play {
   now = Clock.monotonic()
+  profile = Profile { mode, width, pace: 120 }
   Play {
-    reader: Reader(Profile { mode, width, pace: 120 }, Transcript(), now),
+    profile,
+    reader: Reader(profile, Transcript(), now),
     settle_time: if mode is :settled(after) { after } else { 0s },
-    display: Display(width, if mode is :live(rows) { rows } else { 0 }),
+    display: display_for(profile),
     now,
     next_line_at: now,
   }
+}
+
+fn display_for(profile: Profile) -> Display {
+  Display(profile.width, if profile.mode is :live(rows) { rows } else { 0 })
 }
 
 fn Play.run(edit self, step: Step) {
@@ -78,6 +94,32 @@ fn Play.run(edit self, step: Step) {
     }
     :ask_position => @reader.ask_position()
     :interrupt => @transcript.interrupt()
+    :change_pace(choice) => {
+      @profile.pace = paces[choice]
+      @reader.pace = paces[choice]
+    }
+    :rejoin(back) => {
+      check_after_silence(self)
+      @join(back.map(seconds => Duration.from_seconds(seconds * seconds)))
+    }
+  }
+}
+
+// The student starts again with a blank display, as one who joins late does.
+fn Play.join(edit self, back: Duration?) {
+  @profile.back = back
+  @reader = Reader(@profile, @transcript, @now)
+  @display = display_for(@profile)
+  @scenes.clear()
+  @last_begun = 0
+  @next_line_at = @now
+  @wait(0s)
+
+  // If they missed any words, their first line is the marker.
+  start = @now - @settle_time - (back else return)
+  if @said.any(said => said.said_at <= start and not said.words.is_empty()) {
+    @scenes[0].present = start
+    @scenes[0].needs_marker = true
   }
 }
 
@@ -133,7 +175,8 @@ fn Play.wait(edit self, time: Duration) {
 
 fn Play.watch(edit self, line: Line) {
   expect @now >= @next_line_at
-  @next_line_at = @now + time_per_word * line.text.words().count()
+  word_count = line.text.words().list().sum(word => unicode.display_width(word).ceil_div(12))
+  @next_line_at = @now + 1m * word_count / @profile.pace
 
   if @settle_time > 0s and line.voice is :speech(speaker) { @watch_settled(speaker, line.text) }
 
@@ -224,6 +267,7 @@ fn Student.read_word(edit self, word: Str) {
 fn Student.read_note(edit self, note: Str) {
   scene = copy @scenes[@note_count]
   @note_count += 1
+  if scene.needs_marker { expect note.ends_with("skipped") }
   if note.ends_with("skipped") { @read_marker(number_in(note), scene) }
   if note.strip_prefix("[Behind:") is some(figures) { @read_warning(figures, scene) }
   if note == "[Uptodate" { @read_up_to_date(scene) }
@@ -292,16 +336,18 @@ fn check_lecture(steps: [Step], mode: Mode, width: Int) {
   var play = Play(mode, width)
   for step in steps { play.run(step) }
 
-  // Everything arrives in a silence, and doesn't need the end of the lecture to bring it.
-  var silent = copy play
-  silent.wait(100h)
-  expect not silent.reader.has_finished()
-  check_student(silent)
-
+  check_after_silence(play)
   play.transcript.end()
   play.has_ended = true
   play.wait(100h)
   expect play.reader.has_finished()
+  check_student(play)
+}
+
+// Everything arrives in a silence, and doesn't need the end of the lecture to bring it.
+fn check_after_silence(take play: Play) {
+  play.wait(100h)
+  expect not play.reader.has_finished()
   check_student(play)
 }
 
@@ -348,6 +394,8 @@ fn long_lecture(seed: u64) -> List<Step> {
       15 => :jump
       16 => :ask_position
       17 => :interrupt
+      18 => :change_pace(rng.below(6))
+      19 if rng.below(4) == 0 => :rejoin(if rng.below(4) == 0 { none } else { rng.below(6) })
       else => :wait(rng.below(6))
     })
   }
