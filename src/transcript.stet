@@ -27,6 +27,53 @@ pub type Transcript {
   interruptions: Table<Int, ()> = Table(),  // The next word's number, each time the captioner left.
   pub readonly has_ended: Bool = false,
 }
+  // The queues have no holes.
+  claim every index: Int {
+    (@words.get(index) is not none) == (0 <= index < @words.size())
+  }
+  claim every index: Int {
+    (@revisions.get(index) is not none) == (0 <= index < @revisions.size())
+  }
+
+  // No word changes unless a revision records what it was, so a reader can't miss the change.
+  claim every pub method { records_changes(old self, self) }
+
+// The word with this number, and its times.
+spec fn Transcript.lookup(self, number: Int) -> Entry? {
+  if 1 <= number <= @words.size() { @words.get(number - 1) } else { none }
+}
+
+// Revisions are only ever added, and one has been added for each word that has changed.
+spec fn records_changes(before: Transcript, after: Transcript) -> Bool {
+  seen = before.revisions.size()
+  after.words.size() >= before.words.size()
+    and after.revisions.size() >= seen
+    and every index in 0..seen { after.revisions.get(index) == before.revisions.get(index) }
+    and every number in 1..=before.words.size() {
+      after.lookup(number) == before.lookup(number) or any index in seen..after.revisions.size() {
+        after.revisions.get(index) is some(revision)
+          and revision.number == number
+          and before.lookup(number)?.word == revision.was
+      }
+    }
+}
+
+// Whether a word now has this speaker and this text, where none stands for what it had before. If
+// that's a change, its time to settle has to start again.
+spec fn became(
+  before: Entry?,
+  after: Entry?,
+  speaker: Speaker?,
+  text: [u8]?,
+  now: MonotonicTime,
+) -> Bool {
+  was = before else return false
+  entry = after else return false
+  entry.word.speaker == (speaker else was.word.speaker)
+    and entry.word.text.bytes == (text else was.word.text.bytes)
+    and entry.said_at == was.said_at
+    and entry.changed_at == if entry.word == was.word { was.changed_at } else { now }
+}
 
 pub fn Transcript.new() -> Transcript { Transcript {} }
 
@@ -104,9 +151,30 @@ fn Transcript.entry(self, number: Int) -> read Entry {
 
 // Returns the number of the first new word.
 pub fn Transcript.say(edit self, speaker: Speaker, texts: [Text], now: MonotonicTime) -> Int {
+  claim fails == ((old self).words.size() + texts.size > max_words)
+
+  // The words go at the end, in order and as this speaker's. The earlier ones are left alone.
+  claim if succeeds {
+    result == (old self).next_number()
+      and @next_number() == result + texts.size
+      and every index, text in texts {
+        @lookup(result + index)
+          == Entry { word: Word { speaker, text }, said_at: now, changed_at: now }
+      }
+  }
+
+  claim every number in 1..(old self).next_number() { @lookup(number) == (old self).lookup(number) }
+
   if @words.size() + texts.size > max_words { fail Refusal.full }
   first = @next_number()
-  for text in texts {
+  for index, text in texts {
+    invariant @next_number() == first + index
+    invariant every number in 1..first { @lookup(number) == (old self).lookup(number) }
+    invariant every done in 0..index {
+      @lookup(first + done)
+        == Entry { word: Word { speaker, text: texts[done] }, said_at: now, changed_at: now }
+    }
+
     @block_counts.get_or_insert(@next_number() / block_size, 0) += words_in(text)
     @words.push_back(Entry { word: Word { speaker, text }, said_at: now, changed_at: now })
   }
@@ -117,6 +185,22 @@ pub fn Transcript.say(edit self, speaker: Speaker, texts: [Text], now: Monotonic
 // Gives each number in the range one of the new words. The last takes any that are left over, and
 // if there are too few, the remaining numbers are emptied.
 pub fn Transcript.fix(edit self, range: WordRange, texts: [Text], now: MonotonicTime) {
+  // A fix changes the text in its range, and nobody's words become someone else's.
+  claim if succeeds {
+    every number in range.first..=range.last {
+      became((old self).lookup(number), @lookup(number), none, share_of(texts, range, number), now)
+    }
+  }
+
+  claim every number: Int {
+    succeeds and range.first <= number <= range.last or @lookup(number) == (old self).lookup(number)
+  }
+
+  claim succeeds
+    == ((old self).can_revise(range) and every number in range.first..=range.last {
+      (old self).word(number).speaker == (old self).word(range.first).speaker
+    })
+
   @check_range(range)
 
   // Across a change of speaker, we could only guess who said each new word.
@@ -125,18 +209,61 @@ pub fn Transcript.fix(edit self, range: WordRange, texts: [Text], now: Monotonic
     if @word(number).speaker != speaker { fail Refusal.mixed_speakers }
   }
 
-  for number in range.first..=range.last {
+  for number in range.first..range.last + 1 {
+    invariant records_changes(old self, self)
+    invariant every other: Int {
+      range.first <= other < number or @lookup(other) == (old self).lookup(other)
+    }
+
+    invariant every done in range.first..number {
+      became((old self).lookup(done), @lookup(done), none, share_of(texts, range, done), now)
+    }
+
     rest = texts[min(number - range.first, texts.size)..]
     share = if number == range.last { rest } else { rest.first_items(1) }
+    prove share.join(" ").bytes == share_of(texts, range, number)
     @revise(number, Word { speaker, text: share.join(" ") }, now)
   }
 }
 
+spec fn share_of(texts: [Text], range: WordRange, number: Int) -> [u8] {
+  index = number - range.first
+  if not (0 <= index < texts.size) { return [] }
+  if number < range.last { texts[index].bytes } else { texts[index..].join(" ") }
+}
+
 pub fn Transcript.assign(edit self, range: WordRange, speaker: Speaker, now: MonotonicTime) {
+  // The words in the range become this speaker's, and nothing else changes.
+  claim if succeeds {
+    every number in range.first..=range.last {
+      became((old self).lookup(number), @lookup(number), speaker, none, now)
+    }
+  }
+
+  claim every number: Int {
+    succeeds and range.first <= number <= range.last or @lookup(number) == (old self).lookup(number)
+  }
+
+  claim succeeds == (old self).can_revise(range)
+
   @check_range(range)
-  for number in range.first..=range.last {
+  for number in range.first..range.last + 1 {
+    invariant records_changes(old self, self)
+    invariant every other: Int {
+      range.first <= other < number or @lookup(other) == (old self).lookup(other)
+    }
+
+    invariant every done in range.first..number {
+      became((old self).lookup(done), @lookup(done), speaker, none, now)
+    }
+
     @revise(number, Word { speaker, text: @word(number).text }, now)
   }
+}
+
+spec fn Transcript.can_revise(self, range: WordRange) -> Bool {
+  1 <= range.first <= range.last <= @words.size()
+    and @revisions.size() + range.last - range.first < max_revisions
 }
 
 fn Transcript.check_range(self, range: WordRange) {
@@ -146,6 +273,31 @@ fn Transcript.check_range(self, range: WordRange) {
 }
 
 fn Transcript.revise(edit self, number: Int, take word: Word, now: MonotonicTime) {
+  proved require 1 <= number <= @words.size()
+  claim became(
+    (old self).lookup(number),
+    @lookup(number),
+    (old word).speaker,
+    (old word).text.bytes,
+    now,
+  )
+  claim every other: Int {
+    other == number or @lookup(other) == (old self).lookup(other)
+  }
+
+  claim @words.size() == (old @words).size()
+  claim every index in 0..(old @revisions).size() {
+    @revisions.get(index) == (old @revisions).get(index)
+  }
+
+  claim if (old self).word(number) == old word {
+    @revisions.size() == (old @revisions).size()
+  } else {
+    @revisions.size() == (old @revisions).size() + 1
+      and @revisions.get((old @revisions).size())
+        == Revision { number, was: (old self).word(number) }
+  }
+
   edit entry = @words.get_to_edit(number - 1) else panic("no word has that number")
   if entry.word == word { return }
   @block_counts.at_to_edit(number / block_size) += words_in(word.text) - words_in(entry.word.text)
