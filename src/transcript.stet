@@ -1,4 +1,6 @@
 // What has been said in one lecture, and by whom. All of its readers share this one copy.
+part proofs/transcript
+
 import shared_state { Queue, Table, Visitor }
 import ./refusal { Refusal }
 
@@ -35,12 +37,43 @@ pub type Transcript {
     (@revisions.get(index) is not none) == (0 <= index < @revisions.size())
   }
 
+  // The counts that are kept for speed are never out of date.
+  claim every block: Int {
+    (@block_counts.get(block) else 0) == block_total(@words, block)
+  }
+
   // No word changes unless a revision records what it was, so a reader can't miss the change.
   claim every pub method { records_changes(old self, self) }
 
 // The word with this number, and its times.
 spec fn Transcript.lookup(self, number: Int) -> Entry? {
   if 1 <= number <= @words.size() { @words.get(number - 1) } else { none }
+}
+
+// How many words a reader would see for the numbers from `first` up to but not including `end`.
+pub spec fn Transcript.words_between(self, first: Int, end: Int) -> Int {
+  total(@words, first, end)
+}
+
+spec fn block_total(words: Queue<Entry>, block: Int) -> Int {
+  total(words, block * block_size, (block + 1) * block_size)
+}
+
+spec fn total(words: Queue<Entry>, first: Int, end: Int) -> Int {
+  decreases end - first
+  claim result >= 0
+
+  if end <= first { 0 } else { total(words, first, end - 1) + size_at(words, end - 1) }
+}
+
+spec fn size_at(words: Queue<Entry>, number: Int) -> Int {
+  claim result >= 0
+
+  if 1 <= number <= words.size() and words.get(number - 1) is some(entry) {
+    entry.word.text.word_list().size
+  } else {
+    0
+  }
 }
 
 // Revisions are only ever added, and one has been added for each word that has changed.
@@ -82,6 +115,7 @@ pub fn Transcript.visit_tables(edit self, edit visitor: Visitor) {
   @block_counts.visit(edit visitor)
   @revisions.visit(edit visitor)
   @interruptions.visit(edit visitor)
+  proof blocks_after_change(old @words, @words, 0)
 }
 
 // ## Reading
@@ -102,13 +136,21 @@ pub fn Transcript.revision(self, index: Int) -> read Revision {
 
 // Counts the words that a reader would see, from number `first` up to but not including `end`.
 pub fn Transcript.count_words(self, first: Int, end: Int) -> Int {
+  claim result == @words_between(first, end)
+
   var count = 0, number = first
   while number < end {
+    invariant first <= number <= max(first, end) and count == total(@words, first, number)
+
     if number % block_size == 0 and end - number >= block_size {
+      proof totals_add_up(@words, first, number, number + block_size)
+      prove number / block_size * block_size == number
+      prove (@block_counts.get(number / block_size) else 0)
+        == total(@words, number, number + block_size)
       count += @block_counts.at(number / block_size)
       number += block_size
     } else {
-      count += words_in(@word(number).text)
+      count += @words_at(number)
       number += 1
     }
   }
@@ -116,15 +158,36 @@ pub fn Transcript.count_words(self, first: Int, end: Int) -> Int {
   count
 }
 
-fn words_in(text: Str) -> Int { text.words().count() }
+fn Transcript.words_at(self, number: Int) -> Int {
+  require 1 <= number < @next_number()
+  claim result == total(@words, number, number + 1) and result == size_at(@words, number)
+
+  words_in(@word(number).text)
+}
+
+fn words_in(text: Str) -> Int {
+  claim result == text.word_list().size
+
+  text.words().count()
+}
 
 // Returns the first number, from `first` on, that has any words.
 pub fn Transcript.first_undeleted(self, first: Int) -> Int? {
+  claim @words_between(first, result else @next_number()) == 0
+  claim if result is some(number) { number >= first and @words_between(number, number + 1) > 0 }
+
   var number = first
   while number < @next_number() {
-    if words_in(@word(number).text) > 0 { return number }
+    invariant first <= number and total(@words, first, number) == 0
+
+    proof totals_add_up(@words, first, number, number + block_size)
+    if @words_at(number) > 0 { return number }
     is_empty_block = number % block_size == 0 and @block_counts.at(number / block_size) == 0
     number += if is_empty_block { block_size } else { 1 }
+  }
+
+  prove if first <= @next_number() { total(@words, first, @next_number()) == 0 } by {
+    totals_add_up(@words, first, @next_number(), number)
   }
 
   none
@@ -132,6 +195,10 @@ pub fn Transcript.first_undeleted(self, first: Int) -> Int? {
 
 // Returns the number of the first word said after `time`, or else of the word to come.
 pub fn Transcript.first_after(self, time: MonotonicTime) -> Int {
+  claim 1 <= result <= @next_number()
+  claim result == 1 or @said_at(result - 1) <= time
+  claim result == @next_number() or @said_at(result) > time
+
   var low = 1, high = @next_number()
   while low < high {
     middle = low + (high - low) / 2
@@ -175,11 +242,20 @@ pub fn Transcript.say(edit self, speaker: Speaker, texts: [Text], now: Monotonic
         == Entry { word: Word { speaker, text: texts[done] }, said_at: now, changed_at: now }
     }
 
-    @block_counts.get_or_insert(@next_number() / block_size, 0) += words_in(text)
-    @words.push_back(Entry { word: Word { speaker, text }, said_at: now, changed_at: now })
+    @append(Entry { word: Word { speaker, text }, said_at: now, changed_at: now })
   }
 
   first
+}
+
+fn Transcript.append(edit self, take entry: Entry) {
+  claim @words.size() == (old @words).size() + 1 and @lookup(@words.size()) == old entry
+  claim every number in 1..@words.size() { @lookup(number) == (old self).lookup(number) }
+
+  number = @next_number()
+  @block_counts.get_or_insert(number / block_size, 0) += words_in(entry.word.text)
+  @words.push_back(entry)
+  proof blocks_after_change(old @words, @words, number)
 }
 
 // Gives each number in the range one of the new words. The last takes any that are left over, and
@@ -303,6 +379,7 @@ fn Transcript.revise(edit self, number: Int, take word: Word, now: MonotonicTime
   @block_counts.at_to_edit(number / block_size) += words_in(word.text) - words_in(entry.word.text)
   entry.changed_at = now
   @revisions.push_back(Revision { number, was: replace(edit entry.word, word) })
+  proof blocks_after_change(old @words, @words, number)
 }
 
 // Records that what's said from now on may go uncaptioned.
