@@ -10,8 +10,16 @@ pub fn fits(text: Str, width: Width) -> Bool { unicode.display_width(text) <= wi
 pub fn parts(text: Str, width: Width) -> List<Text> {
   claim every part in result { fits(part, width) }
 
+  // The parts have all of the words' letters, in order.
+  claim strung(result, "") == text.word_list().flat_map(word => word)
+
   var found = List<Text>()
-  for word in text.words() { found.append(cut(word, width)) }
+  for word in text.words() {
+    invariant strung(found, "") + _rest.remaining().flat_map(each => each)
+      == text.word_list().flat_map(each => each)
+
+    found.append(cut(word, width))
+  }
 
   found
 }
@@ -19,6 +27,7 @@ pub fn parts(text: Str, width: Width) -> List<Text> {
 // Returns `text` as lines that are each as full as they can be.
 pub fn lines(text: Str, width: Width) -> List<Text> {
   claim every line in result { fits(line, width) }
+  claim strung(result, " ") == strung(parts(text, width), " ")
 
   pack(parts(text, width), " ", width)
 }
@@ -31,16 +40,26 @@ spec fn strung(texts: [Text], separator: [u8]) -> [u8] {
 
 fn cut(word: Str, width: Width) -> List<Text> {
   claim every part in result { fits(part, width) }
+  claim strung(result, "") == word.bytes
+  claim if fits(word, width) { result == [word] }
 
   if fits(word, width) { return [word] }
 
-  var units = List<Text>()
-  for grapheme in unicode.graphemes(word) {
+  var units = List<Text>(), graphemes = unicode.graphemes(word)
+  while not graphemes.rest.is_empty() {
+    invariant strung(units, "") + graphemes.rest.bytes == word.bytes
+
+    grapheme = graphemes.next() else panic("any text starts with a grapheme")
     if fits(grapheme, width) {
       units.push(grapheme)
     } else {
       // Combining characters can make one grapheme as wide as they like.
-      for char in grapheme.chars { units.push("{char}") }
+      spec before = units
+      for char in grapheme.chars {
+        invariant strung(units, "") + _rest.bytes == strung(before, "") + grapheme.bytes
+
+        units.push("{char}")
+      }
     }
   }
 
