@@ -33,6 +33,9 @@ pub type Page {
     every piece in row.pieces { piece.voice == row.line.voice }
   }
 
+  // Words and notes are in the order of the lecture.
+  claim is_in_order(content_of(@rows))
+
   // What a row shows is its pieces, with spaces between them.
   claim every row in @rows { spaced(row.pieces) == [' '] + row.line.text.bytes }
 
@@ -45,26 +48,75 @@ spec fn may_follow(voice: Voice, above: Voice?) -> Bool {
   if voice is :speech(speaker) { above == Voice.label(speaker) or above == voice } else { true }
 }
 
-// The speech in these rows, in the order that it's read.
-spec fn speech_of(rows: [Row]) -> [Piece] {
+// The speech and the notes in these rows, in the order that they're read.
+pub spec fn content_of(rows: [Row]) -> [Piece] {
   last = rows.last() else return []
-  speech_of(rows[..rows.size - 1]) + if last.line.voice is :speech(_) { last.pieces } else { [] }
+  content_of(rows[..rows.size - 1]) + if last.line.voice is :label(_) { [] } else { last.pieces }
+}
+
+// A word comes first, then the notes that follow it, and then the next word.
+spec fn rank_of(piece: Piece) -> Int {
+  2 * piece.number + if piece.voice is :speech(_) { 0 } else { 1 }
+}
+
+spec fn is_in_order(pieces: [Piece]) -> Bool {
+  every j in 0..pieces.size {
+    every i in 0..j { rank_of(pieces[i]) <= rank_of(pieces[j]) }
+  }
+}
+
+spec fn found_at(pieces: [Piece], number: Int, is_speech: Bool) -> [Piece] {
+  pieces.filter(piece => piece.number == number and (piece.voice is :speech(_)) == is_speech)
+}
+
+pub spec fn parts_of(pieces: [Piece], number: Int) -> [Piece] { found_at(pieces, number, true) }
+
+pub spec fn notes_after(pieces: [Piece], number: Int) -> [Piece] { found_at(pieces, number, false) }
+
+// Whether each word and each run of notes is made of its pieces in `left`, and then in `right`.
+spec fn combines(merged: [Piece], left: [Piece], right: [Piece]) -> Bool {
+  every number: Int {
+    parts_of(merged, number) == parts_of(left, number) + parts_of(right, number)
+      and notes_after(merged, number) == notes_after(left, number) + notes_after(right, number)
+  }
+}
+
+// Whether nothing on the page comes after the word with this number.
+pub spec fn Page.ends_before(self, number: Int) -> Bool {
+  every piece in content_of(@rows) { piece.number < number }
 }
 
 pub fn Page.new(width: Width) -> Page { Page { width } }
 
 pub fn Page.add_word(edit self, number: Int, word: Word) {
-  // Laying out a word loses nothing, repeats nothing and moves nothing.
-  claim speech_of(@rows) == speech_of(old @rows) + pieces_of(number, word, @width)
+  proved require @ends_before(number)
 
-  for piece in pieces_of(number, word, @width) { @place(piece) }
+  // Laying out a word loses nothing, repeats nothing and moves nothing.
+  claim content_of(@rows) == content_of(old @rows) + pieces_of(number, word, @width)
+
+  pieces = pieces_of(number, word, @width)
+  for index, piece in pieces {
+    invariant content_of(@rows) == content_of(old @rows) + pieces[..index]
+
+    @place(piece)
+  }
 }
 
 pub fn Page.add_note(edit self, after_word: Int, kind: NoteKind, text: Str) {
   require not text.is_blank()
+  proved require @ends_before(after_word + 1)
+  claim content_of(@rows) == content_of(old @rows) + note_pieces(after_word, kind, text, @width)
   claim @rows.size > old @rows.size and @rows[@rows.size - 1].line.voice == :note(kind)
 
-  @add_rows(after_word, :note(kind), text)
+  pieces = note_pieces(after_word, kind, text, @width)
+  if pieces.is_empty() { panic("a note is never blank") }
+  for index, piece in pieces {
+    invariant content_of(@rows) == content_of(old @rows) + pieces[..index]
+    invariant @rows.size == old @rows.size + index
+      and (index == 0 or @last_voice() == Voice.note(kind))
+
+    @add_row(piece)
+  }
 }
 
 // Returns whether a word fits on the last row. If it has become several, only the first has to.
@@ -77,38 +129,154 @@ pub fn Page.ends_with_speech(self) -> Bool { @last_voice() is some(:speech(_)) }
 
 pub fn Page.scroll(edit self) {
   require not @rows.is_empty()
+  claim content_of(old @rows) == content_of((old @rows)[..1]) + content_of(@rows)
 
   row = @rows.remove(0)
   @above = row.line.voice
   @first_editable = row.pieces[row.pieces.size - 1].number + 1
 }
 
-// Replaces words by their numbers, and wraps the page again. Notes keep their places.
+// Replaces words by their numbers, and wraps the page again.
 pub fn Page.revise(edit self, edits: Map<Int, Word>) {
-  var pieces = @pieces_to_keep(edits)
-  for number, word in edits { pieces.append(pieces_of(number, word, @width)) }
-
-  pieces.sort_by(piece => (piece.number, piece.voice is not :speech(_)))
-  @rows.clear()
-  for piece in pieces { @place(piece) }
-}
-
-// `place` makes labels afresh, so all that's kept of them is the rest of one that's scrolling away.
-fn Page.pieces_to_keep(self, edits: Map<Int, Word>) -> List<Piece> {
-  var kept = List<Piece>(), continues_above = true
-  for row in @rows {
-    continues_above = continues_above and row.line.voice == @above
-    kept.append(row.pieces.filter(piece => match piece.voice {
-      :label(_) => continues_above
-      :speech(_) => not edits.has(piece.number)
-      :note(_) => true
-    }))
+  // Each correction is made, and every other word and every note is kept in its place.
+  claim every number, word in edits {
+    parts_of(content_of(@rows), number) == pieces_of(number, word, @width)
   }
 
-  kept
+  claim every number: Int {
+    edits.has(number)
+      or parts_of(content_of(@rows), number) == parts_of(content_of(old @rows), number)
+  }
+
+  claim every number: Int {
+    notes_after(content_of(@rows), number) == notes_after(content_of(old @rows), number)
+  }
+
+  claim every piece in content_of(@rows) {
+    edits.has(piece.number) or content_of(old @rows).has(piece)
+  }
+
+  kept = without_words(@content(), edits)
+  added = pieces_of_all(edits, @width)
+  pieces = merge(kept, added)
+  prove every piece in pieces { piece.voice is not :label(_) }
+
+  // `place` makes labels afresh, so all that's kept of them is the rest of one that's scrolling
+  // away.
+  @rows.truncate(@rows_left_of_label())
+  for index, piece in pieces {
+    invariant content_of(@rows) == pieces[..index]
+
+    @place(piece)
+  }
 }
 
-fn pieces_of(number: Int, word: Word, width: Width) -> List<Piece> {
+fn Page.content(self) -> List<Piece> {
+  claim result == content_of(@rows)
+  claim every piece in result { piece.voice is not :label(_) }
+
+  var pieces = List<Piece>()
+  for index, row in @rows {
+    invariant pieces == content_of(@rows[..index])
+    invariant every piece in pieces { piece.voice is not :label(_) }
+
+    if row.line.voice is not :label(_) { pieces.extend(row.pieces) }
+  }
+
+  pieces
+}
+
+fn Page.rows_left_of_label(self) -> Int {
+  claim 0 <= result <= @rows.size and content_of(@rows[..result]) == []
+
+  if @above is not some(:label(_)) { return 0 }
+  @rows.find_where(row => row.line.voice != @above) else @rows.size
+}
+
+fn without_words(pieces: [Piece], words: Map<Int, Word>) -> List<Piece> {
+  claim if is_in_order(pieces) { is_in_order(result) }
+  claim every piece in result { pieces.has(piece) }
+  claim every number: Int { notes_after(result, number) == notes_after(pieces, number) }
+  claim every number: Int {
+    parts_of(result, number) == if words.has(number) { [] } else { parts_of(pieces, number) }
+  }
+
+  pieces.filter(piece => not (piece.voice is :speech(_) and words.has(piece.number)))
+}
+
+fn pieces_of_all(words: Map<Int, Word>, width: Width) -> List<Piece> {
+  claim is_in_order(result)
+  claim every piece in result { piece.voice is :speech(_) and words.has(piece.number) }
+  claim every number: Int { notes_after(result, number) == [] }
+  claim every number: Int { words.has(number) or parts_of(result, number) == [] }
+  claim every number, word in words { parts_of(result, number) == pieces_of(number, word, width) }
+
+  var pieces = List<Piece>()
+  numbers = words.keys().sorted()
+  for index, number in numbers {
+    invariant is_in_order(pieces)
+    invariant every piece in pieces {
+      piece.voice is :speech(_)
+        and words.has(piece.number)
+        and index > 0
+        and piece.number <= numbers[index - 1]
+    }
+
+    invariant every done in numbers[..index] {
+      parts_of(pieces, done) == pieces_of(done, words[done], width)
+    }
+
+    pieces.append(pieces_of(number, words[number], width))
+  }
+
+  pieces
+}
+
+fn merge(left: [Piece], right: [Piece]) -> List<Piece> {
+  proved require is_in_order(left) and is_in_order(right)
+  claim is_in_order(result)
+  claim every piece in result { left.has(piece) or right.has(piece) }
+  claim combines(result, left, right)
+
+  var merged = List<Piece>(), i = 0, j = 0
+  while i < left.size or j < right.size {
+    invariant is_in_order(merged)
+    invariant every piece in merged { left.has(piece) or right.has(piece) }
+    invariant every piece in merged {
+      (i == left.size or rank_of(piece) <= rank_of(left[i]))
+        and (j == right.size or rank_of(piece) <= rank_of(right[j]))
+    }
+
+    invariant i == left.size or every piece in right[..j] { rank_of(piece) < rank_of(left[i]) }
+    invariant combines(merged, left[..i], right[..j])
+
+    if i == left.size or j < right.size and comes_before(right[j], left[i]) {
+      merged.push(right[j])
+      j += 1
+    } else {
+      merged.push(left[i])
+      i += 1
+    }
+  }
+
+  merged
+}
+
+fn comes_before(a: Piece, b: Piece) -> Bool {
+  claim result == (rank_of(a) < rank_of(b))
+
+  (a.number, a.voice is not :speech(_)) < (b.number, b.voice is not :speech(_))
+}
+
+pub fn note_pieces(after_word: Int, kind: NoteKind, text: Str, width: Width) -> List<Piece> {
+  claim every piece in result {
+    piece.voice == :note(kind) and piece.number == after_word and wrap.fits(piece.text, width)
+  }
+
+  wrap.lines(text, width).map(line => Piece { number: after_word, voice: :note(kind), text: line })
+}
+
+pub fn pieces_of(number: Int, word: Word, width: Width) -> List<Piece> {
   claim every piece in result {
     piece.voice == :speech(word.speaker) and piece.number == number
   }
@@ -118,7 +286,8 @@ fn pieces_of(number: Int, word: Word, width: Width) -> List<Piece> {
 
 fn Page.place(edit self, piece: Piece) {
   require wrap.fits(piece.text, @width)
-  claim if piece.voice is :speech(_) { speech_of(@rows) == speech_of(old @rows) + [piece] }
+  proved require piece.voice is not :label(_) and is_in_order(content_of(@rows) + [piece])
+  claim content_of(@rows) == content_of(old @rows) + [piece]
 
   if piece.voice is :speech(speaker) {
     if @last_row_with(speaker, piece.text) is some(text) {
@@ -131,7 +300,7 @@ fn Page.place(edit self, piece: Piece) {
     // The label is repeated after a note, which may have named someone else.
     voice = @last_voice()
     if voice != Voice.speech(speaker) and voice != Voice.label(speaker) {
-      @add_rows(piece.number - 1, :label(speaker), ">> {speaker}:")
+      @add_label(piece.number - 1, speaker)
     }
   }
 
@@ -149,22 +318,22 @@ fn Page.last_voice(self) -> Voice? {
   if @rows.last() is some(row) { row.line.voice } else { @above }
 }
 
-fn Page.add_rows(edit self, number: Int, voice: Voice, text: Str) {
-  proved require voice is not :speech(_)
-  claim @rows.size > old @rows.size and @last_voice() == voice
-  claim speech_of(@rows) == speech_of(old @rows)
+fn Page.add_label(edit self, number: Int, speaker: Speaker) {
+  claim @rows.size > old @rows.size and @last_voice() == Voice.label(speaker)
+  claim content_of(@rows) == content_of(old @rows)
 
-  lines = wrap.lines(text, @width)
-  if lines.is_empty() { panic("a label or a note is never blank") }
+  lines = wrap.lines(">> {speaker}:", @width)
+  if lines.is_empty() { panic("a label is never blank") }
   for index, line in lines {
     invariant @rows.size == old @rows.size + index
 
-    @add_row(Piece { number, voice, text: line })
+    @add_row(Piece { number, voice: :label(speaker), text: line })
   }
 }
 
 fn Page.add_row(edit self, piece: Piece) {
   proved require wrap.fits(piece.text, @width) and may_follow(piece.voice, @last_voice())
+  proved require piece.voice is :label(_) or is_in_order(content_of(@rows) + [piece])
 
   @rows.push(Row { line: Line { voice: piece.voice, text: piece.text }, pieces: [piece] })
 }

@@ -44,6 +44,7 @@ pub type Reader {
   hold_until: MonotonicTime,       // The last row isn't held for more words after this.
   page_settles_at: MonotonicTime,  // When the last correction to the page will have settled.
 }
+  claim @screen.page.ends_before(@next_word)
 
 pub fn Reader.new(profile: Profile, transcript: Transcript, now: MonotonicTime) -> Reader {
   claim result.screen.page.width == profile.width
