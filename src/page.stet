@@ -1,4 +1,6 @@
 // Lays out one reader's text in rows. A page holds only the rows that haven't scrolled away.
+part proofs/page
+
 import ./transcript { Speaker, Word }
 import ./wrap { Width }
 
@@ -17,9 +19,12 @@ pub data Row { line: Line, pieces: List<Piece> }
 pub type Page {
   pub readonly width: Width,
   pub readonly rows: List<Row> = [],
-  pub readonly above: Voice? = none,     // The voice of the last row that scrolled away.
+  pub readonly above: Voice? = none,  // The voice of the last row that scrolled away.
   pub readonly first_editable: Int = 1,  // Words before this have scrolled away, at least in part.
+  pub readonly scrolled: ProofOnly<List<Row>> = proof_only([]),  // All that has scrolled away.
 }
+  claim @above == @scrolled.last()?.line.voice
+
   // No row is wider than the display.
   claim every row in @rows { wrap.fits(row.line.text, @width) }
 
@@ -27,6 +32,9 @@ pub type Page {
   claim every index, row in @rows {
     may_follow(row.line.voice, if index == 0 { @above } else { @rows[index - 1].line.voice })
   }
+
+  // A label spells its speaker's whole name, even if it has partly scrolled away.
+  claim labels_are_whole(@scrolled + @rows, @width)
 
   // Nobody's words are put in someone else's row.
   claim every row in @rows {
@@ -46,6 +54,21 @@ spec fn spaced(pieces: [Piece]) -> [u8] {
 
 spec fn may_follow(voice: Voice, above: Voice?) -> Bool {
   if voice is :speech(speaker) { above == Voice.label(speaker) or above == voice } else { true }
+}
+
+spec fn labels_are_whole(rows: [Row], width: Width) -> Bool {
+  every index, row in rows {
+    is_last_of_voice = index + 1 == rows.size or rows[index + 1].line.voice != row.line.voice
+    if row.line.voice is :label(speaker) and is_last_of_voice {
+      ends_with_lines(rows, index + 1, row.line.voice, label_lines(speaker, width))
+    }
+  }
+}
+
+spec fn ends_with_lines(rows: [Row], end: Int, voice: Voice, texts: [Text]) -> Bool {
+  texts.size <= end <= rows.size and every index in end - texts.size..end {
+    rows[index].line == Line { voice, text: texts[index - end + texts.size] }
+  }
 }
 
 // The speech and the notes in these rows, in the order that they're read.
@@ -132,7 +155,9 @@ pub fn Page.scroll(edit self) {
   claim content_of(old @rows) == content_of((old @rows)[..1]) + content_of(@rows)
 
   row = @rows.remove(0)
+  @scrolled = proof_only(@scrolled + [row])
   @above = row.line.voice
+  prove @scrolled + @rows == old @scrolled + old @rows
   @first_editable = row.pieces[row.pieces.size - 1].number + 1
 }
 
@@ -322,18 +347,27 @@ fn Page.add_label(edit self, number: Int, speaker: Speaker) {
   claim @rows.size > old @rows.size and @last_voice() == Voice.label(speaker)
   claim content_of(@rows) == content_of(old @rows)
 
-  lines = wrap.lines(">> {speaker}:", @width)
+  lines = label_lines(speaker, @width)
   if lines.is_empty() { panic("a label is never blank") }
-  for index, line in lines {
-    invariant @rows.size == old @rows.size + index
+  rows = lines.map(text => row_of(Piece { number, voice: :label(speaker), text }))
+  proof labels_have_no_content(old @rows, rows)
+  proof label_added(@scrolled + old @rows, rows, speaker, @width)
+  @rows.append(rows)
+}
 
-    @add_row(Piece { number, voice: :label(speaker), text: line })
-  }
+fn label_lines(speaker: Speaker, width: Width) -> List<Text> {
+  claim result == wrap.lines(">> {speaker}:", width)
+
+  wrap.lines(">> {speaker}:", width)
+}
+
+fn row_of(piece: Piece) -> Row {
+  Row { line: Line { voice: piece.voice, text: piece.text }, pieces: [piece] }
 }
 
 fn Page.add_row(edit self, piece: Piece) {
   proved require wrap.fits(piece.text, @width) and may_follow(piece.voice, @last_voice())
-  proved require piece.voice is :label(_) or is_in_order(content_of(@rows) + [piece])
+  proved require piece.voice is not :label(_) and is_in_order(content_of(@rows) + [piece])
 
-  @rows.push(Row { line: Line { voice: piece.voice, text: piece.text }, pieces: [piece] })
+  @rows.push(row_of(piece))
 }
