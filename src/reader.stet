@@ -46,8 +46,13 @@ pub type Reader {
 }
   claim @screen.page.ends_before(@next_word)
 
+  // No row scrolls away before it has been sent, and no edit is sent for a line that has.
+  claim @screen.is_faithful()
+  claim @screen.editable_rows == if @mode is :live(rows) { rows } else { 0 }
+
 pub fn Reader.new(profile: Profile, transcript: Transcript, now: MonotonicTime) -> Reader {
-  claim result.screen.page.width == profile.width
+  claim result.screen.page.width == profile.width and result.mode == profile.mode
+  claim result.screen.history == [] and result.screen.is_up_to_date()
 
   Profile { mode, width, pace, back } = profile
   editable_rows = if mode is :live(rows) { rows } else { 0 }
@@ -80,6 +85,13 @@ pub fn Reader.advance(edit self, transcript: Transcript, now: MonotonicTime) -> 
   claim screen.all_fit(result, @screen.page.width)
   claim @screen.page.width == old @screen.page.width
 
+  // The display is sent all that it needs to match the page, and a settled one only new lines.
+  claim @screen.history == old @screen.history + result
+  claim if (old @screen).is_up_to_date() { @screen.is_up_to_date() }
+  claim if @mode is :settled(_) {
+    every update in result { update is :line(_, _) }
+  }
+
   // No new line is sent while the last one is still being read.
   claim @reading_until >= old @reading_until
   claim screen.new_lines(result).size <= if now < old @reading_until { 0 } else { 1 }
@@ -97,6 +109,8 @@ pub fn Reader.advance(edit self, transcript: Transcript, now: MonotonicTime) -> 
   if @screen.waiting_rows() > 0 and not @is_holding(transcript, now) {
     line = @screen.send_next_row(edit updates)
     @reading_until = now + reading_time(line.text, @pace)
+  } else {
+    @screen.redraw(edit updates)
   }
 
   updates
@@ -123,6 +137,9 @@ fn Reader.apply_revisions(
 ) {
   claim screen.new_lines(updates) == screen.new_lines(old updates)
   claim @reading_until >= old @reading_until
+  claim @screen.adds(old @screen, updates, old updates)
+  claim if (old @screen).is_up_to_date() { @screen.is_up_to_date() }
+  claim if @mode is :settled(_) { updates == old updates }
 
   edits = @corrections.catch_up(transcript, @screen.page.first_editable, @next_word)
   if edits.is_empty() { return }
@@ -144,6 +161,9 @@ fn Reader.grow_last_line(
 ) {
   claim screen.new_lines(updates) == screen.new_lines(old updates)
   claim @reading_until >= old @reading_until
+  claim @screen.adds(old @screen, updates, old updates)
+  claim if (old @screen).is_up_to_date() { @screen.is_up_to_date() }
+  claim if @mode is :settled(_) { updates == old updates }
 
   if @screen.page.rows.is_empty() { return }
   last = @screen.page.rows.size - 1

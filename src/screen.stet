@@ -24,14 +24,59 @@ pub spec fn new_lines(updates: [Update]) -> [Update] {
   updates.filter(update => update is :line(_, _))
 }
 
+// What a display has, split into the lines that have scrolled away and those that it can edit.
+spec data View { scrolled: List<Line>, editable: List<Line> }
+
+// What a display has after these updates, or none if it couldn't do one of them.
+spec fn view_after(updates: [Update], editable_rows: Int) -> View? {
+  update = updates.last() else return View { scrolled: [], editable: [] }
+  View { scrolled, editable } = try view_after(updates[..updates.size - 1], editable_rows)
+  count = scrolled.size + editable.size
+  match update {
+    :line(number, line) if number == count + 1 => {
+      lines = editable + [line]
+      if lines.size <= editable_rows { return View { scrolled, editable: lines } }
+      View { scrolled: scrolled + [lines[0]], editable: lines[1..] }
+    }
+    :change(number, line) if scrolled.size < number <= count => {
+      View { scrolled, editable: editable.with_item_at(number - scrolled.size - 1, line) }
+    }
+    :drop(number) if scrolled.size < number and number == count => {
+      View { scrolled, editable: editable[..editable.size - 1] }
+    }
+    else => none
+  }
+}
+
 pub type Screen {
   pub page: Page,
-  editable_rows: EditableRows,
+  pub readonly editable_rows: EditableRows,
   sent: List<Line> = [],  // What the display has for the page's first rows.
   scrolled_count: Int = 0,
+  pub readonly history: ProofOnly<List<Update>> = proof_only([]),  // All that it has been sent.
+}
+  claim @sent.size <= @editable_rows
+
+// Whether the display could do all that it was told, and each row that has scrolled off the page
+// had been sent to it, and was up to date there.
+pub spec fn Screen.is_faithful(self) -> Bool {
+  @scrolled_count == @page.scrolled.size
+    and view_after(@history, @editable_rows)
+      == View { scrolled: @page.scrolled.map(row => row.line), editable: @sent }
+}
+
+// Whether the lines that the display can edit are the page's first rows, as they now stand.
+pub spec fn Screen.is_up_to_date(self) -> Bool {
+  @sent.size <= @page.rows.size and every index, line in @sent { line == @page.rows[index].line }
+}
+
+pub spec fn Screen.adds(self, before: Screen, updates: [Update], old_updates: [Update]) -> Bool {
+  old_updates.is_prefix_of(updates) and @history == before.history + updates[old_updates.size..]
 }
 
 pub fn Screen.new(width: Width, editable_rows: EditableRows) -> Screen {
+  claim result.is_faithful() and result.is_up_to_date() and result.history == []
+
   Screen { page: Page(width), editable_rows }
 }
 
@@ -40,6 +85,14 @@ pub fn Screen.waiting_rows(self) -> Int { @page.rows.size - @sent.size }
 
 pub fn Screen.send_next_row(edit self, edit updates: List<Update>) -> Line {
   require @waiting_rows() > 0
+  proved require @is_faithful()
+  claim @is_faithful() and @is_up_to_date() and @adds(old self, updates, old updates)
+  claim @page.scrolled + @page.rows == old @page.scrolled + old @page.rows
+  claim every number: Int {
+    if (old @page).ends_before(number) { @page.ends_before(number) }
+  }
+
+  claim if @editable_rows == 0 { updates.size == (old updates).size + 1 }
   claim new_lines(updates).size == new_lines(old updates).size + 1
   claim new_lines(updates).last() is some(:line(_, sent)) and sent == result
   claim if all_fit(old updates, @page.width) { all_fit(updates, @page.width) }
@@ -47,7 +100,7 @@ pub fn Screen.send_next_row(edit self, edit updates: List<Update>) -> Line {
   @redraw(edit updates)  // A line can't be mended once it has scrolled away.
   line = @page.rows[@sent.size].line
   @sent.push(line)
-  updates.push(:line(@scrolled_count + @sent.size, line))
+  send(edit updates, edit @history, :line(@scrolled_count + @sent.size, line))
   if @sent.size > @editable_rows {
     @page.scroll()
     _ = @sent.remove(0)
@@ -59,20 +112,30 @@ pub fn Screen.send_next_row(edit self, edit updates: List<Update>) -> Line {
 
 // Brings the lines that have been sent up to date with the page. It never scrolls.
 pub fn Screen.redraw(edit self, edit updates: List<Update>) {
-  claim @sent.size <= @page.rows.size
-    and every index, line in @sent { line == @page.rows[index].line }
+  proved require @is_faithful()
+  claim @is_faithful() and @is_up_to_date() and @adds(old self, updates, old updates)
+  claim if @editable_rows == 0 { updates == old updates }
   claim new_lines(updates) == new_lines(old updates)
   claim if all_fit(old updates, @page.width) { all_fit(updates, @page.width) }
 
   while @sent.size > @page.rows.size {
-    updates.push(:drop(@scrolled_count + @sent.size))
+    invariant @is_faithful() and @adds(old self, updates, old updates)
+
+    send(edit updates, edit @history, :drop(@scrolled_count + @sent.size))
     _ = @sent.pop()
   }
 
   for index in 0..@sent.size {
+    invariant @is_faithful() and @adds(old self, updates, old updates)
+
     line = @page.rows[index].line
     if line == @sent[index] { continue }
     @sent[index] = line
-    updates.push(:change(@scrolled_count + index + 1, line))
+    send(edit updates, edit @history, :change(@scrolled_count + index + 1, line))
   }
+}
+
+fn send(edit updates: List<Update>, edit history: ProofOnly<List<Update>>, take update: Update) {
+  history = proof_only(history + [update])
+  updates.push(update)
 }
