@@ -1,4 +1,6 @@
 // Works out what the transcript's revisions mean for one reader.
+part proofs/corrections
+
 import sorted { SortedMap }
 import ./transcript { Speaker, Transcript, Word, WordRange }
 
@@ -17,12 +19,23 @@ pub type Corrections {
   owed: SortedMap<Int, Int> = SortedMap(),
 }
   claim @owed.is_valid()
+  claim every j, gap in @gaps {
+    gap.first <= gap.last and every i in 0..j { @gaps[i].last < gap.first }
+  }
 
 pub fn Corrections.new(transcript: Transcript) -> Corrections {
   Corrections { seen_count: transcript.revision_count() }
 }
 
-pub fn Corrections.add_gap(edit self, gap: WordRange) { @gaps.push(gap) }
+pub fn Corrections.add_gap(edit self, gap: WordRange) {
+  proved require gap.first <= gap.last and @skips_only_before(gap.first)
+  claim @skips_only_before(gap.last + 1)
+  claim every number: Int {
+    @skips(number) == ((old self).skips(number) or gap.first <= number <= gap.last)
+  }
+
+  @gaps.push(gap)
+}
 
 // Looks at the new revisions, and returns the words to change on the reader's page, which has those
 // from `first_editable` up to `next_word`. Earlier words are left for `take_next`, and later ones
@@ -36,13 +49,32 @@ pub fn Corrections.catch_up(
   // No revision of a word that the reader has is overlooked.
   claim every index in old @seen_count..transcript.revision_count() {
     number = transcript.revision(index).number
-    if number < next_word and not (old self).was_skipped(number) {
+    if number < next_word and not @skips(number) {
       if number >= first_editable { result.has(number) } else { @owed.has(number) }
     }
   }
 
   claim every number, word in result {
-    first_editable <= number < next_word and word == transcript.word(number)
+    first_editable <= number < next_word
+      and not @skips(number)
+      and word == transcript.find_word(number)
+  }
+
+  claim every number: Int { not @has_news(transcript, number) }
+
+  // A word that's owed stays owed, with what the reader was last told of it.
+  claim every number: Int {
+    if (old self).owes(number) { @owed.get(number) == (old @owed).get(number) }
+  }
+
+  claim every number: Int {
+    if not (old self).owes(number) and @owed.get(number) is some(index) {
+      old @seen_count <= index
+        and transcript.find_revision(index)?.number == number
+        and every earlier in old @seen_count..index {
+          transcript.find_revision(earlier)?.number != number
+        }
+    }
   }
 
   var edits = Map<Int, Word>()
@@ -67,10 +99,39 @@ pub fn Corrections.take_next(
   transcript: Transcript,
   first_editable: Int,
 ) -> Correction? {
+  // A word stays owed until a correction reports it, unless it reads as it did.
+  claim every number: Int {
+    if (old self).owes(number) and not @owes(number) {
+      (old self).is_dealt_with(transcript, number, result)
+    }
+  }
+
+  // Each call gets nearer to owing nothing.
+  claim if result is none { @owes_nothing() } else { @owed.size < old @owed.size }
+
   loop {
+    invariant @owed.size <= old @owed.size
+    invariant every number: Int {
+      not @owes(number) or @owed.get(number) == (old @owed).get(number)
+    }
+
+    invariant every number: Int {
+      if (old self).owes(number) and not @owes(number) {
+        (old self).is_dealt_with(transcript, number, none)
+      }
+    }
+
+    spec before_taking = self
     (range, correction) = try @take_passage(transcript)
+    proof same_told_text(old self, before_taking, transcript, range.first, range.last)
+    prove (old self).has_speakers(transcript, range, correction)
     Correction { was, now } = correction
-    if was.text == now.text and (was.speaker == now.speaker or now.text.is_empty()) { continue }
+    if was.text == now.text and (was.speaker == now.speaker or now.text.is_empty()) {
+      prove (old self).is_unchanged(transcript, range)
+      continue
+    }
+
+    prove (old self).is_reported(transcript, range, correction)
     if was.speaker != now.speaker { return correction }
 
     // A few words around a change show the reader where it belongs.
@@ -81,26 +142,61 @@ pub fn Corrections.take_next(
       List<Text>()
     }
 
-    return Correction {
-      was: Word { ..was, text: phrase(before + [was.text] + after) },
-      now: Word { ..now, text: phrase(before + [now.text] + after) },
+    quoted = Correction {
+      was: Word { ..was, text: surround(before, was.text, after) },
+      now: Word { ..now, text: surround(before, now.text, after) },
     }
+
+    prove (old self).is_reported(transcript, range, quoted)
+    return quoted
   }
 }
 
 // Removes the first run of owed words that had one speaker, and have one now.
 fn Corrections.take_passage(edit self, transcript: Transcript) -> (WordRange, Correction)? {
+  claim if result is none {
+    @owes_nothing() and (old self).owes_nothing()
+  } else {
+    @owed.size < old @owed.size
+  }
+
+  claim if result is some((range, correction)) {
+    range.first <= range.last
+      and correction.was.text.bytes == (old self).told_text(transcript, range.first, range.last)
+      and correction.now.text.bytes == true_text(transcript, range.first, range.last)
+      and (old self).has_speakers(transcript, range, correction)
+  }
+
+  claim if result is some((range, _)) {
+    every number: Int {
+      @owed.get(number)
+        == if range.first <= number <= range.last { none } else { (old @owed).get(number) }
+    }
+  }
+
   start = try @owed.pop_first()
   var was = copy transcript.revision(start.value).was, now = copy transcript.word(start.key)
   var last = start.key
   for number in start.key + 1..start.key + max_quoted_words {
+    invariant last == number - 1 and @owed.size < old @owed.size
+    invariant was.text.bytes == (old self).told_text(transcript, start.key, last)
+    invariant now.text.bytes == true_text(transcript, start.key, last)
+    invariant (old self).has_speakers(
+      transcript,
+      WordRange { first: start.key, last },
+      Correction { was, now },
+    )
+    invariant every other: Int {
+      @owed.get(other) == if start.key <= other <= last { none } else { (old @owed).get(other) }
+    }
+
     told = transcript.revision(@owed.get(number) else break).was
     word = transcript.word(number)
     if told.speaker != was.speaker or word.speaker != now.speaker { break }
 
     _ = @owed.remove(number)
-    was.text = phrase([was.text, told.text])
-    now.text = phrase([now.text, word.text])
+    was.text = phrase(was.text, told.text)
+    now.text = phrase(now.text, word.text)
     last = number
   }
 
@@ -128,8 +224,112 @@ fn Corrections.context(
   texts.filter(text => not text.is_empty())
 }
 
-fn phrase(texts: [Text]) -> Text { texts.filter(text => not text.is_empty()).join(" ") }
+fn surround(before: [Text], text: Str, after: [Text]) -> Text {
+  claim result.bytes.contains(text.bytes)
+
+  phrase(phrase(before.join(" "), text), after.join(" "))
+}
+
+fn phrase(first: Str, second: Str) -> Text {
+  if first.is_empty() or second.is_empty() { first + second } else { first + " " + second }
+}
 
 fn Corrections.was_skipped(self, number: Int) -> Bool {
+  claim result == @skips(number)
+
   @gaps.get(@gaps.partition_point(gap => gap.last < number)) is some(gap) and gap.first <= number
+}
+
+// ## Terms for the claims
+
+pub spec fn Corrections.skips(self, number: Int) -> Bool {
+  any gap in @gaps { gap.first <= number <= gap.last }
+}
+
+pub spec fn Corrections.skips_only_before(self, number: Int) -> Bool {
+  every gap in @gaps { gap.last < number }
+}
+
+pub spec fn Corrections.owes(self, number: Int) -> Bool { @owed.has(number) }
+
+pub spec fn Corrections.owes_nothing(self) -> Bool { @owed.entries().size == 0 }
+
+// Whether the word has a revision that hasn't been looked at yet.
+pub spec fn Corrections.has_news(self, transcript: Transcript, number: Int) -> Bool {
+  any index in @seen_count..transcript.revision_count() {
+    transcript.find_revision(index)?.number == number
+  }
+}
+
+// What the reader was last told of a word that they're owed a correction for.
+spec fn Corrections.told(self, transcript: Transcript, number: Int) -> Word? {
+  if not (1 <= number < transcript.next_number()) { return none }
+  transcript.find_revision(try @owed.get(number))?.was
+}
+
+spec fn Corrections.told_text(self, transcript: Transcript, first: Int, last: Int) -> [u8] {
+  decreases last - first + 1
+
+  if last < first { return [] }
+  with_word(@told_text(transcript, first, last - 1), @told(transcript, last))
+}
+
+spec fn true_text(transcript: Transcript, first: Int, last: Int) -> [u8] {
+  decreases last - first + 1
+
+  if last < first { return [] }
+  with_word(true_text(transcript, first, last - 1), transcript.find_word(last))
+}
+
+spec fn with_word(text: [u8], word: Word?) -> [u8] {
+  added = word?.text else return text
+  if text.size == 0 or added.size == 0 { text + added.bytes } else { text + [' '] + added.bytes }
+}
+
+// Whether a correction quotes these words as the reader was told them and as they now are, and
+// names the speaker of each.
+spec fn Corrections.is_reported(
+  self,
+  transcript: Transcript,
+  range: WordRange,
+  correction: Correction,
+) -> Bool {
+  correction.was.text.bytes.contains(@told_text(transcript, range.first, range.last))
+    and correction.now.text.bytes.contains(true_text(transcript, range.first, range.last))
+    and @has_speakers(transcript, range, correction)
+}
+
+spec fn Corrections.has_speakers(
+  self,
+  transcript: Transcript,
+  range: WordRange,
+  correction: Correction,
+) -> Bool {
+  every number in range.first..=range.last {
+    @told(transcript, number)?.speaker == correction.was.speaker
+      and transcript.find_word(number)?.speaker == correction.now.speaker
+  }
+}
+
+// Whether these words read just as the reader was told them, so there's nothing to report.
+spec fn Corrections.is_unchanged(self, transcript: Transcript, range: WordRange) -> Bool {
+  text = true_text(transcript, range.first, range.last)
+  text == @told_text(transcript, range.first, range.last)
+    and (text.size == 0 or every number in range.first..=range.last {
+      @told(transcript, number)?.speaker == transcript.find_word(number)?.speaker
+    })
+}
+
+// Whether a word that was owed has been dealt with, given the correction that was returned, if any.
+pub spec fn Corrections.is_dealt_with(
+  self,
+  transcript: Transcript,
+  number: Int,
+  returned: Correction?,
+) -> Bool {
+  any range: WordRange {
+    range.first <= number <= range.last
+      and (@is_unchanged(transcript, range)
+        or returned is some(correction) and @is_reported(transcript, range, correction))
+  }
 }

@@ -47,68 +47,6 @@ pub type Page {
   // What a row shows is its pieces, with spaces between them.
   claim every row in @rows { spaced(row.pieces) == [' '] + row.line.text.bytes }
 
-spec fn spaced(pieces: [Piece]) -> [u8] {
-  last = pieces.last() else return []
-  spaced(pieces[..pieces.size - 1]) + [' '] + last.text.bytes
-}
-
-spec fn may_follow(voice: Voice, above: Voice?) -> Bool {
-  if voice is :speech(speaker) { above == Voice.label(speaker) or above == voice } else { true }
-}
-
-spec fn labels_are_whole(rows: [Row], width: Width) -> Bool {
-  every index, row in rows {
-    is_last_of_voice = index + 1 == rows.size or rows[index + 1].line.voice != row.line.voice
-    if row.line.voice is :label(speaker) and is_last_of_voice {
-      ends_with_lines(rows, index + 1, row.line.voice, label_lines(speaker, width))
-    }
-  }
-}
-
-spec fn ends_with_lines(rows: [Row], end: Int, voice: Voice, texts: [Text]) -> Bool {
-  texts.size <= end <= rows.size and every index in end - texts.size..end {
-    rows[index].line == Line { voice, text: texts[index - end + texts.size] }
-  }
-}
-
-// The speech and the notes in these rows, in the order that they're read.
-pub spec fn content_of(rows: [Row]) -> [Piece] {
-  last = rows.last() else return []
-  content_of(rows[..rows.size - 1]) + if last.line.voice is :label(_) { [] } else { last.pieces }
-}
-
-// A word comes first, then the notes that follow it, and then the next word.
-spec fn rank_of(piece: Piece) -> Int {
-  2 * piece.number + if piece.voice is :speech(_) { 0 } else { 1 }
-}
-
-spec fn is_in_order(pieces: [Piece]) -> Bool {
-  every j in 0..pieces.size {
-    every i in 0..j { rank_of(pieces[i]) <= rank_of(pieces[j]) }
-  }
-}
-
-spec fn found_at(pieces: [Piece], number: Int, is_speech: Bool) -> [Piece] {
-  pieces.filter(piece => piece.number == number and (piece.voice is :speech(_)) == is_speech)
-}
-
-pub spec fn parts_of(pieces: [Piece], number: Int) -> [Piece] { found_at(pieces, number, true) }
-
-pub spec fn notes_after(pieces: [Piece], number: Int) -> [Piece] { found_at(pieces, number, false) }
-
-// Whether each word and each run of notes is made of its pieces in `left`, and then in `right`.
-spec fn combines(merged: [Piece], left: [Piece], right: [Piece]) -> Bool {
-  every number: Int {
-    parts_of(merged, number) == parts_of(left, number) + parts_of(right, number)
-      and notes_after(merged, number) == notes_after(left, number) + notes_after(right, number)
-  }
-}
-
-// Whether nothing on the page comes after the word with this number.
-pub spec fn Page.ends_before(self, number: Int) -> Bool {
-  every piece in content_of(@rows) { piece.number < number }
-}
-
 pub fn Page.new(width: Width) -> Page { Page { width } }
 
 pub fn Page.add_word(edit self, number: Int, word: Word) {
@@ -370,4 +308,68 @@ fn Page.add_row(edit self, piece: Piece) {
   proved require piece.voice is not :label(_) and is_in_order(content_of(@rows) + [piece])
 
   @rows.push(row_of(piece))
+}
+
+// ## Terms for the claims
+
+spec fn spaced(pieces: [Piece]) -> [u8] {
+  last = pieces.last() else return []
+  spaced(pieces[..pieces.size - 1]) + [' '] + last.text.bytes
+}
+
+spec fn may_follow(voice: Voice, above: Voice?) -> Bool {
+  if voice is :speech(speaker) { above == Voice.label(speaker) or above == voice } else { true }
+}
+
+spec fn labels_are_whole(rows: [Row], width: Width) -> Bool {
+  every index, row in rows {
+    is_last_of_voice = index + 1 == rows.size or rows[index + 1].line.voice != row.line.voice
+    if row.line.voice is :label(speaker) and is_last_of_voice {
+      ends_with_lines(rows, index + 1, row.line.voice, label_lines(speaker, width))
+    }
+  }
+}
+
+spec fn ends_with_lines(rows: [Row], end: Int, voice: Voice, texts: [Text]) -> Bool {
+  texts.size <= end <= rows.size and every index in end - texts.size..end {
+    rows[index].line == Line { voice, text: texts[index - end + texts.size] }
+  }
+}
+
+// The speech and the notes in these rows, in the order that they're read.
+pub spec fn content_of(rows: [Row]) -> [Piece] {
+  last = rows.last() else return []
+  content_of(rows[..rows.size - 1]) + if last.line.voice is :label(_) { [] } else { last.pieces }
+}
+
+// A word comes first, then the notes that follow it, and then the next word.
+spec fn rank_of(piece: Piece) -> Int {
+  2 * piece.number + if piece.voice is :speech(_) { 0 } else { 1 }
+}
+
+spec fn is_in_order(pieces: [Piece]) -> Bool {
+  every j in 0..pieces.size {
+    every i in 0..j { rank_of(pieces[i]) <= rank_of(pieces[j]) }
+  }
+}
+
+spec fn found_at(pieces: [Piece], number: Int, is_speech: Bool) -> [Piece] {
+  pieces.filter(piece => piece.number == number and (piece.voice is :speech(_)) == is_speech)
+}
+
+pub spec fn parts_of(pieces: [Piece], number: Int) -> [Piece] { found_at(pieces, number, true) }
+
+pub spec fn notes_after(pieces: [Piece], number: Int) -> [Piece] { found_at(pieces, number, false) }
+
+// Whether each word and each run of notes is made of its pieces in `left`, and then in `right`.
+spec fn combines(merged: [Piece], left: [Piece], right: [Piece]) -> Bool {
+  every number: Int {
+    parts_of(merged, number) == parts_of(left, number) + parts_of(right, number)
+      and notes_after(merged, number) == notes_after(left, number) + notes_after(right, number)
+  }
+}
+
+// Whether nothing on the page comes after the word with this number.
+pub spec fn Page.ends_before(self, number: Int) -> Bool {
+  every piece in content_of(@rows) { piece.number < number }
 }

@@ -44,7 +44,7 @@ pub type Reader {
   hold_until: MonotonicTime,       // The last row isn't held for more words after this.
   page_settles_at: MonotonicTime,  // When the last correction to the page will have settled.
 }
-  claim @screen.page.ends_before(@next_word)
+  claim @screen.page.ends_before(@next_word) and @corrections.skips_only_before(@next_word)
 
   // No row scrolls away before it has been sent, and no edit is sent for a line that has.
   claim @screen.is_faithful()

@@ -45,69 +45,6 @@ pub type Transcript {
   // No word changes unless a revision records what it was, so a reader can't miss the change.
   claim every pub method { records_changes(old self, self) }
 
-// The word with this number, and its times.
-spec fn Transcript.lookup(self, number: Int) -> Entry? {
-  if 1 <= number <= @words.size() { @words.get(number - 1) } else { none }
-}
-
-// How many words a reader would see for the numbers from `first` up to but not including `end`.
-pub spec fn Transcript.words_between(self, first: Int, end: Int) -> Int {
-  total(@words, first, end)
-}
-
-spec fn block_total(words: Queue<Entry>, block: Int) -> Int {
-  total(words, block * block_size, (block + 1) * block_size)
-}
-
-spec fn total(words: Queue<Entry>, first: Int, end: Int) -> Int {
-  decreases end - first
-  claim result >= 0
-
-  if end <= first { 0 } else { total(words, first, end - 1) + size_at(words, end - 1) }
-}
-
-spec fn size_at(words: Queue<Entry>, number: Int) -> Int {
-  claim result >= 0
-
-  if 1 <= number <= words.size() and words.get(number - 1) is some(entry) {
-    entry.word.text.word_list().size
-  } else {
-    0
-  }
-}
-
-// Revisions are only ever added, and one has been added for each word that has changed.
-spec fn records_changes(before: Transcript, after: Transcript) -> Bool {
-  seen = before.revisions.size()
-  after.words.size() >= before.words.size()
-    and after.revisions.size() >= seen
-    and every index in 0..seen { after.revisions.get(index) == before.revisions.get(index) }
-    and every number in 1..=before.words.size() {
-      after.lookup(number) == before.lookup(number) or any index in seen..after.revisions.size() {
-        after.revisions.get(index) is some(revision)
-          and revision.number == number
-          and before.lookup(number)?.word == revision.was
-      }
-    }
-}
-
-// Whether a word now has this speaker and this text, where none stands for what it had before. If
-// that's a change, its time to settle has to start again.
-spec fn became(
-  before: Entry?,
-  after: Entry?,
-  speaker: Speaker?,
-  text: [u8]?,
-  now: MonotonicTime,
-) -> Bool {
-  was = before else return false
-  entry = after else return false
-  entry.word.speaker == (speaker else was.word.speaker)
-    and entry.word.text.bytes == (text else was.word.text.bytes)
-    and entry.said_at == was.said_at
-    and entry.changed_at == if entry.word == was.word { was.changed_at } else { now }
-}
-
 pub fn Transcript.new() -> Transcript { Transcript {} }
 
 pub fn Transcript.visit_tables(edit self, edit visitor: Visitor) {
@@ -122,7 +59,12 @@ pub fn Transcript.visit_tables(edit self, edit visitor: Visitor) {
 
 pub fn Transcript.next_number(self) -> Int { @words.size() + 1 }
 
-pub fn Transcript.word(self, number: Int) -> read Word { @entry(number).word }
+pub fn Transcript.word(self, number: Int) -> read Word {
+  require 1 <= number < @next_number()
+  claim @find_word(number) == result
+
+  @entry(number).word
+}
 
 pub fn Transcript.said_at(self, number: Int) -> MonotonicTime { @entry(number).said_at }
 
@@ -131,6 +73,9 @@ pub fn Transcript.changed_at(self, number: Int) -> MonotonicTime { @entry(number
 pub fn Transcript.revision_count(self) -> Int { @revisions.size() }
 
 pub fn Transcript.revision(self, index: Int) -> read Revision {
+  require 0 <= index < @revision_count()
+  claim @find_revision(index) == result
+
   @revisions.get(index) else panic("no revision has that index")
 }
 
@@ -386,3 +331,75 @@ fn Transcript.revise(edit self, number: Int, take word: Word, now: MonotonicTime
 pub fn Transcript.interrupt(edit self) { @interruptions.put(@next_number(), ()) }
 
 pub fn Transcript.end(edit self) { @has_ended = true }
+
+// ## Terms for the claims
+
+// The word with this number, and its times.
+spec fn Transcript.lookup(self, number: Int) -> Entry? {
+  if 1 <= number <= @words.size() { @words.get(number - 1) } else { none }
+}
+
+// These two are `word` and `revision` for claims, which need an answer for any number.
+pub spec fn Transcript.find_word(self, number: Int) -> Word? { @lookup(number)?.word }
+
+pub spec fn Transcript.find_revision(self, index: Int) -> Revision? {
+  if 0 <= index < @revisions.size() { @revisions.get(index) } else { none }
+}
+
+// How many words a reader would see for the numbers from `first` up to but not including `end`.
+pub spec fn Transcript.words_between(self, first: Int, end: Int) -> Int {
+  total(@words, first, end)
+}
+
+spec fn block_total(words: Queue<Entry>, block: Int) -> Int {
+  total(words, block * block_size, (block + 1) * block_size)
+}
+
+spec fn total(words: Queue<Entry>, first: Int, end: Int) -> Int {
+  decreases end - first
+  claim result >= 0
+
+  if end <= first { 0 } else { total(words, first, end - 1) + size_at(words, end - 1) }
+}
+
+spec fn size_at(words: Queue<Entry>, number: Int) -> Int {
+  claim result >= 0
+
+  if 1 <= number <= words.size() and words.get(number - 1) is some(entry) {
+    entry.word.text.word_list().size
+  } else {
+    0
+  }
+}
+
+// Revisions are only ever added, and one has been added for each word that has changed.
+spec fn records_changes(before: Transcript, after: Transcript) -> Bool {
+  seen = before.revisions.size()
+  after.words.size() >= before.words.size()
+    and after.revisions.size() >= seen
+    and every index in 0..seen { after.revisions.get(index) == before.revisions.get(index) }
+    and every number in 1..=before.words.size() {
+      after.lookup(number) == before.lookup(number) or any index in seen..after.revisions.size() {
+        after.revisions.get(index) is some(revision)
+          and revision.number == number
+          and before.lookup(number)?.word == revision.was
+      }
+    }
+}
+
+// Whether a word now has this speaker and this text, where none stands for what it had before. If
+// that's a change, its time to settle has to start again.
+spec fn became(
+  before: Entry?,
+  after: Entry?,
+  speaker: Speaker?,
+  text: [u8]?,
+  now: MonotonicTime,
+) -> Bool {
+  was = before else return false
+  entry = after else return false
+  entry.word.speaker == (speaker else was.word.speaker)
+    and entry.word.text.bytes == (text else was.word.text.bytes)
+    and entry.said_at == was.said_at
+    and entry.changed_at == if entry.word == was.word { was.changed_at } else { now }
+}
