@@ -11,8 +11,9 @@ const context_words = 2
 pub data Correction { was: Word, now: Word }
 
 pub type Corrections {
-  seen_count: Int,             // How many of the transcript's revisions have been looked at.
-  gaps: List<WordRange> = [],  // What the reader skipped, in order. It needs no correcting.
+  seen_count: Int,  // How many of the transcript's revisions have been looked at.
+  // What the reader skipped, in order. It needs no correcting.
+  pub readonly gaps: List<WordRange> = [],
 
   // Each word that changed after it scrolled away, with the revision that holds what the reader
   // was last told of it.
@@ -29,7 +30,7 @@ pub fn Corrections.new(transcript: Transcript) -> Corrections {
 
 pub fn Corrections.add_gap(edit self, gap: WordRange) {
   proved require gap.first <= gap.last and @skips_only_before(gap.first)
-  claim @skips_only_before(gap.last + 1)
+  claim @gaps == old @gaps + [gap]
   claim every number: Int {
     @skips(number) == ((old self).skips(number) or gap.first <= number <= gap.last)
   }

@@ -24,6 +24,7 @@ pub type Page {
   pub readonly scrolled: ProofOnly<List<Row>> = proof_only([]),  // All that has scrolled away.
 }
   claim @above == @scrolled.last()?.line.voice
+  claim every piece in content_of(@scrolled) { piece.number < @first_editable }
 
   // No row is wider than the display.
   claim every row in @rows { wrap.fits(row.line.text, @width) }
@@ -53,7 +54,10 @@ pub fn Page.add_word(edit self, number: Int, word: Word) {
   proved require @ends_before(number)
 
   // Laying out a word loses nothing, repeats nothing and moves nothing.
-  claim content_of(@rows) == content_of(old @rows) + pieces_of(number, word, @width)
+  claim @laid_out() == (old self).laid_out() + pieces_of(number, word, @width)
+  claim @has_word(number, word) and @ends_before(number + 1)
+  claim every other: Int { other == number or @parts(other) == (old self).parts(other) }
+  claim every other: Int { @notes(other) == (old self).notes(other) }
 
   pieces = pieces_of(number, word, @width)
   for index, piece in pieces {
@@ -66,7 +70,14 @@ pub fn Page.add_word(edit self, number: Int, word: Word) {
 pub fn Page.add_note(edit self, after_word: Int, kind: NoteKind, text: Str) {
   require not text.is_blank()
   proved require @ends_before(after_word + 1)
-  claim content_of(@rows) == content_of(old @rows) + note_pieces(after_word, kind, text, @width)
+  claim @laid_out() == (old self).laid_out() + note_pieces(after_word, kind, text, @width)
+  claim @notes(after_word)
+    == (old self).notes(after_word) + note_pieces(after_word, kind, text, @width)
+  claim every other: Int {
+    other == after_word or @notes(other) == (old self).notes(other)
+  }
+
+  claim every number: Int { @parts(number) == (old self).parts(number) }
   claim @rows.size > old @rows.size and @rows[@rows.size - 1].line.voice == :note(kind)
 
   pieces = note_pieces(after_word, kind, text, @width)
@@ -90,34 +101,32 @@ pub fn Page.ends_with_speech(self) -> Bool { @last_voice() is some(:speech(_)) }
 
 pub fn Page.scroll(edit self) {
   require not @rows.is_empty()
-  claim content_of(old @rows) == content_of((old @rows)[..1]) + content_of(@rows)
+  claim @scrolled == old @scrolled + [(old @rows)[0]] and @rows == (old @rows)[1..]
+  claim @laid_out() == (old self).laid_out() and @first_editable >= old @first_editable
+
+  prove content_of(@rows) == content_of(@rows[..1]) + content_of(@rows[1..])
+  prove content_of(@rows[..1])
+    == if @rows[0].line.voice is :label(_) { [] } else { @rows[0].pieces }
 
   row = @rows.remove(0)
   @scrolled = proof_only(@scrolled + [row])
   @above = row.line.voice
   prove @scrolled + @rows == old @scrolled + old @rows
-  @first_editable = row.pieces[row.pieces.size - 1].number + 1
+  @first_editable = max(@first_editable, row.pieces[row.pieces.size - 1].number + 1)
 }
 
 // Replaces words by their numbers, and wraps the page again.
 pub fn Page.revise(edit self, edits: Map<Int, Word>) {
+  proved require every number, _ in edits { number >= @first_editable }
+
   // Each correction is made, and every other word and every note is kept in its place.
-  claim every number, word in edits {
-    parts_of(content_of(@rows), number) == pieces_of(number, word, @width)
-  }
-
+  claim every number, word in edits { @has_word(number, word) }
   claim every number: Int {
-    edits.has(number)
-      or parts_of(content_of(@rows), number) == parts_of(content_of(old @rows), number)
+    edits.has(number) or @parts(number) == (old self).parts(number)
   }
 
-  claim every number: Int {
-    notes_after(content_of(@rows), number) == notes_after(content_of(old @rows), number)
-  }
-
-  claim every piece in content_of(@rows) {
-    edits.has(piece.number) or content_of(old @rows).has(piece)
-  }
+  claim every number: Int { @notes(number) == (old self).notes(number) }
+  claim every piece in @laid_out() { edits.has(piece.number) or (old self).laid_out().has(piece) }
 
   kept = without_words(@content(), edits)
   added = pieces_of_all(edits, @width)
@@ -131,6 +140,20 @@ pub fn Page.revise(edit self, edits: Map<Int, Word>) {
     invariant content_of(@rows) == pieces[..index]
 
     @place(piece)
+  }
+
+  prove every number, _ in edits { parts_of(content_of(@scrolled), number) == [] }
+  prove every number, word in edits {
+    parts_of(content_of(@rows), number) == pieces_of(number, word, @width)
+  }
+
+  prove every number: Int {
+    edits.has(number)
+      or parts_of(content_of(@rows), number) == parts_of(content_of(old @rows), number)
+  }
+
+  prove every number: Int {
+    notes_after(content_of(@rows), number) == notes_after(content_of(old @rows), number)
   }
 }
 
@@ -337,7 +360,7 @@ spec fn ends_with_lines(rows: [Row], end: Int, voice: Voice, texts: [Text]) -> B
 }
 
 // The speech and the notes in these rows, in the order that they're read.
-pub spec fn content_of(rows: [Row]) -> [Piece] {
+spec fn content_of(rows: [Row]) -> [Piece] {
   last = rows.last() else return []
   content_of(rows[..rows.size - 1]) + if last.line.voice is :label(_) { [] } else { last.pieces }
 }
@@ -357,9 +380,9 @@ spec fn found_at(pieces: [Piece], number: Int, is_speech: Bool) -> [Piece] {
   pieces.filter(piece => piece.number == number and (piece.voice is :speech(_)) == is_speech)
 }
 
-pub spec fn parts_of(pieces: [Piece], number: Int) -> [Piece] { found_at(pieces, number, true) }
+spec fn parts_of(pieces: [Piece], number: Int) -> [Piece] { found_at(pieces, number, true) }
 
-pub spec fn notes_after(pieces: [Piece], number: Int) -> [Piece] { found_at(pieces, number, false) }
+spec fn notes_after(pieces: [Piece], number: Int) -> [Piece] { found_at(pieces, number, false) }
 
 // Whether each word and each run of notes is made of its pieces in `left`, and then in `right`.
 spec fn combines(merged: [Piece], left: [Piece], right: [Piece]) -> Bool {
@@ -369,7 +392,20 @@ spec fn combines(merged: [Piece], left: [Piece], right: [Piece]) -> Bool {
   }
 }
 
-// Whether nothing on the page comes after the word with this number.
+// All the speech and the notes that have been laid out, including what has scrolled away.
+pub spec fn Page.laid_out(self) -> [Piece] { content_of(@scrolled) + content_of(@rows) }
+
+pub spec fn Page.parts(self, number: Int) -> [Piece] { parts_of(@laid_out(), number) }
+
+// The notes that come after the word with this number.
+pub spec fn Page.notes(self, number: Int) -> [Piece] { notes_after(@laid_out(), number) }
+
+// Whether what's laid out for this number is exactly this word, as its speaker's.
+pub spec fn Page.has_word(self, number: Int, word: Word?) -> Bool {
+  word is some(known) and @parts(number) == pieces_of(number, known, @width)
+}
+
+// Whether nothing has been laid out for this number, or for a later one.
 pub spec fn Page.ends_before(self, number: Int) -> Bool {
-  every piece in content_of(@rows) { piece.number < number }
+  every piece in @laid_out() { piece.number < number }
 }

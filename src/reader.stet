@@ -52,6 +52,14 @@ pub type Reader {
 
 pub fn Reader.new(profile: Profile, transcript: Transcript, now: MonotonicTime) -> Reader {
   claim result.screen.page.width == profile.width and result.mode == profile.mode
+  claim result.is_in_step(transcript)
+
+  // A reader starts at the first word, or else below a marker that counts the words before them.
+  claim result.corrections.gaps == [] and result.next_word == 1
+    or profile.back is not none
+      and result.corrections.gaps == [WordRange { first: 1, last: result.next_word - 1 }]
+      and result.has_marker(transcript, result.corrections.gaps[0])
+
   claim result.screen.history == [] and result.screen.is_up_to_date()
 
   Profile { mode, width, pace, back } = profile
@@ -92,6 +100,17 @@ pub fn Reader.advance(edit self, transcript: Transcript, now: MonotonicTime) -> 
     every update in result { update is :line(_, _) }
   }
 
+  // Each word that the reader has passed is laid out as it now stands, unless it was skipped or had
+  // scrolled away. Only a jump skips any, and it leaves a marker with their count.
+  claim if (old self).is_in_step(transcript) {
+    @is_in_step(transcript) and @has_words(transcript, old @screen.page.first_editable)
+  }
+
+  claim @marks_any_gap(old self, transcript)
+
+  // What has scrolled away stays as it was, and no note is lost.
+  claim @keeps_all_before(old self, min(old @screen.page.first_editable, old @next_word))
+
   // No new line is sent while the last one is still being read.
   claim @reading_until >= old @reading_until
   claim screen.new_lines(result).size <= if now < old @reading_until { 0 } else { 1 }
@@ -101,11 +120,15 @@ pub fn Reader.advance(edit self, transcript: Transcript, now: MonotonicTime) -> 
 
   var updates = List<Update>()
   @apply_revisions(transcript, now, edit updates)
+  spec revised = self
   if @screen.waiting_rows() == 0 { @grow_last_line(transcript, now, edit updates) }
+  prove @follows(revised, transcript) and @marks_any_gap(revised, transcript)
 
   if now < max(@reading_until, @page_settles_at) { return updates }
   if @screen.waiting_rows() == 0 { @start_row(transcript, now) }
+  prove @follows(revised, transcript) and @marks_any_gap(revised, transcript)
   if @screen.waiting_rows() == 1 { @fill_last_row(transcript, now) }
+  prove @follows(revised, transcript) and @marks_any_gap(revised, transcript)
   if @screen.waiting_rows() > 0 and not @is_holding(transcript, now) {
     line = @screen.send_next_row(edit updates)
     @reading_until = now + reading_time(line.text, @pace)
@@ -140,6 +163,10 @@ fn Reader.apply_revisions(
   claim @screen.adds(old @screen, updates, old updates)
   claim if (old @screen).is_up_to_date() { @screen.is_up_to_date() }
   claim if @mode is :settled(_) { updates == old updates }
+  claim if (old self).is_in_step(transcript) { @has_words(transcript, @screen.page.first_editable) }
+  claim @keeps_all_before(old self, @screen.page.first_editable)
+  claim @screen.page.first_editable == old @screen.page.first_editable
+    and @corrections.gaps == old @corrections.gaps
 
   edits = @corrections.catch_up(transcript, @screen.page.first_editable, @next_word)
   if edits.is_empty() { return }
@@ -164,6 +191,8 @@ fn Reader.grow_last_line(
   claim @screen.adds(old @screen, updates, old updates)
   claim if (old @screen).is_up_to_date() { @screen.is_up_to_date() }
   claim if @mode is :settled(_) { updates == old updates }
+  claim @follows(old self, transcript) and @corrections.gaps == old @corrections.gaps
+  claim if @wants_jump { @next_word == old @next_word }
 
   if @screen.page.rows.is_empty() { return }
   last = @screen.page.rows.size - 1
@@ -176,6 +205,8 @@ fn Reader.grow_last_line(
 }
 
 fn Reader.start_row(edit self, transcript: Transcript, now: MonotonicTime) {
+  claim @follows(old self, transcript) and @marks_any_gap(old self, transcript)
+
   if replace(edit @wants_jump, false) and @skip_to(transcript, now) {
     @wants_position = false
     return
@@ -202,6 +233,11 @@ fn Reader.start_row(edit self, transcript: Transcript, now: MonotonicTime) {
 }
 
 fn Reader.add_note(edit self, kind: NoteKind, text: Str) {
+  claim @keeps_all_before(old self, @next_word)
+  claim @screen.page.notes(@next_word - 1)
+    == (old @screen.page).notes(@next_word - 1)
+      + page.note_pieces(@next_word - 1, kind, text, @screen.page.width)
+
   @screen.page.add_note(@next_word - 1, kind, text)
 }
 
@@ -219,8 +255,13 @@ fn Reader.is_holding(self, transcript: Transcript, now: MonotonicTime) -> Bool {
 
 // A correction's words are taken together, so the last that this takes may run on to a new row.
 fn Reader.fill_last_row(edit self, transcript: Transcript, now: MonotonicTime) {
+  claim @follows(old self, transcript)
+  claim if @wants_jump { @next_word == old @next_word }
+
   waiting = @screen.waiting_rows()
   while @is_next_word_ready(transcript, now) and @next_word_fits(transcript) {
+    invariant @follows(old self, transcript)
+
     @take_word(transcript)
     if @screen.waiting_rows() > waiting { break }
   }
@@ -248,6 +289,8 @@ fn Reader.next_word_fits(self, transcript: Transcript) -> Bool {
 }
 
 fn Reader.take_word(edit self, transcript: Transcript) {
+  claim @next_word == old @next_word + 1 and @follows(old self, transcript)
+
   @screen.page.add_word(@next_word, transcript.word(@next_word))
   @next_word += 1
 }
@@ -266,6 +309,8 @@ fn next_warning_lag(lag: Duration) -> Duration {
 }
 
 fn Reader.report_position(edit self, transcript: Transcript, now: MonotonicTime) {
+  claim @keeps_all_before(old self, @next_word)
+
   lag = @lag(transcript, now)
   note = if lag == 0s {
     copy notes.up_to_date
@@ -289,6 +334,14 @@ fn Reader.skip_to(edit self, transcript: Transcript, time: MonotonicTime) -> Boo
       and @screen.page.rows.last()?.line.voice == Voice.note(:gap)
   }
 
+  claim @follows(old self, transcript)
+  claim if result {
+    gap = WordRange { first: old @next_word, last: @next_word - 1 }
+    @corrections.gaps == old @corrections.gaps + [gap] and @has_marker(transcript, gap)
+  } else {
+    @corrections.gaps == old @corrections.gaps and @next_word == old @next_word
+  }
+
   target = transcript.first_after(time - @settle_time())
   count = transcript.count_words(@next_word, target)
   if count == 0 { return false }
@@ -297,4 +350,60 @@ fn Reader.skip_to(edit self, transcript: Transcript, time: MonotonicTime) -> Boo
   @next_word = target
   @add_note(:gap, notes.skipped(count))
   true
+}
+
+// ## Terms for the claims
+
+// Whether each word from `first` that the reader has passed is laid out as it now stands, or was
+// skipped.
+spec fn Reader.has_words(self, transcript: Transcript, first: Int) -> Bool {
+  every number in first..@next_word {
+    @corrections.skips(number) or @screen.page.has_word(number, transcript.find_word(number))
+  }
+}
+
+// Whether the page is right, but for revisions that the reader hasn't looked at yet. A turn relies
+// on this, and leaves it true.
+pub spec fn Reader.is_in_step(self, transcript: Transcript) -> Bool {
+  @next_word <= transcript.next_number()
+    and every number in @screen.page.first_editable..@next_word {
+      @corrections.skips(number)
+        or @corrections.has_news(transcript, number)
+        or @screen.page.has_word(number, transcript.find_word(number))
+    }
+}
+
+// Whether the reader still has every note that it had, and every word before `end`.
+spec fn Reader.keeps_all_before(self, before: Reader, end: Int) -> Bool {
+  every number: Int {
+    before.screen.page.notes(number).is_prefix_of(@screen.page.notes(number))
+      and (number >= end or @screen.page.parts(number) == before.screen.page.parts(number))
+  }
+}
+
+// Whether the reader has only moved on, and has laid out each word that it didn't skip.
+spec fn Reader.follows(self, before: Reader, transcript: Transcript) -> Bool {
+  before.next_word <= @next_word <= max(before.next_word, transcript.next_number())
+    and before.corrections.gaps.is_prefix_of(@corrections.gaps)
+    and @screen.page.width == before.screen.page.width
+    and @screen.page.first_editable == before.screen.page.first_editable
+    and @keeps_all_before(before, before.next_word)
+    and @has_words(transcript, before.next_word)
+}
+
+// Whether the first note after a gap gives the number of words in it.
+spec fn Reader.has_marker(self, transcript: Transcript, gap: WordRange) -> Bool {
+  count = transcript.words_between(gap.first, gap.last + 1)
+  count <= Int.max_value()
+    and page.note_pieces(gap.last, :gap, notes.skipped(count), @screen.page.width)
+      .is_prefix_of(@screen.page.notes(gap.last))
+}
+
+spec fn Reader.marks_any_gap(self, before: Reader, transcript: Transcript) -> Bool {
+  if @corrections.gaps == before.corrections.gaps { return true }
+  gap = @corrections.gaps.last() else return false
+  before.wants_jump
+    and @corrections.gaps == before.corrections.gaps + [gap]
+    and gap.first == before.next_word
+    and @has_marker(transcript, gap)
 }

@@ -88,9 +88,8 @@ pub fn Screen.send_next_row(edit self, edit updates: List<Update>) -> Line {
   proved require @is_faithful()
   claim @is_faithful() and @is_up_to_date() and @adds(old self, updates, old updates)
   claim @page.scrolled + @page.rows == old @page.scrolled + old @page.rows
-  claim every number: Int {
-    if (old @page).ends_before(number) { @page.ends_before(number) }
-  }
+  claim @page.laid_out() == (old @page).laid_out()
+    and @page.first_editable >= old @page.first_editable
 
   claim if @editable_rows == 0 { updates.size == (old updates).size + 1 }
   claim new_lines(updates).size == new_lines(old updates).size + 1
