@@ -11,7 +11,7 @@ const context_words = 2
 pub data Correction { was: Word, now: Word }
 
 pub type Corrections {
-  seen_count: Int,  // How many of the transcript's revisions have been looked at.
+  pub readonly seen_count: Int,  // How many of the transcript's revisions have been looked at.
   // What the reader skipped, in order. It needs no correcting.
   pub readonly gaps: List<WordRange> = [],
 
@@ -61,7 +61,7 @@ pub fn Corrections.catch_up(
       and word == transcript.find_word(number)
   }
 
-  claim every number: Int { not @has_news(transcript, number) }
+  claim @seen_count == transcript.revision_count()
 
   // A word that's owed stays owed, with what the reader was last told of it.
   claim every number: Int {

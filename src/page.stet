@@ -55,7 +55,7 @@ pub fn Page.add_word(edit self, number: Int, word: Word) {
 
   // Laying out a word loses nothing, repeats nothing and moves nothing.
   claim @laid_out() == (old self).laid_out() + pieces_of(number, word, @width)
-  claim @has_word(number, word) and @ends_before(number + 1)
+  claim @has_word(number, word) and @ends_before(number + 1) and @rows.size >= old @rows.size
   claim every other: Int { other == number or @parts(other) == (old self).parts(other) }
   claim every other: Int { @notes(other) == (old self).notes(other) }
 
@@ -273,7 +273,7 @@ pub fn pieces_of(number: Int, word: Word, width: Width) -> List<Piece> {
 fn Page.place(edit self, piece: Piece) {
   require wrap.fits(piece.text, @width)
   proved require piece.voice is not :label(_) and is_in_order(content_of(@rows) + [piece])
-  claim content_of(@rows) == content_of(old @rows) + [piece]
+  claim content_of(@rows) == content_of(old @rows) + [piece] and @rows.size >= old @rows.size
 
   if piece.voice is :speech(speaker) {
     if @last_row_with(speaker, piece.text) is some(text) {

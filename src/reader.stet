@@ -2,7 +2,7 @@
 //
 // A reader takes words from the shared transcript only as it needs them, so one who falls behind
 // builds up no backlog.
-import ./corrections { Corrections }
+import ./corrections { Correction, Corrections }
 import ./notes
 import ./pace { Pace, reading_time, rereading_time }
 import ./page { NoteKind, Voice }
@@ -111,6 +111,20 @@ pub fn Reader.advance(edit self, transcript: Transcript, now: MonotonicTime) -> 
   // What has scrolled away stays as it was, and no note is lost.
   claim @keeps_all_before(old self, min(old @screen.page.first_editable, old @next_word))
 
+  // A word that's owed a correction stays owed until the note is laid out. A reader with nothing to
+  // wait for is sent a line if anything is owed or laid out, and the end comes after all of it.
+  claim @corrections.seen_count == transcript.revision_count()
+  claim if (old @screen).is_up_to_date()
+      and screen.new_lines(result).size == 0
+      and @is_free_at(now) {
+    @corrections.owes_nothing() and @screen.waiting_rows() == 0
+  }
+
+  claim if @was_told_of_end and not old @was_told_of_end { @is_at_end(transcript, now) }
+
+  // Only `add_correction` takes words off the list of those that are owed.
+  claim never uses Corrections.take_next except [Reader.add_correction]
+
   // No new line is sent while the last one is still being read.
   claim @reading_until >= old @reading_until
   claim screen.new_lines(result).size <= if now < old @reading_until { 0 } else { 1 }
@@ -125,10 +139,9 @@ pub fn Reader.advance(edit self, transcript: Transcript, now: MonotonicTime) -> 
   prove @follows(revised, transcript) and @marks_any_gap(revised, transcript)
 
   if now < max(@reading_until, @page_settles_at) { return updates }
-  if @screen.waiting_rows() == 0 { @start_row(transcript, now) }
+  @lay_out_next_row(transcript, now)
   prove @follows(revised, transcript) and @marks_any_gap(revised, transcript)
-  if @screen.waiting_rows() == 1 { @fill_last_row(transcript, now) }
-  prove @follows(revised, transcript) and @marks_any_gap(revised, transcript)
+  prove screen.all_fit(updates, @screen.page.width)
   if @screen.waiting_rows() > 0 and not @is_holding(transcript, now) {
     line = @screen.send_next_row(edit updates)
     @reading_until = now + reading_time(line.text, @pace)
@@ -141,6 +154,13 @@ pub fn Reader.advance(edit self, transcript: Transcript, now: MonotonicTime) -> 
 
 // Returns how long `advance` needn't be called for, unless the transcript changes.
 pub fn Reader.idle_time(self, transcript: Transcript, now: MonotonicTime) -> Duration {
+  // A reader never sleeps through the moment when there could be more to send.
+  claim every time in [@reading_until, @hold_until, @page_settles_at] {
+    time <= now or result <= time - now
+  }
+
+  claim if @next_word_settles_at(transcript) is some(time) and time > now { result <= time - now }
+
   times = [
     @reading_until,
     @hold_until,
@@ -165,6 +185,11 @@ fn Reader.apply_revisions(
   claim if @mode is :settled(_) { updates == old updates }
   claim if (old self).is_in_step(transcript) { @has_words(transcript, @screen.page.first_editable) }
   claim @keeps_all_before(old self, @screen.page.first_editable)
+  claim @corrections.seen_count == transcript.revision_count()
+  claim if screen.all_fit(old updates, @screen.page.width) {
+    screen.all_fit(updates, @screen.page.width)
+  }
+
   claim @screen.page.first_editable == old @screen.page.first_editable
     and @corrections.gaps == old @corrections.gaps
 
@@ -193,6 +218,9 @@ fn Reader.grow_last_line(
   claim if @mode is :settled(_) { updates == old updates }
   claim @follows(old self, transcript) and @corrections.gaps == old @corrections.gaps
   claim if @wants_jump { @next_word == old @next_word }
+  claim if screen.all_fit(old updates, @screen.page.width) {
+    screen.all_fit(updates, @screen.page.width)
+  }
 
   if @screen.page.rows.is_empty() { return }
   last = @screen.page.rows.size - 1
@@ -204,8 +232,26 @@ fn Reader.grow_last_line(
   @reading_until = max(@reading_until, now) + reading_time(added, @pace)
 }
 
+fn Reader.lay_out_next_row(edit self, transcript: Transcript, now: MonotonicTime) {
+  claim @follows(old self, transcript) and @marks_any_gap(old self, transcript)
+  claim if (old @screen).waiting_rows() >= 0 {
+    @screen.waiting_rows() > 0 or @screen.waiting_rows() == 0 and @corrections.owes_nothing()
+  }
+
+  claim if @was_told_of_end and not old @was_told_of_end { @is_at_end(transcript, now) }
+
+  if @screen.waiting_rows() == 0 { @start_row(transcript, now) }
+  if @screen.waiting_rows() == 1 { @fill_last_row(transcript, now) }
+}
+
 fn Reader.start_row(edit self, transcript: Transcript, now: MonotonicTime) {
   claim @follows(old self, transcript) and @marks_any_gap(old self, transcript)
+
+  // Only a note goes ahead of a correction that's owed.
+  claim @corrections.owes_nothing() or @ends_with_new_note(old self)
+  claim @screen.page.rows.size >= old @screen.page.rows.size
+
+  claim if @was_told_of_end and not old @was_told_of_end { @is_at_end(transcript, now) }
 
   if replace(edit @wants_jump, false) and @skip_to(transcript, now) {
     @wants_position = false
@@ -218,9 +264,11 @@ fn Reader.start_row(edit self, transcript: Transcript, now: MonotonicTime) {
 
   if @wants_position or lag >= @warning_lag {
     @report_position(transcript, now)
-  } else if @corrections.take_next(transcript, @screen.page.first_editable) is some(correction) {
-    @add_note(:correction, notes.correction(correction.was, correction.now))
-  } else if @is_at_interruption(transcript) {
+    return
+  }
+
+  if @add_correction(transcript) { return }
+  if @is_at_interruption(transcript) {
     @add_note(:gap, notes.interrupted)
     @told_interruption = @next_word
   } else if @is_next_word_ready(transcript, now) {
@@ -232,8 +280,34 @@ fn Reader.start_row(edit self, transcript: Transcript, now: MonotonicTime) {
   }
 }
 
+// Returns false if no correction is owed.
+fn Reader.add_correction(edit self, transcript: Transcript) -> Bool {
+  claim every number: Int {
+    if (old @corrections).owes(number) and not @corrections.owes(number) {
+      (old @corrections).is_dealt_with(transcript, number, none) or any correction: Correction {
+        (old @corrections).is_dealt_with(transcript, number, correction)
+          and @has_added(old self, :correction, notes.correction(correction.was, correction.now))
+      }
+    }
+  }
+
+  claim if result {
+    @ends_with_new_note(old self)
+  } else {
+    @corrections.owes_nothing() and @screen.page.rows == old @screen.page.rows
+  }
+
+  claim @keeps_all_before(old self, @next_word)
+
+  correction = @corrections.take_next(transcript, @screen.page.first_editable) else return false
+  @add_note(:correction, notes.correction(correction.was, correction.now))
+  prove @has_added(old self, :correction, notes.correction(correction.was, correction.now))
+  true
+}
+
 fn Reader.add_note(edit self, kind: NoteKind, text: Str) {
   claim @keeps_all_before(old self, @next_word)
+  claim @has_added(old self, kind, text) and @ends_with_new_note(old self)
   claim @screen.page.notes(@next_word - 1)
     == (old @screen.page).notes(@next_word - 1)
       + page.note_pieces(@next_word - 1, kind, text, @screen.page.width)
@@ -255,12 +329,15 @@ fn Reader.is_holding(self, transcript: Transcript, now: MonotonicTime) -> Bool {
 
 // A correction's words are taken together, so the last that this takes may run on to a new row.
 fn Reader.fill_last_row(edit self, transcript: Transcript, now: MonotonicTime) {
-  claim @follows(old self, transcript)
-  claim if @wants_jump { @next_word == old @next_word }
+  claim @follows(old self, transcript) and @screen.page.rows.size >= old @screen.page.rows.size
+  claim if @wants_jump or not (old self).is_next_word_ready(transcript, now) {
+    @next_word == old @next_word
+  }
 
   waiting = @screen.waiting_rows()
   while @is_next_word_ready(transcript, now) and @next_word_fits(transcript) {
     invariant @follows(old self, transcript)
+      and @screen.page.rows.size >= old @screen.page.rows.size
 
     @take_word(transcript)
     if @screen.waiting_rows() > waiting { break }
@@ -290,6 +367,7 @@ fn Reader.next_word_fits(self, transcript: Transcript) -> Bool {
 
 fn Reader.take_word(edit self, transcript: Transcript) {
   claim @next_word == old @next_word + 1 and @follows(old self, transcript)
+  claim @screen.page.rows.size >= old @screen.page.rows.size
 
   @screen.page.add_word(@next_word, transcript.word(@next_word))
   @next_word += 1
@@ -309,7 +387,7 @@ fn next_warning_lag(lag: Duration) -> Duration {
 }
 
 fn Reader.report_position(edit self, transcript: Transcript, now: MonotonicTime) {
-  claim @keeps_all_before(old self, @next_word)
+  claim @keeps_all_before(old self, @next_word) and @ends_with_new_note(old self)
 
   lag = @lag(transcript, now)
   note = if lag == 0s {
@@ -335,6 +413,12 @@ fn Reader.skip_to(edit self, transcript: Transcript, time: MonotonicTime) -> Boo
   }
 
   claim @follows(old self, transcript)
+  claim if result {
+    @ends_with_new_note(old self)
+  } else {
+    @screen.page.rows == old @screen.page.rows
+  }
+
   claim if result {
     gap = WordRange { first: old @next_word, last: @next_word - 1 }
     @corrections.gaps == old @corrections.gaps + [gap] and @has_marker(transcript, gap)
@@ -384,11 +468,36 @@ spec fn Reader.keeps_all_before(self, before: Reader, end: Int) -> Bool {
 // Whether the reader has only moved on, and has laid out each word that it didn't skip.
 spec fn Reader.follows(self, before: Reader, transcript: Transcript) -> Bool {
   before.next_word <= @next_word <= max(before.next_word, transcript.next_number())
+    and @corrections.seen_count == before.corrections.seen_count
     and before.corrections.gaps.is_prefix_of(@corrections.gaps)
     and @screen.page.width == before.screen.page.width
     and @screen.page.first_editable == before.screen.page.first_editable
     and @keeps_all_before(before, before.next_word)
     and @has_words(transcript, before.next_word)
+}
+
+// Whether this note is all that the reader has laid out since.
+spec fn Reader.has_added(self, before: Reader, kind: NoteKind, text: Str) -> Bool {
+  @screen.page.laid_out()
+    == before.screen.page.laid_out()
+      + page.note_pieces(@next_word - 1, kind, text, @screen.page.width)
+}
+
+spec fn Reader.ends_with_new_note(self, before: Reader) -> Bool {
+  rows = @screen.page.rows
+  rows.size > before.screen.page.rows.size and rows[rows.size - 1].line.voice is :note(_)
+}
+
+// Whether the lecture has ended, and has no word or correction left for the reader.
+spec fn Reader.is_at_end(self, transcript: Transcript, now: MonotonicTime) -> Bool {
+  transcript.has_ended
+    and @corrections.owes_nothing()
+    and (@next_word >= transcript.next_number() or transcript.changed_at(@next_word) > now)
+}
+
+// Whether the reader has no reading time, settling time or hold to wait for.
+spec fn Reader.is_free_at(self, now: MonotonicTime) -> Bool {
+  now >= @reading_until and now >= @page_settles_at and now >= @hold_until
 }
 
 // Whether the first note after a gap gives the number of words in it.

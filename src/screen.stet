@@ -114,6 +114,7 @@ pub fn Screen.redraw(edit self, edit updates: List<Update>) {
   proved require @is_faithful()
   claim @is_faithful() and @is_up_to_date() and @adds(old self, updates, old updates)
   claim if @editable_rows == 0 { updates == old updates }
+  claim @sent.size == min(old @sent.size, @page.rows.size)
   claim new_lines(updates) == new_lines(old updates)
   claim if all_fit(old updates, @page.width) { all_fit(updates, @page.width) }
 
