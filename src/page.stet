@@ -23,7 +23,7 @@ pub type Page {
   pub readonly first_editable: Int = 1,  // Words before this have scrolled away, at least in part.
   pub readonly scrolled: ProofOnly<List<Row>> = proof_only([]),  // All that has scrolled away.
 }
-  claim @above == @scrolled.last()?.line.voice
+  claim @above == @scrolled.last()?.line.voice and @first_editable >= 1
   claim every piece in content_of(@scrolled) { piece.number < @first_editable }
 
   // No row is wider than the display.

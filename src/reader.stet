@@ -2,6 +2,8 @@
 //
 // A reader takes words from the shared transcript only as it needs them, so one who falls behind
 // builds up no backlog.
+part proofs/reader
+
 import ./corrections { Correction, Corrections }
 import ./notes
 import ./pace { Pace, reading_time, rereading_time }
@@ -44,6 +46,7 @@ pub type Reader {
   hold_until: MonotonicTime,       // The last row isn't held for more words after this.
   page_settles_at: MonotonicTime,  // When the last correction to the page will have settled.
 }
+  claim @next_word >= 1
   claim @screen.page.ends_before(@next_word) and @corrections.skips_only_before(@next_word)
 
   // No row scrolls away before it has been sent, and no edit is sent for a line that has.
@@ -53,6 +56,9 @@ pub type Reader {
 pub fn Reader.new(profile: Profile, transcript: Transcript, now: MonotonicTime) -> Reader {
   claim result.screen.page.width == profile.width and result.mode == profile.mode
   claim result.is_in_step(transcript)
+  claim if profile.mode is :settled(after) and after >= 0s {
+    result.waits_to_settle(transcript, now)
+  }
 
   // A reader starts at the first word, or else below a marker that counts the words before them.
   claim result.corrections.gaps == [] and result.next_word == 1
@@ -125,6 +131,14 @@ pub fn Reader.advance(edit self, transcript: Transcript, now: MonotonicTime) -> 
   // Only `add_correction` takes words off the list of those that are owed.
   claim never uses Corrections.take_next except [Reader.add_correction]
 
+  // A settled display is sent a line only while every word on its page has settled.
+  claim if @mode is :settled(_)
+      and transcript.is_as_of(now)
+      and (old self).waits_to_settle(transcript, now) {
+    @waits_to_settle(transcript, now)
+      and (result.is_empty() or @has_settled(transcript, old @screen.page.first_editable, now))
+  }
+
   // No new line is sent while the last one is still being read.
   claim @reading_until >= old @reading_until
   claim screen.new_lines(result).size <= if now < old @reading_until { 0 } else { 1 }
@@ -185,6 +199,13 @@ fn Reader.apply_revisions(
   claim if @mode is :settled(_) { updates == old updates }
   claim if (old self).is_in_step(transcript) { @has_words(transcript, @screen.page.first_editable) }
   claim @keeps_all_before(old self, @screen.page.first_editable)
+  claim if @mode is :settled(_)
+      and transcript.is_as_of(now)
+      and (old self).waits_to_settle(transcript, now) {
+    @page_settles_at <= now + @settle_time()
+      and @has_settled(transcript, @screen.page.first_editable, max(@page_settles_at, now))
+  }
+
   claim @corrections.seen_count == transcript.revision_count()
   claim if screen.all_fit(old updates, @screen.page.width) {
     screen.all_fit(updates, @screen.page.width)
@@ -217,6 +238,7 @@ fn Reader.grow_last_line(
   claim if (old @screen).is_up_to_date() { @screen.is_up_to_date() }
   claim if @mode is :settled(_) { updates == old updates }
   claim @follows(old self, transcript) and @corrections.gaps == old @corrections.gaps
+  claim @has_settled(transcript, old @next_word, now)
   claim if @wants_jump { @next_word == old @next_word }
   claim if screen.all_fit(old updates, @screen.page.width) {
     screen.all_fit(updates, @screen.page.width)
@@ -234,6 +256,7 @@ fn Reader.grow_last_line(
 
 fn Reader.lay_out_next_row(edit self, transcript: Transcript, now: MonotonicTime) {
   claim @follows(old self, transcript) and @marks_any_gap(old self, transcript)
+  claim @has_settled(transcript, old @next_word, now)
   claim if (old @screen).waiting_rows() >= 0 {
     @screen.waiting_rows() > 0 or @screen.waiting_rows() == 0 and @corrections.owes_nothing()
   }
@@ -246,6 +269,8 @@ fn Reader.lay_out_next_row(edit self, transcript: Transcript, now: MonotonicTime
 
 fn Reader.start_row(edit self, transcript: Transcript, now: MonotonicTime) {
   claim @follows(old self, transcript) and @marks_any_gap(old self, transcript)
+
+  claim @has_settled(transcript, old @next_word, now)
 
   // Only a note goes ahead of a correction that's owed.
   claim @corrections.owes_nothing() or @ends_with_new_note(old self)
@@ -330,12 +355,14 @@ fn Reader.is_holding(self, transcript: Transcript, now: MonotonicTime) -> Bool {
 // A correction's words are taken together, so the last that this takes may run on to a new row.
 fn Reader.fill_last_row(edit self, transcript: Transcript, now: MonotonicTime) {
   claim @follows(old self, transcript) and @screen.page.rows.size >= old @screen.page.rows.size
+  claim @has_settled(transcript, old @next_word, now)
   claim if @wants_jump or not (old self).is_next_word_ready(transcript, now) {
     @next_word == old @next_word
   }
 
   waiting = @screen.waiting_rows()
   while @is_next_word_ready(transcript, now) and @next_word_fits(transcript) {
+    invariant @has_settled(transcript, old @next_word, now)
     invariant @follows(old self, transcript)
       and @screen.page.rows.size >= old @screen.page.rows.size
 
@@ -345,6 +372,8 @@ fn Reader.fill_last_row(edit self, transcript: Transcript, now: MonotonicTime) {
 }
 
 fn Reader.is_next_word_ready(self, transcript: Transcript, now: MonotonicTime) -> Bool {
+  claim if result { @is_settled(transcript, @next_word, now) }
+
   @next_word_settles_at(transcript) is some(time) and time <= now
 }
 
@@ -413,6 +442,7 @@ fn Reader.skip_to(edit self, transcript: Transcript, time: MonotonicTime) -> Boo
   }
 
   claim @follows(old self, transcript)
+  claim every number in old @next_word..@next_word { @corrections.skips(number) }
   claim if result {
     @ends_with_new_note(old self)
   } else {
@@ -450,10 +480,35 @@ spec fn Reader.has_words(self, transcript: Transcript, first: Int) -> Bool {
 // on this, and leaves it true.
 pub spec fn Reader.is_in_step(self, transcript: Transcript) -> Bool {
   @next_word <= transcript.next_number()
+    and 0 <= @corrections.seen_count <= transcript.revision_count()
     and every number in @screen.page.first_editable..@next_word {
       @corrections.skips(number)
         or @corrections.has_news(transcript, number)
         or @screen.page.has_word(number, transcript.find_word(number))
+    }
+}
+
+// The end of a lecture settles all of its words.
+spec fn Reader.is_settled(self, transcript: Transcript, number: Int, time: MonotonicTime) -> Bool {
+  wait = if @mode is :settled(after) { after } else { 0s }
+  transcript.has_ended or transcript.has_stood(number, wait, time)
+}
+
+// Whether each word from `first` that the reader has passed has settled by `time`, or was skipped.
+spec fn Reader.has_settled(self, transcript: Transcript, first: Int, time: MonotonicTime) -> Bool {
+  every number in first..@next_word {
+    @corrections.skips(number) or @is_settled(transcript, number, time)
+  }
+}
+
+// Whether the page is held back until its words have settled, but for revisions that the reader
+// hasn't looked at yet. A settled reader's turn relies on this, and leaves it true.
+pub spec fn Reader.waits_to_settle(self, transcript: Transcript, now: MonotonicTime) -> Bool {
+  @page_settles_at <= now + @settle_time()
+    and every number in @screen.page.first_editable..@next_word {
+      @corrections.skips(number)
+        or @corrections.has_news(transcript, number)
+        or @is_settled(transcript, number, max(@page_settles_at, now))
     }
 }
 
@@ -492,7 +547,7 @@ spec fn Reader.ends_with_new_note(self, before: Reader) -> Bool {
 spec fn Reader.is_at_end(self, transcript: Transcript, now: MonotonicTime) -> Bool {
   transcript.has_ended
     and @corrections.owes_nothing()
-    and (@next_word >= transcript.next_number() or transcript.changed_at(@next_word) > now)
+    and if transcript.is_as_of(now) { @next_word >= transcript.next_number() }
 }
 
 // Whether the reader has no reading time, settling time or hold to wait for.

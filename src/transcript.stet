@@ -68,7 +68,12 @@ pub fn Transcript.word(self, number: Int) -> read Word {
 
 pub fn Transcript.said_at(self, number: Int) -> MonotonicTime { @entry(number).said_at }
 
-pub fn Transcript.changed_at(self, number: Int) -> MonotonicTime { @entry(number).changed_at }
+pub fn Transcript.changed_at(self, number: Int) -> MonotonicTime {
+  require 1 <= number < @next_number()
+  claim @lookup(number)?.changed_at == result
+
+  @entry(number).changed_at
+}
 
 pub fn Transcript.revision_count(self) -> Int { @revisions.size() }
 
@@ -243,7 +248,15 @@ pub fn Transcript.fix(edit self, range: WordRange, texts: [Text], now: Monotonic
     rest = texts[min(number - range.first, texts.size)..]
     share = if number == range.last { rest } else { rest.first_items(1) }
     prove share.join(" ").bytes == share_of(texts, range, number)
+    prove @lookup(number) == (old self).lookup(number) and @lookup(number)?.word.speaker == speaker
     @revise(number, Word { speaker, text: share.join(" ") }, now)
+    prove became(
+      (old self).lookup(number),
+      @lookup(number),
+      none,
+      share_of(texts, range, number),
+      now,
+    )
   }
 }
 
@@ -346,6 +359,21 @@ pub spec fn Transcript.find_revision(self, index: Int) -> Revision? {
   if 0 <= index < @revisions.size() { @revisions.get(index) } else { none }
 }
 
+// Whether the word has stood unchanged for this long by `time`.
+pub spec fn Transcript.has_stood(
+  self,
+  number: Int,
+  duration: Duration,
+  time: MonotonicTime,
+) -> Bool {
+  @lookup(number) is some(entry) and entry.changed_at + duration <= time
+}
+
+// Whether every word was last changed by this time.
+pub spec fn Transcript.is_as_of(self, time: MonotonicTime) -> Bool {
+  every number in 1..@next_number() { @has_stood(number, 0s, time) }
+}
+
 // How many words a reader would see for the numbers from `first` up to but not including `end`.
 pub spec fn Transcript.words_between(self, first: Int, end: Int) -> Int {
   total(@words, first, end)
@@ -373,9 +401,10 @@ spec fn size_at(words: Queue<Entry>, number: Int) -> Int {
 }
 
 // Revisions are only ever added, and one has been added for each word that has changed.
-spec fn records_changes(before: Transcript, after: Transcript) -> Bool {
+pub spec fn records_changes(before: Transcript, after: Transcript) -> Bool {
   seen = before.revisions.size()
   after.words.size() >= before.words.size()
+    and (after.has_ended or not before.has_ended)
     and after.revisions.size() >= seen
     and every index in 0..seen { after.revisions.get(index) == before.revisions.get(index) }
     and every number in 1..=before.words.size() {
