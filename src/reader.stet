@@ -117,13 +117,14 @@ pub fn Reader.advance(edit self, transcript: Transcript, now: MonotonicTime) -> 
   // What has scrolled away stays as it was, and no note is lost.
   claim @keeps_all_before(old self, min(old @screen.page.first_editable, old @next_word))
 
-  // A word that's owed a correction stays owed until the note is laid out. A reader with nothing to
-  // wait for is sent a line if anything is owed or laid out, and the end comes after all of it.
   claim @corrections.seen_count == transcript.revision_count()
+
+  // A reader with nothing to wait for is sent a line if anything is owed or laid out, and moves on
+  // if a word is ready. The end comes after all of that.
   claim if (old @screen).is_up_to_date()
       and screen.new_lines(result).size == 0
       and @is_free_at(now) {
-    @corrections.owes_nothing() and @screen.waiting_rows() == 0
+    @screen.waiting_rows() == 0 and @is_not_stuck(old self, transcript, now)
   }
 
   claim if @was_told_of_end and not old @was_told_of_end { @is_at_end(transcript, now) }
@@ -192,6 +193,15 @@ fn Reader.apply_revisions(
   now: MonotonicTime,
   edit updates: List<Update>,
 ) {
+  // A word that changed after it scrolled away is owed a correction, and one that was owed still
+  // is.
+  claim every number in 1..min(@screen.page.first_editable, @next_word) {
+    if (old @corrections).owes(number)
+        or (old @corrections).has_news(transcript, number) and not @corrections.skips(number) {
+      @corrections.owes(number)
+    }
+  }
+
   claim screen.new_lines(updates) == screen.new_lines(old updates)
   claim @reading_until >= old @reading_until
   claim @screen.adds(old @screen, updates, old updates)
@@ -258,7 +268,8 @@ fn Reader.lay_out_next_row(edit self, transcript: Transcript, now: MonotonicTime
   claim @follows(old self, transcript) and @marks_any_gap(old self, transcript)
   claim @has_settled(transcript, old @next_word, now)
   claim if (old @screen).waiting_rows() >= 0 {
-    @screen.waiting_rows() > 0 or @screen.waiting_rows() == 0 and @corrections.owes_nothing()
+    @screen.waiting_rows() > 0
+      or @screen.waiting_rows() == 0 and @is_not_stuck(old self, transcript, now)
   }
 
   claim if @was_told_of_end and not old @was_told_of_end { @is_at_end(transcript, now) }
@@ -268,14 +279,12 @@ fn Reader.lay_out_next_row(edit self, transcript: Transcript, now: MonotonicTime
 }
 
 fn Reader.start_row(edit self, transcript: Transcript, now: MonotonicTime) {
+  // Only a note goes ahead of a correction that's owed, or of a word that's ready.
+  claim @ends_with_new_note(old self) or @is_not_stuck(old self, transcript, now)
+
   claim @follows(old self, transcript) and @marks_any_gap(old self, transcript)
-
   claim @has_settled(transcript, old @next_word, now)
-
-  // Only a note goes ahead of a correction that's owed.
-  claim @corrections.owes_nothing() or @ends_with_new_note(old self)
   claim @screen.page.rows.size >= old @screen.page.rows.size
-
   claim if @was_told_of_end and not old @was_told_of_end { @is_at_end(transcript, now) }
 
   if replace(edit @wants_jump, false) and @skip_to(transcript, now) {
@@ -373,6 +382,9 @@ fn Reader.fill_last_row(edit self, transcript: Transcript, now: MonotonicTime) {
 
 fn Reader.is_next_word_ready(self, transcript: Transcript, now: MonotonicTime) -> Bool {
   claim if result { @is_settled(transcript, @next_word, now) }
+  claim if transcript.has_stood(@next_word, 0s, now) and @is_settled(transcript, @next_word, now) {
+    result
+  }
 
   @next_word_settles_at(transcript) is some(time) and time <= now
 }
@@ -541,6 +553,17 @@ spec fn Reader.has_added(self, before: Reader, kind: NoteKind, text: Str) -> Boo
 spec fn Reader.ends_with_new_note(self, before: Reader) -> Bool {
   rows = @screen.page.rows
   rows.size > before.screen.page.rows.size and rows[rows.size - 1].line.voice is :note(_)
+}
+
+// Whether no correction is owed, and the reader has moved on or has no word that it could take.
+spec fn Reader.is_not_stuck(
+  self,
+  before: Reader,
+  transcript: Transcript,
+  now: MonotonicTime,
+) -> Bool {
+  @corrections.owes_nothing()
+    and (@next_word > before.next_word or not @is_next_word_ready(transcript, now))
 }
 
 // Whether the lecture has ended, and has no word or correction left for the reader.
