@@ -33,6 +33,11 @@ pub fn serve(
 }
 
 fn sign_in(socket: net.Conn, lecture: LectureName, token: Str, tokens: config.Tokens) -> Session {
+  // A seat is asked for only in the name that the token belongs to.
+  claim before lectures.Lectures.open(captioner: asked) {
+    last auth_throttle.verify_token_text(_, token, tokens) returned :valid(name) and name == asked
+  }
+
   captioner = match auth_throttle.verify_token_text(socket, token, tokens) {
     :valid(name) => name
     :invalid => fail Refusal.bad_token
@@ -86,5 +91,5 @@ fn publish<T: Owned>(
   seat: Seat,
   change: pure fn(edit Transcript) -> T fails Refusal uses nothing,
 ) -> T {
-  shared_state.change(Campus, (campus, tx) => change(edit campus.transcript_to_edit(edit tx, seat)))
+  shared_state.change(Campus, (campus, tx) => campus.publish(edit tx, seat, change))
 }

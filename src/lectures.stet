@@ -30,6 +30,20 @@ pub type Lectures {
   ids: Table<Text, LectureId> = Table(),
   seat_count: Int = 0,
 }
+  // A lecture's id is its first seat's number, so no id is used twice.
+  claim every id: LectureId { Int(id) <= @seat_count or not @by_id.has(id) }
+
+  // A connection that has lost its seat never gets it back. Those excepted are only helpers.
+  claim every method except [start, resume, lecture_to_edit] {
+    every seat: Seat {
+      if (old self).has_lost(seat) { @has_lost(seat) }
+    }
+  }
+
+// Whether this seat has been given out, and has since been replaced or left.
+spec fn Lectures.has_lost(self, seat: Seat) -> Bool {
+  seat.number <= @seat_count and not @is_current(seat)
+}
 
 // One connection's right to publish in a lecture, which only `Lectures.open` gives out.
 pub type Seat {
@@ -52,6 +66,26 @@ fn Lecture.visit_tables(edit self, edit visitor: Visitor) { @transcript.visit_ta
 // Starts a lecture, or resumes the one of that name if it's this captioner's. Her earlier
 // connection loses its seat, since it may be dead without our knowing.
 pub fn Lectures.open(edit self, edit tx: Tx, name: LectureName, captioner: Str) -> Seat {
+  // The new seat is in a lecture of hers, and every earlier seat in that lecture is lost.
+  claim if succeeds {
+    @is_current(result)
+      and result.number == @seat_count
+      and @by_id.get(result.lecture)?.captioner == captioner
+  }
+
+  claim if succeeds {
+    every seat: Seat {
+      if seat.lecture == result.lecture and seat.number <= old @seat_count { @has_lost(seat) }
+    }
+  }
+
+  // Other captioners' lectures are left alone.
+  claim every id: LectureId {
+    if (old @by_id).get(id) is some(lecture) and lecture.captioner != captioner {
+      identical(@by_id.at(id), lecture)
+    }
+  }
+
   @seat_count += 1
   if @find(name) is some(id) and not @by_id.at(id).transcript.has_ended {
     @resume(edit tx, id, captioner, @seat_count)
@@ -61,6 +95,8 @@ pub fn Lectures.open(edit self, edit tx: Tx, name: LectureName, captioner: Str) 
 }
 
 fn Lectures.start(edit self, name: LectureName, captioner: Str, seat_number: Int) -> Seat {
+  proved require seat_number <= @seat_count
+
   held = @by_id.count((_, lecture) => lecture.captioner == captioner)
   if held >= max_lectures_per_captioner { fail Refusal.full }
 
@@ -86,25 +122,40 @@ fn Lectures.resume(
   lecture.status = :captioned(seat_number)
 
   seat = Seat { lecture: id, first_number: lecture.transcript.next_number(), number: seat_number }
-  @transcript_to_edit(edit tx, seat).interrupt()
+  @lecture_to_edit(edit tx, id).transcript.interrupt()
   seat
 }
 
 pub fn Lectures.leave(edit self, edit tx: Tx, seat: Seat, now: MonotonicTime) {
+  claim not @is_current(seat)
+  claim if not (old self).is_current(seat) { identical(self, old self) }
+
   if not @is_current(seat) { return }
   edit lecture = @lecture_to_edit(edit tx, seat.lecture)
   lecture.status = :unattended(now)
   if not lecture.transcript.has_ended { lecture.transcript.interrupt() }
 }
 
-pub fn Lectures.transcript_to_edit(edit self, edit tx: Tx, seat: Seat) -> edit Transcript
-    fails Refusal {
+// This is the only way for another module to change a transcript.
+pub fn Lectures.publish<T>(
+  edit self,
+  edit tx: Tx,
+  seat: Seat,
+  change: pure fn(edit Transcript) -> T fails Refusal uses nothing,
+) -> T {
+  // A connection can change only its own lecture, and only until it's replaced.
+  claim if not (old self).is_current(seat) { fails and identical(self, old self) }
+  claim every id: LectureId {
+    id == seat.lecture or identical(@by_id.get(id), (old @by_id).get(id))
+  }
+
   if not @is_current(seat) { fail Refusal.replaced }
-  edit lecture = @lecture_to_edit(edit tx, seat.lecture)
-  lecture.transcript
+  change(edit @lecture_to_edit(edit tx, seat.lecture).transcript)
 }
 
 fn Lectures.is_current(self, seat: Seat) -> Bool {
+  claim result == (@by_id.get(seat.lecture)?.status == Status.captioned(seat.number))
+
   @by_id.get(seat.lecture) is some(lecture) and lecture.status == :captioned(seat.number)
 }
 

@@ -276,6 +276,39 @@ test "a captioner who reconnects carries on, and students see where she was away
   })
 }
 
+// Returns the text of each line that a new student is sent of the whole lecture.
+fn read_from_start() -> List<Text> {
+  reply = write_bytes_until("sam", "READ bio live pace=1000 back=all\n", 5s, _ => false)
+  reply.bytes().utf8_lossy().lines()[1..].map(line => line.words().list()[3..].join(" "))
+}
+
+test "a replaced connection can't change the lecture, or interrupt it by closing" {
+  with_lecture(() => {
+    expect send("cora", "SAY before") == "OK 1-1"
+    expect send("again", "CAPTION bio {cora}\nSPEAKER Ann\nSAY after") == "OK 2\nOK\nOK 2-2"
+    stale = each("SAY stale", "FIX 1 stale", "DELETE 1", "ASSIGN 1 Bob", "END")
+    expect send_last("cora", stale) == "ERR replaced"
+    expect send("again", "SAY all") == "OK 3-3"
+
+    expect read_from_start()
+      == [">> Ann:", "before", "[Gap: captioner disconnected]", ">> Ann:", "after all"]
+  })
+}
+
+test "words sent as a connection is replaced come before the gap, or are refused" {
+  with_lecture(() => {
+    clients = [("cora", "SAY old"), ("again", "CAPTION bio {cora}\nSPEAKER Bob\nSAY new")]
+    replies = simulate(only: [], () => tasks.map(clients, ((name, lines)) => send(name, lines)))
+    texts = read_from_start()
+    after: List<Text> = ["[Gap: captioner disconnected]", ">> Bob:", "new"]
+    if replies[0] == "OK 1-1" {
+      expect replies[1] == "OK 2\nOK\nOK 2-2" and texts == [">> Ann:", "old"] + after
+    } else {
+      expect replies == ["ERR replaced", "OK 1\nOK\nOK 1-1"] and texts == after
+    }
+  })
+}
+
 test "a slow student finishes an ended lecture, though another has taken its name" {
   with_lecture(() => {
     expect send("sam", "READ bio live pace=30") == "OK"

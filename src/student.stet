@@ -11,6 +11,8 @@ import ./screen { Update }
 data Turn { updates: List<Update>, wake_at: MonotonicTime, version: Int }
 
 pub fn serve(edit connection: listener.Connection, lecture: LectureName, profile: Profile) {
+  claim never uses shared_state.change  // A student only reads.
+
   (id, joined) = join(lecture, profile) else return connection.send(Refusal.no_lecture.reply())
   var student = joined
   connection.send("OK\n")
