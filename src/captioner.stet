@@ -56,15 +56,27 @@ fn leave(seat: Seat) {
 
 fn Session.respond(edit self, line: [u8]) -> Text {
   @run(protocol.parse_captioner_command(line)) catch refusal {
-    // A bad name or an unknown command may have been meant to change the speaker, so the words
-    // that follow it mustn't go out under the last one's name.
-    if refusal is :bad_speaker { @speaker = none }
+    // A refused `SPEAKER` or an unknown command may have been meant to change the speaker, so the
+    // words that follow it mustn't go out under the last one's name.
+    if protocol.is_speaker_command(line) { @speaker = none }
     if refusal is :unknown_command | :replaced { @is_over = true }
     refusal.reply()
   }
 }
 
 fn Session.run(edit self, command: CaptionerCommand) -> Text {
+  // Only `SPEAKER` changes who speaks, and each command hands the transcript just what it names.
+  claim @speaker == if command is :speaker(name) { name } else { old @speaker }
+  claim before Transcript.say(_, given, texts, _) {
+    old @speaker == given and command is :say(words) and texts == words
+  }
+
+  claim before Transcript.fix(_, given, texts, _) {
+    command is :fix(range, words) and given == range and texts == words
+  }
+
+  claim before Transcript.assign(_, given, speaker, _) { command == :assign(given, speaker) }
+
   adds_data = command is not :speaker(_) | :end
   if adds_data and not config.has_memory_for_growth() { fail Refusal.full }
 

@@ -71,6 +71,13 @@ test "words that follow a failed change of speaker aren't given to the last spea
   })
 }
 
+test "a refused ASSIGN doesn't change who speaks next" {
+  with_server(() => {
+    expect send("cora", "CAPTION bio {cora}\nSPEAKER Ann\nSAY so") == "OK 1\nOK\nOK 1-1"
+    expect send("cora", "ASSIGN 1\nSAY why") == "ERR bad_speaker\nOK 2-2"
+  })
+}
+
 test "a line that's too long ends the connection" {
   with_server(() => {
     expect send("cora", "CAPTION bio {cora}\nSPEAKER Ann") == "OK 1\nOK"

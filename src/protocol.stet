@@ -57,6 +57,9 @@ pub fn parse_captioner_command(line: [u8]) -> CaptionerCommand {
   }
 }
 
+// Returns whether a line is a `SPEAKER` command, even one that's refused.
+pub fn is_speaker_command(line: [u8]) -> Bool { first_field(line).0 == "SPEAKER" }
+
 pub fn parse_student_command(line: [u8]) -> StudentCommand {
   (verb, rest) = first_field(line)
   match verb.utf8_lossy() {
