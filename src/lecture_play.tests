@@ -41,6 +41,7 @@ data Scene {
 
 type Play {
   said: List<Said> = [],
+  interruptions: Set<Int> = Set(),  // The next word's number, each time that the captioner left.
   has_ended: Bool = false,
   serial: Int = 0,
   transcript: Transcript = Transcript(),
@@ -93,7 +94,10 @@ fn Play.run(edit self, step: Step) {
       @next_line_at = @now
     }
     :ask_position => @reader.ask_position()
-    :interrupt => @transcript.interrupt()
+    :interrupt => {
+      @transcript.interrupt()
+      @interruptions.add(@said.size + 1)
+    }
     :change_pace(choice) => {
       @profile.pace = paces[choice]
       @reader.pace = paces[choice]
@@ -235,7 +239,9 @@ fn starts_of(said: [Said], count: Int) -> WordRange {
 
 type Student {
   scenes: List<Scene>,
+  interruptions: Set<Int>,
   note_count: Int = 0,
+  unbroken_from: Int? = 0,            // The last word's number, unless a gap has been marked since.
   speakers: Map<Text, Text> = Map(),  // Who said each word.
   label: Text? = none,
   last_place: (Int, Int) = (0, 0),
@@ -261,12 +267,20 @@ fn Student.read_word(edit self, word: Str) {
   place = place_of(word)
   expect place > @last_place
   @last_place = place
+  @reach(place.0)
   @learn(@label else panic("a word has no label above it"), word)
+}
+
+// Words from either side of an interruption always have a marker between them.
+fn Student.reach(edit self, number: Int) {
+  if @unbroken_from is some(last) { expect not @interruptions.any(next => last < next <= number) }
+  @unbroken_from = number
 }
 
 fn Student.read_note(edit self, note: Str) {
   scene = copy @scenes[@note_count]
   @note_count += 1
+  if note.starts_with("[Gap:") { @unbroken_from = none }
   if scene.needs_marker { expect note.ends_with("skipped") }
   if note.ends_with("skipped") { @read_marker(number_in(note), scene) }
   if note.strip_prefix("[Behind:") is some(figures) { @read_warning(figures, scene) }
@@ -352,8 +366,9 @@ fn check_after_silence(take play: Play) {
 }
 
 fn check_student(play: Play) {
-  var student = Student { scenes: play.scenes }
+  var student = Student { scenes: play.scenes, interruptions: play.interruptions }
   student.read(play.display.lines)
+  student.reach(play.said.size + 1)
 
   // The student has each word under its speaker's name, or a marker in its place.
   for index, said in play.said {
