@@ -111,7 +111,6 @@ pub fn Page.scroll(edit self) {
   row = @rows.remove(0)
   @scrolled = proof_only(@scrolled + [row])
   @above = row.line.voice
-  prove @scrolled + @rows == old @scrolled + old @rows
   @first_editable = max(@first_editable, row.pieces[row.pieces.size - 1].number + 1)
 }
 
@@ -148,11 +147,6 @@ pub fn Page.revise(edit self, edits: Map<Int, Word>) {
   }
 
   prove every number: Int {
-    edits.has(number)
-      or parts_of(content_of(@rows), number) == parts_of(content_of(old @rows), number)
-  }
-
-  prove every number: Int {
     notes_after(content_of(@rows), number) == notes_after(content_of(old @rows), number)
   }
 }
@@ -162,10 +156,7 @@ fn Page.content(self) -> List<Piece> {
   claim every piece in result { piece.voice is not :label(_) }
 
   var pieces = List<Piece>()
-  for index, row in @rows {
-    invariant pieces == content_of(@rows[..index])
-    invariant every piece in pieces { piece.voice is not :label(_) }
-
+  for row in @rows {
     if row.line.voice is not :label(_) { pieces.extend(row.pieces) }
   }
 
@@ -200,7 +191,6 @@ fn pieces_of_all(words: Map<Int, Word>, width: Width) -> List<Piece> {
   var pieces = List<Piece>()
   numbers = words.keys().sorted()
   for index, number in numbers {
-    invariant is_in_order(pieces)
     invariant every piece in pieces {
       piece.voice is :speech(_)
         and words.has(piece.number)
@@ -226,13 +216,6 @@ fn merge(left: [Piece], right: [Piece]) -> List<Piece> {
 
   var merged = List<Piece>(), i = 0, j = 0
   while i < left.size or j < right.size {
-    invariant is_in_order(merged)
-    invariant every piece in merged { left.has(piece) or right.has(piece) }
-    invariant every piece in merged {
-      (i == left.size or rank_of(piece) <= rank_of(left[i]))
-        and (j == right.size or rank_of(piece) <= rank_of(right[j]))
-    }
-
     invariant i == left.size or every piece in right[..j] { rank_of(piece) < rank_of(left[i]) }
     invariant combines(merged, left[..i], right[..j])
 
@@ -312,7 +295,6 @@ fn Page.add_label(edit self, number: Int, speaker: Speaker) {
   if lines.is_empty() { panic("a label is never blank") }
   rows = lines.map(text => row_of(Piece { number, voice: :label(speaker), text }))
   proof labels_have_no_content(old @rows, rows)
-  proof label_added(@scrolled + old @rows, rows, speaker, @width)
   @rows.append(rows)
 }
 

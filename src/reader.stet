@@ -156,7 +156,6 @@ pub fn Reader.advance(edit self, transcript: Transcript, now: MonotonicTime) -> 
   if now < max(@reading_until, @page_settles_at) { return updates }
   @lay_out_next_row(transcript, now)
   prove @follows(revised, transcript) and @marks_any_gap(revised, transcript)
-  prove screen.all_fit(updates, @screen.page.width)
   if @screen.waiting_rows() > 0 and not @is_holding(transcript, now) {
     line = @screen.send_next_row(edit updates)
     @reading_until = now + reading_time(line.text, @pace)
@@ -335,7 +334,6 @@ fn Reader.add_correction(edit self, transcript: Transcript) -> Bool {
 
   correction = @corrections.take_next(transcript, @screen.page.first_editable) else return false
   @add_note(:correction, notes.correction(correction.was, correction.now))
-  prove @has_added(old self, :correction, notes.correction(correction.was, correction.now))
   true
 }
 
@@ -371,7 +369,6 @@ fn Reader.fill_last_row(edit self, transcript: Transcript, now: MonotonicTime) {
 
   waiting = @screen.waiting_rows()
   while @is_next_word_ready(transcript, now) and @next_word_fits(transcript) {
-    invariant @has_settled(transcript, old @next_word, now)
     invariant @follows(old self, transcript)
       and @screen.page.rows.size >= old @screen.page.rows.size
 

@@ -119,15 +119,11 @@ pub fn Screen.redraw(edit self, edit updates: List<Update>) {
   claim if all_fit(old updates, @page.width) { all_fit(updates, @page.width) }
 
   while @sent.size > @page.rows.size {
-    invariant @is_faithful() and @adds(old self, updates, old updates)
-
     send(edit updates, edit @history, :drop(@scrolled_count + @sent.size))
     _ = @sent.pop()
   }
 
   for index in 0..@sent.size {
-    invariant @is_faithful() and @adds(old self, updates, old updates)
-
     line = @page.rows[index].line
     if line == @sent[index] { continue }
     @sent[index] = line

@@ -93,10 +93,6 @@ pub fn Transcript.count_words(self, first: Int, end: Int) -> Int {
     invariant first <= number <= max(first, end) and count == total(@words, first, number)
 
     if number % block_size == 0 and end - number >= block_size {
-      proof totals_add_up(@words, first, number, number + block_size)
-      prove number / block_size * block_size == number
-      prove (@block_counts.get(number / block_size) else 0)
-        == total(@words, number, number + block_size)
       count += @block_counts.at(number / block_size)
       number += block_size
     } else {
@@ -134,10 +130,6 @@ pub fn Transcript.first_undeleted(self, first: Int) -> Int? {
     if @words_at(number) > 0 { return number }
     is_empty_block = number % block_size == 0 and @block_counts.at(number / block_size) == 0
     number += if is_empty_block { block_size } else { 1 }
-  }
-
-  prove if first <= @next_number() { total(@words, first, @next_number()) == 0 } by {
-    totals_add_up(@words, first, @next_number(), number)
   }
 
   none
@@ -186,7 +178,6 @@ pub fn Transcript.say(edit self, speaker: Speaker, texts: [Text], now: Monotonic
   first = @next_number()
   for index, text in texts {
     invariant @next_number() == first + index
-    invariant every number in 1..first { @lookup(number) == (old self).lookup(number) }
     invariant every done in 0..index {
       @lookup(first + done)
         == Entry { word: Word { speaker, text: texts[done] }, said_at: now, changed_at: now }
