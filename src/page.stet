@@ -28,6 +28,7 @@ pub type Page {
 
   // No row is wider than the display.
   claim every row in @rows { wrap.fits(row.line.text, @width) }
+  claim all_fit(content_of(@rows), @width)
 
   // Speech is always directly below its speaker's label, or below more of their speech.
   claim every index, row in @rows {
@@ -182,7 +183,7 @@ fn without_words(pieces: [Piece], words: Map<Int, Word>) -> List<Piece> {
 }
 
 fn pieces_of_all(words: Map<Int, Word>, width: Width) -> List<Piece> {
-  claim is_in_order(result)
+  claim is_in_order(result) and all_fit(result, width)
   claim every piece in result { piece.voice is :speech(_) and words.has(piece.number) }
   claim every number: Int { notes_after(result, number) == [] }
   claim every number: Int { words.has(number) or parts_of(result, number) == [] }
@@ -246,6 +247,7 @@ pub fn note_pieces(after_word: Int, kind: NoteKind, text: Str, width: Width) -> 
 }
 
 pub fn pieces_of(number: Int, word: Word, width: Width) -> List<Piece> {
+  claim all_fit(result, width)
   claim every piece in result {
     piece.voice == :speech(word.speaker) and piece.number == number
   }
@@ -254,7 +256,7 @@ pub fn pieces_of(number: Int, word: Word, width: Width) -> List<Piece> {
 }
 
 fn Page.place(edit self, piece: Piece) {
-  require wrap.fits(piece.text, @width)
+  proved require wrap.fits(piece.text, @width)
   proved require piece.voice is not :label(_) and is_in_order(content_of(@rows) + [piece])
   claim content_of(@rows) == content_of(old @rows) + [piece] and @rows.size >= old @rows.size
 
@@ -316,6 +318,10 @@ fn Page.add_row(edit self, piece: Piece) {
 }
 
 // ## Terms for the claims
+
+spec fn all_fit(pieces: [Piece], width: Width) -> Bool {
+  every piece in pieces { wrap.fits(piece.text, width) }
+}
 
 spec fn spaced(pieces: [Piece]) -> [u8] {
   last = pieces.last() else return []
