@@ -128,16 +128,17 @@ pub fn Page.revise(edit self, edits: Map<Int, Word>) {
   claim every number: Int { @notes(number) == (old self).notes(number) }
   claim every piece in @laid_out() { edits.has(piece.number) or (old self).laid_out().has(piece) }
 
-  kept = without_words(@content(), edits)
-  added = pieces_of_all(edits, @width)
-  pieces = merge(kept, added)
+  var kept = @content()
+  remove_words(edit kept, edits)
+  pieces = merge(kept, pieces_of_all(edits, @width))
   prove every piece in pieces { piece.voice is not :label(_) }
 
   // `place` makes labels afresh, so all that's kept of them is the rest of one that's scrolling
   // away.
   @rows.truncate(@rows_left_of_label())
-  for index, piece in pieces {
-    invariant content_of(@rows) == pieces[..index]
+  spec merged = pieces
+  for index, piece in take pieces {
+    invariant content_of(@rows) == merged[..index]
 
     @place(piece)
   }
@@ -171,15 +172,19 @@ fn Page.rows_left_of_label(self) -> Int {
   @rows.find_where(row => row.line.voice != @above) else @rows.size
 }
 
-fn without_words(pieces: [Piece], words: Map<Int, Word>) -> List<Piece> {
-  claim if is_in_order(pieces) { is_in_order(result) }
-  claim every piece in result { pieces.has(piece) }
-  claim every number: Int { notes_after(result, number) == notes_after(pieces, number) }
+fn remove_words(edit pieces: List<Piece>, words: Map<Int, Word>) {
+  claim if is_in_order(old pieces) { is_in_order(pieces) }
+  claim every piece in pieces { (old pieces).has(piece) }
   claim every number: Int {
-    parts_of(result, number) == if words.has(number) { [] } else { parts_of(pieces, number) }
+    notes_after(pieces, number) == notes_after(old pieces, number)
   }
 
-  pieces.filter(piece => not (piece.voice is :speech(_) and words.has(piece.number)))
+  claim every number: Int {
+    parts_of(pieces, number) == if words.has(number) { [] } else { parts_of(old pieces, number) }
+  }
+
+  pieces.retain(piece => not (piece.voice is :speech(_) and words.has(piece.number)))
+  proof words_are_removed(old pieces, pieces, words)
 }
 
 fn pieces_of_all(words: Map<Int, Word>, width: Width) -> List<Piece> {
@@ -255,10 +260,10 @@ pub fn pieces_of(number: Int, word: Word, width: Width) -> List<Piece> {
   wrap.parts(word.text, width).map(text => Piece { number, voice: :speech(word.speaker), text })
 }
 
-fn Page.place(edit self, piece: Piece) {
+fn Page.place(edit self, take piece: Piece) {
   proved require wrap.fits(piece.text, @width)
   proved require piece.voice is not :label(_) and is_in_order(content_of(@rows) + [piece])
-  claim content_of(@rows) == content_of(old @rows) + [piece] and @rows.size >= old @rows.size
+  claim content_of(@rows) == content_of(old @rows) + [old piece] and @rows.size >= old @rows.size
 
   if piece.voice is :speech(speaker) {
     if @last_row_with(speaker, piece.text) is some(text) {
@@ -306,11 +311,11 @@ fn label_lines(speaker: Speaker, width: Width) -> List<Text> {
   wrap.lines(">> {speaker}:", width)
 }
 
-fn row_of(piece: Piece) -> Row {
+fn row_of(take piece: Piece) -> Row {
   Row { line: Line { voice: piece.voice, text: piece.text }, pieces: [piece] }
 }
 
-fn Page.add_row(edit self, piece: Piece) {
+fn Page.add_row(edit self, take piece: Piece) {
   proved require wrap.fits(piece.text, @width) and may_follow(piece.voice, @last_voice())
   proved require piece.voice is not :label(_) and is_in_order(content_of(@rows) + [piece])
 
