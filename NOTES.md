@@ -28,13 +28,14 @@
 - On a live display, words join the bottom line as soon as they're said. After a correction in
   place, nothing scrolls for the time that five words take to read.
 - A correction restarts a word's time to settle, and `END` settles the words that aren't laid out
-  yet. A settled line waits up to five seconds for words that would fill it.
+  yet. A settled line of speech waits up to five seconds for words that would fill it.
 - A labeled correction goes ahead of the student's unread words, and doesn't wait to settle. It
   quotes up to two neighboring words. Unsent corrections to one word are merged.
 - A word or a note that has partly scrolled away is finished before it's corrected.
 - Words that a student skipped aren't corrected for them, and nor is their marker's count.
-- A warning gives the age of the oldest unread word, and how many are unread. The next comes once
-  the lag has doubled, or has grown by two minutes, plus the time that the warning takes to read.
+- A warning gives the age of the oldest unread word, and how many are unread. Deleted words count
+  for neither. The next comes once the lag has doubled, or has grown by two minutes, plus the time
+  that the warning takes to read.
 - `JUMP` first finishes the rows that are laid out, such as the rest of a note or of a long word.
   For a settled reader, it keeps the words that were said too recently to have settled.
 - If a captioner leaves without `END`, or replaces her connection, students get
