@@ -316,6 +316,14 @@ test "words sent as a connection is replaced come before the gap, or are refused
   })
 }
 
+test "students see a gap where words were refused" {
+  with_lecture(() => {
+    expect send("cora", "SAY do\nSAY not\u{200e}\nSAY mix them") == "OK 1-1\nERR bad_text\nOK 2-3"
+    expect read_from_start()
+      == [">> Ann:", "do", "[Gap: words may be missing]", ">> Ann:", "mix them"]
+  })
+}
+
 test "a slow student finishes an ended lecture, though another has taken its name" {
   with_lecture(() => {
     expect send("sam", "READ bio live pace=30") == "OK"
