@@ -324,6 +324,37 @@ test "students see a gap where words were refused" {
   })
 }
 
+type Attempt = say | say_unsafe_text | say_nothing | name_speaker | name_nobody | fix_nothing
+type Attempts = List<Attempt> where it.size <= 12
+
+test "each word that's sent is shown or leaves a gap, and nothing else does" (attempts: Attempts) {
+  var lines = "", expected = List<Text>(), has_speaker = true
+  for index, attempt in attempts {
+    lines.add(match attempt {
+      :say => "SAY w{index}\n"
+      :say_unsafe_text => "SAY w{index}\u{1b}\n"
+      :say_nothing => "SAY \u{a0}\n"
+      :name_speaker => "SPEAKER Ann\n"
+      :name_nobody => "SPEAKER\n"
+      :fix_nothing => "FIX 0 w\n"
+    })
+
+    if attempt is :name_speaker | :name_nobody { has_speaker = attempt is :name_speaker }
+    if attempt is :say | :say_unsafe_text {
+      expected.push(if attempt is :say and has_speaker { "w{index}" } else { "gap" })
+    }
+  }
+
+  expected.dedup()
+  with_lecture(() => {
+    _ = write_bytes("cora", lines, 1s)
+    shown = read_from_start()
+      .filter(text => text != ">> Ann:")
+      .map(text => if text.starts_with("[Gap:") { "gap" } else { copy text })
+    expect shown.join(" ") == expected.join(" ")
+  })
+}
+
 test "a slow student finishes an ended lecture, though another has taken its name" {
   with_lecture(() => {
     expect send("sam", "READ bio live pace=30") == "OK"
