@@ -21,7 +21,8 @@
 ## Other rules
 - A speaker's label has lines of its own, and is repeated when speech resumes after any note.
 - A refused `SPEAKER` leaves no speaker, so `SAY` is refused until another is accepted.
-- A refused `SAY` publishes nothing, and only the captioner is told.
+- If a `SAY`'s words are refused, students get `[Gap: words may be missing]` in their place. It
+  stays even if the captioner sends them again.
 - Words are what spaces separate, and are shown with one space between them, in any language. One
   that's wider than the display is cut, with no hyphen. Lectures' names ignore case.
 - Labels and notes take reading time too. A word counts once for each 12 columns, or part of them.

@@ -59,9 +59,15 @@ fn Session.respond(edit self, line: [u8]) -> Text {
     // A refused `SPEAKER` or an unknown command may have been meant to change the speaker, so the
     // words that follow it mustn't go out under the last one's name.
     if protocol.is_speaker_command(line) { @speaker = none }
+    if protocol.has_speech(line) { mark_refused_words(@seat) }
     if refusal is :unknown_command | :replaced { @is_over = true }
     refusal.reply()
   }
+}
+
+fn mark_refused_words(seat: Seat) {
+  // A connection that was replaced got its marker then.
+  publish(seat, transcript => transcript.interrupt(:refused)) catch _ {}
 }
 
 fn Session.run(edit self, command: CaptionerCommand) -> Text {

@@ -95,7 +95,7 @@ fn Play.run(edit self, step: Step) {
     }
     :ask_position => @reader.ask_position()
     :interrupt => {
-      @transcript.interrupt()
+      @transcript.interrupt(:disconnected)
       @interruptions.add(@said.size + 1)
     }
     :change_pace(choice) => {

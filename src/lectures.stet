@@ -122,7 +122,7 @@ fn Lectures.resume(
   lecture.status = :captioned(seat_number)
 
   seat = Seat { lecture: id, first_number: lecture.transcript.next_number(), number: seat_number }
-  @lecture_to_edit(edit tx, id).transcript.interrupt()
+  @lecture_to_edit(edit tx, id).transcript.interrupt(:disconnected)
   seat
 }
 
@@ -133,7 +133,7 @@ pub fn Lectures.leave(edit self, edit tx: Tx, seat: Seat, now: MonotonicTime) {
   if not @is_current(seat) { return }
   edit lecture = @lecture_to_edit(edit tx, seat.lecture)
   lecture.status = :unattended(now)
-  if not lecture.transcript.has_ended { lecture.transcript.interrupt() }
+  if not lecture.transcript.has_ended { lecture.transcript.interrupt(:disconnected) }
 }
 
 // This is the only way for another module to change a transcript.

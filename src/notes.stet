@@ -1,10 +1,14 @@
 // The wording of what the broker itself tells a reader. It's brief, since it has to be read at the
 // reader's pace, perhaps on a few braille cells.
-import ./transcript { Word }
+import ./transcript { Interruption, Word }
 
-pub const interrupted = "[Gap: captioner disconnected]"
 pub const ended = "[End of lecture]"
 pub const up_to_date = "[Up to date]"
+
+pub table interrupted(cause: Interruption) -> Str {
+  :disconnected => "[Gap: captioner disconnected]"
+  :refused      => "[Gap: words may be missing]"
+}
 
 pub fn skipped(word_count: Int) -> Text { "[Gap: {words(word_count)} skipped]" }
 

@@ -60,6 +60,12 @@ pub fn parse_captioner_command(line: [u8]) -> CaptionerCommand {
 // Returns whether a line is a `SPEAKER` command, even one that's refused.
 pub fn is_speaker_command(line: [u8]) -> Bool { first_field(line).0 == "SPEAKER" }
 
+// Returns whether a line is a `SAY` with any words, even ones that are refused.
+pub fn has_speech(line: [u8]) -> Bool {
+  (verb, rest) = first_field(line)
+  verb == "SAY" and not unicode.words(rest.utf8_lossy()).is_empty()
+}
+
 pub fn parse_student_command(line: [u8]) -> StudentCommand {
   (verb, rest) = first_field(line)
   match verb.utf8_lossy() {

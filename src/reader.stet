@@ -9,7 +9,7 @@ import ./notes
 import ./pace { Pace, reading_time, rereading_time }
 import ./page { NoteKind, Voice }
 import ./screen { Screen, Update }
-import ./transcript { Transcript, WordRange }
+import ./transcript { Interruption, Transcript, WordRange }
 import ./wrap { Width }
 
 // How long a settled reader's line may wait for the words that would fill it.
@@ -37,7 +37,7 @@ pub type Reader {
   screen: Screen,
   corrections: Corrections,
   next_word: Int = 1,
-  told_interruption: Int? = none,  // The word that follows the last interruption marked.
+  told_interruption: (Int, Interruption)? = none,  // The last one marked, with the word after it.
   was_told_of_end: Bool = false,
   warning_lag: Duration = first_warning_lag,
   wants_position: Bool = false,
@@ -301,9 +301,9 @@ fn Reader.start_row(edit self, transcript: Transcript, now: MonotonicTime) {
   }
 
   if @add_correction(transcript) { return }
-  if @is_at_interruption(transcript) {
-    @add_note(:gap, notes.interrupted)
-    @told_interruption = @next_word
+  if @unmarked_interruption(transcript) is some(cause) {
+    @add_note(:gap, notes.interrupted(cause))
+    @told_interruption = (@next_word, cause)
   } else if @is_next_word_ready(transcript, now) {
     @take_word(transcript)
     if @mode is :settled(_) { @hold_until = now + max_hold }
@@ -347,8 +347,9 @@ fn Reader.add_note(edit self, kind: NoteKind, text: Str) {
   @screen.page.add_note(@next_word - 1, kind, text)
 }
 
-fn Reader.is_at_interruption(self, transcript: Transcript) -> Bool {
-  transcript.is_interrupted_before(@next_word) and @told_interruption != @next_word
+fn Reader.unmarked_interruption(self, transcript: Transcript) -> Interruption? {
+  cause = try transcript.interruption_before(@next_word)
+  if @told_interruption == (@next_word, cause) { none } else { cause }
 }
 
 // Without this, a settled reader who keeps up would get one word on each line.
@@ -399,7 +400,7 @@ fn Reader.settle_time(self) -> Duration {
 fn Reader.next_word_fits(self, transcript: Transcript) -> Bool {
   @next_word < transcript.next_number()
     and not @wants_jump
-    and not @is_at_interruption(transcript)
+    and @unmarked_interruption(transcript) is none
     and @screen.page.has_room_for(transcript.word(@next_word))
 }
 

@@ -109,9 +109,19 @@ test "a wide settled line waits no more than five seconds to be filled" {
 test "an interruption is marked where it happened, even for a reader who gets there later" {
   var hall = if each(true, false) { live(3, 40) } else { settled(40) }
   hall.say("Ann", "you must")
-  hall.transcript.interrupt()
+  hall.transcript.interrupt(:disconnected)
   hall.say("Ann", "mix them")
   expect hall.after(14s) == ">> Ann:|you must|[Gap: captioner disconnected]|>> Ann:|mix them"
+}
+
+test "refused words don't hide a disconnection at the same place, or mark it twice" {
+  var hall = live(3, 40)
+  for cause in [Interruption.refused, :refused, :disconnected, :refused] {
+    hall.transcript.interrupt(cause)
+    _ = hall.after(1m)
+  }
+
+  expect hall.notes() == ["[Gap: words may be missing]", "[Gap: captioner disconnected]"]
 }
 
 test "the end settles every word, and comes after them" {
@@ -240,7 +250,7 @@ test "labels come and go as words on display change speaker" {
 test "a deleted word can be put back, on its own side of a note" {
   var hall = live(9, 40)
   hall.say("Ann", "no")
-  hall.transcript.interrupt()
+  hall.transcript.interrupt(:disconnected)
   _ = hall.after(1m)
   hall.fix(1, 1, "")
   expect hall.after(0s) == "[Gap: captioner disconnected]"
@@ -308,7 +318,7 @@ test "a gap marker doesn't wait for a deleted word to settle" {
 
 test "a deleted word doesn't make a reader seem further behind" {
   var hall = live(3, 49)
-  hall.transcript.interrupt()
+  hall.transcript.interrupt(:disconnected)
   hall.say("Ann", "um")
   hall.fix(1, 1, "")
   hall.now += 1m

@@ -19,6 +19,9 @@ pub data WordRange { first: Int, last: Int }
 // Records that a correction changed one word.
 pub data Revision { number: Int, was: Word }
 
+// Why the transcript may lack some of what was said at one place.
+pub type Interruption = disconnected | refused
+
 data Entry { word: Word, said_at: MonotonicTime, changed_at: MonotonicTime }
 
 // Words are numbered from 1, and a word's number never changes.
@@ -26,7 +29,7 @@ pub type Transcript {
   words: Queue<Entry> = Queue(),
   block_counts: Table<Int, Int> = Table(),  // The words in each block of numbers, to count quickly.
   revisions: Queue<Revision> = Queue(),
-  interruptions: Table<Int, ()> = Table(),  // The next word's number, each time the captioner left.
+  interruptions: Table<Int, Interruption> = Table(),  // By the number of the word that follows.
   pub readonly has_ended: Bool = false,
 }
   // The queues have no holes.
@@ -150,7 +153,9 @@ pub fn Transcript.first_after(self, time: MonotonicTime) -> Int {
   low
 }
 
-pub fn Transcript.is_interrupted_before(self, number: Int) -> Bool { @interruptions.has(number) }
+pub fn Transcript.interruption_before(self, number: Int) -> Interruption? {
+  @interruptions.get(number)
+}
 
 fn Transcript.entry(self, number: Int) -> read Entry {
   @words.get(number - 1) else panic("no word has that number")
@@ -331,8 +336,12 @@ fn Transcript.revise(edit self, number: Int, take word: Word, now: MonotonicTime
   proof blocks_after_change(old @words, @words, number)
 }
 
-// Records that what's said from now on may go uncaptioned.
-pub fn Transcript.interrupt(edit self) { @interruptions.put(@next_number(), ()) }
+// Records that words may be missing before the next one. A disconnection accounts for any that are
+// refused at the same place.
+pub fn Transcript.interrupt(edit self, cause: Interruption) {
+  number = @next_number()
+  if cause is :disconnected or not @interruptions.has(number) { @interruptions.put(number, cause) }
+}
 
 pub fn Transcript.end(edit self) { @has_ended = true }
 
