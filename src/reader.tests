@@ -378,6 +378,16 @@ test "a labeled correction says who really spoke" {
   ]
 }
 
+test "a correction doesn't quote words from both sides of a gap as one phrase" {
+  var hall = settled(100)
+  hall.say("Ann", "you must")
+  hall.transcript.interrupt(:disconnected)
+  hall.say("Ann", "fix them")
+  _ = hall.after(1m)
+  hall.fix(3, 3, "mix")
+  expect hall.after(1m).ends_with(`|fix them|[Correction: Ann said "mix them", not "fix them"]`)
+}
+
 test "corrections that a reader hasn't been sent yet are merged" {
   var hall = after_scrolling()
   for text in ["shell", "sell"] { hall.fix(3, 3, text) }
