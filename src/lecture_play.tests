@@ -325,12 +325,20 @@ fn Student.read_up_to_date(edit self, scene: Scene) {
 
 fn Student.read_correction(edit self, correction: Str) {
   parts = correction.split('"').list()
+  for index in 1..parts.size by 2 { @check_unbroken(parts[index]) }
+
   if parts[0].strip_suffix("didnotsay") is some(speaker) { return @forget(speaker, parts[1]) }
   if parts[0].strip_suffix("alsosaid") is some(speaker) { return @learn(speaker, parts[1]) }
 
   (speaker, wrong_speaker) = parts[0].trim_suffix("said").trim_suffix(",").cut_text(",not")
   @forget(wrong_speaker else speaker, parts.get(3) else parts[1])
   @learn(speaker, parts[1])
+}
+
+// A quotation has no marker in it, so it can't span an interruption.
+fn Student.check_unbroken(self, quotation: Str) {
+  numbers = words_in(quotation).map(word => place_of(word).0)
+  expect not @interruptions.any(next => numbers[0] < next <= numbers[numbers.size - 1])
 }
 
 fn Student.learn(edit self, speaker: Str, text: Str) {
