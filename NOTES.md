@@ -31,7 +31,8 @@
 - A correction restarts a word's time to settle, and `END` settles the words that aren't laid out
   yet. A settled line of speech waits up to five seconds for words that would fill it.
 - A labeled correction goes ahead of the student's unread words, and doesn't wait to settle. It
-  quotes up to two neighboring words. Unsent corrections to one word are merged.
+  quotes up to two neighboring words, and never quotes across an interruption. Unsent corrections to
+  one word are merged.
 - A word or a note that has partly scrolled away is finished before it's corrected.
 - Words that a student skipped aren't corrected for them, and nor is their marker's count.
 - A warning gives the age of the oldest unread word, and how many are unread. Deleted words count

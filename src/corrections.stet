@@ -153,7 +153,7 @@ pub fn Corrections.take_next(
   }
 }
 
-// Removes the first run of owed words that had one speaker, and have one now.
+// Removes the first unbroken run of owed words that had one speaker, and have one now.
 fn Corrections.take_passage(edit self, transcript: Transcript) -> (WordRange, Correction)? {
   claim if result is none {
     @owes_nothing() and (old self).owes_nothing()
@@ -194,6 +194,7 @@ fn Corrections.take_passage(edit self, transcript: Transcript) -> (WordRange, Co
     told = transcript.revision(@owed.get(number) else break).was
     word = transcript.word(number)
     if told.speaker != was.speaker or word.speaker != now.speaker { break }
+    if transcript.interruption_before(number) is not none { break }
 
     _ = @owed.remove(number)
     was.text = phrase(was.text, told.text)
@@ -205,7 +206,7 @@ fn Corrections.take_passage(edit self, transcript: Transcript) -> (WordRange, Co
 }
 
 // Returns the words on one side of `edge`, nearest first, as far as the reader knows them to be
-// this speaker's.
+// this speaker's, and no further than a gap.
 fn Corrections.context(
   self,
   transcript: Transcript,
@@ -219,6 +220,7 @@ fn Corrections.context(
     number = edge + step * distance
     is_known = 1 <= number < first_editable and not @was_skipped(number) and not @owed.has(number)
     if not is_known or transcript.word(number).speaker != speaker { break }
+    if transcript.interruption_before(max(number, number - step)) is not none { break }
     texts.push(transcript.word(number).text)
   }
 
