@@ -388,6 +388,24 @@ test "a correction doesn't quote words from both sides of a gap as one phrase" {
   expect hall.after(1m).ends_with(`|fix them|[Correction: Ann said "mix them", not "fix them"]`)
 }
 
+// The reader skipped words 1 and 2, and words 3 to 5 have scrolled away.
+fn after_a_gap() -> Hall {
+  var hall = settled(100)
+  hall.say("Ann", "um er")
+  hall.now += 5s
+  hall.reader.ask_to_jump(hall.now)
+  hall.say("Ann", "do not mix")
+  expect hall.after(1m) == "[Gap: 2 words skipped]|>> Ann:|do not mix"
+  hall
+}
+
+test "a fix that moves words into a reader's gap doesn't deny that they were said" {
+  var hall = after_a_gap()
+  hall.fix(1, 5, "do not mix")
+  _ = hall.after(1m)
+  expect hall.notes()[1..] == [`[Correction: Ann said "do not mix", not "um er do not mix"]`]
+}
+
 test "corrections that a reader hasn't been sent yet are merged" {
   var hall = after_scrolling()
   for text in ["shell", "sell"] { hall.fix(3, 3, text) }
