@@ -39,6 +39,9 @@ data Scene {
   needs_marker: Bool = false,
 }
 
+// A fix of words that the student had seen some of, and how many notes they had by then.
+data SeenFix { words: List<Text>, note_count: Int }
+
 type Play {
   said: List<Said> = [],
   interruptions: Set<Int> = Set(),  // The next word's number, each time that the captioner left.
@@ -50,7 +53,8 @@ type Play {
   settle_time: Duration,
   display: Display,
   scenes: List<Scene> = [],  // One for each note.
-  last_begun: Int = 0,       // The last number of which a settled display has been sent any part.
+  seen_fixes: List<SeenFix> = [],
+  last_begun: Int = 0,  // The last number of which a settled display has been sent any part.
   now: MonotonicTime,
   next_line_at: MonotonicTime,  // The earliest time that the student's pace allows.
 }
@@ -115,6 +119,7 @@ fn Play.join(edit self, back: Duration?) {
   @reader = Reader(@profile, @transcript, @now)
   @display = display_for(@profile)
   @scenes.clear()
+  @seen_fixes.clear()
   @last_begun = 0
   @next_line_at = @now
   @wait(0s)
@@ -148,6 +153,11 @@ fn Play.fix(edit self, range: WordRange, count: Few, padding: Few) {
   if passage.any(said => said.speaker != passage[0].speaker) {
     expect @transcript.fix(range, words, @now) fails :mixed_speakers
     return
+  }
+
+  shown = squeeze(@display.lines.filter(is_speech).map(line => copy line.text).join(""))
+  if passage.any(said => said.words.any(word => shown.contains(word))) {
+    @seen_fixes.push(SeenFix { words, note_count: @scenes.size })
   }
 
   @transcript.fix(range, words, @now)
@@ -202,6 +212,8 @@ fn Play.watch_settled(edit self, speaker: Str, text: Str) {
   }
 }
 
+fn is_speech(line: Line) -> Bool { line.voice is :speech(_) }
+
 fn starts_note(line: Line) -> Bool { line.text.starts_with("[") }
 
 // ## The student
@@ -245,7 +257,7 @@ type Student {
   speakers: Map<Text, Text> = Map(),  // Who said each word.
   label: Text? = none,
   last_place: (Int, Int) = (0, 0),
-  skipped: Set<Int> = Set(),        // The numbers that a marker counted.
+  skipped: Map<Int, Int> = Map(),   // The numbers that a marker counted, and which note it was.
   maybe_skipped: Set<Int> = Set(),  // Those just before them that had no words to count.
 }
 
@@ -294,7 +306,7 @@ fn Student.read_marker(edit self, count: Int, scene: Scene) {
   starts = starts_of(scene.said[..last], count)
   expect starts.last > @last_place.0
   for number in max(starts.first, @last_place.0 + 1)..starts.last { @maybe_skipped.add(number) }
-  for number in starts.last..=last { @skipped.add(number) }
+  for number in starts.last..=last { @skipped[number] = @note_count }
 
   @last_place = (last, Int.max_value())
 }
@@ -378,10 +390,19 @@ fn check_student(play: Play) {
   student.read(play.display.lines)
   student.reach(play.said.size + 1)
 
+  // A fix of words that they saw reaches them whole, even if they had skipped part of its range.
+  for fix in play.seen_fixes {
+    for number in fix.words.map(word => place_of(word).0) {
+      if student.skipped.get(number) is some(note) and note <= fix.note_count {
+        expect play.said[number - 1].words.all(word => student.speakers.has(word))
+      }
+    }
+  }
+
   // The student has each word under its speaker's name, or a marker in its place.
   for index, said in play.said {
     has_any = said.words.any(word => student.speakers.has(word))
-    if student.skipped.has(index + 1) or student.maybe_skipped.has(index + 1) and not has_any {
+    if (student.skipped.has(index + 1) or student.maybe_skipped.has(index + 1)) and not has_any {
       continue
     }
 
