@@ -34,7 +34,9 @@
   quotes up to two neighboring words, and never quotes across an interruption. Unsent corrections to
   one word are merged.
 - A word or a note that has partly scrolled away is finished before it's corrected.
-- Words that a student skipped aren't corrected for them, and nor is their marker's count.
+- Words that a student skipped aren't corrected for them, and nor is their marker's count. But if a
+  `FIX` covers both those and words that they have, a labeled correction quotes the skipped ones,
+  which are then corrected like any others.
 - A warning gives the age of the oldest unread word, and how many are unread. Deleted words count
   for neither. The next comes once the lag has doubled, or has grown by two minutes, plus the time
   that the warning takes to read.

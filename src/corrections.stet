@@ -2,7 +2,7 @@
 part proofs/corrections
 
 import sorted { SortedMap }
-import ./transcript { Speaker, Transcript, Word, WordRange }
+import ./transcript { Revision, Speaker, Transcript, Word, WordRange }
 
 const max_quoted_words = 12
 const context_words = 2
@@ -12,8 +12,11 @@ pub data Correction { was: Word, now: Word }
 
 pub type Corrections {
   pub readonly seen_count: Int,  // How many of the transcript's revisions have been looked at.
-  // What the reader skipped, in order. It needs no correcting.
-  pub readonly gaps: List<WordRange> = [],
+  pub readonly gaps: List<WordRange> = [],  // What the reader skipped, in order.
+
+  // The skipped words that were fixed together with some that the reader has. Notes quote these,
+  // and the other skipped words need no correcting.
+  recalled: Set<Int> = Set(),
 
   // Each word that changed after it scrolled away, with the revision that holds what the reader
   // was last told of it.
@@ -72,17 +75,24 @@ pub fn Corrections.catch_up(
     if not (old self).owes(number) and @owed.get(number) is some(index) {
       old @seen_count <= index
         and transcript.find_revision(index)?.number == number
-        and every earlier in old @seen_count..index {
+        and (@skips(number) or every earlier in old @seen_count..index {
           transcript.find_revision(earlier)?.number != number
-        }
+        })
     }
   }
 
   var edits = Map<Int, Word>()
   for index in @seen_count..transcript.revision_count() {
-    number = transcript.revision(index).number
-    if number >= next_word or @was_skipped(number) { continue }
-    if number >= first_editable {
+    Revision { number, passage, .. } = transcript.revision(index)
+    if number >= next_word { continue }
+
+    was_skipped = @was_skipped(number)
+    if was_skipped {
+      if passage is some(range) and @has_any(range, next_word) { @recalled.add(number) }
+      if not @recalled.has(number) { continue }
+    }
+
+    if number >= first_editable and not was_skipped {
       edits[number] = transcript.word(number)
     } else if not @owed.has(number) {
       _ = @owed.put(number, index)
@@ -218,7 +228,8 @@ fn Corrections.context(
   var texts = List<Text>()
   for distance in 1..=context_words {
     number = edge + step * distance
-    is_known = 1 <= number < first_editable and not @was_skipped(number) and not @owed.has(number)
+    was_sent = not @was_skipped(number) or @recalled.has(number)
+    is_known = 1 <= number < first_editable and was_sent and not @owed.has(number)
     if not is_known or transcript.word(number).speaker != speaker { break }
     if transcript.interruption_before(max(number, number - step)) is not none { break }
     texts.push(transcript.word(number).text)
@@ -235,6 +246,17 @@ fn surround(before: [Text], text: Str, after: [Text]) -> Text {
 
 fn phrase(first: Str, second: Str) -> Text {
   if first.is_empty() or second.is_empty() { first + second } else { first + " " + second }
+}
+
+// Returns whether the reader has passed any of these words without skipping it.
+fn Corrections.has_any(self, range: WordRange, next_word: Int) -> Bool {
+  var number = range.first
+  for gap in @gaps[@gaps.partition_point(each => each.last < range.first)..] {
+    if gap.first > min(number, range.last) { break }
+    number = gap.last + 1
+  }
+
+  number <= range.last and number < next_word
 }
 
 fn Corrections.was_skipped(self, number: Int) -> Bool {

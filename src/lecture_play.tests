@@ -259,6 +259,7 @@ type Student {
   last_place: (Int, Int) = (0, 0),
   skipped: Map<Int, Int> = Map(),   // The numbers that a marker counted, and which note it was.
   maybe_skipped: Set<Int> = Set(),  // Those just before them that had no words to count.
+  quoted: Set<Int> = Set(),         // The numbers that corrections have quoted.
 }
 
 fn Student.read(edit self, lines: [Line]) {
@@ -337,8 +338,11 @@ fn Student.read_up_to_date(edit self, scene: Scene) {
 
 fn Student.read_correction(edit self, correction: Str) {
   parts = correction.split('"').list()
-  for index in 1..parts.size by 2 { @check_unbroken(parts[index]) }
+  @believe(parts)
+  for index in 1..parts.size by 2 { @read_quotation(parts[index]) }
+}
 
+fn Student.believe(edit self, parts: [Str]) {
   if parts[0].strip_suffix("didnotsay") is some(speaker) { return @forget(speaker, parts[1]) }
   if parts[0].strip_suffix("alsosaid") is some(speaker) { return @learn(speaker, parts[1]) }
 
@@ -348,9 +352,10 @@ fn Student.read_correction(edit self, correction: Str) {
 }
 
 // A quotation has no marker in it, so it can't span an interruption.
-fn Student.check_unbroken(self, quotation: Str) {
+fn Student.read_quotation(edit self, quotation: Str) {
   numbers = words_in(quotation).map(word => place_of(word).0)
   expect not @interruptions.any(next => numbers[0] < next <= numbers[numbers.size - 1])
+  @quoted.extend(numbers)
 }
 
 fn Student.learn(edit self, speaker: Str, text: Str) {
@@ -361,7 +366,16 @@ fn Student.learn(edit self, speaker: Str, text: Str) {
 }
 
 fn Student.forget(edit self, speaker: Str, text: Str) {
-  for word in words_in(text) { expect @speakers.swap_remove(word) == speaker }
+  for word in words_in(text) {
+    (number, _) = place_of(word)
+    believed = @speakers.swap_remove(word)
+    expect believed == speaker
+      or believed is none and @is_in_gap(number) and not @quoted.has(number)
+  }
+}
+
+fn Student.is_in_gap(self, number: Int) -> Bool {
+  @skipped.has(number) or @maybe_skipped.has(number)
 }
 
 // ## The rules
@@ -402,9 +416,7 @@ fn check_student(play: Play) {
   // The student has each word under its speaker's name, or a marker in its place.
   for index, said in play.said {
     has_any = said.words.any(word => student.speakers.has(word))
-    if (student.skipped.has(index + 1) or student.maybe_skipped.has(index + 1)) and not has_any {
-      continue
-    }
+    if student.is_in_gap(index + 1) and not has_any { continue }
 
     for word in said.words { student.forget(squeeze(said.speaker), word) }
   }
@@ -414,7 +426,7 @@ fn check_student(play: Play) {
 
   // What a display can still edit is corrected in place.
   if play.display.scrolled_count == 0 {
-    expect play.display.lines.all(line => line.voice != :note(:correction))
+    expect student.quoted.all(number => student.is_in_gap(number))
   }
 }
 

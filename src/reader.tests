@@ -406,6 +406,32 @@ test "a fix that moves words into a reader's gap doesn't deny that they were sai
   expect hall.notes()[1..] == [`[Correction: Ann said "do not mix", not "um er do not mix"]`]
 }
 
+test "a skipped word is corrected only once a note has quoted it" {
+  var hall = after_a_gap()
+  hall.fix(1, 2, "so now")
+  hall.fix(2, 3, "you must")
+  _ = hall.after(1m)
+  hall.assign(1, 2, "Bob")
+  _ = hall.after(1m)
+  expect hall.notes()[1..] == [
+    `[Correction: Ann said "you must not mix", not "now do not mix"]`,
+    `[Correction: Bob, not Ann, said "you"]`,
+  ]
+}
+
+test "a fix within two gaps that touch isn't sent" {
+  var hall = live(1, 100)
+  for text in ["um", "er"] {
+    hall.say("Ann", text)
+    hall.reader.ask_to_jump(hall.now)
+    _ = hall.after(1m)
+  }
+
+  hall.say("Ann", "sells")
+  hall.fix(1, 3, "so the cells")
+  expect hall.after(1m) == "[Gap: 1 word skipped]|[Gap: 1 word skipped]|>> Ann:|cells"
+}
+
 test "corrections that a reader hasn't been sent yet are merged" {
   var hall = after_scrolling()
   for text in ["shell", "sell"] { hall.fix(3, 3, text) }

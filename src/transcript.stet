@@ -16,8 +16,9 @@ pub data Word { speaker: Speaker, text: Text }
 // Both ends are included.
 pub data WordRange { first: Int, last: Int }
 
-// Records that a correction changed one word.
-pub data Revision { number: Int, was: Word }
+// Records that a correction changed one word. A fix can move words between the numbers in its
+// `passage`, so its revisions make sense only together.
+pub data Revision { number: Int, was: Word, passage: WordRange? = none }
 
 // Why the transcript may lack some of what was said at one place.
 pub type Interruption = disconnected | refused
@@ -231,6 +232,7 @@ pub fn Transcript.fix(edit self, range: WordRange, texts: [Text], now: Monotonic
     if @word(number).speaker != speaker { fail Refusal.mixed_speakers }
   }
 
+  passage: WordRange? = if texts.is_empty() { none } else { range }
   for number in range.first..range.last + 1 {
     invariant records_changes(old self, self)
     invariant every other: Int {
@@ -245,7 +247,7 @@ pub fn Transcript.fix(edit self, range: WordRange, texts: [Text], now: Monotonic
     share = if number == range.last { rest } else { rest.first_items(1) }
     prove share.join(" ").bytes == share_of(texts, range, number)
     prove @lookup(number) == (old self).lookup(number) and @lookup(number)?.word.speaker == speaker
-    @revise(number, Word { speaker, text: share.join(" ") }, now)
+    @revise(number, Word { speaker, text: share.join(" ") }, passage, now)
     prove became(
       (old self).lookup(number),
       @lookup(number),
@@ -287,7 +289,7 @@ pub fn Transcript.assign(edit self, range: WordRange, speaker: Speaker, now: Mon
       became((old self).lookup(done), @lookup(done), speaker, none, now)
     }
 
-    @revise(number, Word { speaker, text: @word(number).text }, now)
+    @revise(number, Word { speaker, text: @word(number).text }, none, now)
   }
 }
 
@@ -302,7 +304,13 @@ fn Transcript.check_range(self, range: WordRange) {
   if @revisions.size() + size > max_revisions { fail Refusal.full }
 }
 
-fn Transcript.revise(edit self, number: Int, take word: Word, now: MonotonicTime) {
+fn Transcript.revise(
+  edit self,
+  number: Int,
+  take word: Word,
+  passage: WordRange?,
+  now: MonotonicTime,
+) {
   proved require 1 <= number <= @words.size()
   claim became(
     (old self).lookup(number),
@@ -325,14 +333,14 @@ fn Transcript.revise(edit self, number: Int, take word: Word, now: MonotonicTime
   } else {
     @revisions.size() == (old @revisions).size() + 1
       and @revisions.get((old @revisions).size())
-        == Revision { number, was: (old self).word(number) }
+        == Revision { number, was: (old self).word(number), passage }
   }
 
   edit entry = @words.get_to_edit(number - 1) else panic("no word has that number")
   if entry.word == word { return }
   @block_counts.at_to_edit(number / block_size) += words_in(word.text) - words_in(entry.word.text)
   entry.changed_at = now
-  @revisions.push_back(Revision { number, was: replace(edit entry.word, word) })
+  @revisions.push_back(Revision { number, was: replace(edit entry.word, word), passage })
   proof blocks_after_change(old @words, @words, number)
 }
 
