@@ -450,3 +450,21 @@ test "a word that has partly scrolled away is finished, and then corrected befor
   expect hall.after(1m)
     == `>> Ann:|mitochondrio|n|[Correction:|Ann said|"cell", not|"mitochondri|on"]|[End of|lecture]`
 }
+
+// Ann has said "w1 w2 w3" and so on, and it has all scrolled away.
+fn after_reading(word_count: Int) -> Hall {
+  var hall = settled(500)
+  hall.say("Ann", List.filled_by(word_count, index => "w{index + 1}").join(" "))
+  expect hall.after(100h).ends_with("w{word_count}")
+  hall
+}
+
+test "a reader can still get to the present after a long passage changes speaker" {
+  var hall = after_reading(3_000)
+  hall.assign(1, 3_000, "Anne")
+  hall.reader.ask_to_jump(hall.now)
+  _ = hall.after(1s)
+  hall.say("Anne", "now")
+  _ = hall.after(1m)
+  expect hall.display.lines.last()?.text == "now"
+}
