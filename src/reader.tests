@@ -468,3 +468,19 @@ test "a reader can still get to the present after a long passage changes speaker
   _ = hall.after(1m)
   expect hall.display.lines.last()?.text == "now"
 }
+
+test "a short command makes a short correction, however many words it covers" (a: u8, b: u8) {
+  var hall = after_reading(1_100)
+  old_count = hall.notes().size
+  (first, last) = (Int(a) + 1, Int(a) + 1 + 3 * Int(b))
+  match each("ASSIGN", "DELETE", "FIX") {
+    "ASSIGN" => hall.assign(first, last, "Bob")
+    "DELETE" => hall.fix(first, last, "")
+    else => hall.fix(first, last, "(music)")
+  }
+
+  _ = hall.after(100h)
+  told = hall.notes()[old_count..].join(" ").replace(`"`, " ")
+  expect told.words().count() <= 40
+  expect told.words().has("w{first}") and told.words().has("w{last}")
+}
