@@ -33,6 +33,8 @@
 - A labeled correction goes ahead of the student's unread words, and doesn't wait to settle. It
   quotes up to two neighboring words, and never quotes across an interruption. Unsent corrections to
   one word are merged.
+- A correction gives new words in full, but more than 20 old ones by their count and their ends, as
+  in `Bob, not Ann, said the 300 words from "…" to "…"`.
 - A word or a note that has partly scrolled away is finished before it's corrected.
 - Words that a student skipped aren't corrected for them, and nor is their marker's count. But if a
   `FIX` covers both those and words that they have, a labeled correction quotes the skipped ones,

@@ -4,7 +4,8 @@ part proofs/corrections
 import sorted { SortedMap }
 import ./transcript { Revision, Speaker, Transcript, Word, WordRange }
 
-const max_quoted_words = 12
+const max_rewritten_words = 12
+const max_passage_size = 100_000  // In bytes. That's about two hours of speech.
 const context_words = 2
 
 // A passage as the reader was given it, and as it should have been.
@@ -163,7 +164,8 @@ pub fn Corrections.take_next(
   }
 }
 
-// Removes the first unbroken run of owed words that had one speaker, and have one now.
+// Removes the first unbroken run of owed words that had one speaker, and have one now. A run can be
+// long if it was only deleted or reassigned, since its note then needn't quote all of it.
 fn Corrections.take_passage(edit self, transcript: Transcript) -> (WordRange, Correction)? {
   claim if result is none {
     @owes_nothing() and (old self).owes_nothing()
@@ -187,8 +189,8 @@ fn Corrections.take_passage(edit self, transcript: Transcript) -> (WordRange, Co
 
   start = try @owed.pop_first()
   var was = copy transcript.revision(start.value).was, now = copy transcript.word(start.key)
-  var last = start.key
-  for number in start.key + 1..start.key + max_quoted_words {
+  var last = start.key, has_same_text = was.text == now.text
+  for number in start.key + 1..transcript.next_number() {
     invariant last == number - 1 and @owed.size < old @owed.size
     invariant was.text.bytes == (old self).told_text(transcript, start.key, last)
     invariant now.text.bytes == true_text(transcript, start.key, last)
@@ -206,9 +208,14 @@ fn Corrections.take_passage(edit self, transcript: Transcript) -> (WordRange, Co
     if told.speaker != was.speaker or word.speaker != now.speaker { break }
     if transcript.interruption_before(number) is not none { break }
 
+    is_rewritten = if has_same_text { word.text != told.text } else { not word.text.is_empty() }
+    if is_rewritten and number - start.key >= max_rewritten_words { break }
+    if was.text.size >= max_passage_size { break }
+
     _ = @owed.remove(number)
-    was.text = phrase(was.text, told.text)
-    now.text = phrase(now.text, word.text)
+    add_words(edit was.text, told.text)
+    add_words(edit now.text, word.text)
+    has_same_text = has_same_text and word.text == told.text
     last = number
   }
 
@@ -241,11 +248,15 @@ fn Corrections.context(
 fn surround(before: [Text], text: Str, after: [Text]) -> Text {
   claim result.bytes.contains(text.bytes)
 
-  phrase(phrase(before.join(" "), text), after.join(" "))
+  var phrase = before.join(" ")
+  add_words(edit phrase, text)
+  add_words(edit phrase, after.join(" "))
+  phrase
 }
 
-fn phrase(first: Str, second: Str) -> Text {
-  if first.is_empty() or second.is_empty() { first + second } else { first + " " + second }
+fn add_words(edit phrase: Text, words: Str) {
+  if not phrase.is_empty() and not words.is_empty() { phrase.push(' ') }
+  phrase.add(words)
 }
 
 // Returns whether the reader has passed any of these words without skipping it.

@@ -16,12 +16,13 @@ const paddings: List<Text> = ["", "ww", "細胞細胞細胞", "wwwwwwwwwwwwwwwww
 const paces: List<Pace> = [30, 60, 120, 200, 700, 1_000]
 
 type Few = Int where 0 <= it <= 5
+type Extra = Int where 0 <= it <= 40
 
 // A correction starts `back` words from the latest, and covers `extra` more than one.
 type Step =
-  | say(speaker: Few, count: Few, padding: Few)
-  | fix(back: u8, extra: Few, count: Few, padding: Few)
-  | assign(back: u8, extra: Few, speaker: Few)
+  | say(speaker: Few, extra: Extra, padding: Few)
+  | fix(back: u8, extra: Extra, count: Few, padding: Few)
+  | assign(back: u8, extra: Extra, speaker: Few)
   | wait(seconds: Few)
   | jump
   | ask_position
@@ -78,7 +79,7 @@ fn display_for(profile: Profile) -> Display {
 
 fn Play.run(edit self, step: Step) {
   match step {
-    :say(speaker, count, padding) => for _ in 0..=count {
+    :say(speaker, extra, padding) => for _ in 0..=extra {
       words: List<Text> = [@new_word(@said.size + 1, padding)]
       said = Said { speaker: names[speaker % 3], words, said_at: @now, changed_at: @now }
       _ = @transcript.say(said.speaker, said.words, @now)
@@ -137,7 +138,7 @@ fn Play.new_word(edit self, number: Int, padding: Few) -> Text {
   "{number}x{@serial}{paddings[padding % 4]}."
 }
 
-fn Play.range(self, back: u8, extra: Few) -> WordRange? {
+fn Play.range(self, back: u8, extra: Extra) -> WordRange? {
   if @said.is_empty() { return none }
   first = @said.size - back % @said.size
   WordRange { first, last: min(first + extra, @said.size) }
@@ -337,9 +338,25 @@ fn Student.read_up_to_date(edit self, scene: Scene) {
 }
 
 fn Student.read_correction(edit self, correction: Str) {
-  parts = correction.split('"').list()
+  in_full = @spell_out(correction)
+  parts = in_full.split('"').list()
   @believe(parts)
   for index in 1..parts.size by 2 { @read_quotation(parts[index]) }
+}
+
+// Replaces `the 30 words from "…" to "…"` with a quotation of the words that the student remembers.
+fn Student.spell_out(self, correction: Str) -> Text {
+  (opening, some(ends)) = correction.cut_text("wordsfrom") else return correction
+  (start, some(count)) = opening.cut_text("the") else panic("a passage has no count")
+  var words = words_in(ends.replace(`"to"`, "").replace(`"`, ""))
+  (first, last) = (place_of(words[0]), place_of(words[words.size - 1]))
+  for word, _ in @speakers {
+    if first < place_of(word) < last { words.push_unique(word) }
+  }
+
+  has_gap = @skipped.any((number, _) => first.0 <= number <= last.0 and not @quoted.has(number))
+  expect if has_gap { words.size <= number_in(count) } else { words.size == number_in(count) }
+  "{start}\"{words.sorted_by(word => place_of(word)).join("")}\""
 }
 
 fn Student.believe(edit self, parts: [Str]) {
@@ -436,6 +453,12 @@ fn each_mode() -> Mode {
 
 test "a student ends up with what was said, and by whom" (steps: List<Step>) {
   check_lecture(steps, each_mode(), each(8, 30))
+}
+
+test "a student ends up with what was said after a long speech" (steps: List<Step>) {
+  speech: List<Step> = [:change_pace(5), :say(0, 40, 0), :wait(5)]
+  correction = each(Step.assign(35, 30, 1), Step.fix(35, 30, 0, 0), Step.fix(35, 30, 2, 0))
+  check_lecture(speech + [correction] + steps, each_mode(), 30)
 }
 
 // Generated lists are short, so few of them scroll far or correct a word several times.

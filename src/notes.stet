@@ -2,6 +2,9 @@
 // reader's pace, perhaps on a few braille cells.
 import ./transcript { Interruption, Word }
 
+const max_repeated_words = 20
+const end_words = 4
+
 pub const ended = "[End of lecture]"
 pub const up_to_date = "[Up to date]"
 
@@ -20,19 +23,28 @@ pub fn behind(lag: Duration, word_count: Int) -> Text {
 
 pub fn correction(was: Word, now: Word) -> Text {
   change = if now.text.is_empty() {
-    "{was.speaker} did not say {quoted(was)}"
+    "{was.speaker} did not say {repeated(was.text)}"
   } else if was.text.is_empty() {
-    "{now.speaker} also said {quoted(now)}"
+    "{now.speaker} also said {quoted(now.text)}"
   } else {
     wrong_speaker = if was.speaker == now.speaker { "" } else { ", not {was.speaker}," }
-    wrong_text = if was.text == now.text { "" } else { ", not {quoted(was)}" }
-    "{now.speaker}{wrong_speaker} said {quoted(now)}{wrong_text}"
+    new_text = if was.text == now.text { "" } else { "{quoted(now.text)}, not " }
+    "{now.speaker}{wrong_speaker} said {new_text}{repeated(was.text)}"
   }
 
   "[Correction: {change}]"
 }
 
-fn quoted(word: Word) -> Text { "\"{word.text}\"" }
+fn quoted(text: Str) -> Text { "\"{text}\"" }
+
+// The ends of a long passage are enough to tell a reader which one is meant.
+fn repeated(text: Str) -> Text {
+  all = text.words().list()
+  if all.size <= max_repeated_words { return quoted(text) }
+
+  (start, end) = (all.first_items(end_words).join(" "), all.last_items(end_words).join(" "))
+  "the {words(all.size)} from {quoted(start)} to {quoted(end)}"
+}
 
 fn words(count: Int) -> Text { count.with_noun("word", "words") }
 

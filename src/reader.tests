@@ -467,6 +467,20 @@ test "a reader can still get to the present after a long passage changes speaker
   hall.say("Anne", "now")
   _ = hall.after(1m)
   expect hall.display.lines.last()?.text == "now"
+
+  passage = `the 3,000 words from "w1 w2 w3 w4" to "w2997 w2998 w2999 w3000"`
+  expect hall.notes().has("[Correction: Anne, not Ann, said {passage}]")
+}
+
+test "a fix within a long passage that changes speaker gets a note of its own" {
+  var hall = after_reading(32)
+  hall.assign(1, 32, "Bob")
+  hall.fix(31, 31, "new")
+  _ = hall.after(1h)
+  expect hall.notes() == [
+    `[Correction: Bob, not Ann, said the 30 words from "w1 w2 w3 w4" to "w27 w28 w29 w30"]`,
+    `[Correction: Bob, not Ann, said "new w32", not "w31 w32"]`,
+  ]
 }
 
 test "a short command makes a short correction, however many words it covers" (a: u8, b: u8) {
