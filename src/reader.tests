@@ -236,6 +236,17 @@ test "a longer correction doesn't scroll itself away before it can be read" {
   expect hall.after(1ms) == ">> Ann:|the nucleus|is"
 }
 
+test "words that a correction puts on display get time to be read" {
+  var hall = live(1, 99)
+  hall.say("Ann", "(inaudible)")
+  _ = hall.after(10s)
+  hall.fix(1, 1, "cell ".repeat(20))
+  _ = hall.after(10s)
+  hall.say("Ann", "next")
+  expect hall.after(9999ms).ends_with("cell")
+  expect hall.after(1ms).ends_with("|next")
+}
+
 test "labels come and go as words on display change speaker" {
   var hall = live(9, 20)
   hall.say("Ann", "so why well")
