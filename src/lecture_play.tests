@@ -175,11 +175,7 @@ fn Play.correct(edit self, number: Int, take said: Said) {
 fn Play.wait(edit self, time: Duration) {
   end = @now + time
   loop {
-    for update in @reader.advance(@transcript, @now) {
-      @display.apply(update)
-      if update is :line(_, line) { @watch(line) }
-    }
-
+    @take_turn()
     idle = @reader.idle_time(@transcript, @now)
     if idle > end - @now { break }
     @now += idle
@@ -188,10 +184,45 @@ fn Play.wait(edit self, time: Duration) {
   @now = end
 }
 
+fn Play.take_turn(edit self) {
+  var seen = @words_in_view()
+  for update in @reader.advance(@transcript, @now) {
+    if update is :line(_, line) {
+      @read_edits(seen)
+      @display.apply(update)
+      @watch(line)
+      seen = @words_in_view()
+    } else {
+      @display.apply(update)
+    }
+  }
+
+  @read_edits(seen)
+}
+
+fn Play.words_in_view(self) -> Set<Text> {
+  text = @display.lines[@display.scrolled_count..].map(line => line.text).join(" ")
+  Set.of(text.words().map(word => copy word))
+}
+
+// Words that an edit brings take time to read too, but no more can be unread than is in view.
+fn Play.read_edits(edit self, seen: Set<Text>) {
+  in_view = @words_in_view()
+  if in_view == seen { return }
+
+  @next_line_at = min(
+    max(@next_line_at, @now) + @time_for(in_view.difference(seen).keys().join(" ")),
+    @now + @time_for(in_view.keys().join(" ")),
+  )
+}
+
+fn Play.time_for(self, text: Str) -> Duration {
+  1m * text.words().list().sum(word => unicode.display_width(word).ceil_div(12)) / @profile.pace
+}
+
 fn Play.watch(edit self, line: Line) {
   expect @now >= @next_line_at
-  word_count = line.text.words().list().sum(word => unicode.display_width(word).ceil_div(12))
-  @next_line_at = @now + 1m * word_count / @profile.pace
+  @next_line_at = @now + @time_for(line.text)
 
   if @settle_time > 0s and line.voice is :speech(speaker) { @watch_settled(speaker, line.text) }
 
