@@ -27,7 +27,7 @@
   that's wider than the display is cut, with no hyphen. Lectures' names ignore case.
 - Labels and notes take reading time too. A word counts once for each 12 columns, or part of them.
 - On a live display, words join the bottom line as soon as they're said. After a correction in
-  place, nothing scrolls for the time that five words take to read.
+  place, its new words get their reading time, and nothing scrolls for at least five words' time.
 - A correction restarts a word's time to settle, and `END` settles the words that aren't laid out
   yet. A settled line of speech waits up to five seconds for words that would fill it.
 - A labeled correction goes ahead of the student's unread words, and doesn't wait to settle. It

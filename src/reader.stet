@@ -226,10 +226,14 @@ fn Reader.apply_revisions(
   edits = @corrections.catch_up(transcript, @screen.page.first_editable, @next_word)
   if edits.is_empty() { return }
 
+  before = @screen.text_in_view()
   @screen.page.revise(edits)
   @screen.redraw(edit updates)
   match @mode {
-    :live(_) => @reading_until = max(@reading_until, now + rereading_time(@pace))
+    :live(_) => {
+      time = rereading_time(before, @screen.text_in_view(), max(@reading_until - now, 0s), @pace)
+      @reading_until = max(@reading_until, now + time)
+    }
     :settled(after) => @page_settles_at = now + after
   }
 }

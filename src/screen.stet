@@ -83,6 +83,8 @@ pub fn Screen.new(width: Width, editable_rows: EditableRows) -> Screen {
 // The number of rows that are laid out but haven't been sent.
 pub fn Screen.waiting_rows(self) -> Int { @page.rows.size - @sent.size }
 
+pub fn Screen.text_in_view(self) -> Text { @sent.map(line => line.text).join(" ") }
+
 pub fn Screen.send_next_row(edit self, edit updates: List<Update>) -> Line {
   require @waiting_rows() > 0
   proved require @is_faithful()
