@@ -37,3 +37,8 @@ test "a row has room only for its own speaker's words" {
   expect not page.has_room_for(Word { speaker: "Ann", text: "die" })
   expect not page.has_room_for(Word { speaker: "Bob", text: "do" })
 }
+
+test "words that take no columns don't all go on one row" {
+  word = "\u{301}".repeat(1_000)
+  expect page_of(500, [("Ann", "{word} ".repeat(4))]).rows.map(row => row.pieces.size) == [1, 2, 2]
+}
