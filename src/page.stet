@@ -30,6 +30,9 @@ pub type Page {
   claim every row in @rows { wrap.fits(row.line.text, @width) }
   claim all_fit(content_of(@rows), @width)
 
+  // No row is costly to measure or to send, whatever characters it has.
+  claim every row in @rows { row.line.text.size <= 4_096 }
+
   // Speech is always directly below its speaker's label, or below more of their speech.
   claim every index, row in @rows {
     may_follow(row.line.voice, if index == 0 { @above } else { @rows[index - 1].line.voice })
