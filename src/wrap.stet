@@ -1,9 +1,14 @@
 // Fits text to a display's width, which is measured in terminal columns.
 import unicode
 
+// In bytes. Some characters take no columns, so a width alone doesn't limit a line.
+const max_line_size = 4_096
+
 pub type Width = Int where 8 <= it <= 500
 
-pub fn fits(text: Str, width: Width) -> Bool { unicode.display_width(text) <= width }
+pub fn fits(text: Str, width: Width) -> Bool {
+  text.size <= max_line_size and unicode.display_width(text) <= width
+}
 
 // Returns the words of `text`, with any that's wider than the display cut into parts. No hyphen is
 // added, since it would change a formula or an address.
