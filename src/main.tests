@@ -143,6 +143,16 @@ test "a student can change pace, and captions go on while the command is half ty
   })
 }
 
+test "a stray key doesn't end a student's captions" {
+  with_lecture(() => {
+    expect send("sam", "READ bio live") == "OK"
+    _ = write_bytes("sam", "J", 100ms)
+    wait(2m, jumps: 10)
+    expect send("cora", "SAY cells") == "OK 1-1"
+    expect receive("sam", 2s) == ["LINE 1 speaker >> Ann:", "LINE 2 speech cells"]
+  })
+}
+
 test "a student's endless line ends the connection" {
   with_lecture(() => {
     expect send("sam", "READ bio live") == "OK"
