@@ -153,6 +153,19 @@ test "a stray key doesn't end a student's captions" {
   })
 }
 
+test "a client can pause anywhere in a command, but not in its first line" {
+  with_lecture(() => {
+    expect send("sam", "READ bio live") == "OK"
+    (client, command) = each(("sam", "PACE 100"), ("cora", "SPEAKER Bo"))
+    at = each(0..=command.size)
+    _ = write_bytes(client, command[..at], 100ms)
+    _ = write_bytes("stranger", "READ", 100ms)
+    wait(1h, jumps: 10)
+    expect send(client, command[at..]) == "OK"
+    expect receive("stranger", 1s) == ["BYE idle"]
+  })
+}
+
 test "a student's endless line ends the connection" {
   with_lecture(() => {
     expect send("sam", "READ bio live") == "OK"
