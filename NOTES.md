@@ -47,3 +47,4 @@
 - If a captioner leaves without `END`, or replaces her connection, students get
   `[Gap: captioner disconnected]` at that place in the lecture.
 - An ended lecture can still be joined, until it expires or its name is used again.
+- A client gets `BYE idle` only for a minute's silence before its first line is complete.

@@ -20,8 +20,10 @@ pub fn handle_connection(edit connection: listener.Connection, tokens: config.To
   line = connection.read_line(protocol.max_line_size)
   greeting = protocol.parse_greeting(line) catch refusal { return connection.send(refusal.reply()) }
 
-  // A lecture can be silent for a long time. TCP keepalive drops a client that has vanished.
+  // A client can be silent for a long time, even partway through a line. TCP keepalive drops one
+  // that has vanished.
   connection.idle_timeout = forever
+  connection.read_timeout = forever
   match greeting {
     :caption(lecture, token) => captioner.serve(edit connection, lecture, token, tokens)
     :read(lecture, profile) => student.serve(edit connection, lecture, profile)
