@@ -85,10 +85,22 @@ pub fn Reader.new(profile: Profile, transcript: Transcript, now: MonotonicTime) 
   reader
 }
 
-pub fn Reader.ask_position(edit self) { @wants_position = true }
+pub fn Reader.ask_position(edit self) {
+  claim identical(self, Reader { ..old self, wants_position: true })
+
+  @wants_position = true
+}
 
 // The jump is made once the rows that are already laid out have been sent.
 pub fn Reader.ask_to_jump(edit self, now: MonotonicTime) {
+  // Asking doesn't move the reader, so all that's proved of a turn still holds for the next.
+  claim identical(self, Reader {
+    ..old self,
+    wants_jump: true,
+    wants_position: @wants_position,
+    reading_until: @reading_until,
+  })
+
   @wants_jump = true
   @wants_position = true  // That's the answer if there's nothing to skip.
   @reading_until = now
@@ -113,6 +125,7 @@ pub fn Reader.advance(edit self, transcript: Transcript, now: MonotonicTime) -> 
   }
 
   claim @marks_any_gap(old self, transcript)
+  claim old @wants_jump or not @wants_jump  // Only the student can ask for one.
 
   // What has scrolled away stays as it was, and no note is lost.
   claim @keeps_all_before(old self, min(old @screen.page.first_editable, old @next_word))
