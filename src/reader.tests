@@ -219,6 +219,14 @@ fn Hall.assign(edit self, first: Int, last: Int, speaker: Str) {
   @transcript.assign(WordRange { first, last }, speaker, @now)
 }
 
+fn Hall.correct(edit self, command: Str, first: Int, last: Int) {
+  match command {
+    "ASSIGN" => @assign(first, last, "Bob")
+    "DELETE" => @fix(first, last, "")
+    else => @fix(first, last, "(music)")
+  }
+}
+
 test "a shorter correction wraps the lines again, and drops one that's left over" {
   var hall = live(3, 16)
   hall.say("Ann", "the might a chondria")
@@ -430,6 +438,19 @@ test "a skipped word is corrected only once a note has quoted it" {
   ]
 }
 
+test "no command recalls more than 2,000 skipped words" {
+  var hall = live(3, 100)
+  count = each(2_000, 2_001, 10_000)
+  hall.say("Ann", "um ".repeat(count - 1))
+  hall.reader.ask_to_jump(hall.now)
+  _ = hall.after(1m)
+  hall.say("Ann", "so")
+  _ = hall.after(1m)
+  command = each("ASSIGN", "DELETE", "FIX")
+  hall.correct(command, 1, count)
+  expect hall.after(1m).contains("[Correction") == (command == "FIX" and count <= 2_000)
+}
+
 test "a fix within two gaps that touch isn't sent" {
   var hall = live(1, 100)
   for text in ["um", "er"] {
@@ -498,12 +519,7 @@ test "a short command makes a short correction, however many words it covers" (a
   var hall = after_reading(1_100)
   old_count = hall.notes().size
   (first, last) = (Int(a) + 1, Int(a) + 1 + 3 * Int(b))
-  match each("ASSIGN", "DELETE", "FIX") {
-    "ASSIGN" => hall.assign(first, last, "Bob")
-    "DELETE" => hall.fix(first, last, "")
-    else => hall.fix(first, last, "(music)")
-  }
-
+  hall.correct(each("ASSIGN", "DELETE", "FIX"), first, last)
   _ = hall.after(100h)
   told = hall.notes()[old_count..].join(" ").replace(`"`, " ")
   expect told.words().count() <= 40
