@@ -37,8 +37,8 @@
   in `Bob, not Ann, said the 300 words from "…" to "…"`.
 - A word or a note that has partly scrolled away is finished before it's corrected.
 - Words that a student skipped aren't corrected for them, and nor is their marker's count. But if a
-  `FIX` covers both those and words that they have, a labeled correction quotes the skipped ones,
-  which are then corrected like any others.
+  `FIX` of up to 2,000 words covers both those and words that they have, a labeled correction quotes
+  the skipped ones, which are then corrected like any others.
 - A warning gives the age of the oldest unread word, and how many are unread. Deleted words count
   for neither. The next comes once the lag has doubled, or has grown by two minutes, plus the time
   that the warning takes to read.

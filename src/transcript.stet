@@ -8,6 +8,9 @@ const max_words = 200_000  // About twenty hours of speech.
 const max_revisions = 200_000
 const block_size = 256
 
+// A longer fix is mostly a deletion, since a command has room for only about this many words.
+const max_passage_words = 2_000
+
 pub type Speaker = Text where 1 <= it.size <= 100
 
 // A correction can leave a word's text empty, or put several words in it.
@@ -232,7 +235,8 @@ pub fn Transcript.fix(edit self, range: WordRange, texts: [Text], now: Monotonic
     if @word(number).speaker != speaker { fail Refusal.mixed_speakers }
   }
 
-  passage: WordRange? = if texts.is_empty() { none } else { range }
+  is_deletion = texts.is_empty() or range.last - range.first >= max_passage_words
+  passage: WordRange? = if is_deletion { none } else { range }
   for number in range.first..range.last + 1 {
     invariant records_changes(old self, self)
     invariant every other: Int {
