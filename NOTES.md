@@ -8,6 +8,20 @@
   restart ends every lecture.
 - **Who may read?** A captioner needs a token. A student needs only the lecture's name, so a private
   lecture needs a name that's hard to guess.
+- **Should students have a quota?** They have none, since a whole hall may share an address. So one
+  machine on a private network can take every connection, and a captioner then gets `BYE full`. All
+  lectures also share one core, where 300 displays of 2,000 words make a `FIX` take half a second.
+  The alternatives are a limit for each address, or tokens for students.
+- **May a word be broken off?** One that has partly scrolled away is finished before a correction or
+  a `JUMP`. But a Chinese sentence is one word, and so is all that a `FIX` puts under one number. So
+  several lines can still go out under Ann's name after an `ASSIGN` to Bob, with the correction
+  after them. The alternative is to stop partway, with a marker.
+- **Should a lecture wait for its last reader?** It expires two hours after its captioner leaves.
+  Anyone still reading gets `BYE expired` and no marker on their display, much as in a shutdown.
+  Waiting would let any student keep a lecture in memory.
+- **Should a student be able to resume?** One who reconnects is a new reader, and gets no
+  corrections to what they read before, unless `back` covers it. Resuming needs a way to tell the
+  broker what they have.
 
 ## Rules that must always hold
 1. No line is wider than my display, whether it's speech, a speaker's name or a note.
@@ -43,7 +57,7 @@
   for neither. The next comes once the lag has doubled, or has grown by two minutes, plus the time
   that the warning takes to read.
 - `JUMP` first finishes the rows that are laid out, such as the rest of a note or of a long word.
-  For a settled reader, it keeps the words that were said too recently to have settled.
+  For a settled reader, it keeps the words that were said within the settling time, even after `END`.
 - If a captioner leaves without `END`, or replaces her connection, students get
   `[Gap: captioner disconnected]` at that place in the lecture.
 - An ended lecture can still be joined, until it expires or its name is used again.
