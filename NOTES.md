@@ -1,28 +1,5 @@
 # Notes
 
-## Open questions
-- **How wide is text in braille?** The broker measures print, in terminal columns, and leaves
-  translation to the student's screen reader. If a braille code takes more cells than the print
-  does, as with capital and number signs, the student has to ask for a smaller width.
-- **Should a lecture be recorded?** SPEC.md doesn't ask for it, so nothing is written to disk, and a
-  restart ends every lecture.
-- **Who may read?** A captioner needs a token. A student needs only the lecture's name, so a private
-  lecture needs a name that's hard to guess.
-- **Should students have a quota?** They have none, since a whole hall may share an address. So one
-  machine on a private network can take every connection, and a captioner then gets `BYE full`. All
-  lectures also share one core, where 300 displays of 2,000 words make a `FIX` take half a second.
-  The alternatives are a limit for each address, or tokens for students.
-- **May a word be broken off?** One that has partly scrolled away is finished before a correction or
-  a `JUMP`. But a Chinese sentence is one word, and so is all that a `FIX` puts under one number. So
-  several lines can still go out under Ann's name after an `ASSIGN` to Bob, with the correction
-  after them. The alternative is to stop partway, with a marker.
-- **Should a lecture wait for its last reader?** It expires two hours after its captioner leaves.
-  Anyone still reading gets `BYE expired` and no marker on their display, much as in a shutdown.
-  Waiting would let any student keep a lecture in memory.
-- **Should a student be able to resume?** One who reconnects is a new reader, and gets no
-  corrections to what they read before, unless `back` covers it. Resuming needs a way to tell the
-  broker what they have.
-
 ## Rules that must always hold
 1. No line is wider than my display, whether it's speech, a speaker's name or a note.
 2. I get every word, in order, unless a marker stands where words were skipped.
@@ -33,6 +10,12 @@
 6. Only my lecture's captioner can put words in it.
 
 ## Other rules
+- Width is in print columns, and braille translation is the screen reader's job.
+- Nothing is written to disk, so a restart ends every lecture.
+- A lecture's name is all that a student needs, and there's no quota for an address.
+- A lecture expires two hours after its captioner leaves, whoever is still reading.
+- A student who sends a new `READ` is a new reader, and gets no corrections to what they read
+  before.
 - A speaker's label has lines of its own, and is repeated when speech resumes after any note.
 - A refused `SPEAKER` leaves no speaker, so `SAY` is refused until another is accepted.
 - If a `SAY`'s words are refused, students get `[Gap: words may be missing]` in their place. It
