@@ -269,6 +269,22 @@ test "a captioner can reassign and delete words, and a refused correction change
   })
 }
 
+const forty_words = List.filled_by(40, index => "w{index + 1}").join(" ")
+
+test "a student who is partway through a word hears of its new speaker before any more of it" {
+  with_lecture(() => {
+    expect send("sam", "READ bio settled width=20 pace=120 settle=1") == "OK"
+    expect send("cora", "SAY x\nFIX 1 {forty_words}") == "OK 1-1\nOK"
+    expect receive("sam", 3s) == ["LINE 1 speaker >> Ann:", "LINE 2 speech w1 w2 w3 w4 w5 w6 w7"]
+    expect send("cora", "ASSIGN 1 Bob") == "OK"
+    expect receive("sam", 1s) == []
+
+    lines = receive("sam", 1m)
+    expect lines[0] == "LINE 3 correction [Correction: Bob,"
+    expect lines[5..7] == ["LINE 8 speaker >> Bob:", "LINE 9 speech w8 w9 w10 w11 w12"]
+  })
+}
+
 test "students who join while words are said and corrected all end up with the correction" {
   with_lecture(() => {
     clients = [

@@ -483,10 +483,14 @@ test "a word that has partly scrolled away is finished, and then corrected befor
     == `>> Ann:|mitochondrio|n|[Correction:|Ann said|"cell", not|"mitochondri|on"]|[End of|lecture]`
 }
 
+fn numbered(first: Int, last: Int) -> Text {
+  List.filled_by(last - first + 1, index => "w{first + index}").join(" ")
+}
+
 // Ann has said "w1 w2 w3" and so on, and it has all scrolled away.
 fn after_reading(word_count: Int) -> Hall {
   var hall = settled(500)
-  hall.say("Ann", List.filled_by(word_count, index => "w{index + 1}").join(" "))
+  hall.say("Ann", numbered(1, word_count))
   expect hall.after(100h).ends_with("w{word_count}")
   hall
 }
@@ -524,4 +528,71 @@ test "a short command makes a short correction, however many words it covers" (a
   told = hall.notes()[old_count..].join(" ").replace(`"`, " ")
   expect told.words().count() <= 40
   expect told.words().has("w{first}") and told.words().has("w{last}")
+}
+
+// ## Words that change partway through
+
+const all_forty = `the 40 words from "w1 w2 w3 w4" to "w37 w38 w39 w40"`
+
+fn Hall.read_until(edit self, text: Str) {
+  for _ in 0..1_000 {
+    if @after(100ms).ends_with(text) { return }
+  }
+
+  panic("that line never came")
+}
+
+// Returns all that comes after the lines that the display has now, without their breaks, and
+// without any warnings.
+fn Hall.rest(edit self) -> Text {
+  count = @display.lines.size
+  _ = @after(1h)
+  @display.lines[count..]
+    .filter(line => line.voice != :note(:status))
+    .map(line => copy line.text)
+    .join(" ")
+}
+
+// Ann's first word has become forty, and the reader has just been sent those up to `last`.
+fn partway(mode: Mode, last: Str) -> Hall {
+  var hall = Hall(Profile { mode, width: 20, pace: 120 })
+  hall.say("Ann", "x")
+  hall.fix(1, 1, numbered(1, 40))
+  hall.read_until(last)
+  hall
+}
+
+test "the rest of a word that changes speaker follows the correction, under the new name" {
+  (mode, count) = each((Mode.settled(1s), 7), (Mode.live(2), 17))
+  var hall = partway(mode, "w{count}")
+  before = copy hall.display.lines
+  hall.assign(1, 1, "Bob")
+  expect hall.rest()
+    == "[Correction: Bob, not Ann, said {all_forty}] >> Bob: {numbered(count + 1, 40)}"
+  expect hall.display.lines[..before.size] == before
+}
+
+test "a sentence without spaces changes speaker partway too" {
+  var hall = Hall(Profile { mode: :settled(1s), width: 20, pace: 60 })
+  hall.say("Ann", "今天我们来看细胞如何制造能量线粒体从糖酵解得到丙酮酸")
+  hall.read_until("今天我们来看细胞如何")
+  hall.assign(1, 1, "Bob")
+  expect hall.rest().starts_with("[Correction: Bob, not Ann, said")
+  expect hall.after(0s).ends_with(`"]|>> Bob:|制造能量线粒体从糖酵|解得到丙酮酸`)
+}
+
+test "the rest of a word that's fixed or deleted is never sent" {
+  var hall = partway(:settled(1s), "w7")
+  (text, change) = each(("", "did not say"), ("do not mix", `said "do not mix", not`))
+  hall.fix(1, 1, text)
+  expect hall.rest() == "[Correction: Ann {change} {all_forty}]"
+}
+
+test "a word that's changed back before its next line is due goes on as it was" {
+  var hall = partway(:settled(1s), "w7")
+  hall.correct(each("ASSIGN", "DELETE", "FIX"), 1, 1)
+  _ = hall.after(1s)
+  hall.assign(1, 1, "Ann")
+  hall.fix(1, 1, numbered(1, 40))
+  expect hall.rest() == numbered(8, 40)
 }
