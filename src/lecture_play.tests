@@ -32,7 +32,8 @@ type Step =
 
 data Said { speaker: Text, words: List<Text>, said_at: MonotonicTime, changed_at: MonotonicTime }
 
-// The lecture as it stood when a note first appeared. `present` is where a jump would lead.
+// The lecture as it stood when a marker or a status first appeared. `present` is where a jump would
+// lead.
 data Scene {
   said: List<Said>,
   now: MonotonicTime,
@@ -40,7 +41,7 @@ data Scene {
   needs_marker: Bool = false,
 }
 
-// A fix of words that the student had seen some of, and how many notes they had by then.
+// A fix of words that the student had seen some of, and how many scenes there were by then.
 data SeenFix { words: List<Text>, note_count: Int }
 
 type Play {
@@ -53,7 +54,8 @@ type Play {
   reader: Reader,
   settle_time: Duration,
   display: Display,
-  scenes: List<Scene> = [],  // One for each note.
+  scenes: List<Scene> = [],             // One for each note but the corrections.
+  shown: Map<Int, List<Text>> = Map(),  // Each number's words, when any were last shown as speech.
   seen_fixes: List<SeenFix> = [],
   last_begun: Int = 0,  // The last number of which a settled display has been sent any part.
   now: MonotonicTime,
@@ -191,9 +193,11 @@ fn Play.take_turn(edit self) {
       @read_edits(seen)
       @display.apply(update)
       @watch(line)
+      @watch_speech(@display.lines.size - 1, Set())
       seen = @words_in_view()
     } else {
       @display.apply(update)
+      if update is :change(number, _) { @watch_speech(number - 1, seen) }
     }
   }
 
@@ -227,9 +231,34 @@ fn Play.watch(edit self, line: Line) {
   if @settle_time > 0s and line.voice is :speech(speaker) { @watch_settled(speaker, line.text) }
 
   // A correction in place can push a note off the display, and then it's sent a second time.
-  if starts_note(line) and @display.lines.count(starts_note) > @scenes.size {
+  if needs_scene(line) and @display.lines.count(needs_scene) > @scenes.size {
     @scenes.push(Scene { said: @said, now: @now, present: @now - @settle_time })
   }
+}
+
+// Whatever speech a line brings into view is true at that moment, down to the last part of a word.
+fn Play.watch_speech(edit self, index: Int, seen: Set<Text>) {
+  line = copy @display.lines[index]
+  :speech(speaker) = line.voice else return
+  for part in line.text.words() {
+    so_far = with_earlier_parts(part, @display.lines[..index])
+    number = number_in(so_far.cut('x').0)
+    said = @said[number - 1]
+    is_current = said.words.any(word => word.starts_with(so_far))
+    if is_current { @shown[number] = said.words }
+    if seen.has(part) { continue }
+
+    expect said.speaker == speaker
+    expect is_current
+  }
+}
+
+// Only the first part of a word that was cut has its `x`.
+fn with_earlier_parts(part: Str, above: [Line]) -> Text {
+  if part.has('x') { return part }
+  index = above.find_last_where(is_speech) else panic("a word has no beginning")
+  earlier = above[index].text.words().last() else panic("a line is blank")
+  with_earlier_parts(earlier, above[..index]) + part
 }
 
 // A settled display is sent a word only as it now stands, and once it has stood for long enough.
@@ -246,7 +275,9 @@ fn Play.watch_settled(edit self, speaker: Str, text: Str) {
 
 fn is_speech(line: Line) -> Bool { line.voice is :speech(_) }
 
-fn starts_note(line: Line) -> Bool { line.text.starts_with("[") }
+fn needs_scene(line: Line) -> Bool {
+  line.text.starts_with("[") and line.voice != :note(:correction)
+}
 
 // ## The student
 
@@ -284,6 +315,9 @@ fn starts_of(said: [Said], count: Int) -> WordRange {
 type Student {
   scenes: List<Scene>,
   interruptions: Set<Int>,
+  shown: Map<Int, List<Text>>,
+  begun: Text = "",   // The first word under the number that they're reading.
+  unread: Text = "",  // The rest of that number's text, without its spaces.
   note_count: Int = 0,
   unbroken_from: Int? = 0,            // The last word's number, unless a gap has been marked since.
   speakers: Map<Text, Text> = Map(),  // Who said each word.
@@ -303,10 +337,30 @@ fn Student.read(edit self, lines: [Line]) {
     } else if text.starts_with(">>") {
       @label = text.trim_prefix(">>").trim_suffix(":")
     } else {
-      for word in words_in(text) { @read_word(word) }
+      for line in block {
+        for part in line.text.words() { @read_part(part) }
+      }
     }
   }
 }
+
+// A correction can quote all of a number's words once they've begun, so the student is credited
+// with them then. The rest has to follow, once and under the name that they've last been told,
+// unless a correction withdraws it.
+fn Student.read_part(edit self, part: Str) {
+  if not @awaits_more() {
+    words = copy @shown[number_in(part.cut('x').0)]
+    for word in words { @read_word(word) }
+
+    @begun = words[0]
+    @unread = words.join("")
+  }
+
+  expect @speakers.get(@begun) == @label and @unread.starts_with(part)
+  @unread = copy @unread[part.size..]
+}
+
+fn Student.awaits_more(self) -> Bool { not @unread.is_empty() and @speakers.has(@begun) }
 
 fn Student.read_word(edit self, word: Str) {
   place = place_of(word)
@@ -323,6 +377,9 @@ fn Student.reach(edit self, number: Int) {
 }
 
 fn Student.read_note(edit self, note: Str) {
+  if note.strip_prefix("[Correction:") is some(correction) { return @read_correction(correction) }
+
+  expect not @awaits_more()
   scene = copy @scenes[@note_count]
   @note_count += 1
   if note.starts_with("[Gap:") { @unbroken_from = none }
@@ -330,7 +387,6 @@ fn Student.read_note(edit self, note: Str) {
   if note.ends_with("skipped") { @read_marker(number_in(note), scene) }
   if note.strip_prefix("[Behind:") is some(figures) { @read_warning(figures, scene) }
   if note == "[Uptodate" { @read_up_to_date(scene) }
-  if note.strip_prefix("[Correction:") is some(correction) { @read_correction(correction) }
 }
 
 // A marker stands for the last `count` words before the present, and for no others.
@@ -448,8 +504,14 @@ fn check_after_silence(take play: Play) {
 }
 
 fn check_student(play: Play) {
-  var student = Student { scenes: play.scenes, interruptions: play.interruptions }
+  var student = Student {
+    scenes: play.scenes,
+    interruptions: play.interruptions,
+    shown: play.shown,
+  }
+
   student.read(play.display.lines)
+  expect not student.awaits_more()
   student.reach(play.said.size + 1)
 
   // A fix of words that they saw reaches them whole, even if they had skipped part of its range.
@@ -519,4 +581,27 @@ test "a student ends up with what was said in a long lecture" {
 
 test "a student ends up with what was said in any long lecture" (seed: u64) {
   check_lecture(long_lecture(seed), each_mode(), each(8, 30))
+}
+
+// Most numbers here hold several lines of words, so most corrections find one partly sent. Those
+// that are made in place push words and notes off the display.
+fn lecture_of_long_words(seed: u64) -> List<Step> {
+  var rng = random.new(seed), steps = List<Step>()
+  for _ in 0..80 {
+    back = u8(rng.below(4))
+    steps.push(match rng.below(20) {
+      0..=1 => :say(rng.below(6), rng.below(2), 3)
+      2..=5 => :fix(back, rng.below(2), 5, 2 + rng.below(2))
+      6 => :fix(back, rng.below(3), rng.below(2), 0)
+      7..=9 => :assign(back, rng.below(3), rng.below(6))
+      10 => if rng.below(2) == 0 { :jump } else { :interrupt }
+      else => :wait(rng.below(5))
+    })
+  }
+
+  steps
+}
+
+test "a student ends up with what was said when words change partway through" (seed: u64) {
+  check_lecture(lecture_of_long_words(seed), each_mode(), each(8, 30))
 }
