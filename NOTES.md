@@ -5,7 +5,8 @@
 2. I get every word, in order, unless a marker stands where words were skipped.
 3. Every correction to what I was sent reaches me: in place while my display can still edit the
    words, and otherwise as a labeled correction.
-4. Words are never shown under the wrong speaker's name.
+4. Words are never shown under the wrong speaker's name. No new line shows me speech under a name
+   that the captioner has already corrected, and I lose no words by it.
 5. Text doesn't scroll faster than my pace, and I'm told when that leaves me behind.
 6. Only my lecture's captioner can put words in it.
 
@@ -32,15 +33,20 @@
   one word are merged.
 - A correction gives new words in full, but more than 20 old ones by their count and their ends, as
   in `Bob, not Ann, said the 300 words from "…" to "…"`.
-- A word or a note that has partly scrolled away is finished before it's corrected.
+- If a word changes when it has partly scrolled away, its labeled correction comes next, and quotes
+  it whole. After `ASSIGN`, the unsent part follows under the new label, and doesn't wait to settle.
+  After `FIX` or `DELETE`, that part is never sent as speech. The lines already sent aren't edited.
+- A note that has begun is finished before any correction. So are the rows that are laid out for
+  words that haven't changed, such as the rest of a long one.
 - Words that a student skipped aren't corrected for them, and nor is their marker's count. But if a
   `FIX` of up to 2,000 words covers both those and words that they have, a labeled correction quotes
   the skipped ones, which are then corrected like any others.
 - A warning gives the age of the oldest unread word, and how many are unread. Deleted words count
   for neither. The next comes once the lag has doubled, or has grown by two minutes, plus the time
   that the warning takes to read.
-- `JUMP` first finishes the rows that are laid out, such as the rest of a note or of a long word.
-  For a settled reader, it keeps the words that were said within the settling time, even after `END`.
+- `JUMP` first finishes the rows that are laid out, such as the rest of a note or of a long word. If
+  that word changes meanwhile, the jump comes after its correction and whatever follows that. For a
+  settled reader, it keeps the words that were said within the settling time, even after `END`.
 - If a captioner leaves without `END`, or replaces her connection, students get
   `[Gap: captioner disconnected]` at that place in the lecture.
 - An ended lecture can still be joined, until it expires or its name is used again.

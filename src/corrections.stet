@@ -11,6 +11,9 @@ const context_words = 2
 // A passage as the reader was given it, and as it should have been.
 pub data Correction { was: Word, now: Word }
 
+// What a note may correct if it comes partway through a word: that one, and perhaps earlier ones.
+pub data Scope { unfinished: Int, has_earlier_words: Bool }
+
 pub type Corrections {
   pub readonly seen_count: Int,  // How many of the transcript's revisions have been looked at.
   pub readonly gaps: List<WordRange> = [],  // What the reader skipped, in order.
@@ -104,12 +107,22 @@ pub fn Corrections.catch_up(
   edits
 }
 
-// Returns the earliest correction that the reader is owed. It's worded only now, so a word that was
-// corrected twice needs one note, and one that was changed back needs none.
+// Returns what the reader was last told of a word, if they're owed a correction for it.
+pub fn Corrections.outdated_word(self, transcript: Transcript, number: Int) -> Word? {
+  claim (result is not none) == @owes(number)
+  claim if 1 <= number < transcript.next_number() { result == @told(transcript, number) }
+
+  transcript.revision(try @owed.get(number)).was
+}
+
+// Returns the earliest correction that the reader is owed, within `scope` if there is one. It's
+// worded only now, so a word that was corrected twice needs one note, and one that was changed back
+// needs none.
 pub fn Corrections.take_next(
   edit self,
   transcript: Transcript,
   first_editable: Int,
+  scope: Scope? = none,
 ) -> Correction? {
   // A word stays owed until a correction reports it, unless it reads as it did.
   claim every number: Int {
@@ -119,7 +132,7 @@ pub fn Corrections.take_next(
   }
 
   // Each call gets nearer to owing nothing.
-  claim if result is none { @owes_nothing() } else { @owed.size < old @owed.size }
+  claim if result is none { @owes_nothing_at(scope) } else { @owed.size < old @owed.size }
 
   loop {
     invariant @owed.size <= old @owed.size
@@ -134,7 +147,7 @@ pub fn Corrections.take_next(
     }
 
     spec before_taking = self
-    (range, correction) = try @take_passage(transcript)
+    (range, correction) = try @take_passage(transcript, scope)
     proof same_told_text(old self, before_taking, transcript, range.first, range.last)
     prove (old self).has_speakers(transcript, range, correction)
     Correction { was, now } = correction
@@ -144,7 +157,7 @@ pub fn Corrections.take_next(
     }
 
     prove (old self).is_reported(transcript, range, correction)
-    if was.speaker != now.speaker { return correction }
+    if was.speaker != now.speaker or scope?.has_earlier_words == false { return correction }
 
     // A few words around a change show the reader where it belongs.
     before = @context(transcript, now.speaker, range.first, -1, first_editable).reversed()
@@ -166,9 +179,13 @@ pub fn Corrections.take_next(
 
 // Removes the first unbroken run of owed words that had one speaker, and have one now. A run can be
 // long if it was only deleted or reassigned, since its note then needn't quote all of it.
-fn Corrections.take_passage(edit self, transcript: Transcript) -> (WordRange, Correction)? {
+fn Corrections.take_passage(
+  edit self,
+  transcript: Transcript,
+  scope: Scope?,
+) -> (WordRange, Correction)? {
   claim if result is none {
-    @owes_nothing() and (old self).owes_nothing()
+    @owes_nothing_at(scope) and every number: Int { @owed.get(number) == (old @owed).get(number) }
   } else {
     @owed.size < old @owed.size
   }
@@ -187,20 +204,26 @@ fn Corrections.take_passage(edit self, transcript: Transcript) -> (WordRange, Co
     }
   }
 
-  start = try @owed.pop_first()
-  var was = copy transcript.revision(start.value).was, now = copy transcript.word(start.key)
-  var last = start.key, has_same_text = was.text == now.text
-  for number in start.key + 1..transcript.next_number() {
+  var first = (try @owed.first()).key, end = transcript.next_number()
+  if scope is some(Scope { unfinished, has_earlier_words }) {
+    if not has_earlier_words { first = unfinished }
+    if first > unfinished { return none }
+    end = unfinished + 1
+  }
+
+  var was = copy transcript.revision(try @owed.remove(first)).was, now = copy transcript.word(first)
+  var last = first, has_same_text = was.text == now.text
+  for number in first + 1..end {
     invariant last == number - 1 and @owed.size < old @owed.size
-    invariant was.text.bytes == (old self).told_text(transcript, start.key, last)
-    invariant now.text.bytes == true_text(transcript, start.key, last)
+    invariant was.text.bytes == (old self).told_text(transcript, first, last)
+    invariant now.text.bytes == true_text(transcript, first, last)
     invariant (old self).has_speakers(
       transcript,
-      WordRange { first: start.key, last },
+      WordRange { first, last },
       Correction { was, now },
     )
     invariant every other: Int {
-      @owed.get(other) == if start.key <= other <= last { none } else { (old @owed).get(other) }
+      @owed.get(other) == if first <= other <= last { none } else { (old @owed).get(other) }
     }
 
     told = transcript.revision(@owed.get(number) else break).was
@@ -209,8 +232,14 @@ fn Corrections.take_passage(edit self, transcript: Transcript) -> (WordRange, Co
     if transcript.interruption_before(number) is not none { break }
 
     is_rewritten = if has_same_text { word.text != told.text } else { not word.text.is_empty() }
-    if is_rewritten and number - start.key >= max_rewritten_words { break }
+    if is_rewritten and number - first >= max_rewritten_words { break }
     if was.text.size >= max_passage_size { break }
+
+    // If an unfinished word's text has changed, only its note will give the rest. So it can't end a
+    // passage that reads as it did, whose note would be shortened or left out.
+    if number == scope?.unfinished and word.text != told.text {
+      if surround([was.text], told.text, []) == surround([now.text], word.text, []) { break }
+    }
 
     _ = @owed.remove(number)
     add_words(edit was.text, told.text)
@@ -219,7 +248,7 @@ fn Corrections.take_passage(edit self, transcript: Transcript) -> (WordRange, Co
     last = number
   }
 
-  (WordRange { first: start.key, last }, Correction { was, now })
+  (WordRange { first, last }, Correction { was, now })
 }
 
 // Returns the words on one side of `edge`, nearest first, as far as the reader knows them to be
@@ -290,6 +319,10 @@ pub spec fn Corrections.owes(self, number: Int) -> Bool { @owed.has(number) }
 
 pub spec fn Corrections.owes_nothing(self) -> Bool { @owed.entries().size == 0 }
 
+spec fn Corrections.owes_nothing_at(self, scope: Scope?) -> Bool {
+  if scope is some(known) { not @owes(known.unfinished) } else { @owes_nothing() }
+}
+
 // Whether the word has a revision that hasn't been looked at yet.
 pub spec fn Corrections.has_news(self, transcript: Transcript, number: Int) -> Bool {
   any index in @seen_count..transcript.revision_count() {
@@ -298,7 +331,7 @@ pub spec fn Corrections.has_news(self, transcript: Transcript, number: Int) -> B
 }
 
 // What the reader was last told of a word that they're owed a correction for.
-spec fn Corrections.told(self, transcript: Transcript, number: Int) -> Word? {
+pub spec fn Corrections.told(self, transcript: Transcript, number: Int) -> Word? {
   if not (1 <= number < transcript.next_number()) { return none }
   transcript.find_revision(try @owed.get(number))?.was
 }

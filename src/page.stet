@@ -10,7 +10,7 @@ pub type NoteKind = correction | gap | status
 pub type Voice = label(Speaker) | speech(Speaker) | note(NoteKind)
 
 // Text that's never split between rows. `number` is the word that it's part of, or in a label or a
-// note, the word that it follows.
+// note, the last whole word that it follows.
 pub data Piece { number: Int, voice: Voice, text: Text }
 
 pub data Line { voice: Voice, text: Text }
@@ -103,6 +103,30 @@ pub fn Page.has_room_for(self, word: Word) -> Bool {
 
 pub fn Page.ends_with_speech(self) -> Bool { @last_voice() is some(:speech(_)) }
 
+// Returns the word that has partly scrolled away, if more of it is next after this many rows.
+pub fn Page.unfinished_word(self, row_count: Int) -> Int? {
+  require 0 <= row_count <= @rows.size
+  claim if result is some(number) {
+    number == @first_editable - 1 and not @ends_before(number) and @are_final(row_count)
+  }
+
+  claim if result is some(number) and row_count == 0 { content_of(@rows).first()?.number == number }
+
+  index = row_count + try @rows[row_count..].find_where(row => row.line.voice is not :label(_))
+  piece = @rows[index].pieces[0]
+  proof piece_follows_rows(@rows, row_count, index)
+  proof labels_have_no_content(@rows[..row_count], @rows[row_count..index])
+  if piece.voice is :speech(_) and piece.number == @first_editable - 1 {
+    piece.number
+  } else {
+    none
+  }
+}
+
+pub fn Page.has_correction_after(self, number: Int) -> Bool {
+  @rows.any(row => row.line.voice == :note(:correction) and row.pieces[0].number >= number)
+}
+
 pub fn Page.scroll(edit self) {
   require not @rows.is_empty()
   claim @scrolled == old @scrolled + [(old @rows)[0]] and @rows == (old @rows)[1..]
@@ -112,10 +136,24 @@ pub fn Page.scroll(edit self) {
   prove content_of(@rows[..1])
     == if @rows[0].line.voice is :label(_) { [] } else { @rows[0].pieces }
 
-  row = @rows.remove(0)
-  @scrolled = proof_only(@scrolled + [row])
-  @above = row.line.voice
-  @first_editable = max(@first_editable, row.pieces[row.pieces.size - 1].number + 1)
+  pieces = @rows[0].pieces
+  @first_editable = max(@first_editable, pieces[pieces.size - 1].number + 1)
+  @close_rows(1)
+}
+
+// Takes the first rows off the page, as if they had scrolled away.
+pub fn Page.close_rows(edit self, count: Int) {
+  require 0 <= count <= @rows.size
+  proved require @are_final(count)
+  claim @scrolled == old @scrolled + (old @rows)[..count] and @rows == (old @rows)[count..]
+  claim @laid_out() == (old self).laid_out()
+
+  if count == 0 { return }
+  proof content_adds_up(@rows[..count], @rows[count..])
+  proof content_adds_up(@scrolled, @rows[..count])
+  @scrolled = proof_only(@scrolled + @rows[..count])
+  @above = @rows[count - 1].line.voice
+  @rows.remove_range(0, count)
 }
 
 // Replaces words by their numbers, and wraps the page again.
@@ -134,17 +172,7 @@ pub fn Page.revise(edit self, edits: Map<Int, Word>) {
   var kept = @content()
   remove_words(edit kept, edits)
   pieces = merge(kept, pieces_of_all(edits, @width))
-  prove every piece in pieces { piece.voice is not :label(_) }
-
-  // `place` makes labels afresh, so all that's kept of them is the rest of one that's scrolling
-  // away.
-  @rows.truncate(@rows_left_of_label())
-  spec merged = pieces
-  for index, piece in take pieces {
-    invariant content_of(@rows) == merged[..index]
-
-    @place(piece)
-  }
+  @wrap_again(pieces)
 
   prove every number, _ in edits { parts_of(content_of(@scrolled), number) == [] }
   prove every number, word in edits {
@@ -153,6 +181,63 @@ pub fn Page.revise(edit self, edits: Map<Int, Word>) {
 
   prove every number: Int {
     notes_after(content_of(@rows), number) == notes_after(content_of(old @rows), number)
+  }
+}
+
+// Puts a correction ahead of what the page has of this word.
+pub fn Page.insert_correction(edit self, number: Int, text: Str) {
+  claim @notes(number - 1)
+    == (old self).notes(number - 1) + note_pieces(number - 1, :correction, text, @width)
+  claim every other: Int {
+    other == number - 1 or @notes(other) == (old self).notes(other)
+  }
+
+  claim every other: Int { @parts(other) == (old self).parts(other) }
+  claim every piece in @laid_out() { piece.number < number or (old self).laid_out().has(piece) }
+  claim content_of(@rows).size > 0 and content_of(@rows)[0].number < number
+
+  note = note_pieces(number - 1, :correction, text, @width)
+  if note.is_empty() { panic("a note is never blank") }
+  @wrap_again(merge(@content(), note))
+
+  prove every other: Int { parts_of(note, other) == [] }
+  prove every other: Int {
+    notes_after(note, other) == if other == number - 1 { note } else { [] }
+  }
+
+  prove every other: Int {
+    parts_of(content_of(@rows), other) == parts_of(content_of(old @rows), other)
+      and notes_after(content_of(@rows), other)
+        == notes_after(content_of(old @rows), other) + notes_after(note, other)
+  }
+
+  prove notes_after(content_of(@rows), number - 1).size > 0
+  prove any piece in content_of(@rows) { piece.number == number - 1 }
+}
+
+// Gives what the page has of this word to `speaker`, or removes it if that's none.
+pub fn Page.reassign_rest(edit self, number: Int, speaker: Speaker?) {
+  claim @rest_of(number) == given_to(speaker, (old self).rest_of(number))
+  claim speaker is none or @texts_of(number) == (old self).texts_of(number)
+  claim every other: Int { other == number or @parts(other) == (old self).parts(other) }
+  claim every other: Int { @notes(other) == (old self).notes(other) }
+  claim every piece in @laid_out() { piece.number == number or (old self).laid_out().has(piece) }
+
+  @wrap_again(reassigned(@content(), number, speaker))
+}
+
+fn Page.wrap_again(edit self, take pieces: List<Piece>) {
+  proved require is_in_order(pieces) and all_fit(pieces, @width)
+  proved require every piece in pieces { piece.voice is not :label(_) }
+  claim content_of(@rows) == old pieces
+
+  // `place` makes labels afresh, so all that's kept of them is the rest of one that's scrolling
+  // away.
+  @rows.truncate(@rows_left_of_label())
+  for index, piece in take pieces {
+    invariant content_of(@rows) == (old pieces)[..index]
+
+    @place(piece)
   }
 }
 
@@ -188,6 +273,35 @@ fn remove_words(edit pieces: List<Piece>, words: Map<Int, Word>) {
 
   pieces.retain(piece => not (piece.voice is :speech(_) and words.has(piece.number)))
   proof words_are_removed(old pieces, pieces, words)
+}
+
+fn reassigned(pieces: [Piece], number: Int, speaker: Speaker?) -> List<Piece> {
+  claim if is_in_order(pieces) { is_in_order(result) }
+  claim every piece in result {
+    pieces.has(piece)
+      or piece.number == number
+        and piece.voice is :speech(_)
+        and any was in pieces { was.text == piece.text and was.number == number }
+  }
+
+  claim reassigns(result, pieces, number, speaker)
+
+  var kept = List<Piece>()
+  for index, piece in pieces {
+    invariant reassigns(kept, pieces[..index], number, speaker)
+    invariant if is_in_order(pieces) {
+      is_in_order(kept)
+        and every done in kept { index > 0 and rank_of(done) <= rank_of(pieces[index - 1]) }
+    }
+
+    if piece.number != number or piece.voice is not :speech(_) {
+      kept.push(piece)
+    } else if speaker is some(name) {
+      kept.push(Piece { ..piece, voice: :speech(name) })
+    }
+  }
+
+  kept
 }
 
 fn pieces_of_all(words: Map<Int, Word>, width: Width) -> List<Piece> {
@@ -388,10 +502,34 @@ spec fn combines(merged: [Piece], left: [Piece], right: [Piece]) -> Bool {
   }
 }
 
+// Whether `after` differs from `before` only in who has this word's parts, if anyone does.
+spec fn reassigns(after: [Piece], before: [Piece], number: Int, speaker: Speaker?) -> Bool {
+  parts_of(after, number) == given_to(speaker, parts_of(before, number)) and every other: Int {
+    notes_after(after, other) == notes_after(before, other)
+      and (other == number or parts_of(after, other) == parts_of(before, other))
+  }
+}
+
+// Whether none of the first rows has a word that can still be edited.
+pub spec fn Page.are_final(self, count: Int) -> Bool {
+  0 <= count <= @rows.size
+    and every piece in content_of(@rows[..count]) { piece.number < @first_editable }
+}
+
 // All the speech and the notes that have been laid out, including what has scrolled away.
 pub spec fn Page.laid_out(self) -> [Piece] { content_of(@scrolled) + content_of(@rows) }
 
 pub spec fn Page.parts(self, number: Int) -> [Piece] { parts_of(@laid_out(), number) }
+
+pub spec fn Page.texts_of(self, number: Int) -> [Text] { @parts(number).map(part => part.text) }
+
+// The parts of a word that haven't scrolled away.
+pub spec fn Page.rest_of(self, number: Int) -> [Piece] { parts_of(content_of(@rows), number) }
+
+pub spec fn given_to(speaker: Speaker?, parts: [Piece]) -> [Piece] {
+  name = speaker else return []
+  parts.map(part => Piece { ..part, voice: :speech(name) })
+}
 
 // The notes that come after the word with this number.
 pub spec fn Page.notes(self, number: Int) -> [Piece] { notes_after(@laid_out(), number) }

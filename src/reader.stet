@@ -4,7 +4,7 @@
 // builds up no backlog.
 part proofs/reader
 
-import ./corrections { Correction, Corrections }
+import ./corrections { Correction, Corrections, Scope }
 import ./notes
 import ./pace { Pace, reading_time, rereading_time }
 import ./page { NoteKind, Voice }
@@ -127,8 +127,13 @@ pub fn Reader.advance(edit self, transcript: Transcript, now: MonotonicTime) -> 
   claim @marks_any_gap(old self, transcript)
   claim old @wants_jump or not @wants_jump  // Only the student can ask for one.
 
-  // What has scrolled away stays as it was, and no note is lost.
-  claim @keeps_all_before(old self, min(old @screen.page.first_editable, old @next_word))
+  // What has scrolled away stays as it was, and no note is lost. The last word to have begun
+  // scrolling stays as it was too, unless the captioner has changed it.
+  spec begun = min(old @screen.page.first_editable, old @next_word) - 1
+  claim @keeps_all_before(old self, begun)
+  claim @screen.page.parts(begun) == (old @screen.page).parts(begun)
+    or (old @corrections).owes(begun)
+    or (old @corrections).has_news(transcript, begun)
 
   claim @corrections.seen_count == transcript.revision_count()
 
@@ -142,8 +147,8 @@ pub fn Reader.advance(edit self, transcript: Transcript, now: MonotonicTime) -> 
 
   claim if @was_told_of_end and not old @was_told_of_end { @is_at_end(transcript, now) }
 
-  // Only `add_correction` takes words off the list of those that are owed.
-  claim never uses Corrections.take_next except [Reader.add_correction]
+  // Only these two take words off the list of those that are owed.
+  claim never uses Corrections.take_next except [Reader.add_correction, Reader.break_into_word]
 
   // A settled display is sent a line only while every word on its page has settled.
   claim if @mode is :settled(_)
@@ -167,8 +172,10 @@ pub fn Reader.advance(edit self, transcript: Transcript, now: MonotonicTime) -> 
   prove @follows(revised, transcript) and @marks_any_gap(revised, transcript)
 
   if now < max(@reading_until, @page_settles_at) { return updates }
+  @break_into_word(transcript)
+  spec resumed = self
   @lay_out_next_row(transcript, now)
-  prove @follows(revised, transcript) and @marks_any_gap(revised, transcript)
+  prove @follows(resumed, transcript) and @marks_any_gap(resumed, transcript)
   if @screen.waiting_rows() > 0 and not @is_holding(transcript, now) {
     line = @screen.send_next_row(edit updates)
     @reading_until = now + reading_time(line.text, @pace)
@@ -211,6 +218,12 @@ fn Reader.apply_revisions(
     if (old @corrections).owes(number)
         or (old @corrections).has_news(transcript, number) and not @corrections.skips(number) {
       @corrections.owes(number)
+    }
+  }
+
+  claim every number: Int {
+    if @corrections.owes(number) {
+      (old @corrections).owes(number) or (old @corrections).has_news(transcript, number)
     }
   }
 
@@ -278,6 +291,68 @@ fn Reader.grow_last_line(
 
   added = @screen.page.rows[last].line.text[old_size..]
   @reading_until = max(@reading_until, now) + reading_time(added, @pace)
+}
+
+// If a word has changed since it began to scroll away, its correction goes ahead of the rest of it.
+// Corrections to earlier words come first, one to a call.
+fn Reader.break_into_word(edit self, transcript: Transcript) {
+  spec begun = old @screen.page.first_editable - 1
+  claim @keeps_all_but(old self, begun)
+
+  // No more of a word comes next while a correction to it is owed.
+  claim if @screen.unfinished_word() is some(number) { not @corrections.owes(number) }
+
+  // The rest of that word changes only with its correction. If its text has changed, it's removed,
+  // and otherwise it's all kept, as its new speaker's.
+  claim @screen.page.parts(begun) == (old @screen.page).parts(begun)
+    or (old @corrections).owes(begun) and not @corrections.owes(begun)
+
+  claim if @screen.page.parts(begun) != (old @screen.page).parts(begun)
+      and (old @corrections).told(transcript, begun) is some(was)
+      and transcript.find_word(begun) is some(current) {
+    if was.text == current.text {
+      @screen.page.texts_of(begun) == (old @screen.page).texts_of(begun)
+        and every piece in @screen.page.rest_of(begun) { piece.voice == :speech(current.speaker) }
+    } else {
+      @screen.page.rest_of(begun) == []
+    }
+  }
+
+  claim every number: Int {
+    if (old @corrections).owes(number) and not @corrections.owes(number) {
+      (old @corrections).is_dealt_with(transcript, number, none) or any correction: Correction {
+        (old @corrections).is_dealt_with(transcript, number, correction)
+          and @screen.page.notes(begun - 1)
+            == (old @screen.page).notes(begun - 1) + page.note_pieces(
+              begun - 1,
+              :correction,
+              notes.correction(correction.was, correction.now),
+              @screen.page.width,
+            )
+      }
+    }
+  }
+
+  claim if (old @screen).is_up_to_date() { @screen.is_up_to_date() }
+
+  number = @screen.unfinished_word() else return
+  told = @corrections.outdated_word(transcript, number) else return
+
+  // A longer word can have pushed a correction off the display. That may be about earlier words, so
+  // a newer one to those mustn't pass it.
+  scope = Scope {
+    unfinished: number,
+    has_earlier_words: not @screen.page.has_correction_after(number),
+  }
+
+  correction = @corrections.take_next(transcript, @screen.page.first_editable, scope) else return
+  @screen.close_lines()
+  @screen.page.insert_correction(number, notes.correction(correction.was, correction.now))
+  if @corrections.outdated_word(transcript, number) is not none { return }
+
+  // New text is in the correction.
+  word = transcript.word(number)
+  @screen.page.reassign_rest(number, if word.text == told.text { word.speaker } else { none })
 }
 
 fn Reader.lay_out_next_row(edit self, transcript: Transcript, now: MonotonicTime) {
@@ -544,6 +619,14 @@ spec fn Reader.keeps_all_before(self, before: Reader, end: Int) -> Bool {
   every number: Int {
     before.screen.page.notes(number).is_prefix_of(@screen.page.notes(number))
       and (number >= end or @screen.page.parts(number) == before.screen.page.parts(number))
+  }
+}
+
+// Whether the reader still has every note that it had, and every word but this one.
+spec fn Reader.keeps_all_but(self, before: Reader, changed: Int) -> Bool {
+  every number: Int {
+    before.screen.page.notes(number).is_prefix_of(@screen.page.notes(number))
+      and (number == changed or @screen.page.parts(number) == before.screen.page.parts(number))
   }
 }
 

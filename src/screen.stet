@@ -1,5 +1,5 @@
 // Keeps track of which rows of a page a reader's display has been sent.
-import ./page { Line, Page }
+import ./page { Line, Page, Row }
 import ./wrap { Width }
 
 // How many of its latest lines a display can still edit.
@@ -58,11 +58,12 @@ pub type Screen {
   claim @sent.size <= @editable_rows
 
 // Whether the display could do all that it was told, and each row that has scrolled off the page
-// had been sent to it, and was up to date there.
+// had been sent to it, and was up to date there. It can edit all of the lines in `sent`.
 pub spec fn Screen.is_faithful(self) -> Bool {
-  @scrolled_count == @page.scrolled.size
-    and view_after(@history, @editable_rows)
-      == View { scrolled: @page.scrolled.map(row => row.line), editable: @sent }
+  view = view_after(@history, @editable_rows) else return false
+  view.scrolled.size <= @scrolled_count
+    and @scrolled_count == @page.scrolled.size
+    and view.scrolled + view.editable == @page.scrolled.map(row => row.line) + @sent
 }
 
 // Whether the lines that the display can edit are the page's first rows, as they now stand.
@@ -82,6 +83,9 @@ pub fn Screen.new(width: Width, editable_rows: EditableRows) -> Screen {
 
 // The number of rows that are laid out but haven't been sent.
 pub fn Screen.waiting_rows(self) -> Int { @page.rows.size - @sent.size }
+
+// Returns the word that has partly scrolled away, if more of it is the next thing to send.
+pub fn Screen.unfinished_word(self) -> Int? { @page.unfinished_word(@sent.size) }
 
 pub fn Screen.text_in_view(self) -> Text { @sent.map(line => line.text).join(" ") }
 
@@ -111,6 +115,19 @@ pub fn Screen.send_next_row(edit self, edit updates: List<Update>) -> Line {
   line
 }
 
+// Treats the lines in view as having scrolled away, which leaves the page only what's unsent.
+pub fn Screen.close_lines(edit self) {
+  require shows(@sent, @page.rows)
+  proved require @is_faithful() and @page.are_final(@sent.size)
+  claim @is_faithful() and @sent == []
+  claim @page.laid_out() == (old @page).laid_out()
+  claim @page.rows == (old @page.rows)[old @sent.size..]
+
+  @page.close_rows(@sent.size)
+  @scrolled_count += @sent.size
+  @sent.clear()
+}
+
 // Brings the lines that have been sent up to date with the page. It never scrolls.
 pub fn Screen.redraw(edit self, edit updates: List<Update>) {
   proved require @is_faithful()
@@ -131,6 +148,10 @@ pub fn Screen.redraw(edit self, edit updates: List<Update>) {
     @sent[index] = line
     send(edit updates, edit @history, :change(@scrolled_count + index + 1, line))
   }
+}
+
+fn shows(lines: [Line], rows: [Row]) -> Bool {
+  lines == rows.first_items(lines.size).map(row => row.line)
 }
 
 fn send(edit updates: List<Update>, edit history: ProofOnly<List<Update>>, take update: Update) {
