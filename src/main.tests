@@ -422,6 +422,39 @@ test "a lecture is forgotten two hours after its captioner leaves, and not while
   })
 }
 
+test "a student whose captions are cut short is told so at once, on their display" {
+  with_lecture(() => {
+    expect send("sam", "READ bio live width=20 pace=60") == "OK"
+    expect send("cora", "SAY {forty_words}") == "OK 1-40"
+    expect receive("sam", 3s).last() == "LINE 2 speech w1 w2 w3 w4 w5 w6 w7"
+
+    marker = "LINE 3 gap [Gap: captions\nLINE 4 gap stopped]"
+    if each(true, false) {
+      send_sigterm()
+      expect receive("sam", 100ms).join("\n") == "{marker}\nBYE shutdown"
+    } else {
+      expect send_last("sam", "a".repeat(5_000)) == "{marker}\nBYE too_long"
+    }
+  })
+}
+
+test "captions that expire stop with a marker, and those that end don't" {
+  with_lecture(() => {
+    expect send("sam", "READ bio live width=40") == "OK"
+    expect send("cora", "SAY hello") == "OK 1-1"
+    expect receive("sam", 2s) == ["LINE 1 speaker >> Ann:", "LINE 2 speech hello"]
+    if each(true, false) {
+      expect send_last("cora", "END") == "OK"
+      expect receive("sam", 2s) == ["LINE 3 status [End of lecture]", "BYE ended"]
+    } else {
+      scenarios.close("cora")
+      expect receive("sam", 2s) == ["LINE 3 gap [Gap: captioner disconnected]"]
+      wait(2h, jumps: 10)
+      expect receive("sam", 3m) == ["LINE 4 gap [Gap: captions stopped]", "BYE expired"]
+    }
+  })
+}
+
 test "one captioner can't hold more than a hundred lectures" {
   with_server(() => {
     for i in 0..100 {
