@@ -455,6 +455,69 @@ test "captions that expire stop with a marker, and those that end don't" {
   })
 }
 
+// Returns the kind and the text of each line that a display has after these messages.
+fn display_after(messages: [Text]) -> List<(Text, Text)> {
+  var lines = List<(Text, Text)>()
+  for message in messages {
+    fields = message.words().list()
+    match fields {
+      ["LINE", number, kind, ..] => {
+        expect number.to_int() == lines.size + 1
+        lines.push((kind, fields[3..].join(" ")))
+      }
+      ["EDIT", number, kind, ..] => {
+        lines[(number.to_int() else panic("no number")) - 1] = (kind, fields[3..].join(" "))
+      }
+      ["DROP", _] => _ = lines.pop()
+      else => expect message == "OK"
+    }
+  }
+
+  lines
+}
+
+table Ending | goodbye: Str {
+  shutdown   | "BYE shutdown"
+  too_long   | "BYE too_long"
+  expiry     | "BYE expired"
+}
+
+type NarrowWidth = Int where 8 <= it <= 30
+type Seconds = Int where 0 <= it <= 15
+
+test "wherever captions are cut short, the display ends with a marker that fits it" (
+  width: NarrowWidth,
+  is_live: Bool,
+  pause: Seconds,
+  is_typing: Bool,
+) {
+  ending = each(Ending.all)
+  correction = each("FIX 1 {forty_words}", "DELETE 2-40", "ASSIGN 1-40 Bob")
+  with_lecture(() => {
+    expect send("sam", "READ bio {if is_live { "live" } else { "settled" }} width={width}") == "OK"
+    expect send("cora", "SAY {forty_words}") == "OK 1-40"
+    wait(Duration.from_seconds(pause))
+    expect send("cora", correction) == "OK"
+    var received = write_bytes("sam", if is_typing { "WHERE\nJU" } else { "" }, 1s).bytes()
+    match ending {
+      :shutdown => send_sigterm()
+      :too_long => received += write_bytes("sam", "a".repeat(5_000), 1s).bytes()
+      :expiry => {
+        scenarios.close("cora")
+        wait(123m, jumps: 4)
+      }
+    }
+
+    var messages = received.utf8_lossy().lines().map(line => copy line) + receive("sam", 2m)
+    expect messages.pop() == ending.goodbye
+
+    lines = display_after(messages)
+    marker = lines[lines.find_last_where(line => line.1.starts_with("[")) else 0..]
+    expect marker.map(line => line.1).join(" ") == "[Gap: captions stopped]"
+    expect marker.all(((kind, text)) => kind == "gap" and text.size <= width)
+  })
+}
+
 test "one captioner can't hold more than a hundred lectures" {
   with_server(() => {
     for i in 0..100 {
