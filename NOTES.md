@@ -7,8 +7,11 @@
    words, and otherwise as a labeled correction.
 4. Words are never shown under the wrong speaker's name. No new line shows me speech under a name
    that the captioner has already corrected, and I lose no words by it.
-5. Text doesn't scroll faster than my pace, and I'm told when that leaves me behind.
+5. Text doesn't scroll faster than my pace, and I'm told when that leaves me behind. Only my own
+   `JUMP` and the marker in rule 7 don't wait for it.
 6. Only my lecture's captioner can put words in it.
+7. If the broker cuts my captions short while I'm still receiving them, my display says so, within
+   its width.
 
 ## Other rules
 - Width is in print columns, and braille translation is the screen reader's job.
@@ -49,5 +52,6 @@
   settled reader, it keeps the words that were said within the settling time, even after `END`.
 - If a captioner leaves without `END`, or replaces her connection, students get
   `[Gap: captioner disconnected]` at that place in the lecture.
+- A student who closes their sending side gets `[Gap: captions stopped]` too, but no `BYE`.
 - An ended lecture can still be joined, until it expires or its name is used again.
 - A client gets `BYE idle` only for a minute's silence before its first line is complete.

@@ -169,7 +169,8 @@ test "a client can pause anywhere in a command, but not in its first line" {
 test "a student's endless line ends the connection" {
   with_lecture(() => {
     expect send("sam", "READ bio live") == "OK"
-    expect write_bytes("sam", "a".repeat(4_098), 1s).bytes() == "BYE too_long\n"
+    expect write_bytes("sam", "a".repeat(4_098), 1s).bytes()
+      == "LINE 1 gap [Gap: captions stopped]\nBYE too_long\n"
   })
 }
 
@@ -416,7 +417,7 @@ test "a lecture is forgotten two hours after its captioner leaves, and not while
     wait(119m, jumps: 10)
     expect receive("sam", 1s) == ["LINE 1 gap [Gap: captioner disconnected]"]
 
-    expect receive("sam", 3m) == ["BYE expired"]
+    expect receive("sam", 3m) == ["LINE 2 gap [Gap: captions stopped]", "BYE expired"]
     expect send_last("late", "READ bio live") == "ERR no_lecture"
     expect send("dev", "CAPTION bio {dev}") == "OK 1"
   })
@@ -452,6 +453,28 @@ test "captions that expire stop with a marker, and those that end don't" {
       wait(2h, jumps: 10)
       expect receive("sam", 3m) == ["LINE 4 gap [Gap: captions stopped]", "BYE expired"]
     }
+  })
+}
+
+test "a student who has stopped reading doesn't hold up a shutdown" {
+  with_lecture(() => {
+    expect send("stalled", "READ bio live width=8 pace=1000") == "OK"
+
+    // These leave the socket room for the marker and the BYE, for just a BYE, for neither, or not
+    // even for the last word. Each limit, in milliseconds, is what the listener itself may take.
+    (marks, limit) = each((500, 2_100), (570, 2_100), (580, 1_400), (600, 3_500))
+    word = "cells" + "\u{301}".repeat(2_000)
+    last = "cell" + "\u{301}".repeat(marks)
+    expect send("cora", "{"SAY {word}\n".repeat(16)}SAY {last}").ends_with("OK 17-17")
+    wait(3s)
+    since = checkpoint()
+    send_sigterm()
+    expect since.exit_codes() == [0]
+    expect checkpoint().at - since.at < limit
+
+    lines = receive("stalled", 1s)
+    expect lines.has("BYE shutdown") == (marks == 500)
+    expect lines.has("LINE 21 gap stopped]") == (marks == 500)
   })
 }
 
@@ -499,16 +522,15 @@ test "wherever captions are cut short, the display ends with a marker that fits 
     wait(Duration.from_seconds(pause))
     expect send("cora", correction) == "OK"
     var received = write_bytes("sam", if is_typing { "WHERE\nJU" } else { "" }, 1s).bytes()
-    match ending {
-      :shutdown => send_sigterm()
-      :too_long => received += write_bytes("sam", "a".repeat(5_000), 1s).bytes()
-      :expiry => {
-        scenarios.close("cora")
-        wait(123m, jumps: 4)
-      }
+    if ending is :shutdown { send_sigterm() }
+    if ending is :expiry {
+      scenarios.close("cora")
+      wait(123m, jumps: 4)
     }
 
-    var messages = received.utf8_lossy().lines().map(line => copy line) + receive("sam", 2m)
+    last_input = if ending is :too_long { "a".repeat(5_000) } else { "" }
+    received += write_bytes_until("sam", last_input, 2m, _ => false).bytes()
+    var messages = received.utf8_lossy().lines().map(line => copy line)
     expect messages.pop() == ending.goodbye
 
     lines = display_after(messages)

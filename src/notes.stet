@@ -6,6 +6,7 @@ const max_repeated_words = 20
 const end_words = 4
 
 pub const ended = "[End of lecture]"
+pub const stopped = "[Gap: captions stopped]"
 pub const up_to_date = "[Up to date]"
 
 pub table interrupted(cause: Interruption) -> Str {

@@ -206,6 +206,14 @@ pub fn Reader.idle_time(self, transcript: Transcript, now: MonotonicTime) -> Dur
 
 pub fn Reader.has_finished(self) -> Bool { @was_told_of_end and @screen.waiting_rows() == 0 }
 
+// Returns the last lines for a reader who is cut off. They don't wait for the reader's pace, or for
+// the end of a word or a note.
+pub fn Reader.stop_marker(self) -> List<Update> {
+  claim screen.all_fit(result, @screen.page.width)
+
+  @screen.last_note(:gap, notes.stopped)
+}
+
 fn Reader.apply_revisions(
   edit self,
   transcript: Transcript,

@@ -1,11 +1,15 @@
 // A student's connection. It owns its Reader, so a slow or stalled student holds up nobody else.
 import shared_state
+import tasks
 import server/listener
 import ./lectures { Campus, LectureId, LectureName }
 import ./protocol
 import ./reader { Profile, Reader }
 import ./refusal { Refusal }
 import ./screen { Update }
+
+// How long a stalled student is given to take the marker, when their connection is ending.
+const stop_marker_timeout = 1s
 
 // What to send, and when to look again: at `wake_at`, or once the lecture is past `version`.
 data Turn { updates: List<Update>, wake_at: MonotonicTime, version: Int }
@@ -15,16 +19,35 @@ pub fn serve(edit connection: listener.Connection, lecture: LectureName, profile
 
   (id, joined) = join(lecture, profile) else return connection.send(Refusal.no_lecture.reply())
   var student = joined
+  follow(edit connection, edit student, id) catch reason {
+    // If this fails, the connection is reset, so no `BYE` comes without the marker.
+    tasks.limit_waits(stop_marker_timeout, () => {
+      connection.send(format(student.stop_marker()))
+      connection.flush()
+    })
+
+    connection.mark_idle()
+    fail reason
+  }
+}
+
+fn follow(edit connection: listener.Connection, edit student: Reader, id: LectureId) {
   connection.send("OK\n")
   loop {
-    turn = advance(edit student, id) else return connection.send("BYE expired\n")
-    connection.send(turn.updates.map(update => protocol.format_update(update)).join(""))
+    turn = advance(edit student, id)
+      else return connection.send("{format(student.stop_marker())}BYE expired\n")
+
+    connection.send(format(turn.updates))
     if student.has_finished() { return connection.send("BYE ended\n") }
 
     connection.mark_idle()
     line = wait_for_line(edit connection, id, turn) else continue
     connection.send(run_command(edit student, line) catch refusal { refusal.reply() })
   }
+}
+
+fn format(updates: [Update]) -> Text {
+  updates.map(update => protocol.format_update(update)).join("")
 }
 
 fn join(lecture: LectureName, profile: Profile) -> (LectureId, Reader)? {
