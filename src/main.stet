@@ -15,14 +15,16 @@ data Options is cli.Cli {
 }
 
 // The exit code is 2 for a bad setting, and 1 for any other failure.
-fn main() {
+fn main() { serve(talk.options) }
+
+fn serve(options: listener.Options) {
   address = cli.read<Options>("caption-broker").listen
   tokens = config.tokens_from_env("CAPTIONERS")
   with Campus = lectures.new() {
     has_listened = listener.serve(
       address.host,
       address.port,
-      talk.options,
+      options,
       port => Console.line("listening on {address.line_with_port(port)}"),
       connection => talk.handle_connection(edit connection, tokens),
       talk.send_goodbye,

@@ -550,3 +550,32 @@ test "one captioner can't hold more than a hundred lectures" {
     expect send("dev", "CAPTION bio {dev}") == "OK 1"
   })
 }
+
+// ## Room for captioners
+
+fn with_room_for(connections: Int, scenario: fn()) {
+  scenarios.run(
+    () => {
+      serve(listener.Options { ..talk.options, max_connections: connections }) catch _ { return 1 }
+      0
+    },
+    settings: ["--listen", "127.0.0.1:8090", "CAPTIONERS=cora:{cora},dev:{dev}"],
+    scenario,
+  )
+}
+
+test "students leave room for captioners" {
+  with_room_for(160, () => {
+    expect send("cora", "CAPTION bio {cora}") == "OK 1"
+    for i in 0..144 { expect send("sam-{i}", "READ bio live") == "OK" }
+
+    expect send_last("late", "READ bio live") == "ERR full"
+    expect send("again", "CAPTION bio {cora}") == "OK 1"
+    expect send("dev", "CAPTION chem {dev}") == "OK 1"
+    for i in 0..144 { expect send("sam-{i}", "PACE 100").ends_with("OK") }
+
+    expect send_last("later", "READ chem live") == "ERR full"
+    scenarios.close("sam-0")
+    expect send("last", "READ chem live") == "OK"
+  })
+}
