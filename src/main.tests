@@ -579,3 +579,60 @@ test "students leave room for captioners" {
     expect send("last", "READ chem live") == "OK"
   })
 }
+
+type Room = Int where 2 <= it <= 32
+type Visit = join | join_ended | join_nothing | hang_up | send_too_much
+type Visits = List<Visit> where it.size <= 8
+
+test "students get nine tenths of the room, however they come and go" (room: Room, visits: Visits) {
+  with_room_for(room, () => {
+    expect send_last("cora", "CAPTION bio {cora}\nquit") == "OK 1\nERR unknown_command"
+    expect send_last("dev", "CAPTION law {dev}\nEND") == "OK 1\nOK"
+
+    var reading = List<Text>()
+    for index, visit in List.filled(room, Visit.join) + visits + [:join, :join] {
+      student = "sam-{index}"
+      has_place = 10 * (reading.size + 1) <= 9 * room
+      match visit {
+        :join if has_place => {
+          expect send(student, "READ bio live").starts_with("OK")
+          reading.push(student)
+        }
+        :join_ended if has_place =>
+          expect send_last(student, "READ law live").ends_with("BYE ended")
+        :join => expect send_last(student, "READ bio live") == "ERR full"
+        :join_ended => expect send_last(student, "READ law live") == "ERR full"
+        :join_nothing => expect send_last(student, "READ art live") == "ERR no_lecture"
+        :hang_up => if reading.pop() is some(leaver) { scenarios.close(leaver) }
+        :send_too_much => if reading.pop() is some(leaver) {
+          expect send_last(leaver, "a".repeat(5_000)).ends_with("BYE too_long")
+        }
+      }
+    }
+
+    expect send("again", "CAPTION bio {cora}") == "OK 1"
+    for student in reading { expect send(student, "PACE 100").ends_with("OK") }
+  })
+}
+
+test "students whose lecture expires give up their places" {
+  with_room_for(2, () => {
+    expect send_last("cora", "CAPTION bio {cora}\nquit") == "OK 1\nERR unknown_command"
+    expect send("sam", "READ bio live").starts_with("OK")
+    wait(2h, jumps: 10)
+    expect receive("sam", 3m).last() == "BYE expired"
+    expect send("again", "CAPTION bio {cora}") == "OK 1"
+    expect send("sue", "READ bio live") == "OK"
+  })
+}
+
+test "when students ask for the last place at once, one of them gets it" {
+  with_room_for(30, () => {
+    expect send("cora", "CAPTION bio {cora}") == "OK 1"
+    for i in 0..26 { expect send("sam-{i}", "READ bio live") == "OK" }
+
+    replies =
+      simulate(only: [], () => tasks.map(["ada", "ben", "cy"], name => send(name, "READ bio live")))
+    expect replies.sorted() == ["ERR full", "ERR full", "OK"]
+  })
+}
