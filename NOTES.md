@@ -12,6 +12,7 @@
 6. Only my lecture's captioner can put words in it.
 7. If the broker cuts my captions short while I'm still receiving them, my display says so, within
    its width.
+8. However many students are reading, they leave room for a captioner to connect.
 
 ## Other rules
 - Width is in print columns, and braille translation is the screen reader's job.
@@ -53,5 +54,6 @@
 - If a captioner leaves without `END`, or replaces her connection, students get
   `[Gap: captioner disconnected]` at that place in the lecture.
 - A student who closes their sending side gets `[Gap: captions stopped]` too, but no `BYE`.
+- A `READ` of a lecture that doesn't exist gets `ERR no_lecture`, even if students have no room.
 - An ended lecture can still be joined, until it expires or its name is used again.
 - A client gets `BYE idle` only for a minute's silence before its first line is complete.

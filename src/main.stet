@@ -8,6 +8,7 @@ import tasks
 import server/config
 import server/listener
 import ./lectures { Campus }
+import ./places { Places, Quota }
 import ./talk
 
 data Options is cli.Cli {
@@ -20,7 +21,7 @@ fn main() { serve(talk.options) }
 fn serve(options: listener.Options) {
   address = cli.read<Options>("caption-broker").listen
   tokens = config.tokens_from_env("CAPTIONERS")
-  with Campus = lectures.new() {
+  with Campus = lectures.new(), Places = Quota(options.effective_max_connections()) {
     has_listened = listener.serve(
       address.host,
       address.port,

@@ -3,6 +3,7 @@ import shared_state
 import tasks
 import server/listener
 import ./lectures { Campus, LectureId, LectureName }
+import ./places { Places }
 import ./protocol
 import ./reader { Profile, Reader }
 import ./refusal { Refusal }
@@ -18,6 +19,7 @@ pub fn serve(edit connection: listener.Connection, lecture: LectureName, profile
   claim never uses shared_state.change  // A student only reads.
 
   (id, joined) = join(lecture, profile) else return connection.send(Refusal.no_lecture.reply())
+  _place = Places.reserve() else return connection.send(Refusal.full.reply())
   var student = joined
   follow(edit connection, edit student, id) catch reason {
     // If this fails, the connection is reset, so no `BYE` comes without the marker.

@@ -1,5 +1,5 @@
-// Runs the built broker on real sockets, with a full lecture hall and the longest lecture allowed.
-// PROGRAM is the broker's path, and PORT is a free port.
+// Runs the built broker on real sockets, with a full lecture hall, the longest lecture allowed and
+// more students than there's room for. PROGRAM is the broker's path, and PORT is a free port.
 import exec
 import net
 import settings
@@ -81,10 +81,24 @@ fn give_the_longest_lecture(port: net.Port) {
   student.must_receive("LINE 3 gap [Gap: 199,750 words skipped]")
 }
 
-fn main() {
+// With 256 files, the broker has room for 160 connections. Returns the students who got a place.
+fn crowd_a_small_broker(port: net.Port) -> List<Client> {
+  _captioner = open_lecture(port, "bio")
+  var students = List<Client>()
+  for _ in 0..144 { students.push(Client(port, "READ bio live")) }
+  for edit student in students { student.must_receive("OK") }
+
+  var late = Client(port, "READ bio live")
+  late.must_receive("ERR full")
+  _other = open_lecture(port, "chem")
+  students
+}
+
+// Starts the broker from a shell, which first runs `setup`.
+fn start_broker(port: net.Port, setup: Str) -> exec.Child {
   program = Env.get("PROGRAM") else panic("PROGRAM isn't set")
-  port = settings.port("PORT") else panic("PORT isn't set")
-  command = exec.any_program(program, ["--listen", "127.0.0.1:{port}"])
+  script = "{setup} && exec \"$0\" --listen 127.0.0.1:{port}"
+  command = exec.any_program("/bin/sh", ["-c", script, copy Str(program)])
   tokens = exec.EnvVar { name: "CAPTIONERS", value: "cora:a-token-for-this-test" }
   :started(server) = exec.start(command, exec.Start {
     output: :pipe,
@@ -93,8 +107,29 @@ fn main() {
   }) else panic("the broker didn't start")
 
   if Exec.stream(server, :output)?.next() is none { panic("the broker didn't start") }
+  server
+}
 
+fn stop_broker(take server: exec.Child) {
+  if exec.stop(server, :term, 10s) is not :exited(0) { panic("the broker didn't stop cleanly") }
+}
+
+fn main() {
+  port = settings.port("PORT") else panic("PORT isn't set")
+  server = start_broker(port, "true")
   fill_a_hall(port)
   give_the_longest_lecture(port)
-  if exec.stop(server, :term, 10s) is not :exited(0) { panic("the broker didn't stop cleanly") }
+  stop_broker(server)
+
+  small_server = start_broker(port, "ulimit -n 256")
+  var students = crowd_a_small_broker(port)
+  for edit student in students {
+    student.must_receive("LINE 1 gap [Gap: captioner disconnected]")
+  }
+
+  stop_broker(small_server)
+  for edit student in students {
+    student.must_receive("LINE 2 gap [Gap: captions stopped]")
+    student.must_receive("BYE shutdown")
+  }
 }
