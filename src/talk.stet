@@ -10,6 +10,7 @@ import ./student
 pub const options: listener.Options = listener.Options {
   read_timeout: 60s,
   shutdown_timeout: 4s,
+  behind_proxy: true,  // No address has a quota, since a captioner may share hers with a full hall.
   files_per_connection: 0,
   memory_per_connection: 128 << 10,
   limits: tasks.Limits { cpu: :per_slice(10s), memory: 64 << 20 },
