@@ -354,6 +354,8 @@ fn Reader.break_into_word(edit self, transcript: Transcript) {
   }
 
   correction = @corrections.take_next(transcript, @screen.page.first_editable, scope) else return
+
+  // allow(slow-guard): It compares at most 50 lines, once for each correction.
   @screen.close_lines()
   @screen.page.insert_correction(number, notes.correction(correction.was, correction.now))
   if @corrections.outdated_word(transcript, number) is not none { return }
