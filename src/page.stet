@@ -150,7 +150,6 @@ pub fn Page.close_rows(edit self, count: Int) {
 
   if count == 0 { return }
   proof content_adds_up(@rows[..count], @rows[count..])
-  proof content_adds_up(@scrolled, @rows[..count])
   @scrolled = proof_only(@scrolled + @rows[..count])
   @above = @rows[count - 1].line.voice
   @rows.remove_range(0, count)

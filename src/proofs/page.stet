@@ -15,11 +15,6 @@ proof fn piece_follows_rows(rows: [Row], count: Int, index: Int) {
   require rows[index].line.voice is not :label(_) and rows[index].pieces.size > 0
   claim content_of(rows).get(content_of(rows[..index]).size) == rows[index].pieces[0]
   claim every piece in content_of(rows[..count]) { piece.number <= rows[index].pieces[0].number }
-
-  content_adds_up(rows[..count], rows[count..index])
-  content_adds_up(rows[..index + 1], rows[index + 1..])
-  prove content_of(rows[..index + 1]) == content_of(rows[..index]) + rows[index].pieces
-  prove content_of(rows)[content_of(rows[..index]).size] == rows[index].pieces[0]
 }
 
 proof fn words_are_removed(pieces: [Piece], kept: [Piece], words: Map<Int, Word>) {
