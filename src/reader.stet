@@ -150,6 +150,9 @@ pub fn Reader.advance(edit self, transcript: Transcript, now: MonotonicTime) -> 
   // Only these two take words off the list of those that are owed.
   claim never uses Corrections.take_next except [Reader.add_correction, Reader.break_into_word]
 
+  // No line is sent without a look for a word that has changed partway through.
+  claim before Screen.send_next_row(_, _) { Reader.break_into_word(_, transcript) returned _ }
+
   // A settled display is sent a line only while every word on its page has settled.
   claim if @mode is :settled(_)
       and transcript.is_as_of(now)
