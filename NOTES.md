@@ -1,5 +1,11 @@
 # Notes
 
+## Open questions
+- **Should a correction break into a word that hasn't changed?** Only a word that has changed is
+  broken off. A correction to an earlier word waits for the rest of a long one, whose lines are true.
+- **Must rule 7 hold after a panic or a limit on memory?** Either resets that student's connection,
+  perhaps partway through a line, so they get no marker and no `BYE`.
+
 ## Rules that must always hold
 1. No line is wider than my display, whether it's speech, a speaker's name or a note.
 2. I get every word, in order, unless a marker stands where words were skipped.
