@@ -2,7 +2,8 @@
 
 ## Open questions
 - **Should a correction break into a word that hasn't changed?** Only a word that has changed is
-  broken off. A correction to an earlier word waits for the rest of a long one, whose lines are true.
+  broken off. A correction to an earlier word waits for the rest of a long one, whose lines are
+  true.
 - **Must rule 7 hold after a panic or a limit on memory?** Either resets that student's connection,
   perhaps partway through a line, so they get no marker and no `BYE`.
 
