@@ -1,25 +1,30 @@
 # Notes
 
 ## Open questions
-- **Should a correction break into a word that hasn't changed?** Only a word that has changed is
-  broken off. A correction to an earlier word waits for the rest of a long one, whose lines are
-  true.
-- **Must rule 7 hold after a panic or a limit on memory?** Either resets that student's connection,
-  perhaps partway through a line, so they get no marker and no `BYE`.
+- **Should a recap go ahead of a line whose label has been sent?** It waits for that line, as `JUMP`
+  does, since a word counts as begun once it's laid out.
+- **What should a `RECAP` do once `[End of lecture]` has begun?** On a narrow display that note
+  takes several lines. A recap that's asked for meanwhile is given, and the end is then announced
+  again.
 
 ## Rules that must always hold
 1. No line is wider than my display, whether it's speech, a speaker's name or a note.
 2. I get every word, in order, unless a marker stands where words were skipped.
 3. Every correction to what I was sent reaches me: in place while my display can still edit the
-   words, and otherwise as a labeled correction.
+   words, and otherwise as a labeled correction. A recap's lines, and those above them, can't be
+   edited.
 4. Words are never shown under the wrong speaker's name. No new line shows me speech under a name
    that the captioner has already corrected, and I lose no words by it.
 5. Text doesn't scroll faster than my pace, and I'm told when that leaves me behind. Only my own
    `JUMP` and the marker in rule 7 don't wait for it.
 6. Only my lecture's captioner can put words in it.
 7. If the broker cuts my captions short while I'm still receiving them, my display says so, within
-   its width.
+   its width. Only a panic or a limit on memory may close my connection with no marker.
 8. However many students are reading, they leave room for a captioner to connect.
+9. Recaps give me each word that I skipped exactly once, or tell me how many are left, and never
+   repeat speech that I was sent.
+10. I can always tell recapped words from what's being said now, and who said them.
+11. Reading a recap costs me no other word and no correction.
 
 ## Other rules
 - Width is in print columns, and braille translation is the screen reader's job.
@@ -48,16 +53,27 @@
   it whole. After `ASSIGN`, the unsent part follows under the new label, and doesn't wait to settle.
   After `FIX` or `DELETE`, that part is never sent as speech. The lines already sent aren't edited.
 - A note that has begun is finished before any correction. So are the rows that are laid out for
-  words that haven't changed, such as the rest of a long one.
-- Words that a student skipped aren't corrected for them, and nor is their marker's count. But if a
-  `FIX` of up to 2,000 words covers both those and words that they have, a labeled correction quotes
-  the skipped ones, which are then corrected like any others.
+  words that haven't changed, such as the rest of a long one: a correction doesn't break into those.
+- Words that a student skipped aren't corrected for them until a recap has passed them, and their
+  marker's count never is. But if a `FIX` of up to 2,000 words covers both those and words that they
+  have, a labeled correction quotes the skipped ones, which are then corrected like any others. A
+  recap still gives them.
 - A warning gives the age of the oldest unread word, and how many are unread. Deleted words count
   for neither. The next comes once the lag has doubled, or has grown by two minutes, plus the time
   that the warning takes to read.
 - `JUMP` first finishes the rows that are laid out, such as the rest of a note or of a long word. If
   that word changes meanwhile, the jump comes after its correction and whatever follows that. For a
   settled reader, it keeps the words that were said within the settling time, even after `END`.
+- A recap that has been asked for but hasn't begun makes another `RECAP` busy, and so does one that
+  a `JUMP` hasn't yet stopped. It's over once its closing note has begun.
+- Warnings, answers to `WHERE` and corrections go ahead of a recap's opening note too. Within a
+  recap, they and `JUMP` wait only for the rest of a note, a label or a word.
+- A gap whose words are all deleted isn't recapped, so they aren't corrected. If one is put back,
+  the gap can be recapped again, even by a `RECAP all` that has gone on to a later gap.
+- A marker for a disconnection or for refused words is given once. So a recap gives one that stands
+  before its first word only if the student hasn't had it, and never one that follows its gap.
+- A `RECAP later` that's sent during the last recap is a new request, which a `JUMP` leaves
+  standing.
 - If a captioner leaves without `END`, or replaces her connection, students get
   `[Gap: captioner disconnected]` at that place in the lecture.
 - A student who closes their sending side gets `[Gap: captions stopped]` too, but no `BYE`.
