@@ -16,7 +16,7 @@ pub data Scope { unfinished: Int, has_earlier_words: Bool }
 
 pub type Corrections {
   pub readonly seen_count: Int,  // How many of the transcript's revisions have been looked at.
-  pub readonly gaps: List<WordRange> = [],  // What the reader skipped, in order.
+  pub readonly gaps: List<WordRange> = [],  // What was skipped and not yet recapped, in order.
 
   // The skipped words that were fixed together with some that the reader has. Notes quote these,
   // and the other skipped words need no correcting.
@@ -43,6 +43,19 @@ pub fn Corrections.add_gap(edit self, gap: WordRange) {
   }
 
   @gaps.push(gap)
+}
+
+// Takes the words from `first` up to `end` off the start of their gap, once a recap has passed
+// them.
+pub fn Corrections.shrink_gap(edit self, first: Int, end: Int) {
+  if first == end { return }
+  index = @gaps.partition_point(gap => gap.last < first)
+  gap = @gaps[index]
+  if not (gap.first == first and first < end <= gap.last + 1) {
+    panic("a recap stays within its gap")
+  }
+
+  if end <= gap.last { @gaps[index].first = end } else { _ = @gaps.remove(index) }
 }
 
 // Looks at the new revisions, and returns the words to change on the reader's page, which has those
@@ -106,6 +119,8 @@ pub fn Corrections.catch_up(
   @seen_count = transcript.revision_count()
   edits
 }
+
+pub fn Corrections.owes_any(self) -> Bool { not @owed.is_empty() }
 
 // Returns what the reader was last told of a word, if they're owed a correction for it.
 pub fn Corrections.outdated_word(self, transcript: Transcript, number: Int) -> Word? {

@@ -551,6 +551,166 @@ test "one captioner can't hold more than a hundred lectures" {
   })
 }
 
+// ## Recaps
+
+// Sends a student's commands, and returns what they get up to the line that ends with `last`. Lines
+// come without `LINE` and their numbers.
+fn read_until(last: Str, commands: Str = "") -> List<Text> {
+  reply = write_bytes_until("sam", commands, 1m, so_far => so_far.bytes().ends_with("{last}\n"))
+  reply.bytes().utf8_lossy().lines().map(line => {
+    if line.starts_with("LINE") { line.words().list()[2..].join(" ") } else { copy line }
+  })
+}
+
+// Joins the lines that follow one another with the same kind, and puts `T` for a recap's age.
+fn unwrapped(lines: [Text]) -> List<Text> {
+  lines.chunks_by(line => copy line.cut(' ').0).map(run => {
+    texts = run[1..].map(line => " {line.cut(' ').1 else ""}")
+    text = run[0] + texts.join("")
+    if text.ends_with(" ago]") { "{text.cut_last(',').0}, T ago]" } else { text }
+  })
+}
+
+fn ask(command: Str, last: Str) -> List<Text> { unwrapped(read_until(last, "{command}\n")) }
+
+// Sam has missed five words by Ann and Bob, and has then read one.
+fn with_late_start(scenario: fn()) {
+  with_lecture(() => {
+    expect send("cora", "SAY one two three\nSPEAKER Bob\nSAY four five") == "OK 1-3\nOK\nOK 4-5"
+    expect ask("READ bio live width=40 pace=300 rows=50", "]")
+      == ["OK", "gap [Gap: 5 words skipped]"]
+    expect send("cora", "SAY six") == "OK 6-6"
+    expect read_until("six") == ["speaker >> Bob:", "speech six"]
+    scenario()
+  })
+}
+
+const five_words_recapped: List<Text> = [
+  "speaker >> Ann (earlier):",
+  "recap one two three",
+  "speaker >> Bob (earlier):",
+  "recap four five",
+  "status [End of recap]",
+]
+
+test "a student reads back what they missed, once, and then goes on with the lecture" {
+  with_late_start(() => {
+    expect ask("RECAP", "ago]") == ["OK", "status [Recap: 5 words, T ago]"]
+    expect send("cora", "SAY seven") == "OK 7-7"
+    expect read_until("seven") == five_words_recapped + ["speaker >> Bob:", "speech seven"]
+    expect ask(each("RECAP", "RECAP all"), "]") == ["OK", "status [Nothing to recap]"]
+  })
+}
+
+test "a recap gives words as they stand, and later corrections to them or above them are labeled" {
+  with_late_start(() => {
+    expect send("cora", "FIX 2 too\nASSIGN 3 Cy\nDELETE 4") == "OK\nOK\nOK"
+    expect receive("sam", 5s) == []
+    expect ask("RECAP", "recap]") == [
+      "OK",
+      "status [Recap: 4 words, T ago]",
+      "speaker >> Ann (earlier):",
+      "recap one too",
+      "speaker >> Cy (earlier):",
+      "recap three",
+      "speaker >> Bob (earlier):",
+      "recap five",
+      "status [End of recap]",
+    ]
+
+    for (command, change) in [
+      ("FIX 1 won", `Ann said "won too", not "one too"`),
+      ("FIX 4 four", `Bob said "four five six", not "five six"`),
+      ("FIX 6 sticks", `Bob said "four five sticks", not "four five six"`),
+    ] {
+      expect send("cora", command) == "OK"
+      expect unwrapped(read_until("]")) == ["correction [Correction: {change}]"]
+    }
+  })
+}
+
+// Sam has missed "one two three", has read up to "w7", and has jumped over the rest of forty words.
+fn with_two_gaps(scenario: fn()) {
+  with_lecture(() => {
+    expect send("cora", "SAY one two three") == "OK 1-3"
+    expect ask("READ bio live width=20 pace=120", "]") == ["OK", "gap [Gap: 3 words skipped]"]
+    expect send("cora", "SAY {forty_words}") == "OK 4-43"
+    expect read_until("w7") == ["speaker >> Ann:", "speech w1 w2 w3 w4 w5 w6 w7"]
+    expect ask("JUMP", "]") == ["OK", "gap [Gap: 33 words skipped]"]
+    scenario()
+  })
+}
+
+fn words_from(first: Int) -> Text { forty_words.words().list()[first - 1..].join(" ") }
+
+fn recap_by_ann(words: Str) -> List<Text> {
+  count = words.words().count()
+  ["status [Recap: {count} words, T ago]", "speaker >> Ann (earlier):", "recap {words}"]
+}
+
+const ok: List<Text> = ["OK"]
+const end_of_recap: List<Text> = ["status [End of recap]"]
+
+test "a recap is of the latest gap, or of all of them from the earliest" {
+  with_two_gaps(() => {
+    (earlier, later) = (recap_by_ann("one two three"), recap_by_ann(words_from(8)))
+    if each(true, false) {
+      expect ask("RECAP", "recap]") == ok + later + end_of_recap
+      expect ask("RECAP", "recap]") == ok + earlier + end_of_recap
+    } else {
+      expect ask("RECAP all", "recap]") == ok + earlier + later + end_of_recap
+    }
+  })
+}
+
+test "a correction during a recap covers only the words that it has given" {
+  with_two_gaps(() => {
+    expect read_until("w12", "RECAP\n").last() == "recap w8 w9 w10 w11 w12"
+    expect send("cora", "ASSIGN 11-43 Bob") == "OK"
+    expect unwrapped(read_until("recap]")) == [
+      `correction [Correction: Bob, not Ann, said "w8 w9 w10 w11 w12"]`,
+      "speaker >> Bob (earlier):",
+      "recap {words_from(13)}",
+      "status [End of recap]",
+    ]
+    expect receive("sam", 1m) == []
+  })
+}
+
+test "a recap shows where the captioner was away" {
+  with_lecture(() => {
+    expect send("cora", "SAY one two") == "OK 1-2"
+    expect send("again", "CAPTION bio {cora}\nSPEAKER Ann\nSAY three") == "OK 3\nOK\nOK 3-3"
+    wait(2s)
+    expect ask("READ bio settled width=40 settle=1\nRECAP", "recap]").filter(line => line != "OK")
+      == [
+        "gap [Gap: 3 words skipped]",
+        "status [Recap: 3 words, T ago]",
+        "speaker >> Ann (earlier):",
+        "recap one two",
+        "gap [Gap: captioner disconnected]",
+        "speaker >> Ann (earlier):",
+        "recap three",
+        "status [End of recap]",
+      ]
+  })
+}
+
+test "a student's other commands are answered during a recap, which then goes on" {
+  with_two_gaps(() => {
+    expect ask("RECAP 3", "bad_option") == ["ERR bad_option"]
+    expect read_until("w12", "RECAP\n").last() == "recap w8 w9 w10 w11 w12"
+    expect ask(each("RECAP", "RECAP all"), "busy") == ["ERR busy"]
+    expect ask("WHERE", "recap]") == [
+      "OK",
+      "status [Up to date]",
+      "speaker >> Ann (earlier):",
+      "recap {words_from(13)}",
+      "status [End of recap]",
+    ]
+  })
+}
+
 // ## Room for captioners
 
 fn with_room_for(connections: Int, scenario: fn()) {

@@ -1,11 +1,13 @@
 // The wording of what the broker itself tells a reader. It's brief, since it has to be read at the
 // reader's pace, perhaps on a few braille cells.
-import ./transcript { Interruption, Word }
+import ./transcript { Interruption, Speaker, Word }
 
 const max_repeated_words = 20
 const end_words = 4
 
 pub const ended = "[End of lecture]"
+pub const nothing_to_recap = "[Nothing to recap]"
+pub const recap_ended = "[End of recap]"
 pub const stopped = "[Gap: captions stopped]"
 pub const up_to_date = "[Up to date]"
 
@@ -17,10 +19,14 @@ pub table interrupted(cause: Interruption) -> Str {
 pub fn skipped(word_count: Int) -> Text { "[Gap: {words(word_count)} skipped]" }
 
 pub fn behind(lag: Duration, word_count: Int) -> Text {
-  seconds = lag.seconds()
-  time = if seconds < 60 { "{seconds}s" } else { "{seconds / 60}m {seconds % 60}s" }
-  "[Behind: {time}, {words(word_count)}. JUMP to catch up]"
+  "[Behind: {time(lag)}, {words(word_count)}. JUMP to catch up]"
 }
+
+pub fn recap(word_count: Int, age: Duration) -> Text {
+  "[Recap: {words(word_count)}, {time(age)} ago]"
+}
+
+pub fn recap_label(speaker: Speaker) -> Text { ">> {speaker} (earlier):" }
 
 pub fn correction(was: Word, now: Word) -> Text {
   change = if now.text.is_empty() {
@@ -49,5 +55,11 @@ fn repeated(text: Str) -> Text {
 
 fn words(count: Int) -> Text { count.with_noun("word", "words") }
 
+fn time(duration: Duration) -> Text {
+  seconds = duration.seconds()
+  if seconds < 60 { "{seconds}s" } else { "{seconds / 60}m {seconds % 60}s" }
+}
+
 expect skipped(1) == "[Gap: 1 word skipped]"
 expect behind(125.9s, 1_200) == "[Behind: 2m 5s, 1,200 words. JUMP to catch up]"
+expect recap(44, 125s) == "[Recap: 44 words, 2m 5s ago]"

@@ -4,7 +4,8 @@ part proofs/page
 import ./transcript { Speaker, Word }
 import ./wrap { Width }
 
-pub type NoteKind = correction | gap | status
+// A note is any text that's laid out between the lecture's words, and is never edited.
+pub type NoteKind = correction | gap | status | recap_label(Speaker) | recap(Speaker)
 
 // Whose text a row is. A row never mixes two voices.
 pub type Voice = label(Speaker) | speech(Speaker) | note(NoteKind)
@@ -103,6 +104,11 @@ pub fn Page.has_room_for(self, word: Word) -> Bool {
 
 pub fn Page.ends_with_speech(self) -> Bool { @last_voice() is some(:speech(_)) }
 
+// Returns whose recapped words can come next without another label.
+pub fn Page.recap_speaker(self) -> Speaker? {
+  if @last_voice() is some(:note(:recap_label(speaker) | :recap(speaker))) { speaker } else { none }
+}
+
 // Returns the word that has partly scrolled away, if more of it is next after this many rows.
 pub fn Page.unfinished_word(self, row_count: Int) -> Int? {
   require 0 <= row_count <= @rows.size
@@ -140,6 +146,9 @@ pub fn Page.scroll(edit self) {
   @first_editable = max(@first_editable, pieces[pieces.size - 1].number + 1)
   @close_rows(1)
 }
+
+// Treats the words before `end` as having scrolled away, so that they're never edited.
+pub fn Page.close_words(edit self, end: Int) { @first_editable = max(@first_editable, end) }
 
 // Takes the first rows off the page, as if they had scrolled away.
 pub fn Page.close_rows(edit self, count: Int) {

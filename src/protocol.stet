@@ -4,6 +4,7 @@ import ./lectures { LectureName }
 import ./pace { Pace }
 import ./page { Voice }
 import ./reader { Profile, Rows }
+import ./recap { Extent }
 import ./refusal { Refusal }
 import ./screen { Update }
 import ./transcript { Speaker, WordRange }
@@ -28,7 +29,7 @@ pub type CaptionerCommand =
   | assign(WordRange, Speaker)
   | end
 
-pub type StudentCommand = pace(Pace) | position | jump
+pub type StudentCommand = pace(Pace) | position | jump | recap(Extent)
 
 pub fn parse_greeting(line: [u8]) -> Greeting {
   (verb, rest) = first_field(line)
@@ -71,6 +72,9 @@ pub fn parse_student_command(line: [u8]) -> StudentCommand {
   match verb.utf8_lossy() {
     "WHERE" if rest.is_empty() => :position
     "JUMP" if rest.is_empty() => :jump
+    "RECAP" if rest.is_empty() => :recap(:latest)
+    "RECAP" if rest == "all" => :recap(:all)
+    "RECAP" => fail Refusal.bad_option
     "PACE" => :pace(parse_pace(rest) else fail Refusal.bad_option)
     else => fail Refusal.unknown_command
   }
@@ -86,9 +90,12 @@ pub fn format_update(update: Update) -> Text {
 
 fn kind(voice: Voice) -> Text {
   match voice {
-    :label(_) => "speaker"
+    :label(_) | :note(:recap_label(_)) => "speaker"
     :speech(_) => "speech"
-    :note(note) => note.name
+    :note(:recap(_)) => "recap"
+    :note(:correction) => "correction"
+    :note(:gap) => "gap"
+    :note(:status) => "status"
   }
 }
 

@@ -60,8 +60,15 @@ test "a correction names one word or a range" {
   expect parse_captioner_command("DELETE {range}") fails :bad_range
 }
 
+test "a recap has one option at most" {
+  expect parse_student_command("RECAP") == :recap(:latest)
+  expect parse_student_command("RECAP  all ") == :recap(:all)
+  expect parse_student_command("RECAP {each("3", "ALL", "all all", "latest")}") fails :bad_option
+}
+
 test "no line makes a parser panic" (rest: List<u8>) {
-  line = concat([each("", "READ bio live ", "CAPTION ", "FIX ", "ASSIGN 1 ", "PACE "), rest])
+  line =
+    concat([each("", "READ bio live ", "CAPTION ", "FIX ", "ASSIGN 1 ", "PACE ", "RECAP "), rest])
   _ = parse_greeting(line) catch _ {}
   _ = parse_captioner_command(line) catch _ {}
   _ = parse_student_command(line) catch _ {}

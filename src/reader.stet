@@ -2,14 +2,16 @@
 //
 // A reader takes words from the shared transcript only as it needs them, so one who falls behind
 // builds up no backlog.
-part proofs/reader
+part recapping, proofs/reader
 
 import ./corrections { Correction, Corrections, Scope }
 import ./notes
 import ./pace { Pace, reading_time, rereading_time }
 import ./page { NoteKind, Voice }
+import ./recap { Extent, Recap }
+import ./refusal { Refusal }
 import ./screen { Screen, Update }
-import ./transcript { Interruption, Transcript, WordRange }
+import ./transcript { Interruption, Speaker, Transcript, WordRange }
 import ./wrap { Width }
 
 // How long a settled reader's line may wait for the words that would fill it.
@@ -37,11 +39,13 @@ pub type Reader {
   screen: Screen,
   corrections: Corrections,
   next_word: Int = 1,
-  told_interruption: (Int, Interruption)? = none,  // The last one marked, with the word after it.
+  told_interruptions: Map<Int, Interruption> = Map(),  // Those marked, by the word after each.
   was_told_of_end: Bool = false,
   warning_lag: Duration = first_warning_lag,
   wants_position: Bool = false,
   wants_jump: Bool = false,
+  wants_recap: Extent? = none,
+  recap: Recap? = none,            // The one that has begun.
   reading_until: MonotonicTime,    // No new line is sent before this.
   hold_until: MonotonicTime,       // The last row isn't held for more words after this.
   page_settles_at: MonotonicTime,  // When the last correction to the page will have settled.
@@ -207,7 +211,9 @@ pub fn Reader.idle_time(self, transcript: Transcript, now: MonotonicTime) -> Dur
   (times.filter(time => time > now).min() else return forever) - now
 }
 
-pub fn Reader.has_finished(self) -> Bool { @was_told_of_end and @screen.waiting_rows() == 0 }
+pub fn Reader.has_finished(self) -> Bool {
+  @was_told_of_end and @screen.waiting_rows() == 0 and not @is_recapping()
+}
 
 // Returns the last lines for a reader who is cut off. They don't wait for the reader's pace, or for
 // the end of a word or a note.
@@ -378,7 +384,10 @@ fn Reader.lay_out_next_row(edit self, transcript: Transcript, now: MonotonicTime
 
   claim if @was_told_of_end and not old @was_told_of_end { @is_at_end(transcript, now) }
 
-  if @screen.waiting_rows() == 0 { @start_row(transcript, now) }
+  if @screen.waiting_rows() == 0 {
+    if @recap is none { @start_row(transcript, now) } else { @continue_recap(transcript, now) }
+  }
+
   if @screen.waiting_rows() == 1 { @fill_last_row(transcript, now) }
 }
 
@@ -397,18 +406,11 @@ fn Reader.start_row(edit self, transcript: Transcript, now: MonotonicTime) {
   }
 
   @fill_last_row(transcript, now)  // This passes over deleted words, which can't start a row.
-  lag = @lag(transcript, now)
-  @warning_lag = min(@warning_lag, next_warning_lag(lag))
-
-  if @wants_position or lag >= @warning_lag {
-    @report_position(transcript, now)
-    return
-  }
-
-  if @add_correction(transcript) { return }
-  if @unmarked_interruption(transcript) is some(cause) {
-    @add_note(:gap, notes.interrupted(cause))
-    @told_interruption = (@next_word, cause)
+  if @add_urgent_note(transcript, now) { return }
+  if @wants_recap.take() is some(extent) {
+    if not @open_gap(extent, transcript, now) { @add_note(:status, notes.nothing_to_recap) }
+  } else if @unmarked_interruption(transcript, @next_word) is some(cause) {
+    @mark_interruption(@next_word, cause)
   } else if @is_next_word_ready(transcript, now) {
     @take_word(transcript)
     if @mode is :settled(_) { @hold_until = now + max_hold }
@@ -416,6 +418,14 @@ fn Reader.start_row(edit self, transcript: Transcript, now: MonotonicTime) {
     @add_note(:status, notes.ended)
     @was_told_of_end = true
   }
+}
+
+// Lays out the reader's position or a correction, or returns false if neither is due.
+fn Reader.add_urgent_note(edit self, transcript: Transcript, now: MonotonicTime) -> Bool {
+  @warning_lag = min(@warning_lag, next_warning_lag(@lag(transcript, now)))
+  if not @is_position_due(transcript, now) { return @add_correction(transcript) }
+  @report_position(transcript, now)
+  true
 }
 
 // Returns false if no correction is owed.
@@ -452,9 +462,14 @@ fn Reader.add_note(edit self, kind: NoteKind, text: Str) {
   @screen.page.add_note(@next_word - 1, kind, text)
 }
 
-fn Reader.unmarked_interruption(self, transcript: Transcript) -> Interruption? {
-  cause = try transcript.interruption_before(@next_word)
-  if @told_interruption == (@next_word, cause) { none } else { cause }
+fn Reader.unmarked_interruption(self, transcript: Transcript, number: Int) -> Interruption? {
+  cause = try transcript.interruption_before(number)
+  if @told_interruptions.get(number) == cause { none } else { cause }
+}
+
+fn Reader.mark_interruption(edit self, number: Int, cause: Interruption) {
+  @add_note(:gap, notes.interrupted(cause))
+  @told_interruptions[number] = cause
 }
 
 // Without this, a settled reader who keeps up would get one word on each line.
@@ -494,8 +509,11 @@ fn Reader.is_next_word_ready(self, transcript: Transcript, now: MonotonicTime) -
 
 // Returns none if the next word hasn't been said yet.
 fn Reader.next_word_settles_at(self, transcript: Transcript) -> MonotonicTime? {
-  if @next_word >= transcript.next_number() { return none }
-  transcript.changed_at(@next_word) + if transcript.has_ended { 0s } else { @settle_time() }
+  if @next_word < transcript.next_number() { @settles_at(transcript, @next_word) } else { none }
+}
+
+fn Reader.settles_at(self, transcript: Transcript, number: Int) -> MonotonicTime {
+  transcript.changed_at(number) + if transcript.has_ended { 0s } else { @settle_time() }
 }
 
 fn Reader.settle_time(self) -> Duration {
@@ -505,7 +523,8 @@ fn Reader.settle_time(self) -> Duration {
 fn Reader.next_word_fits(self, transcript: Transcript) -> Bool {
   @next_word < transcript.next_number()
     and not @wants_jump
-    and @unmarked_interruption(transcript) is none
+    and not @is_recapping()
+    and @unmarked_interruption(transcript, @next_word) is none
     and @screen.page.has_room_for(transcript.word(@next_word))
 }
 
@@ -528,6 +547,10 @@ fn Reader.lag(self, transcript: Transcript, now: MonotonicTime) -> Duration {
 // A warning takes time to read too, so another is sent only once the lag has grown a good deal.
 fn next_warning_lag(lag: Duration) -> Duration {
   max(first_warning_lag, lag + min(lag, max_warning_step))
+}
+
+fn Reader.is_position_due(self, transcript: Transcript, now: MonotonicTime) -> Bool {
+  @wants_position or @lag(transcript, now) >= @warning_lag
 }
 
 fn Reader.report_position(edit self, transcript: Transcript, now: MonotonicTime) {

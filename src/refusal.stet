@@ -14,5 +14,6 @@ pub type Refusal =
   | bad_range
   | mixed_speakers
   | full
+  | busy
 
 pub fn Refusal.reply(self) -> Text { "ERR {@name}\n" }

@@ -85,6 +85,7 @@ fn run_command(edit student: Reader, line: [u8]) -> Text {
     :pace(pace) => student.pace = pace
     :position => student.ask_position()
     :jump => student.ask_to_jump(Clock.monotonic())
+    :recap(extent) => student.ask_for_recap(extent)
   }
 
   "OK\n"

@@ -1,0 +1,77 @@
+// How a reader goes back over its gaps. Its place in the lecture stays where it is meanwhile, and a
+// recap's lines are laid out there as notes, which are never edited.
+part of reader
+
+// The recap begins once the rows that are already laid out have been sent.
+pub fn Reader.ask_for_recap(edit self, extent: Extent) {
+  if @is_recapping() { fail Refusal.busy }
+  @wants_recap = extent
+}
+
+fn Reader.is_recapping(self) -> Bool { @wants_recap is not none or @recap is not none }
+
+// Lays out the opening note for the next gap, or returns false if no gap has words.
+fn Reader.open_gap(edit self, extent: Extent, transcript: Transcript, now: MonotonicTime) -> Bool {
+  gap = recap.next_gap(@corrections.gaps, extent, transcript) else return false
+  first = transcript.first_undeleted(gap.first) else panic("that gap has words")
+  count = transcript.count_words(gap.first, gap.last + 1)
+
+  // An edit above a recap could move its lines.
+  @screen.page.close_words(@next_word)
+  @screen.close_lines()
+  @add_note(:status, notes.recap(count, now - transcript.said_at(first)))
+  @recap = Recap(gap, extent)
+  @was_told_of_end = false
+  true
+}
+
+fn Reader.continue_recap(edit self, transcript: Transcript, now: MonotonicTime) {
+  if @recap?.unfinished_word() is none and @add_urgent_note(transcript, now) { return }
+  if not @add_recap_line(transcript, now) { @prepare_recap_line(transcript, now) }
+}
+
+// Returns false if something else has to come before any more words.
+fn Reader.add_recap_line(edit self, transcript: Transcript, now: MonotonicTime) -> Bool {
+  before = copy @running_recap()
+  speaker = @screen.page.recap_speaker()
+
+  // A note that has waited for the end of a word doesn't wait for the next one too.
+  may_go_on = not @is_position_due(transcript, now) and not @corrections.owes_any()
+  var after = copy before
+  line = after.take_line(transcript, @screen.page.width, speaker, number => {
+    may_go_on
+      and @unmarked_interruption(transcript, number) is none
+      and @settles_at(transcript, number) <= now
+  })
+
+  @corrections.shrink_gap(before.next_word, after.next_word)
+  @recap = after
+  if line.is_empty() { return false }
+  @add_note(:recap(speaker else panic("words are taken only below a label")), line.join(" "))
+  true
+}
+
+// Lays out the note or the label that has to come next, unless a word has yet to settle.
+fn Reader.prepare_recap_line(edit self, transcript: Transcript, now: MonotonicTime) {
+  running = copy @running_recap()
+  number = running.next_word
+  if running.unfinished_word() is some(unfinished) {
+    @add_recap_label(transcript.word(unfinished).speaker)
+  } else if number == running.end {
+    if running.extent is :all and @open_gap(:all, transcript, now) { return }
+    @add_note(:status, notes.recap_ended)
+    @recap = none
+  } else if @unmarked_interruption(transcript, number) is some(cause) {
+    @mark_interruption(number, cause)
+  } else if @settles_at(transcript, number) > now {
+    @hold_until = @settles_at(transcript, number)
+  } else {
+    @add_recap_label(transcript.word(number).speaker)
+  }
+}
+
+fn Reader.add_recap_label(edit self, speaker: Speaker) {
+  @add_note(:recap_label(speaker), notes.recap_label(speaker))
+}
+
+fn Reader.running_recap(self) -> read Recap { @recap else panic("no recap has begun") }
