@@ -428,8 +428,8 @@ fn Reader.add_urgent_note(edit self, transcript: Transcript, now: MonotonicTime)
   true
 }
 
-// Returns false if no correction is owed.
-fn Reader.add_correction(edit self, transcript: Transcript) -> Bool {
+// Returns false if no correction is owed, within `scope` if there is one.
+fn Reader.add_correction(edit self, transcript: Transcript, scope: Scope? = none) -> Bool {
   claim every number: Int {
     if (old @corrections).owes(number) and not @corrections.owes(number) {
       (old @corrections).is_dealt_with(transcript, number, none) or any correction: Correction {
@@ -447,7 +447,8 @@ fn Reader.add_correction(edit self, transcript: Transcript) -> Bool {
 
   claim @keeps_all_before(old self, @next_word)
 
-  correction = @corrections.take_next(transcript, @screen.page.first_editable) else return false
+  correction =
+    @corrections.take_next(transcript, @screen.page.first_editable, scope) else return false
   @add_note(:correction, notes.correction(correction.was, correction.now))
   true
 }

@@ -671,3 +671,69 @@ test "corrections to one word stay in order, when a later word has pushed one of
   expect hall.notes()[2..]
     == [`[Correction: Bob said "two", not "ten"]`, `[Correction: Bob said "six", not "two"]`]
 }
+
+// ## Recaps
+
+// Skips all that has been said, and waits until the marker has been read.
+fn Hall.skip(edit self) {
+  @now += 5s
+  @reader.ask_to_jump(@now)
+  _ = @after(20s)
+}
+
+// Ann has said "so", forty words under one number and "then", and a recap has got as far as "w6".
+fn partway_in_a_recap() -> Hall {
+  var hall = Hall(Profile { mode: each(Mode.settled(1s), Mode.live(50)), width: 20, pace: 120 })
+  hall.say("Ann", "so x then")
+  hall.fix(2, 2, numbered(1, 40))
+  hall.skip()
+  hall.reader.ask_for_recap(:latest)
+  hall.read_until("so w1 w2 w3 w4 w5 w6")
+  hall
+}
+
+test "a word that changes when it's partly recapped is broken off" {
+  var hall = partway_in_a_recap()
+  (command, change, rest) = each(
+    ("ASSIGN", "Bob, not Ann, said {all_forty}", " >> Bob (earlier): {numbered(7, 40)}"),
+    ("DELETE", `Ann said "so", not the 41 words from "so w1 w2 w3" to "w37 w38 w39 w40"`, ""),
+    ("FIX", `Ann said "so (music)", not the 41 words from "so w1 w2 w3" to "w37 w38 w39 w40"`, ""),
+  )
+  hall.correct(command, 2, 2)
+  expect hall.rest() == "[Correction: {change}]{rest} >> Ann (earlier): then"
+}
+
+test "a partly recapped word that's changed back goes on as it was" {
+  var hall = partway_in_a_recap()
+  hall.correct(each("ASSIGN", "DELETE", "FIX"), 2, 2)
+  _ = hall.after(1s)
+  hall.assign(2, 2, "Ann")
+  hall.fix(2, 2, numbered(1, 40))
+  expect hall.rest() == "{numbered(7, 40)} then"
+}
+
+test "a correction to an earlier word waits for the end of a recapped word, and no longer" {
+  var hall = partway_in_a_recap()
+  hall.assign(1, 1, "Bob")
+  expect hall.rest()
+    == "{numbered(7, 40)} [Correction: Bob, not Ann, said \"so\"] >> Ann (earlier): then"
+}
+
+test "a recapped word that changes after its label is given as it stands, with no correction" {
+  var hall = if each(true, false) { live(50, 40) } else { settled(40) }
+  hall.say("Ann", "sell")
+  hall.skip()
+  hall.reader.ask_for_recap(:latest)
+  hall.read_until(">> Ann (earlier):")
+  (command, rest) = each(("ASSIGN", ">> Bob (earlier): sell"), ("DELETE", ""), ("FIX", "(music)"))
+  hall.correct(command, 1, 1)
+  expect hall.rest() == rest
+}
+
+test "a recap gives the words that a correction has quoted" {
+  var hall = after_a_gap()
+  hall.fix(2, 3, "you must")
+  expect hall.rest() == `[Correction: Ann said "you must not mix", not "er do not mix"]`
+  hall.reader.ask_for_recap(:latest)
+  expect hall.rest() == ">> Ann (earlier): um you"
+}

@@ -35,6 +35,8 @@ pub fn Recap.unfinished_word(self) -> Int? {
   if @rest.is_empty() { none } else { @next_word - 1 }
 }
 
+pub fn Recap.drop_rest(edit self) { @rest.clear() }
+
 // Returns the parts of the next line, which goes below the label of `speaker`. It's empty if
 // someone else's words are next. Deleted words are passed whatever the label, or if there's none.
 pub fn Recap.take_line(

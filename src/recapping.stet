@@ -26,8 +26,27 @@ fn Reader.open_gap(edit self, extent: Extent, transcript: Transcript, now: Monot
 }
 
 fn Reader.continue_recap(edit self, transcript: Transcript, now: MonotonicTime) {
-  if @recap?.unfinished_word() is none and @add_urgent_note(transcript, now) { return }
+  if @running_recap().unfinished_word() is some(number) {
+    if @break_into_recap(transcript, number) { return }
+  }
+
+  if @running_recap().unfinished_word() is none and @add_urgent_note(transcript, now) { return }
   if not @add_recap_line(transcript, now) { @prepare_recap_line(transcript, now) }
+}
+
+// If a word has changed since it was begun, its correction goes ahead of the rest of it, after
+// those to earlier words. Returns whether that has laid out a note.
+fn Reader.break_into_recap(edit self, transcript: Transcript, number: Int) -> Bool {
+  told = @corrections.outdated_word(transcript, number) else return false
+  has_note = @add_correction(transcript, Scope { unfinished: number, has_earlier_words: true })
+
+  // New text is in the correction.
+  is_corrected = @corrections.outdated_word(transcript, number) is none
+  if is_corrected and transcript.word(number).text != told.text {
+    if edit @recap is some(running) { running.drop_rest() }
+  }
+
+  has_note
 }
 
 // Returns false if something else has to come before any more words.
