@@ -737,3 +737,38 @@ test "a recap gives the words that a correction has quoted" {
   hall.reader.ask_for_recap(:latest)
   expect hall.rest() == ">> Ann (earlier): um you"
 }
+
+// A recap of "a b c" has just sent its label, which takes three seconds to read.
+fn settling_recap(settle_time: Duration) -> Hall {
+  var hall = Hall(Profile { mode: :settled(settle_time), width: 40, pace: 60 })
+  hall.say("Ann", "a b c")
+  hall.now += settle_time
+  hall.skip()
+  hall.reader.ask_for_recap(:latest)
+  hall.read_until(">> Ann (earlier):")
+  hall
+}
+
+test "a recapped word waits to settle, and its line waits for it" {
+  var hall = settling_recap(6s)
+  (number, line) = each((1, "x b c"), (3, "a b x"))
+  hall.fix(number, number, "x")
+  expect hall.after(5999ms).ends_with("(earlier):")
+  expect hall.after(1ms).ends_with("(earlier):|{line}")
+}
+
+test "a recap's line waits no more than five seconds to be filled" {
+  var hall = settling_recap(1m)
+  hall.fix(3, 3, "x")
+  expect hall.after(7999ms).ends_with("(earlier):")
+  expect hall.after(1ms).ends_with("(earlier):|a b")
+  expect hall.after(51999ms).ends_with("|a b")
+  expect hall.after(1ms).ends_with("|a b|x")
+}
+
+test "the end of the lecture settles a recap's words" {
+  var hall = settling_recap(1m)
+  hall.fix(1, 1, "x")
+  hall.transcript.end()
+  expect hall.after(3s).ends_with("(earlier):|x b c")
+}

@@ -1,6 +1,6 @@
 // Reads back the words of one gap. A recap's lines are never edited, so each is put together only
 // when it's due, from the words as they then stand.
-import ./transcript { Speaker, Transcript, Word, WordRange }
+import ./transcript { Speaker, Transcript, WordRange }
 import ./wrap { Width }
 
 // Which of the gaps that have words are read back.
@@ -56,17 +56,27 @@ pub fn Recap.take_line(
       if not fits_after(line, part, width) { return line }
       line.push(@rest.remove(0))
     } else {
-      if @next_word == @end or not can_take(@next_word) { return line }
-      word = transcript.word(@next_word)
-      if not has_room_for(word, line, width, speaker) { return line }
-      @rest = wrap.parts(word.text, width)
+      if not (@next_word_fits(transcript, line, width, speaker) and can_take(@next_word)) {
+        return line
+      }
+
+      @rest = wrap.parts(transcript.word(@next_word).text, width)
       @next_word += 1
     }
   }
 }
 
-// Returns whether a word can begin on this line. A deleted one needs no room.
-fn has_room_for(word: Word, line: [Text], width: Width, speaker: Speaker?) -> Bool {
+// Returns whether the gap has another word that can begin on this line. A deleted one needs no
+// room.
+pub fn Recap.next_word_fits(
+  self,
+  transcript: Transcript,
+  line: [Text],
+  width: Width,
+  speaker: Speaker?,
+) -> Bool {
+  if not @rest.is_empty() or @next_word == @end { return false }
+  word = transcript.word(@next_word)
   parts = wrap.parts(word.text, width)
   parts.is_empty() or word.speaker == speaker and fits_after(line, parts[0], width)
 }

@@ -63,6 +63,16 @@ fn Reader.add_recap_line(edit self, transcript: Transcript, now: MonotonicTime) 
       and @settles_at(transcript, number) <= now
   })
 
+  // As in the lecture, a line waits a while for a word that would fit, but has yet to settle.
+  if not line.is_empty()
+      and before.unfinished_word() is none
+      and after.next_word_fits(transcript, line, @screen.page.width, speaker)
+      and @unmarked_interruption(transcript, after.next_word) is none {
+    due_at = max(@reading_until, @settles_at(transcript, before.next_word))
+    @hold_until = min(@settles_at(transcript, after.next_word), due_at + max_hold)
+    if now < @hold_until { return true }
+  }
+
   @corrections.shrink_gap(before.next_word, after.next_word)
   @recap = after
   if line.is_empty() { return false }
