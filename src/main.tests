@@ -663,6 +663,16 @@ test "a recap is of the latest gap, or of all of them from the earliest" {
   })
 }
 
+test "a jump stops a recap, and what's left can be recapped again" {
+  with_two_gaps(() => {
+    (command, last, first_left) = each(("RECAP", "w12", 13), ("RECAP all", "three", 8))
+    _ = ask(command, last)
+    expect ask("JUMP", "date]")
+      == ["OK", "gap [Recap stopped: {41 - first_left} words left]", "status [Up to date]"]
+    expect ask("RECAP", "recap]") == ok + recap_by_ann(words_from(first_left)) + end_of_recap
+  })
+}
+
 test "a correction during a recap covers only the words that it has given" {
   with_two_gaps(() => {
     expect read_until("w12", "RECAP\n").last() == "recap w8 w9 w10 w11 w12"

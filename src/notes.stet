@@ -26,6 +26,8 @@ pub fn recap(word_count: Int, age: Duration) -> Text {
   "[Recap: {words(word_count)}, {time(age)} ago]"
 }
 
+pub fn recap_stopped(word_count: Int) -> Text { "[Recap stopped: {words(word_count)} left]" }
+
 pub fn recap_label(speaker: Speaker) -> Text { ">> {speaker} (earlier):" }
 
 pub fn correction(was: Word, now: Word) -> Text {

@@ -95,17 +95,20 @@ pub fn Reader.ask_position(edit self) {
   @wants_position = true
 }
 
-// The jump is made once the rows that are already laid out have been sent.
+// The jump is made once the rows that are already laid out have been sent, and any recap has been
+// stopped. One that hasn't begun is canceled.
 pub fn Reader.ask_to_jump(edit self, now: MonotonicTime) {
   // Asking doesn't move the reader, so all that's proved of a turn still holds for the next.
   claim identical(self, Reader {
     ..old self,
     wants_jump: true,
+    wants_recap: none,
     wants_position: @wants_position,
     reading_until: @reading_until,
   })
 
   @wants_jump = true
+  @wants_recap = none
   @wants_position = true  // That's the answer if there's nothing to skip.
   @reading_until = now
 }

@@ -772,3 +772,108 @@ test "the end of the lecture settles a recap's words" {
   hall.transcript.end()
   expect hall.after(3s).ends_with("(earlier):|x b c")
 }
+
+// Returns what comes after the lines that the display has now, with their breaks.
+fn Hall.next_lines(edit self) -> Text {
+  count = @display.lines.size
+  _ = @after(1h)
+  @display.lines[count..].map(line => line.text).join("|")
+}
+
+// The reader has skipped "a b", and then "c d e".
+fn after_two_gaps() -> Hall {
+  var hall = if each(true, false) { live(50, 40) } else { settled(40) }
+  for text in ["a b", "c d e"] {
+    hall.say("Ann", text)
+    hall.skip()
+  }
+
+  hall
+}
+
+test "a jump stops a recap at once, and counts all that it had still to give" {
+  var hall = after_two_gaps()
+  (extent, last, marker) = each(
+    (Extent.all, "ago]", "[Recap stopped: 5 words left]"),
+    (Extent.all, "(earlier):", "[Recap stopped: 5 words left]"),
+    (Extent.latest, "(earlier):", "[Recap stopped: 3 words left]"),
+    (Extent.latest, "c d e", "[End of recap]"),
+  )
+  hall.say("Bob", "so why")
+  hall.reader.ask_for_recap(extent)
+  hall.read_until(last)
+  hall.reader.ask_to_jump(hall.now)
+  expect hall.after(0s).ends_with("{last}|{marker}")
+  expect hall.next_lines() == "[Gap: 2 words skipped]"
+}
+
+test "a jump lets a recap finish the word that it has begun, but not begin another" {
+  var hall = partway_in_a_recap()
+  hall.reader.ask_to_jump(hall.now)
+  expect hall.reader.ask_for_recap(:latest) fails :busy
+  expect hall.rest() == "{numbered(7, 40)} [Recap stopped: 1 word left]"
+}
+
+test "a jump cancels a recap that hasn't begun, and goes ahead of one that's asked for after it" {
+  var hall = after_two_gaps()
+  hall.say("Bob", "why")
+  hall.now += 5s
+  hall.reader.ask_for_recap(:all)
+  expect hall.reader.ask_for_recap(:latest) fails :busy
+  hall.reader.ask_to_jump(hall.now)
+  if each(true, false) {
+    expect hall.next_lines() == "[Gap: 1 word skipped]"
+  } else {
+    hall.reader.ask_for_recap(:latest)
+    expect hall.next_lines()
+      == "[Gap: 1 word skipped]|[Recap: 1 word, 9s ago]|>> Bob (earlier):|why|[End of recap]"
+  }
+}
+
+test "a recap passes over a gap whose words are deleted, and dates one by its first word left" {
+  var hall = live(50, 40)
+  hall.say("Ann", "a")
+  hall.now += 1m
+  for text in ["b", "c"] {
+    hall.say("Ann", text)
+    hall.skip()
+  }
+
+  for number in [1, 3] { hall.fix(number, number, "") }
+
+  hall.reader.ask_for_recap(each(Extent.all, Extent.latest))
+  expect hall.next_lines() == "[Recap: 1 word, 50s ago]|>> Ann (earlier):|b|[End of recap]"
+
+  // Only the word that the recap passed is corrected.
+  for number in [1, 3] { hall.fix(number, number, "x") }
+
+  expect hall.next_lines() == `[Correction: Ann said "x b", not "b"]`
+  hall.reader.ask_for_recap(:latest)
+  expect hall.rest() == ">> Ann (earlier): x"
+}
+
+test "a marker at the edge of a gap is given once" {
+  var hall = live(50, 40)
+  marker = "[Gap: captioner disconnected]"
+  hall.transcript.interrupt(:disconnected)
+  was_read = each(true, false)
+  if was_read { expect hall.next_lines() == marker }
+
+  hall.say("Ann", "a")
+  hall.transcript.interrupt(:refused)
+  hall.reader.ask_to_jump(hall.now)
+  expect hall.next_lines() == "[Gap: 1 word skipped]|[Gap: words may be missing]"
+  hall.reader.ask_for_recap(:latest)
+  expect hall.rest() == (if was_read { "" } else { "{marker} " }) + ">> Ann (earlier): a"
+}
+
+test "a live display edits the words below a recap in place, and leaves the recap alone" {
+  var hall = live(50, 40)
+  hall.say("Ann", "a")
+  hall.skip()
+  hall.reader.ask_for_recap(:latest)
+  hall.say("Ann", "sell")
+  expect hall.next_lines().ends_with("|a|[End of recap]|>> Ann:|sell")
+  hall.fix(2, 2, "cell")
+  expect hall.after(1m).ends_with("|a|[End of recap]|>> Ann:|cell")
+}

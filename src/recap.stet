@@ -35,6 +35,14 @@ pub fn Recap.unfinished_word(self) -> Int? {
   if @rest.is_empty() { none } else { @next_word - 1 }
 }
 
+// Counts the words that this recap has yet to begin, given the reader's gaps.
+pub fn Recap.words_left(self, gaps: [WordRange], transcript: Transcript) -> Int {
+  match @extent {
+    :latest => transcript.count_words(@next_word, @end)
+    :all => gaps.sum(gap => words_in(gap, transcript))
+  }
+}
+
 pub fn Recap.drop_rest(edit self) { @rest.clear() }
 
 // Returns the parts of the next line, which goes below the label of `speaker`. It's empty if

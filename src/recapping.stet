@@ -25,12 +25,28 @@ fn Reader.open_gap(edit self, extent: Extent, transcript: Transcript, now: Monot
   true
 }
 
+// Any words that are left stay in their gaps.
+fn Reader.close_recap(edit self, transcript: Transcript) {
+  count = @running_recap().words_left(@corrections.gaps, transcript)
+  if count == 0 {
+    @add_note(:status, notes.recap_ended)
+  } else {
+    @add_note(:gap, notes.recap_stopped(count))
+  }
+
+  @recap = none
+}
+
 fn Reader.continue_recap(edit self, transcript: Transcript, now: MonotonicTime) {
   if @running_recap().unfinished_word() is some(number) {
     if @break_into_recap(transcript, number) { return }
   }
 
-  if @running_recap().unfinished_word() is none and @add_urgent_note(transcript, now) { return }
+  if @running_recap().unfinished_word() is none {
+    if @wants_jump { return @close_recap(transcript) }
+    if @add_urgent_note(transcript, now) { return }
+  }
+
   if not @add_recap_line(transcript, now) { @prepare_recap_line(transcript, now) }
 }
 
@@ -88,8 +104,7 @@ fn Reader.prepare_recap_line(edit self, transcript: Transcript, now: MonotonicTi
     @add_recap_label(transcript.word(unfinished).speaker)
   } else if number == running.end {
     if running.extent is :all and @open_gap(:all, transcript, now) { return }
-    @add_note(:status, notes.recap_ended)
-    @recap = none
+    @close_recap(transcript)
   } else if @unmarked_interruption(transcript, number) is some(cause) {
     @mark_interruption(number, cause)
   } else if @settles_at(transcript, number) > now {
