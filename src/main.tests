@@ -629,6 +629,23 @@ test "a recap gives words as they stand, and later corrections to them or above 
   })
 }
 
+test "a recap that's left for later comes before the end, if there's anything to recap" {
+  with_late_start(() => {
+    expect send("sue", "READ bio live pace=1000 back=all\nRECAP later").count("OK") == 2
+    expect send("sam", "RECAP later") == "OK"
+    expect receive("sam", 5s) == []
+    expect receive("sue", 1s).last() == "LINE 4 speech four five six"
+    expect send_last("cora", "SAY seven\nEND") == "OK 7-7\nOK"
+
+    opening: List<Text> = ["EDIT 3 speech six seven", "status [Recap: 5 words, T ago]"]
+    lines = read_until("BYE ended")
+    expect unwrapped(lines[..2]) == opening
+    expect lines[2..] == five_words_recapped + ["status [End of lecture]", "BYE ended"]
+    expect receive("sue", 1s)
+      == ["EDIT 4 speech four five six seven", "LINE 5 status [End of lecture]", "BYE ended"]
+  })
+}
+
 // Sam has missed "one two three", has read up to "w7", and has jumped over the rest of forty words.
 fn with_two_gaps(scenario: fn()) {
   with_lecture(() => {
@@ -711,6 +728,7 @@ test "a student's other commands are answered during a recap, which then goes on
     expect ask("RECAP 3", "bad_option") == ["ERR bad_option"]
     expect read_until("w12", "RECAP\n").last() == "recap w8 w9 w10 w11 w12"
     expect ask(each("RECAP", "RECAP all"), "busy") == ["ERR busy"]
+    expect ask("RECAP later", "OK") == ok
     expect ask("WHERE", "recap]") == [
       "OK",
       "status [Up to date]",

@@ -29,7 +29,7 @@ pub type CaptionerCommand =
   | assign(WordRange, Speaker)
   | end
 
-pub type StudentCommand = pace(Pace) | position | jump | recap(Extent)
+pub type StudentCommand = pace(Pace) | position | jump | recap(Extent) | recap_later
 
 pub fn parse_greeting(line: [u8]) -> Greeting {
   (verb, rest) = first_field(line)
@@ -74,6 +74,7 @@ pub fn parse_student_command(line: [u8]) -> StudentCommand {
     "JUMP" if rest.is_empty() => :jump
     "RECAP" if rest.is_empty() => :recap(:latest)
     "RECAP" if rest == "all" => :recap(:all)
+    "RECAP" if rest == "later" => :recap_later
     "RECAP" => fail Refusal.bad_option
     "PACE" => :pace(parse_pace(rest) else fail Refusal.bad_option)
     else => fail Refusal.unknown_command

@@ -63,7 +63,8 @@ test "a correction names one word or a range" {
 test "a recap has one option at most" {
   expect parse_student_command("RECAP") == :recap(:latest)
   expect parse_student_command("RECAP  all ") == :recap(:all)
-  expect parse_student_command("RECAP {each("3", "ALL", "all all", "latest")}") fails :bad_option
+  expect parse_student_command("RECAP later") == :recap_later
+  expect parse_student_command("RECAP {each("3", "ALL", "all later", "latest")}") fails :bad_option
 }
 
 test "no line makes a parser panic" (rest: List<u8>) {

@@ -45,6 +45,7 @@ pub type Reader {
   wants_position: Bool = false,
   wants_jump: Bool = false,
   wants_recap: Extent? = none,
+  wants_recap_later: Bool = false,
   recap: Recap? = none,            // The one that has begun.
   reading_until: MonotonicTime,    // No new line is sent before this.
   hold_until: MonotonicTime,       // The last row isn't held for more words after this.
@@ -215,7 +216,7 @@ pub fn Reader.idle_time(self, transcript: Transcript, now: MonotonicTime) -> Dur
 }
 
 pub fn Reader.has_finished(self) -> Bool {
-  @was_told_of_end and @screen.waiting_rows() == 0 and not @is_recapping()
+  @was_told_of_end and @screen.waiting_rows() == 0 and not (@is_recapping() or @wants_recap_later)
 }
 
 // Returns the last lines for a reader who is cut off. They don't wait for the reader's pace, or for
@@ -417,8 +418,9 @@ fn Reader.start_row(edit self, transcript: Transcript, now: MonotonicTime) {
   } else if @is_next_word_ready(transcript, now) {
     @take_word(transcript)
     if @mode is :settled(_) { @hold_until = now + max_hold }
-  } else if transcript.has_ended and not @was_told_of_end {
-    @add_note(:status, notes.ended)
+  } else if transcript.has_ended {
+    if replace(edit @wants_recap_later, false) and @open_gap(:all, transcript, now) { return }
+    if not @was_told_of_end { @add_note(:status, notes.ended) }
     @was_told_of_end = true
   }
 }

@@ -877,3 +877,67 @@ test "a live display edits the words below a recap in place, and leaves the reca
   hall.fix(2, 2, "cell")
   expect hall.after(1m).ends_with("|a|[End of recap]|>> Ann:|cell")
 }
+
+test "a recap that's left for later stands, unless it's the one that a jump stops" {
+  var hall = after_two_gaps()
+  hall.reader.ask_for_recap_later()
+  is_its_own = each(true, false)
+  if not is_its_own { hall.reader.ask_for_recap(:all) }
+
+  hall.transcript.end()
+  hall.read_until("a b")
+  hall.reader.ask_to_jump(hall.now)
+  lines = hall.next_lines()
+  expect lines.starts_with("[Recap stopped: 3 words left]|[Up to date]|")
+  expect lines.ends_with(
+    if is_its_own {
+      "[Up to date]|[End of lecture]"
+    } else {
+      "ago]|>> Ann (earlier):|c d e|[End of recap]|[End of lecture]"
+    }
+  )
+  expect hall.reader.has_finished()
+}
+
+test "a recap that's asked for while the end is being announced is still given" {
+  var hall = live(3, 8)
+  has_gap = each(true, false)
+  hall.say("Ann", "cells")
+  if has_gap { hall.skip() }
+
+  hall.transcript.end()
+  hall.read_until("[End of")
+  is_later = each(true, false)
+  if is_later { hall.reader.ask_for_recap_later() } else { hall.reader.ask_for_recap(:latest) }
+
+  hall.read_until("lecture]")
+  expect not hall.reader.has_finished()
+  lines = hall.next_lines()
+  if has_gap {
+    expect lines.ends_with("|cells|[End of|recap]|[End of|lecture]")
+  } else {
+    expect lines == if is_later { "" } else { "[Nothing|to|recap]" }
+  }
+
+  expect hall.reader.has_finished()
+}
+
+test "warnings during a recap measure from the reader's place in the lecture" {
+  var hall = live(3, 49)  // A line holds ten of these words.
+  hall.say("Ann", "cell ".repeat(20))
+  hall.skip()
+  hall.reader.ask_for_recap(:latest)
+  hall.say("Bob", "why")
+  line = "cell ".repeat(10).trim_end()
+  expect hall.next_lines().split('|').list() == [
+    "[Recap: 20 words, 25s ago]",
+    ">> Ann (earlier):",
+    line,
+    "[Behind: 18s, 1 word. JUMP to catch up]",
+    ">> Ann (earlier):",
+    line,
+    "[End of recap]",
+    ">> Bob:",
+    "why",
+  ]
+}

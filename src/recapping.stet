@@ -8,6 +8,9 @@ pub fn Reader.ask_for_recap(edit self, extent: Extent) {
   @wants_recap = extent
 }
 
+// Asks for all gaps to be read back after the lecture's last word.
+pub fn Reader.ask_for_recap_later(edit self) { @wants_recap_later = true }
+
 fn Reader.is_recapping(self) -> Bool { @wants_recap is not none or @recap is not none }
 
 // Lays out the opening note for the next gap, or returns false if no gap has words.

@@ -86,6 +86,7 @@ fn run_command(edit student: Reader, line: [u8]) -> Text {
     :position => student.ask_position()
     :jump => student.ask_to_jump(Clock.monotonic())
     :recap(extent) => student.ask_for_recap(extent)
+    :recap_later => student.ask_for_recap_later()
   }
 
   "OK\n"
