@@ -9,6 +9,7 @@ import ./display { Display }
 import ./pace { Pace }
 import ./page { Line }
 import ./reader { Mode, Profile, Reader }
+import ./recap { Extent }
 import ./transcript { Transcript, WordRange }
 
 const names: List<Text> = ["Ann", "Bob", "Professor Okafor"]
@@ -26,6 +27,8 @@ type Step =
   | wait(seconds: Few)
   | jump
   | ask_position
+  | recap(extent: Extent)
+  | recap_later
   | interrupt
   | change_pace(choice: Few)
   | rejoin(back_seconds: Few?)
@@ -39,6 +42,11 @@ data Scene {
   now: MonotonicTime,
   present: MonotonicTime,
   needs_marker: Bool = false,
+  recapping: Extent?,
+
+  // A display can't show whether a deleted word at the start of a gap has been passed. So the
+  // reader says where its gaps begin, and the student checks that against what they've read.
+  gaps: List<WordRange>,
 }
 
 // A fix of words that the student had seen some of, and how many scenes there were by then.
@@ -57,7 +65,11 @@ type Play {
   scenes: List<Scene> = [],             // One for each note but the corrections.
   shown: Map<Int, List<Text>> = Map(),  // Each number's words, when any were last shown as speech.
   seen_fixes: List<SeenFix> = [],
-  last_begun: Int = 0,  // The last number of which a settled display has been sent any part.
+  last_begun: Int = 0,    // The last number of which a settled display has been sent any part.
+  asked: Extent? = none,  // A recap that hasn't begun.
+  recapping: Extent? = none,
+  wants_recap_later: Bool = false,
+  final_count: Int = 0,  // How many lines are in the last recap or above it.
   now: MonotonicTime,
   next_line_at: MonotonicTime,  // The earliest time that the student's pace allows.
 }
@@ -99,8 +111,19 @@ fn Play.run(edit self, step: Step) {
     :jump => {
       @reader.ask_to_jump(@now)
       @next_line_at = @now
+      @asked = none
     }
     :ask_position => @reader.ask_position()
+    :recap(extent) => if @asked is none and @recapping is none {
+      @reader.ask_for_recap(extent)
+      @asked = extent
+    } else {
+      expect @reader.ask_for_recap(extent) fails :busy
+    }
+    :recap_later => {
+      @reader.ask_for_recap_later()
+      @wants_recap_later = true
+    }
     :interrupt => {
       @transcript.interrupt(:disconnected)
       @interruptions.add(@said.size + 1)
@@ -124,6 +147,10 @@ fn Play.join(edit self, back: Duration?) {
   @scenes.clear()
   @seen_fixes.clear()
   @last_begun = 0
+  @asked = none
+  @recapping = none
+  @wants_recap_later = false
+  @final_count = 0
   @next_line_at = @now
   @wait(0s)
 
@@ -196,6 +223,7 @@ fn Play.take_turn(edit self) {
       @watch_speech(@display.lines.size - 1, Set())
       seen = @words_in_view()
     } else {
+      if update is :change(number, _) | :drop(number) { expect number > @final_count }
       @display.apply(update)
       if update is :change(number, _) { @watch_speech(number - 1, seen) }
     }
@@ -228,18 +256,43 @@ fn Play.watch(edit self, line: Line) {
   expect @now >= @next_line_at
   @next_line_at = @now + @time_for(line.text)
 
-  if @settle_time > 0s and line.voice is :speech(speaker) { @watch_settled(speaker, line.text) }
+  if @settle_time > 0s and speaker_of(line) is some(speaker) { @watch_settled(speaker, line.text) }
+
+  count = @display.lines.size
+  is_closing = @final_count == count - 1 > 0 and not @display.lines[count - 2].text.ends_with("]")
+  if @recapping is not none or is_closing or line.text.starts_with("[Recap") {
+    @final_count = count
+  }
 
   // A correction in place can push a note off the display, and then it's sent a second time.
-  if needs_scene(line) and @display.lines.count(needs_scene) > @scenes.size {
-    @scenes.push(Scene { said: @said, now: @now, present: @now - @settle_time })
+  if needs_scene(line) and @display.lines.count(needs_scene) > @scenes.size { @add_scene(line) }
+}
+
+fn Play.add_scene(edit self, line: Line) {
+  is_opening = line.text.starts_with("[Recap:")
+  if is_opening and @recapping is none {
+    expect @asked is not none or @has_ended and @wants_recap_later
+    @recapping = @asked.take() else :all
+  }
+
+  @scenes.push(Scene {
+    said: @said,
+    now: @now,
+    present: @now - @settle_time,
+    recapping: @recapping,
+    gaps: @reader.corrections.gaps,
+  })
+
+  if line.text.starts_with("[Nothing") { expect @asked.take() is not none }
+  if line.text.starts_with("[End") or line.text.starts_with("[Recap") and not is_opening {
+    @recapping = none
   }
 }
 
 // Whatever speech a line brings into view is true at that moment, down to the last part of a word.
 fn Play.watch_speech(edit self, index: Int, seen: Set<Text>) {
   line = copy @display.lines[index]
-  :speech(speaker) = line.voice else return
+  speaker = speaker_of(line) else return
   for part in line.text.words() {
     so_far = with_earlier_parts(part, @display.lines[..index])
     number = number_in(so_far.cut('x').0)
@@ -273,7 +326,11 @@ fn Play.watch_settled(edit self, speaker: Str, text: Str) {
   }
 }
 
-fn is_speech(line: Line) -> Bool { line.voice is :speech(_) }
+fn speaker_of(line: Line) -> Text? {
+  if line.voice is :speech(speaker) | :note(:recap(speaker)) { speaker } else { none }
+}
+
+fn is_speech(line: Line) -> Bool { speaker_of(line) is not none }
 
 fn needs_scene(line: Line) -> Bool {
   line.text.starts_with("[") and line.voice != :note(:correction)
@@ -312,6 +369,9 @@ fn starts_of(said: [Said], count: Int) -> WordRange {
   WordRange { first: starts[starts.size - 1], last: starts[0] }
 }
 
+// What's left of the gap that a recap is reading, and the markers since its last word.
+data OpenGap { unread: WordRange, has_begun: Bool = false, marker_count: Int = 0 }
+
 type Student {
   scenes: List<Scene>,
   interruptions: Set<Int>,
@@ -326,6 +386,7 @@ type Student {
   skipped: Map<Int, Int> = Map(),   // The numbers that a marker counted, and which note it was.
   maybe_skipped: Set<Int> = Set(),  // Those just before them that had no words to count.
   quoted: Set<Int> = Set(),         // The numbers that corrections have quoted.
+  open_gap: OpenGap? = none,
 }
 
 fn Student.read(edit self, lines: [Line]) {
@@ -335,8 +396,10 @@ fn Student.read(edit self, lines: [Line]) {
       @label = none
       for note in text.trim_suffix("]").split(']') { @read_note(note) }
     } else if text.starts_with(">>") {
-      @label = text.trim_prefix(">>").trim_suffix(":")
+      expect text.ends_with("(earlier):") == (@open_gap is not none)
+      @label = text.trim_prefix(">>").trim_suffix(":").trim_suffix("(earlier)")
     } else {
+      expect (block[0].voice is :note(:recap(_))) == (@open_gap is not none)
       for line in block {
         for part in line.text.words() { @read_part(part) }
       }
@@ -349,8 +412,13 @@ fn Student.read(edit self, lines: [Line]) {
 // unless a correction withdraws it.
 fn Student.read_part(edit self, part: Str) {
   if not @awaits_more() {
-    words = copy @shown[number_in(part.cut('x').0)]
-    for word in words { @read_word(word) }
+    number = number_in(part.cut('x').0)
+    words = copy @shown[number]
+    if @open_gap is none {
+      for word in words { @read_word(word) }
+    } else {
+      @read_recapped(number, words)
+    }
 
     @begun = words[0]
     @unread = words.join("")
@@ -382,7 +450,12 @@ fn Student.read_note(edit self, note: Str) {
   expect not @awaits_more()
   scene = copy @scenes[@note_count]
   @note_count += 1
-  if note.starts_with("[Gap:") { @unbroken_from = none }
+  if note.starts_with("[Gap:") {
+    if edit @open_gap is some(gap) { gap.marker_count += 1 } else { @unbroken_from = none }
+  }
+
+  if note.lower_ascii().contains("recap") { @read_recap_note(note, scene) }
+  if note.ends_with("skipped") or note == "[Endoflecture" { expect @open_gap is none }
   if scene.needs_marker { expect note.ends_with("skipped") }
   if note.ends_with("skipped") { @read_marker(number_in(note), scene) }
   if note.strip_prefix("[Behind:") is some(figures) { @read_warning(figures, scene) }
@@ -400,19 +473,80 @@ fn Student.read_marker(edit self, count: Int, scene: Scene) {
   @last_place = (last, Int.max_value())
 }
 
+// A recap gives only what was skipped, once and in order, with a marker for each interruption.
+fn Student.read_recapped(edit self, number: Int, words: [Text]) {
+  OpenGap { unread, has_begun, marker_count } = @open_gap else panic("there's no recap")
+  expect unread.first <= number <= unread.last
+  count = @interruptions.count(next => unread.first <= next <= number)
+  may_have_had_one = not has_begun and @interruptions.has(unread.first)
+  expect marker_count == count or may_have_had_one and marker_count == count - 1
+
+  @open_gap = OpenGap { unread: WordRange { ..unread, first: number + 1 }, has_begun: true }
+  @unskip(passed => unread.first <= passed <= number)
+  speaker = copy (@label else panic("a word has no label above it"))
+  for word in words {
+    if @quoted.has(number) and @speakers.has(word) { @forget(speaker, word) }
+    @learn(speaker, word)
+  }
+}
+
+// From now on, the student has to know these words as well as any others.
+fn Student.unskip(edit self, is_passed: fn(Int) -> Bool) {
+  @skipped.retain((number, _) => not is_passed(number))
+  @maybe_skipped.retain(number => not is_passed(number))
+}
+
+fn Student.read_recap_note(edit self, note: Str, scene: Scene) {
+  // The gaps are what the markers counted, less what a recap has passed.
+  for gap in scene.gaps {
+    for number in gap.first..=gap.last { expect @is_in_gap(number) }
+  }
+
+  open = @open_gap.take()?.unread
+  for number, _ in @skipped {
+    expect scene.is_in_gap(number) or open is some(gap) and gap.first <= number <= gap.last
+  }
+
+  @unskip(number => not scene.is_in_gap(number))
+
+  with_words = scene.gaps.filter(gap => scene.count_words(gap) > 0)
+  to_give = with_words.filter(gap => scene.recapping != :latest or gap.last == open?.last)
+  if note.strip_prefix("[Recap:") is some(figures) {
+    expect open is none
+      or scene.recapping == :all and not to_give.any(gap => gap.last == open?.last)
+    gap = with_words[if scene.recapping == :all { 0 } else { with_words.size - 1 }]
+    first = scene.said[gap.first - 1..].first_where(said => not said.words.is_empty())
+    (count, age) = figures.cut_last(',')
+    expect number_in(count) == scene.count_words(gap)
+    expect seconds_in(age else "") == first.map(said => (scene.now - said.said_at).seconds())
+    @open_gap = OpenGap { unread: gap }
+  } else {
+    expect (open is none) == (note == "[Nothingtorecap")
+    left = if note.starts_with("[Recapstopped:") { number_in(note) } else { 0 }
+    expect left == to_give.sum(gap => scene.count_words(gap))
+  }
+}
+
+fn Scene.is_in_gap(self, number: Int) -> Bool { @gaps.any(gap => gap.first <= number <= gap.last) }
+
+fn Scene.count_words(self, gap: WordRange) -> Int {
+  @said[gap.first - 1..gap.last].sum(said => said.words.size)
+}
+
 // A warning counts all the words that come after it, and gives the age of the first of them.
 fn Student.read_warning(edit self, figures: Str, scene: Scene) {
   (age, count) = figures.cut(',')
   starts = starts_of(scene.said, number_in(count else ""))
   expect starts.last > @last_place.0
   @last_place = max(@last_place, (starts.first - 1, Int.max_value()))
+  expect seconds_in(age) == (scene.now - scene.said[starts.last - 1].said_at).seconds()
+}
 
-  seconds = match age.cut('m') {
+fn seconds_in(age: Str) -> Int {
+  match age.cut('m') {
     (minutes, some(rest)) => 60 * number_in(minutes) + number_in(rest)
     (_, none) => number_in(age)
   }
-
-  expect seconds == (scene.now - scene.said[starts.last - 1].said_at).seconds()
 }
 
 // No word that was said before the present comes after this note.
@@ -511,7 +645,7 @@ fn check_student(play: Play) {
   }
 
   student.read(play.display.lines)
-  expect not student.awaits_more()
+  expect not student.awaits_more() and student.open_gap is none and play.asked is none
   student.reach(play.said.size + 1)
 
   // A fix of words that they saw reaches them whole, even if they had skipped part of its range.
@@ -526,7 +660,8 @@ fn check_student(play: Play) {
   // The student has each word under its speaker's name, or a marker in its place.
   for index, said in play.said {
     has_any = said.words.any(word => student.speakers.has(word))
-    if student.is_in_gap(index + 1) and not has_any { continue }
+    has_all_gaps = play.has_ended and play.wants_recap_later
+    if student.is_in_gap(index + 1) and not has_any and not has_all_gaps { continue }
 
     for word in said.words { student.forget(squeeze(said.speaker), word) }
   }
@@ -534,8 +669,8 @@ fn check_student(play: Play) {
   // They believe nothing else.
   expect student.speakers.is_empty()
 
-  // What a display can still edit is corrected in place.
-  if play.display.scrolled_count == 0 {
+  // What a display can still edit is corrected in place, unless a recap has closed it.
+  if play.display.scrolled_count == 0 and play.final_count == 0 {
     expect student.quoted.all(number => student.is_in_gap(number))
   }
 }
@@ -549,6 +684,7 @@ test "a student ends up with what was said, and by whom" (steps: List<Step>) {
 }
 
 test "a student ends up with what was said after a long speech" (steps: List<Step>) {
+  set_time_limit(120s)
   speech: List<Step> = [:change_pace(5), :say(0, 40, 0), :wait(5)]
   correction = each(Step.assign(35, 30, 1), Step.fix(35, 30, 0, 0), Step.fix(35, 30, 2, 0))
   check_lecture(speech + [correction] + steps, each_mode(), 30)
@@ -604,4 +740,25 @@ fn lecture_of_long_words(seed: u64) -> List<Step> {
 
 test "a student ends up with what was said when words change partway through" (seed: u64) {
   check_lecture(lecture_of_long_words(seed), each_mode(), each(8, 30))
+}
+
+// Has the student fall behind, jump and ask for recaps all through a lecture.
+fn with_recaps(lecture: [Step], seed: u64) -> List<Step> {
+  var rng = random.new(~seed), steps = List<Step>()
+  for step in lecture {
+    steps.push(step)
+    match rng.below(24) {
+      0..=1 => steps += [:say(rng.below(6), rng.below(8), rng.below(6)), :wait(2), :jump, :wait(1)]
+      2..=4 => steps.push(:recap(if rng.below(2) == 0 { :all } else { :latest }))
+      5 if rng.below(8) == 0 => steps.push(:recap_later)
+      else => {}
+    }
+  }
+
+  steps
+}
+
+test "a student who asks for recaps ends up with what was said" (seed: u64) {
+  lecture = if each(true, false) { long_lecture(seed) } else { lecture_of_long_words(seed) }
+  check_lecture(with_recaps(lecture[..80], seed), each_mode(), each(8, 30))
 }

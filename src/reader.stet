@@ -37,7 +37,7 @@ pub type Reader {
   pub pace: Pace,
   mode: Mode,
   screen: Screen,
-  corrections: Corrections,
+  pub readonly corrections: Corrections,
   next_word: Int = 1,
   told_interruptions: Map<Int, Interruption> = Map(),  // Those marked, by the word after each.
   was_told_of_end: Bool = false,
