@@ -68,6 +68,7 @@ fn give_the_longest_lecture(port: net.Port) {
   }
 
   captioner.ask("SAY a", "ERR full")
+  recap_the_longest_lecture(port)
 
   var student = Client(port, "READ long live width=500 rows=50 pace=1000 back=all")
   student.must_receive("OK")
@@ -79,6 +80,40 @@ fn give_the_longest_lecture(port: net.Port) {
   student.must_receive("EDIT 2 speech{" a".repeat(250)}")
   student.ask("JUMP", "OK")
   student.must_receive("LINE 3 gap [Gap: 199,750 words skipped]")
+}
+
+// Passes over replies and lines up to the one that ends with `last`, and returns the lines' texts.
+fn Client.read_narrow_lines(edit self, last: Str) -> Text {
+  var texts = List<Text>()
+  loop {
+    line = @receive()
+    if line.starts_with("LINE") { texts.push(line.words().list()[3..].join(" ")) }
+    if texts.any(text => text.size > 8) { panic("{line} is too wide") }
+    if line.ends_with(last) { return texts.join(" ") }
+  }
+}
+
+fn Client.must_read(edit self, last: Str, wanted: Str) {
+  text = @read_narrow_lines(last)
+  if not text.ends_with(wanted) { panic("expected {wanted}, but got {text}") }
+}
+
+fn recap_the_longest_lecture(port: net.Port) {
+  var student = Client(port, "READ long live width=8 pace=1000")
+  student.must_read("skipped]", "[Gap: 200,000 words skipped]")
+  student.ask("RECAP 3", "ERR bad_option")
+  asked_at = Clock.monotonic()
+  student.ask("RECAP all", "OK")
+  student.must_read("words,", "[Recap: 200,000 words,")
+  student.must_read("recap a a a a", "ago] >> Ann (earlier ): a a a a")
+  if Clock.monotonic() - asked_at > 5s { panic("the recap was slow to begin") }
+
+  student.send("RECAP\nRECAP later\nWHERE")
+  student.must_read("ERR busy", "")
+  student.must_read("date]", "[Up to date]")
+  student.must_read("recap a a a a", ">> Ann (earlier ): a a a a")
+  student.send("JUMP")
+  student.must_read("left]", "words left]")
 }
 
 // With 256 files, the broker has room for 160 connections. Returns the students who got a place.
