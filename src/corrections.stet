@@ -48,6 +48,16 @@ pub fn Corrections.add_gap(edit self, gap: WordRange) {
 // Takes the words from `first` up to `end` off the start of their gap, once a recap has passed
 // them.
 pub fn Corrections.shrink_gap(edit self, first: Int, end: Int) {
+  // Each of these words was in a gap and now isn't, and the others are where they were.
+  claim every number in first..end { (old self).skips(number) }
+  claim every number: Int {
+    @skips(number) == ((old self).skips(number) and not (first <= number < end))
+  }
+
+  claim every number: Int {
+    not (old self).skips_only_before(number) or @skips_only_before(number)
+  }
+
   if first == end { return }
   index = @gaps.partition_point(gap => gap.last < first)
   gap = @gaps[index]
@@ -120,7 +130,11 @@ pub fn Corrections.catch_up(
   edits
 }
 
-pub fn Corrections.owes_any(self) -> Bool { not @owed.is_empty() }
+pub fn Corrections.owes_any(self) -> Bool {
+  claim result == not @owes_nothing()
+
+  not @owed.is_empty()
+}
 
 // Returns what the reader was last told of a word, if they're owed a correction for it.
 pub fn Corrections.outdated_word(self, transcript: Transcript, number: Int) -> Word? {
@@ -334,7 +348,7 @@ pub spec fn Corrections.owes(self, number: Int) -> Bool { @owed.has(number) }
 
 pub spec fn Corrections.owes_nothing(self) -> Bool { @owed.entries().size == 0 }
 
-spec fn Corrections.owes_nothing_at(self, scope: Scope?) -> Bool {
+pub spec fn Corrections.owes_nothing_at(self, scope: Scope?) -> Bool {
   if scope is some(known) { not @owes(known.unfinished) } else { @owes_nothing() }
 }
 

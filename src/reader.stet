@@ -58,6 +58,9 @@ pub type Reader {
   claim @screen.is_faithful()
   claim @screen.editable_rows == if @mode is :live(rows) { rows } else { 0 }
 
+  // While a recap is being read, no word above it can be edited.
+  claim @recap is none or @screen.page.first_editable >= @next_word
+
 pub fn Reader.new(profile: Profile, transcript: Transcript, now: MonotonicTime) -> Reader {
   claim result.screen.page.width == profile.width and result.mode == profile.mode
   claim result.is_in_step(transcript)
@@ -396,12 +399,14 @@ fn Reader.lay_out_next_row(edit self, transcript: Transcript, now: MonotonicTime
 }
 
 fn Reader.start_row(edit self, transcript: Transcript, now: MonotonicTime) {
+  proved require @recap is none
+
   // Only a note goes ahead of a correction that's owed, or of a word that's ready.
   claim @ends_with_new_note(old self) or @is_not_stuck(old self, transcript, now)
 
   claim @follows(old self, transcript) and @marks_any_gap(old self, transcript)
   claim @has_settled(transcript, old @next_word, now)
-  claim @screen.page.rows.size >= old @screen.page.rows.size
+  claim @screen.waiting_rows() >= (old @screen).waiting_rows()
   claim if @was_told_of_end and not old @was_told_of_end { @is_at_end(transcript, now) }
 
   if replace(edit @wants_jump, false) and @skip_to(transcript, now) {
@@ -427,6 +432,13 @@ fn Reader.start_row(edit self, transcript: Transcript, now: MonotonicTime) {
 
 // Lays out the reader's position or a correction, or returns false if neither is due.
 fn Reader.add_urgent_note(edit self, transcript: Transcript, now: MonotonicTime) -> Bool {
+  claim @keeps_all_before(old self, @next_word)
+  claim if result {
+    @ends_with_new_note(old self)
+  } else {
+    @corrections.owes_nothing() and @screen.page.rows == old @screen.page.rows
+  }
+
   @warning_lag = min(@warning_lag, next_warning_lag(@lag(transcript, now)))
   if not @is_position_due(transcript, now) { return @add_correction(transcript) }
   @report_position(transcript, now)
@@ -447,7 +459,7 @@ fn Reader.add_correction(edit self, transcript: Transcript, scope: Scope? = none
   claim if result {
     @ends_with_new_note(old self)
   } else {
-    @corrections.owes_nothing() and @screen.page.rows == old @screen.page.rows
+    @corrections.owes_nothing_at(scope) and @screen.page.rows == old @screen.page.rows
   }
 
   claim @keeps_all_before(old self, @next_word)
@@ -490,7 +502,7 @@ fn Reader.is_holding(self, transcript: Transcript, now: MonotonicTime) -> Bool {
 fn Reader.fill_last_row(edit self, transcript: Transcript, now: MonotonicTime) {
   claim @follows(old self, transcript) and @screen.page.rows.size >= old @screen.page.rows.size
   claim @has_settled(transcript, old @next_word, now)
-  claim if @wants_jump or not (old self).is_next_word_ready(transcript, now) {
+  claim if @wants_jump or @is_recapping() or not (old self).is_next_word_ready(transcript, now) {
     @next_word == old @next_word
   }
 
@@ -535,6 +547,7 @@ fn Reader.next_word_fits(self, transcript: Transcript) -> Bool {
 }
 
 fn Reader.take_word(edit self, transcript: Transcript) {
+  proved require @recap is none
   claim @next_word == old @next_word + 1 and @follows(old self, transcript)
   claim @screen.page.rows.size >= old @screen.page.rows.size
 
@@ -579,6 +592,8 @@ fn Reader.report_position(edit self, transcript: Transcript, now: MonotonicTime)
 // Leaves a marker in place of the words that were due by `time`, or returns false if there are
 // none. This and `take_word` are the only ways for a reader to move on.
 fn Reader.skip_to(edit self, transcript: Transcript, time: MonotonicTime) -> Bool {
+  proved require @recap is none
+
   // Words are never skipped without a marker.
   claim if @next_word != old @next_word {
     @screen.page.rows.size > old @screen.page.rows.size
@@ -676,9 +691,9 @@ spec fn Reader.keeps_all_but(self, before: Reader, changed: Int) -> Bool {
 spec fn Reader.follows(self, before: Reader, transcript: Transcript) -> Bool {
   before.next_word <= @next_word <= max(before.next_word, transcript.next_number())
     and @corrections.seen_count == before.corrections.seen_count
-    and before.corrections.gaps.is_prefix_of(@corrections.gaps)
+    and (before.corrections.gaps.is_prefix_of(@corrections.gaps) or before.recap is not none)
     and @screen.page.width == before.screen.page.width
-    and @screen.page.first_editable == before.screen.page.first_editable
+    and @screen.page.first_editable >= before.screen.page.first_editable
     and @keeps_all_before(before, before.next_word)
     and @has_words(transcript, before.next_word)
 }
@@ -692,10 +707,13 @@ spec fn Reader.has_added(self, before: Reader, kind: NoteKind, text: Str) -> Boo
 
 spec fn Reader.ends_with_new_note(self, before: Reader) -> Bool {
   rows = @screen.page.rows
-  rows.size > before.screen.page.rows.size and rows[rows.size - 1].line.voice is :note(_)
+  @screen.waiting_rows() > before.screen.waiting_rows()
+    and rows.size > 0
+    and rows[rows.size - 1].line.voice is :note(_)
 }
 
-// Whether no correction is owed, and the reader has moved on or has no word that it could take.
+// Whether no correction is owed, and the reader has moved on, has no word that it could take or is
+// in a recap that's waiting for one to settle.
 spec fn Reader.is_not_stuck(
   self,
   before: Reader,
@@ -703,7 +721,9 @@ spec fn Reader.is_not_stuck(
   now: MonotonicTime,
 ) -> Bool {
   @corrections.owes_nothing()
-    and (@next_word > before.next_word or not @is_next_word_ready(transcript, now))
+    and (@next_word > before.next_word
+      or not @is_next_word_ready(transcript, now)
+      or @recap is not none and now < @hold_until)
 }
 
 // Whether the lecture has ended, and has no word or correction left for the reader.
@@ -728,6 +748,7 @@ spec fn Reader.has_marker(self, transcript: Transcript, gap: WordRange) -> Bool 
 
 spec fn Reader.marks_any_gap(self, before: Reader, transcript: Transcript) -> Bool {
   if @corrections.gaps == before.corrections.gaps { return true }
+  if before.recap is not none { return @skips_no_more_than(before) }
   gap = @corrections.gaps.last() else return false
   before.wants_jump
     and @corrections.gaps == before.corrections.gaps + [gap]

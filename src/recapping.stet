@@ -4,17 +4,33 @@ part of reader
 
 // The recap begins once the rows that are already laid out have been sent.
 pub fn Reader.ask_for_recap(edit self, extent: Extent) {
+  // Asking doesn't move the reader, so all that's proved of a turn still holds for the next.
+  claim identical(self, Reader { ..old self, wants_recap: @wants_recap })
+
   if @is_recapping() { fail Refusal.busy }
   @wants_recap = extent
 }
 
 // Asks for all gaps to be read back after the lecture's last word.
-pub fn Reader.ask_for_recap_later(edit self) { @wants_recap_later = true }
+pub fn Reader.ask_for_recap_later(edit self) {
+  claim identical(self, Reader { ..old self, wants_recap_later: true })
+
+  @wants_recap_later = true
+}
 
 fn Reader.is_recapping(self) -> Bool { @wants_recap is not none or @recap is not none }
 
 // Lays out the opening note for the next gap, or returns false if no gap has words.
 fn Reader.open_gap(edit self, extent: Extent, transcript: Transcript, now: MonotonicTime) -> Bool {
+  require @screen.waiting_rows() == 0
+  claim @keeps_all_before(old self, @next_word)
+  claim @screen.page.first_editable >= old @screen.page.first_editable
+  claim if result {
+    @ends_with_new_note(old self) and not @was_told_of_end
+  } else {
+    identical(self, old self)
+  }
+
   gap = recap.next_gap(@corrections.gaps, extent, transcript) else return false
   first = transcript.first_undeleted(gap.first) else panic("that gap has words")
   count = transcript.count_words(gap.first, gap.last + 1)
@@ -30,6 +46,8 @@ fn Reader.open_gap(edit self, extent: Extent, transcript: Transcript, now: Monot
 
 // Any words that are left stay in their gaps.
 fn Reader.close_recap(edit self, transcript: Transcript) {
+  claim @keeps_all_before(old self, @next_word) and @ends_with_new_note(old self)
+
   count = @running_recap().words_left(@corrections.gaps, transcript)
   if count == 0 {
     @add_note(:status, notes.recap_ended)
@@ -41,6 +59,15 @@ fn Reader.close_recap(edit self, transcript: Transcript) {
 }
 
 fn Reader.continue_recap(edit self, transcript: Transcript, now: MonotonicTime) {
+  claim @stays_in_place(old self) and @skips_no_more_than(old self)
+  claim @ends_with_new_note(old self)
+    or @is_waiting_in_recap(old self, now) and @corrections.owes_nothing()
+
+  // No more of a word comes while a correction to it is owed.
+  claim before Reader.add_recap_line(reader, _, _) {
+    if reader.recap?.unfinished_word() is some(number) { not reader.corrections.owes(number) }
+  }
+
   if @running_recap().unfinished_word() is some(number) {
     if @break_into_recap(transcript, number) { return }
   }
@@ -56,6 +83,15 @@ fn Reader.continue_recap(edit self, transcript: Transcript, now: MonotonicTime) 
 // If a word has changed since it was begun, its correction goes ahead of the rest of it, after
 // those to earlier words. Returns whether that has laid out a note.
 fn Reader.break_into_recap(edit self, transcript: Transcript, number: Int) -> Bool {
+  claim @keeps_all_before(old self, @next_word)
+  claim if result {
+    @ends_with_new_note(old self)
+  } else {
+    not @corrections.owes(number) and @screen.page.rows == old @screen.page.rows
+  }
+
+  claim @recap?.next_word == (old @recap)?.next_word
+
   told = @corrections.outdated_word(transcript, number) else return false
   has_note = @add_correction(transcript, Scope { unfinished: number, has_earlier_words: true })
 
@@ -70,6 +106,35 @@ fn Reader.break_into_recap(edit self, transcript: Transcript, number: Int) -> Bo
 
 // Returns false if something else has to come before any more words.
 fn Reader.add_recap_line(edit self, transcript: Transcript, now: MonotonicTime) -> Bool {
+  claim @stays_in_place(old self) and @skips_no_more_than(old self)
+  claim if result {
+    @ends_with_new_note(old self)
+      or @is_waiting_in_recap(old self, now) and (old @recap)?.rest == []
+  } else {
+    @screen.page.rows == old @screen.page.rows and ((old @recap)?.rest == [] or @recap?.rest != [])
+  }
+
+  // The words that leave a gap are just those that the recap has passed. Each of them was skipped
+  // and has settled, and none goes ahead of a correction.
+  claim old @recap is some(start) and @recap is some(end) and every number: Int {
+    if start.next_word <= number < end.next_word {
+      (old @corrections).skips(number)
+        and not @corrections.skips(number)
+        and @is_settled(transcript, number, now)
+        and @corrections.owes_nothing()
+    } else {
+      @corrections.skips(number) == (old @corrections).skips(number)
+    }
+  }
+
+  // Their text is laid out directly below its speaker's label, or more of their recapped words.
+  claim old @recap is some(start) and @recap is some(end) and any line: List<Text> {
+    end.has_given(line, start, transcript, (old @screen.page).recap_speaker())
+      and (line.size == 0
+        or (old @screen.page).recap_speaker() is some(name)
+          and @has_added(old self, :recap(name), recap.line_text(line)))
+  }
+
   before = copy @running_recap()
   speaker = @screen.page.recap_speaker()
 
@@ -77,9 +142,7 @@ fn Reader.add_recap_line(edit self, transcript: Transcript, now: MonotonicTime) 
   may_go_on = not @is_position_due(transcript, now) and not @corrections.owes_any()
   var after = copy before
   line = after.take_line(transcript, @screen.page.width, speaker, number => {
-    may_go_on
-      and @unmarked_interruption(transcript, number) is none
-      and @settles_at(transcript, number) <= now
+    may_go_on and @can_recap(transcript, number, now)
   })
 
   // As in the lecture, a line waits a while for a word that would fit, but has yet to settle.
@@ -95,12 +158,24 @@ fn Reader.add_recap_line(edit self, transcript: Transcript, now: MonotonicTime) 
   @corrections.shrink_gap(before.next_word, after.next_word)
   @recap = after
   if line.is_empty() { return false }
-  @add_note(:recap(speaker else panic("words are taken only below a label")), line.join(" "))
+  @add_note(:recap(speaker else panic("words are taken only below a label")), recap.line_text(line))
   true
+}
+
+fn Reader.can_recap(self, transcript: Transcript, number: Int, now: MonotonicTime) -> Bool {
+  claim if result { @is_settled(transcript, number, now) }
+
+  1 <= number < transcript.next_number()
+    and @unmarked_interruption(transcript, number) is none
+    and @settles_at(transcript, number) <= now
 }
 
 // Lays out the note or the label that has to come next, unless a word has yet to settle.
 fn Reader.prepare_recap_line(edit self, transcript: Transcript, now: MonotonicTime) {
+  claim @stays_in_place(old self) and @corrections.gaps == old @corrections.gaps
+  claim @ends_with_new_note(old self)
+    or @is_waiting_in_recap(old self, now) and (old @recap)?.rest == []
+
   running = copy @running_recap()
   number = running.next_word
   if running.unfinished_word() is some(unfinished) {
@@ -122,3 +197,25 @@ fn Reader.add_recap_label(edit self, speaker: Speaker) {
 }
 
 fn Reader.running_recap(self) -> read Recap { @recap else panic("no recap has begun") }
+
+// ## Terms for the claims
+
+// Whether the reader is where it was in the lecture, and has all the words and notes that it had.
+spec fn Reader.stays_in_place(self, before: Reader) -> Bool {
+  @next_word == before.next_word
+    and @keeps_all_before(before, @next_word)
+    and @screen.page.first_editable >= before.screen.page.first_editable
+    and (before.was_told_of_end or not @was_told_of_end)
+}
+
+spec fn Reader.skips_no_more_than(self, before: Reader) -> Bool {
+  every number: Int {
+    before.corrections.skips(number) or not @corrections.skips(number)
+  }
+}
+
+spec fn Reader.is_waiting_in_recap(self, before: Reader, now: MonotonicTime) -> Bool {
+  @recap is not none
+    and now < @hold_until
+    and @screen.waiting_rows() == before.screen.waiting_rows()
+}

@@ -38,7 +38,7 @@ pub fn lines(text: Str, width: Width) -> List<Text> {
 }
 
 // The texts one after another, with `separator` before each.
-spec fn strung(texts: [Text], separator: [u8]) -> [u8] {
+pub spec fn strung(texts: [Text], separator: [u8]) -> [u8] {
   last = texts.last() else return []
   strung(texts[..texts.size - 1], separator) + separator + last.bytes
 }
