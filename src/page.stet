@@ -106,6 +106,11 @@ pub fn Page.ends_with_speech(self) -> Bool { @last_voice() is some(:speech(_)) }
 
 // Returns whose recapped words can come next without another label.
 pub fn Page.recap_speaker(self) -> Speaker? {
+  claim if result is some(name) {
+    voice = (@scrolled + @rows).last()?.line.voice
+    voice == Voice.note(:recap_label(name)) or voice == Voice.note(:recap(name))
+  }
+
   if @last_voice() is some(:note(:recap_label(speaker) | :recap(speaker))) { speaker } else { none }
 }
 

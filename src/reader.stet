@@ -161,6 +161,9 @@ pub fn Reader.advance(edit self, transcript: Transcript, now: MonotonicTime) -> 
   // Only these two take words off the list of those that are owed.
   claim never uses Corrections.take_next except [Reader.add_correction, Reader.break_into_word]
 
+  // No word leaves a gap unless a recap gives it.
+  claim never uses Corrections.shrink_gap except [Reader.add_recap_line]
+
   // No line is sent without a look for a word that has changed partway through.
   claim before Screen.send_next_row(_, _) { Reader.break_into_word(_, transcript) returned _ }
 

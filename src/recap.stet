@@ -11,9 +11,8 @@ pub type Extent = latest | all
 pub type Recap {
   pub readonly extent: Extent,
   pub readonly next_word: Int,
-  pub readonly end: Int,  // The number after the gap's last.
-  // The parts of the last word taken that are still to be sent.
-  pub readonly rest: List<Text> = [],
+  pub readonly end: Int,               // The number after the gap's last.
+  pub readonly rest: List<Text> = [],  // The unsent parts of the last word that was taken.
 }
 
 pub fn Recap.new(gap: WordRange, extent: Extent) -> Recap {
@@ -113,7 +112,11 @@ pub fn Recap.next_word_fits(
   parts.is_empty() or word.speaker == speaker and fits_after(line, parts[0], width)
 }
 
-pub fn line_text(line: [Text]) -> Text { line.join(" ") }
+pub fn line_text(line: [Text]) -> Text {
+  claim result.bytes == line.join(" ")
+
+  line.join(" ")
+}
 
 fn fits_after(line: [Text], part: Str, width: Width) -> Bool {
   wrap.fits(if line.is_empty() { part } else { "{line_text(line)} {part}" }, width)
