@@ -94,6 +94,9 @@ pub fn Page.add_note(edit self, after_word: Int, kind: NoteKind, text: Str) {
 
     @add_row(piece)
   }
+
+  // Without this step, only the prover's longer search sees that no word has changed.
+  prove every number: Int { parts_of(pieces, number) == [] }
 }
 
 // Returns whether a word fits on the last row. If it has become several, only the first has to.
