@@ -1,11 +1,10 @@
 # Notes
 
 ## Open questions
-- **Should a recap go ahead of a line whose label has been sent?** It waits for that line, as `JUMP`
-  does, since a word counts as begun once it's laid out.
-- **What should a `RECAP` do once `[End of lecture]` has begun?** On a narrow display that note
-  takes several lines. A recap that's asked for meanwhile is given, and the end is then announced
-  again.
+- **Should a line that a `WIDTH` has left too wide be corrected in place?** It isn't. An `EDIT` of
+  it would break rule 1, and wrapping it again would send the student words that they've read. So it
+  counts as scrolled away, with the lines above it, and their corrections are labeled. Other lines
+  in view are still edited in place.
 
 ## Rules that must always hold
 1. No line is wider than my display, whether it's speech, a speaker's name or a note.
@@ -25,6 +24,8 @@
    repeat speech that I was sent.
 10. I can always tell recapped words from what's being said now, and who said them.
 11. Reading a recap costs me no other word and no correction.
+12. Changing my width keeps my place, my gaps and the recaps that I've asked for.
+13. My `WIDTH` changes nothing for any other student.
 
 ## Other rules
 - Width is in print columns, and braille translation is the screen reader's job.
@@ -66,6 +67,9 @@
   settled reader, it keeps the words that were said within the settling time, even after `END`.
 - A recap that has been asked for but hasn't begun makes another `RECAP` busy, and so does one that
   a `JUMP` hasn't yet stopped. It's over once its closing note has begun.
+- A recap waits for a line whose label has been sent, as `JUMP` does.
+- A `RECAP` that comes partway through `[End of lecture]` is given, and the end is then announced
+  again.
 - Warnings, answers to `WHERE` and corrections go ahead of a recap's opening note too. Within a
   recap, they and `JUMP` wait only for the rest of a note, a label or a word.
 - A gap whose words are all deleted isn't recapped, so they aren't corrected. If one is put back,
@@ -74,6 +78,10 @@
   before its first word only if the student hasn't had it, and never one that follows its gap.
 - A `RECAP later` that's sent during the last recap is a new request, which a `JUMP` leaves
   standing.
+- After a `WIDTH`, the rest of a word, a label or a note that has begun goes on at the new width. A
+  word that was cut for the old width, but not yet sent, is cut only if the new one needs it.
+- A correction in place doesn't join a line of speech from before the last `WIDTH` to the next one.
+  It does wrap a label that's in view again, at the new width.
 - If a captioner leaves without `END`, or replaces her connection, students get
   `[Gap: captioner disconnected]` at that place in the lecture.
 - A student who closes their sending side gets `[Gap: captions stopped]` too, but no `BYE`.
