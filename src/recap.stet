@@ -12,7 +12,7 @@ pub type Recap {
   pub readonly extent: Extent,
   pub readonly next_word: Int,
   pub readonly end: Int,               // The number after the gap's last.
-  pub readonly rest: List<Text> = [],  // The unsent parts of the last word that was taken.
+  pub readonly rest: List<Text> = [],  // What's unsent of the last word taken, split at its spaces.
 }
 
 pub fn Recap.new(gap: WordRange, extent: Extent) -> Recap {
@@ -80,17 +80,17 @@ pub fn Recap.take_line(
     invariant if line.is_empty() and not (old @rest).is_empty() { @rest == old @rest }
     invariant @rest.is_empty() or transcript.find_word(@next_word - 1)?.speaker == speaker
 
-    if @rest.first() is some(part) {
+    if @rest.first() is some(text) {
+      part = wrap.first_part(text, width)
       if not fits_after(line, part, width) { return line }
-      spec all = line + @rest
-      line.push(@rest.remove(0))
-      prove line + @rest == all
+      if part.size == text.size { _ = @rest.remove(0) } else { @rest[0] = text[part.size..] }
+      line.push(part)
     } else {
       if not (@next_word_fits(transcript, line, width, speaker) and can_take(@next_word)) {
         return line
       }
 
-      @rest = wrap.parts(transcript.word(@next_word).text, width)
+      @rest = transcript.word(@next_word).text.words().map(text => copy text)
       proof strung_adds_up(line, @rest)
       @next_word += 1
     }

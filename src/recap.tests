@@ -29,6 +29,14 @@ test "a line stops at the end of its gap, and at a word that can't be taken yet"
   expect recap.line_for(transcript, "Ann") == ""
 }
 
+test "each line cuts a long word for its own width" {
+  transcript = transcript_of([("Ann", ["abcdefghijklmnopqrstuvwxyz0123456789 so", "it"])])
+  var recap = Recap(WordRange { first: 1, last: 2 }, :latest)
+  expect recap.take_line(transcript, 12, "Ann", _ => true) == ["abcdefghijkl"]
+  expect recap.take_line(transcript, 8, "Ann", _ => true) == ["mnopqrst"]
+  expect recap.take_line(transcript, 40, "Ann", _ => true) == ["uvwxyz0123456789", "so", "it"]
+}
+
 type Sample = Int where 0 <= it <= 5
 
 const samples: List<Text> = ["", "a", "cell", "so it is", "mitochondrion", "细胞如何制造能量"]

@@ -29,6 +29,13 @@ pub fn parts(text: Str, width: Width) -> List<Text> {
   found
 }
 
+// Returns as much of one word as goes on a line.
+pub fn first_part(word: Str, width: Width) -> Text {
+  claim result.bytes.is_prefix_of(word.bytes)
+
+  cut(word, width)[0]
+}
+
 // Returns `text` as lines that are each as full as they can be.
 pub fn lines(text: Str, width: Width) -> List<Text> {
   claim every line in result { fits(line, width) }
