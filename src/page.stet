@@ -10,9 +10,13 @@ pub type NoteKind = correction | gap | status | recap_label(Speaker) | recap(Spe
 // Whose text a row is. A row never mixes two voices.
 pub type Voice = label(Speaker) | speech(Speaker) | note(NoteKind)
 
+// How a piece follows the one before it: after a space, as more of a word that was cut, or as the
+// start of a line however the page is wrapped.
+pub type Lead = space | cut | new_line
+
 // Text that's never split between rows. `number` is the word that it's part of, or in a label or a
 // note, the last whole word that it follows.
-pub data Piece { number: Int, voice: Voice, text: Text }
+pub data Piece { number: Int, voice: Voice, lead: Lead, text: Text }
 
 pub data Line { voice: Voice, text: Text }
 pub data Row { line: Line, pieces: List<Piece> }
@@ -23,6 +27,9 @@ pub type Page {
   pub readonly above: Voice? = none,  // The voice of the last row that scrolled away.
   pub readonly first_editable: Int = 1,  // Words before this have scrolled away, at least in part.
   pub readonly scrolled: ProofOnly<List<Row>> = proof_only([]),  // All that has scrolled away.
+
+  // The words that ended the rows in view when the width last changed. No row runs on past one.
+  line_ends: List<Int> = [],
 }
   claim @above == @scrolled.last()?.line.voice and @first_editable >= 1
   claim every piece in content_of(@scrolled) { piece.number < @first_editable }
@@ -40,7 +47,7 @@ pub type Page {
   }
 
   // A label spells its speaker's whole name, even if it has partly scrolled away.
-  claim labels_are_whole(@scrolled + @rows, @width)
+  claim labels_are_whole(@scrolled + @rows)
 
   // Nobody's words are put in someone else's row.
   claim every row in @rows {
@@ -100,9 +107,9 @@ pub fn Page.add_note(edit self, after_word: Int, kind: NoteKind, text: Str) {
 }
 
 // Returns whether a word fits on the last row. If it has become several, only the first has to.
-pub fn Page.has_room_for(self, word: Word) -> Bool {
+pub fn Page.has_room_for(self, number: Int, word: Word) -> Bool {
   (first, _) = word.text.cut(' ')
-  first.is_empty() or @last_row_with(word.speaker, first) is not none
+  first.is_empty() or @last_row_with(number, word.speaker, first) is not none
 }
 
 pub fn Page.ends_with_speech(self) -> Bool { @last_voice() is some(:speech(_)) }
@@ -185,7 +192,7 @@ pub fn Page.revise(edit self, edits: Map<Int, Word>) {
   claim every number: Int { @notes(number) == (old self).notes(number) }
   claim every piece in @laid_out() { edits.has(piece.number) or (old self).laid_out().has(piece) }
 
-  var kept = @content()
+  var kept = content(@rows)
   remove_words(edit kept, edits)
   pieces = merge(kept, pieces_of_all(edits, @width))
   @wrap_again(pieces)
@@ -214,7 +221,7 @@ pub fn Page.insert_correction(edit self, number: Int, text: Str) {
 
   note = note_pieces(number - 1, :correction, text, @width)
   if note.is_empty() { panic("a note is never blank") }
-  @wrap_again(merge(@content(), note))
+  @wrap_again(merge(content(@rows), note))
 
   prove every other: Int { parts_of(note, other) == [] }
   prove every other: Int {
@@ -239,8 +246,59 @@ pub fn Page.reassign_rest(edit self, number: Int, speaker: Speaker?) {
   claim every other: Int { @notes(other) == (old self).notes(other) }
   claim every piece in @laid_out() { piece.number == number or (old self).laid_out().has(piece) }
 
-  @wrap_again(reassigned(@content(), number, speaker))
+  @wrap_again(reassigned(content(@rows), number, speaker))
 }
+
+// Lays out all but the first `sent_count` rows again, starting on a new line.
+pub fn Page.set_width(edit self, width: Width, sent_count: Int) {
+  require 0 <= sent_count <= @rows.size
+  proved require every row in @rows[..sent_count] { row.fits(width) }
+
+  label_end = @end_of_label(sent_count)
+  rest_of_label = refit(@rows[sent_count..label_end].flat_map(row => row.pieces), width)
+  var unsent = refit(content(@rows[label_end..]), width)
+  if unsent.first()?.lead == Lead.space { unsent[0].lead = :new_line }
+
+  @line_ends = line_ends_of(@rows, sent_count)
+  @width = width
+  @rows.truncate(sent_count)
+  @rows.append(rest_of_label.map(piece => row_of(piece)))
+  for piece in take unsent { @place(piece) }
+}
+
+pub fn Row.fits(self, width: Width) -> Bool {
+  wrap.fits(@line.text, width) and @pieces.all(piece => wrap.fits(piece.text, width))
+}
+
+// Returns the words that end the first `count` rows, but for any that goes on in the next row.
+fn line_ends_of(rows: [Row], count: Int) -> List<Int> {
+  var ends = List<Int>()
+  for index, row in rows[..count] {
+    last = row.pieces[row.pieces.size - 1]
+    goes_on = rows.get(index + 1) is some(next) and is_same_text(last, next.pieces[0])
+    if last.voice is :speech(_) and not goes_on { ends.push(last.number) }
+  }
+
+  ends
+}
+
+// Puts each word, label or note back together, and splits it for this width.
+fn refit(pieces: [Piece], width: Width) -> List<Piece> {
+  var wholes = List<Piece>()
+  for piece in pieces {
+    if piece.lead is not :new_line and wholes.last() is some(last) and is_same_text(last, piece) {
+      edit text = wholes[wholes.size - 1].text
+      if piece.lead is :space { text.push(' ') }
+      text.add(piece.text)
+    } else {
+      wholes.push(piece)
+    }
+  }
+
+  wholes.flat_map(whole => split(whole, width))
+}
+
+fn is_same_text(a: Piece, b: Piece) -> Bool { a.number == b.number and a.voice == b.voice }
 
 fn Page.wrap_again(edit self, take pieces: List<Piece>) {
   proved require is_in_order(pieces) and all_fit(pieces, @width)
@@ -249,7 +307,7 @@ fn Page.wrap_again(edit self, take pieces: List<Piece>) {
 
   // `place` makes labels afresh, so all that's kept of them is the rest of one that's scrolling
   // away.
-  @rows.truncate(@rows_left_of_label())
+  @rows.truncate(@end_of_label(0))
   for index, piece in take pieces {
     invariant content_of(@rows) == (old pieces)[..index]
 
@@ -257,23 +315,26 @@ fn Page.wrap_again(edit self, take pieces: List<Piece>) {
   }
 }
 
-fn Page.content(self) -> List<Piece> {
-  claim result == content_of(@rows)
+fn content(rows: [Row]) -> List<Piece> {
+  claim result == content_of(rows)
   claim every piece in result { piece.voice is not :label(_) }
 
   var pieces = List<Piece>()
-  for row in @rows {
+  for row in rows {
     if row.line.voice is not :label(_) { pieces.extend(row.pieces) }
   }
 
   pieces
 }
 
-fn Page.rows_left_of_label(self) -> Int {
-  claim 0 <= result <= @rows.size and content_of(@rows[..result]) == []
+// Returns the first row from `start` on that isn't the rest of a label that began above it.
+fn Page.end_of_label(self, start: Int) -> Int {
+  require 0 <= start <= @rows.size
+  claim start <= result <= @rows.size and content_of(@rows[start..result]) == []
 
-  if @above is not some(:label(_)) { return 0 }
-  @rows.find_where(row => row.line.voice != @above) else @rows.size
+  voice = if start == 0 { @above } else { @rows[start - 1].line.voice }
+  if voice is not some(:label(_)) { return start }
+  start + (@rows[start..].find_where(row => row.line.voice != voice) else @rows.size - start)
 }
 
 fn remove_words(edit pieces: List<Piece>, words: Map<Int, Word>) {
@@ -381,7 +442,7 @@ pub fn note_pieces(after_word: Int, kind: NoteKind, text: Str, width: Width) -> 
     piece.voice == :note(kind) and piece.number == after_word and wrap.fits(piece.text, width)
   }
 
-  wrap.lines(text, width).map(line => Piece { number: after_word, voice: :note(kind), text: line })
+  split(Piece { number: after_word, voice: :note(kind), lead: :new_line, text }, width)
 }
 
 pub fn pieces_of(number: Int, word: Word, width: Width) -> List<Piece> {
@@ -390,7 +451,21 @@ pub fn pieces_of(number: Int, word: Word, width: Width) -> List<Piece> {
     piece.voice == :speech(word.speaker) and piece.number == number
   }
 
-  wrap.parts(word.text, width).map(text => Piece { number, voice: :speech(word.speaker), text })
+  split(Piece { number, voice: :speech(word.speaker), lead: :space, text: word.text }, width)
+}
+
+// Splits speech into parts that can share a row, and a label or a note into whole rows.
+fn split(whole: Piece, width: Width) -> List<Piece> {
+  Piece { number, voice, text: all, .. } = whole
+  texts = if voice is :speech(_) { wrap.parts(all, width) } else { wrap.lines(all, width) }
+  var pieces = List<Piece>(), lead = whole.lead, rest = all.bytes
+  for text in take texts {
+    rest = rest.trim_start()[text.size..]
+    pieces.push(Piece { number, voice, lead, text })
+    lead = if rest.starts_with(" ") { :space } else { :cut }
+  }
+
+  pieces
 }
 
 fn Page.place(edit self, take piece: Piece) {
@@ -399,7 +474,7 @@ fn Page.place(edit self, take piece: Piece) {
   claim content_of(@rows) == content_of(old @rows) + [old piece] and @rows.size >= old @rows.size
 
   if piece.voice is :speech(speaker) {
-    if @last_row_with(speaker, piece.text) is some(text) {
+    if piece.lead is :space and @last_row_with(piece.number, speaker, piece.text) is some(text) {
       edit row = @rows[@rows.size - 1]
       row.line.text = text
       row.pieces.push(piece)
@@ -417,10 +492,11 @@ fn Page.place(edit self, take piece: Piece) {
 }
 
 // Returns the last row's text with `text` added to it, if that's where it can go.
-fn Page.last_row_with(self, speaker: Speaker, text: Str) -> Text? {
-  last = (try @rows.last()).line
-  joined = last.text + " " + text
-  if last.voice == :speech(speaker) and wrap.fits(joined, @width) { joined } else { none }
+fn Page.last_row_with(self, number: Int, speaker: Speaker, text: Str) -> Text? {
+  Row { line, pieces } = try @rows.last()
+  if @line_ends.any(end => pieces[pieces.size - 1].number <= end < number) { return none }
+  joined = line.text + " " + text
+  if line.voice == :speech(speaker) and wrap.fits(joined, @width) { joined } else { none }
 }
 
 fn Page.last_voice(self) -> Voice? {
@@ -431,18 +507,14 @@ fn Page.add_label(edit self, number: Int, speaker: Speaker) {
   claim @rows.size > old @rows.size and @last_voice() == Voice.label(speaker)
   claim content_of(@rows) == content_of(old @rows)
 
-  lines = label_lines(speaker, @width)
-  if lines.is_empty() { panic("a label is never blank") }
-  rows = lines.map(text => row_of(Piece { number, voice: :label(speaker), text }))
+  label = Piece { number, voice: :label(speaker), lead: :new_line, text: label_text(speaker) }
+  rows = split(label, @width).map(piece => row_of(piece))
+  if rows.is_empty() { panic("a label is never blank") }
   proof labels_have_no_content(old @rows, rows)
   @rows.append(rows)
 }
 
-fn label_lines(speaker: Speaker, width: Width) -> List<Text> {
-  claim result == wrap.lines(">> {speaker}:", width)
-
-  wrap.lines(">> {speaker}:", width)
-}
+fn label_text(speaker: Speaker) -> Text { ">> {speaker}:" }
 
 fn row_of(take piece: Piece) -> Row {
   Row { line: Line { voice: piece.voice, text: piece.text }, pieces: [piece] }
@@ -470,19 +542,20 @@ spec fn may_follow(voice: Voice, above: Voice?) -> Bool {
   if voice is :speech(speaker) { above == Voice.label(speaker) or above == voice } else { true }
 }
 
-spec fn labels_are_whole(rows: [Row], width: Width) -> Bool {
+spec fn labels_are_whole(rows: [Row]) -> Bool {
   every index, row in rows {
     is_last_of_voice = index + 1 == rows.size or rows[index + 1].line.voice != row.line.voice
     if row.line.voice is :label(speaker) and is_last_of_voice {
-      ends_with_lines(rows, index + 1, row.line.voice, label_lines(speaker, width))
+      last_letters(rows[..index + 1], row.line.voice).ends_with(wrap.letters(label_text(speaker)))
     }
   }
 }
 
-spec fn ends_with_lines(rows: [Row], end: Int, voice: Voice, texts: [Text]) -> Bool {
-  texts.size <= end <= rows.size and every index in end - texts.size..end {
-    rows[index].line == Line { voice, text: texts[index - end + texts.size] }
-  }
+// The letters of the last rows, as far back as they have this voice.
+spec fn last_letters(rows: [Row], voice: Voice) -> [u8] {
+  last = rows.last() else return []
+  if last.line.voice != voice { return [] }
+  last_letters(rows[..rows.size - 1], voice) + wrap.letters(last.line.text)
 }
 
 // The speech and the notes in these rows, in the order that they're read.

@@ -546,7 +546,7 @@ fn Reader.next_word_fits(self, transcript: Transcript) -> Bool {
     and not @wants_jump
     and not @is_recapping()
     and @unmarked_interruption(transcript, @next_word) is none
-    and @screen.page.has_room_for(transcript.word(@next_word))
+    and @screen.page.has_room_for(@next_word, transcript.word(@next_word))
 }
 
 fn Reader.take_word(edit self, transcript: Transcript) {

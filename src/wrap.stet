@@ -50,6 +50,9 @@ pub spec fn strung(texts: [Text], separator: [u8]) -> [u8] {
   strung(texts[..texts.size - 1], separator) + separator + last.bytes
 }
 
+// All of a text but its spaces.
+pub spec fn letters(text: [u8]) -> [u8] { text.filter(byte => not byte.is_space()) }
+
 fn cut(word: Str, width: Width) -> List<Text> {
   claim every part in result { fits(part, width) }
   claim strung(result, "") == word.bytes
