@@ -4,7 +4,7 @@ import ./page { Line }
 import ./screen { Update }
 
 pub type Display {
-  width: Int,
+  pub width: Int,
   editable_rows: Int,
   pub readonly lines: List<Line> = [],  // These include the lines that have scrolled away.
   pub readonly scrolled_count: Int = 0,

@@ -1,6 +1,7 @@
 // These tests run the real main on a simulated network and clock.
 import tasks
 import server/scenarios { checkpoint, send_sigterm, wait, write_bytes, write_bytes_until }
+import ./wrap
 
 with scenarios
 
@@ -736,6 +737,130 @@ test "a student's other commands are answered during a recap, which then goes on
       "recap {words_from(13)}",
       "status [End of recap]",
     ]
+  })
+}
+
+// ## Changing width
+
+const sixteen_words = "w1 w2 w3 w4 w5 w6 w7 w8 w9 w10 w11 w12 w13 w14 w15 w16"
+
+test "a student's captions go on at their new width, and nobody else's change" {
+  with_lecture(() => {
+    students = ["sam", "sue"]
+    for name in students {
+      expect send(name, "READ bio live width=40 pace=300 rows=2") == "OK"
+    }
+
+    expect send("cora", "SAY Every cell has a membrane around it.") == "OK 1-7"
+    for name in students {
+      expect receive(name, 3s)
+        == ["LINE 1 speaker >> Ann:", "LINE 2 speech Every cell has a membrane around it."]
+    }
+
+    expect send("sam", "WIDTH 16") == "OK"
+    expect receive("sam", 5s) == [] and receive("sue", 1s) == []
+    expect send("cora", "SAY It keeps the inside in.") == "OK 8-12"
+    expect receive("sam", 3s) == ["LINE 3 speech It keeps the", "LINE 4 speech inside in."]
+    expect receive("sue", 1s) == [
+      "EDIT 2 speech Every cell has a membrane around it. It",
+      "LINE 3 speech keeps the inside in.",
+    ]
+
+    expect send("cora", "FIX 11 outside") == "OK"
+    expect receive("sam", 3s) == ["EDIT 4 speech outside in."]
+  })
+}
+
+test "the next word starts a new line, unless the width is the same" {
+  with_lecture(() => {
+    expect send("sam", "READ bio live width=16 pace=300") == "OK"
+    expect send("cora", "SAY Every cell has a membrane.") == "OK 1-5"
+    expect receive("sam", 3s)[1..] == ["LINE 2 speech Every cell has a", "LINE 3 speech membrane."]
+
+    width = each(40, 16)
+    expect send("sam", "WIDTH {width}") == "OK"
+    expect send("cora", "SAY It keeps the inside in.") == "OK 6-10"
+    expect receive("sam", 5s).join("|")
+      == if width == 40 {
+        "LINE 4 speech It keeps the inside in."
+      } else {
+        "EDIT 3 speech membrane. It|LINE 4 speech keeps the inside|LINE 5 speech in."
+      }
+  })
+}
+
+test "a new width leaves the time to read the last line as it was" {
+  with_lecture(() => {
+    expect send("sam", "READ bio live width=20 pace=120") == "OK"
+    expect send("cora", "SAY {sixteen_words}") == "OK 1-16"
+    expect read_until("w7").last() == "speech w1 w2 w3 w4 w5 w6 w7"
+    since = checkpoint()
+    wait(each(0s, 2s))
+    expect read_until("w10", "WIDTH 12\n") == ["OK", "speech w8 w9 w10"]
+
+    // A scene's own reads are a millisecond out, with or without a `WIDTH`. src/reader.tests has
+    // the exact time.
+    expect (checkpoint().at - since.at - 3_500).abs() <= 1
+    expect read_until("w16") == ["speech w11 w12 w13", "speech w14 w15 w16"]
+  })
+}
+
+test "a student who changes width keeps their gap, and the recap that they left for later" {
+  with_lecture(() => {
+    expect send("cora", "SAY one two three four five") == "OK 1-5"
+    wait(2s)
+    expect ask("READ bio settled width=40 settle=1", "]") == ["OK", "gap [Gap: 5 words skipped]"]
+    expect send("sam", "RECAP later\nWIDTH 20") == "OK\nOK"
+    expect send_last("cora", "END") == "OK"
+    lines = read_until("BYE ended")
+    expect unwrapped(lines[..2]) == ["status [Recap: 5 words, T ago]"]
+    expect lines[2..] == [
+      "speaker >> Ann (earlier):",
+      "recap one two three four",
+      "recap five",
+      "status [End of recap]",
+      "status [End of lecture]",
+      "BYE ended",
+    ]
+  })
+}
+
+test "a width has to be one number from 8 to 500, and come from a student" {
+  with_lecture(() => {
+    expect send("sam", "READ bio live width=20") == "OK"
+    for command in ["WIDTH", "WIDTH 7", "WIDTH 501", "WIDTH wide", "WIDTH 12 3"] {
+      expect send("sam", command) == "ERR bad_option"
+    }
+
+    expect send("cora", "SAY {sixteen_words}") == "OK 1-16"
+    expect receive("sam", 10s)[1] == "LINE 2 speech w1 w2 w3 w4 w5 w6 w7"
+    expect send("sam", "WIDTH 8\nWIDTH 500") == "OK\nOK"
+    expect send_last("cora", "WIDTH 20") == "ERR unknown_command"
+  })
+}
+
+test "students who change width at once, while the captioner speaks, each get their own" {
+  with_lecture(() => {
+    students = [("sam", 8), ("sue", 20), ("sid", 500)]
+    for (name, _) in students {
+      expect send(name, "READ bio settled width=20 settle=5") == "OK"
+    }
+
+    commands = [("sam", "WIDTH 8"), ("cora", "SAY {sixteen_words}"), ("sid", "WIDTH 500")]
+    replies = simulate(only: [], () => tasks.map(commands, ((name, line)) => send(name, line)))
+    expect replies == ["OK", "OK 1-16", "OK"]
+    for (name, width) in students {
+      texts = receive(name, 20s)[1..].map(line => line.words().list()[3..].join(" "))
+      expect texts == wrap.lines(sixteen_words, width)
+    }
+  })
+}
+
+test "the marker for captions that are cut short fits the new width" {
+  with_lecture(() => {
+    expect send("sam", "READ bio live width=40\nWIDTH 10") == "OK\nOK"
+    expect send_last("sam", "a".repeat(5_000))
+      == "LINE 1 gap [Gap:\nLINE 2 gap captions\nLINE 3 gap stopped]\nBYE too_long"
   })
 }
 

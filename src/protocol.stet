@@ -29,7 +29,7 @@ pub type CaptionerCommand =
   | assign(WordRange, Speaker)
   | end
 
-pub type StudentCommand = pace(Pace) | position | jump | recap(Extent) | recap_later
+pub type StudentCommand = pace(Pace) | width(Width) | position | jump | recap(Extent) | recap_later
 
 pub fn parse_greeting(line: [u8]) -> Greeting {
   (verb, rest) = first_field(line)
@@ -77,6 +77,7 @@ pub fn parse_student_command(line: [u8]) -> StudentCommand {
     "RECAP" if rest == "later" => :recap_later
     "RECAP" => fail Refusal.bad_option
     "PACE" => :pace(parse_pace(rest) else fail Refusal.bad_option)
+    "WIDTH" => :width(parse_width(rest) else fail Refusal.bad_option)
     else => fail Refusal.unknown_command
   }
 }
@@ -121,7 +122,7 @@ fn parse_profile(text: Str) -> Profile? {
 
   for option in (options else "").words() {
     match option.cut('=') {
-      ("width", some(value)) => profile.width = try Width.of(try value.parse_digits(10))
+      ("width", some(value)) => profile.width = try parse_width(value)
       ("pace", some(value)) => profile.pace = try parse_pace(value)
       ("back", some("all")) => profile.back = none
       ("back", some(value)) => profile.back = Duration.from_seconds(try value.parse_digits(10))
@@ -140,6 +141,8 @@ fn parse_profile(text: Str) -> Profile? {
 }
 
 fn parse_pace(field: [u8]) -> Pace? { Pace.of(try field.parse_digits(10)) }
+
+fn parse_width(field: [u8]) -> Width? { Width.of(try field.parse_digits(10)) }
 
 fn parse_range(field: [u8]) -> WordRange {
   (first, last) = field.cut('-')

@@ -68,8 +68,10 @@ test "a recap has one option at most" {
 }
 
 test "no line makes a parser panic" (rest: List<u8>) {
-  line =
-    concat([each("", "READ bio live ", "CAPTION ", "FIX ", "ASSIGN 1 ", "PACE ", "RECAP "), rest])
+  line = concat([
+    each("", "READ bio live ", "CAPTION ", "FIX ", "ASSIGN 1 ", "PACE ", "RECAP ", "WIDTH "),
+    rest,
+  ])
   _ = parse_greeting(line) catch _ {}
   _ = parse_captioner_command(line) catch _ {}
   _ = parse_student_command(line) catch _ {}

@@ -99,6 +99,10 @@ pub fn Reader.ask_position(edit self) {
   @wants_position = true
 }
 
+pub fn Reader.set_width(edit self, width: Width) {
+  if width != @screen.page.width { @screen.set_width(width) }
+}
+
 // The jump is made once the rows that are already laid out have been sent, and any recap has been
 // stopped. One that hasn't begun is canceled.
 pub fn Reader.ask_to_jump(edit self, now: MonotonicTime) {

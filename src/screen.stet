@@ -115,6 +115,21 @@ pub fn Screen.send_next_row(edit self, edit updates: List<Update>) -> Line {
   line
 }
 
+// Sends nothing. A line that's now too wide can't be edited, so it's treated as having scrolled
+// away, with those above it.
+pub fn Screen.set_width(edit self, width: Width) {
+  require shows(@sent, @page.rows)
+
+  last_too_wide = @page.rows[..@sent.size].find_last_where(row => not row.fits(width))
+  for _ in 0..=(last_too_wide else -1) {
+    @page.scroll()
+    _ = @sent.remove(0)
+    @scrolled_count += 1
+  }
+
+  @page.set_width(width, @sent.size)
+}
+
 // Treats the lines in view as having scrolled away, which leaves the page only what's unsent.
 pub fn Screen.close_lines(edit self) {
   require shows(@sent, @page.rows)

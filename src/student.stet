@@ -83,6 +83,7 @@ fn wait_for_line(edit connection: listener.Connection, id: LectureId, turn: Turn
 fn run_command(edit student: Reader, line: [u8]) -> Text {
   match protocol.parse_student_command(line) {
     :pace(pace) => student.pace = pace
+    :width(width) => student.set_width(width)
     :position => student.ask_position()
     :jump => student.ask_to_jump(Clock.monotonic())
     :recap(extent) => student.ask_for_recap(extent)
