@@ -996,6 +996,19 @@ test "a line that's now too wide gets a labeled correction, and those below it d
   expect hall.rest() == `[Correction: Ann said "every cell", not "every sell"]`
 }
 
+test "a correction's words get their time, while a line that's now too wide is being reread" {
+  var hall = live(3, 40)
+  hall.say("Ann", "{"word ".repeat(8)}sell")
+  _ = hall.after(1m)
+  hall.fix(1, 8, "aaaa bbbb cccc dddd eeee ffff gggg hhhh")
+  _ = hall.after(0s)
+  hall.set_width(20)
+  hall.fix(9, 9, "cell")
+  hall.say("Bob", "why")
+  expect hall.after(8999ms).ends_with("hhhh|cell")
+  expect hall.after(1ms).ends_with("hhhh|cell|>> Bob:")
+}
+
 test "a correction that a reader hasn't yet seen survives a new width" {
   var hall = live(3, 20)
   hall.say("Ann", "every sell has a")

@@ -51,7 +51,8 @@ spec fn view_after(updates: [Update], editable_rows: Int) -> View? {
 pub type Screen {
   pub page: Page,
   pub readonly editable_rows: EditableRows,
-  sent: List<Line> = [],  // What the display has for the page's first rows.
+  sent: List<Line> = [],    // What the display has for the page's first rows.
+  closed: List<Line> = [],  // The lines in view above those, which a change of width has closed.
   scrolled_count: Int = 0,
   pub readonly history: ProofOnly<List<Update>> = proof_only([]),  // All that it has been sent.
 }
@@ -87,7 +88,7 @@ pub fn Screen.waiting_rows(self) -> Int { @page.rows.size - @sent.size }
 // Returns the word that has partly scrolled away, if more of it is the next thing to send.
 pub fn Screen.unfinished_word(self) -> Int? { @page.unfinished_word(@sent.size) }
 
-pub fn Screen.text_in_view(self) -> Text { @sent.map(line => line.text).join(" ") }
+pub fn Screen.text_in_view(self) -> Text { (@closed + @sent).map(line => line.text).join(" ") }
 
 pub fn Screen.send_next_row(edit self, edit updates: List<Update>) -> Line {
   require @waiting_rows() > 0
@@ -106,6 +107,8 @@ pub fn Screen.send_next_row(edit self, edit updates: List<Update>) -> Line {
   line = @page.rows[@sent.size].line
   @sent.push(line)
   send(edit updates, edit @history, :line(@scrolled_count + @sent.size, line))
+  if not @closed.is_empty() and @closed.size + @sent.size > @editable_rows { _ = @closed.remove(0) }
+
   if @sent.size > @editable_rows {
     @page.scroll()
     _ = @sent.remove(0)
@@ -123,7 +126,7 @@ pub fn Screen.set_width(edit self, width: Width) {
   last_too_wide = @page.rows[..@sent.size].find_last_where(row => not row.fits(width))
   for _ in 0..=(last_too_wide else -1) {
     @page.scroll()
-    _ = @sent.remove(0)
+    @closed.push(@sent.remove(0))
     @scrolled_count += 1
   }
 
@@ -141,6 +144,7 @@ pub fn Screen.close_lines(edit self) {
   @page.close_rows(@sent.size)
   @scrolled_count += @sent.size
   @sent.clear()
+  @closed.clear()
 }
 
 // Returns a note to go directly below what the display has. Nothing can be sent after it.
