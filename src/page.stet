@@ -305,14 +305,30 @@ fn Page.wrap_again(edit self, take pieces: List<Piece>) {
   proved require every piece in pieces { piece.voice is not :label(_) }
   claim content_of(@rows) == old pieces
 
-  // `place` makes labels afresh, so all that's kept of them is the rest of one that's scrolling
-  // away.
-  @rows.truncate(@end_of_label(0))
+  (row_count, piece_count) = @unchanged_start(pieces)
+  @rows.truncate(row_count)
   for index, piece in take pieces {
-    invariant content_of(@rows) == (old pieces)[..index]
+    invariant content_of(@rows) == (old pieces)[..max(index, piece_count)]
 
-    @place(piece)
+    if index >= piece_count { @place(piece) }
   }
+}
+
+// Counts the first rows that `pieces` leave alone, and their pieces. If those were sent at a
+// smaller width, wrapping them again would pull more of a word into view, though it may have
+// changed.
+fn Page.unchanged_start(self, pieces: [Piece]) -> (Int, Int) {
+  // `place` makes labels afresh, but not the rest of one that's scrolling away.
+  var counts = (@end_of_label(0), 0), at = 0
+  for index, row in @rows {
+    if row.line.voice is :label(_) { continue }
+    if pieces.get(at) == row.pieces[0] { counts = (index, at) }
+    if not pieces[at..].starts_with(row.pieces) { break }
+    at += row.pieces.size
+    counts = (index + 1, at)
+  }
+
+  counts
 }
 
 fn content(rows: [Row]) -> List<Piece> {

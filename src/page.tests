@@ -105,6 +105,16 @@ test "a correction doesn't join the rows that were sent at another width" {
   expect page.texts().join("|") == ">> Ann:|{texts}"
 }
 
+test "a correction leaves the rows above it as they were sent" {
+  var page = Page(8)
+  page.add_word(1, Word { speaker: "Student 12", text: "a b c d e f g h" })
+  page.set_width(40, 5)
+  page.add_word(2, Word { speaker: "Student 12", text: "the" })
+  page.add_word(3, Word { speaker: "Student 12", text: "sell" })
+  page.revise(Map.of_pairs([(each(2, 3), Word { speaker: "Student 12", text: "x" })]))
+  expect page.texts()[..5] == [">>", "Student", "12:", "a b c d", "e f g h"]
+}
+
 type Sample = Int where 0 <= it <= 5
 type Narrow = Int where 8 <= it <= 40
 

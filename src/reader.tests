@@ -1025,6 +1025,19 @@ test "a word that changes partway is still broken off after a new width" {
   expect hall.rest() == "[Correction: Bob, not Ann, said {all_forty}] >> Bob: {numbered(18, 40)}"
 }
 
+test "after a wider width, a later word's correction doesn't bring a changed one into view" {
+  var hall = live(3, 8)
+  hall.say("Ann", "x sell")
+  hall.read_until("sell")
+  hall.fix(1, 1, numbered(1, 20))
+  hall.read_until("w12 w13")
+  hall.set_width(40)
+  before = hall.after(0s)
+  hall.assign(1, 1, "Bob")
+  hall.fix(2, 2, "cell")
+  expect hall.after(0s) == before
+}
+
 test "a recap goes on at the new width, from partway through a word" {
   var hall = partway_in_a_recap()
   width = each(8, 50)
