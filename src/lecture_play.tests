@@ -11,10 +11,12 @@ import ./page { Line }
 import ./reader { Mode, Profile, Reader }
 import ./recap { Extent }
 import ./transcript { Transcript, WordRange }
+import ./wrap { Width }
 
 const names: List<Text> = ["Ann", "Bob", "Professor Okafor"]
 const paddings: List<Text> = ["", "ww", "細胞細胞細胞", "wwwwwwwwwwwwwwwwwwww"]
 const paces: List<Pace> = [30, 60, 120, 200, 700, 1_000]
+const widths: List<Width> = [8, 9, 14, 30, 45, 500]
 
 type Few = Int where 0 <= it <= 5
 type Extra = Int where 0 <= it <= 40
@@ -31,6 +33,7 @@ type Step =
   | recap_later
   | interrupt
   | change_pace(choice: Few)
+  | change_width(choice: Few)
   | rejoin(back_seconds: Few?)
 
 data Said { speaker: Text, words: List<Text>, said_at: MonotonicTime, changed_at: MonotonicTime }
@@ -70,6 +73,9 @@ type Play {
   recapping: Extent? = none,
   wants_recap_later: Bool = false,
   final_count: Int = 0,  // How many lines are in the last recap or above it.
+  kept_count: Int = 0,  // How many came before the last change of width, until a correction.
+  has_new_correction: Bool = false,  // Whether one has been made since the reader's last turn.
+  had_wide_line: Bool = false,  // Whether a change of width has left a line too wide.
   now: MonotonicTime,
   next_line_at: MonotonicTime,  // The earliest time that the student's pace allows.
 }
@@ -132,11 +138,21 @@ fn Play.run(edit self, step: Step) {
       @profile.pace = paces[choice]
       @reader.pace = paces[choice]
     }
+    :change_width(choice) => @change_width(widths[choice])
     :rejoin(back) => {
       check_after_silence(self)
       @join(back.map(seconds => Duration.from_seconds(seconds * seconds)))
     }
   }
+}
+
+fn Play.change_width(edit self, width: Width) {
+  if width != @profile.width { @kept_count = @display.lines.size }
+  if @display.lines.any(line => unicode.display_width(line.text) > width) { @had_wide_line = true }
+
+  @profile.width = width
+  @display.width = width
+  @reader.set_width(width)
 }
 
 // The student starts again with a blank display, as one who joins late does.
@@ -151,6 +167,8 @@ fn Play.join(edit self, back: Duration?) {
   @recapping = none
   @wants_recap_later = false
   @final_count = 0
+  @kept_count = 0
+  @had_wide_line = false
   @next_line_at = @now
   @wait(0s)
 
@@ -198,7 +216,9 @@ fn Play.fix(edit self, range: WordRange, count: Few, padding: Few) {
 }
 
 fn Play.correct(edit self, number: Int, take said: Said) {
-  if said != @said[number - 1] { @said[number - 1] = Said { ..said, changed_at: @now } }
+  if said == @said[number - 1] { return }
+  @said[number - 1] = Said { ..said, changed_at: @now }
+  @has_new_correction = true
 }
 
 fn Play.wait(edit self, time: Duration) {
@@ -214,6 +234,8 @@ fn Play.wait(edit self, time: Duration) {
 }
 
 fn Play.take_turn(edit self) {
+  if replace(edit @has_new_correction, false) { @kept_count = 0 }
+
   var seen = @words_in_view()
   for update in @reader.advance(@transcript, @now) {
     if update is :line(_, line) {
@@ -223,7 +245,10 @@ fn Play.take_turn(edit self) {
       @watch_speech(@display.lines.size - 1, Set())
       seen = @words_in_view()
     } else {
-      if update is :change(number, _) | :drop(number) { expect number > @final_count }
+      if update is :change(number, _) | :drop(number) {
+        expect number > max(@final_count, @kept_count)
+      }
+
       @display.apply(update)
       if update is :change(number, _) { @watch_speech(number - 1, seen) }
     }
@@ -670,7 +695,8 @@ fn check_student(play: Play) {
   expect student.speakers.is_empty()
 
   // What a display can still edit is corrected in place, unless a recap has closed it.
-  if play.display.scrolled_count == 0 and play.final_count == 0 {
+  // A line that's too wide can't be edited.
+  if play.display.scrolled_count == 0 and play.final_count == 0 and not play.had_wide_line {
     expect student.quoted.all(number => student.is_in_gap(number))
   }
 }
@@ -761,4 +787,24 @@ fn with_recaps(lecture: [Step], seed: u64) -> List<Step> {
 test "a student who asks for recaps ends up with what was said" (seed: u64) {
   lecture = if each(true, false) { long_lecture(seed) } else { lecture_of_long_words(seed) }
   check_lecture(with_recaps(lecture[..80], seed), each_mode(), each(8, 30))
+}
+
+// Has the student change width all through a lecture, and often partway through a line's time.
+fn with_widths(lecture: [Step], seed: u64) -> List<Step> {
+  var rng = random.new(seed +% 1), steps = List<Step>()
+  for step in lecture {
+    steps.push(step)
+    match rng.below(8) {
+      0 => steps.push(:change_width(rng.below(6)))
+      1 => steps += [:wait(1), :change_width(rng.below(6)), :wait(rng.below(3))]
+      else => {}
+    }
+  }
+
+  steps
+}
+
+test "a student who changes width ends up with what was said" (seed: u64) {
+  lecture = if each(true, false) { long_lecture(seed) } else { lecture_of_long_words(seed) }
+  check_lecture(with_widths(with_recaps(lecture[..50], seed), seed), each_mode(), 30)
 }
