@@ -184,7 +184,10 @@ pub fn Page.revise(edit self, edits: Map<Int, Word>) {
   proved require every number, _ in edits { number >= @first_editable }
 
   // Each correction is made, and every other word and every note is kept in its place.
-  claim every number, word in edits { @has_word(number, word) }
+  claim every number, word in edits {
+    @has_word(number, word) and @parts(number) == pieces_of(number, word, @width)
+  }
+
   claim every number: Int {
     edits.has(number) or @parts(number) == (old self).parts(number)
   }
@@ -192,7 +195,7 @@ pub fn Page.revise(edit self, edits: Map<Int, Word>) {
   claim every number: Int { @notes(number) == (old self).notes(number) }
   claim every piece in @laid_out() { edits.has(piece.number) or (old self).laid_out().has(piece) }
 
-  var kept = content(@rows)
+  var kept = @content()
   remove_words(edit kept, edits)
   pieces = merge(kept, pieces_of_all(edits, @width))
   @wrap_again(pieces)
@@ -221,7 +224,7 @@ pub fn Page.insert_correction(edit self, number: Int, text: Str) {
 
   note = note_pieces(number - 1, :correction, text, @width)
   if note.is_empty() { panic("a note is never blank") }
-  @wrap_again(merge(content(@rows), note))
+  @wrap_again(merge(@content(), note))
 
   prove every other: Int { parts_of(note, other) == [] }
   prove every other: Int {
@@ -246,24 +249,71 @@ pub fn Page.reassign_rest(edit self, number: Int, speaker: Speaker?) {
   claim every other: Int { @notes(other) == (old self).notes(other) }
   claim every piece in @laid_out() { piece.number == number or (old self).laid_out().has(piece) }
 
-  @wrap_again(reassigned(content(@rows), number, speaker))
+  @wrap_again(reassigned(@content(), number, speaker))
 }
 
 // Lays out all but the first `sent_count` rows again, starting on a new line.
 pub fn Page.set_width(edit self, width: Width, sent_count: Int) {
   require 0 <= sent_count <= @rows.size
   proved require every row in @rows[..sent_count] { row.fits(width) }
+  claim @width == width and @rows.size >= sent_count
+  claim @rows[..sent_count] == (old @rows)[..sent_count]
+
+  // Each word and each note keeps all of its letters, its place and its voice.
+  claim reads_as(@laid_out(), (old self).laid_out())
 
   label_end = @end_of_label(sent_count)
-  rest_of_label = refit(@rows[sent_count..label_end].flat_map(row => row.pieces), width)
-  var unsent = refit(content(@rows[label_end..]), width)
+  var unsent = refit(@content(label_end), width)
+  proof content_adds_up(@rows[..label_end], @rows[label_end..])
+  proof content_adds_up(@rows[..sent_count], @rows[sent_count..label_end])
+  spec kept = content_of(@rows[..sent_count])
+  spec rest = content_of(@rows[label_end..])
+  prove content_of(@rows) == kept + rest
+  spec refitted = unsent
   if unsent.first()?.lead == Lead.space { unsent[0].lead = :new_line }
+  proof lead_is_not_read(refitted, unsent)
+  prove reads_as(unsent, rest)
+  proof order_is_kept(kept, rest, unsent)
+  proof reading_adds_up(content_of(@scrolled) + kept, content_of(@scrolled) + kept, unsent, rest)
 
   @line_ends = line_ends_of(@rows, sent_count)
+  @keep_sent_rows(width, sent_count)
+  @place_all(unsent)
+}
+
+// Takes off the rows that haven't been sent, but for the rest of a label, which is wrapped again.
+fn Page.keep_sent_rows(edit self, width: Width, sent_count: Int) {
+  require 0 <= sent_count <= @rows.size
+  proved require every row in @rows[..sent_count] { row.fits(width) }
+  claim @width == width and (old @rows)[..sent_count].is_prefix_of(@rows)
+  claim content_of(@rows) == content_of((old @rows)[..sent_count])
+
+  end = @end_of_label(sent_count)
+  spec voice = (@scrolled + @rows).get(@scrolled.size + sent_count - 1)?.line.voice
+  var pieces = List<Piece>()
+  for index, row in @rows[sent_count..end] {
+    invariant every piece in pieces { piece.voice == voice and index > 0 }
+    invariant letters_of(pieces) == letters_in(@rows[sent_count..sent_count + index])
+
+    proof row_spells_pieces(row.pieces)
+    pieces.extend(row.pieces)
+  }
+
+  label = rows_of(refit(pieces, width))
+  prove every row in label { row.line.voice == voice and sent_count < end }
+  proof labels_have_no_content(@rows[..sent_count], label)
+  proof content_adds_up(@rows[..sent_count], @rows[sent_count..])
+  proof content_fits(@rows[..sent_count], width)
+  proof label_is_finished(
+    @scrolled + @rows,
+    @scrolled.size + sent_count,
+    @scrolled.size + end,
+    label,
+  )
+  prove (@scrolled + @rows)[..@scrolled.size + sent_count] == @scrolled + @rows[..sent_count]
   @width = width
   @rows.truncate(sent_count)
-  @rows.append(rest_of_label.map(piece => row_of(piece)))
-  for piece in take unsent { @place(piece) }
+  @rows.append(label)
 }
 
 pub fn Row.fits(self, width: Width) -> Bool {
@@ -284,18 +334,49 @@ fn line_ends_of(rows: [Row], count: Int) -> List<Int> {
 
 // Puts each word, label or note back together, and splits it for this width.
 fn refit(pieces: [Piece], width: Width) -> List<Piece> {
+  claim all_fit(result, width) and reads_as(result, pieces)
+  claim letters_of(result) == letters_of(pieces)
+  claim if is_in_order(pieces) { is_in_order(result) }
+
+  wholes = rejoin(pieces)
+  var parts = List<Piece>()
+  for index, whole in wholes {
+    invariant all_fit(parts, width) and reads_as(parts, wholes[..index])
+    invariant letters_of(parts) == letters_of(wholes[..index])
+    invariant if is_in_order(wholes) { is_in_order(parts) }
+
+    more = split(whole, width)
+    proof one_text_reads_as(more, [whole], whole)
+    proof reading_adds_up(parts, wholes[..index], more, [whole])
+    parts.append(more)
+  }
+
+  parts
+}
+
+fn rejoin(pieces: [Piece]) -> List<Piece> {
+  claim reads_as(result, pieces) and letters_of(result) == letters_of(pieces)
+  claim if is_in_order(pieces) { is_in_order(result) }
+
   var wholes = List<Piece>()
-  for piece in pieces {
+  for index, piece in pieces {
+    invariant reads_as(wholes, pieces[..index])
+      and letters_of(wholes) == letters_of(pieces[..index])
+    invariant if is_in_order(pieces) { is_in_order(wholes) }
+
+    spec before = wholes
+    proof reading_adds_up(wholes, pieces[..index], [piece], [piece])
     if piece.lead is not :new_line and wholes.last() is some(last) and is_same_text(last, piece) {
       edit text = wholes[wholes.size - 1].text
       if piece.lead is :space { text.push(' ') }
       text.add(piece.text)
+      proof joining_keeps_letters(before, piece, wholes)
     } else {
       wholes.push(piece)
     }
   }
 
-  wholes.flat_map(whole => split(whole, width))
+  wholes
 }
 
 fn is_same_text(a: Piece, b: Piece) -> Bool { a.number == b.number and a.voice == b.voice }
@@ -306,11 +387,25 @@ fn Page.wrap_again(edit self, take pieces: List<Piece>) {
   claim content_of(@rows) == old pieces
 
   (row_count, piece_count) = @unchanged_start(pieces)
+  proof labels_are_kept(@scrolled + @rows, @scrolled.size + row_count)
+  prove (@scrolled + @rows)[..@scrolled.size + row_count] == @scrolled + @rows[..row_count]
   @rows.truncate(row_count)
-  for index, piece in take pieces {
-    invariant content_of(@rows) == (old pieces)[..max(index, piece_count)]
+  @place_all(pieces.split_off(piece_count))
+}
 
-    if index >= piece_count { @place(piece) }
+fn Page.place_all(edit self, take pieces: List<Piece>) {
+  proved require is_in_order(content_of(@rows) + pieces) and all_fit(pieces, @width)
+  proved require every piece in pieces { piece.voice is not :label(_) }
+  claim content_of(@rows) == content_of(old @rows) + old pieces
+  claim if (old pieces).first()?.lead != Lead.space { (old @rows).is_prefix_of(@rows) }
+
+  for index, piece in take pieces {
+    invariant content_of(@rows) == content_of(old @rows) + (old pieces)[..index]
+    invariant if (old pieces).first()?.lead != Lead.space {
+      (old @rows).is_prefix_of(@rows) and (index == 0 or @rows.size > old @rows.size)
+    }
+
+    @place(piece)
   }
 }
 
@@ -318,6 +413,10 @@ fn Page.wrap_again(edit self, take pieces: List<Piece>) {
 // smaller width, wrapping them again would pull more of a word into view, though it may have
 // changed.
 fn Page.unchanged_start(self, pieces: [Piece]) -> (Int, Int) {
+  claim splits_no_label(@scrolled + @rows, @scrolled.size + result.0)
+  claim 0 <= result.0 <= @rows.size and 0 <= result.1 <= pieces.size
+  claim content_of(@rows[..result.0]) == pieces[..result.1]
+
   // `place` makes labels afresh, but not the rest of one that's scrolling away.
   var counts = (@end_of_label(0), 0), at = 0
   for index, row in @rows {
@@ -331,12 +430,13 @@ fn Page.unchanged_start(self, pieces: [Piece]) -> (Int, Int) {
   counts
 }
 
-fn content(rows: [Row]) -> List<Piece> {
-  claim result == content_of(rows)
+fn Page.content(self, start: Int = 0) -> List<Piece> {
+  require 0 <= start <= @rows.size
+  claim result == content_of(@rows[start..])
   claim every piece in result { piece.voice is not :label(_) }
 
   var pieces = List<Piece>()
-  for row in rows {
+  for row in @rows[start..] {
     if row.line.voice is not :label(_) { pieces.extend(row.pieces) }
   }
 
@@ -347,6 +447,11 @@ fn content(rows: [Row]) -> List<Piece> {
 fn Page.end_of_label(self, start: Int) -> Int {
   require 0 <= start <= @rows.size
   claim start <= result <= @rows.size and content_of(@rows[start..result]) == []
+  claim splits_no_label(@scrolled + @rows, @scrolled.size + result)
+  claim every row in @rows[start..result] {
+    row.line.voice is :label(_)
+      and row.line.voice == (@scrolled + @rows).get(@scrolled.size + start - 1)?.line.voice
+  }
 
   voice = if start == 0 { @above } else { @rows[start - 1].line.voice }
   if voice is not some(:label(_)) { return start }
@@ -403,6 +508,7 @@ fn pieces_of_all(words: Map<Int, Word>, width: Width) -> List<Piece> {
   claim every number: Int { notes_after(result, number) == [] }
   claim every number: Int { words.has(number) or parts_of(result, number) == [] }
   claim every number, word in words { parts_of(result, number) == pieces_of(number, word, width) }
+  claim every number, word in words { spells(parts_of(result, number), word) }
 
   var pieces = List<Piece>()
   numbers = words.keys().sorted()
@@ -417,6 +523,8 @@ fn pieces_of_all(words: Map<Int, Word>, width: Width) -> List<Piece> {
     invariant every done in numbers[..index] {
       parts_of(pieces, done) == pieces_of(done, words[done], width)
     }
+
+    invariant every done in numbers[..index] { spells(parts_of(pieces, done), words[done]) }
 
     pieces.append(pieces_of(number, words[number], width))
   }
@@ -462,7 +570,7 @@ pub fn note_pieces(after_word: Int, kind: NoteKind, text: Str, width: Width) -> 
 }
 
 pub fn pieces_of(number: Int, word: Word, width: Width) -> List<Piece> {
-  claim all_fit(result, width)
+  claim all_fit(result, width) and letters_of(result) == wrap.letters(word.text)
   claim every piece in result {
     piece.voice == :speech(word.speaker) and piece.number == number
   }
@@ -472,10 +580,16 @@ pub fn pieces_of(number: Int, word: Word, width: Width) -> List<Piece> {
 
 // Splits speech into parts that can share a row, and a label or a note into whole rows.
 fn split(whole: Piece, width: Width) -> List<Piece> {
+  claim all_fit(result, width) and letters_of(result) == wrap.letters(whole.text)
+  claim every piece in result { piece.number == whole.number and piece.voice == whole.voice }
+
   Piece { number, voice, text: all, .. } = whole
   texts = if voice is :speech(_) { wrap.parts(all, width) } else { wrap.lines(all, width) }
   var pieces = List<Piece>(), lead = whole.lead, rest = all.bytes
-  for text in take texts {
+  spec given = texts
+  for index, text in take texts {
+    invariant letters_of(pieces) == given[..index].flat_map(each => wrap.letters(each))
+
     rest = rest.trim_start()[text.size..]
     pieces.push(Piece { number, voice, lead, text })
     lead = if rest.starts_with(" ") { :space } else { :cut }
@@ -488,6 +602,10 @@ fn Page.place(edit self, take piece: Piece) {
   proved require wrap.fits(piece.text, @width)
   proved require piece.voice is not :label(_) and is_in_order(content_of(@rows) + [piece])
   claim content_of(@rows) == content_of(old @rows) + [old piece] and @rows.size >= old @rows.size
+  claim every index in 0..old @rows.size - 1 { @rows[index] == (old @rows)[index] }
+  claim if (old piece).lead is not :space {
+    (old @rows).is_prefix_of(@rows) and @rows.size > old @rows.size
+  }
 
   if piece.voice is :speech(speaker) {
     if piece.lead is :space and @last_row_with(piece.number, speaker, piece.text) is some(text) {
@@ -521,16 +639,23 @@ fn Page.last_voice(self) -> Voice? {
 
 fn Page.add_label(edit self, number: Int, speaker: Speaker) {
   claim @rows.size > old @rows.size and @last_voice() == Voice.label(speaker)
-  claim content_of(@rows) == content_of(old @rows)
+  claim content_of(@rows) == content_of(old @rows) and (old @rows).is_prefix_of(@rows)
 
   label = Piece { number, voice: :label(speaker), lead: :new_line, text: label_text(speaker) }
-  rows = split(label, @width).map(piece => row_of(piece))
+  rows = rows_of(split(label, @width))
   if rows.is_empty() { panic("a label is never blank") }
   proof labels_have_no_content(old @rows, rows)
+  proof label_is_added(@scrolled + @rows, rows, speaker)
   @rows.append(rows)
 }
 
 fn label_text(speaker: Speaker) -> Text { ">> {speaker}:" }
+
+fn rows_of(pieces: [Piece]) -> List<Row> {
+  claim result == pieces.map(piece => row_of(piece)) and letters_in(result) == letters_of(pieces)
+
+  pieces.map(piece => row_of(piece))
+}
 
 fn row_of(take piece: Piece) -> Row {
   Row { line: Line { voice: piece.voice, text: piece.text }, pieces: [piece] }
@@ -567,6 +692,14 @@ spec fn labels_are_whole(rows: [Row]) -> Bool {
   }
 }
 
+// Whether no label has rows on both sides of this point.
+spec fn splits_no_label(rows: [Row], count: Int) -> Bool {
+  voice = rows.get(count - 1)?.line.voice
+  voice is not some(:label(_)) or rows.get(count)?.line.voice != voice
+}
+
+spec fn letters_in(rows: [Row]) -> [u8] { rows.flat_map(row => wrap.letters(row.line.text)) }
+
 // The letters of the last rows, as far back as they have this voice.
 spec fn last_letters(rows: [Row], voice: Voice) -> [u8] {
   last = rows.last() else return []
@@ -598,6 +731,21 @@ spec fn found_at(pieces: [Piece], number: Int, is_speech: Bool) -> [Piece] {
 spec fn parts_of(pieces: [Piece], number: Int) -> [Piece] { found_at(pieces, number, true) }
 
 spec fn notes_after(pieces: [Piece], number: Int) -> [Piece] { found_at(pieces, number, false) }
+
+pub spec fn letters_of(pieces: [Piece]) -> [u8] {
+  pieces.flat_map(piece => wrap.letters(piece.text))
+}
+
+// Whether `after` has the same words and notes as `before`, however they're cut.
+pub spec fn reads_as(after: [Piece], before: [Piece]) -> Bool {
+  (every piece in after {
+    any was in before { is_same_text(piece, was) }
+  })
+    and every number: Int {
+      letters_of(parts_of(after, number)) == letters_of(parts_of(before, number))
+        and letters_of(notes_after(after, number)) == letters_of(notes_after(before, number))
+    }
+}
 
 // Whether each word and each run of notes is made of its pieces in `left`, and then in `right`.
 spec fn combines(merged: [Piece], left: [Piece], right: [Piece]) -> Bool {
@@ -639,9 +787,14 @@ pub spec fn given_to(speaker: Speaker?, parts: [Piece]) -> [Piece] {
 // The notes that come after the word with this number.
 pub spec fn Page.notes(self, number: Int) -> [Piece] { notes_after(@laid_out(), number) }
 
-// Whether what's laid out for this number is exactly this word, as its speaker's.
+// Whether what's laid out for this number spells this word, as its speaker's.
 pub spec fn Page.has_word(self, number: Int, word: Word?) -> Bool {
-  word is some(known) and @parts(number) == pieces_of(number, known, @width)
+  word is some(known) and spells(@parts(number), known)
+}
+
+spec fn spells(parts: [Piece], word: Word) -> Bool {
+  letters_of(parts) == wrap.letters(word.text)
+    and every part in parts { part.voice == :speech(word.speaker) }
 }
 
 // Whether nothing has been laid out for this number, or for a later one.

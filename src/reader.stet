@@ -100,6 +100,23 @@ pub fn Reader.ask_position(edit self) {
 }
 
 pub fn Reader.set_width(edit self, width: Width) {
+  claim @screen.page.width == width
+  claim if width == old @screen.page.width { identical(self, old self) }
+
+  // The reader keeps its place, its gaps, its recaps, its pace and the time that it has to wait.
+  claim identical(self, Reader { ..old self, screen: @screen })
+
+  // The display is sent nothing, and needs nothing. No word or note loses a letter.
+  claim @screen.history == old @screen.history
+  claim if (old @screen).is_up_to_date() { @screen.is_up_to_date() }
+  claim page.reads_as(@screen.page.laid_out(), (old @screen.page).laid_out())
+
+  // All that's proved of a turn still holds for the next.
+  claim every transcript: Transcript, now: MonotonicTime {
+    (@is_in_step(transcript) or not (old self).is_in_step(transcript))
+      and (@waits_to_settle(transcript, now) or not (old self).waits_to_settle(transcript, now))
+  }
+
   if width != @screen.page.width { @screen.set_width(width) }
 }
 

@@ -83,14 +83,16 @@ pub fn Recap.take_line(
     if @rest.first() is some(text) {
       part = wrap.first_part(text, width)
       if not fits_after(line, part, width) { return line }
+      spec before = @rest
       if part.size == text.size { _ = @rest.remove(0) } else { @rest[0] = text[part.size..] }
+      proof part_is_moved(line, part, before, @rest)
       line.push(part)
     } else {
       if not (@next_word_fits(transcript, line, width, speaker) and can_take(@next_word)) {
         return line
       }
 
-      @rest = transcript.word(@next_word).text.words().map(text => copy text)
+      @rest = wrap.words(transcript.word(@next_word).text)
       proof strung_adds_up(line, @rest)
       @next_word += 1
     }

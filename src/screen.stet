@@ -122,6 +122,13 @@ pub fn Screen.send_next_row(edit self, edit updates: List<Update>) -> Line {
 // away, with those above it.
 pub fn Screen.set_width(edit self, width: Width) {
   require shows(@sent, @page.rows)
+  proved require @is_faithful()
+  claim @is_faithful() and @is_up_to_date() and @history == old @history
+  claim @page.width == width and page.reads_as(@page.laid_out(), (old @page).laid_out())
+  claim @page.first_editable >= old @page.first_editable
+  claim if every row in (old @page.rows)[..old @sent.size] { row.fits(width) } {
+    @page.first_editable == old @page.first_editable and @sent == old @sent
+  }
 
   last_too_wide = @page.rows[..@sent.size].find_last_where(row => not row.fits(width))
   for _ in 0..=(last_too_wide else -1) {

@@ -1,4 +1,6 @@
 // Fits text to a display's width, which is measured in terminal columns.
+part proofs/wrap
+
 import unicode
 
 // In bytes. Some characters take no columns, so a width alone doesn't limit a line.
@@ -17,6 +19,7 @@ pub fn parts(text: Str, width: Width) -> List<Text> {
 
   // The parts have all of the words' letters, in order.
   claim strung(result, "") == text.word_list().flat_map(word => word)
+  claim result.flat_map(part => letters(part)) == letters(text)
 
   var found = List<Text>()
   for word in text.words() {
@@ -24,6 +27,24 @@ pub fn parts(text: Str, width: Width) -> List<Text> {
       == text.word_list().flat_map(each => each)
 
     found.append(cut(word, width))
+  }
+
+  proof words_have_letters(text)
+  proof strung_has_letters(found, "")
+  found
+}
+
+pub fn words(text: Str) -> List<Text> {
+  claim strung(result, "") == text.word_list().flat_map(word => word)
+  claim result.size == text.word_list().size
+
+  var found = List<Text>()
+  for word in text.words() {
+    invariant strung(found, "") + _rest.remaining().flat_map(each => each)
+      == text.word_list().flat_map(each => each)
+    invariant found.size + _rest.remaining().size == text.word_list().size
+
+    found.push(word)
   }
 
   found
@@ -40,8 +61,13 @@ pub fn first_part(word: Str, width: Width) -> Text {
 pub fn lines(text: Str, width: Width) -> List<Text> {
   claim every line in result { fits(line, width) }
   claim strung(result, " ") == strung(parts(text, width), " ")
+  claim result.flat_map(line => letters(line)) == letters(text)
 
-  pack(parts(text, width), " ", width)
+  found = parts(text, width)
+  packed = pack(found, " ", width)
+  proof strung_has_letters(found, " ")
+  proof strung_has_letters(packed, " ")
+  packed
 }
 
 // The texts one after another, with `separator` before each.
