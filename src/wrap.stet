@@ -50,11 +50,26 @@ pub fn words(text: Str) -> List<Text> {
   found
 }
 
-// Returns as much of one word as goes on a line.
+// Returns the first of a word's parts, without the work of cutting the rest.
 pub fn first_part(word: Str, width: Width) -> Text {
   claim result.bytes.is_prefix_of(word.bytes)
 
-  cut(word, width)[0]
+  if fits(word, width) { return word }
+
+  var end = 0
+  for grapheme in unicode.graphemes(word) {
+    if fits(grapheme, width) {
+      if not fits(word[..end + grapheme.size], width) { break }
+      end += grapheme.size
+    } else {
+      for char in grapheme.chars {
+        if not fits(word[..end + char.utf8_size()], width) { return word[..end] }
+        end += char.utf8_size()
+      }
+    }
+  }
+
+  word[..end]
 }
 
 // Returns `text` as lines that are each as full as they can be.

@@ -18,3 +18,15 @@ test "wrapping keeps every character, and no line is too wide" (text: Text, repe
   expect wrapped.all(line => unicode.display_width(line) <= width)
   expect wrapped.join("").replace(" ", "") == long.words().list().join("")
 }
+
+test "a word is cut the same way a part at a time" (text: Text, repeats: u8) {
+  width: Width = each(8, 21)
+  start = each("", "a\u{1100}\u{1100}\u{1100}\u{1100}\u{1100}", "細胞e\u{301}")
+  for word in words((start + text).repeat(repeats % 8)) {
+    var rest = word[..]
+    for part in parts(word, width) {
+      expect first_part(rest, width) == part
+      rest = rest[part.size..]
+    }
+  }
+}
