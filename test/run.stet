@@ -80,6 +80,9 @@ fn give_the_longest_lecture(port: net.Port) {
   student.must_receive("EDIT 2 speech{" a".repeat(250)}")
   student.ask("JUMP", "OK")
   student.must_receive("LINE 3 gap [Gap: 199,750 words skipped]")
+  student.ask("WIDTH 8", "OK")
+  student.ask("RECAP", "OK")
+  student.must_read("words,", "[Recap: 199,750 words,")
 }
 
 // Passes over replies and lines up to the one that ends with `last`, and returns the lines' texts.
@@ -114,6 +117,32 @@ fn recap_the_longest_lecture(port: net.Port) {
   student.must_read("recap a a a a", ">> Ann (earlier ): a a a a")
   student.send("JUMP")
   student.must_read("left]", "words left]")
+}
+
+// Fixes leave the student 24,000 words to read, which each change of width has to lay out again.
+fn turn_a_phone(port: net.Port) {
+  var captioner = open_lecture(port, "turn")
+  captioner.ask("SAY{" a".repeat(12)}", "OK 1-12")
+  var student = Client(port, "READ turn live width=500 rows=50 pace=1000 back=all")
+  student.must_receive("OK")
+  student.must_receive("LINE 1 speaker >> Ann:")
+  student.must_receive("LINE 2 speech{" a".repeat(12)}")
+  student.ask("PACE 30", "OK")
+  for number in 1..=12 { captioner.ask("FIX {number}{" b".repeat(2_000)}", "OK") }
+
+  student.must_receive("EDIT 2 speech{" b".repeat(250)}")
+  started_at = Clock.monotonic()
+  for _ in 0..100 {
+    student.ask("WIDTH 8", "OK")
+    student.ask("WIDTH 500", "OK")
+  }
+
+  if Clock.monotonic() - started_at > 20s { panic("changing width was slow") }
+
+  student.send("WIDTH 8\nPACE 1000\nJUMP")
+  for _ in 0..3 { student.must_receive("OK") }
+
+  student.must_receive("LINE 3 speech b b b b")
 }
 
 // With 256 files, the broker has room for 160 connections. Returns the students who got a place.
@@ -154,6 +183,7 @@ fn main() {
   server = start_broker(port, "true")
   fill_a_hall(port)
   give_the_longest_lecture(port)
+  turn_a_phone(port)
   stop_broker(server)
 
   small_server = start_broker(port, "ulimit -n 256")
