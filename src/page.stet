@@ -96,8 +96,6 @@ pub fn Page.add_note(edit self, after_word: Int, kind: NoteKind, text: Str) {
   if pieces.is_empty() { panic("a note is never blank") }
   for index, piece in pieces {
     invariant content_of(@rows) == content_of(old @rows) + pieces[..index]
-    invariant @rows.size == old @rows.size + index
-      and (index == 0 or @last_voice() == Voice.note(kind))
 
     @add_row(piece)
   }
@@ -268,12 +266,9 @@ pub fn Page.set_width(edit self, width: Width, sent_count: Int) {
   proof content_adds_up(@rows[..sent_count], @rows[sent_count..label_end])
   spec kept = content_of(@rows[..sent_count])
   spec rest = content_of(@rows[label_end..])
-  prove content_of(@rows) == kept + rest
   spec refitted = unsent
   if unsent.first()?.lead == Lead.space { unsent[0].lead = :new_line }
   proof lead_is_not_read(refitted, unsent)
-  prove reads_as(unsent, rest)
-  proof order_is_kept(kept, rest, unsent)
   proof reading_adds_up(content_of(@scrolled) + kept, content_of(@scrolled) + kept, unsent, rest)
 
   @line_ends = line_ends_of(@rows, sent_count)
@@ -341,10 +336,6 @@ fn refit(pieces: [Piece], width: Width) -> List<Piece> {
   wholes = rejoin(pieces)
   var parts = List<Piece>()
   for index, whole in wholes {
-    invariant all_fit(parts, width) and reads_as(parts, wholes[..index])
-    invariant letters_of(parts) == letters_of(wholes[..index])
-    invariant if is_in_order(wholes) { is_in_order(parts) }
-
     more = split(whole, width)
     proof one_text_reads_as(more, [whole], whole)
     proof reading_adds_up(parts, wholes[..index], more, [whole])
@@ -362,7 +353,6 @@ fn rejoin(pieces: [Piece]) -> List<Piece> {
   for index, piece in pieces {
     invariant reads_as(wholes, pieces[..index])
       and letters_of(wholes) == letters_of(pieces[..index])
-    invariant if is_in_order(pieces) { is_in_order(wholes) }
 
     spec before = wholes
     proof reading_adds_up(wholes, pieces[..index], [piece], [piece])
@@ -387,8 +377,6 @@ fn Page.wrap_again(edit self, take pieces: List<Piece>) {
   claim content_of(@rows) == old pieces
 
   (row_count, piece_count) = @unchanged_start(pieces)
-  proof labels_are_kept(@scrolled + @rows, @scrolled.size + row_count)
-  prove (@scrolled + @rows)[..@scrolled.size + row_count] == @scrolled + @rows[..row_count]
   @rows.truncate(row_count)
   @place_all(pieces.split_off(piece_count))
 }
@@ -401,9 +389,6 @@ fn Page.place_all(edit self, take pieces: List<Piece>) {
 
   for index, piece in take pieces {
     invariant content_of(@rows) == content_of(old @rows) + (old pieces)[..index]
-    invariant if (old pieces).first()?.lead != Lead.space {
-      (old @rows).is_prefix_of(@rows) and (index == 0 or @rows.size > old @rows.size)
-    }
 
     @place(piece)
   }

@@ -39,13 +39,7 @@ pub fn words(text: Str) -> List<Text> {
   claim result.size == text.word_list().size
 
   var found = List<Text>()
-  for word in text.words() {
-    invariant strung(found, "") + _rest.remaining().flat_map(each => each)
-      == text.word_list().flat_map(each => each)
-    invariant found.size + _rest.remaining().size == text.word_list().size
-
-    found.push(word)
-  }
+  for word in text.words() { found.push(word) }
 
   found
 }

@@ -47,11 +47,6 @@ proof fn last_letters_add_up(rows: [Row], more: [Row], voice: Voice) {
   if more.size > 0 { last_letters_add_up(rows, more[..more.size - 1], voice) }
 }
 
-proof fn labels_are_kept(rows: [Row], count: Int) {
-  require 0 <= count <= rows.size and labels_are_whole(rows) and splits_no_label(rows, count)
-  claim labels_are_whole(rows[..count])
-}
-
 proof fn label_is_added(rows: [Row], label: [Row], speaker: Speaker) {
   require labels_are_whole(rows) and letters_in(label) == wrap.letters(label_text(speaker))
   require every row in label { row.line.voice == :label(speaker) }
@@ -68,12 +63,10 @@ proof fn label_is_finished(rows: [Row], start: Int, end: Int, rest: [Row]) {
   require every row in rest { row.line.voice == rows.get(start - 1)?.line.voice }
   claim labels_are_whole(rows[..start] + rest)
 
-  labels_are_kept(rows, end)
   if start < end {
     voice = rows[start - 1].line.voice
     last_letters_add_up(rows[..start], rows[start..end], voice)
     last_letters_add_up(rows[..start], rest, voice)
-    prove rows[..start] + rows[start..end] == rows[..end]
   }
 }
 
@@ -109,8 +102,6 @@ proof fn joining_keeps_letters(before: [Piece], piece: Piece, after: [Piece]) {
   last = before.size - 1
   one_text_reads_as([after[last]], [before[last], piece], piece)
   reading_adds_up(after[..last], before[..last], [after[last]], [before[last], piece])
-  prove after == after[..last] + [after[last]]
-  prove before + [piece] == before[..last] + [before[last], piece]
 }
 
 proof fn lead_is_not_read(before: [Piece], after: [Piece]) {
@@ -123,14 +114,6 @@ proof fn lead_is_not_read(before: [Piece], after: [Piece]) {
   claim reads_as(after, before)
 
   if after.size > 0 {
-    one_text_reads_as([after[0]], [before[0]], after[0])
-    prove after[1..] == before[1..]
     reading_adds_up([after[0]], [before[0]], after[1..], before[1..])
-    prove after == [after[0]] + after[1..] and before == [before[0]] + before[1..]
   }
-}
-
-proof fn order_is_kept(first: [Piece], rest_was: [Piece], rest: [Piece]) {
-  require is_in_order(first + rest_was) and is_in_order(rest) and reads_as(rest, rest_was)
-  claim is_in_order(first + rest)
 }

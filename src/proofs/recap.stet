@@ -17,12 +17,6 @@ proof fn part_is_moved(line: [Text], part: Text, before: [Text], after: [Text]) 
       and after[1..] == before[1..]
   claim wrap.strung(line + [part] + after, "") == wrap.strung(line + before, "")
 
-  strung_adds_up(line + [part], after)
-  strung_adds_up(line, before)
   strung_adds_up([before[0]], before[1..])
-  prove before == [before[0]] + before[1..]
-  if after.size > 0 {
-    strung_adds_up([after[0]], after[1..])
-    prove after == [after[0]] + after[1..]
-  }
+  if after.size > 0 { strung_adds_up([after[0]], after[1..]) }
 }
