@@ -77,6 +77,10 @@ pub fn Page.add_word(edit self, number: Int, word: Word) {
 
     @place(piece)
   }
+
+  // Without these steps, only the prover's longer search sees that the word is whole.
+  prove (old self).parts(number) == [] and parts_of(pieces, number) == pieces
+  prove @parts(number) == pieces
 }
 
 pub fn Page.add_note(edit self, after_word: Int, kind: NoteKind, text: Str) {
