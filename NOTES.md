@@ -80,8 +80,8 @@
   standing.
 - After a `WIDTH`, the rest of a word, a label or a note that has begun goes on at the new width. A
   word that was cut for the old width, but not yet sent, is cut only if the new one needs it.
-- A correction in place leaves the lines above it alone, and keeps the line breaks from before the
-  last `WIDTH`, except within a label or a numbered word.
+- A correction in place keeps the line breaks from before the last `WIDTH`. From its own line down,
+  it may wrap a label, or the text under one word's number, again.
 - If a captioner leaves without `END`, or replaces her connection, students get
   `[Gap: captioner disconnected]` at that place in the lecture.
 - A student who closes their sending side gets `[Gap: captions stopped]` too, but no `BYE`.
