@@ -69,3 +69,80 @@ The documents allow each of these, but it could hurt a user.
   You've settled this, but bug 2 forces such a reconnection.
 - **The open question in NOTES.md** works as it says. After `WIDTH 16` and `WIDTH 40`, a correction
   to a line of 36 columns that was still in view came labeled. Nothing was lost.
+
+## 2027-01-08, at b880a0a
+
+A second look, also on the built broker over TCP. The code hasn't changed, so the four bugs above
+are still open. I tried a `FIX` that shifts words across each kind of boundary, corrections and
+commands while a settled line is held back, many corrections at once, and ranges with two speakers.
+
+These were all fine: widths and letters in speech and recaps for eight scripts and for flags, at
+five widths, measured by the C library; lectures of 200,000 words with long names or long words,
+said and fixed while students jumped; eight students flooding commands without reading; the largest
+values of `back`; and a greeting typed over 90 seconds. I didn't try expiry or public addresses.
+
+### Bugs, worst first
+
+**5. A `FIX` across an interruption tells students that a word which was said wasn't.**
+- Input: a student reads `settled width=80 pace=1000 settle=1`, and Ann says `Take it um with`. The
+  captioner reconnects, names Ann again and sends `SAY food`. Once the student has that, she takes
+  out "um" with `FIX 1-5 Take it with food`.
+- Right: a correction that removes only "um". With no interruption, the student gets just
+  `[Correction: Ann said "Take it with food", not "Take it um with food"]`.
+- Got: `[Correction: Ann said "Take it with food", not "Take it um with"]`, and then
+  `[Correction: Ann did not say "food"]`, which is the last that they hear of it. Unlike bug 1, it
+  needs no `JUMP` and no timing. It's the same after a refused `SAY`, and for `live` once the words
+  have scrolled away. With `Please um do`, a reconnection, `not mix these acids` and
+  `FIX 2-4 do not`, the last note is `[Correction: Ann said "mix these", not "not mix these"]`.
+
+**6. A `FIX` that reaches into a gap makes a false correction, if a skipped word is repeated.**
+- Input: Ann says `Use um no no`. Two seconds later, a student reads
+  `settled width=80 pace=1000 settle=1`, and gets the gap's marker. Ann says `solvents here`. Once
+  the student has that, the captioner takes out "um" with `FIX 1-6 Use no no solvents here`.
+- Right: a correction that keeps the "no" before "solvents". NOTES.md says that a correction for
+  such a `FIX` quotes the skipped words.
+- Got: `[Correction: Ann said "no", not "um"]`, and then
+  `[Correction: Ann said "solvents here", not "no solvents here"]`. That reverses what Ann said, and
+  nothing takes it back.
+
+**7. A labeled correction waits for an unrelated word to settle, even a deleted one.**
+- Input: a student reads `settled width=80 settle=60`. Ann says `Do mix these`, and Bob says `Okey`.
+  As soon as the student has `>> Bob:`, the captioner sends `FIX 1 Never` and `DELETE 4`, the
+  student sends `JUMP`, and the captioner sends `END`.
+- Right: the correction within a second or two. NOTES.md says that it "goes ahead of the student's
+  unread words, and doesn't wait to settle", and only for rows whose words haven't changed.
+- Got: nothing for 60 seconds, though no speech was left to send. Then came `[Up to date]`, and only
+  then `[Correction: Ann said "Never mix these", not "Do mix these"]`. The wait is the settling
+  time. With `settle=20`, no `JUMP` or `END`, and `FIX 4 Okay` in place of the `DELETE`, the
+  correction came after 20 seconds, and after `Okay`.
+
+**8. `DELETE` is refused if its range has two speakers.**
+- Input: Ann says `one two`, Bob says `three`, and the captioner sends `DELETE 1-3`.
+- Right: `OK`. README.md says that `DELETE` "removes words", and gives the rule of one speaker, and
+  `mixed_speakers`, only for `FIX`. A deletion gives no words to anyone.
+- Got: `ERR mixed_speakers`, so an exchange can only be removed a turn at a time. The captioner is
+  told, and nothing is lost. If that's wanted, README.md should say so.
+
+### For the owner to decide
+
+- **`JUMP` doesn't reach the present while corrections are owed.** The captioner fixed one misspelt
+  word in 30 places, and a student at `pace=150` got no speech for 134 seconds. Told
+  `JUMP to catch up`, they jumped, lost 60 words, and still waited 104 seconds. All 30 notes read
+  the same.
+- **Retyping a sentence to add one word gives notes that mislead until the last has been read.**
+  Putting "So" before 25 words took three notes, of about 70 words in all. The first ended
+  `…you should", not "…you should never"`. The second put "never" back, but quoted as the old text
+  `you should add water to the acid…`, which was never said or sent.
+- **A correction of speaker doesn't say where it belongs.** After
+  `Is it safe? Yes. Can I drink it? Yes.` and `ASSIGN 9 Bob`, the student gets only
+  `[Correction: Bob, not Ann, said "Yes."]`, and can't tell which.
+- **`PACE` doesn't shorten the wait for the line that's being read.** At `width=200 pace=30`, a
+  student who sent `PACE 600` and `WHERE` got nothing for 104 seconds. Only `JUMP` ends the wait,
+  and that skips words.
+- **After `END`, `WHERE` tells a settled reader `[Up to date]` with words still ready to read.**
+  With `settle=60`, there were 138, which took another 44 seconds.
+- **A `FIX` of over 2,000 words can deny words that it keeps,** which is the limit that NOTES.md
+  names. A student who had skipped 2,500 words and read `do not mix` was told
+  `[Correction: Ann did not say "do not mix"]` after `FIX 1-2503 do not mix`.
+- **One right-to-left mark (U+200F) gets a whole `SAY` refused,** as README.md says. Hebrew and
+  Arabic text often has these, and the captioner can't see them.
