@@ -724,6 +724,28 @@ test "a recap shows where the captioner was away" {
   })
 }
 
+test "a recap gives an invisible word that falls alone on a line, and goes on" {
+  with_lecture(() => {
+    word = each("\u{200B}", "\u{200C}", "\u{200D}", "\u{2060}", "\u{FEFF}")
+    expect send("cora", "SAY Every cell has a membrane. {word}\nSPEAKER Bob\nSAY Why is that?")
+      == "OK 1-6\nOK\nOK 7-9"
+    expect ask("READ bio live width=26 pace=600", "]") == ["OK", "gap [Gap: 9 words skipped]"]
+    is_later = each(false, true)
+    expect ask(if is_later { "RECAP later" } else { "RECAP" }, "OK") == ["OK"]
+    if is_later { _ = write_bytes("cora", "END\n", 10ms) }
+
+    expect read_until("[End of recap]")[1..] == [
+      "speaker >> Ann (earlier):",
+      "recap Every cell has a membrane.",
+      "recap {word}",
+      "speaker >> Bob (earlier):",
+      "recap Why is that?",
+      "status [End of recap]",
+    ]
+    if not is_later { expect ask("WHERE", "]") == ["OK", "status [Up to date]"] }
+  })
+}
+
 test "a student's other commands are answered during a recap, which then goes on" {
   with_two_gaps(() => {
     expect ask("RECAP 3", "bad_option") == ["ERR bad_option"]
