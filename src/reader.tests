@@ -1,4 +1,6 @@
+import unicode
 import ./display { Display }
+import ./protocol
 
 // A lecture with one reader, on a clock that the test moves.
 type Hall {
@@ -940,6 +942,60 @@ test "warnings during a recap measure from the reader's place in the lecture" {
     ">> Bob:",
     "why",
   ]
+}
+
+// If the broker accepts this as speech, it's recapped as the same lines that it's read in.
+fn check_recap_of(text: Str, width: Width) {
+  command = protocol.parse_captioner_command("SAY {text}") catch _ { return }
+  :say(words) = command else panic("that's a SAY")
+  var reading = settled(width), recapping = settled(width)
+  _ = reading.transcript.say("Ann", words, reading.now)
+  _ = recapping.transcript.say("Ann", words, recapping.now)
+  _ = reading.after(100h)
+  recapping.skip()
+  recapping.reader.ask_for_recap(:latest)
+  expect recapping.after(100h).replace("|", " ").ends_with("[End of recap]")
+  expect recapping.lines_in(:note(:recap("Ann"))) == reading.lines_in(:speech("Ann"))
+}
+
+fn Hall.lines_in(self, voice: Voice) -> List<Text> {
+  @display.lines.filter(line => line.voice == voice).map(line => copy line.text)
+}
+
+// The characters that take no columns, are spaces, or may be drawn as nothing.
+fn invisible_chars() -> List<Char> {
+  List.filled_by(0x110000, code => u32(code)).filter_map(code => Char.of(code)).filter(char => {
+    unicode.char_width(char) == 0 or char.is_space() or unicode.is_default_ignorable(char)
+  })
+}
+
+test "each invisible character can be recapped, alone on a line" {
+  for char in invisible_chars() { check_recap_of("membrane {char} membrane {char}{char}", 8) }
+}
+
+type Oddity = Int where 0 <= it <= 11
+
+const oddities: List<Text> = [
+  " ",
+  " ",
+  "\u{A0}",
+  "\u{200B}",
+  "\u{200D}",
+  "\u{FEFF}",
+  "\u{301}",
+  "👩",
+  "\u{FE0F}",
+  "细",
+  "membrane",
+  "\u{2060}".repeat(1_300),
+]
+
+test "any text that the broker accepts can be recapped to its end" (
+  parts: List<Oddity>,
+  more: Text,
+) {
+  text = parts.map(part => oddities[part]).join("")
+  check_recap_of(each(text, "{text} {more}"), each(8, 9, 26))
 }
 
 // ## Changing width
