@@ -83,8 +83,8 @@ pub fn Page.add_word(edit self, number: Int, word: Word) {
   prove @parts(number) == pieces
 }
 
+// The text has to have a word, though that may be an invisible one.
 pub fn Page.add_note(edit self, after_word: Int, kind: NoteKind, text: Str) {
-  require not text.is_blank()
   proved require @ends_before(after_word + 1)
   claim @laid_out() == (old self).laid_out() + note_pieces(after_word, kind, text, @width)
   claim @notes(after_word)
