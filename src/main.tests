@@ -271,6 +271,24 @@ test "a captioner can reassign and delete words, and a refused correction change
   })
 }
 
+test "a fix can't cover more than 2,000 numbers, and a deletion can" {
+  with_lecture(() => {
+    expect send("cora", "SAY{" um".repeat(1_250)}\n".repeat(2).trim_end())
+      == "OK 1-1250\nOK 1251-2500"
+    _ = ask("READ bio settled width=80 pace=1000 settle=1", "[Gap: 2,500 words skipped]")
+    expect send("cora", "SAY do not mix") == "OK 2501-2503"
+    _ = read_until("do not mix")
+    expect send("cora", "FIX 1-2503 do not mix\nFIX 503-2503 do not mix")
+      == "ERR bad_range\nERR bad_range"
+    expect receive("sam", 10s) == []
+
+    expect send("cora", "FIX 504-2503 do not mix") == "OK"
+    expect unwrapped(read_until("]"))[0]
+      .starts_with(`correction [Correction: Ann said "do not mix", not the`)
+    expect send("cora", "DELETE 1-2503") == "OK"
+  })
+}
+
 const forty_words = List.filled_by(40, index => "w{index + 1}").join(" ")
 
 test "a student who is partway through a word hears of its new speaker before any more of it" {
