@@ -223,9 +223,11 @@ pub fn Transcript.fix(edit self, range: WordRange, texts: [Text], now: Monotonic
   }
 
   claim succeeds
-    == ((old self).can_revise(range) and every number in range.first..=range.last {
-      (old self).word(number).speaker == (old self).word(range.first).speaker
-    })
+    == ((old self).can_revise(range)
+      and (texts.size == 0 or range.last - range.first + 1 <= 2_000)
+      and every number in range.first..=range.last {
+        (old self).word(number).speaker == (old self).word(range.first).speaker
+      })
 
   @check_range(range)
 
