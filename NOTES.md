@@ -1,10 +1,7 @@
 # Notes
 
 ## Open questions
-- **Should a line that a `WIDTH` has left too wide be corrected in place?** It isn't. An `EDIT` of
-  it would break rule 1, and wrapping it again would send the student words that they've read. So it
-  counts as scrolled away, with the lines above it, and their corrections are labeled. Other lines
-  in view are still edited in place.
+None.
 
 ## Rules that must always hold
 1. No line is wider than my display, whether it's speech, a speaker's name or a note.
@@ -26,6 +23,9 @@
 11. Reading a recap costs me no other word and no correction.
 12. Changing my width keeps my place, my gaps and the recaps that I've asked for.
 13. My `WIDTH` changes nothing for any other student.
+14. No correction tells me that a word wasn't said when the captioner's `FIX` kept it.
+15. A `FIX` never costs me a word that I had and that it kept, whenever I jump.
+16. Any text that the broker accepts can be recapped to its end.
 
 ## Other rules
 - Width is in print columns, and braille translation is the screen reader's job.
@@ -56,9 +56,9 @@
 - A note that has begun is finished before any correction. So are the rows that are laid out for
   words that haven't changed, such as the rest of a long one: a correction doesn't break into those.
 - Words that a student skipped aren't corrected for them until a recap has passed them, and their
-  marker's count never is. But if a `FIX` of up to 2,000 words covers both those and words that they
-  have, a labeled correction quotes the skipped ones, which are then corrected like any others. A
-  recap still gives them.
+  marker's count never is. But if a `FIX` covers both those and words that they have, a labeled
+  correction quotes the skipped ones, which are then corrected like any others. A recap still gives
+  them.
 - A warning gives the age of the oldest unread word, and how many are unread. Deleted words count
   for neither. The next comes once the lag has doubled, or has grown by two minutes, plus the time
   that the warning takes to read.

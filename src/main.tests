@@ -262,6 +262,7 @@ test "a captioner can reassign and delete words, and a refused correction change
     expect send("cora", "SAY so\nSPEAKER Bob\nSAY why") == "OK 1-1\nOK\nOK 2-2"
     expect receive("sam", 3s).size == 4
     expect send("cora", "FIX 1-2 no\nFIX 3 no") == "ERR mixed_speakers\nERR bad_range"
+    expect send("cora", "DELETE 1-2") == "ERR mixed_speakers"
     expect receive("sam", 1s) == []
 
     expect send("cora", "ASSIGN 2 Ann") == "OK"
@@ -275,6 +276,7 @@ test "a fix can't cover more than 2,000 numbers, and a deletion can" {
   with_lecture(() => {
     expect send("cora", "SAY{" um".repeat(1_250)}\n".repeat(2).trim_end())
       == "OK 1-1250\nOK 1251-2500"
+    wait(2s)
     _ = ask("READ bio settled width=80 pace=1000 settle=1", "[Gap: 2,500 words skipped]")
     expect send("cora", "SAY do not mix") == "OK 2501-2503"
     _ = read_until("do not mix")

@@ -449,7 +449,12 @@ test "no command recalls more than 2,000 skipped words" {
   hall.say("Ann", "so")
   _ = hall.after(1m)
   command = each("ASSIGN", "DELETE", "FIX")
-  hall.correct(command, 1, count)
+  if command == "FIX" and count > 2_000 {
+    expect hall.correct(command, 1, count) fails :bad_range
+  } else {
+    hall.correct(command, 1, count)
+  }
+
   expect hall.after(1m).contains("[Correction") == (command == "FIX" and count <= 2_000)
 }
 

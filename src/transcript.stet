@@ -8,8 +8,8 @@ const max_words = 200_000  // About twenty hours of speech.
 const max_revisions = 200_000
 const block_size = 256
 
-// A longer fix is mostly a deletion, since a command has room for only about this many words.
-const max_passage_words = 2_000
+// One note may have to quote all of a fix. A command has room for only about this many words.
+const max_fix_numbers = 2_000
 
 pub type Speaker = Text where 1 <= it.size <= 100
 
@@ -229,6 +229,8 @@ pub fn Transcript.fix(edit self, range: WordRange, texts: [Text], now: Monotonic
         (old self).word(number).speaker == (old self).word(range.first).speaker
       })
 
+  is_deletion = texts.is_empty()
+  if not is_deletion and range.last - range.first >= max_fix_numbers { fail Refusal.bad_range }
   @check_range(range)
 
   // Across a change of speaker, we could only guess who said each new word.
@@ -237,7 +239,6 @@ pub fn Transcript.fix(edit self, range: WordRange, texts: [Text], now: Monotonic
     if @word(number).speaker != speaker { fail Refusal.mixed_speakers }
   }
 
-  is_deletion = texts.is_empty() or range.last - range.first >= max_passage_words
   passage: WordRange? = if is_deletion { none } else { range }
   for number in range.first..range.last + 1 {
     invariant records_changes(old self, self)
