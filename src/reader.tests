@@ -537,6 +537,128 @@ test "a short command makes a short correction, however many words it covers" (a
   expect told.words().has("w{first}") and told.words().has("w{last}")
 }
 
+// ## Fixes that move words
+
+const warning = "when you dilute it in the lab next week you should never add water to the acid "
+  + "because it will boil and splash on you"
+
+fn after_the_warning() -> Hall {
+  var hall = if each(true, false) { settled(80) } else { live(2, 58) }
+  hall.say("Ann", warning)
+  expect hall.after(1m).ends_with("on you")
+  hall
+}
+
+test "a sentence that's retyped with one more word gets one note, which keeps the others" {
+  var hall = after_the_warning()
+  hall.fix(1, 25, "So {warning}")
+  was = `the 25 words from "when you dilute it" to "and splash on you"`
+  expect hall.rest() == "[Correction: Ann said \"So {warning}\", not {was}]"
+}
+
+test "a sentence that's retyped without moving a word gets a note for each change" {
+  var hall = settled(80)
+  hall.say("Ann", warning)
+  _ = hall.after(1m)
+  hall.fix(1, 25, warning.replace("dilute", "mix").replace("boil", "spit"))
+  _ = hall.after(1m)
+  expect hall.notes().filter(note => not note.starts_with("[Behind")) == [
+    `[Correction: Ann said "when you mix", not "when you dilute"]`,
+    `[Correction: Ann said "it will spit", not "it will boil"]`,
+  ]
+}
+
+test "a fix that moves words across an interruption gets one note" {
+  var hall = settled(80)
+  (first, second, start, end, text, change) = each(
+    (
+      "Take it um with",
+      "food",
+      1,
+      5,
+      "Take it with food",
+      `"Take it with food", not "Take it um with food"`,
+    ),
+    (
+      "Please um do",
+      "not mix these acids",
+      2,
+      4,
+      "do not",
+      `"Please do not", not "Please um do not"`,
+    ),
+    ("do not mix", "do not mix", 1, 6, "do not mix", `"do not mix", not "do not mix do not mix"`),
+    ("um", "food", 1, 2, "Food.", `"Food.", not "um food"`),
+  )
+  hall.say("Ann", first)
+  hall.transcript.interrupt(each(Interruption.disconnected, Interruption.refused))
+  hall.say("Ann", second)
+  _ = hall.after(1m)
+  hall.fix(start, end, text)
+  expect hall.rest() == "[Correction: Ann said {change}]"
+}
+
+// The reader has just been sent "In this lab do not", and the captioner has put in a word.
+fn after_a_push(mode: Mode) -> Hall {
+  var hall = Hall(Profile { mode, width: 20, pace: 300 })
+  hall.say("Ann", "In this lab do not mix these two acids")
+  hall.read_until("In this lab do not")
+  hall.fix(4, 6, "please do not mix")
+  hall
+}
+
+test "a note keeps a word that a fix has moved past the reader's place, whenever they jump" {
+  var hall = after_a_push(:settled(1s))
+  delay: Duration? = each(some(0s), some(100ms), some(1.2s), none)
+  if delay is some(time) {
+    _ = hall.after(time)
+    hall.reader.ask_to_jump(hall.now)
+  }
+
+  lines = hall.after(1m).replace("|", " ")
+  expect lines.count("[Correction") == 1
+  expect lines.contains(
+    `[Correction: Ann said "this lab please do not mix", not "this lab do not mix"]`
+  )
+}
+
+test "a recap gives just what its marker counted, though a note has quoted some of it" {
+  var hall = after_a_push(:settled(1s))
+  _ = hall.after(100ms)
+  hall.reader.ask_to_jump(hall.now)
+  expect hall.rest().starts_with("[Gap: 5 words skipped]")
+  hall.reader.ask_for_recap(:latest)
+  expect hall.rest() == ">> Ann (earlier): not mix these two acids"
+}
+
+test "a fix that reaches into a gap keeps a word that's repeated there" {
+  var hall = settled(80)
+  (skipped, had, text, change) = each(
+    (
+      "Use um no no",
+      "solvents here",
+      "Use no no solvents here",
+      `"no no solvents here", not "um no no solvents here"`,
+    ),
+    ("no", "no solvents here", "no solvents here", `"no solvents here", not "no no solvents here"`),
+  )
+  hall.say("Ann", skipped)
+  hall.skip()
+  hall.say("Ann", had)
+  _ = hall.after(1m)
+  hall.fix(1, hall.transcript.next_number() - 1, text)
+  expect hall.rest() == "[Correction: Ann said {change}]"
+}
+
+test "a repeated word that a reader has is quoted as often as it stood" {
+  var hall = settled(80)
+  hall.say("Ann", "Use um no no solvents here")
+  _ = hall.after(1m)
+  hall.fix(1, 6, "Use no no solvents here")
+  expect hall.rest()
+    == `[Correction: Ann said "Use no no solvents here", not "Use um no no solvents here"]`
+}
+
 // ## Words that change partway through
 
 const all_forty = `the 40 words from "w1 w2 w3 w4" to "w37 w38 w39 w40"`
