@@ -1,0 +1,255 @@
+// Plays random lectures in which the captioner retypes passages, so that words move between
+// numbers. A student knows nothing of those, so the checks are about words alone.
+//
+// Every word is unique, and looks like `x12ww.`, so it can be recognized however it was cut.
+import random
+import ./display { Display }
+import ./page { Line }
+import ./reader { Mode, Profile, Reader }
+import ./transcript { Speaker, Transcript, Word, WordRange }
+
+const names: List<Text> = ["Ann", "Bob", "Cy"]
+const max_words = 18  // A note quotes this many in full.
+
+// The words of the lecture at one time, each with its speaker.
+data Version { words: List<Word> }
+
+type Play {
+  rng: random.Rng,
+  now: MonotonicTime,
+  transcript: Transcript = Transcript(),
+  reader: Reader,
+  display: Display,
+  is_live: Bool,
+  speaker: Text = "Ann",
+  serial: Int = 0,
+  undo: (WordRange, List<Text>)? = none,  // The last fix's range, and the words that it had.
+  versions: List<Version> = [Version { words: [] }],
+  spans: Map<Text, WordRange> = Map(),  // The first and last numbers that each word has been under.
+  removed: Set<Text> = Set(),           // The words that were ever taken out.
+  shown: Set<Text> = Set(),             // Those that were ever on display as speech.
+  sent_at: Map<Int, Int> = Map(),       // The version when each line was last written.
+}
+
+fn Play.new(seed: u64, mode: Mode, width: Int) -> Play {
+  now = Clock.monotonic()
+  rows = if mode is :live(count) { count } else { 0 }
+  Play {
+    rng: random.new(seed),
+    now,
+    reader: Reader(Profile { mode, width, pace: 300 }, Transcript(), now),
+    display: Display(width, rows),
+    is_live: rows > 0,
+  }
+}
+
+fn Play.step(edit self) {
+  match @rng.below(24) {
+    0..=3 => @say()
+    4..=10 => @retype()
+    11 => if @undo is some((range, words)) { @fix(range, words) }
+    12 => if @range(3) is some(range) { @fix(range, []) }
+    13 => if @range(6) is some(range) { @transcript.assign(range, names[@rng.below(3)], @now) }
+    14 => @transcript.interrupt(:disconnected)
+    15..=16 => @reader.ask_to_jump(@now)
+    17 => @reader.ask_for_recap(:latest) catch _ {}
+    18 => if @rng.below(3) == 0 { @set_width(8 + 7 * @rng.below(4)) }
+    else => @wait(Duration.from_ms(100 << @rng.below(9)))
+  }
+
+  @add_version()
+  if @rng.below(3) > 0 { @wait(0s) }
+}
+
+fn Play.set_width(edit self, width: Int) {
+  @reader.set_width(width)
+  @display.width = width
+}
+
+fn Play.word_count(self) -> Int { @transcript.count_words(1, @transcript.next_number()) }
+
+fn Play.new_words(edit self, most: Int) -> List<Text> {
+  var words = List<Text>()
+  for _ in 0..min(1 + @rng.below(most), max_words - @word_count()) {
+    @serial += 1
+    words.push("x{@serial}{if @rng.below(6) == 0 { "w".repeat(20) } else { "" }}.")
+  }
+
+  words
+}
+
+fn Play.say(edit self) {
+  if @rng.below(5) == 0 { @speaker = names[@rng.below(3)] }
+  words = @new_words(8)
+  _ = @transcript.say(@speaker, words, @now)
+}
+
+fn Play.range(edit self, most: Int) -> WordRange? {
+  count = @transcript.next_number() - 1
+  if count == 0 { return none }
+  first = 1 + @rng.below(count)
+  WordRange { first, last: min(first + @rng.below(most), count) }
+}
+
+fn Play.words_in(self, range: WordRange) -> List<Text> {
+  var words = List<Text>()
+  for number in range.first..=range.last {
+    for word in @transcript.word(number).text.words() { words.push(word) }
+  }
+
+  words
+}
+
+// Types a passage again, with a few words put in, left out or swapped, or with none.
+fn Play.retype(edit self) {
+  range = @range(max_words) else return
+  var words = @words_in(range)
+  if @rng.below(2) == 0 and not words.is_empty() { _ = words.remove(@rng.below(words.size)) }
+  if @rng.below(2) == 0 {
+    for word in @new_words(3) { words.insert(@rng.below(words.size + 1), word) }
+  }
+
+  if @rng.below(6) == 0 and not words.is_empty() {
+    words.swap(@rng.below(words.size), @rng.below(words.size))
+  }
+
+  if @rng.below(4) == 0 { @transcript.assign(range, @speaker, @now) }
+  @add_version()
+  @fix(range, words)
+}
+
+fn Play.fix(edit self, range: WordRange, words: [Text]) {
+  before = @words_in(range)
+  if @word_count() - before.size + words.size > max_words { return }
+  @transcript.fix(range, words, @now) catch :mixed_speakers { return }
+  @undo = (range, before)
+  @removed.extend(before.filter(word => not words.has(word)))
+}
+
+fn Play.add_version(edit self) {
+  var words = List<Word>()
+  for number in 1..@transcript.next_number() {
+    Word { speaker, text: all } = @transcript.word(number)
+    for text in all.words() {
+      words.push(Word { speaker, text })
+      edit span = @spans.get_or_insert(text, WordRange { first: number, last: number })
+      span = WordRange { first: min(span.first, number), last: max(span.last, number) }
+    }
+  }
+
+  if words != @versions[@versions.size - 1].words { @versions.push(Version { words }) }
+}
+
+fn Play.wait(edit self, time: Duration) {
+  end = @now + time
+  loop {
+    for update in @reader.advance(@transcript, @now) {
+      @display.apply(update)
+      if update is :line(number, line) | :change(number, line) {
+        @sent_at[number] = @versions.size - 1
+        if line.voice is :speech(_) { @shown.extend(line.text.words().map(word => copy word)) }
+      }
+    }
+
+    idle = @reader.idle_time(@transcript, @now)
+    if idle > end - @now { break }
+    @now += idle
+  }
+
+  @now = end
+}
+
+// ## The student
+
+// What a correction says was said, and what it says wasn't.
+data Note { now: List<Word>, was: List<Text>, is_shortened: Bool }
+
+fn split_words(text: Str) -> List<Text> {
+  text.split('.').filter(word => not word.is_empty()).map(word => "{word}.")
+}
+
+// Reads a correction that has had its spaces taken out.
+fn parse_note(text: Str) -> Note {
+  var note = Note { now: [], was: [], is_shortened: text.contains("wordsfrom") }
+  parts = text.trim_prefix("[Correction:").trim_prefix("[Correction").split('"').list()
+  for index in 1..parts.size by 2 {
+    lead = parts[index - 1].trim_prefix(",then")
+    words = split_words(parts[index])
+    if lead.ends_with("said") {
+      speaker = names.first_where(name => lead.starts_with(name)) else panic("no speaker")
+      note.now.extend(words.map(word => Word { speaker, text: word }))
+    } else {
+      note.was.extend(words)
+    }
+  }
+
+  note
+}
+
+fn has_run<T: Equal>(items: [T], run: [T]) -> Bool {
+  List.filled_by(items.size + 1, start => start).any(start => items[start..].starts_with(run))
+}
+
+fn Version.texts(self) -> List<Text> { @words.map(word => copy word.text) }
+
+fn Play.check_note(self, note: Note, line_number: Int) {
+  // It denies only words that the captioner took out, and its old text once stood together.
+  for text in note.was {
+    expect @removed.has(text) or note.now.any(word => word.text == text)
+  }
+
+  expect note.is_shortened or @versions.any(version => has_run(version.texts(), note.was))
+
+  // Its new text is true as it's sent. But an edit can push a note off a live display, which is
+  // then sent it again as it was.
+  sent_at = @sent_at[line_number]
+  versions = @versions[if @is_live { 0 } else { sent_at }..sent_at + 1]
+  expect versions.any(version => has_run(version.words, note.now))
+}
+
+// Returns who the student believes said each word, once they've read all of their display.
+fn Play.read_display(self) -> Map<Text, Speaker> {
+  var beliefs = Map<Text, Speaker>(), word = "", note_text = "", note_start = 0
+  for index, line in @display.lines {
+    match line.voice {
+      :speech(speaker) | :note(:recap(speaker)) => for part in line.text.words() {
+        word = if part.starts_with("x") { copy part } else { word + part }
+        if word.ends_with(".") { beliefs[word] = speaker }
+      }
+      :note(:correction) => {
+        if note_text.is_empty() { note_start = index + 1 }
+        note_text.add(line.text.replace(" ", ""))
+        if not note_text.ends_with("]") { continue }
+        note = parse_note(replace(edit note_text, ""))
+        @check_note(note, note_start)
+        for text in note.was { _ = beliefs.swap_remove(text) }
+        for said in note.now { beliefs[said.text] = said.speaker }
+      }
+      else => {}
+    }
+  }
+
+  beliefs
+}
+
+// ## The rules
+
+fn check_lecture(seed: u64, mode: Mode, width: Int) {
+  var play = Play(seed, mode, width)
+  for _ in 0..40 { play.step() }
+
+  // Once they've recapped their gaps, the student has just what was said, and by whom.
+  play.reader.ask_for_recap_later()
+  play.transcript.end()
+  play.wait(1h)
+  expect play.reader.has_finished()
+  said = play.versions[play.versions.size - 1].words
+  expect play.read_display() == Map.of(said, word => (copy word.text, copy word.speaker))
+}
+
+test "no note denies a word that a fix has kept, and the student ends up with them all" (
+  seed: u64,
+) {
+  mode = each(Mode.live(1), Mode.live(3), Mode.live(50), Mode.settled(1s))
+  check_lecture(seed, mode, each(8, 22))
+}
