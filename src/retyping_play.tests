@@ -4,7 +4,6 @@
 // Every word is unique, and looks like `x12ww.`, so it can be recognized however it was cut.
 import random
 import ./display { Display }
-import ./page { Line }
 import ./reader { Mode, Profile, Reader }
 import ./transcript { Speaker, Transcript, Word, WordRange }
 

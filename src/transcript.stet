@@ -2,6 +2,7 @@
 part proofs/transcript
 
 import shared_state { Queue, Table, Visitor }
+import ./moves { Move }
 import ./refusal { Refusal }
 
 const max_words = 200_000  // About twenty hours of speech.
@@ -19,8 +20,7 @@ pub data Word { speaker: Speaker, text: Text }
 // Both ends are included.
 pub data WordRange { first: Int, last: Int }
 
-// Records that a correction changed one word. A fix can move words between the numbers in its
-// `passage`, so its revisions make sense only together.
+// Records that a correction changed one word. If it was a fix, `passage` is its range.
 pub data Revision { number: Int, was: Word, passage: WordRange? = none }
 
 // Why the transcript may lack some of what was said at one place.
@@ -33,6 +33,7 @@ pub type Transcript {
   words: Queue<Entry> = Queue(),
   block_counts: Table<Int, Int> = Table(),  // The words in each block of numbers, to count quickly.
   revisions: Queue<Revision> = Queue(),
+  moves: Queue<Move> = Queue(),                       // One for each fix that moved words.
   interruptions: Table<Int, Interruption> = Table(),  // By the number of the word that follows.
   pub readonly has_ended: Bool = false,
 }
@@ -58,6 +59,7 @@ pub fn Transcript.visit_tables(edit self, edit visitor: Visitor) {
   @words.visit(edit visitor)
   @block_counts.visit(edit visitor)
   @revisions.visit(edit visitor)
+  @moves.visit(edit visitor)
   @interruptions.visit(edit visitor)
   proof blocks_after_change(old @words, @words, 0)
 }
@@ -89,6 +91,12 @@ pub fn Transcript.revision(self, index: Int) -> read Revision {
   claim @find_revision(index) == result
 
   @revisions.get(index) else panic("no revision has that index")
+}
+
+pub fn Transcript.move_count(self) -> Int { @moves.size() }
+
+pub fn Transcript.move(self, index: Int) -> read Move {
+  @moves.get(index) else panic("no move has that index")
 }
 
 // Counts the words that a reader would see, from number `first` up to but not including `end`.
@@ -239,6 +247,7 @@ pub fn Transcript.fix(edit self, range: WordRange, texts: [Text], now: Monotonic
     if @word(number).speaker != speaker { fail Refusal.mixed_speakers }
   }
 
+  if not is_deletion and @find_move(range, texts) is some(move) { @moves.push_back(move) }
   passage: WordRange? = if is_deletion { none } else { range }
   for number in range.first..range.last + 1 {
     invariant records_changes(old self, self)
@@ -263,6 +272,15 @@ pub fn Transcript.fix(edit self, range: WordRange, texts: [Text], now: Monotonic
       now,
     )
   }
+}
+
+fn Transcript.find_move(self, range: WordRange, texts: [Text]) -> Move? {
+  count = range.last - range.first + 1
+  moves.find(
+    range.first,
+    List.filled_by(count, index => copy @word(range.first + index).text),
+    texts,
+  )
 }
 
 spec fn share_of(texts: [Text], range: WordRange, number: Int) -> [u8] {

@@ -1,0 +1,32 @@
+// Commas separate the old numbers' texts.
+fn move_for(old_texts: Str, words: Str) -> Move? {
+  find(1, old_texts.split(',').map(text => copy text), words.words().map(word => copy word))
+}
+
+fn moved_range(old_texts: Str, words: Str) -> (Int, Int)? {
+  move_for(old_texts, words).map(move => (move.range.first, move.range.last))
+}
+
+test moved_range {
+  // Words that are replaced, or are added or left out at the end, move nothing.
+  "the,sell,is", "the cell is"                    => none
+  "the,sell,of,the,plant", "a cell of the plants" => none
+  "the,cell", "the cell wall"                     => none
+  "the,cell,and,the,cell,wall,too", "the cell"    => none
+  "the,cell", "The cell."                         => none
+  "no no,more", "no more"                         => none
+
+  // A move covers all that the fix changed, and no more.
+  "do,not,mix", "please do not mix"               => (1, 3)
+  "take,it,um,with,food", "take it with food"     => (3, 5)
+  "a,b,c,d,e,f", "a c b d x f"                    => (2, 5)
+  "a b,,c", "a b c"                               => (1, 2)
+  "no no,more", "no no more"                      => (1, 2)
+  "Never,mix", "Please, never!"                   => (1, 2)
+
+  // Either copy of a repeated word may be the one that's left.
+  "use,no,no", "use no"                           => (2, 3)
+  "use,no,no,solvants", "use no solvents"         => (2, 4)
+  "do,not,mix,do,not,mix", "do not mix"           => (1, 6)
+  "no,no,solvents,no,fire", "no solvents no fire" => (1, 5)
+}
