@@ -8,14 +8,20 @@ const max_rewritten_words = 12
 const max_passage_size = 100_000  // In bytes. That's about two hours of speech.
 const context_words = 2
 
-// A passage as the reader was given it, and as it should have been.
-pub data Correction { was: Word, now: Word }
+// A passage as the reader was given it, and as it should have been. Each has a turn for each change
+// of speaker, which only a passage whose words have moved can hold.
+pub data Correction {
+  was: List<Word>,
+  now: List<Word>,
+  is_in_full: Bool = false,  // Whether the new text has to be given, even if it reads as it did.
+}
 
 // What a note may correct if it comes partway through a word: that one, and perhaps earlier ones.
 pub data Scope { unfinished: Int, has_earlier_words: Bool }
 
 pub type Corrections {
   pub readonly seen_count: Int,  // How many of the transcript's revisions have been looked at.
+  seen_moves: Int,
   pub readonly gaps: List<WordRange> = [],  // What was skipped and not yet recapped, in order.
 
   // The skipped words that were fixed together with some that the reader has. Notes quote these,
@@ -25,6 +31,12 @@ pub type Corrections {
   // Each word that changed after it scrolled away, with the revision that holds what the reader
   // was last told of it.
   owed: SortedMap<Int, Int> = SortedMap(),
+
+  // These two are kept only while a correction is owed, since its note may have to take in other
+  // words. A joined word shares a note with the one before it, because a fix has moved words past
+  // that point. `earlier` has the first revision to each word that wasn't owed for it.
+  joined: Set<Int> = Set(),
+  earlier: Map<Int, Int> = Map(),
 }
   claim @owed.is_valid()
   claim every j, gap in @gaps {
@@ -32,7 +44,7 @@ pub type Corrections {
   }
 
 pub fn Corrections.new(transcript: Transcript) -> Corrections {
-  Corrections { seen_count: transcript.revision_count() }
+  Corrections { seen_count: transcript.revision_count(), seen_moves: transcript.move_count() }
 }
 
 pub fn Corrections.add_gap(edit self, gap: WordRange) {
@@ -108,6 +120,11 @@ pub fn Corrections.catch_up(
     }
   }
 
+  if not @owes_any() {
+    @joined.clear()
+    @earlier.clear()
+  }
+
   var edits = Map<Int, Word>()
   for index in @seen_count..transcript.revision_count() {
     Revision { number, passage, .. } = transcript.revision(index)
@@ -126,8 +143,24 @@ pub fn Corrections.catch_up(
     }
   }
 
+  if @owes_any() { @note_moves(transcript) }
+
   @seen_count = transcript.revision_count()
+  @seen_moves = transcript.move_count()
   edits
+}
+
+fn Corrections.note_moves(edit self, transcript: Transcript) {
+  for index in @seen_moves..transcript.move_count() {
+    range = transcript.move(index).range
+    for number in range.first + 1..=range.last { @joined.add(number) }
+  }
+
+  for index in @seen_count..transcript.revision_count() {
+    number = transcript.revision(index).number
+    was_owed = @owed.get(number) is some(since) and since <= index
+    if not was_owed and not @earlier.has(number) { @earlier[number] = index }
+  }
 }
 
 pub fn Corrections.owes_any(self) -> Bool {
@@ -164,120 +197,134 @@ pub fn Corrections.take_next(
   claim if result is none { @owes_nothing_at(scope) } else { @owed.size < old @owed.size }
 
   loop {
-    invariant @owed.size <= old @owed.size
-    invariant every number: Int {
-      not @owes(number) or @owed.get(number) == (old @owed).get(number)
-    }
+    (range, correction) = try @next_passage(transcript, scope)
+    repeat_count = @unchanged_count(range)
+    @mark_as_told(range)
+    Correction { was, now, is_in_full } = correction
+    is_blank = was[0].text.is_empty() and now[0].text.is_empty()
+    if is_blank or was == now and not is_in_full { continue }
 
-    invariant every number: Int {
-      if (old self).owes(number) and not @owes(number) {
-        (old self).is_dealt_with(transcript, number, none)
-      }
-    }
-
-    spec before_taking = self
-    (range, correction) = try @take_passage(transcript, scope)
-    proof same_told_text(old self, before_taking, transcript, range.first, range.last)
-    prove (old self).has_speakers(transcript, range, correction)
-    Correction { was, now } = correction
-    if was.text == now.text and (was.speaker == now.speaker or now.text.is_empty()) {
-      prove (old self).is_unchanged(transcript, range)
-      continue
-    }
-
-    prove (old self).is_reported(transcript, range, correction)
-    if was.speaker != now.speaker or scope?.has_earlier_words == false { return correction }
+    speaker = now[0].speaker
+    has_one_speaker = was.size == 1 and now.size == 1 and was[0].speaker == speaker
+    if not has_one_speaker or scope?.has_earlier_words == false { return correction }
 
     // A few words around a change show the reader where it belongs.
-    before = @context(transcript, now.speaker, range.first, -1, first_editable).reversed()
-    after = if before.is_empty() {
-      @context(transcript, now.speaker, range.last, 1, first_editable)
+    count = context_words - repeat_count
+    before = @context(transcript, speaker, range.first, -1, count, first_editable).reversed()
+    after = if before.is_empty() and repeat_count == 0 {
+      @context(transcript, speaker, range.last, 1, count, first_editable)
     } else {
       List<Text>()
     }
 
-    quoted = Correction {
-      was: Word { ..was, text: surround(before, was.text, after) },
-      now: Word { ..now, text: surround(before, now.text, after) },
+    return Correction {
+      was: [Word { speaker, text: surround(before, was[0].text, after) }],
+      now: [Word { speaker, text: surround(before, now[0].text, after) }],
+      is_in_full,
     }
-
-    prove (old self).is_reported(transcript, range, quoted)
-    return quoted
   }
 }
 
-// Removes the first unbroken run of owed words that had one speaker, and have one now. A run can be
-// long if it was only deleted or reassigned, since its note then needn't quote all of it.
-fn Corrections.take_passage(
-  edit self,
+// Returns the first unbroken run of owed words that had one speaker, and have one now. A run can be
+// long if it was only deleted or reassigned, since its note then needn't quote all of it. Nothing
+// parts the words that are joined, whether or not they're owed.
+fn Corrections.next_passage(
+  self,
   transcript: Transcript,
   scope: Scope?,
 ) -> (WordRange, Correction)? {
-  claim if result is none {
-    @owes_nothing_at(scope) and every number: Int { @owed.get(number) == (old @owed).get(number) }
-  } else {
-    @owed.size < old @owed.size
-  }
-
-  claim if result is some((range, correction)) {
-    range.first <= range.last
-      and correction.was.text.bytes == (old self).told_text(transcript, range.first, range.last)
-      and correction.now.text.bytes == true_text(transcript, range.first, range.last)
-      and (old self).has_speakers(transcript, range, correction)
-  }
-
-  claim if result is some((range, _)) {
-    every number: Int {
-      @owed.get(number)
-        == if range.first <= number <= range.last { none } else { (old @owed).get(number) }
-    }
-  }
-
   var first = (try @owed.first()).key, end = transcript.next_number()
   if scope is some(Scope { unfinished, has_earlier_words }) {
     if not has_earlier_words { first = unfinished }
-    if first > unfinished { return none }
+    if first > unfinished or not @owed.has(first) { return none }
     end = unfinished + 1
   }
 
-  var was = copy transcript.revision(try @owed.remove(first)).was, now = copy transcript.word(first)
-  var last = first, has_same_text = was.text == now.text
-  for number in first + 1..end {
-    invariant last == number - 1 and @owed.size < old @owed.size
-    invariant was.text.bytes == (old self).told_text(transcript, first, last)
-    invariant now.text.bytes == true_text(transcript, first, last)
-    invariant (old self).has_speakers(
-      transcript,
-      WordRange { first, last },
-      Correction { was, now },
-    )
-    invariant every other: Int {
-      @owed.get(other) == if first <= other <= last { none } else { (old @owed).get(other) }
-    }
+  while @joined.has(first) { first -= 1 }
 
-    told = transcript.revision(@owed.get(number) else break).was
+  var was = List<Word>(), now = List<Word>(), is_in_full = false
+  var last = first - 1, has_same_text = true
+  for number in first..transcript.next_number() {
+    told = @old_word(transcript, number)
     word = transcript.word(number)
-    if told.speaker != was.speaker or word.speaker != now.speaker { break }
-    if transcript.interruption_before(number) is not none { break }
+    if number > first and not @joined.has(number) {
+      if number >= end or not @owed.has(number) { break }
+      (old_turn, turn) = (was[was.size - 1], now[now.size - 1])
+      if told.speaker != old_turn.speaker or word.speaker != turn.speaker { break }
+      if transcript.interruption_before(number) is not none { break }
 
-    is_rewritten = if has_same_text { word.text != told.text } else { not word.text.is_empty() }
-    if is_rewritten and number - first >= max_rewritten_words { break }
-    if was.text.size >= max_passage_size { break }
+      is_rewritten = if has_same_text { word.text != told.text } else { not word.text.is_empty() }
+      if (is_rewritten or @has_moved(number)) and number - first >= max_rewritten_words { break }
+      if old_turn.text.size >= max_passage_size { break }
 
-    // If an unfinished word's text has changed, only its note will give the rest. So it can't end a
-    // passage that reads as it did, whose note would be shortened or left out.
-    if number == scope?.unfinished and word.text != told.text {
-      if surround([was.text], told.text, []) == surround([now.text], word.text, []) { break }
+      // If an unfinished word's text has changed, only its note will give the rest. So it can't end
+      // a passage that reads as it did, whose note would be shortened or left out.
+      if number == scope?.unfinished and word.text != told.text {
+        if surround([old_turn.text], told.text, []) == surround([turn.text], word.text, []) {
+          break
+        }
+      }
     }
 
-    _ = @owed.remove(number)
-    add_words(edit was.text, told.text)
-    add_words(edit now.text, word.text)
+    add_to_turns(edit was, told)
+    add_to_turns(edit now, word)
     has_same_text = has_same_text and word.text == told.text
+    is_in_full = is_in_full or @may_lack(number, word.text != told.text, scope)
     last = number
   }
 
-  (WordRange { first, last }, Correction { was, now })
+  (WordRange { first, last }, Correction { was, now, is_in_full })
+}
+
+fn Corrections.has_moved(self, number: Int) -> Bool {
+  @joined.has(number) or @joined.has(number + 1)
+}
+
+// Returns a word as its note has to quote it. Where words have moved, that's as it stood before
+// they did, even if it has been edited in place since, so that the old text is one that stood
+// together.
+fn Corrections.old_word(self, transcript: Transcript, number: Int) -> read Word {
+  first = if @has_moved(number) { @earlier.get(number) } else { none }
+  transcript.revision(first else @owed.get(number) else return transcript.word(number)).was
+}
+
+// Returns whether a move can have left the reader without this number's words, though its passage
+// reads as it did. That's so if they didn't have all of the number for good, or were shown it
+// between two changes.
+fn Corrections.may_lack(self, number: Int, has_new_text: Bool, scope: Scope?) -> Bool {
+  if not @has_moved(number) { return false }
+  if @earlier.has(number) { return has_new_text or @owed.has(number) }
+  has_new_text and (@was_skipped(number) or number == scope?.unfinished)
+}
+
+// Counts the words at the start of a passage that haven't changed, up to as many as would be quoted
+// before it anyway.
+fn Corrections.unchanged_count(self, range: WordRange) -> Int {
+  for count in 0..context_words {
+    if @owed.has(range.first + count) or @earlier.has(range.first + count) { return count }
+  }
+
+  context_words
+}
+
+fn Corrections.mark_as_told(edit self, range: WordRange) {
+  for number in range.first..range.last + 1 {
+    _ = @owed.remove(number)
+    _ = @earlier.swap_remove(number)
+    @joined.swap_remove(number)
+  }
+}
+
+// Only a passage that has no words has a turn with none.
+fn add_to_turns(edit turns: List<Word>, word: Word) {
+  edit turn = turns.last() else return turns.push(word)
+  if word.text.is_empty() { return }
+  if turn.text.is_empty() or turn.speaker == word.speaker {
+    turn.speaker = word.speaker
+    add_words(edit turn.text, word.text)
+  } else {
+    turns.push(word)
+  }
 }
 
 // Returns the words on one side of `edge`, nearest first, as far as the reader knows them to be
@@ -288,10 +335,11 @@ fn Corrections.context(
   speaker: Speaker,
   edge: Int,
   step: Int,
+  count: Int,
   first_editable: Int,
 ) -> List<Text> {
   var texts = List<Text>()
-  for distance in 1..=context_words {
+  for distance in 1..=count {
     number = edge + step * distance
     was_sent = not @was_skipped(number) or @recalled.has(number)
     is_known = 1 <= number < first_editable and was_sent and not @owed.has(number)
@@ -392,9 +440,14 @@ spec fn Corrections.is_reported(
   range: WordRange,
   correction: Correction,
 ) -> Bool {
-  correction.was.text.bytes.contains(@told_text(transcript, range.first, range.last))
-    and correction.now.text.bytes.contains(true_text(transcript, range.first, range.last))
+  text_of(correction.was).contains(@told_text(transcript, range.first, range.last))
+    and text_of(correction.now).contains(true_text(transcript, range.first, range.last))
     and @has_speakers(transcript, range, correction)
+}
+
+spec fn text_of(turns: [Word]) -> [u8] {
+  last = turns.last() else return []
+  with_word(text_of(turns[..turns.size - 1]), last)
 }
 
 spec fn Corrections.has_speakers(
@@ -404,8 +457,15 @@ spec fn Corrections.has_speakers(
   correction: Correction,
 ) -> Bool {
   every number in range.first..=range.last {
-    @told(transcript, number)?.speaker == correction.was.speaker
-      and transcript.find_word(number)?.speaker == correction.now.speaker
+    is_in_its_turn(@told(transcript, number), correction.was)
+      and is_in_its_turn(transcript.find_word(number), correction.now)
+  }
+}
+
+spec fn is_in_its_turn(word: Word?, turns: [Word]) -> Bool {
+  known = word else return false
+  known.text.size == 0 or any turn in turns {
+    turn.speaker == known.speaker and turn.text.bytes.contains(known.text.bytes)
   }
 }
 

@@ -1,5 +1,6 @@
 // The wording of what the broker itself tells a reader. It's brief, since it has to be read at the
 // reader's pace, perhaps on a few braille cells.
+import ./corrections { Correction }
 import ./transcript { Interruption, Speaker, Word }
 
 const max_repeated_words = 20
@@ -30,29 +31,52 @@ pub fn recap_stopped(word_count: Int) -> Text { "[Recap stopped: {words(word_cou
 
 pub fn recap_label(speaker: Speaker) -> Text { ">> {speaker} (earlier):" }
 
-pub fn correction(was: Word, now: Word) -> Text {
-  change = if now.text.is_empty() {
-    "{was.speaker} did not say {repeated(was.text)}"
-  } else if was.text.is_empty() {
-    "{now.speaker} also said {quoted(now.text)}"
-  } else {
-    wrong_speaker = if was.speaker == now.speaker { "" } else { ", not {was.speaker}," }
-    new_text = if was.text == now.text { "" } else { "{quoted(now.text)}, not " }
-    "{now.speaker}{wrong_speaker} said {new_text}{repeated(was.text)}"
+pub fn correction(passage: Correction) -> Text { "[Correction: {change(passage)}]" }
+
+fn change(passage: Correction) -> Text {
+  Correction { was, now, is_in_full } = passage
+  (old_text, new_text) = (text_of(was), text_of(now))
+  var old_speakers = List<Text>()
+  for turn in was { old_speakers.push_unique(turn.speaker) }
+
+  if new_text.is_empty() {
+    return "{old_speakers.join(" and ")} did not say {repeated(old_text)}"
   }
 
-  "[Correction: {change}]"
+  denial = if old_text.is_empty() or old_text == new_text {
+    ""
+  } else {
+    ", not {repeated(old_text)}"
+  }
+
+  [Word { speaker, .. }] = now
+    else return now.map(turn => "{turn.speaker} said {quoted(turn.text)}").join(", then ") + denial
+
+  if old_text.is_empty() { return "{speaker} also said {quoted(new_text)}" }
+
+  others = old_speakers.filter(name => name != speaker)
+  wrong_speaker = if others.is_empty() { "" } else { ", not {others.join(" or ")}," }
+  said = if old_text == new_text and not is_in_full { repeated(new_text) } else { quoted(new_text) }
+  "{speaker}{wrong_speaker} said {said}{denial}"
 }
+
+fn text_of(turns: [Word]) -> Text { turns.map(turn => turn.text[..]).join(" ") }
 
 fn quoted(text: Str) -> Text { "\"{text}\"" }
 
 // The ends of a long passage are enough to tell a reader which one is meant.
 fn repeated(text: Str) -> Text {
-  all = text.words().list()
-  if all.size <= max_repeated_words { return quoted(text) }
+  count = text.words().count()
+  if count <= max_repeated_words { return quoted(text) }
 
-  (start, end) = (all.first_items(end_words).join(" "), all.last_items(end_words).join(" "))
-  "the {words(all.size)} from {quoted(start)} to {quoted(end)}"
+  var start = List<Str>(), end = List<Str>(), index = 0
+  for word in text.words() {
+    if index < end_words { start.push(word) }
+    if index >= count - end_words { end.push(word) }
+    index += 1
+  }
+
+  "the {words(count)} from {quoted(start.join(" "))} to {quoted(end.join(" "))}"
 }
 
 fn words(count: Int) -> Text { count.with_noun("word", "words") }

@@ -374,7 +374,7 @@ fn Reader.break_into_word(edit self, transcript: Transcript) {
             == (old @screen.page).notes(begun - 1) + page.note_pieces(
               begun - 1,
               :correction,
-              notes.correction(correction.was, correction.now),
+              notes.correction(correction),
               @screen.page.width,
             )
       }
@@ -397,7 +397,7 @@ fn Reader.break_into_word(edit self, transcript: Transcript) {
 
   // allow(slow-guard): It compares at most 50 lines, once for each correction.
   @screen.close_lines()
-  @screen.page.insert_correction(number, notes.correction(correction.was, correction.now))
+  @screen.page.insert_correction(number, notes.correction(correction))
   if @corrections.outdated_word(transcript, number) is not none { return }
 
   // New text is in the correction.
@@ -475,7 +475,7 @@ fn Reader.add_correction(edit self, transcript: Transcript, scope: Scope? = none
     if (old @corrections).owes(number) and not @corrections.owes(number) {
       (old @corrections).is_dealt_with(transcript, number, none) or any correction: Correction {
         (old @corrections).is_dealt_with(transcript, number, correction)
-          and @has_added(old self, :correction, notes.correction(correction.was, correction.now))
+          and @has_added(old self, :correction, notes.correction(correction))
       }
     }
   }
@@ -490,7 +490,7 @@ fn Reader.add_correction(edit self, transcript: Transcript, scope: Scope? = none
 
   correction =
     @corrections.take_next(transcript, @screen.page.first_editable, scope) else return false
-  @add_note(:correction, notes.correction(correction.was, correction.now))
+  @add_note(:correction, notes.correction(correction))
   true
 }
 

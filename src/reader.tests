@@ -544,8 +544,9 @@ const warning = "when you dilute it in the lab next week you should never add wa
 
 fn after_the_warning() -> Hall {
   var hall = if each(true, false) { settled(80) } else { live(2, 58) }
+  hall.reader.pace = 1_000
   hall.say("Ann", warning)
-  expect hall.after(1m).ends_with("on you")
+  expect hall.after(1m).ends_with("you")
   hall
 }
 
@@ -657,6 +658,52 @@ test "a repeated word that a reader has is quoted as often as it stood" {
   hall.fix(1, 6, "Use no no solvents here")
   expect hall.rest()
     == `[Correction: Ann said "Use no no solvents here", not "Use um no no solvents here"]`
+}
+
+test "a word that's said twice can be taken out with the usual note" {
+  var hall = settled(80)
+  hall.say("Ann", "so it is the the cell")
+  _ = hall.after(1m)
+  hall.fix(4, 5, "the")
+  expect hall.rest() == `[Correction: Ann said "is the", not "is the the"]`
+}
+
+test "moves that overlap get one note, whose old text is from before them all" {
+  var hall = after_a_push(:settled(1s))
+  hall.fix(8, 8, "three")
+  hall.fix(6, 9, "not ever mix these three acids")
+  change =
+    `"this lab please do not ever mix these three acids", not "this lab do not mix these two acids"`
+  expect hall.rest().starts_with("[Correction: Ann said {change}]")
+}
+
+test "a move that's undone before its note needs none" {
+  var hall = after_a_push(:settled(1s))
+  hall.fix(4, 6, "do not mix")
+  expect hall.rest() == "mix these two acids"
+}
+
+test "a word that moves to a number that the reader has passed is given, though no text changes" {
+  var hall = Hall(Profile { mode: :settled(1s), width: 12, pace: 300 })
+  hall.say("Ann", "um you must never mix")
+  hall.fix(1, 1, "")
+  hall.read_until("you must")
+  hall.fix(1, 5, "you must never mix")
+  expect hall.rest() == `[Correction: Ann said "you must never mix"] >> Ann: mix`
+}
+
+test "a note for a move names each speaker, if some of its words have changed speaker" {
+  var hall = after_scrolling()
+  if each(true, false) {
+    hall.fix(4, 5, "um wall breaks")
+    hall.assign(5, 5, "Bob")
+    expect hall.rest()
+      == `[Correction: Ann said "um", then Bob said "wall breaks", not "wall breaks"]`
+  } else {
+    hall.assign(6, 6, "Ann")
+    hall.fix(5, 6, "um breaks why")
+    expect hall.rest() == `[Correction: Ann, not Bob, said "um breaks why", not "breaks why"]`
+  }
 }
 
 // ## Words that change partway through
