@@ -1,7 +1,7 @@
 // Works out what the transcript's revisions mean for one reader.
 part proofs/corrections
 
-import sorted { SortedMap }
+import sorted { SortedMap, SortedSet }
 import ./transcript { Revision, Speaker, Transcript, Word, WordRange }
 
 const max_rewritten_words = 12
@@ -24,13 +24,16 @@ pub type Corrections {
   seen_moves: Int,
   pub readonly gaps: List<WordRange> = [],  // What was skipped and not yet recapped, in order.
 
-  // The skipped words that were fixed together with some that the reader has. Notes quote these,
-  // and the other skipped words need no correcting.
+  // The words that notes quote, though they were skipped, unread or still editable. A note can't be
+  // edited, so it takes another to correct them. The other skipped words need no correcting.
   recalled: Set<Int> = Set(),
 
   // Each word that changed after it scrolled away, with the revision that holds what the reader
   // was last told of it.
   owed: SortedMap<Int, Int> = SortedMap(),
+
+  // The words that need a note though they haven't scrolled away, or haven't changed themselves.
+  due: SortedSet<Int> = SortedSet(),
 
   // These two are kept only while a correction is owed, since its note may have to take in other
   // words. A joined word shares a note with the one before it, because a fix has moved words past
@@ -143,11 +146,32 @@ pub fn Corrections.catch_up(
     }
   }
 
+  @find_due_words(transcript, first_editable, next_word)
   if @owes_any() { @note_moves(transcript) }
 
   @seen_count = transcript.revision_count()
   @seen_moves = transcript.move_count()
   edits
+}
+
+fn Corrections.find_due_words(
+  edit self,
+  transcript: Transcript,
+  first_editable: Int,
+  next_word: Int,
+) {
+  for index in @seen_count..transcript.revision_count() {
+    number = transcript.revision(index).number
+    if number >= first_editable and @recalled.has(number) and not @was_skipped(number) {
+      _ = @due.add(number)
+    }
+  }
+
+  // An edit in place can't show a word that has moved into a gap.
+  for index in @seen_moves..transcript.move_count() {
+    range = transcript.move(index).range
+    if @has_skipped_any(range) and @has_any(range, next_word) { _ = @due.add(range.first) }
+  }
 }
 
 fn Corrections.note_moves(edit self, transcript: Transcript) {
@@ -166,7 +190,7 @@ fn Corrections.note_moves(edit self, transcript: Transcript) {
 pub fn Corrections.owes_any(self) -> Bool {
   claim result == not @owes_nothing()
 
-  not @owed.is_empty()
+  not (@owed.is_empty() and @due.is_empty())
 }
 
 // Returns what the reader was last told of a word, if they're owed a correction for it.
@@ -198,11 +222,20 @@ pub fn Corrections.take_next(
 
   loop {
     (range, correction) = try @next_passage(transcript, scope)
-    repeat_count = @unchanged_count(range)
-    @mark_as_told(range)
     Correction { was, now, is_in_full } = correction
     is_blank = was[0].text.is_empty() and now[0].text.is_empty()
-    if is_blank or was == now and not is_in_full { continue }
+    if is_blank or was == now and not is_in_full {
+      @forget(range)
+      continue
+    }
+
+    repeat_count = @unchanged_count(range)
+    if scope?.has_earlier_words == false and @may_be_in_a_note(range) {
+      @tell_again(range)
+    } else {
+      @recall(range, first_editable)
+      @forget(range)
+    }
 
     speaker = now[0].speaker
     has_one_speaker = was.size == 1 and now.size == 1 and was[0].speaker == speaker
@@ -233,10 +266,10 @@ fn Corrections.next_passage(
   transcript: Transcript,
   scope: Scope?,
 ) -> (WordRange, Correction)? {
-  var first = (try @owed.first()).key, end = transcript.next_number()
+  var first = try @first_to_correct(), end = transcript.next_number()
   if scope is some(Scope { unfinished, has_earlier_words }) {
+    if not has_earlier_words and not @owed.has(unfinished) or first > unfinished { return none }
     if not has_earlier_words { first = unfinished }
-    if first > unfinished or not @owed.has(first) { return none }
     end = unfinished + 1
   }
 
@@ -248,7 +281,7 @@ fn Corrections.next_passage(
     told = @old_word(transcript, number)
     word = transcript.word(number)
     if number > first and not @joined.has(number) {
-      if number >= end or not @owed.has(number) { break }
+      if number >= end or not (@owed.has(number) or @due.has(number)) { break }
       (old_turn, turn) = (was[was.size - 1], now[now.size - 1])
       if told.speaker != old_turn.speaker or word.speaker != turn.speaker { break }
       if transcript.interruption_before(number) is not none { break }
@@ -276,6 +309,11 @@ fn Corrections.next_passage(
   (WordRange { first, last }, Correction { was, now, is_in_full })
 }
 
+fn Corrections.first_to_correct(self) -> Int? {
+  owed = @owed.first()?.key else return @due.first()
+  min(owed, @due.first() else owed)
+}
+
 fn Corrections.has_moved(self, number: Int) -> Bool {
   @joined.has(number) or @joined.has(number + 1)
 }
@@ -284,7 +322,7 @@ fn Corrections.has_moved(self, number: Int) -> Bool {
 // they did, even if it has been edited in place since, so that the old text is one that stood
 // together.
 fn Corrections.old_word(self, transcript: Transcript, number: Int) -> read Word {
-  first = if @has_moved(number) { @earlier.get(number) } else { none }
+  first = if @has_moved(number) or @due.has(number) { @earlier.get(number) } else { none }
   transcript.revision(first else @owed.get(number) else return transcript.word(number)).was
 }
 
@@ -292,7 +330,7 @@ fn Corrections.old_word(self, transcript: Transcript, number: Int) -> read Word 
 // reads as it did. That's so if they didn't have all of the number for good, or were shown it
 // between two changes.
 fn Corrections.may_lack(self, number: Int, has_new_text: Bool, scope: Scope?) -> Bool {
-  if not @has_moved(number) { return false }
+  if not (@has_moved(number) or @due.has(number)) { return false }
   if @earlier.has(number) { return has_new_text or @owed.has(number) }
   has_new_text and (@was_skipped(number) or number == scope?.unfinished)
 }
@@ -307,11 +345,32 @@ fn Corrections.unchanged_count(self, range: WordRange) -> Int {
   context_words
 }
 
-fn Corrections.mark_as_told(edit self, range: WordRange) {
+fn Corrections.recall(edit self, range: WordRange, first_editable: Int) {
+  for number in range.first..=range.last {
+    if number >= first_editable or @was_skipped(number) { @recalled.add(number) }
+  }
+}
+
+fn Corrections.forget(edit self, range: WordRange) {
   for number in range.first..range.last + 1 {
     _ = @owed.remove(number)
-    _ = @earlier.swap_remove(number)
+    _ = @due.remove(number)
     @joined.swap_remove(number)
+    _ = @earlier.swap_remove(number)
+  }
+}
+
+// Returns whether a note that comes after an unfinished word in this passage could quote any of it.
+fn Corrections.may_be_in_a_note(self, range: WordRange) -> Bool {
+  range.first < range.last or @recalled.has(range.first)
+}
+
+// Leaves a passage due, for a note that has to go ahead of an older one and so can't be the last.
+fn Corrections.tell_again(edit self, range: WordRange) {
+  for number in range.first..range.last + 1 {
+    index = @owed.remove(number) else continue
+    if not @earlier.has(number) { @earlier[number] = index }
+    _ = @due.add(number)
   }
 }
 
@@ -342,7 +401,8 @@ fn Corrections.context(
   for distance in 1..=count {
     number = edge + step * distance
     was_sent = not @was_skipped(number) or @recalled.has(number)
-    is_known = 1 <= number < first_editable and was_sent and not @owed.has(number)
+    is_known =
+      1 <= number < first_editable and was_sent and not (@owed.has(number) or @due.has(number))
     if not is_known or transcript.word(number).speaker != speaker { break }
     if transcript.interruption_before(max(number, number - step)) is not none { break }
     texts.push(transcript.word(number).text)
@@ -376,6 +436,11 @@ fn Corrections.has_any(self, range: WordRange, next_word: Int) -> Bool {
   number <= range.last and number < next_word
 }
 
+fn Corrections.has_skipped_any(self, range: WordRange) -> Bool {
+  @gaps.get(@gaps.partition_point(gap => gap.last < range.first)) is some(gap)
+    and gap.first <= range.last
+}
+
 fn Corrections.was_skipped(self, number: Int) -> Bool {
   claim result == @skips(number)
 
@@ -394,7 +459,7 @@ pub spec fn Corrections.skips_only_before(self, number: Int) -> Bool {
 
 pub spec fn Corrections.owes(self, number: Int) -> Bool { @owed.has(number) }
 
-pub spec fn Corrections.owes_nothing(self) -> Bool { @owed.entries().size == 0 }
+pub spec fn Corrections.owes_nothing(self) -> Bool { @owed.entries().size == 0 and @due.is_empty() }
 
 pub spec fn Corrections.owes_nothing_at(self, scope: Scope?) -> Bool {
   if scope is some(known) { not @owes(known.unfinished) } else { @owes_nothing() }

@@ -706,6 +706,47 @@ test "a note for a move names each speaker, if some of its words have changed sp
   }
 }
 
+test "a word that a note has quoted ahead of its speech is corrected by another" {
+  var hall = after_a_push(:settled(1s))
+  hall.read_until(`"]`)
+  if each(true, false) { hall.reader.ask_to_jump(hall.now) }
+
+  hall.fix(6, 6, "not drink")
+  expect hall.rest()
+    .contains(`[Correction: Ann said "please do not drink", not "please do not mix"]`)
+}
+
+test "a word that's edited away is given in a note, if it may have moved into a gap" {
+  var hall = live(9, 80)
+  hall.say("Ann", "no")
+  hall.skip()
+  hall.say("Ann", "no")
+  _ = hall.after(1m)
+  hall.fix(1, 2, "no")
+  expect hall.after(1m) == `[Gap: 1 word skipped]|[Correction: Ann said "no", not "no no"]`
+}
+
+test "a move isn't undone by an older note that had been pushed off the display" {
+  var hall = live(3, 500)
+  hall.say("Ann", "ten")
+  for _ in 0..3 {
+    hall.transcript.interrupt(:refused)
+    hall.say("Ann", "so")
+  }
+
+  _ = hall.after(1m)
+  hall.fix(1, 1, "two")
+  hall.read_until(`not "ten"]`)
+  hall.set_width(60)
+  hall.fix(4, 4, numbered(1, 100))
+  hall.read_until("w62")
+  hall.fix(1, 4, "um two so so")
+  _ = hall.after(1h)
+  notes = hall.notes().join(" ")
+  (_, some(after)) = notes.cut_text(`not "ten"]`) else panic("the older note was lost")
+  expect after.contains(`said "um two so so", not the 103 words`)
+}
+
 // ## Words that change partway through
 
 const all_forty = `the 40 words from "w1 w2 w3 w4" to "w37 w38 w39 w40"`

@@ -197,13 +197,24 @@ fn Play.check_note(self, note: Note, line_number: Int) {
     expect @removed.has(text) or note.now.any(word => word.text == text)
   }
 
-  expect note.is_shortened or @versions.any(version => has_run(version.texts(), note.was))
+  expect note.is_shortened or @stood_together(note.was)
 
   // Its new text is true as it's sent. But an edit can push a note off a live display, which is
   // then sent it again as it was.
   sent_at = @sent_at[line_number]
   versions = @versions[if @is_live { 0 } else { sent_at }..sent_at + 1]
   expect versions.any(version => has_run(version.words, note.now))
+}
+
+// A student's own captions can mix versions, since each correction reaches them in its own time.
+// Even then, the words are in order, and skip none that was always between them.
+fn Play.stood_together(self, texts: [Text]) -> Bool {
+  versions = @versions.map(version => version.texts())
+  if versions.any(version => has_run(version, texts)) { return true }
+  Set.of(texts).size == texts.size and List.filled_by(texts.size - 1, index => index).all(index => {
+    pair = texts[index..index + 2]
+    versions.any(version => has_run(version, pair)) or pair.any(text => @removed.has(text))
+  })
 }
 
 // Returns who the student believes said each word, once they've read all of their display.
