@@ -13,6 +13,7 @@ const context_words = 2
 pub data Correction {
   was: List<Word>,
   now: List<Word>,
+  interim: List<Text> = [],  // Other wrong words that the reader was shown there meanwhile.
   is_in_full: Bool = false,  // Whether the new text has to be given, even if it reads as it did.
 }
 
@@ -222,9 +223,9 @@ pub fn Corrections.take_next(
 
   loop {
     (range, correction) = try @next_passage(transcript, scope)
-    Correction { was, now, is_in_full } = correction
+    Correction { was, now, interim, is_in_full } = correction
     is_blank = was[0].text.is_empty() and now[0].text.is_empty()
-    if is_blank or was == now and not is_in_full {
+    if interim.is_empty() and (is_blank or was == now and not is_in_full) {
       @forget(range)
       continue
     }
@@ -253,6 +254,7 @@ pub fn Corrections.take_next(
     return Correction {
       was: [Word { speaker, text: surround(before, was[0].text, after) }],
       now: [Word { speaker, text: surround(before, now[0].text, after) }],
+      interim,
       is_in_full,
     }
   }
@@ -306,8 +308,34 @@ fn Corrections.next_passage(
     last = number
   }
 
-  (WordRange { first, last }, Correction { was, now, is_in_full })
+  range = WordRange { first, last }
+  interim = @interim_texts(transcript, range, was, now)
+  (range, Correction { was, now, interim, is_in_full })
 }
+
+// A number can be edited in place, scroll away and change again, all before its note. Returns the
+// runs of such numbers, as they scrolled away, that have a word which the note wouldn't quote.
+fn Corrections.interim_texts(
+  self,
+  transcript: Transcript,
+  range: WordRange,
+  was: [Word],
+  now: [Word],
+) -> List<Text> {
+  var texts = List<Text>(), last = range.first - 2
+  for number in range.first..=range.last {
+    index = @owed.get(number) else continue
+    text = transcript.revision(index).was.text
+    if @was_skipped(number) or text == @old_word(transcript, number).text { continue }
+    if text.words().all(word => has_word(was, word) or has_word(now, word)) { continue }
+    if number == last + 1 { add_words(edit texts[texts.size - 1], text) } else { texts.push(text) }
+    last = number
+  }
+
+  texts
+}
+
+fn has_word(turns: [Word], word: Str) -> Bool { turns.any(turn => turn.text.words().has(word)) }
 
 fn Corrections.first_to_correct(self) -> Int? {
   owed = @owed.first()?.key else return @due.first()

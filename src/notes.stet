@@ -34,25 +34,20 @@ pub fn recap_label(speaker: Speaker) -> Text { ">> {speaker} (earlier):" }
 pub fn correction(passage: Correction) -> Text { "[Correction: {change(passage)}]" }
 
 fn change(passage: Correction) -> Text {
-  Correction { was, now, is_in_full } = passage
+  Correction { was, now, interim, is_in_full } = passage
   (old_text, new_text) = (text_of(was), text_of(now))
-  var old_speakers = List<Text>()
+  var old_speakers = List<Text>(), wrong_texts = interim.map(text => repeated(text))
   for turn in was { old_speakers.push_unique(turn.speaker) }
 
-  if new_text.is_empty() {
-    return "{old_speakers.join(" and ")} did not say {repeated(old_text)}"
-  }
+  if not old_text.is_empty() and old_text != new_text { wrong_texts.insert(0, repeated(old_text)) }
+  wrong = wrong_texts.join(" or ")
+  if new_text.is_empty() { return "{old_speakers.join(" and ")} did not say {wrong}" }
 
-  denial = if old_text.is_empty() or old_text == new_text {
-    ""
-  } else {
-    ", not {repeated(old_text)}"
-  }
-
+  denial = if wrong.is_empty() { "" } else { ", not {wrong}" }
   [Word { speaker, .. }] = now
     else return now.map(turn => "{turn.speaker} said {quoted(turn.text)}").join(", then ") + denial
 
-  if old_text.is_empty() { return "{speaker} also said {quoted(new_text)}" }
+  if old_text.is_empty() { return "{speaker} also said {quoted(new_text)}{denial}" }
 
   others = old_speakers.filter(name => name != speaker)
   wrong_speaker = if others.is_empty() { "" } else { ", not {others.join(" or ")}," }

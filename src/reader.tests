@@ -747,6 +747,18 @@ test "a move isn't undone by an older note that had been pushed off the display"
   expect after.contains(`said "um two so so", not the 103 words`)
 }
 
+test "a word that scrolls away between two edits is denied by the move's note" {
+  var hall = live(1, 12)
+  hall.say("Ann", "so the cell walls break")
+  _ = hall.after(1m)
+  hall.fix(1, 5, "so cell walls break bends")
+  expect hall.after(0s).ends_with("|break bends")
+  hall.set_width(8)
+  hall.fix(5, 5, "")
+  expect hall.rest().replace(" ", "")
+    == `[Correction:Annsaid"socellwallsbreak",not"sothecellwallsbreak"or"bends"]`
+}
+
 // ## Words that change partway through
 
 const all_forty = `the 40 words from "w1 w2 w3 w4" to "w37 w38 w39 w40"`

@@ -8,10 +8,10 @@ import ./reader { Mode, Profile, Reader }
 import ./transcript { Speaker, Transcript, Word, WordRange }
 
 const names: List<Text> = ["Ann", "Bob", "Cy"]
-const max_words = 18  // A note quotes this many in full.
+const max_words = 18  // With so few, a note seldom has to shorten its old text.
 
-// The words of the lecture at one time, each with its speaker.
-data Version { words: List<Word> }
+// The words of the lecture at one time, each with its speaker, and those that were said later.
+data Version { words: List<Word>, later: List<Text> = [] }
 
 type Play {
   rng: random.Rng,
@@ -24,10 +24,9 @@ type Play {
   serial: Int = 0,
   undo: (WordRange, List<Text>)? = none,  // The last fix's range, and the words that it had.
   versions: List<Version> = [Version { words: [] }],
-  spans: Map<Text, WordRange> = Map(),  // The first and last numbers that each word has been under.
-  removed: Set<Text> = Set(),           // The words that were ever taken out.
-  shown: Set<Text> = Set(),             // Those that were ever on display as speech.
-  sent_at: Map<Int, Int> = Map(),       // The version when each line was last written.
+  removed: Set<Text> = Set(),      // The words that were ever taken out.
+  shown: Set<Text> = Set(),        // Those that were ever on display as speech.
+  sent_at: Map<Int, Int> = Map(),  // The version when each line was last written.
 }
 
 fn Play.new(seed: u64, mode: Mode, width: Int) -> Play {
@@ -81,6 +80,7 @@ fn Play.say(edit self) {
   if @rng.below(5) == 0 { @speaker = names[@rng.below(3)] }
   words = @new_words(8)
   _ = @transcript.say(@speaker, words, @now)
+  for edit version in @versions { version.later.extend(words) }
 }
 
 fn Play.range(edit self, most: Int) -> WordRange? {
@@ -125,18 +125,16 @@ fn Play.fix(edit self, range: WordRange, words: [Text]) {
   @removed.extend(before.filter(word => not words.has(word)))
 }
 
+fn Play.latest(self) -> read Version { @versions[@versions.size - 1] }
+
 fn Play.add_version(edit self) {
   var words = List<Word>()
   for number in 1..@transcript.next_number() {
     Word { speaker, text: all } = @transcript.word(number)
-    for text in all.words() {
-      words.push(Word { speaker, text })
-      edit span = @spans.get_or_insert(text, WordRange { first: number, last: number })
-      span = WordRange { first: min(span.first, number), last: max(span.last, number) }
-    }
+    for text in all.words() { words.push(Word { speaker, text }) }
   }
 
-  if words != @versions[@versions.size - 1].words { @versions.push(Version { words }) }
+  if words != @latest().words { @versions.push(Version { words }) }
 }
 
 fn Play.wait(edit self, time: Duration) {
@@ -161,7 +159,7 @@ fn Play.wait(edit self, time: Duration) {
 // ## The student
 
 // What a correction says was said, and what it says wasn't.
-data Note { now: List<Word>, was: List<Text>, is_shortened: Bool }
+data Note { now: List<Word>, was: List<List<Text>>, is_shortened: Bool }
 
 fn split_words(text: Str) -> List<Text> {
   text.split('.').filter(word => not word.is_empty()).map(word => "{word}.")
@@ -178,7 +176,7 @@ fn parse_note(text: Str) -> Note {
       speaker = names.first_where(name => lead.starts_with(name)) else panic("no speaker")
       note.now.extend(words.map(word => Word { speaker, text: word }))
     } else {
-      note.was.extend(words)
+      note.was.push(words)
     }
   }
 
@@ -189,15 +187,14 @@ fn has_run<T: Equal>(items: [T], run: [T]) -> Bool {
   List.filled_by(items.size + 1, start => start).any(start => items[start..].starts_with(run))
 }
 
-fn Version.texts(self) -> List<Text> { @words.map(word => copy word.text) }
+fn Version.texts(self) -> List<Text> { @words.map(word => copy word.text) + @later }
 
 fn Play.check_note(self, note: Note, line_number: Int) {
   // It denies only words that the captioner took out, and its old text once stood together.
-  for text in note.was {
-    expect @removed.has(text) or note.now.any(word => word.text == text)
+  for texts in note.was {
+    expect texts.all(text => @removed.has(text) or note.now.any(word => word.text == text))
+    expect note.is_shortened or @stood_together(texts)
   }
-
-  expect note.is_shortened or @stood_together(note.was)
 
   // Its new text is true as it's sent. But an edit can push a note off a live display, which is
   // then sent it again as it was.
@@ -207,13 +204,13 @@ fn Play.check_note(self, note: Note, line_number: Int) {
 }
 
 // A student's own captions can mix versions, since each correction reaches them in its own time.
-// Even then, the words are in order, and skip none that was always between them.
+// Even then, they don't leave out or repeat a word that was said and never taken out.
 fn Play.stood_together(self, texts: [Text]) -> Bool {
-  versions = @versions.map(version => version.texts())
-  if versions.any(version => has_run(version, texts)) { return true }
-  Set.of(texts).size == texts.size and List.filled_by(texts.size - 1, index => index).all(index => {
-    pair = texts[index..index + 2]
-    versions.any(version => has_run(version, pair)) or pair.any(text => @removed.has(text))
+  steady = @versions[0].later.filter(text => not @removed.has(text))
+  run = texts.filter(text => steady.has(text)).sorted()
+  @versions.any(version => {
+    all = version.texts().filter(text => steady.has(text))
+    List.filled_by(all.size + 1, start => all[start..].first_items(run.size).sorted()).has(run)
   })
 }
 
@@ -232,7 +229,10 @@ fn Play.read_display(self) -> Map<Text, Speaker> {
         if not note_text.ends_with("]") { continue }
         note = parse_note(replace(edit note_text, ""))
         @check_note(note, note_start)
-        for text in note.was { _ = beliefs.swap_remove(text) }
+
+        // A shortened note is taken to deny whatever is wrong.
+        for text in note.was.flat_map(texts => texts) { _ = beliefs.swap_remove(text) }
+        if note.is_shortened { beliefs.retain((text, _) => @latest().texts().has(text)) }
         for said in note.now { beliefs[said.text] = said.speaker }
       }
       else => {}
@@ -253,7 +253,7 @@ fn check_lecture(seed: u64, mode: Mode, width: Int) {
   play.transcript.end()
   play.wait(1h)
   expect play.reader.has_finished()
-  said = play.versions[play.versions.size - 1].words
+  said = play.latest().words
   expect play.read_display() == Map.of(said, word => (copy word.text, copy word.speaker))
 }
 
