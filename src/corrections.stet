@@ -2,6 +2,7 @@
 part proofs/corrections
 
 import sorted { SortedMap, SortedSet }
+import ./moves
 import ./transcript { Revision, Speaker, Transcript, Word, WordRange }
 
 const max_rewritten_words = 12
@@ -176,16 +177,31 @@ fn Corrections.find_due_words(
 }
 
 fn Corrections.note_moves(edit self, transcript: Transcript) {
-  for index in @seen_moves..transcript.move_count() {
-    range = transcript.move(index).range
-    for number in range.first + 1..=range.last { @joined.add(number) }
-  }
+  for index in @seen_moves..transcript.move_count() { @join(transcript.move(index).range) }
 
+  var fixes = Set<WordRange>()
   for index in @seen_count..transcript.revision_count() {
-    number = transcript.revision(index).number
+    Revision { number, passage, .. } = transcript.revision(index)
     was_owed = @owed.get(number) is some(since) and since <= index
     if not was_owed and not @earlier.has(number) { @earlier[number] = index }
+    if passage is some(range) { fixes.add(range) }
   }
+
+  // For this reader, a fix also moves a word that it puts back under another number, if they
+  // haven't yet been told that it was taken out.
+  for range in fixes {
+    old_texts = List.filled_by(range.last - range.first + 1, offset => {
+      copy @first_version(transcript, range.first + offset).text
+    })
+
+    if moves.find(range.first, old_texts, transcript.texts_in(range)) is some(move) {
+      @join(move.range)
+    }
+  }
+}
+
+fn Corrections.join(edit self, range: WordRange) {
+  for number in range.first + 1..=range.last { @joined.add(number) }
 }
 
 pub fn Corrections.owes_any(self) -> Bool {
@@ -350,8 +366,14 @@ fn Corrections.has_moved(self, number: Int) -> Bool {
 // they did, even if it has been edited in place since, so that the old text is one that stood
 // together.
 fn Corrections.old_word(self, transcript: Transcript, number: Int) -> read Word {
-  first = if @has_moved(number) or @due.has(number) { @earlier.get(number) } else { none }
-  transcript.revision(first else @owed.get(number) else return transcript.word(number)).was
+  if @has_moved(number) or @due.has(number) { return @first_version(transcript, number) }
+  transcript.revision(@owed.get(number) else return transcript.word(number)).was
+}
+
+fn Corrections.first_version(self, transcript: Transcript, number: Int) -> read Word {
+  transcript.revision(
+    @earlier.get(number) else @owed.get(number) else return transcript.word(number)
+  ).was
 }
 
 // Returns whether a move can have left the reader without this number's words, though its passage

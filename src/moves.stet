@@ -6,21 +6,19 @@ import ./transcript { WordRange }
 // The numbers that a fix has moved words among, which include all that it changed.
 pub data Move { range: WordRange }
 
-// `old_texts` are those of the fix's numbers, from `first` on, and `words` are its new words.
-pub fn find(first: Int, old_texts: [Text], words: [Text]) -> Move? {
-  keys = words.map(word => key_of(word))
-  if not has_move(old_texts, keys) { return none }
+// Compares the texts of a fix's numbers, from `first` on, before and after it.
+pub fn find(first: Int, old_texts: [Text], new_texts: [Text]) -> Move? {
+  if not has_move(old_texts, new_texts) { return none }
 
   var places = Map<Text, List<Int>>()  // The numbers that each word is now under, in order.
-  for index, key in keys {
-    places.get_or_insert(key, []).push(first + min(index, old_texts.size - 1))
+  for index, text in new_texts {
+    for key in keys_of(text) { places.get_or_insert(key, []).push(first + index) }
   }
 
   var changed = List<Int>(), old_counts = Map<Text, Int>()
   for index, text in old_texts {
-    if text != share_of(words, index, old_texts.size).join(" ") { changed.push(first + index) }
-    for word in text.words() {
-      key = key_of(word)
+    if text != new_texts[index] { changed.push(first + index) }
+    for key in keys_of(text) {
       if places.has(key) { old_counts.increment(key) }
     }
   }
@@ -42,15 +40,15 @@ pub fn find(first: Int, old_texts: [Text], words: [Text]) -> Move? {
 // Returns whether one number has lost a word that another has gained. If one of two copies of a
 // word has gone, we can't tell which. That counts too, if the other is as far from the end as it
 // was.
-fn has_move(old_texts: [Text], keys: [Text]) -> Bool {
+fn has_move(old_texts: [Text], new_texts: [Text]) -> Bool {
+  keys = new_texts.flat_map(text => keys_of(text))
   kept = Set.of(keys)
   var lost = Set<Text>(), gained = Set<Text>()
   var from_end = old_texts.sum(text => text.words().count())
   for index, text in old_texts {
     var spare = Map<Text, Int>()
-    for key in share_of(keys, index, old_texts.size) { spare.increment(key) }
-    for word in text.words() {
-      key = key_of(word)
+    for key in keys_of(new_texts[index]) { spare.increment(key) }
+    for key in keys_of(text) {
       if (spare.get(key) else 0) > 0 {
         spare[key] -= 1
       } else if kept.has(key) {
@@ -69,11 +67,7 @@ fn has_move(old_texts: [Text], keys: [Text]) -> Bool {
   lost.has_any(gained)
 }
 
-// Returns the new words that go under the number at `index`, if a fix has `count` numbers.
-fn share_of(words: [Text], index: Int, count: Int) -> [Text] {
-  rest = words[min(index, words.size)..]
-  if index == count - 1 { rest } else { rest.first_items(1) }
-}
+fn keys_of(text: Str) -> List<Text> { text.words().map(word => key_of(word)) }
 
 // A word that moves to the start or the end of a sentence is still the same word.
 fn key_of(word: Str) -> Text {

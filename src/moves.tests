@@ -1,6 +1,13 @@
-// Commas separate the old numbers' texts.
+import ./transcript { Transcript }
+
+// Fixes all of a transcript, whose numbers' texts are separated by commas.
 fn move_for(old_texts: Str, words: Str) -> Move? {
-  find(1, old_texts.split(',').map(text => copy text), words.words().map(word => copy word))
+  var transcript = Transcript()
+  now = Clock.monotonic()
+  _ = transcript.say("Ann", old_texts.split(',').map(text => copy text), now)
+  range = WordRange { first: 1, last: transcript.next_number() - 1 }
+  transcript.fix(range, words.words().map(word => copy word), now)
+  if transcript.move_count() == 0 { none } else { transcript.move(0) }
 }
 
 fn moved_range(old_texts: Str, words: Str) -> (Int, Int)? {

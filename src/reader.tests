@@ -759,6 +759,17 @@ test "a word that scrolls away between two edits is denied by the move's note" {
     == `[Correction:Annsaid"socellwallsbreak",not"sothecellwallsbreak"or"bends"]`
 }
 
+test "a passage that's deleted and typed again before its note loses no word" {
+  var hall = settled(80)
+  hall.say("Ann", "Take it um with")
+  hall.transcript.interrupt(:disconnected)
+  hall.say("Ann", "food")
+  _ = hall.after(1m)
+  hall.fix(1, 5, "")
+  hall.fix(1, 5, "Take it with food")
+  expect hall.rest() == `[Correction: Ann said "Take it with food", not "Take it um with food"]`
+}
+
 // ## Words that change partway through
 
 const all_forty = `the 40 words from "w1 w2 w3 w4" to "w37 w38 w39 w40"`

@@ -75,6 +75,10 @@ pub fn Transcript.word(self, number: Int) -> read Word {
   @entry(number).word
 }
 
+pub fn Transcript.texts_in(self, range: WordRange) -> List<Text> {
+  List.filled_by(range.last - range.first + 1, index => copy @word(range.first + index).text)
+}
+
 pub fn Transcript.said_at(self, number: Int) -> MonotonicTime { @entry(number).said_at }
 
 pub fn Transcript.changed_at(self, number: Int) -> MonotonicTime {
@@ -247,7 +251,7 @@ pub fn Transcript.fix(edit self, range: WordRange, texts: [Text], now: Monotonic
     if @word(number).speaker != speaker { fail Refusal.mixed_speakers }
   }
 
-  if not is_deletion and @find_move(range, texts) is some(move) { @moves.push_back(move) }
+  old_texts = if is_deletion { List<Text>() } else { @texts_in(range) }
   passage: WordRange? = if is_deletion { none } else { range }
   for number in range.first..range.last + 1 {
     invariant records_changes(old self, self)
@@ -272,15 +276,9 @@ pub fn Transcript.fix(edit self, range: WordRange, texts: [Text], now: Monotonic
       now,
     )
   }
-}
 
-fn Transcript.find_move(self, range: WordRange, texts: [Text]) -> Move? {
-  count = range.last - range.first + 1
-  moves.find(
-    range.first,
-    List.filled_by(count, index => copy @word(range.first + index).text),
-    texts,
-  )
+  if is_deletion { return }
+  if moves.find(range.first, old_texts, @texts_in(range)) is some(move) { @moves.push_back(move) }
 }
 
 spec fn share_of(texts: [Text], range: WordRange, number: Int) -> [u8] {
