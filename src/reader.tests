@@ -770,6 +770,38 @@ test "a passage that's deleted and typed again before its note loses no word" {
   expect hall.rest() == `[Correction: Ann said "Take it with food", not "Take it um with food"]`
 }
 
+test "a jump doesn't skip a word that an edit has pushed past the reader's place" {
+  var hall = after_a_push(:live(each(1, 3)))
+  _ = hall.after(each(0s, 100ms))
+  hall.reader.ask_to_jump(hall.now)
+  expect hall.after(1m) == ">> Ann:|In this lab please|do not mix|[Gap: 3 words|skipped]"
+}
+
+test "a word that's pushed past an interruption comes after its marker, before any jump" {
+  var hall = Hall(Profile { mode: :live(3), width: 30, pace: 300 })
+  hall.say("Ann", "do not")
+  hall.transcript.interrupt(:refused)
+  hall.say("Ann", "mix these")
+  hall.read_until("do not")
+  hall.fix(1, 3, "please do not mix")
+  hall.reader.ask_to_jump(hall.now)
+  expect hall.after(1m)
+    == ">> Ann:|please do|[Gap: words may be missing]|>> Ann:|not mix|[Gap: 1 word skipped]"
+}
+
+test "a jump doesn't wait for the words of a fix that the reader never had" {
+  var hall = Hall(Profile { mode: :live(3), width: 26, pace: 300 })
+  hall.say("Ann", warning)
+  hall.read_until("when you dilute it in the")
+  (text, rest) = each(
+    ("So {warning}", "So when you dilute it in|the|[Gap: 19 words skipped]"),
+    (warning.replace("when ", ""), "you dilute it in the lab|[Gap: 18 words skipped]"),
+  )
+  hall.fix(1, 25, text)
+  hall.reader.ask_to_jump(hall.now)
+  expect hall.after(1m) == ">> Ann:|{rest}"
+}
+
 // ## Words that change partway through
 
 const all_forty = `the 40 words from "w1 w2 w3 w4" to "w37 w38 w39 w40"`
