@@ -248,6 +248,13 @@ fn check_lecture(seed: u64, mode: Mode, width: Int) {
   var play = Play(seed, mode, width)
   for _ in 0..40 { play.step() }
 
+  // The student still has each word that they were shown, unless the captioner took it out.
+  play.wait(1h)
+  beliefs = play.read_display()
+  for text in play.latest().texts() {
+    if play.shown.has(text) and not play.removed.has(text) { expect beliefs.has(text) }
+  }
+
   // Once they've recapped their gaps, the student has just what was said, and by whom.
   play.reader.ask_for_recap_later()
   play.transcript.end()
