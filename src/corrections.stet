@@ -2,7 +2,7 @@
 part proofs/corrections
 
 import sorted { SortedMap, SortedSet }
-import ./moves
+import ./moves { Move }
 import ./transcript { Revision, Speaker, Transcript, Word, WordRange }
 
 const max_rewritten_words = 12
@@ -83,6 +83,25 @@ pub fn Corrections.shrink_gap(edit self, first: Int, end: Int) {
   }
 
   if end <= gap.last { @gaps[index].first = end } else { _ = @gaps.remove(index) }
+}
+
+// Returns the number after the last that has a word from the reader's page, once the new revisions
+// have been made. That's `next_word` unless a fix has pushed some past it.
+pub fn Corrections.pushed_end(
+  self,
+  transcript: Transcript,
+  first_editable: Int,
+  next_word: Int,
+) -> Int {
+  var end = next_word
+  for index in @seen_moves..transcript.move_count() {
+    Move { range, reach } = transcript.move(index)
+    for number in max(range.first, first_editable)..min(range.last + 1, end) {
+      if not @was_skipped(number) { end = max(end, reach[number - range.first] + 1) }
+    }
+  }
+
+  end
 }
 
 // Looks at the new revisions, and returns the words to change on the reader's page, which has those
@@ -381,8 +400,12 @@ fn Corrections.first_version(self, transcript: Transcript, number: Int) -> read 
 // between two changes.
 fn Corrections.may_lack(self, number: Int, has_new_text: Bool, scope: Scope?) -> Bool {
   if not (@has_moved(number) or @due.has(number)) { return false }
-  if @earlier.has(number) { return has_new_text or @owed.has(number) }
-  has_new_text and (@was_skipped(number) or number == scope?.unfinished)
+  if @was_skipped(number) { return true }
+  if @earlier.has(number) {
+    has_new_text or @owed.has(number)
+  } else {
+    has_new_text and number == scope?.unfinished
+  }
 }
 
 // Counts the words at the start of a passage that haven't changed, up to as many as would be quoted

@@ -3,8 +3,10 @@
 import unicode
 import ./transcript { WordRange }
 
-// The numbers that a fix has moved words among, which include all that it changed.
-pub data Move { range: WordRange }
+pub data Move {
+  range: WordRange,  // The numbers that words have moved among, which include all that changed.
+  reach: List<Int>,  // For each of those, the last number that its words can have gone to.
+}
 
 // Compares the texts of a fix's numbers, from `first` on, before and after it.
 pub fn find(first: Int, old_texts: [Text], new_texts: [Text]) -> Move? {
@@ -34,7 +36,23 @@ pub fn find(first: Int, old_texts: [Text], new_texts: [Text]) -> Move? {
     range.last = max(range.last, numbers.first_where(number => number > end) else end)
   }
 
-  if range.first == range.last { none } else { Move { range } }
+  if range.first == range.last { return none }
+
+  // Copies of a word keep their order, and any that were put in may have come first.
+  var reach = List<Int>(), seen = Map<Text, Int>()
+  for index, text in old_texts {
+    var last = first + index
+    for key in keys_of(text) {
+      numbers = places.get(key) else continue
+      seen.increment(key)
+      added = max(numbers.size - old_counts[key], 0)
+      last = max(last, numbers[min(seen[key] + added, numbers.size) - 1])
+    }
+
+    if range.first <= first + index <= range.last { reach.push(min(last, range.last)) }
+  }
+
+  Move { range, reach }
 }
 
 // Returns whether one number has lost a word that another has gained. If one of two copies of a

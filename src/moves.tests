@@ -37,3 +37,13 @@ test moved_range {
   "do,not,mix,do,not,mix", "do not mix"           => (1, 6)
   "no,no,solvents,no,fire", "no solvents no fire" => (1, 5)
 }
+
+fn reach_of(old_texts: Str, words: Str) -> List<Int>? { move_for(old_texts, words)?.reach }
+
+test reach_of {
+  "do,not,mix,it", "please do not mix it"     => [2, 3, 4, 4]
+  "um,the,cell,the,wall", "the cell the wall" => [1, 2, 3, 4, 5]
+  "no,no,more,now", "so no no more now"       => [2, 3, 4, 4]
+  "do,not,mix,it", "not ever do not mix it"   => [3, 4, 4, 4]
+  "a,b,c", "c b a"                            => [3, 2, 3]
+}

@@ -297,11 +297,13 @@ fn Reader.apply_revisions(
   claim @screen.page.first_editable == old @screen.page.first_editable
     and @corrections.gaps == old @corrections.gaps
 
+  end = @corrections.pushed_end(transcript, @screen.page.first_editable, @next_word)
   edits = @corrections.catch_up(transcript, @screen.page.first_editable, @next_word)
   if edits.is_empty() { return }
 
   before = @screen.text_in_view()
   @screen.page.revise(edits)
+  if @mode is :live(_) { @take_pushed_words(transcript, end) }
   @screen.redraw(edit updates)
   match @mode {
     :live(_) => {
@@ -309,6 +311,23 @@ fn Reader.apply_revisions(
       @reading_until = max(@reading_until, now + time)
     }
     :settled(after) => @page_settles_at = now + after
+  }
+}
+
+// An edit mustn't cost the reader a word that it has only pushed past their place. Those are laid
+// out at once, and so aren't skipped by a jump.
+fn Reader.take_pushed_words(edit self, transcript: Transcript, end: Int) {
+  proved require @recap is none
+  claim @follows(old self, transcript) and @next_word == max(old @next_word, end)
+
+  while @next_word < end {
+    invariant @follows(old self, transcript) and @next_word <= max(old @next_word, end)
+
+    if @unmarked_interruption(transcript, @next_word) is some(cause) {
+      @mark_interruption(@next_word, cause)
+    }
+
+    @take_word(transcript)
   }
 }
 
@@ -776,6 +795,6 @@ spec fn Reader.marks_any_gap(self, before: Reader, transcript: Transcript) -> Bo
   gap = @corrections.gaps.last() else return false
   before.wants_jump
     and @corrections.gaps == before.corrections.gaps + [gap]
-    and gap.first == before.next_word
+    and gap.first >= before.next_word
     and @has_marker(transcript, gap)
 }

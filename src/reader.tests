@@ -802,6 +802,18 @@ test "a jump doesn't wait for the words of a fix that the reader never had" {
   expect hall.after(1m) == ">> Ann:|{rest}"
 }
 
+test "a word that an edit brings out of a gap is given again, if another puts it back" {
+  var hall = live(9, 80)
+  hall.say("Ann", "um")
+  _ = hall.after(1m)
+  hall.say("Ann", "never")
+  hall.skip()
+  hall.fix(1, 2, "never")
+  expect hall.after(0s) == ">> Ann:|never|[Gap: 1 word skipped]"
+  hall.fix(1, 2, "um never")
+  expect hall.rest() == `[Correction: Ann said "um never"]`
+}
+
 // ## Words that change partway through
 
 const all_forty = `the 40 words from "w1 w2 w3 w4" to "w37 w38 w39 w40"`

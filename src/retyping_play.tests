@@ -229,9 +229,13 @@ fn Play.read_display(self) -> Map<Text, Speaker> {
         if not note_text.ends_with("]") { continue }
         note = parse_note(replace(edit note_text, ""))
         @check_note(note, note_start)
+        for text in note.was.flat_map(texts => texts) {
+          // An edit can put a word back above the note that denied it.
+          is_back = @is_live and @removed.has(text) and @latest().texts().has(text)
+          if not is_back { _ = beliefs.swap_remove(text) }
+        }
 
         // A shortened note is taken to deny whatever is wrong.
-        for text in note.was.flat_map(texts => texts) { _ = beliefs.swap_remove(text) }
         if note.is_shortened { beliefs.retain((text, _) => @latest().texts().has(text)) }
         for said in note.now { beliefs[said.text] = said.speaker }
       }
