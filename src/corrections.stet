@@ -266,12 +266,8 @@ pub fn Corrections.take_next(
     }
 
     repeat_count = @unchanged_count(range)
-    if scope?.has_earlier_words == false and @may_be_in_a_note(range) {
-      @tell_again(range)
-    } else {
-      @recall(range, first_editable)
-      @forget(range)
-    }
+    @recall(range, first_editable)
+    @forget(range)
 
     speaker = now[0].speaker
     has_one_speaker = was.size == 1 and now.size == 1 and was[0].speaker == speaker
@@ -318,7 +314,7 @@ fn Corrections.next_passage(
     told = @old_word(transcript, number)
     word = transcript.word(number)
     if number > first and not @joined.has(number) {
-      if number >= end or not (@owed.has(number) or @due.has(number)) { break }
+      if number >= end or not @needs_note(number) { break }
       (old_turn, turn) = (was[was.size - 1], now[now.size - 1])
       if told.speaker != old_turn.speaker or word.speaker != turn.speaker { break }
       if transcript.interruption_before(number) is not none { break }
@@ -377,6 +373,8 @@ fn Corrections.first_to_correct(self) -> Int? {
   min(owed, @due.first() else owed)
 }
 
+fn Corrections.needs_note(self, number: Int) -> Bool { @owed.has(number) or @due.has(number) }
+
 fn Corrections.has_moved(self, number: Int) -> Bool {
   @joined.has(number) or @joined.has(number + 1)
 }
@@ -433,18 +431,9 @@ fn Corrections.forget(edit self, range: WordRange) {
   }
 }
 
-// Returns whether a note that comes after an unfinished word in this passage could quote any of it.
-fn Corrections.may_be_in_a_note(self, range: WordRange) -> Bool {
-  range.first < range.last or @recalled.has(range.first)
-}
-
-// Leaves a passage due, for a note that has to go ahead of an older one and so can't be the last.
-fn Corrections.tell_again(edit self, range: WordRange) {
-  for number in range.first..range.last + 1 {
-    index = @owed.remove(number) else continue
-    if not @earlier.has(number) { @earlier[number] = index }
-    _ = @due.add(number)
-  }
+// Returns whether this word's note could quote a word that a note below it has quoted.
+pub fn Corrections.may_overlap_a_note(self, number: Int) -> Bool {
+  @has_moved(number) or @recalled.has(number)
 }
 
 // Only a passage that has no words has a turn with none.
@@ -474,8 +463,7 @@ fn Corrections.context(
   for distance in 1..=count {
     number = edge + step * distance
     was_sent = not @was_skipped(number) or @recalled.has(number)
-    is_known =
-      1 <= number < first_editable and was_sent and not (@owed.has(number) or @due.has(number))
+    is_known = 1 <= number < first_editable and was_sent and not @needs_note(number)
     if not is_known or transcript.word(number).speaker != speaker { break }
     if transcript.interruption_before(max(number, number - step)) is not none { break }
     texts.push(transcript.word(number).text)

@@ -412,11 +412,15 @@ fn Reader.break_into_word(edit self, transcript: Transcript) {
     has_earlier_words: not @screen.page.has_correction_after(number),
   }
 
+  // Where it has to, it's repeated after that one, so that the last word on a passage is the
+  // newest.
+  is_repeated = not scope.has_earlier_words and @corrections.may_overlap_a_note(number)
   correction = @corrections.take_next(transcript, @screen.page.first_editable, scope) else return
 
   // allow(slow-guard): It compares at most 50 lines, once for each correction.
   @screen.close_lines()
   @screen.page.insert_correction(number, notes.correction(correction))
+  if is_repeated { @add_note(:correction, notes.correction(correction)) }
   if @corrections.outdated_word(transcript, number) is not none { return }
 
   // New text is in the correction.

@@ -199,7 +199,7 @@ fn Play.check_note(self, note: Note, line_number: Int) {
   // Its new text is true as it's sent. But an edit can push a note off a live display, which is
   // then sent it again as it was.
   sent_at = @sent_at[line_number]
-  versions = @versions[if @is_live { 0 } else { sent_at }..sent_at + 1]
+  versions = if @is_live { @versions[..] } else { @versions[sent_at..sent_at + 1] }
   expect versions.any(version => has_run(version.words, note.now))
 }
 
