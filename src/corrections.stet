@@ -1,9 +1,9 @@
 // Works out what the transcript's revisions mean for one reader.
 part proofs/corrections
 
-import sorted { SortedMap, SortedSet }
+import sorted { SortedMap }
 import ./moves { Move }
-import ./transcript { Revision, Speaker, Transcript, Word, WordRange }
+import ./transcript { Revision, Speaker, Transcript, Word, WordRange, max_fix_numbers }
 
 const max_rewritten_words = 12
 const max_passage_size = 100_000  // In bytes. That's about two hours of speech.
@@ -35,7 +35,7 @@ pub type Corrections {
   owed: SortedMap<Int, Int> = SortedMap(),
 
   // The words that need a note though they haven't scrolled away, or haven't changed themselves.
-  due: SortedSet<Int> = SortedSet(),
+  due: SortedMap<Int, ()> = SortedMap(),
 
   // These two are kept only while a correction is owed, since its note may have to take in other
   // words. A joined word shares a note with the one before it, because a fix has moved words past
@@ -43,7 +43,7 @@ pub type Corrections {
   joined: Set<Int> = Set(),
   earlier: Map<Int, Int> = Map(),
 }
-  claim @owed.is_valid()
+  claim @owed.is_valid() and @due.is_valid()
   claim every j, gap in @gaps {
     gap.first <= gap.last and every i in 0..j { @gaps[i].last < gap.first }
   }
@@ -184,14 +184,14 @@ fn Corrections.find_due_words(
   for index in @seen_count..transcript.revision_count() {
     number = transcript.revision(index).number
     if number >= first_editable and @recalled.has(number) and not @was_skipped(number) {
-      _ = @due.add(number)
+      _ = @due.put(number, ())
     }
   }
 
   // An edit in place can't show a word that has moved into a gap.
   for index in @seen_moves..transcript.move_count() {
     range = transcript.move(index).range
-    if @has_skipped_any(range) and @has_any(range, next_word) { _ = @due.add(range.first) }
+    if @has_skipped_any(range) and @has_any(range, next_word) { _ = @due.put(range.first, ()) }
   }
 }
 
@@ -201,14 +201,18 @@ fn Corrections.note_moves(edit self, transcript: Transcript) {
   var fixes = Set<WordRange>()
   for index in @seen_count..transcript.revision_count() {
     Revision { number, passage, .. } = transcript.revision(index)
+    if passage is some(range) { fixes.add(range) }
+
+    // A deletion or a change of speaker can cover a whole lecture, far more than a fix could move.
+    if passage is none and @earlier.size >= max_fix_numbers and not @due.has(number) { continue }
     was_owed = @owed.get(number) is some(since) and since <= index
     if not was_owed and not @earlier.has(number) { @earlier[number] = index }
-    if passage is some(range) { fixes.add(range) }
   }
 
   // For this reader, a fix also moves a word that it puts back under another number, if they
   // haven't yet been told that it was taken out.
-  for range in fixes {
+  for fix in fixes {
+    range = @with_joined_words(fix, max_fix_numbers)
     old_texts = List.filled_by(range.last - range.first + 1, offset => {
       copy @first_version(transcript, range.first + offset).text
     })
@@ -217,6 +221,14 @@ fn Corrections.note_moves(edit self, transcript: Transcript) {
       @join(move.range)
     }
   }
+}
+
+// Widens a range to take in the words that are joined to it, up to `most` on each side.
+fn Corrections.with_joined_words(self, range: WordRange, most: Int) -> WordRange {
+  var first = range.first, last = range.last
+  while @joined.has(first) and range.first - first < most { first -= 1 }
+  while @joined.has(last + 1) and last - range.last < most { last += 1 }
+  WordRange { first, last }
 }
 
 fn Corrections.join(edit self, range: WordRange) {
@@ -369,8 +381,8 @@ fn Corrections.interim_texts(
 fn has_word(turns: [Word], word: Str) -> Bool { turns.any(turn => turn.text.words().has(word)) }
 
 fn Corrections.first_to_correct(self) -> Int? {
-  owed = @owed.first()?.key else return @due.first()
-  min(owed, @due.first() else owed)
+  owed = @owed.first()?.key else return @due.first()?.key
+  min(owed, @due.first()?.key else owed)
 }
 
 fn Corrections.needs_note(self, number: Int) -> Bool { @owed.has(number) or @due.has(number) }

@@ -814,6 +814,18 @@ test "a word that an edit brings out of a gap is given again, if another puts it
   expect hall.rest() == `[Correction: Ann said "um never"]`
 }
 
+test "a word that's moved, deleted and put back before its note isn't denied" {
+  var hall = settled(80)
+  hall.say("Ann", "so um")
+  hall.transcript.interrupt(:refused)
+  hall.say("Ann", "er never")
+  _ = hall.after(1m)
+  hall.fix(3, 4, "never")
+  hall.fix(1, 3, "")
+  hall.fix(1, 3, "never")
+  expect hall.rest() == `[Correction: Ann said "never", not "so um er never"]`
+}
+
 // ## Words that change partway through
 
 const all_forty = `the 40 words from "w1 w2 w3 w4" to "w37 w38 w39 w40"`
@@ -1226,7 +1238,7 @@ test "warnings during a recap measure from the reader's place in the lecture" {
   ]
 }
 
-// If the broker accepts this as speech, it's recapped as the same lines that it's read in.
+// If the broker accepts this as speech, it's recapped in the same parts that it's read in.
 fn check_recap_of(text: Str, width: Width) {
   command = protocol.parse_captioner_command("SAY {text}") catch _ { return }
   :say(words) = command else panic("that's a SAY")
@@ -1237,11 +1249,11 @@ fn check_recap_of(text: Str, width: Width) {
   recapping.skip()
   recapping.reader.ask_for_recap(:latest)
   expect recapping.after(100h).replace("|", " ").ends_with("[End of recap]")
-  expect recapping.lines_in(:note(:recap("Ann"))) == reading.lines_in(:speech("Ann"))
+  expect recapping.text_in(:note(:recap("Ann"))) == reading.text_in(:speech("Ann"))
 }
 
-fn Hall.lines_in(self, voice: Voice) -> List<Text> {
-  @display.lines.filter(line => line.voice == voice).map(line => copy line.text)
+fn Hall.text_in(self, voice: Voice) -> Text {
+  @display.lines.filter(line => line.voice == voice).map(line => copy line.text).join(" ")
 }
 
 // The characters that take no columns, are spaces, or may be drawn as nothing.

@@ -145,6 +145,25 @@ fn turn_a_phone(port: net.Port) {
   student.must_receive("LINE 3 speech b b b b")
 }
 
+// The largest fix moves 2,000 words, of which a full hall has had only the last.
+fn retype_the_longest_passage(port: net.Port) {
+  var captioner = open_lecture(port, "retype"), students = List<Client>()
+  captioner.ask("SAY um{" a b".repeat(999)}", "OK 1-1999")
+  for _ in 0..student_count {
+    students.push(Client(port, "READ retype live width=8 pace=1000"))
+  }
+
+  for edit student in students { student.must_read("skipped]", "[Gap: 1,999 words skipped]") }
+
+  captioner.ask("SAY no", "OK 2000-2000")
+  for edit student in students { student.must_read("speech no", ">> Ann: no") }
+
+  captioner.ask("SAY so", "OK 2001-2001")
+  captioner.ask("FIX 1-2001 no", "ERR bad_range")
+  captioner.ask("FIX 1-2000{" a b".repeat(999)} no", "OK")
+  for edit student in students { student.must_read(`"a`, `[Correct ion: Ann said "a`) }
+}
+
 // With 256 files, the broker has room for 160 connections. Returns the students who got a place.
 fn crowd_a_small_broker(port: net.Port) -> List<Client> {
   _captioner = open_lecture(port, "bio")
@@ -184,6 +203,7 @@ fn main() {
   fill_a_hall(port)
   give_the_longest_lecture(port)
   turn_a_phone(port)
+  retype_the_longest_passage(port)
   stop_broker(server)
 
   small_server = start_broker(port, "ulimit -n 256")
