@@ -164,6 +164,16 @@ fn retype_the_longest_passage(port: net.Port) {
   for edit student in students { student.must_read(`"a`, `[Correct ion: Ann said "a`) }
 }
 
+fn reassign_with_the_longest_names(port: net.Port) {
+  var captioner = open_lecture(port, "names")
+  captioner.ask("SPEAKER {"A".repeat(100)}", "OK")
+  for i in 0..1_000 {
+    captioner.ask("SAY{" mitochondrion".repeat(200)}", "OK {i * 200 + 1}-{(i + 1) * 200}")
+  }
+
+  captioner.ask("ASSIGN 1-200000 {"B".repeat(100)}", "OK")
+}
+
 // With 256 files, the broker has room for 160 connections. Returns the students who got a place.
 fn crowd_a_small_broker(port: net.Port) -> List<Client> {
   _captioner = open_lecture(port, "bio")
@@ -202,6 +212,7 @@ fn main() {
   server = start_broker(port, "true")
   fill_a_hall(port)
   give_the_longest_lecture(port)
+  reassign_with_the_longest_names(port)
   turn_a_phone(port)
   retype_the_longest_passage(port)
   stop_broker(server)
