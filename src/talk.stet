@@ -13,7 +13,9 @@ pub const options: listener.Options = listener.Options {
   behind_proxy: true,  // No address has a quota, since a captioner may share hers with a full hall.
   files_per_connection: 0,
   memory_per_connection: 128 << 10,
-  limits: tasks.Limits { cpu: :per_slice(10s), memory: 64 << 20 },
+
+  // An `ASSIGN` of a whole lecture holds a copy of every word until it's done.
+  limits: tasks.Limits { cpu: :per_slice(10s), memory: 128 << 20 },
 }
 
 pub fn handle_connection(edit connection: listener.Connection, tokens: config.Tokens) {
