@@ -1,9 +1,10 @@
 // Works out what the transcript's revisions mean for one reader.
-part proofs/corrections
+part moved_words, proofs/corrections
 
 import sorted { SortedMap }
 import ./moves { Move }
 import ./transcript { Revision, Speaker, Transcript, Word, WordRange, max_fix_numbers }
+import ./wrap
 
 const max_rewritten_words = 12
 const max_passage_size = 100_000  // In bytes. That's about two hours of speech.
@@ -85,25 +86,6 @@ pub fn Corrections.shrink_gap(edit self, first: Int, end: Int) {
   if end <= gap.last { @gaps[index].first = end } else { _ = @gaps.remove(index) }
 }
 
-// Returns the number after the last that has a word from the reader's page, once the new revisions
-// have been made. That's `next_word` unless a fix has pushed some past it.
-pub fn Corrections.pushed_end(
-  self,
-  transcript: Transcript,
-  first_editable: Int,
-  next_word: Int,
-) -> Int {
-  var end = next_word
-  for index in @seen_moves..transcript.move_count() {
-    Move { range, reach } = transcript.move(index)
-    for number in max(range.first, first_editable)..min(range.last + 1, end) {
-      if not @was_skipped(number) { end = max(end, reach[number - range.first] + 1) }
-    }
-  }
-
-  end
-}
-
 // Looks at the new revisions, and returns the words to change on the reader's page, which has those
 // from `first_editable` up to `next_word`. Earlier words are left for `take_next`, and later ones
 // will be right by the time that they're laid out.
@@ -128,6 +110,14 @@ pub fn Corrections.catch_up(
   }
 
   claim @seen_count == transcript.revision_count()
+
+  // While anything is owed, the words of each move are kept together for one note.
+  claim @seen_moves == transcript.move_count()
+  claim @owes_nothing() or every index in old @seen_moves..transcript.move_count() {
+    @joins(transcript.find_move(index))
+  }
+
+  claim (old self).owes_nothing() or @keeps_joins(old self)
 
   // A word that's owed stays owed, with what the reader was last told of it.
   claim every number: Int {
@@ -175,66 +165,6 @@ pub fn Corrections.catch_up(
   edits
 }
 
-fn Corrections.find_due_words(
-  edit self,
-  transcript: Transcript,
-  first_editable: Int,
-  next_word: Int,
-) {
-  for index in @seen_count..transcript.revision_count() {
-    number = transcript.revision(index).number
-    if number >= first_editable and @recalled.has(number) and not @was_skipped(number) {
-      _ = @due.put(number, ())
-    }
-  }
-
-  // An edit in place can't show a word that has moved into a gap.
-  for index in @seen_moves..transcript.move_count() {
-    range = transcript.move(index).range
-    if @has_skipped_any(range) and @has_any(range, next_word) { _ = @due.put(range.first, ()) }
-  }
-}
-
-fn Corrections.note_moves(edit self, transcript: Transcript) {
-  for index in @seen_moves..transcript.move_count() { @join(transcript.move(index).range) }
-
-  var fixes = Set<WordRange>()
-  for index in @seen_count..transcript.revision_count() {
-    Revision { number, passage, .. } = transcript.revision(index)
-    if passage is some(range) { fixes.add(range) }
-
-    // A deletion or a change of speaker can cover a whole lecture, far more than a fix could move.
-    if passage is none and @earlier.size >= max_fix_numbers and not @due.has(number) { continue }
-    was_owed = @owed.get(number) is some(since) and since <= index
-    if not was_owed and not @earlier.has(number) { @earlier[number] = index }
-  }
-
-  // For this reader, a fix also moves a word that it puts back under another number, if they
-  // haven't yet been told that it was taken out.
-  for fix in fixes {
-    range = @with_joined_words(fix, max_fix_numbers)
-    old_texts = List.filled_by(range.last - range.first + 1, offset => {
-      copy @first_version(transcript, range.first + offset).text
-    })
-
-    if moves.find(range.first, old_texts, transcript.texts_in(range)) is some(move) {
-      @join(move.range)
-    }
-  }
-}
-
-// Widens a range to take in the words that are joined to it, up to `most` on each side.
-fn Corrections.with_joined_words(self, range: WordRange, most: Int) -> WordRange {
-  var first = range.first, last = range.last
-  while @joined.has(first) and range.first - first < most { first -= 1 }
-  while @joined.has(last + 1) and last - range.last < most { last += 1 }
-  WordRange { first, last }
-}
-
-fn Corrections.join(edit self, range: WordRange) {
-  for number in range.first + 1..=range.last { @joined.add(number) }
-}
-
 pub fn Corrections.owes_any(self) -> Bool {
   claim result == not @owes_nothing()
 
@@ -266,17 +196,29 @@ pub fn Corrections.take_next(
   }
 
   // Each call gets nearer to owing nothing.
-  claim if result is none { @owes_nothing_at(scope) } else { @owed.size < old @owed.size }
+  claim if result is none { @owes_nothing_at(scope) } else { @debt() < (old self).debt() }
 
   loop {
+    invariant @debt() <= (old self).debt()
+    invariant every number: Int { not @is_pending(number) or @agrees_at(old self, number) }
+    invariant every number: Int {
+      if (old self).owes(number) and not @owes(number) {
+        (old self).is_dealt_with(transcript, number, none)
+      }
+    }
+
     (range, correction) = try @next_passage(transcript, scope)
+    proof same_old_words(old self, self, transcript, range.first, range.last)
+    prove (old self).is_whole(range) and (old self).is_quoted(transcript, range, correction)
     Correction { was, now, interim, is_in_full } = correction
-    is_blank = was[0].text.is_empty() and now[0].text.is_empty()
+    is_blank = has_no_words(was) and has_no_words(now)
     if interim.is_empty() and (is_blank or was == now and not is_in_full) {
+      prove (old self).is_unchanged(transcript, range)
       @forget(range)
       continue
     }
 
+    prove (old self).is_reported(transcript, range, correction)
     repeat_count = @unchanged_count(range)
     @recall(range, first_editable)
     @forget(range)
@@ -294,12 +236,15 @@ pub fn Corrections.take_next(
       List<Text>()
     }
 
-    return Correction {
+    quoted = Correction {
       was: [Word { speaker, text: surround(before, was[0].text, after) }],
       now: [Word { speaker, text: surround(before, now[0].text, after) }],
       interim,
       is_in_full,
     }
+
+    prove (old self).is_reported(transcript, range, quoted)
+    return quoted
   }
 }
 
@@ -311,22 +256,46 @@ fn Corrections.next_passage(
   transcript: Transcript,
   scope: Scope?,
 ) -> (WordRange, Correction)? {
-  var first = try @first_to_correct(), end = transcript.next_number()
-  if scope is some(Scope { unfinished, has_earlier_words }) {
-    if not has_earlier_words and not @owed.has(unfinished) or first > unfinished { return none }
-    if not has_earlier_words { first = unfinished }
-    end = unfinished + 1
+  claim if result is none { @owes_nothing_at(scope) }
+  claim if result is some((range, correction)) {
+    1 <= range.first
+      and range.last < transcript.next_number()
+      and @is_whole(range)
+      and @is_quoted(transcript, range, correction)
+      and every number in range.first..=range.last { @is_pending(number) }
+      and any number in range.first..=range.last { @needs_note(number) }
   }
 
-  while @joined.has(first) { first -= 1 }
+  var start = try @first_to_correct()
+  if scope is some(Scope { unfinished, has_earlier_words }) {
+    if not has_earlier_words { start = unfinished }
+    if start > unfinished or not @needs_note(start) { return none }
+  }
+
+  var first = start
+  while @joined.has(first) {
+    invariant first <= start and every number in first + 1..=start { @joined.has(number) }
+
+    first -= 1
+  }
 
   var was = List<Word>(), now = List<Word>(), is_in_full = false
   var last = first - 1, has_same_text = true
-  for number in first..transcript.next_number() {
+  loop {
+    invariant last < first or 1 <= first and last < transcript.next_number()
+    invariant last >= first - 1 and every done in first..=last { @is_pending(done) }
+    invariant text_of(was) == @old_text(transcript, first, last)
+    invariant text_of(now) == true_text(transcript, first, last)
+    invariant voices_of(was) == @old_voices(transcript, first, last)
+    invariant voices_of(now) == true_voices(transcript, first, last)
+
+    number = last + 1
+    may_end = number > first and not @joined.has(number)
+    if may_end and (not @needs_note(number) or number > (scope?.unfinished else number)) { break }
+
     told = @old_word(transcript, number)
     word = transcript.word(number)
-    if number > first and not @joined.has(number) {
-      if number >= end or not @needs_note(number) { break }
+    if may_end {
       (old_turn, turn) = (was[was.size - 1], now[now.size - 1])
       if told.speaker != old_turn.speaker or word.speaker != turn.speaker { break }
       if transcript.interruption_before(number) is not none { break }
@@ -351,34 +320,11 @@ fn Corrections.next_passage(
     last = number
   }
 
+  prove first <= start <= last and @needs_note(start)
   range = WordRange { first, last }
   interim = @interim_texts(transcript, range, was, now)
   (range, Correction { was, now, interim, is_in_full })
 }
-
-// A number can be edited in place, scroll away and change again, all before its note. Returns the
-// runs of such numbers, as they scrolled away, that have a word which the note wouldn't quote.
-fn Corrections.interim_texts(
-  self,
-  transcript: Transcript,
-  range: WordRange,
-  was: [Word],
-  now: [Word],
-) -> List<Text> {
-  var texts = List<Text>(), last = range.first - 2
-  for number in range.first..=range.last {
-    index = @owed.get(number) else continue
-    text = transcript.revision(index).was.text
-    if @was_skipped(number) or text == @old_word(transcript, number).text { continue }
-    if text.words().all(word => has_word(was, word) or has_word(now, word)) { continue }
-    if number == last + 1 { add_words(edit texts[texts.size - 1], text) } else { texts.push(text) }
-    last = number
-  }
-
-  texts
-}
-
-fn has_word(turns: [Word], word: Str) -> Bool { turns.any(turn => turn.text.words().has(word)) }
 
 fn Corrections.first_to_correct(self) -> Int? {
   owed = @owed.first()?.key else return @due.first()?.key
@@ -387,47 +333,6 @@ fn Corrections.first_to_correct(self) -> Int? {
 
 fn Corrections.needs_note(self, number: Int) -> Bool { @owed.has(number) or @due.has(number) }
 
-fn Corrections.has_moved(self, number: Int) -> Bool {
-  @joined.has(number) or @joined.has(number + 1)
-}
-
-// Returns a word as its note has to quote it. Where words have moved, that's as it stood before
-// they did, even if it has been edited in place since, so that the old text is one that stood
-// together.
-fn Corrections.old_word(self, transcript: Transcript, number: Int) -> read Word {
-  if @has_moved(number) or @due.has(number) { return @first_version(transcript, number) }
-  transcript.revision(@owed.get(number) else return transcript.word(number)).was
-}
-
-fn Corrections.first_version(self, transcript: Transcript, number: Int) -> read Word {
-  transcript.revision(
-    @earlier.get(number) else @owed.get(number) else return transcript.word(number)
-  ).was
-}
-
-// Returns whether a move can have left the reader without this number's words, though its passage
-// reads as it did. That's so if they didn't have all of the number for good, or were shown it
-// between two changes.
-fn Corrections.may_lack(self, number: Int, has_new_text: Bool, scope: Scope?) -> Bool {
-  if not (@has_moved(number) or @due.has(number)) { return false }
-  if @was_skipped(number) { return true }
-  if @earlier.has(number) {
-    has_new_text or @owed.has(number)
-  } else {
-    has_new_text and number == scope?.unfinished
-  }
-}
-
-// Counts the words at the start of a passage that haven't changed, up to as many as would be quoted
-// before it anyway.
-fn Corrections.unchanged_count(self, range: WordRange) -> Int {
-  for count in 0..context_words {
-    if @owed.has(range.first + count) or @earlier.has(range.first + count) { return count }
-  }
-
-  context_words
-}
-
 fn Corrections.recall(edit self, range: WordRange, first_editable: Int) {
   for number in range.first..=range.last {
     if number >= first_editable or @was_skipped(number) { @recalled.add(number) }
@@ -435,7 +340,36 @@ fn Corrections.recall(edit self, range: WordRange, first_editable: Int) {
 }
 
 fn Corrections.forget(edit self, range: WordRange) {
+  proved require @is_whole(range)
+  claim every number: Int {
+    if range.first <= number <= range.last {
+      not @is_pending(number)
+    } else {
+      @agrees_at(old self, number)
+    }
+  }
+
+  claim @debt() <= (old self).debt()
+  claim if any number in range.first..=range.last { (old self).needs_note(number) } {
+    @debt() < (old self).debt()
+  }
+
   for number in range.first..range.last + 1 {
+    invariant every other: Int {
+      if range.first <= other < number {
+        not (@owed.has(other) or @due.has(other) or @joined.has(other))
+      } else {
+        @owed.get(other) == (old @owed).get(other)
+          and @due.has(other) == (old @due).has(other)
+          and @joined.has(other) == (old @joined).has(other)
+          and @earlier.get(other) == (old @earlier).get(other)
+      }
+    }
+
+    invariant @debt() <= (old self).debt()
+    invariant @debt() < (old self).debt()
+      or every done in range.first..number { not (old self).needs_note(done) }
+
     _ = @owed.remove(number)
     _ = @due.remove(number)
     @joined.swap_remove(number)
@@ -443,13 +377,17 @@ fn Corrections.forget(edit self, range: WordRange) {
   }
 }
 
-// Returns whether this word's note could quote a word that a note below it has quoted.
-pub fn Corrections.may_overlap_a_note(self, number: Int) -> Bool {
-  @has_moved(number) or @recalled.has(number)
+fn has_no_words(turns: [Word]) -> Bool {
+  claim if result { text_of(turns) == [] and voices_of(turns) == [] }
+
+  turns is [turn] and turn.text.is_empty()
 }
 
 // Only a passage that has no words has a turn with none.
 fn add_to_turns(edit turns: List<Word>, word: Word) {
+  claim text_of(turns) == with_word(text_of(old turns), word)
+  claim voices_of(turns) == voices_of(old turns) + voices_in(word)
+
   edit turn = turns.last() else return turns.push(word)
   if word.text.is_empty() { return }
   if turn.text.is_empty() or turn.speaker == word.speaker {
@@ -509,11 +447,6 @@ fn Corrections.has_any(self, range: WordRange, next_word: Int) -> Bool {
   number <= range.last and number < next_word
 }
 
-fn Corrections.has_skipped_any(self, range: WordRange) -> Bool {
-  @gaps.get(@gaps.partition_point(gap => gap.last < range.first)) is some(gap)
-    and gap.first <= range.last
-}
-
 fn Corrections.was_skipped(self, number: Int) -> Bool {
   claim result == @skips(number)
 
@@ -532,7 +465,9 @@ pub spec fn Corrections.skips_only_before(self, number: Int) -> Bool {
 
 pub spec fn Corrections.owes(self, number: Int) -> Bool { @owed.has(number) }
 
-pub spec fn Corrections.owes_nothing(self) -> Bool { @owed.entries().size == 0 and @due.is_empty() }
+pub spec fn Corrections.owes_nothing(self) -> Bool { @debt() == 0 }
+
+spec fn Corrections.debt(self) -> Int { @owed.entries().size + @due.entries().size }
 
 pub spec fn Corrections.owes_nothing_at(self, scope: Scope?) -> Bool {
   if scope is some(known) { not @owes(known.unfinished) } else { @owes_nothing() }
@@ -551,11 +486,46 @@ pub spec fn Corrections.told(self, transcript: Transcript, number: Int) -> Word?
   transcript.find_revision(try @owed.get(number))?.was
 }
 
-spec fn Corrections.told_text(self, transcript: Transcript, first: Int, last: Int) -> [u8] {
+// Whether a note may have to quote this word.
+spec fn Corrections.is_pending(self, number: Int) -> Bool {
+  @needs_note(number) or @has_moved(number)
+}
+
+spec fn Corrections.agrees_at(self, other: Corrections, number: Int) -> Bool {
+  @owed.get(number) == other.owed.get(number)
+    and @due.has(number) == other.due.has(number)
+    and @earlier.get(number) == other.earlier.get(number)
+    and @joined.has(number) == other.joined.has(number)
+    and @joined.has(number + 1) == other.joined.has(number + 1)
+}
+
+spec fn Corrections.joins(self, move: Move?) -> Bool {
+  range = move?.range else return false
+  every number in range.first + 1..=range.last { @joined.has(number) }
+}
+
+spec fn Corrections.keeps_joins(self, before: Corrections) -> Bool {
+  every number in before.joined { @joined.has(number) }
+}
+
+// Whether no word has moved into this range or out of it.
+spec fn Corrections.is_whole(self, range: WordRange) -> Bool {
+  range.first <= range.last and not @joined.has(range.first) and not @joined.has(range.last + 1)
+}
+
+// A word as it was before the changes that the reader has yet to be told of.
+spec fn Corrections.find_old_word(self, transcript: Transcript, number: Int) -> Word? {
+  if not (1 <= number < transcript.next_number()) { return none }
+  first = if @has_moved(number) or @due.has(number) { @earlier.get(number) } else { none }
+  index = (first else @owed.get(number)) else return transcript.find_word(number)
+  transcript.find_revision(index)?.was
+}
+
+spec fn Corrections.old_text(self, transcript: Transcript, first: Int, last: Int) -> [u8] {
   decreases last - first + 1
 
   if last < first { return [] }
-  with_word(@told_text(transcript, first, last - 1), @told(transcript, last))
+  with_word(@old_text(transcript, first, last - 1), @find_old_word(transcript, last))
 }
 
 spec fn true_text(transcript: Transcript, first: Int, last: Int) -> [u8] {
@@ -570,50 +540,83 @@ spec fn with_word(text: [u8], word: Word?) -> [u8] {
   if text.size == 0 or added.size == 0 { text + added.bytes } else { text + [' '] + added.bytes }
 }
 
-// Whether a correction quotes these words as the reader was told them and as they now are, and
-// names the speaker of each.
+spec fn text_of(turns: [Word]) -> [u8] {
+  last = turns.last() else return []
+  with_word(text_of(turns[..turns.size - 1]), last)
+}
+
+// Who said each letter.
+spec fn voices_in(word: Word?) -> [Speaker] {
+  known = word else return []
+  wrap.letters(known.text).map(_ => known.speaker)
+}
+
+spec fn voices_of(turns: [Word]) -> [Speaker] {
+  last = turns.last() else return []
+  voices_of(turns[..turns.size - 1]) + voices_in(last)
+}
+
+spec fn Corrections.old_voices(self, transcript: Transcript, first: Int, last: Int) -> [Speaker] {
+  decreases last - first + 1
+
+  if last < first { return [] }
+  @old_voices(transcript, first, last - 1) + voices_in(@find_old_word(transcript, last))
+}
+
+spec fn true_voices(transcript: Transcript, first: Int, last: Int) -> [Speaker] {
+  decreases last - first + 1
+
+  if last < first { return [] }
+  true_voices(transcript, first, last - 1) + voices_in(transcript.find_word(last))
+}
+
+// Whether a correction is just these words, as they were and as they now are, with the speaker of
+// each.
+spec fn Corrections.is_quoted(
+  self,
+  transcript: Transcript,
+  range: WordRange,
+  correction: Correction,
+) -> Bool {
+  WordRange { first, last } = range
+  text_of(correction.was) == @old_text(transcript, first, last)
+    and text_of(correction.now) == true_text(transcript, first, last)
+    and voices_of(correction.was) == @old_voices(transcript, first, last)
+    and voices_of(correction.now) == true_voices(transcript, first, last)
+}
+
+// The same, though it may have more of one speaker's words around them.
 spec fn Corrections.is_reported(
   self,
   transcript: Transcript,
   range: WordRange,
   correction: Correction,
 ) -> Bool {
-  text_of(correction.was).contains(@told_text(transcript, range.first, range.last))
-    and text_of(correction.now).contains(true_text(transcript, range.first, range.last))
-    and @has_speakers(transcript, range, correction)
+  WordRange { first, last } = range
+  @is_quoted(transcript, range, correction)
+    or surrounds(
+      correction.was,
+      @old_text(transcript, first, last),
+      @old_voices(transcript, first, last),
+    )
+      and surrounds(
+        correction.now,
+        true_text(transcript, first, last),
+        true_voices(transcript, first, last),
+      )
 }
 
-spec fn text_of(turns: [Word]) -> [u8] {
-  last = turns.last() else return []
-  with_word(text_of(turns[..turns.size - 1]), last)
+spec fn surrounds(turns: [Word], text: [u8], voices: [Speaker]) -> Bool {
+  turns.size == 1
+    and turns[0].text.bytes.contains(text)
+    and every voice in voices { voice == turns[0].speaker }
 }
 
-spec fn Corrections.has_speakers(
-  self,
-  transcript: Transcript,
-  range: WordRange,
-  correction: Correction,
-) -> Bool {
-  every number in range.first..=range.last {
-    is_in_its_turn(@told(transcript, number), correction.was)
-      and is_in_its_turn(transcript.find_word(number), correction.now)
-  }
-}
-
-spec fn is_in_its_turn(word: Word?, turns: [Word]) -> Bool {
-  known = word else return false
-  known.text.size == 0 or any turn in turns {
-    turn.speaker == known.speaker and turn.text.bytes.contains(known.text.bytes)
-  }
-}
-
-// Whether these words read just as the reader was told them, so there's nothing to report.
+// Whether these words read just as they did, so there's nothing to report.
 spec fn Corrections.is_unchanged(self, transcript: Transcript, range: WordRange) -> Bool {
-  text = true_text(transcript, range.first, range.last)
-  text == @told_text(transcript, range.first, range.last)
-    and (text.size == 0 or every number in range.first..=range.last {
-      @told(transcript, number)?.speaker == transcript.find_word(number)?.speaker
-    })
+  WordRange { first, last } = range
+  true_text(transcript, first, last) == @old_text(transcript, first, last)
+    and true_voices(transcript, first, last) == @old_voices(transcript, first, last)
 }
 
 // Whether a word that was owed has been dealt with, given the correction that was returned, if any.
@@ -625,6 +628,7 @@ pub spec fn Corrections.is_dealt_with(
 ) -> Bool {
   any range: WordRange {
     range.first <= number <= range.last
+      and @is_whole(range)
       and (@is_unchanged(transcript, range)
         or returned is some(correction) and @is_reported(transcript, range, correction))
   }

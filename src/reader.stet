@@ -297,12 +297,18 @@ fn Reader.apply_revisions(
   claim @screen.page.first_editable == old @screen.page.first_editable
     and @corrections.gaps == old @corrections.gaps
 
+  // A live reader moves on past each word that an edit has pushed beyond their place.
+  claim old @next_word <= @next_word <= max(old @next_word, transcript.next_number())
+  claim if @mode is :settled(_) or @recap is not none { @next_word == old @next_word }
+
   end = @corrections.pushed_end(transcript, @screen.page.first_editable, @next_word)
   edits = @corrections.catch_up(transcript, @screen.page.first_editable, @next_word)
   if edits.is_empty() { return }
 
   before = @screen.text_in_view()
   @screen.page.revise(edits)
+  prove @screen.page.first_editable < @next_word
+    and @keeps_all_before(old self, @screen.page.first_editable)
   if @mode is :live(_) { @take_pushed_words(transcript, end) }
   @screen.redraw(edit updates)
   match @mode {

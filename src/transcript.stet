@@ -100,6 +100,8 @@ pub fn Transcript.revision(self, index: Int) -> read Revision {
 pub fn Transcript.move_count(self) -> Int { @moves.size() }
 
 pub fn Transcript.move(self, index: Int) -> read Move {
+  claim @find_move(index) == result
+
   @moves.get(index) else panic("no move has that index")
 }
 
@@ -383,12 +385,14 @@ spec fn Transcript.lookup(self, number: Int) -> Entry? {
   if 1 <= number <= @words.size() { @words.get(number - 1) } else { none }
 }
 
-// These two are `word` and `revision` for claims, which need an answer for any number.
+// These are `word`, `revision` and `move` for claims, which need an answer for any number.
 pub spec fn Transcript.find_word(self, number: Int) -> Word? { @lookup(number)?.word }
 
 pub spec fn Transcript.find_revision(self, index: Int) -> Revision? {
   if 0 <= index < @revisions.size() { @revisions.get(index) } else { none }
 }
+
+pub spec fn Transcript.find_move(self, index: Int) -> Move? { @moves.get(index) }
 
 // Whether the word has stood unchanged for this long by `time`.
 pub spec fn Transcript.has_stood(
