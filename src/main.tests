@@ -291,6 +291,45 @@ test "a fix can't cover more than 2,000 numbers, and a deletion can" {
   })
 }
 
+test "a fix across a reconnection or refused words denies only the word that it took out" {
+  with_lecture(() => {
+    expect send("sam", "READ bio settled width=80 pace=1000 settle=1") == "OK"
+    expect send("cora", "SAY Take it um with") == "OK 1-4"
+    (captioner, commands, replies) = each(
+      ("again", "CAPTION bio {cora}\nSPEAKER Ann", "OK 5\nOK"),
+      ("cora", "SAY \u{7}", "ERR bad_text"),
+    )
+    expect send(captioner, "{commands}\nSAY food") == "{replies}\nOK 5-5"
+    _ = read_until("food")
+    expect send(captioner, "FIX 1-5 Take it with food\nEND") == "OK\nOK"
+    expect read_until("BYE ended") == [
+      `correction [Correction: Ann said "Take it with food", not "Take it um with food"]`,
+      "status [End of lecture]",
+      "BYE ended",
+    ]
+  })
+}
+
+test "a student who jumps just after a fix keeps the word that it pushed along" {
+  with_lecture(() => {
+    (mode, lines) = each(
+      (
+        "settled settle=1",
+        `gap [Gap: 5 words skipped] correction [Correction: Ann said "this lab please do not mix", not "this lab do not mix"]`,
+      ),
+      ("live rows=3", "speech do not mix gap [Gap: 3 words skipped]"),
+    )
+    expect send("sam", "READ bio {mode} width=20 pace=300") == "OK"
+    _ = write_bytes("cora", "SAY In this lab do not mix these two acids\n", 1ms)
+    _ = read_until("In this lab do not")
+    _ = write_bytes_until("cora", "FIX 4-6 please do not mix\n", 100ms, _ => false)
+    _ = write_bytes("cora", "END\n", 1ms)
+    expect ask("JUMP", "BYE ended")
+      .join(" ")
+      .ends_with("OK {lines} status [End of lecture] BYE ended")
+  })
+}
+
 const forty_words = List.filled_by(40, index => "w{index + 1}").join(" ")
 
 test "a student who is partway through a word hears of its new speaker before any more of it" {

@@ -47,3 +47,43 @@ test reach_of {
   "do,not,mix,it", "not ever do not mix it"   => [3, 4, 4, 4]
   "a,b,c", "c b a"                            => [3, 2, 3]
 }
+
+type Choice = Int where 0 <= it <= 3
+
+// With so few words, most are repeated.
+fn words_for(choices: [Choice]) -> List<Text> {
+  choices.map(choice => copy ["no", "do", "mix", "um"][choice])
+}
+
+test "a move's note keeps each word that's still there" (
+  before: List<Choice>,
+  after: List<Choice>,
+) {
+  if before.is_empty() or after.is_empty() { return }
+  (old_words, new_words) = (words_for(before), words_for(after))
+  new_texts = List.filled_by(old_words.size, index => {
+    new_words[min(index, new_words.size)..].first_items(
+      if index + 1 < old_words.size { 1 } else { new_words.size }
+    )
+  })
+
+  changed = List
+    .filled_by(old_words.size, index => index)
+    .filter(index => new_texts[index] != [old_words[index]])
+  Move { range, .. } = move_for(old_words.join(","), new_words.join(" ")) else {
+    // No word that left its number has turned up under another that changed.
+    for lost in changed.filter(index => not new_texts[index].has(old_words[index])) {
+      expect changed.all(
+        index => old_words[index] == old_words[lost] or not new_texts[index].has(old_words[lost])
+      )
+    }
+
+    return
+  }
+
+  expect changed.all(index => range.first <= index + 1 <= range.last)
+  quoted = new_texts[range.first - 1..range.last].flat_map(texts => texts)
+  expect old_words[range.first - 1..range.last].all(
+    word => quoted.has(word) or not new_words.has(word)
+  )
+}
