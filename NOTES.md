@@ -46,8 +46,22 @@ None.
 - A correction restarts a word's time to settle, and `END` settles the words that aren't laid out
   yet. A settled line of speech waits up to five seconds for words that would fill it.
 - A labeled correction goes ahead of the student's unread words, and doesn't wait to settle. It
-  quotes up to two neighboring words, and never quotes across an interruption. Unsent corrections to
-  one word are merged.
+  quotes up to two neighboring words, and never quotes across an interruption unless a `FIX` moved
+  words across it. Unsent corrections to one word are merged.
+- A `FIX` moves a word if one number loses it and another gains it, whatever its case and the
+  punctuation around it. So does one that takes out the later copy of a repeated word, as in
+  "no no", or that puts a word back elsewhere before the student is told that it was removed.
+- A move's note runs from the first number that changed to the last, and on to the nearest copy of
+  a repeated word that was taken out. Moves that overlap share a note, if it hasn't begun.
+- If a move changes no text but may have cost the student a word, its note only gives the passage,
+  as in `Ann said "you must never mix"`.
+- If a move's words have several speakers by the time of its note, it names each, as in
+  `Ann said "…", then Bob said "…", not "…"`. It also denies any other word that scrolled away
+  meanwhile, as in `not "…" or "…"`.
+- A word that a note has quoted gets another note if it changes, even if it's unread or is also
+  edited in place.
+- If a note has to go ahead of an older one that an edit pushed off the display, and may be about
+  the same words, it's sent again after that one.
 - A correction gives new words in full, but more than 20 old ones by their count and their ends, as
   in `Bob, not Ann, said the 300 words from "…" to "…"`.
 - If a word changes when it has partly scrolled away, its labeled correction comes next, and quotes
@@ -62,9 +76,10 @@ None.
 - A warning gives the age of the oldest unread word, and how many are unread. Deleted words count
   for neither. The next comes once the lag has doubled, or has grown by two minutes, plus the time
   that the warning takes to read.
-- `JUMP` first finishes the rows that are laid out, such as the rest of a note or of a long word. If
-  that word changes meanwhile, the jump comes after its correction and whatever follows that. For a
-  settled reader, it keeps the words that were said within the settling time, even after `END`.
+- `JUMP` first finishes the rows that are laid out, such as the rest of a note or of a long word, or
+  the words that an edit has pushed along. If that long word changes meanwhile, the jump comes after
+  its correction and whatever follows that. For a settled reader, it keeps the words that were said
+  within the settling time, even after `END`.
 - A recap that has been asked for but hasn't begun makes another `RECAP` busy, and so does one that
   a `JUMP` hasn't yet stopped. It's over once its closing note has begun.
 - A recap waits for a line whose label has been sent, as `JUMP` does.
