@@ -24,7 +24,7 @@ pub data Scope { unfinished: Int, has_earlier_words: Bool }
 
 pub type Corrections {
   pub readonly seen_count: Int,  // How many of the transcript's revisions have been looked at.
-  seen_moves: Int,
+  seen_moves: Int,  // The same, for its moves.
   pub readonly gaps: List<WordRange> = [],  // What was skipped and not yet recapped, in order.
 
   // The words that notes quote, though they were skipped, unread or still editable. A note can't be
@@ -158,7 +158,7 @@ pub fn Corrections.catch_up(
   }
 
   @find_due_words(transcript, first_editable, next_word)
-  if @owes_any() { @note_moves(transcript) }
+  if @owes_any() { @track_moves(transcript) }
 
   @seen_count = transcript.revision_count()
   @seen_moves = transcript.move_count()

@@ -42,7 +42,7 @@ fn Corrections.find_due_words(
   }
 }
 
-fn Corrections.note_moves(edit self, transcript: Transcript) {
+fn Corrections.track_moves(edit self, transcript: Transcript) {
   claim @keeps_joins(old self)
   claim every index in @seen_moves..transcript.move_count() { @joins(transcript.find_move(index)) }
 
