@@ -45,9 +45,12 @@ None.
   place, its new words get their reading time, and nothing scrolls for at least five words' time.
 - A correction restarts a word's time to settle, and `END` settles the words that aren't laid out
   yet. A settled line of speech waits up to five seconds for words that would fill it.
-- A labeled correction goes ahead of the student's unread words, and doesn't wait to settle. It
-  quotes up to two neighboring words, and never quotes across an interruption unless a `FIX` moved
-  words across it. Unsent corrections to one word are merged.
+- A labeled correction goes ahead of the student's unread words, and doesn't wait for its own words
+  to settle. But if a settled student's next line changes after its label was sent, their labeled
+  corrections wait for that line, for up to the settling time.
+- A correction quotes up to two neighboring numbers, which may hold a whole passage that a `FIX` put
+  in. It never quotes across an interruption unless a `FIX` moved words across it. Unsent
+  corrections to one word are merged.
 - A `FIX` moves a word if one number loses it and another gains it, whatever its case and the
   punctuation around it. So does one that takes out the later copy of a repeated word, as in
   "no no", or that puts a word back elsewhere before the student is told that it was removed.
