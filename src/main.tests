@@ -330,7 +330,93 @@ test "a student who jumps just after a fix keeps the word that it pushed along" 
   })
 }
 
-const forty_words = List.filled_by(40, index => "w{index + 1}").join(" ")
+fn numbered(first: Int, last: Int) -> Text {
+  List.filled_by(last - first + 1, index => "w{first + index}").join(" ")
+}
+
+// Sam's display can't be edited, and has all of what Ann has said.
+fn after_reading(speech: Str, scenario: fn()) {
+  with_lecture(() => {
+    expect send("sam", "READ bio settled width=80 pace=1000 settle=1") == "OK"
+    expect send("cora", "SAY {speech}") == "OK 1-{speech.words().count()}"
+    _ = receive("sam", 10s)
+    scenario()
+  })
+}
+
+// Returns the text of all that Sam is sent for these commands, which has to be corrections.
+fn notes_for(commands: Str) -> Text {
+  expect send("cora", commands).lines() == commands.lines().map(_ => "OK")
+  lines = receive("sam", 1m)
+  expect lines.all(line => line.words().get(2) == "correction")
+  lines.map(line => line.words().list()[3..].join(" ")).join(" ")
+}
+
+test "a fix that reorders words, or changes their case and punctuation, gets one note" {
+  (speech, command, change) = each(
+    (
+      "so add water to acid now",
+      "FIX 3-5 acid to water",
+      `"so add acid to water", not "so add water to acid"`,
+    ),
+    (
+      "we never mix these",
+      "FIX 1-3 Never, ever mix",
+      `"Never, ever mix these", not "we never mix these"`,
+    ),
+  )
+  after_reading(speech, () => {
+    expect notes_for(command) == "[Correction: Ann said {change}]"
+  })
+}
+
+test "a change of speaker after a move quotes the words as they now stand" {
+  after_reading("do not mix these", () => {
+    expect notes_for("FIX 1-3 please do not mix")
+      == `[Correction: Ann said "please do not mix these", not "do not mix these"]`
+    expect notes_for("ASSIGN 1-4 Bob")
+      == `[Correction: Bob, not Ann, said "please do not mix these"]`
+  })
+}
+
+test "a deletion's note writes out twenty words, and gives the ends of more" {
+  after_reading(numbered(1, 20), () => {
+    expect notes_for("DELETE 1-20") == "[Correction: Ann did not say \"{numbered(1, 20)}\"]"
+    expect send("cora", "SAY {numbered(21, 41)}") == "OK 21-41"
+    _ = read_until("w41")
+    expect notes_for("DELETE 21-41")
+      == `[Correction: Ann did not say the 21 words from "w21 w22 w23 w24" to "w38 w39 w40 w41"]`
+  })
+}
+
+test "two speakers' words are deleted separately, and each gets a note" {
+  after_reading("one two", () => {
+    expect send("cora", "SPEAKER Bob\nSAY three") == "OK\nOK 3-3"
+    _ = read_until("three")
+    expect send("cora", "DELETE 1-3") == "ERR mixed_speakers"
+    expect receive("sam", 1m) == []
+    expect notes_for("DELETE 1-2\nDELETE 3")
+      == `[Correction: Ann did not say "one two"] [Correction: Bob did not say "three"]`
+  })
+}
+
+test "a recap leaves out the word that an edit pushed ahead of the jump" {
+  with_lecture(() => {
+    expect send("sam", "READ bio live width=20 pace=300 rows=3") == "OK"
+    _ = write_bytes("cora", "SAY In this lab do not mix these two acids\n", 1ms)
+    _ = read_until("In this lab do not")
+    _ = write_bytes_until("cora", "FIX 4-6 please do not mix\n", 100ms, _ => false)
+    expect ask("JUMP", "skipped]") == [
+      "EDIT 2 speech In this lab please",
+      "OK",
+      "speech do not mix",
+      "gap [Gap: 3 words skipped]",
+    ]
+    expect ask("RECAP", "recap]") == ok + recap_by_ann("these two acids") + end_of_recap
+  })
+}
+
+const forty_words = numbered(1, 40)
 
 test "a student who is partway through a word hears of its new speaker before any more of it" {
   with_lecture(() => {
@@ -421,6 +507,16 @@ test "students see a gap where words were refused" {
     expect send("cora", "SAY do\nSAY not\u{200e}\nSAY mix them") == "OK 1-1\nERR bad_text\nOK 2-3"
     expect read_from_start()
       == [">> Ann:", "do", "[Gap: words may be missing]", ">> Ann:", "mix them"]
+  })
+}
+
+test "the marker for refused words stays when they're sent again" {
+  with_lecture(() => {
+    expect send("sam", "READ bio settled width=80 pace=1000 settle=1") == "OK"
+    expect send("cora", "SAY שלום\u{200F}") == "ERR bad_text"
+    expect send("cora", "SAY שלום") == "OK 1-1"
+    expect receive("sam", 10s)
+      == ["LINE 1 gap [Gap: words may be missing]", "LINE 2 speaker >> Ann:", "LINE 3 speech שלום"]
   })
 }
 
