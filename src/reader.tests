@@ -1,46 +1,6 @@
 import unicode
-import ./display { Display }
+import ./hall { Hall, live, numbered, settled }
 import ./protocol
-
-// A lecture with one reader, on a clock that the test moves.
-type Hall {
-  transcript: Transcript = Transcript(),
-  now: MonotonicTime,
-  reader: Reader,
-  display: Display,
-}
-
-fn Hall.new(profile: Profile) -> Hall {
-  now = Clock.monotonic()
-  rows = if profile.mode is :live(count) { count } else { 0 }
-  Hall { now, reader: Reader(profile, Transcript(), now), display: Display(profile.width, rows) }
-}
-
-// At this pace, a word takes a second and a label takes two.
-fn live(rows: Rows, width: Width) -> Hall { Hall(Profile { mode: :live(rows), width, pace: 60 }) }
-
-fn settled(width: Width) -> Hall { Hall(Profile { mode: :settled(3s), width, pace: 60 }) }
-
-fn words_of(text: Str) -> List<Text> { text.words().map(word => copy word) }
-
-fn Hall.say(edit self, speaker: Str, text: Str) {
-  _ = @transcript.say(speaker, words_of(text), @now)
-}
-
-// Lets time pass, waking the reader only when it asks to be. Returns all of the display's lines.
-fn Hall.after(edit self, time: Duration) -> Text {
-  end = @now + time
-  loop {
-    for update in @reader.advance(@transcript, @now) { @display.apply(update) }
-
-    idle = @reader.idle_time(@transcript, @now)
-    if idle > end - @now { break }
-    @now += idle
-  }
-
-  @now = end
-  @display.lines.map(line => line.text).join("|")
-}
 
 // ## Pacing
 
@@ -85,16 +45,6 @@ test "a settled reader waits for each word, and a line that it was sent never gr
   expect hall.after(1ms) == ">> Ann:|a cell|is"
 }
 
-// Ann says a word each second, and the display is returned a second after her last.
-fn Hall.dictate(edit self, text: Str) -> Text {
-  for word in text.words() {
-    @say("Ann", word)
-    _ = @after(1s)
-  }
-
-  @after(0s)
-}
-
 test "a settled line waits for the words that will fill it" {
   var hall = settled(8)
   expect hall.dictate("a b c d e f g h i j k") == ">> Ann:|a b c d|e f g h"
@@ -120,7 +70,7 @@ test "refused words don't hide a disconnection at the same place, or mark it twi
   var hall = live(3, 40)
   for cause in [Interruption.refused, :refused, :disconnected, :refused] {
     hall.transcript.interrupt(cause)
-    _ = hall.after(1m)
+    hall.wait(1m)
   }
 
   expect hall.notes() == ["[Gap: words may be missing]", "[Gap: captioner disconnected]"]
@@ -138,14 +88,10 @@ test "the end settles every word, and comes after them" {
 
 // ## Falling behind
 
-fn Hall.notes(self) -> List<Text> {
-  @display.lines.filter(line => line.voice is :note(_)).map(line => copy line.text)
-}
-
 test "a reader is told how far behind they are, and again as that grows" {
   var hall = live(3, 49)  // A line holds ten of these words.
   hall.say("Ann", "cell ".repeat(100))
-  _ = hall.after(10m)
+  hall.wait(10m)
   expect hall.notes() == [
     "[Behind: 22s, 80 words. JUMP to catch up]",
     "[Behind: 52s, 60 words. JUMP to catch up]",
@@ -154,7 +100,7 @@ test "a reader is told how far behind they are, and again as that grows" {
 
   // Having caught up, they're warned as early as they were the first time.
   hall.say("Ann", "cell ".repeat(30))
-  _ = hall.after(10m)
+  hall.wait(10m)
   expect hall.notes()[3..] == ["[Behind: 20s, 10 words. JUMP to catch up]"]
 }
 
@@ -168,9 +114,9 @@ test "a reader can ask how far behind they are" {
   var hall = settled(49)
   hall.say("Ann", "cell ".repeat(30))
   hall.reader.ask_position()
-  _ = hall.after(6s)
+  hall.wait(6s)
   hall.reader.ask_position()
-  _ = hall.after(10s)
+  hall.wait(10s)
   expect hall.notes() == ["[Up to date]", "[Behind: 15s, 20 words. JUMP to catch up]"]
 }
 
@@ -179,7 +125,7 @@ test "a reader can ask how far behind they are" {
 test "a jump marks the gap at once, and names the speaker again after it" {
   var hall = live(3, 24)
   hall.say("Ann", "cell ".repeat(30))
-  _ = hall.after(3s)
+  hall.wait(3s)
   hall.reader.ask_to_jump(hall.now)
   before = ">> Ann:|cell cell cell cell cell|[Gap: 25 words skipped]"
   expect hall.after(0s) == before
@@ -205,29 +151,13 @@ test "a jump with nothing to skip says so" {
 test "a settled reader's jump keeps the words that are still settling" {
   var hall = settled(24)
   hall.say("Ann", "cell ".repeat(30))
-  _ = hall.after(6s)
+  hall.wait(6s)
   hall.say("Bob", "why")
   hall.reader.ask_to_jump(hall.now)
   expect hall.after(1m) == ">> Ann:|cell cell cell cell cell|[Gap: 25 words skipped]|>> Bob:|why"
 }
 
 // ## Corrections in place
-
-fn Hall.fix(edit self, first: Int, last: Int, text: Str) {
-  @transcript.fix(WordRange { first, last }, words_of(text), @now)
-}
-
-fn Hall.assign(edit self, first: Int, last: Int, speaker: Str) {
-  @transcript.assign(WordRange { first, last }, speaker, @now)
-}
-
-fn Hall.correct(edit self, command: Str, first: Int, last: Int) {
-  match command {
-    "ASSIGN" => @assign(first, last, "Bob")
-    "DELETE" => @fix(first, last, "")
-    else => @fix(first, last, "(music)")
-  }
-}
 
 test "a shorter correction wraps the lines again, and drops one that's left over" {
   var hall = live(3, 16)
@@ -249,9 +179,9 @@ test "a longer correction doesn't scroll itself away before it can be read" {
 test "words that a correction puts on display get time to be read" {
   var hall = live(1, 99)
   hall.say("Ann", "(inaudible)")
-  _ = hall.after(10s)
+  hall.wait(10s)
   hall.fix(1, 1, "cell ".repeat(20))
-  _ = hall.after(10s)
+  hall.wait(10s)
   hall.say("Ann", "next")
   expect hall.after(9999ms).ends_with("cell")
   expect hall.after(1ms).ends_with("|next")
@@ -260,7 +190,7 @@ test "words that a correction puts on display get time to be read" {
 test "labels come and go as words on display change speaker" {
   var hall = live(9, 20)
   hall.say("Ann", "so why well")
-  _ = hall.after(5s)
+  hall.wait(5s)
   hall.assign(2, 2, "Bob")
   expect hall.after(0s) == ">> Ann:|so"
   expect hall.after(1m) == ">> Ann:|so|>> Bob:|why|>> Ann:|well"
@@ -272,7 +202,7 @@ test "a deleted word can be put back, on its own side of a note" {
   var hall = live(9, 40)
   hall.say("Ann", "no")
   hall.transcript.interrupt(:disconnected)
-  _ = hall.after(1m)
+  hall.wait(1m)
   hall.fix(1, 1, "")
   expect hall.after(0s) == "[Gap: captioner disconnected]"
   hall.fix(1, 1, "yes")
@@ -290,7 +220,7 @@ test "a label that has partly scrolled away is left whole" {
 test "a correction starts a word's time to settle again" {
   var hall = settled(20)
   hall.say("Ann", "sell")
-  _ = hall.after(2s)
+  hall.wait(2s)
   hall.fix(1, 1, "cell")
   expect hall.after(2999ms) == ""
   expect hall.after(1ms) == ">> Ann:"
@@ -305,7 +235,7 @@ test "a correction doesn't bring back words that were skipped" {
   var hall = live(9, 40)
   hall.say("Ann", "the sell")
   hall.reader.ask_to_jump(hall.now)
-  _ = hall.after(0s)
+  hall.wait(0s)
   hall.fix(2, 2, "cell")
   expect hall.after(1m) == "[Gap: 2 words skipped]"
 }
@@ -313,7 +243,7 @@ test "a correction doesn't bring back words that were skipped" {
 test "several words under one number can finish a line and run on to the next" {
   var hall = live(1, 8)
   hall.say("Ann", "so")
-  _ = hall.after(1m)
+  hall.wait(1m)
   hall.say("Ann", "acell")
   hall.fix(2, 2, "a cell")
   expect hall.after(0s) == ">> Ann:|so a"
@@ -330,7 +260,7 @@ test "words that were deleted before a reader reached them cause no delay" {
 test "a gap marker doesn't wait for a deleted word to settle" {
   var hall = settled(24)
   hall.say("Ann", "mitochondria photosynthesis")
-  _ = hall.after(4s)
+  hall.wait(4s)
   hall.say("Ann", "um")
   hall.fix(3, 3, "")
   hall.reader.ask_to_jump(hall.now)
@@ -366,7 +296,7 @@ fn after_scrolling() -> Hall {
 test "a correction to words that have scrolled away is labeled, and names their speaker" {
   var hall = after_scrolling()
   hall.fix(3, 3, "cell")
-  _ = hall.after(1m)
+  hall.wait(1m)
   hall.say("Cy", "then")
   expect hall.after(1m)
     .ends_with(`|well|[Correction: Ann said "so the cell", not "so the sell"]|>> Cy:|then`)
@@ -377,9 +307,9 @@ test "a labeled correction shows where words were added or removed" {
   hall.fix(1, 1, "")
   hall.fix(5, 5, "never breaks")
   hall.fix(6, 6, "")
-  _ = hall.after(1m)
+  hall.wait(1m)
   hall.fix(6, 6, "how")
-  _ = hall.after(1m)
+  hall.wait(1m)
   expect hall.notes() == [
     `[Correction: Ann said "the sell", not "so the sell"]`,
     `[Correction: Ann said "sell wall never breaks", not "sell wall breaks"]`,
@@ -392,7 +322,7 @@ test "a labeled correction says who really spoke" {
   var hall = after_scrolling()
   hall.assign(4, 6, "Di")
   hall.fix(6, 6, "how")
-  _ = hall.after(1m)
+  hall.wait(1m)
   expect hall.notes() == [
     `[Correction: Di, not Ann, said "wall breaks"]`,
     `[Correction: Di, not Bob, said "how", not "why"]`,
@@ -404,7 +334,7 @@ test "a correction doesn't quote words from both sides of a gap as one phrase" {
   hall.say("Ann", "you must")
   hall.transcript.interrupt(:disconnected)
   hall.say("Ann", "fix them")
-  _ = hall.after(1m)
+  hall.wait(1m)
   hall.fix(3, 3, "mix")
   expect hall.after(1m).ends_with(`|fix them|[Correction: Ann said "mix them", not "fix them"]`)
 }
@@ -423,7 +353,7 @@ fn after_a_gap() -> Hall {
 test "a fix that moves words into a reader's gap doesn't deny that they were said" {
   var hall = after_a_gap()
   hall.fix(1, 5, "do not mix")
-  _ = hall.after(1m)
+  hall.wait(1m)
   expect hall.notes()[1..] == [`[Correction: Ann said "do not mix", not "um er do not mix"]`]
 }
 
@@ -431,9 +361,9 @@ test "a skipped word is corrected only once a note has quoted it" {
   var hall = after_a_gap()
   hall.fix(1, 2, "so now")
   hall.fix(2, 3, "you must")
-  _ = hall.after(1m)
+  hall.wait(1m)
   hall.assign(1, 2, "Bob")
-  _ = hall.after(1m)
+  hall.wait(1m)
   expect hall.notes()[1..] == [
     `[Correction: Ann said "you must not mix", not "now do not mix"]`,
     `[Correction: Bob, not Ann, said "you"]`,
@@ -445,9 +375,9 @@ test "no command recalls more than 2,000 skipped words" {
   count = each(2_000, 2_001, 10_000)
   hall.say("Ann", "um ".repeat(count - 1))
   hall.reader.ask_to_jump(hall.now)
-  _ = hall.after(1m)
+  hall.wait(1m)
   hall.say("Ann", "so")
-  _ = hall.after(1m)
+  hall.wait(1m)
   command = each("ASSIGN", "DELETE", "FIX")
   if command == "FIX" and count > 2_000 {
     expect hall.correct(command, 1, count) fails :bad_range
@@ -463,7 +393,7 @@ test "a fix within two gaps that touch isn't sent" {
   for text in ["um", "er"] {
     hall.say("Ann", text)
     hall.reader.ask_to_jump(hall.now)
-    _ = hall.after(1m)
+    hall.wait(1m)
   }
 
   hall.say("Ann", "sells")
@@ -476,7 +406,7 @@ test "corrections that a reader hasn't been sent yet are merged" {
   for text in ["shell", "sell"] { hall.fix(3, 3, text) }
   for text in ["who", "how"] { hall.fix(6, 6, text) }
 
-  _ = hall.after(1m)
+  hall.wait(1m)
   expect hall.notes() == [`[Correction: Bob said "how", not "why"]`]
 }
 
@@ -488,10 +418,6 @@ test "a word that has partly scrolled away is corrected before the end" {
   hall.transcript.end()
   expect hall.after(1m)
     == `>> Ann:|mitochondrio|[Correction:|Ann said|"cell", not|"mitochondri|on"]|[End of|lecture]`
-}
-
-fn numbered(first: Int, last: Int) -> Text {
-  List.filled_by(last - first + 1, index => "w{first + index}").join(" ")
 }
 
 // Ann has said "w1 w2 w3" and so on, and it has all scrolled away.
@@ -506,9 +432,9 @@ test "a reader can still get to the present after a long passage changes speaker
   var hall = after_reading(3_000)
   hall.assign(1, 3_000, "Anne")
   hall.reader.ask_to_jump(hall.now)
-  _ = hall.after(1s)
+  hall.wait(1s)
   hall.say("Anne", "now")
-  _ = hall.after(1m)
+  hall.wait(1m)
   expect hall.display.lines.last()?.text == "now"
 
   passage = `the 3,000 words from "w1 w2 w3 w4" to "w2997 w2998 w2999 w3000"`
@@ -519,7 +445,7 @@ test "a fix within a long passage that changes speaker gets a note of its own" {
   var hall = after_reading(32)
   hall.assign(1, 32, "Bob")
   hall.fix(31, 31, "new")
-  _ = hall.after(1h)
+  hall.wait(1h)
   expect hall.notes() == [
     `[Correction: Bob, not Ann, said the 30 words from "w1 w2 w3 w4" to "w27 w28 w29 w30"]`,
     `[Correction: Bob, not Ann, said "new w32", not "w31 w32"]`,
@@ -531,7 +457,7 @@ test "a short command makes a short correction, however many words it covers" (a
   old_count = hall.notes().size
   (first, last) = (Int(a) + 1, Int(a) + 1 + 3 * Int(b))
   hall.correct(each("ASSIGN", "DELETE", "FIX"), first, last)
-  _ = hall.after(100h)
+  hall.wait(100h)
   told = hall.notes()[old_count..].join(" ").replace(`"`, " ")
   expect told.words().count() <= 40
   expect told.words().has("w{first}") and told.words().has("w{last}")
@@ -560,9 +486,9 @@ test "a sentence that's retyped with one more word gets one note, which keeps th
 test "a sentence that's retyped without moving a word gets a note for each change" {
   var hall = settled(80)
   hall.say("Ann", warning)
-  _ = hall.after(1m)
+  hall.wait(1m)
   hall.fix(1, 25, warning.replace("dilute", "mix").replace("boil", "spit"))
-  _ = hall.after(1m)
+  hall.wait(1m)
   expect hall.notes().filter(note => not note.starts_with("[Behind")) == [
     `[Correction: Ann said "when you mix", not "when you dilute"]`,
     `[Correction: Ann said "it will spit", not "it will boil"]`,
@@ -594,7 +520,7 @@ test "a fix that moves words across an interruption gets one note" {
   hall.say("Ann", first)
   hall.transcript.interrupt(each(Interruption.disconnected, Interruption.refused))
   hall.say("Ann", second)
-  _ = hall.after(1m)
+  hall.wait(1m)
   hall.fix(start, end, text)
   expect hall.rest() == "[Correction: Ann said {change}]"
 }
@@ -612,7 +538,7 @@ test "a note keeps a word that a fix has moved past the reader's place, whenever
   var hall = after_a_push(:settled(1s))
   delay: Duration? = each(some(0s), some(100ms), some(1.2s), none)
   if delay is some(time) {
-    _ = hall.after(time)
+    hall.wait(time)
     hall.reader.ask_to_jump(hall.now)
   }
 
@@ -625,7 +551,7 @@ test "a note keeps a word that a fix has moved past the reader's place, whenever
 
 test "a recap gives just what its marker counted, though a note has quoted some of it" {
   var hall = after_a_push(:settled(1s))
-  _ = hall.after(100ms)
+  hall.wait(100ms)
   hall.reader.ask_to_jump(hall.now)
   expect hall.rest().starts_with("[Gap: 5 words skipped]")
   hall.reader.ask_for_recap(:latest)
@@ -646,7 +572,7 @@ test "a fix that reaches into a gap keeps a word that's repeated there" {
   hall.say("Ann", skipped)
   hall.skip()
   hall.say("Ann", had)
-  _ = hall.after(1m)
+  hall.wait(1m)
   hall.fix(1, hall.transcript.next_number() - 1, text)
   expect hall.rest() == "[Correction: Ann said {change}]"
 }
@@ -654,7 +580,7 @@ test "a fix that reaches into a gap keeps a word that's repeated there" {
 test "a repeated word that a reader has is quoted as often as it stood" {
   var hall = settled(80)
   hall.say("Ann", "Use um no no solvents here")
-  _ = hall.after(1m)
+  hall.wait(1m)
   hall.fix(1, 6, "Use no no solvents here")
   expect hall.rest()
     == `[Correction: Ann said "Use no no solvents here", not "Use um no no solvents here"]`
@@ -663,7 +589,7 @@ test "a repeated word that a reader has is quoted as often as it stood" {
 test "a word that's said twice can be taken out with the usual note" {
   var hall = settled(80)
   hall.say("Ann", "so it is the the cell")
-  _ = hall.after(1m)
+  hall.wait(1m)
   hall.fix(4, 5, "the")
   expect hall.rest() == `[Correction: Ann said "is the", not "is the the"]`
 }
@@ -721,7 +647,7 @@ test "a word that's edited away is given in a note, if it may have moved into a 
   hall.say("Ann", "no")
   hall.skip()
   hall.say("Ann", "no")
-  _ = hall.after(1m)
+  hall.wait(1m)
   hall.fix(1, 2, "no")
   expect hall.after(1m) == `[Gap: 1 word skipped]|[Correction: Ann said "no", not "no no"]`
 }
@@ -734,14 +660,14 @@ test "a move isn't undone by an older note that had been pushed off the display"
     hall.say("Ann", "so")
   }
 
-  _ = hall.after(1m)
+  hall.wait(1m)
   hall.fix(1, 1, "two")
   hall.read_until(`not "ten"]`)
   hall.set_width(60)
   hall.fix(4, 4, numbered(1, 100))
   hall.read_until("w62")
   hall.fix(1, 4, "um two so so")
-  _ = hall.after(1h)
+  hall.wait(1h)
   notes = hall.notes().join(" ")
   (_, some(after)) = notes.cut_text(`not "ten"]`) else panic("the older note was lost")
   expect after.contains(`said "um two so so", not the 103 words`)
@@ -750,7 +676,7 @@ test "a move isn't undone by an older note that had been pushed off the display"
 test "a word that scrolls away between two edits is denied by the move's note" {
   var hall = live(1, 12)
   hall.say("Ann", "so the cell walls break")
-  _ = hall.after(1m)
+  hall.wait(1m)
   hall.fix(1, 5, "so cell walls break bends")
   expect hall.after(0s).ends_with("|break bends")
   hall.set_width(8)
@@ -764,7 +690,7 @@ test "a passage that's deleted and typed again before its note loses no word" {
   hall.say("Ann", "Take it um with")
   hall.transcript.interrupt(:disconnected)
   hall.say("Ann", "food")
-  _ = hall.after(1m)
+  hall.wait(1m)
   hall.fix(1, 5, "")
   hall.fix(1, 5, "Take it with food")
   expect hall.rest() == `[Correction: Ann said "Take it with food", not "Take it um with food"]`
@@ -772,7 +698,7 @@ test "a passage that's deleted and typed again before its note loses no word" {
 
 test "a jump doesn't skip a word that an edit has pushed past the reader's place" {
   var hall = after_a_push(:live(each(1, 3)))
-  _ = hall.after(each(0s, 100ms))
+  hall.wait(each(0s, 100ms))
   hall.reader.ask_to_jump(hall.now)
   expect hall.after(1m) == ">> Ann:|In this lab please|do not mix|[Gap: 3 words|skipped]"
 }
@@ -805,7 +731,7 @@ test "a jump doesn't wait for the words of a fix that the reader never had" {
 test "a word that an edit brings out of a gap is given again, if another puts it back" {
   var hall = live(9, 80)
   hall.say("Ann", "um")
-  _ = hall.after(1m)
+  hall.wait(1m)
   hall.say("Ann", "never")
   hall.skip()
   hall.fix(1, 2, "never")
@@ -819,7 +745,7 @@ test "a word that's moved, deleted and put back before its note isn't denied" {
   hall.say("Ann", "so um")
   hall.transcript.interrupt(:refused)
   hall.say("Ann", "er never")
-  _ = hall.after(1m)
+  hall.wait(1m)
   hall.fix(3, 4, "never")
   hall.fix(1, 3, "")
   hall.fix(1, 3, "never")
@@ -829,25 +755,6 @@ test "a word that's moved, deleted and put back before its note isn't denied" {
 // ## Words that change partway through
 
 const all_forty = `the 40 words from "w1 w2 w3 w4" to "w37 w38 w39 w40"`
-
-fn Hall.read_until(edit self, text: Str) {
-  for _ in 0..1_000 {
-    if @after(100ms).ends_with(text) { return }
-  }
-
-  panic("that line never came")
-}
-
-// Returns all that comes after the lines that the display has now, without their breaks, and
-// without any warnings.
-fn Hall.rest(edit self) -> Text {
-  count = @display.lines.size
-  _ = @after(1h)
-  @display.lines[count..]
-    .filter(line => line.voice != :note(:status))
-    .map(line => copy line.text)
-    .join(" ")
-}
 
 // Ann's first word has become forty, and the reader has just been sent those up to `last`.
 fn partway(mode: Mode, last: Str) -> Hall {
@@ -887,7 +794,7 @@ test "the rest of a word that's fixed or deleted is never sent" {
 test "a word that's changed back before its next line is due goes on as it was" {
   var hall = partway(:settled(1s), "w7")
   hall.correct(each("ASSIGN", "DELETE", "FIX"), 1, 1)
-  _ = hall.after(1s)
+  hall.wait(1s)
   hall.assign(1, 1, "Ann")
   hall.fix(1, 1, numbered(1, 40))
   expect hall.rest() == numbered(8, 40)
@@ -909,7 +816,7 @@ test "a note that has begun is finished, though its word changes again" {
 test "a jump doesn't finish a word as it was before it changed" {
   var hall = partway(:settled(1s), "w7")
   hall.say("Cy", "so why")
-  _ = hall.after(2s)
+  hall.wait(2s)
   hall.reader.ask_to_jump(hall.now)
   (command, change) = each(
     ("ASSIGN", "Bob, not Ann, said {all_forty}] >> Bob: {numbered(8, 40)}"),
@@ -955,27 +862,20 @@ test "corrections to one word stay in order, when a later word has pushed one of
   hall.say("Bob", "ten")
   for speaker in ["Cy", "Di", "Ann"] { hall.say(speaker, "so") }
 
-  _ = hall.after(1m)
+  hall.wait(1m)
   hall.fix(1, 1, "two")
   hall.read_until(`|>> Ann:|so|[Correction: Bob said "two", not "ten"]`)
   hall.fix(4, 4, numbered(1, 100))
   hall.read_until("w62")
   hall.fix(1, 1, "six")
   hall.fix(4, 4, "no")
-  _ = hall.after(1h)
+  hall.wait(1h)
   expect hall.notes()[0].starts_with(`[Correction: Ann said "no", not the 100 words`)
   expect hall.notes()[2..]
     == [`[Correction: Bob said "two", not "ten"]`, `[Correction: Bob said "six", not "two"]`]
 }
 
 // ## Recaps
-
-// Skips all that has been said, and waits until the marker has been read.
-fn Hall.skip(edit self) {
-  @now += 5s
-  @reader.ask_to_jump(@now)
-  _ = @after(20s)
-}
 
 // Ann has said "so", forty words under one number and "then", and a recap has got as far as "w6".
 fn partway_in_a_recap() -> Hall {
@@ -1002,7 +902,7 @@ test "a word that changes when it's partly recapped is broken off" {
 test "a partly recapped word that's changed back goes on as it was" {
   var hall = partway_in_a_recap()
   hall.correct(each("ASSIGN", "DELETE", "FIX"), 2, 2)
-  _ = hall.after(1s)
+  hall.wait(1s)
   hall.assign(2, 2, "Ann")
   hall.fix(2, 2, numbered(1, 40))
   expect hall.rest() == "{numbered(7, 40)} then"
@@ -1067,13 +967,6 @@ test "the end of the lecture settles a recap's words" {
   hall.fix(1, 1, "x")
   hall.transcript.end()
   expect hall.after(3s).ends_with("(earlier):|x b c")
-}
-
-// Returns what comes after the lines that the display has now, with their breaks.
-fn Hall.next_lines(edit self) -> Text {
-  count = @display.lines.size
-  _ = @after(1h)
-  @display.lines[count..].map(line => line.text).join("|")
 }
 
 // The reader has skipped "a b", and then "c d e".
@@ -1245,7 +1138,7 @@ fn check_recap_of(text: Str, width: Width) {
   var reading = settled(width), recapping = settled(width)
   _ = reading.transcript.say("Ann", words, reading.now)
   _ = recapping.transcript.say("Ann", words, recapping.now)
-  _ = reading.after(100h)
+  reading.wait(100h)
   recapping.skip()
   recapping.reader.ask_for_recap(:latest)
   expect recapping.after(100h).replace("|", " ").ends_with("[End of recap]")
@@ -1298,15 +1191,10 @@ test "a new width neither shortens nor restarts a line's reading time" {
   var hall = Hall(Profile { mode: each(Mode.live(3), Mode.settled(1s)), width: 20, pace: 120 })
   hall.say("Ann", numbered(1, 16))
   hall.read_until("w7")
-  _ = hall.after(1s)
+  hall.wait(1s)
   hall.set_width(12)
   expect hall.after(2499ms).ends_with("w7")
   expect hall.after(1ms).ends_with("w7|w8 w9 w10")
-}
-
-fn Hall.set_width(edit self, width: Width) {
-  @reader.set_width(width)
-  @display.width = width
 }
 
 test "a settled line that's waiting to be filled is sent at the new width" {
@@ -1319,7 +1207,7 @@ test "a settled line that's waiting to be filled is sent at the new width" {
 test "a new width doesn't change when a word settles" {
   var hall = settled(20)
   hall.say("Ann", "a cell")
-  _ = hall.after(1s)
+  hall.wait(1s)
   hall.set_width(8)
   expect hall.after(1999ms) == ""
   expect hall.after(1ms) == ">> Ann:"
@@ -1328,7 +1216,7 @@ test "a new width doesn't change when a word settles" {
 test "a line from before a new width is corrected in place, if it fits" {
   var hall = live(3, 20)
   hall.say("Ann", "every sell has a membrane")
-  _ = hall.after(1m)
+  hall.wait(1m)
   hall.set_width(each(16, 40))
   hall.fix(2, 2, "cell")
   hall.say("Ann", "too")
@@ -1338,7 +1226,7 @@ test "a line from before a new width is corrected in place, if it fits" {
 test "a line that's now too wide gets a labeled correction, and those below it don't" {
   var hall = live(3, 20)
   hall.say("Ann", "every sell has a membrain")
-  _ = hall.after(1m)
+  hall.wait(1m)
   hall.set_width(15)
   hall.fix(5, 5, "membrane")
   expect hall.after(1m) == ">> Ann:|every sell has a|membrane"
@@ -1349,9 +1237,9 @@ test "a line that's now too wide gets a labeled correction, and those below it d
 test "a correction's words get their time, while a line that's now too wide is being reread" {
   var hall = live(3, 40)
   hall.say("Ann", "{"word ".repeat(8)}sell")
-  _ = hall.after(1m)
+  hall.wait(1m)
   hall.fix(1, 8, "aaaa bbbb cccc dddd eeee ffff gggg hhhh")
-  _ = hall.after(0s)
+  hall.wait(0s)
   hall.set_width(20)
   hall.fix(9, 9, "cell")
   hall.say("Bob", "why")
@@ -1362,7 +1250,7 @@ test "a correction's words get their time, while a line that's now too wide is b
 test "a correction that a reader hasn't yet seen survives a new width" {
   var hall = live(3, 20)
   hall.say("Ann", "every sell has a")
-  _ = hall.after(1m)
+  hall.wait(1m)
   hall.assign(1, 4, "Bob")
   hall.set_width(15)
   expect hall.rest() == `[Correction: Bob, not Ann, said "every sell has a"]`
