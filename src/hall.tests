@@ -29,15 +29,17 @@ fn joining(profile: Profile, transcript: Transcript, now: MonotonicTime) -> Hall
 }
 
 // At this pace, a word takes a second and a label takes two.
-pub fn live(rows: Rows, width: Width) -> Hall { Hall(Profile { mode: :live(rows), width, pace: 60 }) }
+pub fn live(rows: Rows, width: Width) -> Hall {
+  Hall(Profile { mode: :live(rows), width, pace: 60 })
+}
 
 pub fn settled(width: Width) -> Hall { Hall(Profile { mode: :settled(3s), width, pace: 60 }) }
 
 // ## The clock
 
-// Moves the clock on to the reader's next turn, and returns its updates for the caller to put on the
-// display. The reader is woken as a wait begins, and then only when it asks to be. Returns none once
-// the clock has reached `end`.
+// Moves the clock on to the reader's next turn, and returns its updates for the caller to put on
+// the display. The reader is woken as a wait begins, and then only when it asks to be. Returns none
+// once the clock has reached `end`.
 pub fn Hall.next_turn(edit self, end: MonotonicTime) -> List<Update>? {
   if @idle_time > end - @now {
     @now = end

@@ -5,12 +5,13 @@
 // padding and a full stop. So it can be recognized however it was wrapped or cut.
 import random
 import unicode
-import ./display { Display }
+import ./hall { Hall }
 import ./pace { Pace }
 import ./page { Line }
-import ./reader { Mode, Profile, Reader }
+import ./reader { Mode, Profile }
 import ./recap { Extent }
-import ./transcript { Transcript, WordRange }
+import ./screen { Update }
+import ./transcript { WordRange }
 import ./wrap { Width }
 
 const names: List<Text> = ["Ann", "Bob", "Professor Okafor"]
@@ -56,15 +57,13 @@ data Scene {
 data SeenFix { words: List<Text>, note_count: Int }
 
 type Play {
+  hall: Hall,
   said: List<Said> = [],
   interruptions: Set<Int> = Set(),  // The next word's number, each time that the captioner left.
   has_ended: Bool = false,
   serial: Int = 0,
-  transcript: Transcript = Transcript(),
   profile: Profile,
-  reader: Reader,
   settle_time: Duration,
-  display: Display,
   scenes: List<Scene> = [],             // One for each note but the corrections.
   shown: Map<Int, List<Text>> = Map(),  // Each number's words, when any were last shown as speech.
   seen_fixes: List<SeenFix> = [],
@@ -76,67 +75,60 @@ type Play {
   kept_count: Int = 0,  // How many came before the last change of width, until a correction.
   has_new_correction: Bool = false,  // Whether one has been made since the reader's last turn.
   had_wide_line: Bool = false,  // Whether a change of width has left a line too wide.
-  now: MonotonicTime,
   next_line_at: MonotonicTime,  // The earliest time that the student's pace allows.
 }
 
 fn Play.new(mode: Mode, width: Int) -> Play {
-  now = Clock.monotonic()
   profile = Profile { mode, width, pace: 120 }
+  hall = Hall(profile)
   Play {
+    hall,
     profile,
-    reader: Reader(profile, Transcript(), now),
     settle_time: if mode is :settled(after) { after } else { 0s },
-    display: display_for(profile),
-    now,
-    next_line_at: now,
+    next_line_at: hall.now,
   }
-}
-
-fn display_for(profile: Profile) -> Display {
-  Display(profile.width, if profile.mode is :live(rows) { rows } else { 0 })
 }
 
 fn Play.run(edit self, step: Step) {
   match step {
     :say(speaker, extra, padding) => for _ in 0..=extra {
       words: List<Text> = [@new_word(@said.size + 1, padding)]
-      said = Said { speaker: names[speaker % 3], words, said_at: @now, changed_at: @now }
-      _ = @transcript.say(said.speaker, said.words, @now)
+      said = Said { speaker: names[speaker % 3], words, said_at: @hall.now, changed_at: @hall.now }
+      _ = @hall.transcript.say(said.speaker, said.words, @hall.now)
       @said.push(said)
     }
     :fix(back, extra, count, padding) => @fix(@range(back, extra) else return, count, padding)
     :assign(back, extra, speaker) => {
       range = @range(back, extra) else return
-      @transcript.assign(range, names[speaker % 3], @now)
+      @hall.transcript.assign(range, names[speaker % 3], @hall.now)
       for number in range.first..=range.last {
         @correct(number, Said { ..@said[number - 1], speaker: names[speaker % 3] })
       }
     }
     :wait(seconds) => @wait(Duration.from_seconds(seconds * seconds))
     :jump => {
-      @reader.ask_to_jump(@now)
-      @next_line_at = @now
+      @hall.reader.ask_to_jump(@hall.now)
+      @next_line_at = @hall.now
       @asked = none
     }
-    :ask_position => @reader.ask_position()
+    :ask_position => @hall.reader.ask_position()
     :recap(extent) => if @asked is none and @recapping is none {
-      @reader.ask_for_recap(extent)
+      @hall.reader.ask_for_recap(extent)
       @asked = extent
     } else {
-      expect @reader.ask_for_recap(extent) fails :busy
+      expect @hall.reader.ask_for_recap(extent) fails :busy
     }
     :recap_later => {
-      @reader.ask_for_recap_later()
+      @hall.reader.ask_for_recap_later()
       @wants_recap_later = true
     }
     :interrupt => {
-      @transcript.interrupt(:disconnected)
+      @hall.transcript.interrupt(:disconnected)
       @interruptions.add(@said.size + 1)
     }
     :change_pace(choice) => {
       @profile.pace = paces[choice]
-      @reader.pace = paces[choice]
+      @hall.reader.pace = paces[choice]
     }
     :change_width(choice) => @change_width(widths[choice])
     :rejoin(back) => {
@@ -147,19 +139,18 @@ fn Play.run(edit self, step: Step) {
 }
 
 fn Play.change_width(edit self, width: Width) {
-  if width != @profile.width { @kept_count = @display.lines.size }
-  if @display.lines.any(line => unicode.display_width(line.text) > width) { @had_wide_line = true }
+  if width != @profile.width { @kept_count = @hall.display.lines.size }
+  if @hall.display.lines.any(line => unicode.display_width(line.text) > width) {
+    @had_wide_line = true
+  }
 
   @profile.width = width
-  @display.width = width
-  @reader.set_width(width)
+  @hall.set_width(width)
 }
 
-// The student starts again with a blank display, as one who joins late does.
 fn Play.join(edit self, back: Duration?) {
   @profile.back = back
-  @reader = Reader(@profile, @transcript, @now)
-  @display = display_for(@profile)
+  @hall.rejoin(@profile)
   @scenes.clear()
   @seen_fixes.clear()
   @last_begun = 0
@@ -169,11 +160,11 @@ fn Play.join(edit self, back: Duration?) {
   @final_count = 0
   @kept_count = 0
   @had_wide_line = false
-  @next_line_at = @now
+  @next_line_at = @hall.now
   @wait(0s)
 
   // If they missed any words, their first line is the marker.
-  start = @now - @settle_time - (back else return)
+  start = @hall.now - @settle_time - (back else return)
   if @said.any(said => said.said_at <= start and not said.words.is_empty()) {
     @scenes[0].present = start
     @scenes[0].needs_marker = true
@@ -199,16 +190,16 @@ fn Play.fix(edit self, range: WordRange, count: Few, padding: Few) {
 
   passage = copy @said[range.first - 1..range.last]
   if passage.any(said => said.speaker != passage[0].speaker) {
-    expect @transcript.fix(range, words, @now) fails :mixed_speakers
+    expect @hall.transcript.fix(range, words, @hall.now) fails :mixed_speakers
     return
   }
 
-  shown = squeeze(@display.lines.filter(is_speech).map(line => copy line.text).join(""))
+  shown = squeeze(@hall.display.lines.filter(is_speech).map(line => copy line.text).join(""))
   if passage.any(said => said.words.any(word => shown.contains(word))) {
     @seen_fixes.push(SeenFix { words, note_count: @scenes.size })
   }
 
-  @transcript.fix(range, words, @now)
+  @hall.transcript.fix(range, words, @hall.now)
   for number in range.first..=range.last {
     share = words.filter(word => place_of(word).0 == number)
     @correct(number, Said { ..@said[number - 1], words: share })
@@ -217,39 +208,32 @@ fn Play.fix(edit self, range: WordRange, count: Few, padding: Few) {
 
 fn Play.correct(edit self, number: Int, take said: Said) {
   if said == @said[number - 1] { return }
-  @said[number - 1] = Said { ..said, changed_at: @now }
+  @said[number - 1] = Said { ..said, changed_at: @hall.now }
   @has_new_correction = true
 }
 
 fn Play.wait(edit self, time: Duration) {
-  end = @now + time
-  loop {
-    @take_turn()
-    idle = @reader.idle_time(@transcript, @now)
-    if idle > end - @now { break }
-    @now += idle
-  }
-
-  @now = end
+  end = @hall.now + time
+  while @hall.next_turn(end) is some(updates) { @watch_turn(updates) }
 }
 
-fn Play.take_turn(edit self) {
+fn Play.watch_turn(edit self, updates: [Update]) {
   if replace(edit @has_new_correction, false) { @kept_count = 0 }
 
   var seen = @words_in_view()
-  for update in @reader.advance(@transcript, @now) {
+  for update in updates {
     if update is :line(_, line) {
       @read_edits(seen)
-      @display.apply(update)
+      @hall.display.apply(update)
       @watch(line)
-      @watch_speech(@display.lines.size - 1, Set())
+      @watch_speech(@hall.display.lines.size - 1, Set())
       seen = @words_in_view()
     } else {
       if update is :change(number, _) | :drop(number) {
         expect number > max(@final_count, @kept_count)
       }
 
-      @display.apply(update)
+      @hall.display.apply(update)
       if update is :change(number, _) { @watch_speech(number - 1, seen) }
     }
   }
@@ -258,7 +242,7 @@ fn Play.take_turn(edit self) {
 }
 
 fn Play.words_in_view(self) -> Set<Text> {
-  text = @display.lines[@display.scrolled_count..].map(line => line.text).join(" ")
+  text = @hall.display.lines[@hall.display.scrolled_count..].map(line => line.text).join(" ")
   Set.of(text.words().map(word => copy word))
 }
 
@@ -268,8 +252,8 @@ fn Play.read_edits(edit self, seen: Set<Text>) {
   if in_view == seen { return }
 
   @next_line_at = min(
-    max(@next_line_at, @now) + @time_for(in_view.difference(seen).keys().join(" ")),
-    @now + @time_for(in_view.keys().join(" ")),
+    max(@next_line_at, @hall.now) + @time_for(in_view.difference(seen).keys().join(" ")),
+    @hall.now + @time_for(in_view.keys().join(" ")),
   )
 }
 
@@ -278,19 +262,22 @@ fn Play.time_for(self, text: Str) -> Duration {
 }
 
 fn Play.watch(edit self, line: Line) {
-  expect @now >= @next_line_at
-  @next_line_at = @now + @time_for(line.text)
+  expect @hall.now >= @next_line_at
+  @next_line_at = @hall.now + @time_for(line.text)
 
   if @settle_time > 0s and speaker_of(line) is some(speaker) { @watch_settled(speaker, line.text) }
 
-  count = @display.lines.size
-  is_closing = @final_count == count - 1 > 0 and not @display.lines[count - 2].text.ends_with("]")
+  count = @hall.display.lines.size
+  is_closing =
+    @final_count == count - 1 > 0 and not @hall.display.lines[count - 2].text.ends_with("]")
   if @recapping is not none or is_closing or line.text.starts_with("[Recap") {
     @final_count = count
   }
 
   // A correction in place can push a note off the display, and then it's sent a second time.
-  if needs_scene(line) and @display.lines.count(needs_scene) > @scenes.size { @add_scene(line) }
+  if needs_scene(line) and @hall.display.lines.count(needs_scene) > @scenes.size {
+    @add_scene(line)
+  }
 }
 
 fn Play.add_scene(edit self, line: Line) {
@@ -302,10 +289,10 @@ fn Play.add_scene(edit self, line: Line) {
 
   @scenes.push(Scene {
     said: @said,
-    now: @now,
-    present: @now - @settle_time,
+    now: @hall.now,
+    present: @hall.now - @settle_time,
     recapping: @recapping,
-    gaps: @reader.corrections.gaps,
+    gaps: @hall.reader.corrections.gaps,
   })
 
   if line.text.starts_with("[Nothing") { expect @asked.take() is not none }
@@ -316,10 +303,10 @@ fn Play.add_scene(edit self, line: Line) {
 
 // Whatever speech a line brings into view is true at that moment, down to the last part of a word.
 fn Play.watch_speech(edit self, index: Int, seen: Set<Text>) {
-  line = copy @display.lines[index]
+  line = copy @hall.display.lines[index]
   speaker = speaker_of(line) else return
   for part in line.text.words() {
-    so_far = with_earlier_parts(part, @display.lines[..index])
+    so_far = with_earlier_parts(part, @hall.display.lines[..index])
     number = number_in(so_far.cut('x').0)
     said = @said[number - 1]
     is_current = said.words.any(word => word.starts_with(so_far))
@@ -347,7 +334,7 @@ fn Play.watch_settled(edit self, speaker: Str, text: Str) {
     @last_begun = number_in(digits)
     said = @said[@last_begun - 1]
     expect said.speaker == speaker and said.words[0].starts_with(part)
-    expect @has_ended or @now - said.changed_at >= @settle_time
+    expect @has_ended or @hall.now - said.changed_at >= @settle_time
   }
 }
 
@@ -648,17 +635,17 @@ fn check_lecture(steps: [Step], mode: Mode, width: Int) {
   for step in steps { play.run(step) }
 
   check_after_silence(play)
-  play.transcript.end()
+  play.hall.transcript.end()
   play.has_ended = true
   play.wait(100h)
-  expect play.reader.has_finished()
+  expect play.hall.reader.has_finished()
   check_student(play)
 }
 
 // Everything arrives in a silence, and doesn't need the end of the lecture to bring it.
 fn check_after_silence(take play: Play) {
   play.wait(100h)
-  expect not play.reader.has_finished()
+  expect not play.hall.reader.has_finished()
   check_student(play)
 }
 
@@ -669,7 +656,7 @@ fn check_student(play: Play) {
     shown: play.shown,
   }
 
-  student.read(play.display.lines)
+  student.read(play.hall.display.lines)
   expect not student.awaits_more() and student.open_gap is none and play.asked is none
   student.reach(play.said.size + 1)
 
@@ -696,7 +683,7 @@ fn check_student(play: Play) {
 
   // What a display can still edit is corrected in place, unless a recap has closed it.
   // A line that's too wide can't be edited.
-  if play.display.scrolled_count == 0 and play.final_count == 0 and not play.had_wide_line {
+  if play.hall.display.scrolled_count == 0 and play.final_count == 0 and not play.had_wide_line {
     expect student.quoted.all(number => student.is_in_gap(number))
   }
 }

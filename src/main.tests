@@ -1,6 +1,7 @@
 // These tests run the real main on a simulated network and clock.
 import tasks
 import server/scenarios { checkpoint, send_sigterm, wait, write_bytes, write_bytes_until }
+import ./hall { numbered }
 import ./wrap
 
 with scenarios
@@ -328,10 +329,6 @@ test "a student who jumps just after a fix keeps the word that it pushed along" 
       .join(" ")
       .ends_with("OK {lines} status [End of lecture] BYE ended")
   })
-}
-
-fn numbered(first: Int, last: Int) -> Text {
-  List.filled_by(last - first + 1, index => "w{first + index}").join(" ")
 }
 
 // Sam's display can't be edited, and has all of what Ann has said.

@@ -3,9 +3,9 @@
 //
 // Every word is unique, and looks like `x12ww.`, so it can be recognized however it was cut.
 import random
-import ./display { Display }
-import ./reader { Mode, Profile, Reader }
-import ./transcript { Speaker, Transcript, Word, WordRange }
+import ./hall { Hall }
+import ./reader { Mode, Profile }
+import ./transcript { Speaker, Word, WordRange }
 
 const names: List<Text> = ["Ann", "Bob", "Cy"]
 const max_words = 18  // With so few, a note seldom has to shorten its old text.
@@ -15,10 +15,7 @@ data Version { words: List<Word>, later: List<Text> = [] }
 
 type Play {
   rng: random.Rng,
-  now: MonotonicTime,
-  transcript: Transcript = Transcript(),
-  reader: Reader,
-  display: Display,
+  hall: Hall,
   is_live: Bool,
   speaker: Text = "Ann",
   serial: Int = 0,
@@ -30,14 +27,10 @@ type Play {
 }
 
 fn Play.new(seed: u64, mode: Mode, width: Int) -> Play {
-  now = Clock.monotonic()
-  rows = if mode is :live(count) { count } else { 0 }
   Play {
     rng: random.new(seed),
-    now,
-    reader: Reader(Profile { mode, width, pace: 300 }, Transcript(), now),
-    display: Display(width, rows),
-    is_live: rows > 0,
+    hall: Hall(Profile { mode, width, pace: 300 }),
+    is_live: mode is :live(_),
   }
 }
 
@@ -47,11 +40,13 @@ fn Play.step(edit self) {
     4..=10 => @retype()
     11 => if @undo is some((range, words)) { @fix(range, words) }
     12 => if @range(3) is some(range) { @fix(range, []) }
-    13 => if @range(6) is some(range) { @transcript.assign(range, names[@rng.below(3)], @now) }
-    14 => @transcript.interrupt(:disconnected)
-    15..=16 => @reader.ask_to_jump(@now)
-    17 => @reader.ask_for_recap(:latest) catch _ {}
-    18 => if @rng.below(3) == 0 { @set_width(8 + 7 * @rng.below(4)) }
+    13 => if @range(6) is some(range) {
+      @hall.transcript.assign(range, names[@rng.below(3)], @hall.now)
+    }
+    14 => @hall.transcript.interrupt(:disconnected)
+    15..=16 => @hall.reader.ask_to_jump(@hall.now)
+    17 => @hall.reader.ask_for_recap(:latest) catch _ {}
+    18 => if @rng.below(3) == 0 { @hall.set_width(8 + 7 * @rng.below(4)) }
     else => @wait(Duration.from_ms(100 << @rng.below(9)))
   }
 
@@ -59,12 +54,9 @@ fn Play.step(edit self) {
   if @rng.below(3) > 0 { @wait(0s) }
 }
 
-fn Play.set_width(edit self, width: Int) {
-  @reader.set_width(width)
-  @display.width = width
+fn Play.word_count(self) -> Int {
+  @hall.transcript.count_words(1, @hall.transcript.next_number())
 }
-
-fn Play.word_count(self) -> Int { @transcript.count_words(1, @transcript.next_number()) }
 
 fn Play.new_words(edit self, most: Int) -> List<Text> {
   var words = List<Text>()
@@ -79,12 +71,12 @@ fn Play.new_words(edit self, most: Int) -> List<Text> {
 fn Play.say(edit self) {
   if @rng.below(5) == 0 { @speaker = names[@rng.below(3)] }
   words = @new_words(8)
-  _ = @transcript.say(@speaker, words, @now)
+  _ = @hall.transcript.say(@speaker, words, @hall.now)
   for edit version in @versions { version.later.extend(words) }
 }
 
 fn Play.range(edit self, most: Int) -> WordRange? {
-  count = @transcript.next_number() - 1
+  count = @hall.transcript.next_number() - 1
   if count == 0 { return none }
   first = 1 + @rng.below(count)
   WordRange { first, last: min(first + @rng.below(most), count) }
@@ -93,7 +85,7 @@ fn Play.range(edit self, most: Int) -> WordRange? {
 fn Play.words_in(self, range: WordRange) -> List<Text> {
   var words = List<Text>()
   for number in range.first..=range.last {
-    for word in @transcript.word(number).text.words() { words.push(word) }
+    for word in @hall.transcript.word(number).text.words() { words.push(word) }
   }
 
   words
@@ -112,7 +104,7 @@ fn Play.retype(edit self) {
     words.swap(@rng.below(words.size), @rng.below(words.size))
   }
 
-  if @rng.below(4) == 0 { @transcript.assign(range, @speaker, @now) }
+  if @rng.below(4) == 0 { @hall.transcript.assign(range, @speaker, @hall.now) }
   @add_version()
   @fix(range, words)
 }
@@ -120,7 +112,7 @@ fn Play.retype(edit self) {
 fn Play.fix(edit self, range: WordRange, words: [Text]) {
   before = @words_in(range)
   if @word_count() - before.size + words.size > max_words { return }
-  @transcript.fix(range, words, @now) catch :mixed_speakers { return }
+  @hall.transcript.fix(range, words, @hall.now) catch :mixed_speakers { return }
   @undo = (range, before)
   @removed.extend(before.filter(word => not words.has(word)))
 }
@@ -129,8 +121,8 @@ fn Play.latest(self) -> read Version { @versions[@versions.size - 1] }
 
 fn Play.add_version(edit self) {
   var words = List<Word>()
-  for number in 1..@transcript.next_number() {
-    Word { speaker, text: all } = @transcript.word(number)
+  for number in 1..@hall.transcript.next_number() {
+    Word { speaker, text: all } = @hall.transcript.word(number)
     for text in all.words() { words.push(Word { speaker, text }) }
   }
 
@@ -138,22 +130,16 @@ fn Play.add_version(edit self) {
 }
 
 fn Play.wait(edit self, time: Duration) {
-  end = @now + time
-  loop {
-    for update in @reader.advance(@transcript, @now) {
-      @display.apply(update)
+  end = @hall.now + time
+  while @hall.next_turn(end) is some(updates) {
+    for update in updates {
+      @hall.display.apply(update)
       if update is :line(number, line) | :change(number, line) {
         @sent_at[number] = @versions.size - 1
         if line.voice is :speech(_) { @shown.extend(line.text.words().map(word => copy word)) }
       }
     }
-
-    idle = @reader.idle_time(@transcript, @now)
-    if idle > end - @now { break }
-    @now += idle
   }
-
-  @now = end
 }
 
 // ## The student
@@ -217,7 +203,7 @@ fn Play.stood_together(self, texts: [Text]) -> Bool {
 // Returns who the student believes said each word, once they've read all of their display.
 fn Play.read_display(self) -> Map<Text, Speaker> {
   var beliefs = Map<Text, Speaker>(), word = "", note_text = "", note_start = 0
-  for index, line in @display.lines {
+  for index, line in @hall.display.lines {
     match line.voice {
       :speech(speaker) | :note(:recap(speaker)) => for part in line.text.words() {
         word = if part.starts_with("x") { copy part } else { word + part }
@@ -260,10 +246,10 @@ fn check_lecture(seed: u64, mode: Mode, width: Int) {
   }
 
   // Once they've recapped their gaps, the student has just what was said, and by whom.
-  play.reader.ask_for_recap_later()
-  play.transcript.end()
+  play.hall.reader.ask_for_recap_later()
+  play.hall.transcript.end()
   play.wait(1h)
-  expect play.reader.has_finished()
+  expect play.hall.reader.has_finished()
   said = play.latest().words
   expect play.read_display() == Map.of(said, word => (copy word.text, copy word.speaker))
 }
