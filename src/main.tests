@@ -1,7 +1,10 @@
 // These tests run the real main on a simulated network and clock.
 import tasks
 import server/scenarios { checkpoint, send_sigterm, wait, write_bytes, write_bytes_until }
+import ./display { Display }
 import ./hall { numbered }
+import ./page { Line, Voice }
+import ./screen { Update }
 import ./wrap
 
 with scenarios
@@ -631,25 +634,25 @@ test "a student who has stopped reading doesn't hold up a shutdown" {
   })
 }
 
-// Returns the kind and the text of each line that a display has after these messages.
-fn display_after(messages: [Text]) -> List<(Text, Text)> {
-  var lines = List<(Text, Text)>()
-  for message in messages {
-    fields = message.words().list()
-    match fields {
-      ["LINE", number, kind, ..] => {
-        expect number.to_int() == lines.size + 1
-        lines.push((kind, fields[3..].join(" ")))
-      }
-      ["EDIT", number, kind, ..] => {
-        lines[(number.to_int() else panic("no number")) - 1] = (kind, fields[3..].join(" "))
-      }
-      ["DROP", _] => _ = lines.pop()
-      else => expect message == "OK"
-    }
-  }
+// A message doesn't say whose line it is, so every speaker here is "Someone".
+table voice_of(kind: Str) -> Voice {
+  "speaker"    => :label("Someone")
+  "speech"     => :speech("Someone")
+  "recap"      => :note(:recap("Someone"))
+  "correction" => :note(:correction)
+  "gap"        => :note(:gap)
+  "status"     => :note(:status)
+  else         => panic("that isn't a kind of line")
+}
 
-  lines
+fn parse_update(message: Str) -> Update {
+  fields = message.words().list()
+  number = fields[1].to_int() else panic("a message has no number")
+  if fields is ["DROP", _] { return :drop(number) }
+
+  line = Line { voice: voice_of(fields[2]), text: fields[3..].join(" ") }
+  expect fields[0] is "LINE" | "EDIT"
+  if fields[0] == "LINE" { :line(number, line) } else { :change(number, line) }
 }
 
 table Ending | goodbye: Str {
@@ -670,7 +673,8 @@ test "wherever captions are cut short, the display ends with a marker that fits 
   ending = each(Ending.all)
   correction = each("FIX 1 {forty_words}", "DELETE 2-40", "ASSIGN 1-40 Bob")
   with_lecture(() => {
-    expect send("sam", "READ bio {if is_live { "live" } else { "settled" }} width={width}") == "OK"
+    (mode, rows) = if is_live { ("live", 3) } else { ("settled", 0) }
+    expect send("sam", "READ bio {mode} width={width}") == "OK"
     expect send("cora", "SAY {forty_words}") == "OK 1-40"
     wait(Duration.from_seconds(pause))
     expect send("cora", correction) == "OK"
@@ -686,10 +690,15 @@ test "wherever captions are cut short, the display ends with a marker that fits 
     var messages = received.utf8_lossy().lines().map(line => copy line)
     expect messages.pop() == ending.goodbye
 
-    lines = display_after(messages)
-    marker = lines[lines.find_last_where(line => line.1.starts_with("[")) else 0..]
-    expect marker.map(line => line.1).join(" ") == "[Gap: captions stopped]"
-    expect marker.all(((kind, text)) => kind == "gap" and text.size <= width)
+    var display = Display(width, rows)
+    for message in messages {
+      if message != "OK" { display.apply(parse_update(message)) }
+    }
+
+    lines = display.lines
+    marker = lines[lines.find_last_where(line => line.text.starts_with("[")) else 0..]
+    expect marker.map(line => line.text).join(" ") == "[Gap: captions stopped]"
+    expect marker.all(line => line.voice == :note(:gap) and line.text.size <= width)
   })
 }
 
