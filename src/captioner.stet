@@ -81,6 +81,7 @@ fn Session.run(edit self, command: CaptionerCommand) -> Text {
     command is :fix(range, words) and given == range and texts == words
   }
 
+  claim before Transcript.delete(_, given, _) { command == :delete(given) }
   claim before Transcript.assign(_, given, speaker, _) { command == :assign(given, speaker) }
 
   adds_data = command is not :speaker(_) | :end
@@ -95,6 +96,7 @@ fn Session.run(edit self, command: CaptionerCommand) -> Text {
       return "OK {first}-{first + words.size - 1}\n"
     }
     :fix(range, words) => publish(@seat, transcript => transcript.fix(range, words, now))
+    :delete(range) => publish(@seat, transcript => transcript.delete(range, now))
     :assign(range, name) => publish(@seat, transcript => transcript.assign(range, name, now))
     :end => {
       publish(@seat, transcript => transcript.end())

@@ -141,12 +141,12 @@ pub fn Corrections.catch_up(
 
   var edits = Map<Int, Word>()
   for index in @seen_count..transcript.revision_count() {
-    Revision { number, passage, .. } = transcript.revision(index)
+    Revision { number, cause, .. } = transcript.revision(index)
     if number >= next_word { continue }
 
     was_skipped = @was_skipped(number)
     if was_skipped {
-      if passage is some(range) and @has_any(range, next_word) { @recalled.add(number) }
+      if cause is :fix(range) and @has_any(range, next_word) { @recalled.add(number) }
       if not @recalled.has(number) { continue }
     }
 

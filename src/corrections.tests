@@ -13,9 +13,9 @@ test "a correction to words that have scrolled away is labeled, and names their 
 
 test "a labeled correction shows where words were added or removed" {
   var hall = after_scrolling()
-  hall.fix(1, 1, "")
+  hall.delete(1, 1)
   hall.fix(5, 5, "never breaks")
-  hall.fix(6, 6, "")
+  hall.delete(6, 6)
   hall.wait(1m)
   hall.fix(6, 6, "how")
   hall.wait(1m)

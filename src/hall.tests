@@ -80,6 +80,19 @@ pub fn Hall.fix(edit self, first: Int, last: Int, text: Str) {
   @transcript.fix(WordRange { first, last }, words_of(text), @now)
 }
 
+pub fn Hall.delete(edit self, first: Int, last: Int) {
+  @transcript.delete(WordRange { first, last }, @now)
+}
+
+// Fixes a range, or deletes it if there are no words.
+pub fn Hall.replace(edit self, range: WordRange, words: [Text]) {
+  if words.is_empty() {
+    @transcript.delete(range, @now)
+  } else {
+    @transcript.fix(range, words, @now)
+  }
+}
+
 pub fn Hall.assign(edit self, first: Int, last: Int, speaker: Str) {
   @transcript.assign(WordRange { first, last }, speaker, @now)
 }
@@ -87,7 +100,7 @@ pub fn Hall.assign(edit self, first: Int, last: Int, speaker: Str) {
 pub fn Hall.correct(edit self, command: Str, first: Int, last: Int) {
   match command {
     "ASSIGN" => @assign(first, last, "Bob")
-    "DELETE" => @fix(first, last, "")
+    "DELETE" => @delete(first, last)
     else => @fix(first, last, "(music)")
   }
 }

@@ -190,7 +190,7 @@ fn Play.fix(edit self, range: WordRange, count: Few, padding: Few) {
 
   passage = copy @said[range.first - 1..range.last]
   if passage.any(said => said.speaker != passage[0].speaker) {
-    expect @hall.transcript.fix(range, words, @hall.now) fails :mixed_speakers
+    expect @hall.replace(range, words) fails :mixed_speakers
     return
   }
 
@@ -199,7 +199,7 @@ fn Play.fix(edit self, range: WordRange, count: Few, padding: Few) {
     @seen_fixes.push(SeenFix { words, note_count: @scenes.size })
   }
 
-  @hall.transcript.fix(range, words, @hall.now)
+  @hall.replace(range, words)
   for number in range.first..=range.last {
     share = words.filter(word => place_of(word).0 == number)
     @correct(number, Said { ..@said[number - 1], words: share })

@@ -50,11 +50,14 @@ fn Corrections.track_moves(edit self, transcript: Transcript) {
 
   var fixes = Set<WordRange>()
   for index in @seen_count..transcript.revision_count() {
-    Revision { number, passage, .. } = transcript.revision(index)
-    if passage is some(range) { fixes.add(range) }
+    Revision { number, cause, .. } = transcript.revision(index)
+    if cause is :fix(range) { fixes.add(range) }
 
     // A deletion or a change of speaker can cover a whole lecture, far more than a fix could move.
-    if passage is none and @earlier.size >= max_fix_numbers and not @due.has(number) { continue }
+    if cause is not :fix(_) and @earlier.size >= max_fix_numbers and not @due.has(number) {
+      continue
+    }
+
     was_owed = @owed.get(number) is some(since) and since <= index
     if not was_owed and not @earlier.has(number) { @earlier[number] = index }
   }

@@ -26,6 +26,7 @@ pub type CaptionerCommand =
   | speaker(Speaker)
   | say(List<Text>)
   | fix(WordRange, List<Text>)
+  | delete(WordRange)
   | assign(WordRange, Speaker)
   | end
 
@@ -51,7 +52,7 @@ pub fn parse_captioner_command(line: [u8]) -> CaptionerCommand {
     "SPEAKER" => :speaker(parse_speaker(rest))
     "SAY" => :say(parse_speech(rest))
     "FIX" => :fix(parse_range(range), parse_speech(replacement))
-    "DELETE" => :fix(parse_range(rest), [])
+    "DELETE" => :delete(parse_range(rest))
     "ASSIGN" => :assign(parse_range(range), parse_speaker(replacement))
     "END" if rest.is_empty() => :end
     else => fail Refusal.unknown_command

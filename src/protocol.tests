@@ -53,7 +53,7 @@ test "a student can start some seconds back, or at the beginning" {
 
 test "a correction names one word or a range" {
   expect parse_captioner_command("FIX 3 a b") == :fix(WordRange { first: 3, last: 3 }, ["a", "b"])
-  expect parse_captioner_command("DELETE 3-5") == :fix(WordRange { first: 3, last: 5 }, [])
+  expect parse_captioner_command("DELETE 3-5") == :delete(WordRange { first: 3, last: 5 })
   expect parse_captioner_command("FIX 3") fails :bad_text
 
   range = each("", "-3", "3-", "3-4-5", "3 4", "99999999999999999999")

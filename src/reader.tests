@@ -201,7 +201,7 @@ test "a deleted word can be put back, on its own side of a note" {
   hall.say("Ann", "no")
   hall.transcript.interrupt(:disconnected)
   hall.wait(1m)
-  hall.fix(1, 1, "")
+  hall.delete(1, 1)
   expect hall.after(0s) == "[Gap: captioner disconnected]"
   hall.fix(1, 1, "yes")
   expect hall.after(1m) == ">> Ann:|yes|[Gap: captioner disconnected]"
@@ -251,7 +251,7 @@ test "several words under one number can finish a line and run on to the next" {
 test "words that were deleted before a reader reached them cause no delay" {
   var hall = if each(true, false) { live(3, 20) } else { settled(20) }
   hall.say("Ann", "um er cells")
-  hall.fix(1, 2, "")
+  hall.delete(1, 2)
   expect hall.after(5s) == ">> Ann:|cells"
 }
 
@@ -260,7 +260,7 @@ test "a gap marker doesn't wait for a deleted word to settle" {
   hall.say("Ann", "mitochondria photosynthesis")
   hall.wait(4s)
   hall.say("Ann", "um")
-  hall.fix(3, 3, "")
+  hall.delete(3, 3)
   hall.reader.ask_to_jump(hall.now)
   expect hall.after(1s) == ">> Ann:|mitochondria|[Gap: 1 word skipped]"
 }
@@ -269,7 +269,7 @@ test "a deleted word doesn't make a reader seem further behind" {
   var hall = live(3, 49)
   hall.transcript.interrupt(:disconnected)
   hall.say("Ann", "um")
-  hall.fix(1, 1, "")
+  hall.delete(1, 1)
   hall.now += 1m
   hall.say("Ann", "cells")
   hall.now += 5s

@@ -137,7 +137,7 @@ test "a recap passes over a gap whose words are deleted, and dates one by its fi
     hall.skip()
   }
 
-  for number in [1, 3] { hall.fix(number, number, "") }
+  for number in [1, 3] { hall.delete(number, number) }
 
   hall.reader.ask_for_recap(each(Extent.all, Extent.latest))
   expect hall.next_lines() == "[Recap: 1 word, 50s ago]|>> Ann (earlier):|b|[End of recap]"

@@ -151,7 +151,7 @@ test "a move that's undone before its note needs none" {
 test "a word that moves to a number that the reader has passed is given, though no text changes" {
   var hall = Hall(Profile { mode: :settled(1s), width: 12, pace: 300 })
   hall.say("Ann", "um you must never mix")
-  hall.fix(1, 1, "")
+  hall.delete(1, 1)
   hall.read_until("you must")
   hall.fix(1, 5, "you must never mix")
   expect hall.rest() == `[Correction: Ann said "you must never mix"] >> Ann: mix`
@@ -219,7 +219,7 @@ test "a word that scrolls away between two edits is denied by the move's note" {
   hall.fix(1, 5, "so cell walls break bends")
   expect hall.after(0s).ends_with("|break bends")
   hall.set_width(8)
-  hall.fix(5, 5, "")
+  hall.delete(5, 5)
   expect hall.rest().replace(" ", "")
     == `[Correction:Annsaid"socellwallsbreak",not"sothecellwallsbreak"or"bends"]`
 }
@@ -230,7 +230,7 @@ test "a passage that's deleted and typed again before its note loses no word" {
   hall.transcript.interrupt(:disconnected)
   hall.say("Ann", "food")
   hall.wait(1m)
-  hall.fix(1, 5, "")
+  hall.delete(1, 5)
   hall.fix(1, 5, "Take it with food")
   expect hall.rest() == `[Correction: Ann said "Take it with food", not "Take it um with food"]`
 }
@@ -286,7 +286,7 @@ test "a word that's moved, deleted and put back before its note isn't denied" {
   hall.say("Ann", "er never")
   hall.wait(1m)
   hall.fix(3, 4, "never")
-  hall.fix(1, 3, "")
+  hall.delete(1, 3)
   hall.fix(1, 3, "never")
   expect hall.rest() == `[Correction: Ann said "never", not "so um er never"]`
 }

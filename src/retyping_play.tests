@@ -112,7 +112,7 @@ fn Play.retype(edit self) {
 fn Play.fix(edit self, range: WordRange, words: [Text]) {
   before = @words_in(range)
   if @word_count() - before.size + words.size > max_words { return }
-  @hall.transcript.fix(range, words, @hall.now) catch :mixed_speakers { return }
+  @hall.replace(range, words) catch :mixed_speakers { return }
   @undo = (range, before)
   @removed.extend(before.filter(word => not words.has(word)))
 }

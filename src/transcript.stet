@@ -20,8 +20,11 @@ pub data Word { speaker: Speaker, text: Text }
 // Both ends are included.
 pub data WordRange { first: Int, last: Int }
 
-// Records that a correction changed one word. If it was a fix, `passage` is its range.
-pub data Revision { number: Int, was: Word, passage: WordRange? = none }
+// The command that changed a word. A fix's words belong together, so its whole range is kept.
+pub type Cause = fix(WordRange) | deletion | assignment
+
+// Records that a correction changed one word.
+pub data Revision { number: Int, was: Word, cause: Cause }
 
 // Why the transcript may lack some of what was said at one place.
 pub type Interruption = disconnected | refused
@@ -225,6 +228,8 @@ fn Transcript.append(edit self, take entry: Entry) {
 // Gives each number in the range one of the new words. The last takes any that are left over, and
 // if there are too few, the remaining numbers are emptied.
 pub fn Transcript.fix(edit self, range: WordRange, texts: [Text], now: MonotonicTime) {
+  require not texts.is_empty()
+
   // A fix changes the text in its range, and nobody's words become someone else's.
   claim if succeeds {
     every number in range.first..=range.last {
@@ -238,23 +243,13 @@ pub fn Transcript.fix(edit self, range: WordRange, texts: [Text], now: Monotonic
 
   claim succeeds
     == ((old self).can_revise(range)
-      and (texts.size == 0 or range.last - range.first + 1 <= 2_000)
-      and every number in range.first..=range.last {
-        (old self).word(number).speaker == (old self).word(range.first).speaker
-      })
+      and range.last - range.first + 1 <= 2_000
+      and (old self).has_one_speaker(range))
 
-  is_deletion = texts.is_empty()
-  if not is_deletion and range.last - range.first >= max_fix_numbers { fail Refusal.bad_range }
+  if range.last - range.first >= max_fix_numbers { fail Refusal.bad_range }
   @check_range(range)
-
-  // Across a change of speaker, we could only guess who said each new word.
-  speaker = copy @word(range.first).speaker
-  for number in range.first..=range.last {
-    if @word(number).speaker != speaker { fail Refusal.mixed_speakers }
-  }
-
-  old_texts = if is_deletion { List<Text>() } else { @texts_in(range) }
-  passage: WordRange? = if is_deletion { none } else { range }
+  speaker = @only_speaker(range)
+  old_texts = @texts_in(range)
   for number in range.first..range.last + 1 {
     invariant records_changes(old self, self)
     invariant every other: Int {
@@ -269,7 +264,7 @@ pub fn Transcript.fix(edit self, range: WordRange, texts: [Text], now: Monotonic
     share = if number == range.last { rest } else { rest.first_items(1) }
     prove share.join(" ").bytes == share_of(texts, range, number)
     prove @lookup(number) == (old self).lookup(number) and @lookup(number)?.word.speaker == speaker
-    @revise(number, Word { speaker, text: share.join(" ") }, passage, now)
+    @revise(number, Word { speaker, text: share.join(" ") }, :fix(range), now)
     prove became(
       (old self).lookup(number),
       @lookup(number),
@@ -279,7 +274,6 @@ pub fn Transcript.fix(edit self, range: WordRange, texts: [Text], now: Monotonic
     )
   }
 
-  if is_deletion { return }
   if moves.find(range.first, old_texts, @texts_in(range)) is some(move) { @moves.push_back(move) }
 }
 
@@ -287,6 +281,39 @@ spec fn share_of(texts: [Text], range: WordRange, number: Int) -> [u8] {
   index = number - range.first
   if not (0 <= index < texts.size) { return [] }
   if number < range.last { texts[index].bytes } else { texts[index..].join(" ") }
+}
+
+pub fn Transcript.delete(edit self, range: WordRange, now: MonotonicTime) {
+  // The numbers in the range are emptied, and nothing else changes.
+  claim if succeeds {
+    every number in range.first..=range.last {
+      became((old self).lookup(number), @lookup(number), none, "".bytes, now)
+    }
+  }
+
+  claim every number: Int {
+    succeeds and range.first <= number <= range.last or @lookup(number) == (old self).lookup(number)
+  }
+
+  claim succeeds == ((old self).can_revise(range) and (old self).has_one_speaker(range))
+
+  @check_range(range)
+  speaker = @only_speaker(range)
+  for number in range.first..range.last + 1 {
+    invariant records_changes(old self, self)
+    invariant every other: Int {
+      range.first <= other < number or @lookup(other) == (old self).lookup(other)
+    }
+
+    invariant every done in range.first..number {
+      became((old self).lookup(done), @lookup(done), none, "".bytes, now)
+    }
+
+    prove @lookup(number) == (old self).lookup(number) and @lookup(number)?.word.speaker == speaker
+    spec before = self
+    @revise(number, Word { speaker, text: "" }, :deletion, now)
+    proof one_more_change(old self, before, self, number)
+  }
 }
 
 pub fn Transcript.assign(edit self, range: WordRange, speaker: Speaker, now: MonotonicTime) {
@@ -314,7 +341,7 @@ pub fn Transcript.assign(edit self, range: WordRange, speaker: Speaker, now: Mon
       became((old self).lookup(done), @lookup(done), speaker, none, now)
     }
 
-    @revise(number, Word { speaker, text: @word(number).text }, none, now)
+    @revise(number, Word { speaker, text: @word(number).text }, :assignment, now)
   }
 }
 
@@ -323,19 +350,35 @@ spec fn Transcript.can_revise(self, range: WordRange) -> Bool {
     and @revisions.size() + range.last - range.first < max_revisions
 }
 
+spec fn Transcript.has_one_speaker(self, range: WordRange) -> Bool {
+  every number in range.first..=range.last {
+    @find_word(number)?.speaker == @find_word(range.first)?.speaker
+  }
+}
+
 fn Transcript.check_range(self, range: WordRange) {
   if not (1 <= range.first <= range.last < @next_number()) { fail Refusal.bad_range }
   size = range.last - range.first + 1
   if @revisions.size() + size > max_revisions { fail Refusal.full }
 }
 
-fn Transcript.revise(
-  edit self,
-  number: Int,
-  take word: Word,
-  passage: WordRange?,
-  now: MonotonicTime,
-) {
+// Across a change of speaker, we could only guess who said each word that's put there.
+fn Transcript.only_speaker(self, range: WordRange) -> Speaker {
+  require 1 <= range.first <= range.last < @next_number()
+  claim succeeds == @has_one_speaker(range)
+  claim if succeeds {
+    every number in range.first..=range.last { @lookup(number)?.word.speaker == result }
+  }
+
+  speaker = copy @word(range.first).speaker
+  for number in range.first..=range.last {
+    if @word(number).speaker != speaker { fail Refusal.mixed_speakers }
+  }
+
+  speaker
+}
+
+fn Transcript.revise(edit self, number: Int, take word: Word, cause: Cause, now: MonotonicTime) {
   proved require 1 <= number <= @words.size()
   claim became(
     (old self).lookup(number),
@@ -358,14 +401,14 @@ fn Transcript.revise(
   } else {
     @revisions.size() == (old @revisions).size() + 1
       and @revisions.get((old @revisions).size())
-        == Revision { number, was: (old self).word(number), passage }
+        == Revision { number, was: (old self).word(number), cause }
   }
 
   edit entry = @words.get_to_edit(number - 1) else panic("no word has that number")
   if entry.word == word { return }
   @block_counts.at_to_edit(number / block_size) += words_in(word.text) - words_in(entry.word.text)
   entry.changed_at = now
-  @revisions.push_back(Revision { number, was: replace(edit entry.word, word), passage })
+  @revisions.push_back(Revision { number, was: replace(edit entry.word, word), cause })
   proof blocks_after_change(old @words, @words, number)
 }
 

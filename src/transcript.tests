@@ -33,12 +33,13 @@ test "only the words that a correction changes are recorded" {
   expect transcript.texts() == sample().texts()
   expect transcript.revision_count() == 1
   expect transcript.revision(0)
-    == Revision { number: 4, was: Word { speaker: "Ann", text: "chondria" } }
+    == Revision { number: 4, was: Word { speaker: "Ann", text: "chondria" }, cause: :assignment }
 }
 
-test "a fix can't span two speakers" {
+test "a fix or a deletion can't span two speakers" {
   var transcript = sample()
   expect transcript.fix(span(4, 5), ["so", "what"], Clock.monotonic()) fails :mixed_speakers
+  expect transcript.delete(span(4, 5), Clock.monotonic()) fails :mixed_speakers
   expect transcript.all_words() == sample().all_words()
 }
 
@@ -46,6 +47,7 @@ test "only words that have been said can be corrected" {
   var transcript = sample()
   range = each(span(0, 1), span(5, 6), span(3, 2), span(1, Int.max_value()))
   expect transcript.fix(range, ["so"], Clock.monotonic()) fails :bad_range
+  expect transcript.delete(range, Clock.monotonic()) fails :bad_range
   expect transcript.assign(range, "Cy", Clock.monotonic()) fails :bad_range
 }
 
@@ -57,6 +59,7 @@ test "a transcript has room for 200,000 words, and as many revisions" {
 
   transcript.assign(span(1, 200_000), "Bob", now)
   expect transcript.fix(span(1, 1), ["b"], now) fails :full
+  expect transcript.delete(span(1, 1), now) fails :full
 }
 
 test "counting by blocks agrees with counting every word" (fixes: List<(u16, u8)>, a: u16, b: u16) {
@@ -65,7 +68,8 @@ test "counting by blocks agrees with counting every word" (fixes: List<(u16, u8)
   _ = transcript.say("Ann", List<Text>.filled(800, "a"), now)
   for (place, count) in fixes {
     first = Int(place) % 798 + 1
-    transcript.fix(span(first, first + 2), List<Text>.filled(count % 6, "b"), now)
+    (range, texts) = (span(first, first + 2), List<Text>.filled(count % 6, "b"))
+    if texts.is_empty() { transcript.delete(range, now) } else { transcript.fix(range, texts, now) }
   }
 
   (first, end) = each((1, 801), (255, 768), (Int(a) % 400 + 1, Int(b) % 400 + 401))
@@ -78,7 +82,7 @@ test "the next word that wasn't deleted is found, even several blocks away" {
   now = Clock.monotonic()
   _ = transcript.say("Ann", List<Text>.filled(800, "a"), now)
   last = each(2, 254, 255, 256, 511, 512, 799, 800)
-  transcript.fix(span(2, last), [], now)
+  transcript.delete(span(2, last), now)
   expect transcript.first_undeleted(1) == 1
   expect transcript.first_undeleted(2) == if last < 800 { last + 1 } else { none }
 }

@@ -24,8 +24,10 @@ test "a sentence without spaces changes speaker partway too" {
 
 test "the rest of a word that's fixed or deleted is never sent" {
   var hall = partway(:settled(1s), "w7")
-  (text, change) = each(("", "did not say"), ("do not mix", `said "do not mix", not`))
-  hall.fix(1, 1, text)
+  is_deleted = each(true, false)
+  if is_deleted { hall.delete(1, 1) } else { hall.fix(1, 1, "do not mix") }
+
+  change = if is_deleted { "did not say" } else { `said "do not mix", not` }
   expect hall.rest() == "[Correction: Ann {change} {all_forty}]"
 }
 
@@ -46,7 +48,7 @@ test "a note that has begun is finished, though its word changes again" {
     ("ASSIGN", "Cy, not Bob, said {all_forty}] >> Cy: {numbered(13, 40)}"),
     ("DELETE", "Bob did not say {all_forty}]"),
   )
-  if command == "ASSIGN" { hall.assign(1, 1, "Cy") } else { hall.fix(1, 1, "") }
+  if command == "ASSIGN" { hall.assign(1, 1, "Cy") } else { hall.delete(1, 1) }
 
   expect hall.rest() == "not Ann, said {all_forty}] [Correction: {change}"
 }

@@ -1,4 +1,4 @@
-// Lemmas about counting words.
+// Lemmas about counting words and recording changes.
 part of transcript
 
 proof fn totals_add_up(words: Queue<Entry>, first: Int, middle: Int, end: Int) {
@@ -44,4 +44,14 @@ proof fn blocks_after_change(before: Queue<Entry>, after: Queue<Entry>, number: 
   } by {
     total_after_change(before, after, number, block * block_size, (block + 1) * block_size)
   }
+}
+
+proof fn one_more_change(start: Transcript, before: Transcript, after: Transcript, number: Int) {
+  require records_changes(start, before) and records_changes(before, after)
+  require before.lookup(number) == start.lookup(number)
+  require every other: Int {
+    other == number or after.lookup(other) == before.lookup(other)
+  }
+
+  claim records_changes(start, after)
 }
