@@ -160,15 +160,15 @@ pub fn Page.scroll(edit self) {
     == if @rows[0].line.voice is :label(_) { [] } else { @rows[0].pieces }
 
   pieces = @rows[0].pieces
-  @first_editable = max(@first_editable, pieces[pieces.size - 1].number + 1)
-  @close_rows(1)
+  @freeze_words(pieces[pieces.size - 1].number + 1)
+  @remove_top_rows(1)
 }
 
-// Treats the words before `end` as having scrolled away, so that they're never edited.
-pub fn Page.close_words(edit self, end: Int) { @first_editable = max(@first_editable, end) }
+// The words before `end` are never edited from now on, as if they had scrolled away.
+pub fn Page.freeze_words(edit self, end: Int) { @first_editable = max(@first_editable, end) }
 
-// Takes the first rows off the page, as if they had scrolled away.
-pub fn Page.close_rows(edit self, count: Int) {
+// Takes the first rows off the page. Their words have to be frozen already.
+pub fn Page.remove_top_rows(edit self, count: Int) {
   require 0 <= count <= @rows.size
   proved require @are_final(count)
   claim @scrolled == old @scrolled + (old @rows)[..count] and @rows == (old @rows)[count..]

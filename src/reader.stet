@@ -424,7 +424,7 @@ fn Reader.break_into_word(edit self, transcript: Transcript) {
   correction = @corrections.take_next(transcript, @screen.page.first_editable, scope) else return
 
   // allow(slow-guard): It compares at most 50 lines, once for each correction.
-  @screen.close_lines()
+  @screen.forget_sent_lines()
   @screen.page.insert_correction(number, notes.correction(correction))
   if is_repeated { @add_note(:correction, notes.correction(correction)) }
   if @corrections.outdated_word(transcript, number) is not none { return }

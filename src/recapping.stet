@@ -36,8 +36,8 @@ fn Reader.open_gap(edit self, extent: Extent, transcript: Transcript, now: Monot
   count = transcript.count_words(gap.first, gap.last + 1)
 
   // An edit above a recap could move its lines.
-  @screen.page.close_words(@next_word)
-  @screen.close_lines()
+  @screen.page.freeze_words(@next_word)
+  @screen.forget_sent_lines()
   @add_note(:status, notes.recap(count, now - transcript.said_at(first)))
   @recap = Recap(gap, extent)
   @was_told_of_end = false

@@ -51,8 +51,8 @@ spec fn view_after(updates: [Update], editable_rows: Int) -> View? {
 pub type Screen {
   pub page: Page,
   pub readonly editable_rows: EditableRows,
-  sent: List<Line> = [],    // What the display has for the page's first rows.
-  closed: List<Line> = [],  // The lines in view above those, which a change of width has closed.
+  sent: List<Line> = [],        // What the display has for the page's first rows.
+  uneditable: List<Line> = [],  // The lines in view above those, since the display narrowed.
   scrolled_count: Int = 0,
   pub readonly history: ProofOnly<List<Update>> = proof_only([]),  // All that it has been sent.
 }
@@ -88,7 +88,7 @@ pub fn Screen.waiting_rows(self) -> Int { @page.rows.size - @sent.size }
 // Returns the word that has partly scrolled away, if more of it is the next thing to send.
 pub fn Screen.unfinished_word(self) -> Int? { @page.unfinished_word(@sent.size) }
 
-pub fn Screen.text_in_view(self) -> Text { (@closed + @sent).map(line => line.text).join(" ") }
+pub fn Screen.text_in_view(self) -> Text { (@uneditable + @sent).map(line => line.text).join(" ") }
 
 pub fn Screen.send_next_row(edit self, edit updates: List<Update>) -> Line {
   require @waiting_rows() > 0
@@ -107,7 +107,9 @@ pub fn Screen.send_next_row(edit self, edit updates: List<Update>) -> Line {
   line = @page.rows[@sent.size].line
   @sent.push(line)
   send(edit updates, edit @history, :line(@scrolled_count + @sent.size, line))
-  if not @closed.is_empty() and @closed.size + @sent.size > @editable_rows { _ = @closed.remove(0) }
+  if not @uneditable.is_empty() and @uneditable.size + @sent.size > @editable_rows {
+    _ = @uneditable.remove(0)
+  }
 
   if @sent.size > @editable_rows {
     @page.scroll()
@@ -133,25 +135,25 @@ pub fn Screen.set_width(edit self, width: Width) {
   last_too_wide = @page.rows[..@sent.size].find_last_where(row => not row.fits(width))
   for _ in 0..=(last_too_wide else -1) {
     @page.scroll()
-    @closed.push(@sent.remove(0))
+    @uneditable.push(@sent.remove(0))
     @scrolled_count += 1
   }
 
   @page.set_width(width, @sent.size)
 }
 
-// Treats the lines in view as having scrolled away, which leaves the page only what's unsent.
-pub fn Screen.close_lines(edit self) {
+// Treats all the lines in view as having scrolled away, which leaves the page only what's unsent.
+pub fn Screen.forget_sent_lines(edit self) {
   require shows(@sent, @page.rows)
   proved require @is_faithful() and @page.are_final(@sent.size)
   claim @is_faithful() and @sent == []
   claim @page.laid_out() == (old @page).laid_out()
   claim @page.rows == (old @page.rows)[old @sent.size..]
 
-  @page.close_rows(@sent.size)
+  @page.remove_top_rows(@sent.size)
   @scrolled_count += @sent.size
   @sent.clear()
-  @closed.clear()
+  @uneditable.clear()
 }
 
 // Returns a note to go directly below what the display has. Nothing can be sent after it.
