@@ -19,7 +19,7 @@ test "a labeled correction shows where words were added or removed" {
   hall.wait(1m)
   hall.fix(6, 6, "how")
   hall.wait(1m)
-  expect hall.notes() == [
+  expect hall.asides() == [
     `[Correction: Ann said "the sell", not "so the sell"]`,
     `[Correction: Ann said "sell wall never breaks", not "sell wall breaks"]`,
     `[Correction: Bob did not say "why"]`,
@@ -32,7 +32,7 @@ test "a labeled correction says who really spoke" {
   hall.assign(4, 6, "Di")
   hall.fix(6, 6, "how")
   hall.wait(1m)
-  expect hall.notes() == [
+  expect hall.asides() == [
     `[Correction: Di, not Ann, said "wall breaks"]`,
     `[Correction: Di, not Bob, said "how", not "why"]`,
   ]
@@ -52,7 +52,7 @@ test "a fix that moves words into a reader's gap doesn't deny that they were sai
   var hall = after_a_gap()
   hall.fix(1, 5, "do not mix")
   hall.wait(1m)
-  expect hall.notes()[1..] == [`[Correction: Ann said "do not mix", not "um er do not mix"]`]
+  expect hall.asides()[1..] == [`[Correction: Ann said "do not mix", not "um er do not mix"]`]
 }
 
 test "a skipped word is corrected only once a note has quoted it" {
@@ -62,7 +62,7 @@ test "a skipped word is corrected only once a note has quoted it" {
   hall.wait(1m)
   hall.assign(1, 2, "Bob")
   hall.wait(1m)
-  expect hall.notes()[1..] == [
+  expect hall.asides()[1..] == [
     `[Correction: Ann said "you must not mix", not "now do not mix"]`,
     `[Correction: Bob, not Ann, said "you"]`,
   ]
@@ -105,7 +105,7 @@ test "corrections that a reader hasn't been sent yet are merged" {
   for text in ["who", "how"] { hall.fix(6, 6, text) }
 
   hall.wait(1m)
-  expect hall.notes() == [`[Correction: Bob said "how", not "why"]`]
+  expect hall.asides() == [`[Correction: Bob said "how", not "why"]`]
 }
 
 test "a word that has partly scrolled away is corrected before the end" {
@@ -136,7 +136,7 @@ test "a reader can still get to the present after a long passage changes speaker
   expect hall.display.lines.last()?.text == "now"
 
   passage = `the 3,000 words from "w1 w2 w3 w4" to "w2997 w2998 w2999 w3000"`
-  expect hall.notes().has("[Correction: Anne, not Ann, said {passage}]")
+  expect hall.asides().has("[Correction: Anne, not Ann, said {passage}]")
 }
 
 test "a fix within a long passage that changes speaker gets a note of its own" {
@@ -144,7 +144,7 @@ test "a fix within a long passage that changes speaker gets a note of its own" {
   hall.assign(1, 32, "Bob")
   hall.fix(31, 31, "new")
   hall.wait(1h)
-  expect hall.notes() == [
+  expect hall.asides() == [
     `[Correction: Bob, not Ann, said the 30 words from "w1 w2 w3 w4" to "w27 w28 w29 w30"]`,
     `[Correction: Bob, not Ann, said "new w32", not "w31 w32"]`,
   ]
@@ -152,11 +152,11 @@ test "a fix within a long passage that changes speaker gets a note of its own" {
 
 test "a short command makes a short correction, however many words it covers" (a: u8, b: u8) {
   var hall = after_reading(1_100)
-  old_count = hall.notes().size
+  old_count = hall.asides().size
   (first, last) = (Int(a) + 1, Int(a) + 1 + 3 * Int(b))
   hall.correct(each("ASSIGN", "DELETE", "FIX"), first, last)
   hall.wait(100h)
-  told = hall.notes()[old_count..].join(" ").replace(`"`, " ")
+  told = hall.asides()[old_count..].join(" ").replace(`"`, " ")
   expect told.words().count() <= 40
   expect told.words().has("w{first}") and told.words().has("w{last}")
 }

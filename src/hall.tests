@@ -153,11 +153,11 @@ pub fn Hall.rest(edit self) -> Text {
   count = @display.lines.size
   @wait(1h)
   @display.lines[count..]
-    .filter(line => line.voice != :note(:status))
+    .filter(line => line.voice != :aside(:status))
     .map(line => copy line.text)
     .join(" ")
 }
 
-pub fn Hall.notes(self) -> List<Text> {
-  @display.lines.filter(line => line.voice is :note(_)).map(line => copy line.text)
+pub fn Hall.asides(self) -> List<Text> {
+  @display.lines.filter(line => line.voice is :aside(_)).map(line => copy line.text)
 }

@@ -339,13 +339,13 @@ fn Play.watch_settled(edit self, speaker: Str, text: Str) {
 }
 
 fn speaker_of(line: Line) -> Text? {
-  if line.voice is :speech(speaker) | :note(:recap(speaker)) { speaker } else { none }
+  if line.voice is :speech(speaker) | :aside(:recap(speaker)) { speaker } else { none }
 }
 
 fn is_speech(line: Line) -> Bool { speaker_of(line) is not none }
 
 fn needs_scene(line: Line) -> Bool {
-  line.text.starts_with("[") and line.voice != :note(:correction)
+  line.text.starts_with("[") and line.voice != :aside(:correction)
 }
 
 // ## The student
@@ -411,7 +411,7 @@ fn Student.read(edit self, lines: [Line]) {
       expect text.ends_with("(earlier):") == (@open_gap is not none)
       @label = text.trim_prefix(">>").trim_suffix(":").trim_suffix("(earlier)")
     } else {
-      expect (block[0].voice is :note(:recap(_))) == (@open_gap is not none)
+      expect (block[0].voice is :aside(:recap(_))) == (@open_gap is not none)
       for line in block {
         for part in line.text.words() { @read_part(part) }
       }

@@ -638,10 +638,10 @@ test "a student who has stopped reading doesn't hold up a shutdown" {
 table voice_of(kind: Str) -> Voice {
   "speaker"    => :label("Someone")
   "speech"     => :speech("Someone")
-  "recap"      => :note(:recap("Someone"))
-  "correction" => :note(:correction)
-  "gap"        => :note(:gap)
-  "status"     => :note(:status)
+  "recap"      => :aside(:recap("Someone"))
+  "correction" => :aside(:correction)
+  "gap"        => :aside(:gap)
+  "status"     => :aside(:status)
   else         => panic("that isn't a kind of line")
 }
 
@@ -698,7 +698,7 @@ test "wherever captions are cut short, the display ends with a marker that fits 
     lines = display.lines
     marker = lines[lines.find_last_where(line => line.text.starts_with("[")) else 0..]
     expect marker.map(line => line.text).join(" ") == "[Gap: captions stopped]"
-    expect marker.all(line => line.voice == :note(:gap) and line.text.size <= width)
+    expect marker.all(line => line.voice == :aside(:gap) and line.text.size <= width)
   })
 }
 

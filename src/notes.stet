@@ -1,5 +1,5 @@
-// The wording of what the broker itself tells a reader. It's brief, since it has to be read at the
-// reader's pace, perhaps on a few braille cells.
+// The wording of the broker's notes and labels. It's brief, since it has to be read at the reader's
+// pace, perhaps on a few braille cells.
 import ./corrections { Correction }
 import ./transcript { Interruption, Speaker, Word }
 
@@ -28,6 +28,8 @@ pub fn recap(word_count: Int, age: Duration) -> Text {
 }
 
 pub fn recap_stopped(word_count: Int) -> Text { "[Recap stopped: {words(word_count)} left]" }
+
+pub fn label(speaker: Speaker) -> Text { ">> {speaker}:" }
 
 pub fn recap_label(speaker: Speaker) -> Text { ">> {speaker} (earlier):" }
 

@@ -1,21 +1,23 @@
 // Lays out one reader's text in rows. A page holds only the rows that haven't scrolled away.
 part proofs/page
 
+import ./notes
 import ./transcript { Speaker, Word }
 import ./wrap { Width }
 
-// A note is any text that's laid out between the lecture's words, and is never edited.
-pub type NoteKind = correction | gap | status | recap_label(Speaker) | recap(Speaker)
+// An aside is text that's laid out between the lecture's words, and is never edited. It's a note
+// from the broker, or else a recap's label or its speech.
+pub type Aside = correction | gap | status | recap_label(Speaker) | recap(Speaker)
 
 // Whose text a row is. A row never mixes two voices.
-pub type Voice = label(Speaker) | speech(Speaker) | note(NoteKind)
+pub type Voice = label(Speaker) | speech(Speaker) | aside(Aside)
 
 // How a piece follows the one before it: after a space, as more of a word that was cut, or as the
 // start of a line however the page is wrapped.
 pub type Lead = space | cut | new_line
 
-// Text that's never split between rows. `number` is the word that it's part of, or in a label or a
-// note, the last whole word that it follows.
+// Text that's never split between rows. `number` is the word that it's part of, or in a label or an
+// aside, the last whole word that it follows.
 pub data Piece { number: Int, voice: Voice, lead: Lead, text: Text }
 
 pub data Line { voice: Voice, text: Text }
@@ -54,7 +56,7 @@ pub type Page {
     every piece in row.pieces { piece.voice == row.line.voice }
   }
 
-  // Words and notes are in the order of the lecture.
+  // Words and asides are in the order of the lecture.
   claim is_in_order(content_of(@rows))
 
   // What a row shows is its pieces, with spaces between them.
@@ -69,7 +71,7 @@ pub fn Page.add_word(edit self, number: Int, word: Word) {
   claim @laid_out() == (old self).laid_out() + pieces_of(number, word, @width)
   claim @has_word(number, word) and @ends_before(number + 1) and @rows.size >= old @rows.size
   claim every other: Int { other == number or @parts(other) == (old self).parts(other) }
-  claim every other: Int { @notes(other) == (old self).notes(other) }
+  claim every other: Int { @asides(other) == (old self).asides(other) }
 
   pieces = pieces_of(number, word, @width)
   for index, piece in pieces {
@@ -84,20 +86,20 @@ pub fn Page.add_word(edit self, number: Int, word: Word) {
 }
 
 // The text has to have a word, though that may be an invisible one.
-pub fn Page.add_note(edit self, after_word: Int, kind: NoteKind, text: Str) {
+pub fn Page.add_aside(edit self, after_word: Int, kind: Aside, text: Str) {
   proved require @ends_before(after_word + 1)
-  claim @laid_out() == (old self).laid_out() + note_pieces(after_word, kind, text, @width)
-  claim @notes(after_word)
-    == (old self).notes(after_word) + note_pieces(after_word, kind, text, @width)
+  claim @laid_out() == (old self).laid_out() + aside_pieces(after_word, kind, text, @width)
+  claim @asides(after_word)
+    == (old self).asides(after_word) + aside_pieces(after_word, kind, text, @width)
   claim every other: Int {
-    other == after_word or @notes(other) == (old self).notes(other)
+    other == after_word or @asides(other) == (old self).asides(other)
   }
 
   claim every number: Int { @parts(number) == (old self).parts(number) }
-  claim @rows.size > old @rows.size and @rows[@rows.size - 1].line.voice == :note(kind)
+  claim @rows.size > old @rows.size and @rows[@rows.size - 1].line.voice == :aside(kind)
 
-  pieces = note_pieces(after_word, kind, text, @width)
-  if pieces.is_empty() { panic("a note is never blank") }
+  pieces = aside_pieces(after_word, kind, text, @width)
+  if pieces.is_empty() { panic("an aside is never blank") }
   for index, piece in pieces {
     invariant content_of(@rows) == content_of(old @rows) + pieces[..index]
 
@@ -120,10 +122,14 @@ pub fn Page.ends_with_speech(self) -> Bool { @last_voice() is some(:speech(_)) }
 pub fn Page.recap_speaker(self) -> Speaker? {
   claim if result is some(name) {
     voice = (@scrolled + @rows).last()?.line.voice
-    voice == Voice.note(:recap_label(name)) or voice == Voice.note(:recap(name))
+    voice == Voice.aside(:recap_label(name)) or voice == Voice.aside(:recap(name))
   }
 
-  if @last_voice() is some(:note(:recap_label(speaker) | :recap(speaker))) { speaker } else { none }
+  if @last_voice() is some(:aside(:recap_label(speaker) | :recap(speaker))) {
+    speaker
+  } else {
+    none
+  }
 }
 
 // Returns the word that has partly scrolled away, if more of it is next after this many rows.
@@ -147,7 +153,7 @@ pub fn Page.unfinished_word(self, row_count: Int) -> Int? {
 }
 
 pub fn Page.has_correction_after(self, number: Int) -> Bool {
-  @rows.any(row => row.line.voice == :note(:correction) and row.pieces[0].number >= number)
+  @rows.any(row => row.line.voice == :aside(:correction) and row.pieces[0].number >= number)
 }
 
 pub fn Page.scroll(edit self) {
@@ -185,7 +191,7 @@ pub fn Page.remove_top_rows(edit self, count: Int) {
 pub fn Page.revise(edit self, edits: Map<Int, Word>) {
   proved require every number, _ in edits { number >= @first_editable }
 
-  // Each correction is made, and every other word and every note is kept in its place.
+  // Each correction is made, and every other word and every aside is kept in its place.
   claim every number, word in edits {
     @has_word(number, word) and @parts(number) == pieces_of(number, word, @width)
   }
@@ -194,7 +200,7 @@ pub fn Page.revise(edit self, edits: Map<Int, Word>) {
     edits.has(number) or @parts(number) == (old self).parts(number)
   }
 
-  claim every number: Int { @notes(number) == (old self).notes(number) }
+  claim every number: Int { @asides(number) == (old self).asides(number) }
   claim every piece in @laid_out() { edits.has(piece.number) or (old self).laid_out().has(piece) }
 
   var kept = @content()
@@ -208,38 +214,38 @@ pub fn Page.revise(edit self, edits: Map<Int, Word>) {
   }
 
   prove every number: Int {
-    notes_after(content_of(@rows), number) == notes_after(content_of(old @rows), number)
+    asides_after(content_of(@rows), number) == asides_after(content_of(old @rows), number)
   }
 }
 
 // Puts a correction ahead of what the page has of this word.
 pub fn Page.insert_correction(edit self, number: Int, text: Str) {
-  claim @notes(number - 1)
-    == (old self).notes(number - 1) + note_pieces(number - 1, :correction, text, @width)
+  claim @asides(number - 1)
+    == (old self).asides(number - 1) + aside_pieces(number - 1, :correction, text, @width)
   claim every other: Int {
-    other == number - 1 or @notes(other) == (old self).notes(other)
+    other == number - 1 or @asides(other) == (old self).asides(other)
   }
 
   claim every other: Int { @parts(other) == (old self).parts(other) }
   claim every piece in @laid_out() { piece.number < number or (old self).laid_out().has(piece) }
   claim content_of(@rows).size > 0 and content_of(@rows)[0].number < number
 
-  note = note_pieces(number - 1, :correction, text, @width)
+  note = aside_pieces(number - 1, :correction, text, @width)
   if note.is_empty() { panic("a note is never blank") }
   @wrap_again(merge(@content(), note))
 
   prove every other: Int { parts_of(note, other) == [] }
   prove every other: Int {
-    notes_after(note, other) == if other == number - 1 { note } else { [] }
+    asides_after(note, other) == if other == number - 1 { note } else { [] }
   }
 
   prove every other: Int {
     parts_of(content_of(@rows), other) == parts_of(content_of(old @rows), other)
-      and notes_after(content_of(@rows), other)
-        == notes_after(content_of(old @rows), other) + notes_after(note, other)
+      and asides_after(content_of(@rows), other)
+        == asides_after(content_of(old @rows), other) + asides_after(note, other)
   }
 
-  prove notes_after(content_of(@rows), number - 1).size > 0
+  prove asides_after(content_of(@rows), number - 1).size > 0
   prove any piece in content_of(@rows) { piece.number == number - 1 }
 }
 
@@ -248,7 +254,7 @@ pub fn Page.reassign_rest(edit self, number: Int, speaker: Speaker?) {
   claim @rest_of(number) == given_to(speaker, (old self).rest_of(number))
   claim speaker is none or @texts_of(number) == (old self).texts_of(number)
   claim every other: Int { other == number or @parts(other) == (old self).parts(other) }
-  claim every other: Int { @notes(other) == (old self).notes(other) }
+  claim every other: Int { @asides(other) == (old self).asides(other) }
   claim every piece in @laid_out() { piece.number == number or (old self).laid_out().has(piece) }
 
   @wrap_again(reassigned(@content(), number, speaker))
@@ -261,7 +267,7 @@ pub fn Page.set_width(edit self, width: Width, sent_count: Int) {
   claim @width == width and @rows.size >= sent_count
   claim @rows[..sent_count] == (old @rows)[..sent_count]
 
-  // Each word and each note keeps all of its letters, its place and its voice.
+  // Each word and each aside keeps all of its letters, its place and its voice.
   claim reads_as(@laid_out(), (old self).laid_out())
 
   label_end = @end_of_label(sent_count)
@@ -331,7 +337,7 @@ fn line_ends_of(rows: [Row], count: Int) -> List<Int> {
   ends
 }
 
-// Puts each word, label or note back together, and splits it for this width.
+// Puts each word, label or aside back together, and splits it for this width.
 fn refit(pieces: [Piece], width: Width) -> List<Piece> {
   claim all_fit(result, width) and reads_as(result, pieces)
   claim letters_of(result) == letters_of(pieces)
@@ -451,7 +457,7 @@ fn remove_words(edit pieces: List<Piece>, words: Map<Int, Word>) {
   claim if is_in_order(old pieces) { is_in_order(pieces) }
   claim every piece in pieces { (old pieces).has(piece) }
   claim every number: Int {
-    notes_after(pieces, number) == notes_after(old pieces, number)
+    asides_after(pieces, number) == asides_after(old pieces, number)
   }
 
   claim every number: Int {
@@ -494,7 +500,7 @@ fn reassigned(pieces: [Piece], number: Int, speaker: Speaker?) -> List<Piece> {
 fn pieces_of_all(words: Map<Int, Word>, width: Width) -> List<Piece> {
   claim is_in_order(result) and all_fit(result, width)
   claim every piece in result { piece.voice is :speech(_) and words.has(piece.number) }
-  claim every number: Int { notes_after(result, number) == [] }
+  claim every number: Int { asides_after(result, number) == [] }
   claim every number: Int { words.has(number) or parts_of(result, number) == [] }
   claim every number, word in words { parts_of(result, number) == pieces_of(number, word, width) }
   claim every number, word in words { spells(parts_of(result, number), word) }
@@ -550,12 +556,12 @@ fn comes_before(a: Piece, b: Piece) -> Bool {
   (a.number, a.voice is not :speech(_)) < (b.number, b.voice is not :speech(_))
 }
 
-pub fn note_pieces(after_word: Int, kind: NoteKind, text: Str, width: Width) -> List<Piece> {
+pub fn aside_pieces(after_word: Int, kind: Aside, text: Str, width: Width) -> List<Piece> {
   claim every piece in result {
-    piece.voice == :note(kind) and piece.number == after_word and wrap.fits(piece.text, width)
+    piece.voice == :aside(kind) and piece.number == after_word and wrap.fits(piece.text, width)
   }
 
-  split(Piece { number: after_word, voice: :note(kind), lead: :new_line, text }, width)
+  split(Piece { number: after_word, voice: :aside(kind), lead: :new_line, text }, width)
 }
 
 pub fn pieces_of(number: Int, word: Word, width: Width) -> List<Piece> {
@@ -567,7 +573,7 @@ pub fn pieces_of(number: Int, word: Word, width: Width) -> List<Piece> {
   split(Piece { number, voice: :speech(word.speaker), lead: :space, text: word.text }, width)
 }
 
-// Splits speech into parts that can share a row, and a label or a note into whole rows.
+// Splits speech into parts that can share a row, and a label or an aside into whole rows.
 fn split(whole: Piece, width: Width) -> List<Piece> {
   claim all_fit(result, width) and letters_of(result) == wrap.letters(whole.text)
   claim every piece in result { piece.number == whole.number and piece.voice == whole.voice }
@@ -604,7 +610,7 @@ fn Page.place(edit self, take piece: Piece) {
       return
     }
 
-    // The label is repeated after a note, which may have named someone else.
+    // The label is repeated after an aside, which may have named someone else.
     voice = @last_voice()
     if voice != Voice.speech(speaker) and voice != Voice.label(speaker) {
       @add_label(piece.number - 1, speaker)
@@ -630,15 +636,13 @@ fn Page.add_label(edit self, number: Int, speaker: Speaker) {
   claim @rows.size > old @rows.size and @last_voice() == Voice.label(speaker)
   claim content_of(@rows) == content_of(old @rows) and (old @rows).is_prefix_of(@rows)
 
-  label = Piece { number, voice: :label(speaker), lead: :new_line, text: label_text(speaker) }
+  label = Piece { number, voice: :label(speaker), lead: :new_line, text: notes.label(speaker) }
   rows = rows_of(split(label, @width))
   if rows.is_empty() { panic("a label is never blank") }
   proof labels_have_no_content(old @rows, rows)
   proof label_is_added(@scrolled + @rows, rows, speaker)
   @rows.append(rows)
 }
-
-fn label_text(speaker: Speaker) -> Text { ">> {speaker}:" }
 
 fn rows_of(pieces: [Piece]) -> List<Row> {
   claim result == pieces.map(piece => row_of(piece)) and letters_in(result) == letters_of(pieces)
@@ -676,7 +680,7 @@ spec fn labels_are_whole(rows: [Row]) -> Bool {
   every index, row in rows {
     is_last_of_voice = index + 1 == rows.size or rows[index + 1].line.voice != row.line.voice
     if row.line.voice is :label(speaker) and is_last_of_voice {
-      last_letters(rows[..index + 1], row.line.voice).ends_with(wrap.letters(label_text(speaker)))
+      last_letters(rows[..index + 1], row.line.voice).ends_with(wrap.letters(notes.label(speaker)))
     }
   }
 }
@@ -696,13 +700,13 @@ spec fn last_letters(rows: [Row], voice: Voice) -> [u8] {
   last_letters(rows[..rows.size - 1], voice) + wrap.letters(last.line.text)
 }
 
-// The speech and the notes in these rows, in the order that they're read.
+// The speech and the asides in these rows, in the order that they're read.
 spec fn content_of(rows: [Row]) -> [Piece] {
   last = rows.last() else return []
   content_of(rows[..rows.size - 1]) + if last.line.voice is :label(_) { [] } else { last.pieces }
 }
 
-// A word comes first, then the notes that follow it, and then the next word.
+// A word comes first, then the asides that follow it, and then the next word.
 spec fn rank_of(piece: Piece) -> Int {
   2 * piece.number + if piece.voice is :speech(_) { 0 } else { 1 }
 }
@@ -719,35 +723,35 @@ spec fn found_at(pieces: [Piece], number: Int, is_speech: Bool) -> [Piece] {
 
 spec fn parts_of(pieces: [Piece], number: Int) -> [Piece] { found_at(pieces, number, true) }
 
-spec fn notes_after(pieces: [Piece], number: Int) -> [Piece] { found_at(pieces, number, false) }
+spec fn asides_after(pieces: [Piece], number: Int) -> [Piece] { found_at(pieces, number, false) }
 
 pub spec fn letters_of(pieces: [Piece]) -> [u8] {
   pieces.flat_map(piece => wrap.letters(piece.text))
 }
 
-// Whether `after` has the same words and notes as `before`, however they're cut.
+// Whether `after` has the same words and asides as `before`, however they're cut.
 pub spec fn reads_as(after: [Piece], before: [Piece]) -> Bool {
   (every piece in after {
     any was in before { is_same_text(piece, was) }
   })
     and every number: Int {
       letters_of(parts_of(after, number)) == letters_of(parts_of(before, number))
-        and letters_of(notes_after(after, number)) == letters_of(notes_after(before, number))
+        and letters_of(asides_after(after, number)) == letters_of(asides_after(before, number))
     }
 }
 
-// Whether each word and each run of notes is made of its pieces in `left`, and then in `right`.
+// Whether each word and each run of asides is made of its pieces in `left`, and then in `right`.
 spec fn combines(merged: [Piece], left: [Piece], right: [Piece]) -> Bool {
   every number: Int {
     parts_of(merged, number) == parts_of(left, number) + parts_of(right, number)
-      and notes_after(merged, number) == notes_after(left, number) + notes_after(right, number)
+      and asides_after(merged, number) == asides_after(left, number) + asides_after(right, number)
   }
 }
 
 // Whether `after` differs from `before` only in who has this word's parts, if anyone does.
 spec fn reassigns(after: [Piece], before: [Piece], number: Int, speaker: Speaker?) -> Bool {
   parts_of(after, number) == given_to(speaker, parts_of(before, number)) and every other: Int {
-    notes_after(after, other) == notes_after(before, other)
+    asides_after(after, other) == asides_after(before, other)
       and (other == number or parts_of(after, other) == parts_of(before, other))
   }
 }
@@ -758,7 +762,7 @@ pub spec fn Page.are_final(self, count: Int) -> Bool {
     and every piece in content_of(@rows[..count]) { piece.number < @first_editable }
 }
 
-// All the speech and the notes that have been laid out, including what has scrolled away.
+// All the speech and the asides that have been laid out, including what has scrolled away.
 pub spec fn Page.laid_out(self) -> [Piece] { content_of(@scrolled) + content_of(@rows) }
 
 pub spec fn Page.parts(self, number: Int) -> [Piece] { parts_of(@laid_out(), number) }
@@ -773,8 +777,8 @@ pub spec fn given_to(speaker: Speaker?, parts: [Piece]) -> [Piece] {
   parts.map(part => Piece { ..part, voice: :speech(name) })
 }
 
-// The notes that come after the word with this number.
-pub spec fn Page.notes(self, number: Int) -> [Piece] { notes_after(@laid_out(), number) }
+// The asides that come after the word with this number.
+pub spec fn Page.asides(self, number: Int) -> [Piece] { asides_after(@laid_out(), number) }
 
 // Whether what's laid out for this number spells this word, as its speaker's.
 pub spec fn Page.has_word(self, number: Int, word: Word?) -> Bool {

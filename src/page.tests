@@ -26,7 +26,7 @@ test "a speaker is named again after a note, but not after scrolling" {
   page.scroll()
   page.scroll()
   page.add_word(2, Word { speaker: "Ann", text: "do" })
-  page.add_note(2, :status, "[a long note]")
+  page.add_aside(2, :status, "[a long note]")
   page.add_word(3, Word { speaker: "Ann", text: "it" })
   expect page.texts() == ["do", "[a long", "note]", ">> Ann:", "it"]
 }
@@ -86,8 +86,8 @@ test "a label that has begun is finished at the new width" {
 
 test "notes are wrapped again, and stay apart" {
   var page = Page(8)
-  page.add_note(0, :gap, "[Gap: captioner disconnected]")
-  page.add_note(0, :gap, "[Gap: 1 word skipped]")
+  page.add_aside(0, :gap, "[Gap: captioner disconnected]")
+  page.add_aside(0, :gap, "[Gap: 1 word skipped]")
   page.set_width(60, 1)
   expect page.texts() == ["[Gap:", "captioner disconnected]", "[Gap: 1 word skipped]"]
 }
@@ -125,7 +125,7 @@ fn sample_page(choices: [Sample], width: Width) -> Page {
   for index, choice in choices {
     speaker = if index % 5 < 3 { "Ann" } else { "Professor Okafor" }
     page.add_word(index + 1, Word { speaker, text: samples[choice] })
-    if index % 4 == 3 { page.add_note(index + 1, :gap, "[{samples[choice]}]") }
+    if index % 4 == 3 { page.add_aside(index + 1, :gap, "[{samples[choice]}]") }
   }
 
   page

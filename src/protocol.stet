@@ -93,12 +93,12 @@ pub fn format_update(update: Update) -> Text {
 
 fn kind(voice: Voice) -> Text {
   match voice {
-    :label(_) | :note(:recap_label(_)) => "speaker"
+    :label(_) | :aside(:recap_label(_)) => "speaker"
     :speech(_) => "speech"
-    :note(:recap(_)) => "recap"
-    :note(:correction) => "correction"
-    :note(:gap) => "gap"
-    :note(:status) => "status"
+    :aside(:recap(_)) => "recap"
+    :aside(:correction) => "correction"
+    :aside(:gap) => "gap"
+    :aside(:status) => "status"
   }
 }
 

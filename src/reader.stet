@@ -7,7 +7,7 @@ part recapping, proofs/reader
 import ./corrections { Correction, Corrections, Scope }
 import ./notes
 import ./pace { Pace, reading_time, rereading_time }
-import ./page { NoteKind, Voice }
+import ./page { Aside, Voice }
 import ./recap { Extent, Recap }
 import ./refusal { Refusal }
 import ./screen { Screen, Update }
@@ -106,7 +106,7 @@ pub fn Reader.set_width(edit self, width: Width) {
   // The reader keeps its place, its gaps, its recaps, its pace and the time that it has to wait.
   claim identical(self, Reader { ..old self, screen: @screen })
 
-  // The display is sent nothing, and needs nothing. No word or note loses a letter.
+  // The display is sent nothing, and needs nothing. No word or aside loses a letter.
   claim @screen.history == old @screen.history
   claim if (old @screen).is_up_to_date() { @screen.is_up_to_date() }
   claim page.reads_as(@screen.page.laid_out(), (old @screen.page).laid_out())
@@ -159,7 +159,7 @@ pub fn Reader.advance(edit self, transcript: Transcript, now: MonotonicTime) -> 
   claim @marks_any_gap(old self, transcript)
   claim old @wants_jump or not @wants_jump  // Only the student can ask for one.
 
-  // What has scrolled away stays as it was, and no note is lost. The last word to have begun
+  // What has scrolled away stays as it was, and no aside is lost. The last word to have begun
   // scrolling stays as it was too, unless the captioner has changed it.
   spec begun = min(old @screen.page.first_editable, old @next_word) - 1
   claim @keeps_all_before(old self, begun)
@@ -395,8 +395,8 @@ fn Reader.break_into_word(edit self, transcript: Transcript) {
     if (old @corrections).owes(number) and not @corrections.owes(number) {
       (old @corrections).is_dealt_with(transcript, number, none) or any correction: Correction {
         (old @corrections).is_dealt_with(transcript, number, correction)
-          and @screen.page.notes(begun - 1)
-            == (old @screen.page).notes(begun - 1) + page.note_pieces(
+          and @screen.page.asides(begun - 1)
+            == (old @screen.page).asides(begun - 1) + page.aside_pieces(
               begun - 1,
               :correction,
               notes.correction(correction),
@@ -426,7 +426,7 @@ fn Reader.break_into_word(edit self, transcript: Transcript) {
   // allow(slow-guard): It compares at most 50 lines, once for each correction.
   @screen.forget_sent_lines()
   @screen.page.insert_correction(number, notes.correction(correction))
-  if is_repeated { @add_note(:correction, notes.correction(correction)) }
+  if is_repeated { @add_aside(:correction, notes.correction(correction)) }
   if @corrections.outdated_word(transcript, number) is not none { return }
 
   // New text is in the correction.
@@ -454,8 +454,8 @@ fn Reader.lay_out_next_row(edit self, transcript: Transcript, now: MonotonicTime
 fn Reader.start_row(edit self, transcript: Transcript, now: MonotonicTime) {
   proved require @recap is none
 
-  // Only a note goes ahead of a correction that's owed, or of a word that's ready.
-  claim @ends_with_new_note(old self) or @is_not_stuck(old self, transcript, now)
+  // Only an aside goes ahead of a correction that's owed, or of a word that's ready.
+  claim @ends_with_new_aside(old self) or @is_not_stuck(old self, transcript, now)
 
   claim @follows(old self, transcript) and @marks_any_gap(old self, transcript)
   claim @has_settled(transcript, old @next_word, now)
@@ -470,7 +470,7 @@ fn Reader.start_row(edit self, transcript: Transcript, now: MonotonicTime) {
   @fill_last_row(transcript, now)  // This passes over deleted words, which can't start a row.
   if @add_urgent_note(transcript, now) { return }
   if @wants_recap.take() is some(extent) {
-    if not @open_gap(extent, transcript, now) { @add_note(:status, notes.nothing_to_recap) }
+    if not @open_gap(extent, transcript, now) { @add_aside(:status, notes.nothing_to_recap) }
   } else if @unmarked_interruption(transcript, @next_word) is some(cause) {
     @mark_interruption(@next_word, cause)
   } else if @is_next_word_ready(transcript, now) {
@@ -478,7 +478,7 @@ fn Reader.start_row(edit self, transcript: Transcript, now: MonotonicTime) {
     if @mode is :settled(_) { @hold_until = now + max_hold }
   } else if transcript.has_ended {
     if replace(edit @wants_recap_later, false) and @open_gap(:all, transcript, now) { return }
-    if not @was_told_of_end { @add_note(:status, notes.ended) }
+    if not @was_told_of_end { @add_aside(:status, notes.ended) }
     @was_told_of_end = true
   }
 }
@@ -487,7 +487,7 @@ fn Reader.start_row(edit self, transcript: Transcript, now: MonotonicTime) {
 fn Reader.add_urgent_note(edit self, transcript: Transcript, now: MonotonicTime) -> Bool {
   claim @keeps_all_before(old self, @next_word)
   claim if result {
-    @ends_with_new_note(old self)
+    @ends_with_new_aside(old self)
   } else {
     @corrections.owes_nothing() and @screen.page.rows == old @screen.page.rows
   }
@@ -510,7 +510,7 @@ fn Reader.add_correction(edit self, transcript: Transcript, scope: Scope? = none
   }
 
   claim if result {
-    @ends_with_new_note(old self)
+    @ends_with_new_aside(old self)
   } else {
     @corrections.owes_nothing_at(scope) and @screen.page.rows == old @screen.page.rows
   }
@@ -519,18 +519,18 @@ fn Reader.add_correction(edit self, transcript: Transcript, scope: Scope? = none
 
   correction =
     @corrections.take_next(transcript, @screen.page.first_editable, scope) else return false
-  @add_note(:correction, notes.correction(correction))
+  @add_aside(:correction, notes.correction(correction))
   true
 }
 
-fn Reader.add_note(edit self, kind: NoteKind, text: Str) {
+fn Reader.add_aside(edit self, kind: Aside, text: Str) {
   claim @keeps_all_before(old self, @next_word)
-  claim @has_added(old self, kind, text) and @ends_with_new_note(old self)
-  claim @screen.page.notes(@next_word - 1)
-    == (old @screen.page).notes(@next_word - 1)
-      + page.note_pieces(@next_word - 1, kind, text, @screen.page.width)
+  claim @has_added(old self, kind, text) and @ends_with_new_aside(old self)
+  claim @screen.page.asides(@next_word - 1)
+    == (old @screen.page).asides(@next_word - 1)
+      + page.aside_pieces(@next_word - 1, kind, text, @screen.page.width)
 
-  @screen.page.add_note(@next_word - 1, kind, text)
+  @screen.page.add_aside(@next_word - 1, kind, text)
 }
 
 fn Reader.unmarked_interruption(self, transcript: Transcript, number: Int) -> Interruption? {
@@ -539,7 +539,7 @@ fn Reader.unmarked_interruption(self, transcript: Transcript, number: Int) -> In
 }
 
 fn Reader.mark_interruption(edit self, number: Int, cause: Interruption) {
-  @add_note(:gap, notes.interrupted(cause))
+  @add_aside(:gap, notes.interrupted(cause))
   @told_interruptions[number] = cause
 }
 
@@ -626,7 +626,7 @@ fn Reader.is_position_due(self, transcript: Transcript, now: MonotonicTime) -> B
 }
 
 fn Reader.report_position(edit self, transcript: Transcript, now: MonotonicTime) {
-  claim @keeps_all_before(old self, @next_word) and @ends_with_new_note(old self)
+  claim @keeps_all_before(old self, @next_word) and @ends_with_new_aside(old self)
 
   lag = @lag(transcript, now)
   note = if lag == 0s {
@@ -635,7 +635,7 @@ fn Reader.report_position(edit self, transcript: Transcript, now: MonotonicTime)
     notes.behind(lag + @settle_time(), transcript.count_words(@next_word, transcript.next_number()))
   }
 
-  @add_note(:status, note)
+  @add_aside(:status, note)
   @wants_position = false
 
   // Reading this note mustn't be what brings on the next one.
@@ -650,13 +650,13 @@ fn Reader.skip_to(edit self, transcript: Transcript, time: MonotonicTime) -> Boo
   // Words are never skipped without a marker.
   claim if @next_word != old @next_word {
     @screen.page.rows.size > old @screen.page.rows.size
-      and @screen.page.rows.last()?.line.voice == Voice.note(:gap)
+      and @screen.page.rows.last()?.line.voice == Voice.aside(:gap)
   }
 
   claim @follows(old self, transcript)
   claim every number in old @next_word..@next_word { @corrections.skips(number) }
   claim if result {
-    @ends_with_new_note(old self)
+    @ends_with_new_aside(old self)
   } else {
     @screen.page.rows == old @screen.page.rows
   }
@@ -674,7 +674,7 @@ fn Reader.skip_to(edit self, transcript: Transcript, time: MonotonicTime) -> Boo
 
   @corrections.add_gap(WordRange { first: @next_word, last: target - 1 })
   @next_word = target
-  @add_note(:gap, notes.skipped(count))
+  @add_aside(:gap, notes.skipped(count))
   true
 }
 
@@ -724,18 +724,18 @@ pub spec fn Reader.waits_to_settle(self, transcript: Transcript, now: MonotonicT
     }
 }
 
-// Whether the reader still has every note that it had, and every word before `end`.
+// Whether the reader still has every aside that it had, and every word before `end`.
 spec fn Reader.keeps_all_before(self, before: Reader, end: Int) -> Bool {
   every number: Int {
-    before.screen.page.notes(number).is_prefix_of(@screen.page.notes(number))
+    before.screen.page.asides(number).is_prefix_of(@screen.page.asides(number))
       and (number >= end or @screen.page.parts(number) == before.screen.page.parts(number))
   }
 }
 
-// Whether the reader still has every note that it had, and every word but this one.
+// Whether the reader still has every aside that it had, and every word but this one.
 spec fn Reader.keeps_all_but(self, before: Reader, changed: Int) -> Bool {
   every number: Int {
-    before.screen.page.notes(number).is_prefix_of(@screen.page.notes(number))
+    before.screen.page.asides(number).is_prefix_of(@screen.page.asides(number))
       and (number == changed or @screen.page.parts(number) == before.screen.page.parts(number))
   }
 }
@@ -751,18 +751,18 @@ spec fn Reader.follows(self, before: Reader, transcript: Transcript) -> Bool {
     and @has_words(transcript, before.next_word)
 }
 
-// Whether this note is all that the reader has laid out since.
-spec fn Reader.has_added(self, before: Reader, kind: NoteKind, text: Str) -> Bool {
+// Whether this aside is all that the reader has laid out since.
+spec fn Reader.has_added(self, before: Reader, kind: Aside, text: Str) -> Bool {
   @screen.page.laid_out()
     == before.screen.page.laid_out()
-      + page.note_pieces(@next_word - 1, kind, text, @screen.page.width)
+      + page.aside_pieces(@next_word - 1, kind, text, @screen.page.width)
 }
 
-spec fn Reader.ends_with_new_note(self, before: Reader) -> Bool {
+spec fn Reader.ends_with_new_aside(self, before: Reader) -> Bool {
   rows = @screen.page.rows
   @screen.waiting_rows() > before.screen.waiting_rows()
     and rows.size > 0
-    and rows[rows.size - 1].line.voice is :note(_)
+    and rows[rows.size - 1].line.voice is :aside(_)
 }
 
 // Whether no correction is owed, and the reader has moved on, has no word that it could take or is
@@ -791,12 +791,12 @@ spec fn Reader.is_free_at(self, now: MonotonicTime) -> Bool {
   now >= @reading_until and now >= @page_settles_at and now >= @hold_until
 }
 
-// Whether the first note after a gap gives the number of words in it.
+// Whether the first aside after a gap gives the number of words in it.
 spec fn Reader.has_marker(self, transcript: Transcript, gap: WordRange) -> Bool {
   count = transcript.words_between(gap.first, gap.last + 1)
   count <= Int.max_value()
-    and page.note_pieces(gap.last, :gap, notes.skipped(count), @screen.page.width)
-      .is_prefix_of(@screen.page.notes(gap.last))
+    and page.aside_pieces(gap.last, :gap, notes.skipped(count), @screen.page.width)
+      .is_prefix_of(@screen.page.asides(gap.last))
 }
 
 spec fn Reader.marks_any_gap(self, before: Reader, transcript: Transcript) -> Bool {

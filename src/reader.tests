@@ -71,7 +71,7 @@ test "refused words don't hide a disconnection at the same place, or mark it twi
     hall.wait(1m)
   }
 
-  expect hall.notes() == ["[Gap: words may be missing]", "[Gap: captioner disconnected]"]
+  expect hall.asides() == ["[Gap: words may be missing]", "[Gap: captioner disconnected]"]
 }
 
 test "the end settles every word, and comes after them" {
@@ -90,7 +90,7 @@ test "a reader is told how far behind they are, and again as that grows" {
   var hall = live(3, 49)  // A line holds ten of these words.
   hall.say("Ann", "cell ".repeat(100))
   hall.wait(10m)
-  expect hall.notes() == [
+  expect hall.asides() == [
     "[Behind: 22s, 80 words. JUMP to catch up]",
     "[Behind: 52s, 60 words. JUMP to catch up]",
     "[Behind: 1m 52s, 10 words. JUMP to catch up]",
@@ -99,7 +99,7 @@ test "a reader is told how far behind they are, and again as that grows" {
   // Having caught up, they're warned as early as they were the first time.
   hall.say("Ann", "cell ".repeat(30))
   hall.wait(10m)
-  expect hall.notes()[3..] == ["[Behind: 20s, 10 words. JUMP to catch up]"]
+  expect hall.asides()[3..] == ["[Behind: 20s, 10 words. JUMP to catch up]"]
 }
 
 test "warnings don't crowd out the words, even for the slowest reader on the narrowest display" {
@@ -115,7 +115,7 @@ test "a reader can ask how far behind they are" {
   hall.wait(6s)
   hall.reader.ask_position()
   hall.wait(10s)
-  expect hall.notes() == ["[Up to date]", "[Behind: 15s, 20 words. JUMP to catch up]"]
+  expect hall.asides() == ["[Up to date]", "[Behind: 15s, 20 words. JUMP to catch up]"]
 }
 
 // ## Gaps

@@ -1,5 +1,5 @@
 // How a reader goes back over its gaps. Its place in the lecture stays where it is meanwhile, and a
-// recap's lines are laid out there as notes, which are never edited.
+// recap's lines are laid out there as asides, which are never edited.
 part of reader
 
 // The recap begins once the rows that are already laid out have been sent.
@@ -26,7 +26,7 @@ fn Reader.open_gap(edit self, extent: Extent, transcript: Transcript, now: Monot
   claim @keeps_all_before(old self, @next_word)
   claim @screen.page.first_editable >= old @screen.page.first_editable
   claim if result {
-    @ends_with_new_note(old self) and not @was_told_of_end
+    @ends_with_new_aside(old self) and not @was_told_of_end
   } else {
     identical(self, old self)
   }
@@ -38,7 +38,7 @@ fn Reader.open_gap(edit self, extent: Extent, transcript: Transcript, now: Monot
   // An edit above a recap could move its lines.
   @screen.page.freeze_words(@next_word)
   @screen.forget_sent_lines()
-  @add_note(:status, notes.recap(count, now - transcript.said_at(first)))
+  @add_aside(:status, notes.recap(count, now - transcript.said_at(first)))
   @recap = Recap(gap, extent)
   @was_told_of_end = false
   true
@@ -46,13 +46,13 @@ fn Reader.open_gap(edit self, extent: Extent, transcript: Transcript, now: Monot
 
 // Any words that are left stay in their gaps.
 fn Reader.close_recap(edit self, transcript: Transcript) {
-  claim @keeps_all_before(old self, @next_word) and @ends_with_new_note(old self)
+  claim @keeps_all_before(old self, @next_word) and @ends_with_new_aside(old self)
 
   count = @running_recap().words_left(@corrections.gaps, transcript)
   if count == 0 {
-    @add_note(:status, notes.recap_ended)
+    @add_aside(:status, notes.recap_ended)
   } else {
-    @add_note(:gap, notes.recap_stopped(count))
+    @add_aside(:gap, notes.recap_stopped(count))
   }
 
   @recap = none
@@ -60,7 +60,7 @@ fn Reader.close_recap(edit self, transcript: Transcript) {
 
 fn Reader.continue_recap(edit self, transcript: Transcript, now: MonotonicTime) {
   claim @stays_in_place(old self) and @skips_no_more_than(old self)
-  claim @ends_with_new_note(old self)
+  claim @ends_with_new_aside(old self)
     or @is_waiting_in_recap(old self, now) and @corrections.owes_nothing()
 
   // No more of a word comes while a correction to it is owed.
@@ -85,7 +85,7 @@ fn Reader.continue_recap(edit self, transcript: Transcript, now: MonotonicTime) 
 fn Reader.break_into_recap(edit self, transcript: Transcript, number: Int) -> Bool {
   claim @keeps_all_before(old self, @next_word)
   claim if result {
-    @ends_with_new_note(old self)
+    @ends_with_new_aside(old self)
   } else {
     not @corrections.owes(number) and @screen.page.rows == old @screen.page.rows
   }
@@ -108,7 +108,7 @@ fn Reader.break_into_recap(edit self, transcript: Transcript, number: Int) -> Bo
 fn Reader.add_recap_line(edit self, transcript: Transcript, now: MonotonicTime) -> Bool {
   claim @stays_in_place(old self) and @skips_no_more_than(old self)
   claim if result {
-    @ends_with_new_note(old self)
+    @ends_with_new_aside(old self)
       or @is_waiting_in_recap(old self, now) and (old @recap)?.rest == []
   } else {
     @screen.page.rows == old @screen.page.rows and ((old @recap)?.rest == [] or @recap?.rest != [])
@@ -158,7 +158,10 @@ fn Reader.add_recap_line(edit self, transcript: Transcript, now: MonotonicTime) 
   @corrections.shrink_gap(before.next_word, after.next_word)
   @recap = after
   if line.is_empty() { return false }
-  @add_note(:recap(speaker else panic("words are taken only below a label")), recap.line_text(line))
+  @add_aside(
+    :recap(speaker else panic("words are taken only below a label")),
+    recap.line_text(line),
+  )
   true
 }
 
@@ -173,7 +176,7 @@ fn Reader.can_recap(self, transcript: Transcript, number: Int, now: MonotonicTim
 // Lays out the note or the label that has to come next, unless a word has yet to settle.
 fn Reader.prepare_recap_line(edit self, transcript: Transcript, now: MonotonicTime) {
   claim @stays_in_place(old self) and @corrections.gaps == old @corrections.gaps
-  claim @ends_with_new_note(old self)
+  claim @ends_with_new_aside(old self)
     or @is_waiting_in_recap(old self, now) and (old @recap)?.rest == []
 
   running = copy @running_recap()
@@ -193,14 +196,14 @@ fn Reader.prepare_recap_line(edit self, transcript: Transcript, now: MonotonicTi
 }
 
 fn Reader.add_recap_label(edit self, speaker: Speaker) {
-  @add_note(:recap_label(speaker), notes.recap_label(speaker))
+  @add_aside(:recap_label(speaker), notes.recap_label(speaker))
 }
 
 fn Reader.running_recap(self) -> read Recap { @recap else panic("no recap has begun") }
 
 // ## Terms for the claims
 
-// Whether the reader is where it was in the lecture, and has all the words and notes that it had.
+// Whether the reader is where it was in the lecture, and has all the words and asides that it had.
 spec fn Reader.stays_in_place(self, before: Reader) -> Bool {
   @next_word == before.next_word
     and @keeps_all_before(before, @next_word)

@@ -251,7 +251,7 @@ fn check_recap_of(text: Str, width: Width) {
   recapping.skip()
   recapping.reader.ask_for_recap(:latest)
   expect recapping.after(100h).replace("|", " ").ends_with("[End of recap]")
-  expect recapping.text_in(:note(:recap("Ann"))) == reading.text_in(:speech("Ann"))
+  expect recapping.text_in(:aside(:recap("Ann"))) == reading.text_in(:speech("Ann"))
 }
 
 fn Hall.text_in(self, voice: Voice) -> Text {

@@ -28,7 +28,7 @@ test "a sentence that's retyped without moving a word gets a note for each chang
   hall.wait(1m)
   hall.fix(1, 25, warning.replace("dilute", "mix").replace("boil", "spit"))
   hall.wait(1m)
-  expect hall.notes().filter(note => not note.starts_with("[Behind")) == [
+  expect hall.asides().filter(note => not note.starts_with("[Behind")) == [
     `[Correction: Ann said "when you mix", not "when you dilute"]`,
     `[Correction: Ann said "it will spit", not "it will boil"]`,
   ]
@@ -207,7 +207,7 @@ test "a move isn't undone by an older note that had been pushed off the display"
   hall.read_until("w62")
   hall.fix(1, 4, "um two so so")
   hall.wait(1h)
-  notes = hall.notes().join(" ")
+  notes = hall.asides().join(" ")
   (_, some(after)) = notes.cut_text(`not "ten"]`) else panic("the older note was lost")
   expect after.contains(`said "um two so so", not the 103 words`)
 }

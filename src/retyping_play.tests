@@ -205,11 +205,11 @@ fn Play.read_display(self) -> Map<Text, Speaker> {
   var beliefs = Map<Text, Speaker>(), word = "", note_text = "", note_start = 0
   for index, line in @hall.display.lines {
     match line.voice {
-      :speech(speaker) | :note(:recap(speaker)) => for part in line.text.words() {
+      :speech(speaker) | :aside(:recap(speaker)) => for part in line.text.words() {
         word = if part.starts_with("x") { copy part } else { word + part }
         if word.ends_with(".") { beliefs[word] = speaker }
       }
-      :note(:correction) => {
+      :aside(:correction) => {
         if note_text.is_empty() { note_start = index + 1 }
         note_text.add(line.text.replace(" ", ""))
         if not note_text.ends_with("]") { continue }

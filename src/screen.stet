@@ -1,5 +1,5 @@
 // Keeps track of which rows of a page a reader's display has been sent.
-import ./page { Line, NoteKind, Page, Row }
+import ./page { Line, Aside, Page, Row }
 import ./wrap { Width }
 
 // How many of its latest lines a display can still edit.
@@ -157,13 +157,13 @@ pub fn Screen.forget_sent_lines(edit self) {
 }
 
 // Returns a note to go directly below what the display has. Nothing can be sent after it.
-pub fn Screen.last_note(self, kind: NoteKind, text: Str) -> List<Update> {
+pub fn Screen.last_note(self, kind: Aside, text: Str) -> List<Update> {
   claim all_fit(result, @page.width)
 
   var updates = List<Update>()
   for index, part in wrap.lines(text, @page.width) {
     updates.push(:line(@scrolled_count + @sent.size + index + 1, Line {
-      voice: :note(kind),
+      voice: :aside(kind),
       text: part,
     }))
   }

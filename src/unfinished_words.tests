@@ -110,7 +110,7 @@ test "corrections to one word stay in order, when a later word has pushed one of
   hall.fix(1, 1, "six")
   hall.fix(4, 4, "no")
   hall.wait(1h)
-  expect hall.notes()[0].starts_with(`[Correction: Ann said "no", not the 100 words`)
-  expect hall.notes()[2..]
+  expect hall.asides()[0].starts_with(`[Correction: Ann said "no", not the 100 words`)
+  expect hall.asides()[2..]
     == [`[Correction: Bob said "two", not "ten"]`, `[Correction: Bob said "six", not "two"]`]
 }

@@ -22,7 +22,7 @@ proof fn words_are_removed(pieces: [Piece], kept: [Piece], words: Map<Int, Word>
     kept,
     pieces.filter(piece => not (piece.voice is :speech(_) and words.has(piece.number))),
   )
-  claim every number: Int { notes_after(kept, number) == notes_after(pieces, number) }
+  claim every number: Int { asides_after(kept, number) == asides_after(pieces, number) }
   claim every number: Int {
     parts_of(kept, number) == if words.has(number) { [] } else { parts_of(pieces, number) }
   }
@@ -48,7 +48,7 @@ proof fn last_letters_add_up(rows: [Row], more: [Row], voice: Voice) {
 }
 
 proof fn label_is_added(rows: [Row], label: [Row], speaker: Speaker) {
-  require labels_are_whole(rows) and letters_in(label) == wrap.letters(label_text(speaker))
+  require labels_are_whole(rows) and letters_in(label) == wrap.letters(notes.label(speaker))
   require every row in label { row.line.voice == :label(speaker) }
   claim labels_are_whole(rows + label)
 
