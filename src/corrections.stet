@@ -1,5 +1,5 @@
 // Works out what the transcript's revisions mean for one reader.
-part moved_words, proofs/corrections
+part corrections/gaps, corrections/quoting, corrections/ranges, proofs/corrections
 
 import sorted { SortedMap }
 import ./moves { Move }
@@ -51,39 +51,6 @@ pub type Corrections {
 
 pub fn Corrections.new(transcript: Transcript) -> Corrections {
   Corrections { seen_count: transcript.revision_count(), seen_moves: transcript.move_count() }
-}
-
-pub fn Corrections.add_gap(edit self, gap: WordRange) {
-  proved require gap.first <= gap.last and @skips_only_before(gap.first)
-  claim @gaps == old @gaps + [gap]
-  claim every number: Int {
-    @skips(number) == ((old self).skips(number) or gap.first <= number <= gap.last)
-  }
-
-  @gaps.push(gap)
-}
-
-// Takes the words from `first` up to `end` off the start of their gap, once a recap has passed
-// them.
-pub fn Corrections.shrink_gap(edit self, first: Int, end: Int) {
-  // Each of these words was in a gap and now isn't, and the others are where they were.
-  claim every number in first..end { (old self).skips(number) }
-  claim every number: Int {
-    @skips(number) == ((old self).skips(number) and not (first <= number < end))
-  }
-
-  claim every number: Int {
-    not (old self).skips_only_before(number) or @skips_only_before(number)
-  }
-
-  if first == end { return }
-  index = @gaps.partition_point(gap => gap.last < first)
-  gap = @gaps[index]
-  if not (gap.first == first and first < end <= gap.last + 1) {
-    panic("a recap stays within its gap")
-  }
-
-  if end <= gap.last { @gaps[index].first = end } else { _ = @gaps.remove(index) }
 }
 
 // Looks at the new revisions, and returns the words to change on the reader's page, which has those
@@ -146,7 +113,7 @@ pub fn Corrections.catch_up(
 
     was_skipped = @was_skipped(number)
     if was_skipped {
-      if cause is :fix(range) and @has_any(range, next_word) { @recalled.add(number) }
+      if cause is :fix(range) and @has_read_any(range, next_word) { @recalled.add(number) }
       if not @recalled.has(number) { continue }
     }
 
@@ -163,6 +130,104 @@ pub fn Corrections.catch_up(
   @seen_count = transcript.revision_count()
   @seen_moves = transcript.move_count()
   edits
+}
+
+// Returns the number after the last that has a word from the reader's page, once the new revisions
+// have been made. That's `next_word` unless a fix has pushed some past it.
+pub fn Corrections.pushed_end(
+  self,
+  transcript: Transcript,
+  first_editable: Int,
+  next_word: Int,
+) -> Int {
+  var end = next_word
+  for index in @seen_moves..transcript.move_count() {
+    Move { range, reach } = transcript.move(index)
+    for number in max(range.first, first_editable)..min(range.last + 1, end) {
+      if not @was_skipped(number) { end = max(end, reach[number - range.first] + 1) }
+    }
+  }
+
+  end
+}
+
+fn Corrections.find_due_words(
+  edit self,
+  transcript: Transcript,
+  first_editable: Int,
+  next_word: Int,
+) {
+  for index in @seen_count..transcript.revision_count() {
+    number = transcript.revision(index).number
+    if number >= first_editable and @recalled.has(number) and not @was_skipped(number) {
+      _ = @due.put(number, ())
+    }
+  }
+
+  // An edit in place can't show a word that has moved into a gap.
+  for index in @seen_moves..transcript.move_count() {
+    range = transcript.move(index).range
+    if @has_skipped_any(range) and @has_read_any(range, next_word) { _ = @due.put(range.first, ()) }
+  }
+}
+
+fn Corrections.track_moves(edit self, transcript: Transcript) {
+  claim @keeps_joins(old self)
+  claim every index in @seen_moves..transcript.move_count() { @joins(transcript.find_move(index)) }
+
+  for index in @seen_moves..transcript.move_count() { @join(transcript.move(index).range) }
+
+  var fixes = Set<WordRange>()
+  for index in @seen_count..transcript.revision_count() {
+    Revision { number, cause, .. } = transcript.revision(index)
+    if cause is :fix(range) { fixes.add(range) }
+
+    // A deletion or a change of speaker can cover a whole lecture, far more than a fix could move.
+    if cause is not :fix(_) and @earlier.size >= max_fix_numbers and not @due.has(number) {
+      continue
+    }
+
+    was_owed = @owed.get(number) is some(since) and since <= index
+    if not was_owed and not @earlier.has(number) { @earlier[number] = index }
+  }
+
+  // For this reader, a fix also moves a word that it puts back under another number, if they
+  // haven't yet been told that it was taken out.
+  for fix in fixes {
+    range = @with_joined_words(fix, max_fix_numbers)
+    old_texts = List.filled_by(range.last - range.first + 1, offset => {
+      copy @first_version(transcript, range.first + offset).text
+    })
+
+    if moves.find(range.first, old_texts, transcript.texts_in(range)) is some(move) {
+      @join(move.range)
+    }
+  }
+}
+
+// Widens a range to take in the words that are joined to it, up to `most` on each side.
+fn Corrections.with_joined_words(self, range: WordRange, most: Int) -> WordRange {
+  var first = range.first, last = range.last
+  while @joined.has(first) and range.first - first < most { first -= 1 }
+  while @joined.has(last + 1) and last - range.last < most { last += 1 }
+  WordRange { first, last }
+}
+
+fn Corrections.join(edit self, range: WordRange) {
+  claim every number: Int {
+    @joined.has(number) == ((old @joined).has(number) or range.first < number <= range.last)
+  }
+
+  for number in range.first + 1..range.last + 1 { @joined.add(number) }
+}
+
+fn Corrections.has_moved(self, number: Int) -> Bool {
+  @joined.has(number) or @joined.has(number + 1)
+}
+
+// Returns whether this word's note could quote a word that a note below it has quoted.
+pub fn Corrections.may_overlap_a_note(self, number: Int) -> Bool {
+  @has_moved(number) or @recalled.has(number)
 }
 
 pub fn Corrections.owes_any(self) -> Bool {
@@ -248,89 +313,6 @@ pub fn Corrections.take_next(
   }
 }
 
-// Returns the first unbroken run of owed words that had one speaker, and have one now. A run can be
-// long if it was only deleted or reassigned, since its note then needn't quote all of it. Nothing
-// parts the words that are joined, whether or not they're owed.
-fn Corrections.next_passage(
-  self,
-  transcript: Transcript,
-  scope: Scope?,
-) -> (WordRange, Correction)? {
-  claim if result is none { @owes_nothing_at(scope) }
-  claim if result is some((range, correction)) {
-    1 <= range.first
-      and range.last < transcript.next_number()
-      and @is_whole(range)
-      and @is_quoted(transcript, range, correction)
-      and every number in range.first..=range.last { @is_pending(number) }
-      and any number in range.first..=range.last { @needs_note(number) }
-  }
-
-  var start = try @first_to_correct()
-  if scope is some(Scope { unfinished, has_earlier_words }) {
-    if not has_earlier_words { start = unfinished }
-    if start > unfinished or not @needs_note(start) { return none }
-  }
-
-  var first = start
-  while @joined.has(first) {
-    invariant first <= start and every number in first + 1..=start { @joined.has(number) }
-
-    first -= 1
-  }
-
-  var was = List<Word>(), now = List<Word>(), is_in_full = false
-  var last = first - 1, has_same_text = true
-  loop {
-    invariant last < first or 1 <= first and last < transcript.next_number()
-    invariant last >= first - 1 and every done in first..=last { @is_pending(done) }
-    invariant text_of(was) == @old_text(transcript, first, last)
-    invariant text_of(now) == true_text(transcript, first, last)
-    invariant voices_of(was) == @old_voices(transcript, first, last)
-    invariant voices_of(now) == true_voices(transcript, first, last)
-
-    number = last + 1
-    may_end = number > first and not @joined.has(number)
-    if may_end and (not @needs_note(number) or number > (scope?.unfinished else number)) { break }
-
-    told = @old_word(transcript, number)
-    word = transcript.word(number)
-    if may_end {
-      (old_turn, turn) = (was[was.size - 1], now[now.size - 1])
-      if told.speaker != old_turn.speaker or word.speaker != turn.speaker { break }
-      if transcript.interruption_before(number) is not none { break }
-
-      is_rewritten = if has_same_text { word.text != told.text } else { not word.text.is_empty() }
-      if (is_rewritten or @has_moved(number)) and number - first >= max_rewritten_words { break }
-      if old_turn.text.size >= max_passage_size { break }
-
-      // If an unfinished word's text has changed, only its note will give the rest. So it can't end
-      // a passage that reads as it did, whose note would be shortened or left out.
-      if number == scope?.unfinished and word.text != told.text {
-        if surround([old_turn.text], told.text, []) == surround([turn.text], word.text, []) {
-          break
-        }
-      }
-    }
-
-    add_to_turns(edit was, told)
-    add_to_turns(edit now, word)
-    has_same_text = has_same_text and word.text == told.text
-    is_in_full = is_in_full or @may_lack(number, word.text != told.text, scope)
-    last = number
-  }
-
-  prove first <= start <= last and @needs_note(start)
-  range = WordRange { first, last }
-  interim = @interim_texts(transcript, range, was, now)
-  (range, Correction { was, now, interim, is_in_full })
-}
-
-fn Corrections.first_to_correct(self) -> Int? {
-  owed = @owed.first()?.key else return @due.first()?.key
-  min(owed, @due.first()?.key else owed)
-}
-
 fn Corrections.needs_note(self, number: Int) -> Bool { @owed.has(number) or @due.has(number) }
 
 fn Corrections.recall(edit self, range: WordRange, first_editable: Int) {
@@ -377,91 +359,7 @@ fn Corrections.forget(edit self, range: WordRange) {
   }
 }
 
-fn has_no_words(turns: [Word]) -> Bool {
-  claim if result { text_of(turns) == [] and voices_of(turns) == [] }
-
-  turns is [turn] and turn.text.is_empty()
-}
-
-// Only a passage that has no words has a turn with none.
-fn add_to_turns(edit turns: List<Word>, word: Word) {
-  claim text_of(turns) == with_word(text_of(old turns), word)
-  claim voices_of(turns) == voices_of(old turns) + voices_in(word)
-
-  edit turn = turns.last() else return turns.push(word)
-  if word.text.is_empty() { return }
-  if turn.text.is_empty() or turn.speaker == word.speaker {
-    turn.speaker = word.speaker
-    add_words(edit turn.text, word.text)
-  } else {
-    turns.push(word)
-  }
-}
-
-// Returns the words on one side of `edge`, nearest first, as far as the reader knows them to be
-// this speaker's, and no further than a gap.
-fn Corrections.context(
-  self,
-  transcript: Transcript,
-  speaker: Speaker,
-  edge: Int,
-  step: Int,
-  count: Int,
-  first_editable: Int,
-) -> List<Text> {
-  var texts = List<Text>()
-  for distance in 1..=count {
-    number = edge + step * distance
-    was_sent = not @was_skipped(number) or @recalled.has(number)
-    is_known = 1 <= number < first_editable and was_sent and not @needs_note(number)
-    if not is_known or transcript.word(number).speaker != speaker { break }
-    if transcript.interruption_before(max(number, number - step)) is not none { break }
-    texts.push(transcript.word(number).text)
-  }
-
-  texts.filter(text => not text.is_empty())
-}
-
-fn surround(before: [Text], text: Str, after: [Text]) -> Text {
-  claim result.bytes.contains(text.bytes)
-
-  var phrase = before.join(" ")
-  add_words(edit phrase, text)
-  add_words(edit phrase, after.join(" "))
-  phrase
-}
-
-fn add_words(edit phrase: Text, words: Str) {
-  if not phrase.is_empty() and not words.is_empty() { phrase.push(' ') }
-  phrase.add(words)
-}
-
-// Returns whether the reader has passed any of these words without skipping it.
-fn Corrections.has_any(self, range: WordRange, next_word: Int) -> Bool {
-  var number = range.first
-  for gap in @gaps[@gaps.partition_point(each => each.last < range.first)..] {
-    if gap.first > min(number, range.last) { break }
-    number = gap.last + 1
-  }
-
-  number <= range.last and number < next_word
-}
-
-fn Corrections.was_skipped(self, number: Int) -> Bool {
-  claim result == @skips(number)
-
-  @gaps.get(@gaps.partition_point(gap => gap.last < number)) is some(gap) and gap.first <= number
-}
-
 // ## Terms for the claims
-
-pub spec fn Corrections.skips(self, number: Int) -> Bool {
-  any gap in @gaps { gap.first <= number <= gap.last }
-}
-
-pub spec fn Corrections.skips_only_before(self, number: Int) -> Bool {
-  every gap in @gaps { gap.last < number }
-}
 
 pub spec fn Corrections.owes(self, number: Int) -> Bool { @owed.has(number) }
 
@@ -511,112 +409,6 @@ spec fn Corrections.keeps_joins(self, before: Corrections) -> Bool {
 // Whether no word has moved into this range or out of it.
 spec fn Corrections.is_whole(self, range: WordRange) -> Bool {
   range.first <= range.last and not @joined.has(range.first) and not @joined.has(range.last + 1)
-}
-
-// A word as it was before the changes that the reader has yet to be told of.
-spec fn Corrections.find_old_word(self, transcript: Transcript, number: Int) -> Word? {
-  if not (1 <= number < transcript.next_number()) { return none }
-  first = if @has_moved(number) or @due.has(number) { @earlier.get(number) } else { none }
-  index = (first else @owed.get(number)) else return transcript.find_word(number)
-  transcript.find_revision(index)?.was
-}
-
-spec fn Corrections.old_text(self, transcript: Transcript, first: Int, last: Int) -> [u8] {
-  decreases last - first + 1
-
-  if last < first { return [] }
-  with_word(@old_text(transcript, first, last - 1), @find_old_word(transcript, last))
-}
-
-spec fn true_text(transcript: Transcript, first: Int, last: Int) -> [u8] {
-  decreases last - first + 1
-
-  if last < first { return [] }
-  with_word(true_text(transcript, first, last - 1), transcript.find_word(last))
-}
-
-spec fn with_word(text: [u8], word: Word?) -> [u8] {
-  added = word?.text else return text
-  if text.size == 0 or added.size == 0 { text + added.bytes } else { text + [' '] + added.bytes }
-}
-
-spec fn text_of(turns: [Word]) -> [u8] {
-  last = turns.last() else return []
-  with_word(text_of(turns[..turns.size - 1]), last)
-}
-
-// Who said each letter.
-spec fn voices_in(word: Word?) -> [Speaker] {
-  known = word else return []
-  wrap.letters(known.text).map(_ => known.speaker)
-}
-
-spec fn voices_of(turns: [Word]) -> [Speaker] {
-  last = turns.last() else return []
-  voices_of(turns[..turns.size - 1]) + voices_in(last)
-}
-
-spec fn Corrections.old_voices(self, transcript: Transcript, first: Int, last: Int) -> [Speaker] {
-  decreases last - first + 1
-
-  if last < first { return [] }
-  @old_voices(transcript, first, last - 1) + voices_in(@find_old_word(transcript, last))
-}
-
-spec fn true_voices(transcript: Transcript, first: Int, last: Int) -> [Speaker] {
-  decreases last - first + 1
-
-  if last < first { return [] }
-  true_voices(transcript, first, last - 1) + voices_in(transcript.find_word(last))
-}
-
-// Whether a correction is just these words, as they were and as they now are, with the speaker of
-// each.
-spec fn Corrections.is_quoted(
-  self,
-  transcript: Transcript,
-  range: WordRange,
-  correction: Correction,
-) -> Bool {
-  WordRange { first, last } = range
-  text_of(correction.was) == @old_text(transcript, first, last)
-    and text_of(correction.now) == true_text(transcript, first, last)
-    and voices_of(correction.was) == @old_voices(transcript, first, last)
-    and voices_of(correction.now) == true_voices(transcript, first, last)
-}
-
-// The same, though it may have more of one speaker's words around them.
-spec fn Corrections.is_reported(
-  self,
-  transcript: Transcript,
-  range: WordRange,
-  correction: Correction,
-) -> Bool {
-  WordRange { first, last } = range
-  @is_quoted(transcript, range, correction)
-    or surrounds(
-      correction.was,
-      @old_text(transcript, first, last),
-      @old_voices(transcript, first, last),
-    )
-      and surrounds(
-        correction.now,
-        true_text(transcript, first, last),
-        true_voices(transcript, first, last),
-      )
-}
-
-spec fn surrounds(turns: [Word], text: [u8], voices: [Speaker]) -> Bool {
-  turns.size == 1
-    and turns[0].text.bytes.contains(text)
-    and every voice in voices { voice == turns[0].speaker }
-}
-
-// Whether these words read just as they did, so there's nothing to report.
-spec fn Corrections.is_unchanged(self, transcript: Transcript, range: WordRange) -> Bool {
-  WordRange { first, last } = range
-  true_text(transcript, first, last) == @old_text(transcript, first, last)
-    and true_voices(transcript, first, last) == @old_voices(transcript, first, last)
 }
 
 // Whether a word that was owed has been dealt with, given the correction that was returned, if any.
