@@ -2,8 +2,9 @@
 part corrections/gaps, corrections/quoting, corrections/ranges, proofs/corrections
 
 import sorted { SortedMap }
+import ./change_history { ChangeHistory }
 import ./moves { Move }
-import ./transcript { Revision, Speaker, Transcript, Word, WordRange, max_fix_numbers }
+import ./transcript { Revision, Speaker, Transcript, Word, WordRange }
 import ./wrap
 
 const max_rewritten_words = 12
@@ -38,11 +39,7 @@ pub type Corrections {
   // The words that need a note though they haven't scrolled away, or haven't changed themselves.
   due: SortedMap<Int, ()> = SortedMap(),
 
-  // These two are kept only while a correction is owed, since its note may have to take in other
-  // words. A joined word shares a note with the one before it, because a fix has moved words past
-  // that point. `earlier` has the first revision to each word that wasn't owed for it.
-  joined: Set<Int> = Set(),
-  earlier: Map<Int, Int> = Map(),
+  history: ChangeHistory = ChangeHistory(),  // This counts only while something is owed.
 }
   claim @owed.is_valid() and @due.is_valid()
   claim every j, gap in @gaps {
@@ -101,10 +98,7 @@ pub fn Corrections.catch_up(
     }
   }
 
-  if not @owes_any() {
-    @joined.clear()
-    @earlier.clear()
-  }
+  if not @owes_any() { @history.clear() }
 
   var edits = Map<Int, Word>()
   for index in @seen_count..transcript.revision_count() {
@@ -175,59 +169,36 @@ fn Corrections.track_moves(edit self, transcript: Transcript) {
   claim @keeps_joins(old self)
   claim every index in @seen_moves..transcript.move_count() { @joins(transcript.find_move(index)) }
 
-  for index in @seen_moves..transcript.move_count() { @join(transcript.move(index).range) }
+  for index in @seen_moves..transcript.move_count() { @history.join(transcript.move(index).range) }
 
   var fixes = Set<WordRange>()
   for index in @seen_count..transcript.revision_count() {
     Revision { number, cause, .. } = transcript.revision(index)
     if cause is :fix(range) { fixes.add(range) }
 
-    // A deletion or a change of speaker can cover a whole lecture, far more than a fix could move.
-    if cause is not :fix(_) and @earlier.size >= max_fix_numbers and not @due.has(number) {
-      continue
-    }
+    if cause is not :fix(_) and @history.is_full() and not @due.has(number) { continue }
 
     was_owed = @owed.get(number) is some(since) and since <= index
-    if not was_owed and not @earlier.has(number) { @earlier[number] = index }
+    if not was_owed { @history.add_revision(number, index) }
   }
 
   // For this reader, a fix also moves a word that it puts back under another number, if they
   // haven't yet been told that it was taken out.
   for fix in fixes {
-    range = @with_joined_words(fix, max_fix_numbers)
+    range = @history.widened(fix)
     old_texts = List.filled_by(range.last - range.first + 1, offset => {
       copy @first_version(transcript, range.first + offset).text
     })
 
     if moves.find(range.first, old_texts, transcript.texts_in(range)) is some(move) {
-      @join(move.range)
+      @history.join(move.range)
     }
   }
 }
 
-// Widens a range to take in the words that are joined to it, up to `most` on each side.
-fn Corrections.with_joined_words(self, range: WordRange, most: Int) -> WordRange {
-  var first = range.first, last = range.last
-  while @joined.has(first) and range.first - first < most { first -= 1 }
-  while @joined.has(last + 1) and last - range.last < most { last += 1 }
-  WordRange { first, last }
-}
-
-fn Corrections.join(edit self, range: WordRange) {
-  claim every number: Int {
-    @joined.has(number) == ((old @joined).has(number) or range.first < number <= range.last)
-  }
-
-  for number in range.first + 1..range.last + 1 { @joined.add(number) }
-}
-
-fn Corrections.has_moved(self, number: Int) -> Bool {
-  @joined.has(number) or @joined.has(number + 1)
-}
-
 // Returns whether this word's note could quote a word that a note below it has quoted.
 pub fn Corrections.may_overlap_a_note(self, number: Int) -> Bool {
-  @has_moved(number) or @recalled.has(number)
+  @history.has_moved(number) or @recalled.has(number)
 }
 
 pub fn Corrections.owes_any(self) -> Bool {
@@ -339,12 +310,12 @@ fn Corrections.forget(edit self, range: WordRange) {
   for number in range.first..range.last + 1 {
     invariant every other: Int {
       if range.first <= other < number {
-        not (@owed.has(other) or @due.has(other) or @joined.has(other))
+        not (@owed.has(other) or @due.has(other) or @history.joined.has(other))
       } else {
         @owed.get(other) == (old @owed).get(other)
           and @due.has(other) == (old @due).has(other)
-          and @joined.has(other) == (old @joined).has(other)
-          and @earlier.get(other) == (old @earlier).get(other)
+          and @history.joined.has(other) == (old @history.joined).has(other)
+          and @history.first_revisions.get(other) == (old @history.first_revisions).get(other)
       }
     }
 
@@ -354,8 +325,7 @@ fn Corrections.forget(edit self, range: WordRange) {
 
     _ = @owed.remove(number)
     _ = @due.remove(number)
-    @joined.swap_remove(number)
-    _ = @earlier.swap_remove(number)
+    @history.forget(number)
   }
 }
 
@@ -386,29 +356,31 @@ pub spec fn Corrections.told(self, transcript: Transcript, number: Int) -> Word?
 
 // Whether a note may have to quote this word.
 spec fn Corrections.is_pending(self, number: Int) -> Bool {
-  @needs_note(number) or @has_moved(number)
+  @needs_note(number) or @history.has_moved(number)
 }
 
 spec fn Corrections.agrees_at(self, other: Corrections, number: Int) -> Bool {
   @owed.get(number) == other.owed.get(number)
     and @due.has(number) == other.due.has(number)
-    and @earlier.get(number) == other.earlier.get(number)
-    and @joined.has(number) == other.joined.has(number)
-    and @joined.has(number + 1) == other.joined.has(number + 1)
+    and @history.first_revisions.get(number) == other.history.first_revisions.get(number)
+    and @history.joined.has(number) == other.history.joined.has(number)
+    and @history.joined.has(number + 1) == other.history.joined.has(number + 1)
 }
 
 spec fn Corrections.joins(self, move: Move?) -> Bool {
   range = move?.range else return false
-  every number in range.first + 1..=range.last { @joined.has(number) }
+  every number in range.first + 1..=range.last { @history.joined.has(number) }
 }
 
 spec fn Corrections.keeps_joins(self, before: Corrections) -> Bool {
-  every number in before.joined { @joined.has(number) }
+  every number in before.history.joined { @history.joined.has(number) }
 }
 
 // Whether no word has moved into this range or out of it.
 spec fn Corrections.is_whole(self, range: WordRange) -> Bool {
-  range.first <= range.last and not @joined.has(range.first) and not @joined.has(range.last + 1)
+  range.first <= range.last
+    and not @history.joined.has(range.first)
+    and not @history.joined.has(range.last + 1)
 }
 
 // Whether a word that was owed has been dealt with, given the correction that was returned, if any.

@@ -10,7 +10,7 @@ const max_revisions = 200_000
 const block_size = 256
 
 // One note may have to quote all of a fix. A command has room for only about this many words.
-pub const max_fix_numbers = 2_000
+const max_fix_numbers = 2_000
 
 pub type Speaker = Text where 1 <= it.size <= 100
 

@@ -8,13 +8,13 @@ fn Corrections.old_word(self, transcript: Transcript, number: Int) -> read Word 
   require 1 <= number < transcript.next_number()
   claim @find_old_word(transcript, number) == result
 
-  if @has_moved(number) or @due.has(number) { return @first_version(transcript, number) }
+  if @history.has_moved(number) or @due.has(number) { return @first_version(transcript, number) }
   transcript.revision(@owed.get(number) else return transcript.word(number)).was
 }
 
 fn Corrections.first_version(self, transcript: Transcript, number: Int) -> read Word {
   transcript.revision(
-    @earlier.get(number) else @owed.get(number) else return transcript.word(number)
+    @history.first_revisions.get(number) else @owed.get(number) else return transcript.word(number)
   ).was
 }
 
@@ -22,9 +22,9 @@ fn Corrections.first_version(self, transcript: Transcript, number: Int) -> read 
 // reads as it did. That's so if they didn't have all of the number for good, or were shown it
 // between two changes.
 fn Corrections.may_lack(self, number: Int, has_new_text: Bool, scope: Scope?) -> Bool {
-  if not (@has_moved(number) or @due.has(number)) { return false }
+  if not (@history.has_moved(number) or @due.has(number)) { return false }
   if @was_skipped(number) { return true }
-  if @earlier.has(number) {
+  if @history.first_revisions.has(number) {
     has_new_text or @owed.has(number)
   } else {
     has_new_text and number == scope?.unfinished
@@ -59,7 +59,9 @@ fn has_word(turns: [Word], word: Str) -> Bool { turns.any(turn => turn.text.word
 // before it anyway.
 fn Corrections.unchanged_count(self, range: WordRange) -> Int {
   for count in 0..context_words {
-    if @owed.has(range.first + count) or @earlier.has(range.first + count) { return count }
+    if @owed.has(range.first + count) or @history.first_revisions.has(range.first + count) {
+      return count
+    }
   }
 
   context_words
@@ -129,7 +131,12 @@ fn add_words(edit phrase: Text, words: Str) {
 // A word as it was before the changes that the reader has yet to be told of.
 spec fn Corrections.find_old_word(self, transcript: Transcript, number: Int) -> Word? {
   if not (1 <= number < transcript.next_number()) { return none }
-  first = if @has_moved(number) or @due.has(number) { @earlier.get(number) } else { none }
+  first = if @history.has_moved(number) or @due.has(number) {
+    @history.first_revisions.get(number)
+  } else {
+    none
+  }
+
   index = (first else @owed.get(number)) else return transcript.find_word(number)
   transcript.find_revision(index)?.was
 }

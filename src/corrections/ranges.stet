@@ -26,8 +26,8 @@ fn Corrections.next_passage(
   }
 
   var first = start
-  while @joined.has(first) {
-    invariant first <= start and every number in first + 1..=start { @joined.has(number) }
+  while @history.joined.has(first) {
+    invariant first <= start and every number in first + 1..=start { @history.joined.has(number) }
 
     first -= 1
   }
@@ -43,7 +43,7 @@ fn Corrections.next_passage(
     invariant voices_of(now) == true_voices(transcript, first, last)
 
     number = last + 1
-    may_end = number > first and not @joined.has(number)
+    may_end = number > first and not @history.joined.has(number)
     if may_end and (not @needs_note(number) or number > (scope?.unfinished else number)) { break }
 
     told = @old_word(transcript, number)
@@ -54,7 +54,10 @@ fn Corrections.next_passage(
       if transcript.interruption_before(number) is not none { break }
 
       is_rewritten = if has_same_text { word.text != told.text } else { not word.text.is_empty() }
-      if (is_rewritten or @has_moved(number)) and number - first >= max_rewritten_words { break }
+      if (is_rewritten or @history.has_moved(number)) and number - first >= max_rewritten_words {
+        break
+      }
+
       if old_turn.text.size >= max_passage_size { break }
 
       // If an unfinished word's text has changed, only its note will give the rest. So it can't end
