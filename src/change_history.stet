@@ -5,11 +5,14 @@
 import ./transcript { WordRange }
 
 // A deletion or a change of speaker can cover a whole lecture, and every reader has a history. So
-// those stop adding to one once it has this many numbers.
+// once one has this many numbers, it takes only the changes that it must keep.
 const max_size = 2_000
 
 // This limits the text that's compared for each fix, however many moves overlap.
 const max_widening = 2_000
+
+// The revision at `index`, which changed the word with this number.
+pub data Change { number: Int, index: Int, must_keep: Bool }
 
 pub type ChangeHistory {
   // Each of these numbers shares a note with the one before it.
@@ -26,10 +29,12 @@ pub fn ChangeHistory.clear(edit self) {
   @first_revisions.clear()
 }
 
-pub fn ChangeHistory.is_full(self) -> Bool { @first_revisions.size >= max_size }
-
-pub fn ChangeHistory.add_revision(edit self, number: Int, index: Int) {
-  _ = @first_revisions.get_or_insert(number, index)
+pub fn ChangeHistory.add_changes(edit self, changes: [Change]) {
+  for change in changes {
+    if change.must_keep or @first_revisions.size < max_size {
+      _ = @first_revisions.get_or_insert(change.number, change.index)
+    }
+  }
 }
 
 pub fn ChangeHistory.join(edit self, range: WordRange) {

@@ -1,8 +1,12 @@
 // Works out what the transcript's revisions mean for one reader.
+//
+// `catch_up` looks at each revision once. If an edit in place or the speech to come will put its
+// word right, that's all. Otherwise the word is owed a note, and stays so until `take_next` makes
+// one.
 part corrections/gaps, corrections/quoting, corrections/ranges, proofs/corrections
 
 import sorted { SortedMap }
-import ./change_history { ChangeHistory }
+import ./change_history { Change, ChangeHistory }
 import ./moves { Move }
 import ./transcript { Revision, Speaker, Transcript, Word, WordRange }
 import ./wrap
@@ -23,6 +27,19 @@ pub data Correction {
 // What a note may correct if it comes partway through a word: that one, and perhaps earlier ones.
 pub data Scope { unfinished: Int, has_earlier_words: Bool }
 
+// Where a word is, for one reader.
+type Standing = unread | editable | scrolled_away | skipped
+
+// Why a word is owed a note. It can be for both reasons.
+data Debt {
+  // It changed when the reader had it for good. This revision holds what they were last told of it.
+  outdated_by: Int? = none,
+
+  // It has changed since a note quoted it, or it starts a move that reaches into a gap. So it needs
+  // a note even if it's unread or can be edited.
+  is_beyond_editing: Bool = false,
+}
+
 pub type Corrections {
   pub readonly seen_count: Int,  // How many of the transcript's revisions have been looked at.
   seen_moves: Int,  // The same, for its moves.
@@ -30,18 +47,12 @@ pub type Corrections {
 
   // The words that notes quote, though they were skipped, unread or still editable. A note can't be
   // edited, so it takes another to correct them. The other skipped words need no correcting.
-  recalled: Set<Int> = Set(),
+  quoted: Set<Int> = Set(),
 
-  // Each word that changed after it scrolled away, with the revision that holds what the reader
-  // was last told of it.
-  owed: SortedMap<Int, Int> = SortedMap(),
-
-  // The words that need a note though they haven't scrolled away, or haven't changed themselves.
-  due: SortedMap<Int, ()> = SortedMap(),
-
-  history: ChangeHistory = ChangeHistory(),  // This counts only while something is owed.
+  owed: SortedMap<Int, Debt> = SortedMap(),  // Every word that needs a note.
+  history: ChangeHistory = ChangeHistory(),  // It's used only while something is owed.
 }
-  claim @owed.is_valid() and @due.is_valid()
+  claim @owed.is_valid()
   claim every j, gap in @gaps {
     gap.first <= gap.last and every i in 0..j { @gaps[i].last < gap.first }
   }
@@ -63,7 +74,7 @@ pub fn Corrections.catch_up(
   claim every index in old @seen_count..transcript.revision_count() {
     number = transcript.revision(index).number
     if number < next_word and not @skips(number) {
-      if number >= first_editable { result.has(number) } else { @owed.has(number) }
+      if number >= first_editable { result.has(number) } else { @is_outdated(number) }
     }
   }
 
@@ -83,13 +94,13 @@ pub fn Corrections.catch_up(
 
   claim (old self).owes_nothing() or @keeps_joins(old self)
 
-  // A word that's owed stays owed, with what the reader was last told of it.
+  // A word that's outdated stays so, with what the reader was last told of it.
   claim every number: Int {
-    if (old self).owes(number) { @owed.get(number) == (old @owed).get(number) }
+    if (old self).is_outdated(number) { @outdated_by(number) == (old self).outdated_by(number) }
   }
 
   claim every number: Int {
-    if not (old self).owes(number) and @owed.get(number) is some(index) {
+    if not (old self).is_outdated(number) and @outdated_by(number) is some(index) {
       old @seen_count <= index
         and transcript.find_revision(index)?.number == number
         and (@skips(number) or every earlier in old @seen_count..index {
@@ -100,30 +111,88 @@ pub fn Corrections.catch_up(
 
   if not @owes_any() { @history.clear() }
 
-  var edits = Map<Int, Word>()
-  for index in @seen_count..transcript.revision_count() {
-    Revision { number, cause, .. } = transcript.revision(index)
-    if number >= next_word { continue }
-
-    was_skipped = @was_skipped(number)
-    if was_skipped {
-      if cause is :fix(range) and @has_read_any(range, next_word) { @recalled.add(number) }
-      if not @recalled.has(number) { continue }
-    }
-
-    if number >= first_editable and not was_skipped {
-      edits[number] = transcript.word(number)
-    } else if not @owed.has(number) {
-      _ = @owed.put(number, index)
+  // An edit in place can't show a word that has moved into a gap.
+  for index in @seen_moves..transcript.move_count() {
+    range = transcript.move(index).range
+    if @has_skipped_any(range) and @has_read_any(range, next_word) {
+      @mark_beyond_editing(range.first)
     }
   }
 
-  @find_due_words(transcript, first_editable, next_word)
-  if @owes_any() { @track_moves(transcript) }
+  var edits = Map<Int, Word>(), changes = List<Change>(), fixes = List<WordRange>()
+  for index in @seen_count..transcript.revision_count() {
+    Revision { number, cause, .. } = transcript.revision(index)
+    if cause is :fix(range) and fixes.last() != range { fixes.push(range) }
+
+    match @standing(number, first_editable, next_word) {
+      :unread => if @quoted.has(number) { @mark_beyond_editing(number) }
+      :editable => {
+        edits[number] = transcript.word(number)
+        if @quoted.has(number) { @mark_beyond_editing(number) }
+      }
+      :scrolled_away => {
+        @mark_outdated(number, index)
+        continue
+      }
+      :skipped => {
+        // A fix of words that the reader has is given whole, though they skipped the rest.
+        if cause is :fix(range) and @has_read_any(range, next_word) { @quoted.add(number) }
+        if @quoted.has(number) { @mark_outdated(number, index) }
+      }
+    }
+
+    // A note may yet have to quote what this word was, if it's owed one or a move takes it in.
+    debt = @owed.get(number)
+    if debt?.outdated_by is none {
+      changes.push(Change { number, index, must_keep: cause is :fix(_) or debt is not none })
+    }
+  }
+
+  // Most changes need no note, and then they need no history.
+  if @owes_any() {
+    @history.add_changes(changes)
+    @join_moves(transcript, Set.of(fixes))
+  }
 
   @seen_count = transcript.revision_count()
   @seen_moves = transcript.move_count()
   edits
+}
+
+fn Corrections.standing(self, number: Int, first_editable: Int, next_word: Int) -> Standing {
+  if number >= next_word { return :unread }
+  if @was_skipped(number) { return :skipped }
+  if number >= first_editable { :editable } else { :scrolled_away }
+}
+
+fn Corrections.mark_outdated(edit self, number: Int, index: Int) {
+  edit debt = @owed.get_or_insert(number, Debt {})
+  if debt.outdated_by is none { debt.outdated_by = index }
+}
+
+fn Corrections.mark_beyond_editing(edit self, number: Int) {
+  @owed.get_or_insert(number, Debt {}).is_beyond_editing = true
+}
+
+// Joins the numbers of each new move, so that they share a note.
+fn Corrections.join_moves(edit self, transcript: Transcript, fixes: Set<WordRange>) {
+  claim @keeps_joins(old self)
+  claim every index in @seen_moves..transcript.move_count() { @joins(transcript.find_move(index)) }
+
+  for index in @seen_moves..transcript.move_count() { @history.join(transcript.move(index).range) }
+
+  // For this reader, a fix also moves a word that it puts back under another number, if they
+  // haven't yet been told that it was taken out.
+  for fix in fixes {
+    range = @history.widened(fix)
+    old_texts = List.filled_by(range.last - range.first + 1, offset => {
+      copy @first_version(transcript, range.first + offset).text
+    })
+
+    if moves.find(range.first, old_texts, transcript.texts_in(range)) is some(move) {
+      @history.join(move.range)
+    }
+  }
 }
 
 // Returns the number after the last that has a word from the reader's page, once the new revisions
@@ -145,74 +214,29 @@ pub fn Corrections.pushed_end(
   end
 }
 
-fn Corrections.find_due_words(
-  edit self,
-  transcript: Transcript,
-  first_editable: Int,
-  next_word: Int,
-) {
-  for index in @seen_count..transcript.revision_count() {
-    number = transcript.revision(index).number
-    if number >= first_editable and @recalled.has(number) and not @was_skipped(number) {
-      _ = @due.put(number, ())
-    }
-  }
-
-  // An edit in place can't show a word that has moved into a gap.
-  for index in @seen_moves..transcript.move_count() {
-    range = transcript.move(index).range
-    if @has_skipped_any(range) and @has_read_any(range, next_word) { _ = @due.put(range.first, ()) }
-  }
-}
-
-fn Corrections.track_moves(edit self, transcript: Transcript) {
-  claim @keeps_joins(old self)
-  claim every index in @seen_moves..transcript.move_count() { @joins(transcript.find_move(index)) }
-
-  for index in @seen_moves..transcript.move_count() { @history.join(transcript.move(index).range) }
-
-  var fixes = Set<WordRange>()
-  for index in @seen_count..transcript.revision_count() {
-    Revision { number, cause, .. } = transcript.revision(index)
-    if cause is :fix(range) { fixes.add(range) }
-
-    if cause is not :fix(_) and @history.is_full() and not @due.has(number) { continue }
-
-    was_owed = @owed.get(number) is some(since) and since <= index
-    if not was_owed { @history.add_revision(number, index) }
-  }
-
-  // For this reader, a fix also moves a word that it puts back under another number, if they
-  // haven't yet been told that it was taken out.
-  for fix in fixes {
-    range = @history.widened(fix)
-    old_texts = List.filled_by(range.last - range.first + 1, offset => {
-      copy @first_version(transcript, range.first + offset).text
-    })
-
-    if moves.find(range.first, old_texts, transcript.texts_in(range)) is some(move) {
-      @history.join(move.range)
-    }
-  }
-}
-
 // Returns whether this word's note could quote a word that a note below it has quoted.
 pub fn Corrections.may_overlap_a_note(self, number: Int) -> Bool {
-  @history.has_moved(number) or @recalled.has(number)
+  @history.has_moved(number) or @quoted.has(number)
 }
 
 pub fn Corrections.owes_any(self) -> Bool {
   claim result == not @owes_nothing()
 
-  not (@owed.is_empty() and @due.is_empty())
+  not @owed.is_empty()
 }
 
-// Returns what the reader was last told of a word, if they're owed a correction for it.
+fn Corrections.owes(self, number: Int) -> Bool { @owed.has(number) }
+
+fn Corrections.outdated_by(self, number: Int) -> Int? { try @owed.get(number)?.outdated_by }
+
+pub fn Corrections.is_outdated(self, number: Int) -> Bool { @outdated_by(number) is not none }
+
+// Returns what the reader was last told of a word, if it's outdated.
 pub fn Corrections.outdated_word(self, transcript: Transcript, number: Int) -> Word? {
-  claim (result is not none) == @owes(number)
+  claim (result is not none) == @is_outdated(number)
   claim if 1 <= number < transcript.next_number() { result == @told(transcript, number) }
 
-  transcript.revision(try @owed.get(number)).was
+  transcript.revision(try @outdated_by(number)).was
 }
 
 // Returns the earliest correction that the reader is owed, within `scope` if there is one. It's
@@ -226,7 +250,7 @@ pub fn Corrections.take_next(
 ) -> Correction? {
   // A word stays owed until a correction reports it, unless it reads as it did.
   claim every number: Int {
-    if (old self).owes(number) and not @owes(number) {
+    if (old self).is_outdated(number) and not @is_outdated(number) {
       (old self).is_dealt_with(transcript, number, result)
     }
   }
@@ -238,7 +262,7 @@ pub fn Corrections.take_next(
     invariant @debt() <= (old self).debt()
     invariant every number: Int { not @is_pending(number) or @agrees_at(old self, number) }
     invariant every number: Int {
-      if (old self).owes(number) and not @owes(number) {
+      if (old self).is_outdated(number) and not @is_outdated(number) {
         (old self).is_dealt_with(transcript, number, none)
       }
     }
@@ -256,7 +280,7 @@ pub fn Corrections.take_next(
 
     prove (old self).is_reported(transcript, range, correction)
     repeat_count = @unchanged_count(range)
-    @recall(range, first_editable)
+    @mark_quoted(range, first_editable)
     @forget(range)
 
     speaker = now[0].speaker
@@ -272,23 +296,21 @@ pub fn Corrections.take_next(
       List<Text>()
     }
 
-    quoted = Correction {
+    placed = Correction {
       was: [Word { speaker, text: surround(before, was[0].text, after) }],
       now: [Word { speaker, text: surround(before, now[0].text, after) }],
       interim,
       is_in_full,
     }
 
-    prove (old self).is_reported(transcript, range, quoted)
-    return quoted
+    prove (old self).is_reported(transcript, range, placed)
+    return placed
   }
 }
 
-fn Corrections.needs_note(self, number: Int) -> Bool { @owed.has(number) or @due.has(number) }
-
-fn Corrections.recall(edit self, range: WordRange, first_editable: Int) {
+fn Corrections.mark_quoted(edit self, range: WordRange, first_editable: Int) {
   for number in range.first..=range.last {
-    if number >= first_editable or @was_skipped(number) { @recalled.add(number) }
+    if number >= first_editable or @was_skipped(number) { @quoted.add(number) }
   }
 }
 
@@ -303,17 +325,16 @@ fn Corrections.forget(edit self, range: WordRange) {
   }
 
   claim @debt() <= (old self).debt()
-  claim if any number in range.first..=range.last { (old self).needs_note(number) } {
+  claim if any number in range.first..=range.last { (old self).owes(number) } {
     @debt() < (old self).debt()
   }
 
   for number in range.first..range.last + 1 {
     invariant every other: Int {
       if range.first <= other < number {
-        not (@owed.has(other) or @due.has(other) or @history.joined.has(other))
+        not (@owed.has(other) or @history.joined.has(other))
       } else {
         @owed.get(other) == (old @owed).get(other)
-          and @due.has(other) == (old @due).has(other)
           and @history.joined.has(other) == (old @history.joined).has(other)
           and @history.first_revisions.get(other) == (old @history.first_revisions).get(other)
       }
@@ -321,24 +342,21 @@ fn Corrections.forget(edit self, range: WordRange) {
 
     invariant @debt() <= (old self).debt()
     invariant @debt() < (old self).debt()
-      or every done in range.first..number { not (old self).needs_note(done) }
+      or every done in range.first..number { not (old self).owes(done) }
 
     _ = @owed.remove(number)
-    _ = @due.remove(number)
     @history.forget(number)
   }
 }
 
 // ## Terms for the claims
 
-pub spec fn Corrections.owes(self, number: Int) -> Bool { @owed.has(number) }
-
 pub spec fn Corrections.owes_nothing(self) -> Bool { @debt() == 0 }
 
-spec fn Corrections.debt(self) -> Int { @owed.entries().size + @due.entries().size }
+spec fn Corrections.debt(self) -> Int { @owed.entries().size }
 
 pub spec fn Corrections.owes_nothing_at(self, scope: Scope?) -> Bool {
-  if scope is some(known) { not @owes(known.unfinished) } else { @owes_nothing() }
+  if scope is some(known) { not @is_outdated(known.unfinished) } else { @owes_nothing() }
 }
 
 // Whether the word has a revision that hasn't been looked at yet.
@@ -348,20 +366,19 @@ pub spec fn Corrections.has_news(self, transcript: Transcript, number: Int) -> B
   }
 }
 
-// What the reader was last told of a word that they're owed a correction for.
+// What the reader was last told of a word that's outdated.
 pub spec fn Corrections.told(self, transcript: Transcript, number: Int) -> Word? {
   if not (1 <= number < transcript.next_number()) { return none }
-  transcript.find_revision(try @owed.get(number))?.was
+  transcript.find_revision(try @outdated_by(number))?.was
 }
 
 // Whether a note may have to quote this word.
 spec fn Corrections.is_pending(self, number: Int) -> Bool {
-  @needs_note(number) or @history.has_moved(number)
+  @owes(number) or @history.has_moved(number)
 }
 
 spec fn Corrections.agrees_at(self, other: Corrections, number: Int) -> Bool {
   @owed.get(number) == other.owed.get(number)
-    and @due.has(number) == other.due.has(number)
     and @history.first_revisions.get(number) == other.history.first_revisions.get(number)
     and @history.joined.has(number) == other.history.joined.has(number)
     and @history.joined.has(number + 1) == other.history.joined.has(number + 1)

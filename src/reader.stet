@@ -164,7 +164,7 @@ pub fn Reader.advance(edit self, transcript: Transcript, now: MonotonicTime) -> 
   spec begun = min(old @screen.page.first_editable, old @next_word) - 1
   claim @keeps_all_before(old self, begun)
   claim @screen.page.parts(begun) == (old @screen.page).parts(begun)
-    or (old @corrections).owes(begun)
+    or (old @corrections).is_outdated(begun)
     or (old @corrections).has_news(transcript, begun)
 
   claim @corrections.seen_count == transcript.revision_count()
@@ -263,15 +263,15 @@ fn Reader.apply_revisions(
   // A word that changed after it scrolled away is owed a correction, and one that was owed still
   // is.
   claim every number in 1..min(@screen.page.first_editable, @next_word) {
-    if (old @corrections).owes(number)
+    if (old @corrections).is_outdated(number)
         or (old @corrections).has_news(transcript, number) and not @corrections.skips(number) {
-      @corrections.owes(number)
+      @corrections.is_outdated(number)
     }
   }
 
   claim every number: Int {
-    if @corrections.owes(number) {
-      (old @corrections).owes(number) or (old @corrections).has_news(transcript, number)
+    if @corrections.is_outdated(number) {
+      (old @corrections).is_outdated(number) or (old @corrections).has_news(transcript, number)
     }
   }
 
@@ -373,12 +373,12 @@ fn Reader.break_into_word(edit self, transcript: Transcript) {
   claim @keeps_all_but(old self, begun)
 
   // No more of a word comes next while a correction to it is owed.
-  claim if @screen.unfinished_word() is some(number) { not @corrections.owes(number) }
+  claim if @screen.unfinished_word() is some(number) { not @corrections.is_outdated(number) }
 
   // The rest of that word changes only with its correction. If its text has changed, it's removed,
   // and otherwise it's all kept, as its new speaker's.
   claim @screen.page.parts(begun) == (old @screen.page).parts(begun)
-    or (old @corrections).owes(begun) and not @corrections.owes(begun)
+    or (old @corrections).is_outdated(begun) and not @corrections.is_outdated(begun)
 
   claim if @screen.page.parts(begun) != (old @screen.page).parts(begun)
       and (old @corrections).told(transcript, begun) is some(was)
@@ -392,7 +392,7 @@ fn Reader.break_into_word(edit self, transcript: Transcript) {
   }
 
   claim every number: Int {
-    if (old @corrections).owes(number) and not @corrections.owes(number) {
+    if (old @corrections).is_outdated(number) and not @corrections.is_outdated(number) {
       (old @corrections).is_dealt_with(transcript, number, none) or any correction: Correction {
         (old @corrections).is_dealt_with(transcript, number, correction)
           and @screen.page.asides(begun - 1)
@@ -501,7 +501,7 @@ fn Reader.add_urgent_note(edit self, transcript: Transcript, now: MonotonicTime)
 // Returns false if no correction is owed, within `scope` if there is one.
 fn Reader.add_correction(edit self, transcript: Transcript, scope: Scope? = none) -> Bool {
   claim every number: Int {
-    if (old @corrections).owes(number) and not @corrections.owes(number) {
+    if (old @corrections).is_outdated(number) and not @corrections.is_outdated(number) {
       (old @corrections).is_dealt_with(transcript, number, none) or any correction: Correction {
         (old @corrections).is_dealt_with(transcript, number, correction)
           and @has_added(old self, :correction, notes.correction(correction))

@@ -65,7 +65,9 @@ fn Reader.continue_recap(edit self, transcript: Transcript, now: MonotonicTime) 
 
   // No more of a word comes while a correction to it is owed.
   claim before Reader.add_recap_line(reader, _, _) {
-    if reader.recap?.unfinished_word() is some(number) { not reader.corrections.owes(number) }
+    if reader.recap?.unfinished_word() is some(number) {
+      not reader.corrections.is_outdated(number)
+    }
   }
 
   if @running_recap().unfinished_word() is some(number) {
@@ -87,7 +89,7 @@ fn Reader.break_into_recap(edit self, transcript: Transcript, number: Int) -> Bo
   claim if result {
     @ends_with_new_aside(old self)
   } else {
-    not @corrections.owes(number) and @screen.page.rows == old @screen.page.rows
+    not @corrections.is_outdated(number) and @screen.page.rows == old @screen.page.rows
   }
 
   claim @recap?.next_word == (old @recap)?.next_word

@@ -8,13 +8,19 @@ fn Corrections.old_word(self, transcript: Transcript, number: Int) -> read Word 
   require 1 <= number < transcript.next_number()
   claim @find_old_word(transcript, number) == result
 
-  if @history.has_moved(number) or @due.has(number) { return @first_version(transcript, number) }
-  transcript.revision(@owed.get(number) else return transcript.word(number)).was
+  if @quotes_first_version(number) { return @first_version(transcript, number) }
+  transcript.revision(@outdated_by(number) else return transcript.word(number)).was
+}
+
+fn Corrections.quotes_first_version(self, number: Int) -> Bool {
+  @history.has_moved(number) or @owed.get(number)?.is_beyond_editing == true
 }
 
 fn Corrections.first_version(self, transcript: Transcript, number: Int) -> read Word {
   transcript.revision(
-    @history.first_revisions.get(number) else @owed.get(number) else return transcript.word(number)
+    @history.first_revisions.get(number)
+      else @outdated_by(number)
+      else return transcript.word(number)
   ).was
 }
 
@@ -22,10 +28,10 @@ fn Corrections.first_version(self, transcript: Transcript, number: Int) -> read 
 // reads as it did. That's so if they didn't have all of the number for good, or were shown it
 // between two changes.
 fn Corrections.may_lack(self, number: Int, has_new_text: Bool, scope: Scope?) -> Bool {
-  if not (@history.has_moved(number) or @due.has(number)) { return false }
+  if not (@quotes_first_version(number)) { return false }
   if @was_skipped(number) { return true }
   if @history.first_revisions.has(number) {
-    has_new_text or @owed.has(number)
+    has_new_text or @is_outdated(number)
   } else {
     has_new_text and number == scope?.unfinished
   }
@@ -42,7 +48,7 @@ fn Corrections.interim_texts(
 ) -> List<Text> {
   var texts = List<Text>(), last = range.first - 2
   for number in range.first..=range.last {
-    index = @owed.get(number) else continue
+    index = @outdated_by(number) else continue
     text = transcript.revision(index).was.text
     if @was_skipped(number) or text == @old_word(transcript, number).text { continue }
     if text.words().all(word => has_word(was, word) or has_word(now, word)) { continue }
@@ -59,7 +65,7 @@ fn has_word(turns: [Word], word: Str) -> Bool { turns.any(turn => turn.text.word
 // before it anyway.
 fn Corrections.unchanged_count(self, range: WordRange) -> Int {
   for count in 0..context_words {
-    if @owed.has(range.first + count) or @history.first_revisions.has(range.first + count) {
+    if @is_outdated(range.first + count) or @history.first_revisions.has(range.first + count) {
       return count
     }
   }
@@ -102,8 +108,8 @@ fn Corrections.context(
   var texts = List<Text>()
   for distance in 1..=count {
     number = edge + step * distance
-    was_sent = not @was_skipped(number) or @recalled.has(number)
-    is_known = 1 <= number < first_editable and was_sent and not @needs_note(number)
+    was_sent = not @was_skipped(number) or @quoted.has(number)
+    is_known = 1 <= number < first_editable and was_sent and not @owes(number)
     if not is_known or transcript.word(number).speaker != speaker { break }
     if transcript.interruption_before(max(number, number - step)) is not none { break }
     texts.push(transcript.word(number).text)
@@ -131,13 +137,14 @@ fn add_words(edit phrase: Text, words: Str) {
 // A word as it was before the changes that the reader has yet to be told of.
 spec fn Corrections.find_old_word(self, transcript: Transcript, number: Int) -> Word? {
   if not (1 <= number < transcript.next_number()) { return none }
-  first = if @history.has_moved(number) or @due.has(number) {
+  is_beyond_editing = @owed.get(number)?.is_beyond_editing == true
+  first = if @history.has_moved(number) or is_beyond_editing {
     @history.first_revisions.get(number)
   } else {
     none
   }
 
-  index = (first else @owed.get(number)) else return transcript.find_word(number)
+  index = (first else @outdated_by(number)) else return transcript.find_word(number)
   transcript.find_revision(index)?.was
 }
 

@@ -16,13 +16,13 @@ fn Corrections.next_passage(
       and @is_whole(range)
       and @is_quoted(transcript, range, correction)
       and every number in range.first..=range.last { @is_pending(number) }
-      and any number in range.first..=range.last { @needs_note(number) }
+      and any number in range.first..=range.last { @owes(number) }
   }
 
-  var start = try @first_to_correct()
+  var start = try @owed.first()?.key
   if scope is some(Scope { unfinished, has_earlier_words }) {
     if not has_earlier_words { start = unfinished }
-    if start > unfinished or not @needs_note(start) { return none }
+    if start > unfinished or not @owes(start) { return none }
   }
 
   var first = start
@@ -44,7 +44,7 @@ fn Corrections.next_passage(
 
     number = last + 1
     may_end = number > first and not @history.joined.has(number)
-    if may_end and (not @needs_note(number) or number > (scope?.unfinished else number)) { break }
+    if may_end and (not @owes(number) or number > (scope?.unfinished else number)) { break }
 
     told = @old_word(transcript, number)
     word = transcript.word(number)
@@ -76,13 +76,8 @@ fn Corrections.next_passage(
     last = number
   }
 
-  prove first <= start <= last and @needs_note(start)
+  prove first <= start <= last and @owes(start)
   range = WordRange { first, last }
   interim = @interim_texts(transcript, range, was, now)
   (range, Correction { was, now, interim, is_in_full })
-}
-
-fn Corrections.first_to_correct(self) -> Int? {
-  owed = @owed.first()?.key else return @due.first()?.key
-  min(owed, @due.first()?.key else owed)
 }
