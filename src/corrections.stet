@@ -3,17 +3,17 @@
 // `catch_up` looks at each revision once. If an edit in place or the speech to come will put its
 // word right, that's all. Otherwise the word is owed a note, and stays so until `take_next` makes
 // one.
-part corrections/gaps, corrections/quoting, corrections/ranges, proofs/corrections
+part corrections/gaps
+part corrections/ranges
+part corrections/quoting
+part corrections/neighbors
+part proofs/corrections
 
 import sorted { SortedMap }
 import ./change_history { Change, ChangeHistory }
 import ./moves { Move }
 import ./transcript { Revision, Speaker, Transcript, Word, WordRange }
 import ./wrap
-
-const max_rewritten_words = 12
-const max_passage_size = 100_000  // In bytes. That's about two hours of speech.
-const context_words = 2
 
 // A passage as the reader was given it, and as it should have been. Each has a turn for each change
 // of speaker, which only a passage whose words have moved can hold.
@@ -267,44 +267,15 @@ pub fn Corrections.take_next(
       }
     }
 
-    (range, correction) = try @next_passage(transcript, scope)
+    range = try @next_range(transcript, scope)
+    correction = @correction_for(transcript, range, first_editable, scope)
     proof same_old_words(old self, self, transcript, range.first, range.last)
-    prove (old self).is_whole(range) and (old self).is_quoted(transcript, range, correction)
-    Correction { was, now, interim, is_in_full } = correction
-    is_blank = has_no_words(was) and has_no_words(now)
-    if interim.is_empty() and (is_blank or was == now and not is_in_full) {
-      prove (old self).is_unchanged(transcript, range)
-      @forget(range)
-      continue
-    }
-
-    prove (old self).is_reported(transcript, range, correction)
-    repeat_count = @unchanged_count(range)
-    @mark_quoted(range, first_editable)
+    prove (old self).is_whole(range) and (old self).accounts_for(transcript, range, correction)
     @forget(range)
+    if correction is none { continue }
 
-    speaker = now[0].speaker
-    has_one_speaker = was.size == 1 and now.size == 1 and was[0].speaker == speaker
-    if not has_one_speaker or scope?.has_earlier_words == false { return correction }
-
-    // A few words around a change show the reader where it belongs.
-    count = context_words - repeat_count
-    before = @context(transcript, speaker, range.first, -1, count, first_editable).reversed()
-    after = if before.is_empty() and repeat_count == 0 {
-      @context(transcript, speaker, range.last, 1, count, first_editable)
-    } else {
-      List<Text>()
-    }
-
-    placed = Correction {
-      was: [Word { speaker, text: surround(before, was[0].text, after) }],
-      now: [Word { speaker, text: surround(before, now[0].text, after) }],
-      interim,
-      is_in_full,
-    }
-
-    prove (old self).is_reported(transcript, range, placed)
-    return placed
+    @mark_quoted(range, first_editable)
+    return correction
   }
 }
 
@@ -410,7 +381,6 @@ pub spec fn Corrections.is_dealt_with(
   any range: WordRange {
     range.first <= number <= range.last
       and @is_whole(range)
-      and (@is_unchanged(transcript, range)
-        or returned is some(correction) and @is_reported(transcript, range, correction))
+      and @accounts_for(transcript, range, returned)
   }
 }

@@ -1,6 +1,71 @@
 // Quotes a range of numbers for a note, as they were and as they are.
 part of corrections
 
+// What a reader has of one number, or will have without a note.
+type Holding =
+  | old_text
+  | part_of_old_text             // They're partway through it.
+  | new_text                     // It changed before it had scrolled away, and not since.
+  | interim_text(revision: Int)  // It changed both before and after it scrolled away.
+  | nothing                      // They skipped it.
+
+// Returns none if these words read as they did, and the reader has them all.
+fn Corrections.correction_for(
+  self,
+  transcript: Transcript,
+  range: WordRange,
+  first_editable: Int,
+  scope: Scope?,
+) -> Correction? {
+  require 1 <= range.first <= range.last < transcript.next_number()
+  claim @accounts_for(transcript, range, result)
+
+  correction = @quote(transcript, range, scope)
+  if correction.says_nothing() { return none }
+  if scope?.has_earlier_words == false { return correction }
+  @with_neighbors(transcript, range, correction, first_editable)
+}
+
+fn Correction.says_nothing(self) -> Bool {
+  is_blank = has_no_words(@was) and has_no_words(@now)
+  @interim.is_empty() and (is_blank or @was == @now and not @is_in_full)
+}
+
+fn Corrections.quote(self, transcript: Transcript, range: WordRange, scope: Scope?) -> Correction {
+  require 1 <= range.first <= range.last < transcript.next_number()
+  claim @is_quoted(transcript, range, result)
+
+  var was = List<Word>(), now = List<Word>(), interim = List<(Int, Str)>(), is_in_full = false
+  for number in range.first..range.last + 1 {
+    invariant text_of(was) == @old_text(transcript, range.first, number - 1)
+    invariant text_of(now) == true_text(transcript, range.first, number - 1)
+    invariant voices_of(was) == @old_voices(transcript, range.first, number - 1)
+    invariant voices_of(now) == true_voices(transcript, range.first, number - 1)
+
+    old_word = @old_word(transcript, number)
+    word = transcript.word(number)
+    add_to_turns(edit was, old_word)
+    add_to_turns(edit now, word)
+    if not @quotes_first_version(number) { continue }
+
+    // A first version may not be what the reader has. Then they can lack words, though the passage
+    // reads as it did.
+    match @holding(number, scope) {
+      :old_text => {}
+      :part_of_old_text | :new_text => if word.text != old_word.text { is_in_full = true }
+      :nothing => is_in_full = true
+      :interim_text(revision) => {
+        is_in_full = true
+        text = transcript.revision(revision).was.text
+        if text != old_word.text { interim.push((number, text)) }
+      }
+    }
+  }
+
+  wrong_texts = unquoted_runs(interim, was, now)
+  Correction { was, now, interim: wrong_texts, is_in_full }
+}
+
 // Returns a word as its note has to quote it. Where words have moved, that's as it stood before
 // they did, even if it has been edited in place since, so that the old text is one that stood
 // together.
@@ -24,54 +89,30 @@ fn Corrections.first_version(self, transcript: Transcript, number: Int) -> read 
   ).was
 }
 
-// Returns whether a move can have left the reader without this number's words, though its passage
-// reads as it did. That's so if they didn't have all of the number for good, or were shown it
-// between two changes.
-fn Corrections.may_lack(self, number: Int, has_new_text: Bool, scope: Scope?) -> Bool {
-  if not (@quotes_first_version(number)) { return false }
-  if @was_skipped(number) { return true }
+fn Corrections.holding(self, number: Int, scope: Scope?) -> Holding {
+  if @was_skipped(number) { return :nothing }
   if @history.first_revisions.has(number) {
-    has_new_text or @is_outdated(number)
+    if @outdated_by(number) is some(index) { :interim_text(index) } else { :new_text }
+  } else if number == scope?.unfinished {
+    :part_of_old_text
   } else {
-    has_new_text and number == scope?.unfinished
+    :old_text
   }
 }
 
-// A number can be edited in place, scroll away and change again, all before its note. Returns the
-// runs of such numbers, as they scrolled away, that have a word which the note wouldn't quote.
-fn Corrections.interim_texts(
-  self,
-  transcript: Transcript,
-  range: WordRange,
-  was: [Word],
-  now: [Word],
-) -> List<Text> {
-  var texts = List<Text>(), last = range.first - 2
-  for number in range.first..=range.last {
-    index = @outdated_by(number) else continue
-    text = transcript.revision(index).was.text
-    if @was_skipped(number) or text == @old_word(transcript, number).text { continue }
+// Returns the runs of interim texts that have a word which the note wouldn't otherwise quote.
+fn unquoted_runs(interim: [(Int, Str)], was: [Word], now: [Word]) -> List<Text> {
+  var texts = List<Text>(), next: Int? = none
+  for (number, text) in interim {
     if text.words().all(word => has_word(was, word) or has_word(now, word)) { continue }
-    if number == last + 1 { add_words(edit texts[texts.size - 1], text) } else { texts.push(text) }
-    last = number
+    if number == next { add_words(edit texts[texts.size - 1], text) } else { texts.push(text) }
+    next = number + 1
   }
 
   texts
 }
 
 fn has_word(turns: [Word], word: Str) -> Bool { turns.any(turn => turn.text.words().has(word)) }
-
-// Counts the words at the start of a passage that haven't changed, up to as many as would be quoted
-// before it anyway.
-fn Corrections.unchanged_count(self, range: WordRange) -> Int {
-  for count in 0..context_words {
-    if @is_outdated(range.first + count) or @history.first_revisions.has(range.first + count) {
-      return count
-    }
-  }
-
-  context_words
-}
 
 fn has_no_words(turns: [Word]) -> Bool {
   claim if result { text_of(turns) == [] and voices_of(turns) == [] }
@@ -92,30 +133,6 @@ fn add_to_turns(edit turns: List<Word>, word: Word) {
   } else {
     turns.push(word)
   }
-}
-
-// Returns the words on one side of `edge`, nearest first, as far as the reader knows them to be
-// this speaker's, and no further than a gap.
-fn Corrections.context(
-  self,
-  transcript: Transcript,
-  speaker: Speaker,
-  edge: Int,
-  step: Int,
-  count: Int,
-  first_editable: Int,
-) -> List<Text> {
-  var texts = List<Text>()
-  for distance in 1..=count {
-    number = edge + step * distance
-    was_sent = not @was_skipped(number) or @quoted.has(number)
-    is_known = 1 <= number < first_editable and was_sent and not @owes(number)
-    if not is_known or transcript.word(number).speaker != speaker { break }
-    if transcript.interruption_before(max(number, number - step)) is not none { break }
-    texts.push(transcript.word(number).text)
-  }
-
-  texts.filter(text => not text.is_empty())
 }
 
 fn surround(before: [Text], text: Str, after: [Text]) -> Text {
@@ -244,4 +261,15 @@ spec fn Corrections.is_unchanged(self, transcript: Transcript, range: WordRange)
   WordRange { first, last } = range
   true_text(transcript, first, last) == @old_text(transcript, first, last)
     and true_voices(transcript, first, last) == @old_voices(transcript, first, last)
+}
+
+// Whether these words need no correction, or else this one reports them.
+spec fn Corrections.accounts_for(
+  self,
+  transcript: Transcript,
+  range: WordRange,
+  returned: Correction?,
+) -> Bool {
+  @is_unchanged(transcript, range)
+    or returned is some(correction) and @is_reported(transcript, range, correction)
 }

@@ -1,29 +1,34 @@
 // Chooses the numbers that the next note is about.
 part of corrections
 
-// Returns the first unbroken run of owed words that had one speaker, and have one now. A run can be
-// long if it was only deleted or reassigned, since its note then needn't quote all of it. Nothing
-// parts the words that are joined, whether or not they're owed.
-fn Corrections.next_passage(
-  self,
-  transcript: Transcript,
-  scope: Scope?,
-) -> (WordRange, Correction)? {
+const max_rewritten_words = 12
+const max_passage_size = 100_000  // In bytes. That's about two hours of speech.
+
+// Who speaks last in a passage, and for how many bytes.
+type LastTurn { speaker: Str, size: Int }
+
+// The numbers that have been chosen so far, as they were and as they are.
+type Run { range: WordRange, was: LastTurn, now: LastTurn, has_same_text: Bool }
+
+// A note is about the first word that's owed, and the owed words after it that can share its note.
+// Nothing parts the numbers that are joined, whether or not they're owed.
+fn Corrections.next_range(self, transcript: Transcript, scope: Scope?) -> WordRange? {
   claim if result is none { @owes_nothing_at(scope) }
-  claim if result is some((range, correction)) {
+  claim if result is some(range) {
     1 <= range.first
       and range.last < transcript.next_number()
       and @is_whole(range)
-      and @is_quoted(transcript, range, correction)
       and every number in range.first..=range.last { @is_pending(number) }
       and any number in range.first..=range.last { @owes(number) }
   }
 
-  var start = try @owed.first()?.key
-  if scope is some(Scope { unfinished, has_earlier_words }) {
-    if not has_earlier_words { start = unfinished }
-    if start > unfinished or not @owes(start) { return none }
+  start = if scope is some(known) and not known.has_earlier_words {
+    known.unfinished
+  } else {
+    try @owed.first()?.key
   }
+
+  if not @owes_within(scope, start) { return none }
 
   var first = start
   while @history.joined.has(first) {
@@ -32,52 +37,91 @@ fn Corrections.next_passage(
     first -= 1
   }
 
-  var was = List<Word>(), now = List<Word>(), is_in_full = false
-  var last = first - 1, has_same_text = true
+  var run = Run(first, @old_word(transcript, first), transcript.word(first))
   loop {
-    invariant last < first or 1 <= first and last < transcript.next_number()
-    invariant last >= first - 1 and every done in first..=last { @is_pending(done) }
-    invariant text_of(was) == @old_text(transcript, first, last)
-    invariant text_of(now) == true_text(transcript, first, last)
-    invariant voices_of(was) == @old_voices(transcript, first, last)
-    invariant voices_of(now) == true_voices(transcript, first, last)
+    invariant run.range.first == first and 1 <= first <= run.range.last < transcript.next_number()
+    invariant every done in first..=run.range.last { @is_pending(done) }
 
-    number = last + 1
-    may_end = number > first and not @history.joined.has(number)
-    if may_end and (not @owes(number) or number > (scope?.unfinished else number)) { break }
+    number = run.range.last + 1
+    is_joined = @history.joined.has(number)
+    if not is_joined and not @owes_within(scope, number) { break }
 
-    told = @old_word(transcript, number)
-    word = transcript.word(number)
-    if may_end {
-      (old_turn, turn) = (was[was.size - 1], now[now.size - 1])
-      if told.speaker != old_turn.speaker or word.speaker != turn.speaker { break }
-      if transcript.interruption_before(number) is not none { break }
-
-      is_rewritten = if has_same_text { word.text != told.text } else { not word.text.is_empty() }
-      if (is_rewritten or @history.has_moved(number)) and number - first >= max_rewritten_words {
-        break
-      }
-
-      if old_turn.text.size >= max_passage_size { break }
-
-      // If an unfinished word's text has changed, only its note will give the rest. So it can't end
-      // a passage that reads as it did, whose note would be shortened or left out.
-      if number == scope?.unfinished and word.text != told.text {
-        if surround([old_turn.text], told.text, []) == surround([turn.text], word.text, []) {
-          break
-        }
-      }
-    }
-
-    add_to_turns(edit was, told)
-    add_to_turns(edit now, word)
-    has_same_text = has_same_text and word.text == told.text
-    is_in_full = is_in_full or @may_lack(number, word.text != told.text, scope)
-    last = number
+    was = @old_word(transcript, number)
+    now = transcript.word(number)
+    if not is_joined and @needs_own_note(transcript, run, was, now, scope) { break }
+    run = run.then(was, now)
   }
 
-  prove first <= start <= last and @owes(start)
-  range = WordRange { first, last }
-  interim = @interim_texts(transcript, range, was, now)
-  (range, Correction { was, now, interim, is_in_full })
+  prove first <= start <= run.range.last and @owes(start)
+  run.range
+}
+
+fn Corrections.owes_within(self, scope: Scope?, number: Int) -> Bool {
+  @owes(number) and number <= (scope?.unfinished else number)
+}
+
+// Returns whether the word after a run can't share its note, given what that word was and now is.
+fn Corrections.needs_own_note(
+  self,
+  transcript: Transcript,
+  run: Run,
+  was: Word,
+  now: Word,
+  scope: Scope?,
+) -> Bool {
+  number = run.range.last + 1
+  run.changes_speaker(was, now)
+    or transcript.interruption_before(number) is not none
+    or run.is_too_long_for(was, now, @history.has_moved(number))
+    or number == scope?.unfinished and @would_hide_new_text(transcript, run.range, was, now)
+}
+
+// If an unfinished word's text has changed, only its note will give the rest. So it can't end a
+// passage that reads as it did, whose note would be shortened or left out.
+fn Corrections.would_hide_new_text(
+  self,
+  transcript: Transcript,
+  range: WordRange,
+  was: Word,
+  now: Word,
+) -> Bool {
+  if was.text == now.text { return false }
+  passage = @quote(transcript, range, none)
+  (old_turn, turn) = (passage.was[passage.was.size - 1], passage.now[passage.now.size - 1])
+  surround([old_turn.text], was.text, []) == surround([turn.text], now.text, [])
+}
+
+fn Run.new(number: Int, was: read Word, now: read Word) -> Run {
+  Run {
+    range: WordRange { first: number, last: number },
+    was: LastTurn { speaker: was.speaker, size: was.text.size },
+    now: LastTurn { speaker: now.speaker, size: now.text.size },
+    has_same_text: was.text == now.text,
+  }
+}
+
+fn Run.then(self, was: read Word, now: read Word) -> Run {
+  Run {
+    range: WordRange { ..@range, last: @range.last + 1 },
+    was: @was.then(was),
+    now: @now.then(now),
+    has_same_text: @has_same_text and was.text == now.text,
+  }
+}
+
+fn Run.changes_speaker(self, was: Word, now: Word) -> Bool {
+  was.speaker != @was.speaker or now.speaker != @now.speaker
+}
+
+// A run can be long if it's only deleted or reassigned, since its note needn't quote all of that.
+fn Run.is_too_long_for(self, was: Word, now: Word, has_moved: Bool) -> Bool {
+  is_rewritten = if @has_same_text { now.text != was.text } else { not now.text.is_empty() }
+  count = @range.last - @range.first + 1
+  (is_rewritten or has_moved) and count >= max_rewritten_words or @was.size >= max_passage_size
+}
+
+fn LastTurn.then(self, word: read Word) -> LastTurn {
+  if word.text.is_empty() { return self }
+  goes_on = @size > 0 and @speaker == word.speaker
+  LastTurn { speaker: word.speaker, size: word.text.size + if goes_on { @size + 1 } else { 0 } }
 }
