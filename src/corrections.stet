@@ -52,7 +52,7 @@ pub type Corrections {
   owed: SortedMap<Int, Debt> = SortedMap(),  // Every word that needs a note.
   history: ChangeHistory = ChangeHistory(),  // It's used only while something is owed.
 }
-  claim @owed.is_valid()
+  claim @owed.is_valid() and @seen_count >= 0
   claim every j, gap in @gaps {
     gap.first <= gap.last and every i in 0..j { @gaps[i].last < gap.first }
   }
@@ -113,6 +113,8 @@ pub fn Corrections.catch_up(
 
   // An edit in place can't show a word that has moved into a gap.
   for index in @seen_moves..transcript.move_count() {
+    invariant every number: Int { @outdated_by(number) == (old self).outdated_by(number) }
+
     range = transcript.move(index).range
     if @has_skipped_any(range) and @has_read_any(range, next_word) {
       @mark_beyond_editing(range.first)
@@ -121,6 +123,27 @@ pub fn Corrections.catch_up(
 
   var edits = Map<Int, Word>(), changes = List<Change>(), fixes = List<WordRange>()
   for index in @seen_count..transcript.revision_count() {
+    invariant every done in @seen_count..index {
+      changed = transcript.find_revision(done)?.number else next_word
+      if changed < next_word and not @skips(changed) {
+        if changed >= first_editable { edits.has(changed) } else { @is_outdated(changed) }
+      }
+    }
+
+    invariant every other: Int {
+      if (old self).is_outdated(other) { @outdated_by(other) == (old self).outdated_by(other) }
+    }
+
+    invariant every other: Int {
+      if not (old self).is_outdated(other) and @outdated_by(other) is some(since) {
+        @seen_count <= since
+          and transcript.find_revision(since)?.number == other
+          and (@skips(other) or every earlier in @seen_count..since {
+            transcript.find_revision(earlier)?.number != other
+          })
+      }
+    }
+
     Revision { number, cause, .. } = transcript.revision(index)
     if cause is :fix(range) and fixes.last() != range { fixes.push(range) }
 
@@ -166,11 +189,18 @@ fn Corrections.standing(self, number: Int, first_editable: Int, next_word: Int) 
 }
 
 fn Corrections.mark_outdated(edit self, number: Int, index: Int) {
+  claim @outdated_by(number) == ((old self).outdated_by(number) else index)
+  claim every other: Int {
+    other == number or @outdated_by(other) == (old self).outdated_by(other)
+  }
+
   edit debt = @owed.get_or_insert(number, Debt {})
   if debt.outdated_by is none { debt.outdated_by = index }
 }
 
 fn Corrections.mark_beyond_editing(edit self, number: Int) {
+  claim every other: Int { @outdated_by(other) == (old self).outdated_by(other) }
+
   @owed.get_or_insert(number, Debt {}).is_beyond_editing = true
 }
 
@@ -229,8 +259,6 @@ fn Corrections.owes(self, number: Int) -> Bool { @owed.has(number) }
 
 fn Corrections.outdated_by(self, number: Int) -> Int? { try @owed.get(number)?.outdated_by }
 
-pub fn Corrections.is_outdated(self, number: Int) -> Bool { @outdated_by(number) is not none }
-
 // Returns what the reader was last told of a word, if it's outdated.
 pub fn Corrections.outdated_word(self, transcript: Transcript, number: Int) -> Word? {
   claim (result is not none) == @is_outdated(number)
@@ -256,10 +284,14 @@ pub fn Corrections.take_next(
   }
 
   // Each call gets nearer to owing nothing.
-  claim if result is none { @owes_nothing_at(scope) } else { @debt() < (old self).debt() }
+  claim if result is none {
+    @owes_nothing_at(scope)
+  } else {
+    @owed_count() < (old self).owed_count()
+  }
 
   loop {
-    invariant @debt() <= (old self).debt()
+    invariant @owed_count() <= (old self).owed_count()
     invariant every number: Int { not @is_pending(number) or @agrees_at(old self, number) }
     invariant every number: Int {
       if (old self).is_outdated(number) and not @is_outdated(number) {
@@ -295,9 +327,9 @@ fn Corrections.forget(edit self, range: WordRange) {
     }
   }
 
-  claim @debt() <= (old self).debt()
+  claim @owed_count() <= (old self).owed_count()
   claim if any number in range.first..=range.last { (old self).owes(number) } {
-    @debt() < (old self).debt()
+    @owed_count() < (old self).owed_count()
   }
 
   for number in range.first..range.last + 1 {
@@ -311,8 +343,8 @@ fn Corrections.forget(edit self, range: WordRange) {
       }
     }
 
-    invariant @debt() <= (old self).debt()
-    invariant @debt() < (old self).debt()
+    invariant @owed_count() <= (old self).owed_count()
+    invariant @owed_count() < (old self).owed_count()
       or every done in range.first..number { not (old self).owes(done) }
 
     _ = @owed.remove(number)
@@ -322,9 +354,13 @@ fn Corrections.forget(edit self, range: WordRange) {
 
 // ## Terms for the claims
 
-pub spec fn Corrections.owes_nothing(self) -> Bool { @debt() == 0 }
+pub spec fn Corrections.is_outdated(self, number: Int) -> Bool {
+  @owed.get(number) is some(debt) and debt.outdated_by is not none
+}
 
-spec fn Corrections.debt(self) -> Int { @owed.entries().size }
+pub spec fn Corrections.owes_nothing(self) -> Bool { @owed_count() == 0 }
+
+spec fn Corrections.owed_count(self) -> Int { @owed.entries().size }
 
 pub spec fn Corrections.owes_nothing_at(self, scope: Scope?) -> Bool {
   if scope is some(known) { not @is_outdated(known.unfinished) } else { @owes_nothing() }
@@ -340,12 +376,16 @@ pub spec fn Corrections.has_news(self, transcript: Transcript, number: Int) -> B
 // What the reader was last told of a word that's outdated.
 pub spec fn Corrections.told(self, transcript: Transcript, number: Int) -> Word? {
   if not (1 <= number < transcript.next_number()) { return none }
-  transcript.find_revision(try @outdated_by(number))?.was
+  transcript.find_revision(try @owed.get(number)?.outdated_by)?.was
 }
 
 // Whether a note may have to quote this word.
 spec fn Corrections.is_pending(self, number: Int) -> Bool {
-  @owes(number) or @history.has_moved(number)
+  @owed.has(number) or @is_in_move(number)
+}
+
+spec fn Corrections.is_in_move(self, number: Int) -> Bool {
+  @history.joined.has(number) or @history.joined.has(number + 1)
 }
 
 spec fn Corrections.agrees_at(self, other: Corrections, number: Int) -> Bool {

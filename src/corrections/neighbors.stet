@@ -38,7 +38,7 @@ fn Corrections.with_neighbors(
 // A move's range can begin with numbers that haven't changed.
 fn Corrections.first_change_in(self, range: WordRange) -> Int {
   for number in range.first..=range.last {
-    if @is_outdated(number) or @history.first_revisions.has(number) { return number }
+    if @outdated_by(number) is not none or @history.first_revisions.has(number) { return number }
   }
 
   range.last + 1

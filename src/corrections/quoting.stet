@@ -155,13 +155,13 @@ fn add_words(edit phrase: Text, words: Str) {
 spec fn Corrections.find_old_word(self, transcript: Transcript, number: Int) -> Word? {
   if not (1 <= number < transcript.next_number()) { return none }
   is_beyond_editing = @owed.get(number)?.is_beyond_editing == true
-  first = if @history.has_moved(number) or is_beyond_editing {
+  first = if @is_in_move(number) or is_beyond_editing {
     @history.first_revisions.get(number)
   } else {
     none
   }
 
-  index = (first else @outdated_by(number)) else return transcript.find_word(number)
+  index = (first else @owed.get(number)?.outdated_by) else return transcript.find_word(number)
   transcript.find_revision(index)?.was
 }
 
