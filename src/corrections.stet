@@ -7,6 +7,7 @@ part corrections/gaps
 part corrections/ranges
 part corrections/quoting
 part corrections/neighbors
+part corrections/unfinished
 part proofs/corrections
 
 import sorted { SortedMap }
@@ -23,9 +24,6 @@ pub data Correction {
   interim: List<Text> = [],  // Other wrong words that the reader was shown there meanwhile.
   is_in_full: Bool = false,  // Whether the new text has to be given, even if it reads as it did.
 }
-
-// What a note may correct if it comes partway through a word: that one, and perhaps earlier ones.
-pub data Scope { unfinished: Int, has_earlier_words: Bool }
 
 // Where a word is, for one reader.
 type Standing = unread | editable | scrolled_away | skipped
@@ -242,11 +240,6 @@ pub fn Corrections.pushed_end(
   }
 
   end
-}
-
-// Returns whether this word's note could quote a word that a note below it has quoted.
-pub fn Corrections.may_overlap_a_note(self, number: Int) -> Bool {
-  @history.has_moved(number) or @quoted.has(number)
 }
 
 pub fn Corrections.owes_any(self) -> Bool {

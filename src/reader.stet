@@ -4,7 +4,7 @@
 // builds up no backlog.
 part recapping, proofs/reader
 
-import ./corrections { Correction, Corrections, Scope }
+import ./corrections { Break, Correction, Corrections }
 import ./notes
 import ./pace { Pace, reading_time, rereading_time }
 import ./page { Aside, Voice }
@@ -179,8 +179,12 @@ pub fn Reader.advance(edit self, transcript: Transcript, now: MonotonicTime) -> 
 
   claim if @was_told_of_end and not old @was_told_of_end { @is_at_end(transcript, now) }
 
-  // Only these two take words off the list of those that are owed.
-  claim never uses Corrections.take_next except [Reader.add_correction, Reader.break_into_word]
+  // Only these three take words off the list of those that are owed.
+  claim never uses Corrections.take_next except [
+    Reader.add_correction,
+    Reader.break_into_word,
+    Reader.break_into_recap,
+  ]
 
   // No word leaves a gap unless a recap gives it.
   claim never uses Corrections.shrink_gap except [Reader.add_recap_line]
@@ -409,29 +413,23 @@ fn Reader.break_into_word(edit self, transcript: Transcript) {
   claim if (old @screen).is_up_to_date() { @screen.is_up_to_date() }
 
   number = @screen.unfinished_word() else return
-  told = @corrections.outdated_word(transcript, number) else return
+  if @corrections.outdated_word(transcript, number) is none { return }
 
-  // A longer word can have pushed a correction off the display. That may be about earlier words, so
-  // a newer one to those mustn't pass it.
-  scope = Scope {
-    unfinished: number,
-    has_earlier_words: not @screen.page.has_correction_after(number),
-  }
+  passes_a_note = @screen.page.has_correction_after(number)
+  Break { correction, rest, comes_again } = @corrections.take_break(
+    transcript, number, @screen.page.first_editable, passes_a_note,
+  ) else return
 
-  // Where it has to, it's repeated after that one, so that the last word on a passage is the
-  // newest.
-  is_repeated = not scope.has_earlier_words and @corrections.may_overlap_a_note(number)
-  correction = @corrections.take_next(transcript, @screen.page.first_editable, scope) else return
-
-  // allow(slow-guard): It compares at most 50 lines, once for each correction.
+  note = notes.correction(correction)
   @screen.forget_sent_lines()
-  @screen.page.insert_correction(number, notes.correction(correction))
-  if is_repeated { @add_aside(:correction, notes.correction(correction)) }
-  if @corrections.outdated_word(transcript, number) is not none { return }
+  @screen.page.insert_correction(number, note)
+  if comes_again { @add_aside(:correction, note) }
 
-  // New text is in the correction.
-  word = transcript.word(number)
-  @screen.page.reassign_rest(number, if word.text == told.text { word.speaker } else { none })
+  match rest {
+    :waits => {}
+    :kept(speaker) => @screen.page.reassign_rest(number, speaker)
+    :dropped => @screen.page.reassign_rest(number, none)
+  }
 }
 
 fn Reader.lay_out_next_row(edit self, transcript: Transcript, now: MonotonicTime) {
@@ -498,27 +496,18 @@ fn Reader.add_urgent_note(edit self, transcript: Transcript, now: MonotonicTime)
   true
 }
 
-// Returns false if no correction is owed, within `scope` if there is one.
-fn Reader.add_correction(edit self, transcript: Transcript, scope: Scope? = none) -> Bool {
-  claim every number: Int {
-    if (old @corrections).is_outdated(number) and not @corrections.is_outdated(number) {
-      (old @corrections).is_dealt_with(transcript, number, none) or any correction: Correction {
-        (old @corrections).is_dealt_with(transcript, number, correction)
-          and @has_added(old self, :correction, notes.correction(correction))
-      }
-    }
-  }
-
+// Returns false if no correction is owed.
+fn Reader.add_correction(edit self, transcript: Transcript) -> Bool {
+  claim @has_reported(old self, transcript)
   claim if result {
     @ends_with_new_aside(old self)
   } else {
-    @corrections.owes_nothing_at(scope) and @screen.page.rows == old @screen.page.rows
+    @corrections.owes_nothing() and @screen.page.rows == old @screen.page.rows
   }
 
   claim @keeps_all_before(old self, @next_word)
 
-  correction =
-    @corrections.take_next(transcript, @screen.page.first_editable, scope) else return false
+  correction = @corrections.take_next(transcript, @screen.page.first_editable) else return false
   @add_aside(:correction, notes.correction(correction))
   true
 }
@@ -756,6 +745,18 @@ spec fn Reader.has_added(self, before: Reader, kind: Aside, text: Str) -> Bool {
   @screen.page.laid_out()
     == before.screen.page.laid_out()
       + page.aside_pieces(@next_word - 1, kind, text, @screen.page.width)
+}
+
+// Whether each word that has stopped being outdated reads as it did, or is in the note just added.
+spec fn Reader.has_reported(self, before: Reader, transcript: Transcript) -> Bool {
+  every number: Int {
+    if before.corrections.is_outdated(number) and not @corrections.is_outdated(number) {
+      before.corrections.is_dealt_with(transcript, number, none) or any correction: Correction {
+        before.corrections.is_dealt_with(transcript, number, correction)
+          and @has_added(before, :correction, notes.correction(correction))
+      }
+    }
+  }
 }
 
 spec fn Reader.ends_with_new_aside(self, before: Reader) -> Bool {

@@ -82,8 +82,8 @@ fn Reader.continue_recap(edit self, transcript: Transcript, now: MonotonicTime) 
   if not @add_recap_line(transcript, now) { @prepare_recap_line(transcript, now) }
 }
 
-// If a word has changed since it was begun, its correction goes ahead of the rest of it, after
-// those to earlier words. Returns whether that has laid out a note.
+// This is `break_into_word` for a recap, which has laid out no more of the word than it has sent.
+// Returns whether it has laid out a note.
 fn Reader.break_into_recap(edit self, transcript: Transcript, number: Int) -> Bool {
   claim @keeps_all_before(old self, @next_word)
   claim if result {
@@ -93,17 +93,15 @@ fn Reader.break_into_recap(edit self, transcript: Transcript, number: Int) -> Bo
   }
 
   claim @recap?.next_word == (old @recap)?.next_word
+  claim @has_reported(old self, transcript)
 
-  told = @corrections.outdated_word(transcript, number) else return false
-  has_note = @add_correction(transcript, Scope { unfinished: number, has_earlier_words: true })
+  Break { correction, rest, .. } =
+    @corrections.take_break(transcript, number, @screen.page.first_editable) else return false
+  @add_aside(:correction, notes.correction(correction))
 
-  // New text is in the correction.
-  is_corrected = @corrections.outdated_word(transcript, number) is none
-  if is_corrected and transcript.word(number).text != told.text {
-    if edit @recap is some(running) { running.drop_rest() }
-  }
-
-  has_note
+  // Words that are kept get their new speaker's label, as any in a recap do.
+  if rest is :dropped and edit @recap is some(running) { running.drop_rest() }
+  true
 }
 
 // Returns false if something else has to come before any more words.
