@@ -333,10 +333,7 @@ fn Reader.take_pushed_words(edit self, transcript: Transcript, end: Int) {
   while @next_word < end {
     invariant @follows(old self, transcript) and @next_word <= max(old @next_word, end)
 
-    if @unmarked_interruption(transcript, @next_word) is some(cause) {
-      @mark_interruption(@next_word, cause)
-    }
-
+    _ = @mark_interruption(transcript, @next_word)
     @take_word(transcript)
   }
 }
@@ -449,6 +446,8 @@ fn Reader.lay_out_next_row(edit self, transcript: Transcript, now: MonotonicTime
   if @screen.waiting_rows() == 1 { @fill_last_row(transcript, now) }
 }
 
+// Lays out the first of these that's due: a jump's marker, the reader's position, a correction, a
+// recap, an interruption's marker, the next word, the recap that was left for later, and the end.
 fn Reader.start_row(edit self, transcript: Transcript, now: MonotonicTime) {
   proved require @recap is none
 
@@ -460,25 +459,42 @@ fn Reader.start_row(edit self, transcript: Transcript, now: MonotonicTime) {
   claim @screen.waiting_rows() >= (old @screen).waiting_rows()
   claim if @was_told_of_end and not old @was_told_of_end { @is_at_end(transcript, now) }
 
-  if replace(edit @wants_jump, false) and @skip_to(transcript, now) {
-    @wants_position = false
-    return
-  }
+  if @make_jump(transcript, now) { return }
 
   @fill_last_row(transcript, now)  // This passes over deleted words, which can't start a row.
   if @add_urgent_note(transcript, now) { return }
-  if @wants_recap.take() is some(extent) {
-    if not @open_gap(extent, transcript, now) { @add_aside(:status, notes.nothing_to_recap) }
-  } else if @unmarked_interruption(transcript, @next_word) is some(cause) {
-    @mark_interruption(@next_word, cause)
-  } else if @is_next_word_ready(transcript, now) {
-    @take_word(transcript)
-    if @mode is :settled(_) { @hold_until = now + max_hold }
-  } else if transcript.has_ended {
-    if replace(edit @wants_recap_later, false) and @open_gap(:all, transcript, now) { return }
-    if not @was_told_of_end { @add_aside(:status, notes.ended) }
-    @was_told_of_end = true
-  }
+  if @begin_recap(transcript, now) { return }
+  if @mark_interruption(transcript, @next_word) { return }
+  if @begin_speech(transcript, now) { return }
+  if not transcript.has_ended { return }
+  if @begin_last_recap(transcript, now) { return }
+  @announce_end()
+}
+
+// Returns false if no jump was asked for, or there's nothing to skip.
+fn Reader.make_jump(edit self, transcript: Transcript, now: MonotonicTime) -> Bool {
+  proved require @recap is none
+
+  if not @wants_jump { return false }
+  @wants_jump = false
+  if not @skip_to(transcript, now) { return false }
+  @wants_position = false
+  true
+}
+
+// Returns false if the next word isn't ready.
+fn Reader.begin_speech(edit self, transcript: Transcript, now: MonotonicTime) -> Bool {
+  proved require @recap is none
+
+  if not @is_next_word_ready(transcript, now) { return false }
+  @take_word(transcript)
+  if @mode is :settled(_) { @hold_until = now + max_hold }
+  true
+}
+
+fn Reader.announce_end(edit self) {
+  if not @was_told_of_end { @add_aside(:status, notes.ended) }
+  @was_told_of_end = true
 }
 
 // Lays out the reader's position or a correction, or returns false if neither is due.
@@ -527,9 +543,12 @@ fn Reader.unmarked_interruption(self, transcript: Transcript, number: Int) -> In
   if @told_interruptions.get(number) == cause { none } else { cause }
 }
 
-fn Reader.mark_interruption(edit self, number: Int, cause: Interruption) {
+// Returns false if there's no interruption before this word that still needs a marker.
+fn Reader.mark_interruption(edit self, transcript: Transcript, number: Int) -> Bool {
+  cause = @unmarked_interruption(transcript, number) else return false
   @add_aside(:gap, notes.interrupted(cause))
   @told_interruptions[number] = cause
+  true
 }
 
 // Without this, a settled reader who keeps up would get one word on each line.

@@ -20,6 +20,18 @@ pub fn Reader.ask_for_recap_later(edit self) {
 
 fn Reader.is_recapping(self) -> Bool { @wants_recap is not none or @recap is not none }
 
+// Answers a request for a recap, or returns false if there's none.
+fn Reader.begin_recap(edit self, transcript: Transcript, now: MonotonicTime) -> Bool {
+  extent = @wants_recap.take() else return false
+  if not @open_gap(extent, transcript, now) { @add_aside(:status, notes.nothing_to_recap) }
+  true
+}
+
+// Returns false if no recap was left for the end, or no gap has words.
+fn Reader.begin_last_recap(edit self, transcript: Transcript, now: MonotonicTime) -> Bool {
+  replace(edit @wants_recap_later, false) and @open_gap(:all, transcript, now)
+}
+
 // Lays out the opening note for the next gap, or returns false if no gap has words.
 fn Reader.open_gap(edit self, extent: Extent, transcript: Transcript, now: MonotonicTime) -> Bool {
   require @screen.waiting_rows() == 0
@@ -182,13 +194,16 @@ fn Reader.prepare_recap_line(edit self, transcript: Transcript, now: MonotonicTi
   running = copy @running_recap()
   number = running.next_word
   if running.unfinished_word() is some(unfinished) {
-    @add_recap_label(transcript.word(unfinished).speaker)
-  } else if number == running.end {
+    return @add_recap_label(transcript.word(unfinished).speaker)
+  }
+
+  if number == running.end {
     if running.extent is :all and @open_gap(:all, transcript, now) { return }
-    @close_recap(transcript)
-  } else if @unmarked_interruption(transcript, number) is some(cause) {
-    @mark_interruption(number, cause)
-  } else if @settles_at(transcript, number) > now {
+    return @close_recap(transcript)
+  }
+
+  if @mark_interruption(transcript, number) { return }
+  if @settles_at(transcript, number) > now {
     @hold_until = @settles_at(transcript, number)
   } else {
     @add_recap_label(transcript.word(number).speaker)
