@@ -33,6 +33,17 @@ pub data Profile {
   back: Duration? = 0s,  // How long before the present to start, or none for the first word.
 }
 
+// Why the next line is kept back, though the reader has had time for the last.
+type Hold =
+  | speech(until: MonotonicTime)  // The last row waits for words that would fill it.
+  | recap(until: MonotonicTime)   // A recap waits for a word to settle, to begin or fill a line.
+
+fn Hold.end(self) -> MonotonicTime {
+  match self {
+    :speech(until) | :recap(until) => until
+  }
+}
+
 pub type Reader {
   pub pace: Pace,
   mode: Mode,
@@ -48,7 +59,7 @@ pub type Reader {
   wants_recap_later: Bool = false,
   recap: Recap? = none,            // The one that has begun.
   reading_until: MonotonicTime,    // No new line is sent before this.
-  hold_until: MonotonicTime,       // The last row isn't held for more words after this.
+  hold: Hold,                      // The latest, which may have run out.
   page_settles_at: MonotonicTime,  // When the last correction to the page will have settled.
 }
   claim @next_word >= 1
@@ -84,7 +95,7 @@ pub fn Reader.new(profile: Profile, transcript: Transcript, now: MonotonicTime) 
     screen: Screen(width, editable_rows),
     corrections: Corrections(transcript),
     reading_until: now,
-    hold_until: now,
+    hold: :speech(now),
     page_settles_at: now,
   }
 
@@ -231,7 +242,7 @@ pub fn Reader.advance(edit self, transcript: Transcript, now: MonotonicTime) -> 
 // Returns how long `advance` needn't be called for, unless the transcript changes.
 pub fn Reader.idle_time(self, transcript: Transcript, now: MonotonicTime) -> Duration {
   // A reader never sleeps through the moment when there could be more to send.
-  claim every time in [@reading_until, @hold_until, @page_settles_at] {
+  claim every time in [@reading_until, @hold.end(), @page_settles_at] {
     time <= now or result <= time - now
   }
 
@@ -239,7 +250,7 @@ pub fn Reader.idle_time(self, transcript: Transcript, now: MonotonicTime) -> Dur
 
   times = [
     @reading_until,
-    @hold_until,
+    @hold.end(),
     @page_settles_at,
     @next_word_settles_at(transcript) else now,
   ]
@@ -488,7 +499,7 @@ fn Reader.begin_speech(edit self, transcript: Transcript, now: MonotonicTime) ->
 
   if not @is_next_word_ready(transcript, now) { return false }
   @take_word(transcript)
-  if @mode is :settled(_) { @hold_until = now + max_hold }
+  if @mode is :settled(_) { @hold = :speech(now + max_hold) }
   true
 }
 
@@ -555,7 +566,8 @@ fn Reader.mark_interruption(edit self, transcript: Transcript, number: Int) -> B
 fn Reader.is_holding(self, transcript: Transcript, now: MonotonicTime) -> Bool {
   @screen.waiting_rows() == 1
     and @screen.page.ends_with_speech()
-    and now < @hold_until
+    and @hold is :speech(until)
+    and now < until
     and @next_word_fits(transcript)
 }
 
@@ -796,7 +808,7 @@ spec fn Reader.is_not_stuck(
   @corrections.owes_nothing()
     and (@next_word > before.next_word
       or not @is_next_word_ready(transcript, now)
-      or @recap is not none and now < @hold_until)
+      or @is_held_in_recap(now))
 }
 
 // Whether the lecture has ended, and has no word or correction left for the reader.
@@ -808,7 +820,7 @@ spec fn Reader.is_at_end(self, transcript: Transcript, now: MonotonicTime) -> Bo
 
 // Whether the reader has no reading time, settling time or hold to wait for.
 spec fn Reader.is_free_at(self, now: MonotonicTime) -> Bool {
-  now >= @reading_until and now >= @page_settles_at and now >= @hold_until
+  now >= @reading_until and now >= @page_settles_at and now >= @hold.end()
 }
 
 // Whether the first aside after a gap gives the number of words in it.

@@ -163,8 +163,8 @@ fn Reader.add_recap_line(edit self, transcript: Transcript, now: MonotonicTime) 
       and after.next_word_fits(transcript, line, @screen.page.width, speaker)
       and @unmarked_interruption(transcript, after.next_word) is none {
     due_at = max(@reading_until, @settles_at(transcript, before.next_word))
-    @hold_until = min(@settles_at(transcript, after.next_word), due_at + max_hold)
-    if now < @hold_until { return true }
+    @hold = :recap(min(@settles_at(transcript, after.next_word), due_at + max_hold))
+    if now < @hold.end() { return true }
   }
 
   @corrections.shrink_gap(before.next_word, after.next_word)
@@ -204,7 +204,7 @@ fn Reader.prepare_recap_line(edit self, transcript: Transcript, now: MonotonicTi
 
   if @mark_interruption(transcript, number) { return }
   if @settles_at(transcript, number) > now {
-    @hold_until = @settles_at(transcript, number)
+    @hold = :recap(@settles_at(transcript, number))
   } else {
     @add_recap_label(transcript.word(number).speaker)
   }
@@ -233,7 +233,9 @@ spec fn Reader.skips_no_more_than(self, before: Reader) -> Bool {
 }
 
 spec fn Reader.is_waiting_in_recap(self, before: Reader, now: MonotonicTime) -> Bool {
-  @recap is not none
-    and now < @hold_until
-    and @screen.waiting_rows() == before.screen.waiting_rows()
+  @is_held_in_recap(now) and @screen.waiting_rows() == before.screen.waiting_rows()
+}
+
+spec fn Reader.is_held_in_recap(self, now: MonotonicTime) -> Bool {
+  @recap is not none and @hold is :recap(until) and now < until
 }
