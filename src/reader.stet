@@ -428,10 +428,10 @@ fn Reader.break_into_word(edit self, transcript: Transcript) {
     transcript, number, @screen.page.first_editable, passes_a_note,
   ) else return
 
-  note = notes.correction(correction)
+  prove number == begun and number < @next_word
   @screen.forget_sent_lines()
-  @screen.page.insert_correction(number, note)
-  if comes_again { @add_aside(:correction, note) }
+  @screen.page.insert_correction(number, notes.correction(correction))
+  if comes_again { @add_aside(:correction, notes.correction(correction)) }
 
   match rest {
     :waits => {}
@@ -545,6 +545,12 @@ fn Reader.add_aside(edit self, kind: Aside, text: Str) {
   claim @screen.page.asides(@next_word - 1)
     == (old @screen.page).asides(@next_word - 1)
       + page.aside_pieces(@next_word - 1, kind, text, @screen.page.width)
+
+  claim every number: Int {
+    @screen.page.parts(number) == (old @screen.page).parts(number)
+      and (number == @next_word - 1
+        or @screen.page.asides(number) == (old @screen.page).asides(number))
+  }
 
   @screen.page.add_aside(@next_word - 1, kind, text)
 }
