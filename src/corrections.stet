@@ -223,6 +223,15 @@ fn Corrections.join_moves(edit self, transcript: Transcript, fixes: Set<WordRang
   }
 }
 
+// Returns a word as it was before any of the changes that the reader has yet to be told of.
+fn Corrections.first_version(self, transcript: Transcript, number: Int) -> read Word {
+  transcript.revision(
+    @history.first_revisions.get(number)
+      else @outdated_by(number)
+      else return transcript.word(number)
+  ).was
+}
+
 // Returns the number after the last that has a word from the reader's page, once the new revisions
 // have been made. That's `next_word` unless a fix has pushed some past it.
 pub fn Corrections.pushed_end(

@@ -73,20 +73,15 @@ fn Corrections.old_word(self, transcript: Transcript, number: Int) -> read Word 
   require 1 <= number < transcript.next_number()
   claim @find_old_word(transcript, number) == result
 
-  if @quotes_first_version(number) { return @first_version(transcript, number) }
+  if @history.first_revisions.get(number) is some(index) and @quotes_first_version(number) {
+    return transcript.revision(index).was
+  }
+
   transcript.revision(@outdated_by(number) else return transcript.word(number)).was
 }
 
 fn Corrections.quotes_first_version(self, number: Int) -> Bool {
   @history.has_moved(number) or @owed.get(number)?.is_beyond_editing == true
-}
-
-fn Corrections.first_version(self, transcript: Transcript, number: Int) -> read Word {
-  transcript.revision(
-    @history.first_revisions.get(number)
-      else @outdated_by(number)
-      else return transcript.word(number)
-  ).was
 }
 
 fn Corrections.holding(self, number: Int, scope: Scope?) -> Holding {
