@@ -1132,3 +1132,84 @@ test "when students ask for the last place at once, one of them gets it" {
     expect replies.sorted() == ["ERR full", "ERR full", "OK"]
   })
 }
+
+// ## What README.md shows and admits
+
+test "the lecture in README.md runs as shown" {
+  with_server(() => {
+    expect send("cora", "CAPTION bio101 {cora}") == "OK 1"
+    expect send("phone", "READ bio101 live width=24") == "OK"
+    expect send("braille", "READ bio101 settled width=20") == "OK"
+    expect send("cora", "SPEAKER Ann\nSAY Every sell has a membrane around it.") == "OK\nOK 1-7"
+    for student in ["phone", "braille"] {
+      expect receive(student, 10s) == [
+        "LINE 1 speaker >> Ann:",
+        "LINE 2 speech Every sell has a",
+        "LINE 3 speech membrane around it.",
+      ]
+    }
+
+    expect send("cora", "FIX 2 cell") == "OK"
+    expect receive("phone", 10s) == ["EDIT 2 speech Every cell has a"]
+    expect receive("braille", 1s) == [
+      "LINE 4 correction [Correction: Ann",
+      `LINE 5 correction said "Every cell",`,
+      `LINE 6 correction not "Every sell"]`,
+    ]
+
+    expect send_last("cora", "END") == "OK"
+    expect receive("phone", 10s) == ["LINE 4 status [End of lecture]", "BYE ended"]
+    expect receive("braille", 1s) == ["LINE 7 status [End of lecture]", "BYE ended"]
+  })
+}
+
+test "a labeled correction waits for a line that has changed since its label was sent" {
+  with_lecture(() => {
+    expect send("sam", "READ bio settled width=80 settle=20") == "OK"
+    expect send("cora", "SAY Do mix these\nSPEAKER Bob\nSAY Okey") == "OK 1-3\nOK\nOK 4-4"
+    _ = read_until(">> Bob:")
+    _ = write_bytes("cora", "FIX 1 Never\nFIX 4 Okay\n", 1ms)
+    expect receive("sam", 19.9s) == []
+    expect receive("sam", 1s) == [
+      "LINE 4 speech Okay",
+      `LINE 5 correction [Correction: Ann said "Never mix these", not "Do mix these"]`,
+    ]
+  })
+}
+
+test "a note's neighbors can hold a whole passage that a fix put in" {
+  after_reading("Take the sell apart", () => {
+    _ = notes_for("FIX 2 {forty_words}")
+    was = `the 42 words from "Take w1 w2 w3" to "w38 w39 w40 sell"`
+    expect notes_for("FIX 3 cell")
+      == "[Correction: Ann said \"Take {forty_words} cell\", not {was}]"
+  })
+}
+
+test "a word that's moved by separate commands is denied by one note and given by another" {
+  after_reading("never add water to acid", () => {
+    expect notes_for("DELETE 1\nFIX 4 never to")
+      == [
+        `[Correction: Ann said "add water", not "never add water"]`,
+        `[Correction: Ann said "add water never to", not "add water to"]`,
+      ].join(" ")
+  })
+}
+
+test "after the end, a settled student is up to date though recent words are unread" {
+  with_lecture(() => {
+    expect send("sam", "READ bio settled width=20 settle=60") == "OK"
+    expect send_last("cora", "SAY {forty_words}\nEND") == "OK 1-40\nOK"
+    _ = read_until("w7")
+    expect read_until("w12", "WHERE\n")
+      == ["OK", "status [Up to date]", "speaker >> Ann:", "speech w8 w9 w10 w11 w12"]
+  })
+}
+
+test "a captioner who signs in again after the end hides her old lecture from new readers" {
+  with_lecture(() => {
+    expect send_last("cora", "SAY good night\nEND") == "OK 1-2\nOK"
+    expect send("again", "CAPTION bio {cora}") == "OK 1"
+    expect read_from_start() == []
+  })
+}
