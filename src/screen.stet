@@ -143,8 +143,8 @@ pub fn Screen.set_width(edit self, width: Width) {
 }
 
 // Treats all the lines in view as having scrolled away, which leaves the page only what's unsent.
+// allow(slow-guard): Its `require` compares at most 50 lines, which this goes through anyway.
 pub fn Screen.forget_sent_lines(edit self) {
-  // allow(slow-guard): It compares at most 50 lines, which this goes through anyway.
   require shows(@sent, @page.rows)
   proved require @is_faithful() and @page.are_final(@sent.size)
   claim @is_faithful() and @sent == []
