@@ -305,6 +305,7 @@ pub fn Transcript.delete(edit self, range: WordRange, now: MonotonicTime) {
       range.first <= other < number or @lookup(other) == (old self).lookup(other)
     }
 
+    // Each number so far is empty, and still has its speaker.
     invariant every done in range.first..number {
       became((old self).lookup(done), @lookup(done), none, "".bytes, now)
     }

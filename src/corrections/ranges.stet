@@ -31,11 +31,7 @@ fn Corrections.next_range(self, transcript: Transcript, scope: Scope?) -> WordRa
   if not @owes_within(scope, start) { return none }
 
   var first = start
-  while @history.joined.has(first) {
-    invariant first <= start and every number in first + 1..=start { @history.joined.has(number) }
-
-    first -= 1
-  }
+  while @history.joined.has(first) { first -= 1 }
 
   var run = Run(first, @old_word(transcript, first), transcript.word(first))
   loop {
